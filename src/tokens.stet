@@ -1,0 +1,132 @@
+// Splits a box's text into tokens, and recognizes the prices among them.
+//
+// A token is a word, a number or any other single character, including a space. Texts are compared
+// by tokens, so that "4.95" is never found inside "14.95", nor "Ei" inside "Eis".
+import unicode
+
+pub data Token {
+  text: Text,
+  price: Text? = none,  // The amount in one spelling, such as "5.00" for "5.–".
+}
+
+const currencies: List<Text> = ["chf", "fr", "sfr", "franken", "franc", "francs", "franchi"]
+const units: List<Text> = ["%", "g", "kg", "l", "cl", "dl", "ml", "m", "cm", "mm"]
+
+pub fn split(text: Str) -> List<Token> {
+  chars = text.char_list()
+  var texts = List<Text>(), start = 0
+  while start < chars.size {
+    end = token_end(chars, start)
+    var token = ""
+    for c in chars[start..end] { token.push_char(c) }
+    texts.push(token)
+    start = end
+  }
+
+  List.filled_by(texts.size, at => Token { text: texts[at], price: price_at(texts, at) })
+}
+
+pub fn join(tokens: [Token]) -> Text { tokens.map(token => token.text).join("") }
+
+// Returns just the prices, each spelled in the standard way.
+pub fn prices(tokens: [Token]) -> List<Token> {
+  tokens.filter_map(token => token.price.map(amount => Token { text: amount, price: amount }))
+}
+
+fn token_end(chars: [Char], start: Int) -> Int {
+  if is_at(chars, start, is_word_char) { return run_end(chars, start, is_word_char) }
+  if is_at(chars, start, is_digit) { return number_end(chars, start) }
+
+  // A dash stands for no francs, as in "–.95".
+  if is_at(chars, start, is_dash)
+      and is_at(chars, start + 1, is_decimal_mark)
+      and is_at(chars, start + 2, is_digit) {
+    return run_end(chars, start + 2, is_digit)
+  }
+
+  start + 1
+}
+
+fn number_end(chars: [Char], start: Int) -> Int {
+  var end = run_end(chars, start, is_digit)
+  while is_at(chars, end, c => is_decimal_mark(c) or is_group_mark(c))
+      and is_at(chars, end + 1, is_digit) {
+    end = run_end(chars, end + 1, is_digit)
+  }
+
+  // A dash stands for no centimes in "5.–", but not in the range of days "12.–18.".
+  if is_at(chars, end, is_decimal_mark) and is_at(chars, end + 1, is_dash) {
+    after_dash = run_end(chars, end + 1, is_dash)
+    if not is_at(chars, after_dash, is_digit) { return after_dash }
+  }
+
+  end
+}
+
+fn is_at(chars: [Char], at: Int, matches: fn(Char) -> Bool) -> Bool {
+  chars.get(at) is some(c) and matches(c)
+}
+
+fn run_end(chars: [Char], start: Int, matches: fn(Char) -> Bool) -> Int {
+  var end = start
+  while is_at(chars, end, matches) { end += 1 }
+  end
+}
+
+fn is_word_char(c: Char) -> Bool { unicode.is_letter(c) }
+fn is_digit(c: Char) -> Bool { c is '0'..='9' }
+fn is_dash(c: Char) -> Bool { c is '-' | '–' | '—' }
+fn is_decimal_mark(c: Char) -> Bool { c is '.' | ',' }
+fn is_group_mark(c: Char) -> Bool { c is '\'' | '’' | '\u{2009}' | '\u{202f}' }
+
+// A number with centimes is a price unless it's a measure. A whole number needs a currency.
+fn price_at(texts: [Text], at: Int) -> Text? {
+  (francs, centimes) = try amount(texts[at])
+  is_price = has_currency(texts, at) or (centimes is not none and not has_unit(texts, at))
+  if is_price { "{francs}.{centimes else "00"}" } else { none }
+}
+
+// Reads a token as francs and centimes. They stay text, so that no number is too long.
+fn amount(token: Str) -> (Text, Text?)? {
+  if not token.chars.any(is_digit) { return none }
+  var plain = ""
+  for c in token.chars {
+    if is_group_mark(c) { continue }
+    plain.push_char(if is_dash(c) { '-' } else if is_decimal_mark(c) { '.' } else { c })
+  }
+
+  (whole, fraction) = plain.cut('.')
+  francs: Text = if whole == "-" { "0" } else { whole }
+  centimes = fraction else return (francs, none)
+  if centimes.chars.all(is_dash) { return (francs, "00") }
+  if centimes.size == 2 and centimes.chars.all(is_digit) { (francs, centimes) } else { none }
+}
+
+fn has_currency(texts: [Text], at: Int) -> Bool {
+  // In "Gr. 42 CHF 29.90" and "4.95 CHF 500 g", the currency belongs to the number with centimes.
+  [-1, 1].any(step => {
+    beside = neighbor(texts, at, step)
+    is_among(texts, beside, currencies) and not has_centimes(texts, neighbor(texts, beside, step))
+  })
+}
+
+fn has_centimes(texts: [Text], at: Int) -> Bool {
+  texts.get(at) is some(text) and amount(text) is some((_, some(_)))
+}
+
+// The "l" in "4.95 l'unité" is an article, and not liters.
+fn has_unit(texts: [Text], at: Int) -> Bool {
+  after = neighbor(texts, at, 1)
+  is_among(texts, after, units) and not is_among(texts, after + 1, ["'", "’"])
+}
+
+// Returns the position of the next token in one direction, past spaces and the dot of "Fr.".
+fn neighbor(texts: [Text], at: Int, step: Int) -> Int {
+  var next = at + step
+  while is_among(texts, next, [" ", "\u{a0}", "\u{202f}", "."]) { next += step }
+  next
+}
+
+fn is_among(texts: [Text], at: Int, words: [Text]) -> Bool {
+  texts.get(at) is some(text) and words.any(word => text.equals_no_case_ascii(word))
+}

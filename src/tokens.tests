@@ -1,0 +1,30 @@
+fn texts_of(text: Str) -> Text { split(text).map(token => token.text).join("|") }
+fn prices_of(text: Str) -> Text { prices(split(text)).map(token => token.text).join(" ") }
+
+test "words and numbers are whole tokens" {
+  expect texts_of("Bio-Äpfel, 500g") == "Bio|-|Äpfel|,| |500|g"
+  expect texts_of("nur 14.95.") == "nur| |14.95|."
+  expect texts_of("12.–18. Jan") == "12|.|–|18|.| |Jan"
+  expect texts_of("") == ""
+}
+
+test "a price is recognized however it's spelled" {
+  expect prices_of("4.95 statt 5,95") == "4.95 5.95"
+  expect prices_of("5.– 5.- 5,— 5.-- 5.00") == "5.00 5.00 5.00 5.00 5.00"
+  expect prices_of("–.95 -.95 0.95") == "0.95 0.95 0.95"
+  expect prices_of("1'299.– 1’299.00 1\u{202f}299,00") == "1299.00 1299.00 1299.00"
+  expect prices_of("Fr. 5, CHF 6, 7 francs") == "5.00 6.00 7.00"
+  expect prices_of("4.95/kg, 3.95 l’unité, Fr. 2.50 kg") == "4.95 3.95 2.50"
+}
+
+test "measures, counts and full dates aren't prices" {
+  expect prices_of("0.75 l, 1,25kg, 13.50 %, 6 x 1.5 l, 500 g") == ""
+  expect prices_of("12.–18. Januar, 12.01.2027") == ""
+  expect prices_of("Gr. 42 CHF 29.90") == "29.90"
+  expect prices_of("4.95 CHF 500 g") == "4.95"
+}
+
+test "splitting loses nothing" (text: Text) {
+  expect join(split(text)) == text
+  expect split(text).all(token => not token.text.is_empty())
+}
