@@ -1,0 +1,27 @@
+// How texts and places are written in reports.
+import unicode
+import ./editions { Appearance }
+
+// Quotes a text on one line. Spaces that look like ordinary ones are made visible, since a change
+// may be no more than that.
+pub fn quoted(text: Str) -> Text {
+  var shown = "\""
+  for c in text.chars {
+    if c == '\n' {
+      shown.add("⏎")
+    } else if c.is_unsafe_to_print()
+        or unicode.is_default_ignorable(c)
+        or (c.is_space() and c != ' ') {
+      shown.add("<U+{Int(c).hex(4).upper_ascii()}>")
+    } else {
+      shown.push_char(c)
+    }
+  }
+
+  shown + "\""
+}
+
+pub fn place(appearance: Appearance) -> Text {
+  position = if appearance.position.is_empty() { "" } else { ", {appearance.position}" }
+  "page {appearance.page}{position}"
+}
