@@ -15,17 +15,33 @@ pub data Appearance { text: Text, page: Page, position: Text = "" }
 // A round in which the box changed or moved. It has no appearance if the box was removed.
 pub data Version { round: Int, appearance: Appearance? }
 
+pub type Approval = not_yet | given | lost(round: Int)
+
 pub type Edition {
   pub readonly appearance: Appearance? = none,
+  pub readonly page: Page? = none,  // A box that's removed stays on its last page's checklist.
   pub readonly versions: List<Version> = [],
+  pub readonly approval: Approval = :not_yet,
 }
 
 pub Edition is Bytes
 
 pub fn Edition.new() -> Edition { Edition {} }
 
+pub fn Edition.text(self) -> Text? { @appearance?.text }
+
 pub fn Edition.take_proof(edit self, round: Int, appearance: Appearance?) {
+  claim @appearance == appearance
+
+  // An approval lasts exactly as long as the text stays the same, wherever the box is.
+  claim (@approval is :given) == (old @approval is :given and appearance?.text == (old self).text())
+
   if appearance == @appearance { return }
+  if appearance?.text != @text() and @approval is :given { @approval = :lost(round) }
+  if appearance is some(shown) { @page = shown.page }
   @versions.push(Version { round, appearance })
   @appearance = appearance
 }
+
+// Approves the text as it stands, or the removal of a box that's gone.
+pub fn Edition.approve(edit self) { @approval = :given }

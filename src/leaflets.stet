@@ -1,6 +1,6 @@
 // All that's remembered about a leaflet, and the changes that commands make to it.
 import bytes { Bytes }
-import ./editions { Appearance, Language }
+import ./editions { Appearance, Edition, Language, Page }
 import ./products { Product }
 
 // Why a command wasn't carried out, in words for the user.
@@ -53,4 +53,30 @@ fn Leaflet.latest_proof(self) -> Proof {
   }
 
   proof
+}
+
+// Which editions to approve. Each part that's given narrows the choice.
+pub data Selection { names: List<Text> = [], page: Page? = none, language: Language? = none }
+
+// Approves all of the selected editions or none, and returns how many there are.
+pub fn Leaflet.approve(edit self, selection: Selection) -> Int {
+  var chosen = List<(Text, Language)>()
+  names = if selection.names.is_empty() { @products.keys() } else { Set.of(selection.names).keys() }
+  for name in names {
+    product = @product(name)
+    languages = Language.all.filter(language => selection.has(language, product.edition(language)))
+    if languages.is_empty() and not selection.names.is_empty() {
+      fail Refusal { message: "box {name} isn't on that page or in that language" }
+    }
+
+    for language in languages { chosen.push((name, language)) }
+  }
+
+  if chosen.is_empty() { fail Refusal { message: "there are no boxes on that page" } }
+  for (name, language) in chosen { @products[name].edition(language).approve() }
+  chosen.size
+}
+
+fn Selection.has(self, language: Language, edition: Edition) -> Bool {
+  edition.page is some(page) and (@page else page) == page and (@language else language) == language
 }

@@ -4,8 +4,10 @@ import cli
 import io
 import printf
 import system
+import ./checklist
+import ./editions { Language, Page }
 import ./history
-import ./leaflets { Leaflet, Proof, Refusal }
+import ./leaflets { Leaflet, Proof, Refusal, Selection }
 import ./sheets
 
 // Follows requested corrections across the proofs of a leaflet in German, French and Italian.
@@ -15,18 +17,33 @@ data Options {
 }
 
 type Command =
-  | proof(csv: Files)   // add a round, from the columns page, box, language and text
-  | history(box: Text)  // print a box's text in every round
+  | proof(csv: Files)     // add a round, from the columns page, box, language and text
+  | checklist(Checklist)  // print what's done and what's left on each page
+  | approve(Approve)      // approve boxes as they stand
+  | history(box: Text)    // print a box's text in every round
 
 type Files = List<cli.File> where it.size > 0
 
+data Checklist {
+  page: Page?,  // only this page
+}
+
+data Approve {
+  boxes: List<Text>,
+  page: Page?,          // the boxes on this page
+  language: Language?,  // only this edition
+} where boxes.size > 0 or page is not none, "name some boxes, or a --page"
+
 Options is cli.Cli { leaflet as "LEAFLET", command as "COMMAND" }
+Approve is cli.Cli { boxes as "BOX", language as "--language" }
 
 // Returns the lines to print.
 fn run(options: Options) -> List<Text> {
   path = options.leaflet.path()
   match options.command {
     :proof(files) => add_round(path, files)
+    :checklist(Checklist { page }) => checklist.lines(load(path), page)
+    :approve(choice) => approve(path, choice)
     :history(box) => history.of_box(load(path), sheets.box_name(box))
   }
 }
@@ -45,6 +62,15 @@ fn add_round(path: Path, files: [cli.File]) -> List<Text> {
     }
 
     ["Round {leaflet.round} added."]
+  })
+}
+
+fn approve(path: Path, choice: Approve) -> List<Text> {
+  names = choice.boxes.map(box => sheets.box_name(box))
+  selection = Selection { names, page: choice.page, language: choice.language }
+  change(path, (edit leaflet) => {
+    count = leaflet.approve(selection)
+    ["Approved {count.with_noun("text", "texts")} as of round {leaflet.round}."]
   })
 }
 

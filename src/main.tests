@@ -1,5 +1,7 @@
 // These tests run the real main on a simulated machine.
-import server/scenarios { CommandResult, check_all_or_nothing, read_file, run_command, write_file }
+import server/scenarios {
+  CommandResult, check_all_or_nothing, check_concurrent, read_file, run_command, write_file,
+}
 
 const first_proof = """
   page;box;language;text
@@ -118,5 +120,83 @@ test "whatever fails, a round is added whole or not at all" with scenarios {
   with_leaflet(() => {
     write_file("next.csv", first_proof.replace("1.60", "1.50"))
     check_all_or_nothing("w proof next.csv", reads: ["w history milk"])
+  })
+}
+
+// Returns the items on one page's checklist, without the headings.
+fn items_on(page: Int) -> List<Text> {
+  output("checklist --page {page}")
+    .lines()
+    .filter(line => line.starts_with("    "))
+    .map(line => copy line.trim())
+}
+
+test "the checklist has a section for each page" with scenarios {
+  with_leaflet(() => {
+    expect output("approve --page 2") == "Approved 3 texts as of round 1.\n"
+    expect output("approve apples --language fr") == "Approved 1 text as of round 1.\n"
+    expect output("checklist") == """
+      Checklist after round 1
+
+      Page 1: 1 to do
+        apples
+          [ ] DE, IT: to be approved
+          [x] FR: approved
+
+      Page 2: ready to print
+        milk
+          [x] DE, FR, IT: approved
+
+      Leaflet: 1 to do
+
+      """
+    expect refusal("checklist --page 3") == "there's no page 3"
+    expect refusal("approve --page 3") == "there are no boxes on that page"
+    expect refusal("approve apples eggs") == "there's no box eggs"
+    expect refusal("approve apples milk --page 1")
+      == "box milk isn't on that page or in that language"
+    expect run_command("w approve").exit_code == 2
+  })
+}
+
+test "moving a box keeps its approval" with scenarios {
+  with_leaflet(() => {
+    _ = output("approve milk")
+    _ = prove_with([
+      ("text\n", "text;position\n"),
+      (".95\n", ".95;\n"),
+      (",95\n", ",95;\n"),
+      ("1.60", "1.60;top"),
+      ("2;milk", "7;milk"),
+    ])
+    expect items_on(7) == ["[x] DE, FR, IT: approved"]
+    expect output("history milk").contains("round 2, page 7, top")
+  })
+}
+
+test "any change removes an approval, and changing back doesn't restore it" with scenarios {
+  with_leaflet(() => {
+    _ = output("approve milk")
+    _ = prove_with([("Lait 1 l", each("Lait  1 l", "lait 1 l", "Lait 1\u{a0}l", "Lait 1 l."))])
+    _ = prove_with([])
+    expect items_on(2)
+      == ["[x] DE, IT: approved", "[ ] FR: to be approved again, since the text changed in round 2"]
+  })
+}
+
+table Concurrent | command: Str {
+  proof          | "w proof next.csv"
+  approve_apples | "w approve apples"
+  approve_milk   | "w approve milk"
+  checklist      | "w checklist"
+}
+
+test "two commands at once act as if one ran after the other" (
+  first: Concurrent,
+  second: Concurrent,
+) with scenarios {
+  with_leaflet(() => {
+    write_file("next.csv", first_proof.replace("Milch", "Vollmilch"))
+    check_concurrent(first.command, second.command, reads: ["w checklist"])
   })
 }

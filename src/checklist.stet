@@ -1,0 +1,72 @@
+// The checklist for each page.
+import ./editions { Edition, Language, Page }
+import ./leaflets { Leaflet, Refusal }
+import ./products { Product }
+
+data Item { is_done: Bool, text: Text }
+
+pub fn lines(leaflet: Leaflet, only_page: Page?) -> List<Text> {
+  var pages = names_by_page(leaflet).entry_list()
+  if only_page is some(page) {
+    pages.retain(entry => entry.key == page)
+    if pages.is_empty() { fail Refusal { message: "there's no page {page}" } }
+  }
+
+  var printed: List<Text> = ["Checklist after round {leaflet.round}"], total_open = 0
+  for entry in pages.sorted_by(entry => entry.key) {
+    var page_lines = List<Text>(), open = 0
+    for name in entry.value {
+      page_lines.push("  {name}")
+      for item in items(leaflet.product(name), entry.key) {
+        page_lines.push("    [{if item.is_done { "x" } else { " " }}] {item.text}")
+        if not item.is_done { open += 1 }
+      }
+    }
+
+    printed += ["", "Page {entry.key}: {verdict(open)}"]
+    printed += page_lines
+    total_open += open
+  }
+
+  if only_page is none { printed += ["", "Leaflet: {verdict(total_open)}"] }
+  printed
+}
+
+fn verdict(open: Int) -> Text {
+  if open == 0 { "ready to print" } else { "{open} to do" }
+}
+
+// A box is on several pages if its editions are.
+fn names_by_page(leaflet: Leaflet) -> Map<Page, List<Text>> {
+  var names = Map<Page, List<Text>>()
+  for name, product in leaflet.products {
+    for page in Set.of(Language.all.filter_map(language => product.edition(language).page)) {
+      names.get_or_insert(page, []).push(name)
+    }
+  }
+
+  names
+}
+
+fn items(product: Product, page: Page) -> List<Item> {
+  languages = Language.all.filter(language => product.edition(language).page == page)
+  approval_items(product, languages)
+}
+
+// Editions whose approval stands the same way share a line.
+fn approval_items(product: Product, languages: [Language]) -> List<Item> {
+  var items = List<Item>()
+  for approval, group in languages.group_by(language => product.edition(language).approval) {
+    labels = group.map(language => language.label).join(", ")
+    items.push(Item {
+      is_done: approval is :given,
+      text: match approval {
+        :not_yet => "{labels}: to be approved"
+        :given => "{labels}: approved"
+        :lost(round) => "{labels}: to be approved again, since the text changed in round {round}"
+      },
+    })
+  }
+
+  items
+}
