@@ -33,6 +33,32 @@ pub fn prices(tokens: [Token]) -> List<Token> {
   tokens.filter_map(token => token.price.map(amount => Token { text: amount, price: amount }))
 }
 
+// A loose comparison sees only the wording. It takes all kinds of space to be the same, and both
+// kinds of apostrophe, since reviewers type the plain ones. It also takes any two prices to be the
+// same, since their amounts are followed separately.
+pub type Comparison = loose | exact
+
+pub fn Comparison.equates(self, a: Token, b: Token) -> Bool {
+  if a.text == b.text { return true }
+  self is :loose
+    and ((a.price is not none and b.price is not none)
+      or plain_char(a) is some(c) and c == plain_char(b))
+}
+
+pub fn Comparison.equates_all(self, a: [Token], b: [Token]) -> Bool {
+  a.size == b.size and every at in 0..a.size { @equates(a[at], b[at]) }
+}
+
+// Returns the character on a keyboard that stands for this one.
+pub fn plain(c: Char) -> Char {
+  if c.is_space() { ' ' } else if c == '’' { '\'' } else { c }
+}
+
+fn plain_char(token: Token) -> Char? {
+  (c, size) = try token.text.decode_char(0)
+  if size == token.text.size { plain(c) } else { none }
+}
+
 fn token_end(chars: [Char], start: Int) -> Int {
   if is_at(chars, start, is_word_char) { return run_end(chars, start, is_word_char) }
   if is_at(chars, start, is_digit) { return number_end(chars, start) }
@@ -89,13 +115,13 @@ fn price_at(texts: [Text], at: Int) -> Text? {
 // Reads a token as francs and centimes. They stay text, so that no number is too long.
 fn amount(token: Str) -> (Text, Text?)? {
   if not token.chars.any(is_digit) { return none }
-  var plain = ""
+  var digits = ""
   for c in token.chars {
     if is_group_mark(c) { continue }
-    plain.push_char(if is_dash(c) { '-' } else if is_decimal_mark(c) { '.' } else { c })
+    digits.push_char(if is_dash(c) { '-' } else if is_decimal_mark(c) { '.' } else { c })
   }
 
-  (whole, fraction) = plain.cut('.')
+  (whole, fraction) = digits.cut('.')
   francs: Text = if whole == "-" { "0" } else { whole }
   centimes = fraction else return (francs, none)
   if centimes.chars.all(is_dash) { return (francs, "00") }

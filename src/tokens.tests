@@ -28,3 +28,13 @@ test "splitting loses nothing" (text: Text) {
   expect join(split(text)) == text
   expect split(text).all(token => not token.text.is_empty())
 }
+
+test "a loose comparison sees only the wording" {
+  typed = split("l'unité 4.95")
+  expect Comparison.loose.equates_all(typed, split("l’unité\n3,50"))
+  expect not Comparison.exact.equates_all(typed, split("l’unité 4.95"))
+  expect not Comparison.loose.equates_all(
+    typed,
+    split(each("l'unite 4.95", "l'unité  4.95", "l'unité 495")),
+  )
+}

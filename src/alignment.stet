@@ -1,0 +1,91 @@
+// Finds the known parts of a text again after it has been edited.
+//
+// The text is cut where the parts' edit distances add up to the least. All parts are placed at
+// once, so that two corrections side by side can't be mistaken for each other.
+import ./tokens { Comparison, Token }
+
+// What an edit costs in each kind of part. An edit is about 1,000, and the small differences only
+// settle ties: which of two neighbors gets a token that was added or lost between them.
+pub table Role | insertion: Int | deletion: Int | substitution: Int {
+  plain        | 1000           | 1000          | 1500
+  greedy       | 990            | 990           | 1490  // Takes tokens that were added beside it.
+  modest       | 1010           | 990           | 1490  // Leaves those to its neighbors.
+}
+
+// A part may have any of its readings. The first wins a tie.
+pub data Pattern { readings: Readings, role: Role, comparison: Comparison }
+pub type Readings = List<List<Token>> where it.size > 0
+
+// The cheapest way to reach a position in the text, and where its last part began.
+data Route { cost: Int, start: Size }
+
+const unreachable = 1 << 60
+
+// Returns the part of `text` for each pattern.
+pub fn cut(text: [Token], patterns: [Pattern]) -> List<List<Token>> {
+  require patterns.size > 0
+
+  // The parts are the whole text, in order.
+  claim result.size == patterns.size
+  claim result.flat_map(part => part) == text
+
+  starts = best_starts(text, patterns)
+  var parts = List<List<Token>>(), end: Size = text.size
+  for index in reverse 0..patterns.size {
+    invariant end <= text.size and parts.flat_map(part => part) == text[end..]
+    invariant index > 0 or end == 0
+    start = if index == 0 { 0 } else { starts[index][end] }
+    parts.insert(0, text[start..end])
+    end = start
+  }
+
+  parts
+}
+
+// For each pattern and each position where its part might end, returns where it would then start.
+fn best_starts(text: [Token], patterns: [Pattern]) -> List<List<Size>> {
+  var costs = List.filled_by(text.size + 1, end => if end == 0 { 0 } else { unreachable })
+  var starts = List<List<Size>>()
+  for pattern in patterns {
+    var best = extend(costs, text, pattern, pattern.readings[0])
+    for reading in pattern.readings[1..] {
+      for end, route in extend(costs, text, pattern, reading) {
+        if route.cost + 1 < best[end].cost { best[end] = Route { ..route, cost: route.cost + 1 } }
+      }
+    }
+
+    costs = best.map(route => route.cost)
+    starts.push(best.map(route => route.start))
+  }
+
+  starts
+}
+
+// Levenshtein's algorithm, started from the costs of the earlier parts in place of from zero.
+fn extend(costs: [Int], text: [Token], pattern: Pattern, reading: [Token]) -> List<Route> {
+  role = pattern.role
+  var row = List.filled_by(costs.size, start => Route { cost: costs[start], start })
+  for end in 1..row.size {
+    row[end] = cheaper(row[end], row[end - 1].plus(role.insertion))
+  }
+
+  for token in reading {
+    var diagonal = row[0]
+    row[0] = row[0].plus(role.deletion)
+    for end in 1..row.size {
+      is_match = pattern.comparison.equates(token, text[end - 1])
+      paired = diagonal.plus(if is_match { 0 } else { role.substitution })
+      diagonal = row[end]
+      row[end] =
+        cheaper(paired, cheaper(row[end].plus(role.deletion), row[end - 1].plus(role.insertion)))
+    }
+  }
+
+  row
+}
+
+fn Route.plus(self, cost: Int) -> Route { Route { ..self, cost: @cost + cost } }
+
+fn cheaper(a: Route, b: Route) -> Route {
+  if b.cost < a.cost { b } else { a }
+}
