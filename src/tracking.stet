@@ -1,0 +1,138 @@
+// Follows the places of corrections through the versions of a text.
+//
+// A text is kept in pieces. Each correction has a marked piece, and the unmarked pieces between
+// them remember what they're expected to say. Every new version is cut along those expectations,
+// and not along the version before it, so one garbled round doesn't make the marks lose their way.
+import bytes { Bytes }
+import ./alignment { Pattern, Role }
+import ./tokens { Comparison, Token }
+
+// A box's wording and its prices are tracked apart, since only the prices are the same in all
+// languages, and either may be corrected without disturbing the other.
+pub table Layer | comparison: Comparison {
+  wording       | :loose
+  prices        | :exact
+}
+
+// Asks for the tokens in start..end to become `wanted`.
+pub data Edit { start: Size, end: Size, wanted: List<Token>, comparison: Comparison }
+
+pub data Mark {
+  number: Int,  // The correction that it belongs to.
+  wanted: List<Token>,
+  original: List<Token>,
+  comparison: Comparison,
+  was_applied: Bool = false,  // In any earlier round.
+}
+
+// The first and the last piece are unmarked, and so is every other one, even if it's empty.
+pub data Piece { shown: List<Token>, expected: List<Token>, mark: Mark? = none }
+
+// What a correction's place shows.
+pub type Reading = requested | unchanged | reverted | different
+
+// Where a mark is in the text.
+pub data Span { mark: Mark, start: Size, end: Size }
+
+pub type TrackedText { layer: Layer, pub readonly pieces: List<Piece> }
+
+pub TrackedText is Bytes
+
+pub fn TrackedText.new(layer: Layer, text: [Token]) -> TrackedText {
+  TrackedText { layer, pieces: [Piece { shown: text, expected: text }] }
+}
+
+pub fn TrackedText.text(self) -> List<Token> { @pieces.flat_map(piece => piece.shown) }
+
+// Moves on to the next version of the text.
+pub fn TrackedText.follow(edit self, text: [Token]) {
+  claim @text() == text
+
+  if text == @text() { return }
+  parts = alignment.cut(text, @pieces.map(piece => piece.pattern(@layer)))
+  for index, edit piece in @pieces {
+    if piece.reading() is some(:requested) and edit piece.mark is some(mark) {
+      mark.was_applied = true
+    }
+
+    piece.shown = parts[index]
+  }
+}
+
+fn Piece.pattern(self, layer: Layer) -> Pattern {
+  mark = @mark
+    else return Pattern { readings: [@expected], role: :plain, comparison: layer.comparison }
+
+  // A word beside a correction may be left over from it, but a price beside a price is another one.
+  is_price_swap = layer is :prices and mark.wanted.size == mark.original.size
+  role: Role = if is_price_swap { :modest } else { :greedy }
+  Pattern { readings: [mark.wanted, mark.original], role, comparison: mark.comparison }
+}
+
+// Returns none for an unmarked piece.
+pub fn Piece.reading(self) -> Reading? {
+  claim (result is some(:requested))
+    == (@mark is some(mark) and mark.comparison.equates_all(@shown, mark.wanted))
+
+  mark = try @mark
+  if mark.comparison.equates_all(@shown, mark.wanted) { return :requested }
+  if not mark.comparison.equates_all(@shown, mark.original) { return :different }
+  if mark.was_applied { :reverted } else { :unchanged }
+}
+
+pub fn TrackedText.piece_of(self, number: Int) -> read Piece? {
+  @pieces.first_where(piece => piece.mark is some(mark) and mark.number == number)
+}
+
+pub fn TrackedText.spans(self) -> List<Span> {
+  var spans = List<Span>(), start = 0
+  for piece in @pieces {
+    end = start + piece.shown.size
+    if piece.mark is some(mark) { spans.push(Span { mark, start, end }) }
+    start = end
+  }
+
+  spans
+}
+
+// Two insertions at one point overlap too, since nothing says which comes first.
+pub fn Span.overlaps(self, change: Edit) -> Bool {
+  (@start < change.end and change.start < @end) or (@start == change.start and @end == change.end)
+}
+
+pub fn TrackedText.add_mark(edit self, number: Int, change: Edit) {
+  require not @spans().any(span => span.overlaps(change))
+
+  var offset = 0
+  for index in 0..@pieces.size {
+    piece = @pieces[index]
+    if piece.mark is none and offset <= change.start and change.end <= offset + piece.shown.size {
+      within = Edit { ..change, start: change.start - offset, end: change.end - offset }
+      @pieces = @pieces[..index] + piece.split(number, within, @layer) + @pieces[index + 1..]
+      return
+    }
+
+    offset += piece.shown.size
+  }
+
+  panic("an edit that overlaps no mark lies within an unmarked piece")
+}
+
+// Splits an unmarked piece in three. What it was expected to say is shared out among them.
+fn Piece.split(self, number: Int, change: Edit, layer: Layer) -> List<Piece> {
+  before = copy @shown[..change.start]
+  original = copy @shown[change.start..change.end]
+  after = copy @shown[change.end..]
+  expected = alignment.cut(@expected, [
+    Pattern { readings: [before], role: :plain, comparison: layer.comparison },
+    Pattern { readings: [original, change.wanted], role: :modest, comparison: layer.comparison },
+    Pattern { readings: [after], role: :plain, comparison: layer.comparison },
+  ])
+
+  mark = Mark { number, wanted: change.wanted, original, comparison: change.comparison }
+  [
+    Piece { shown: before, expected: expected[0] },
+    Piece { shown: original, expected: expected[1], mark },
+    Piece { shown: after, expected: expected[2] },
+  ]
+}
