@@ -1,7 +1,8 @@
 // The checklist for each page.
 import ./editions { Edition, Language, Page }
-import ./leaflets { Leaflet, Refusal }
+import ./leaflets { Leaflet }
 import ./products { Product }
+import ./refusals { Refusal }
 
 data Item { is_done: Bool, text: Text }
 

@@ -1,7 +1,7 @@
 // Reports on what has happened over the rounds.
+import ./display { place, quoted }
 import ./editions { Language }
 import ./leaflets { Leaflet }
-import ./wording { place, quoted }
 
 // Lists each round in which a box changed or moved.
 pub fn of_box(leaflet: Leaflet, name: Str) -> List<Text> {

@@ -2,9 +2,7 @@
 import bytes { Bytes }
 import ./editions { Appearance, Edition, Language, Page }
 import ./products { Product }
-
-// Why a command wasn't carried out, in words for the user.
-pub data Refusal { message: Text }
+import ./refusals { Refusal }
 
 // One round's boxes, by their name and language.
 pub type Proof = Map<(Text, Language), Appearance>

@@ -7,7 +7,8 @@ import system
 import ./checklist
 import ./editions { Language, Page }
 import ./history
-import ./leaflets { Leaflet, Proof, Refusal, Selection }
+import ./leaflets { Leaflet, Proof, Selection }
+import ./refusals { Refusal }
 import ./sheets
 
 // Follows requested corrections across the proofs of a leaflet in German, French and Italian.

@@ -2,7 +2,8 @@
 import csv
 import unicode
 import ./editions { Appearance, Language, Page }
-import ./leaflets { Proof, Refusal }
+import ./leaflets { Proof }
+import ./refusals { Refusal }
 
 data BoxRow { page: Page, box: Text, language: Text, text: Text, position: Text = "" }
 BoxRow is csv.Csv

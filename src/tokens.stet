@@ -9,6 +9,8 @@ pub data Token {
   price: Text? = none,  // The amount in one spelling, such as "5.00" for "5.–".
 }
 
+pub fn Token.is_space(self) -> Bool { @text.chars.all(c => c.is_space()) }
+
 const currencies: List<Text> = ["chf", "fr", "sfr", "franken", "franc", "francs", "franchi"]
 const units: List<Text> = ["%", "g", "kg", "l", "cl", "dl", "ml", "m", "cm", "mm"]
 

@@ -1,0 +1,118 @@
+// Works out which tokens a reviewer's request changes.
+import ./display { quoted }
+import ./editions { Language }
+import ./refusals { Refusal }
+import ./tokens { Comparison, Token }
+import ./tracking { Edit }
+
+// Replace `quote` with `replacement`, in one edition of one box.
+pub data Request { box: Text, language: Language, quote: Text, replacement: Text }
+
+// A request may change the wording, the prices or both.
+pub data Edits { wording: Edit?, prices: Edit? }
+
+pub fn Request.edits(self, text: [Token]) -> Edits {
+  (start, end) = @place_in(text)
+  corrected = tokens.split(tokens.join(text[..start]) + @replacement + tokens.join(text[end..]))
+  prices = difference(
+    tokens.prices(text),
+    tokens.prices(corrected),
+    tokens.prices(text[end..]).size,
+    :exact,
+  )
+
+  // Compare exactly only if the request is about something that a loose comparison doesn't see.
+  is_subtle = special_chars(@quote) != special_chars(@replacement)
+    or (prices is none and Comparison.loose.equates_all(text, corrected))
+  wording = difference(text, corrected, text.size - end, if is_subtle { :exact } else { :loose })
+  if @quote == @replacement or (wording is none and prices is none) {
+    fail Refusal { message: "the request changes nothing" }
+  }
+
+  Edits { wording, prices }
+}
+
+fn special_chars(text: Str) -> List<Char> { text.chars.filter(c => tokens.plain(c) != c) }
+
+// Returns the range of tokens to replace.
+fn Request.place_in(self, text: [Token]) -> (Size, Size) {
+  if @quote.is_empty() and not text.is_empty() {
+    fail Refusal {
+      message: "old is empty. To add words, quote a word beside them in both old and new",
+    }
+  }
+
+  places = occurrences(text, @quote)
+  [(start, end)] = places else {
+    problem = if places.is_empty() { "isn't in" } else { "is {places.size} times in" }
+    advice = if places.is_empty() { "Quote whole words" } else { "Quote more of it" }
+    fail Refusal { message: "{quoted(@quote)} {problem} {quoted(tokens.join(text))}. {advice}" }
+  }
+
+  if @replacement.is_empty() { with_spare_space(text, start, end) } else { (start, end) }
+}
+
+// Finds a quote as whole tokens, whatever spaces and apostrophes it was typed with.
+pub fn occurrences(text: [Token], quote: Str) -> List<(Size, Size)> {
+  typed = text.map(token => as_typed(token.text))
+  sought = as_typed(quote)
+  var places = List<(Size, Size)>()
+  for start in 0..=typed.size {
+    var rest: Str = sought, end = start
+    while typed.get(end) is some(token) and rest.strip_prefix(token) is some(after) {
+      rest = after
+      end += 1
+    }
+
+    if rest.is_empty() { places.push((start, end)) }
+  }
+
+  places
+}
+
+fn as_typed(text: Str) -> Text {
+  var typed = ""
+  for c in text.chars { typed.push_char(tokens.plain(c)) }
+  typed
+}
+
+// Whoever deletes a word means one of the spaces around it too.
+fn with_spare_space(text: [Token], start: Size, end: Size) -> (Size, Size) {
+  if start == end or text[start].is_space() or text[end - 1].is_space() { return (start, end) }
+  before = text.get(start - 1)
+  after = text.get(end)
+  ends_phrase =
+    after is none or (after is some(next) and (next.is_space() or next.text is "," | "."))
+  if before is some(previous) and previous.is_space() and ends_phrase { return (start - 1, end) }
+  if before is none and after is some(next) and next.is_space() { return (start, end + 1) }
+  (start, end)
+}
+
+// Returns the part that differs, leaving out the words that were only quoted to show the place.
+// The `unquoted` tokens at the end are matched first, so that the edit stays inside the quote.
+fn difference(before: [Token], after: [Token], unquoted: Size, comparison: Comparison) -> Edit? {
+  shorter = min(before.size, after.size)
+  tail = shared_suffix(before, after, min(unquoted, shorter), comparison)
+  var prefix = 0
+  while prefix < shorter - tail and comparison.equates(before[prefix], after[prefix]) {
+    prefix += 1
+  }
+
+  suffix = shared_suffix(before, after, shorter - prefix, comparison)
+  if before.size == after.size and prefix + suffix == shorter { return none }
+  Edit {
+    start: prefix,
+    end: before.size - suffix,
+    wanted: after[prefix..after.size - suffix],
+    comparison,
+  }
+}
+
+fn shared_suffix(a: [Token], b: [Token], limit: Size, comparison: Comparison) -> Size {
+  var size = 0
+  while size < limit and comparison.equates(a[a.size - 1 - size], b[b.size - 1 - size]) {
+    size += 1
+  }
+
+  size
+}

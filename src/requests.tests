@@ -1,0 +1,54 @@
+// Writes the edits as [old>new], first in the text and then in its list of prices.
+fn edits_of(text: Str, quote: Str, replacement: Str) -> Text {
+  all = tokens.split(text)
+  edits = Request { box: "a", language: :de, quote, replacement }.edits(all)
+  "{drawn(all, edits.wording)}|{drawn(tokens.prices(all), edits.prices)}"
+}
+
+fn drawn(text: [Token], change: Edit?) -> Text {
+  some(Edit { start, end, wanted, .. }) = change else return ""
+  middle = "[{tokens.join(text[start..end])}>{tokens.join(wanted)}]"
+  tokens.join(text[..start]) + middle + tokens.join(text[end..])
+}
+
+test "words that only show the place aren't part of the edit" {
+  expect edits_of("rot oder rot", "oder rot", "oder blau") == "rot oder [rot>blau]|"
+  expect edits_of("Bio Äpfel", "Bio", "Bio Suisse") == "Bio[> Suisse] Äpfel|"
+  expect edits_of("Bio Äpfel", "Äpfel", "rote Äpfel") == "Bio [>rote ]Äpfel|"
+  expect edits_of("500g", "500g", "500 g") == "500[> ]g|"
+  expect edits_of("", "", "Neu") == "[>Neu]|"
+}
+
+test "a deleted word takes a space with it" {
+  expect edits_of("Äpfel rot süss", "rot", "") == "Äpfel[ rot>] süss|"
+  expect edits_of("Äpfel rot, süss", "rot", "") == "Äpfel[ rot>], süss|"
+  expect edits_of("Bio Äpfel", "Bio", "") == "[Bio >]Äpfel|"
+  expect edits_of("nur Bio-Äpfel", "Bio-", "") == "nur [Bio->]Äpfel|"
+}
+
+test "prices are told apart from wording" {
+  expect edits_of("4.95 statt 14.95", "4.95", "3.95") == "|[4.95>3.95]14.95"
+  expect edits_of("nur 4.95", "nur 4.95", "jetzt 4.–") == "[nur>jetzt] 4.95|[4.95>4.00]"
+  expect edits_of("4.95", "4.95", "4.95 statt 5.95") == "4.95[> statt 5.95]|4.95[>5.95]"
+  expect edits_of("4,95", "4,95", "4.95") == "[4,95>4.95]|"
+}
+
+test "special spaces and apostrophes needn't be typed, but can be requested" {
+  expect edits_of("l’ete\nchaud", "l'ete chaud", "l'été chaud") == "l’[ete>été]\nchaud|"
+  expect edits_of("l'ete", "l'ete", "l’été") == "l['ete>’été]|"
+  expect edits_of("1 kg", "1 kg", "1\u{a0}kg") == "1[ >\u{a0}]kg|"
+}
+
+test "a request has to name one place, and change it" {
+  expect edits_of("Eis", "Ei", "Eier") fails Refusal {
+    message: `"Ei" isn't in "Eis". Quote whole words`,
+  }
+
+  expect edits_of("a a", "a", "b") fails Refusal {
+    message: `"a" is 2 times in "a a". Quote more of it`,
+  }
+
+  expect edits_of("a", "a", "a") fails Refusal { message: "the request changes nothing" }
+  expect edits_of("a\nb", "a b", "a b") fails Refusal { message: "the request changes nothing" }
+  expect edits_of("a", "", "b") fails Refusal { .. }
+}
