@@ -1,4 +1,6 @@
 // The checklist for each page.
+import ./corrections { Correction }
+import ./display { demand, quoted }
 import ./editions { Edition, Language, Page }
 import ./leaflets { Leaflet }
 import ./products { Product }
@@ -13,12 +15,13 @@ pub fn lines(leaflet: Leaflet, only_page: Page?) -> List<Text> {
     if pages.is_empty() { fail Refusal { message: "there's no page {page}" } }
   }
 
+  corrections = leaflet.corrections.group_by(correction => correction.request.box)
   var printed: List<Text> = ["Checklist after round {leaflet.round}"], total_open = 0
   for entry in pages.sorted_by(entry => entry.key) {
     var page_lines = List<Text>(), open = 0
     for name in entry.value {
       page_lines.push("  {name}")
-      for item in items(leaflet.product(name), entry.key) {
+      for item in items(leaflet.product(name), corrections.get(name) else [], entry.key) {
         page_lines.push("    [{if item.is_done { "x" } else { " " }}] {item.text}")
         if not item.is_done { open += 1 }
       }
@@ -49,9 +52,27 @@ fn names_by_page(leaflet: Leaflet) -> Map<Page, List<Text>> {
   names
 }
 
-fn items(product: Product, page: Page) -> List<Item> {
+fn items(product: Product, corrections: [Correction], page: Page) -> List<Item> {
   languages = Language.all.filter(language => product.edition(language).page == page)
-  approval_items(product, languages)
+  corrections
+      .filter(correction => correction.languages().any(language => languages.has(language)))
+      .map(correction => correction_item(correction, product))
+    + approval_items(product, languages)
+}
+
+fn correction_item(correction: Correction, product: Product) -> Item {
+  status = correction.status
+  detail = if status is :different { " ({found_instead(correction, product)})" } else { "" }
+  Item {
+    is_done: not status.is_open,
+    text: "#{correction.number} {demand(correction)}: {status.label}{detail}",
+  }
+}
+
+fn found_instead(correction: Correction, product: Product) -> Text {
+  edition = product.edition(correction.request.language)
+  text = edition.text() else return "the box is gone"
+  "it reads {quoted(text)}"
 }
 
 // Editions whose approval stands the same way share a line.

@@ -1,5 +1,6 @@
 // How texts and places are written in reports.
 import unicode
+import ./corrections { Correction }
 import ./editions { Appearance }
 
 // Quotes a text on one line. Spaces that look like ordinary ones are made visible, since a change
@@ -24,4 +25,14 @@ pub fn quoted(text: Str) -> Text {
 pub fn place(appearance: Appearance) -> Text {
   position = if appearance.position.is_empty() { "" } else { ", {appearance.position}" }
   "page {appearance.page}{position}"
+}
+
+// What a correction asks for, without its number or its box.
+pub fn demand(correction: Correction) -> Text {
+  request = correction.request
+  "{request.language.label} {quoted(request.quote)} → {quoted(request.replacement)}"
+}
+
+pub fn title(correction: Correction) -> Text {
+  "#{correction.number} {correction.request.box} {demand(correction)}"
 }

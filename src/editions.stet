@@ -1,5 +1,7 @@
 // One product box in one language, as the rounds have shown it.
 import bytes { Bytes }
+import ./tokens
+import ./tracking { Edit, Reading, TrackedText }
 
 pub table Language | label: Str {
   de               | "DE"
@@ -22,6 +24,8 @@ pub type Edition {
   pub readonly page: Page? = none,  // A box that's removed stays on its last page's checklist.
   pub readonly versions: List<Version> = [],
   pub readonly approval: Approval = :not_yet,
+  // Stays as it was if the box goes.
+  pub readonly wording: TrackedText = TrackedText(:wording, []),
 }
 
 pub Edition is Bytes
@@ -38,10 +42,24 @@ pub fn Edition.take_proof(edit self, round: Int, appearance: Appearance?) {
 
   if appearance == @appearance { return }
   if appearance?.text != @text() and @approval is :given { @approval = :lost(round) }
-  if appearance is some(shown) { @page = shown.page }
+  if appearance is some(shown) {
+    @wording.follow(tokens.split(shown.text))
+    if @versions.is_empty() { @wording.settle() }
+    @page = shown.page
+  }
+
   @versions.push(Version { round, appearance })
   @appearance = appearance
 }
 
 // Approves the text as it stands, or the removal of a box that's gone.
 pub fn Edition.approve(edit self) { @approval = :given }
+
+pub fn Edition.add_mark(edit self, number: Int, change: Edit) { @wording.add_mark(number, change) }
+
+// Says what a correction's place shows, or returns none if the box isn't in the latest round.
+pub fn Edition.reading(self, number: Int) -> Reading? {
+  if @appearance is none { return none }
+  piece = @wording.piece_of(number) else panic("a correction that's followed has a mark")
+  piece.reading()
+}

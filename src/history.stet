@@ -1,5 +1,5 @@
 // Reports on what has happened over the rounds.
-import ./display { place, quoted }
+import ./display { place, quoted, title }
 import ./editions { Language }
 import ./leaflets { Leaflet }
 
@@ -18,4 +18,16 @@ pub fn of_box(leaflet: Leaflet, name: Str) -> List<Text> {
   }
 
   lines
+}
+
+// Lists every correction, with its status now and the rounds in which that changed.
+pub fn of_corrections(leaflet: Leaflet) -> List<Text> {
+  if leaflet.corrections.is_empty() { return ["No corrections have been requested."] }
+  leaflet.corrections.flat_map(correction => {
+    steps = correction.history.map(change => {
+      "round {change.round} {if change.status is :pending { "requested" } else { change.status.label }}"
+    })
+
+    ["{title(correction)}: {correction.status.label}", "  {steps.join(", ")}"]
+  })
 }

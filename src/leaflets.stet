@@ -1,8 +1,11 @@
 // All that's remembered about a leaflet, and the changes that commands make to it.
 import bytes { Bytes }
+import ./corrections { Correction }
 import ./editions { Appearance, Edition, Language, Page }
 import ./products { Product }
 import ./refusals { Refusal }
+import ./requests { Request }
+import ./tracking { Edit, TrackedText }
 
 // One round's boxes, by their name and language.
 pub type Proof = Map<(Text, Language), Appearance>
@@ -10,17 +13,27 @@ pub type Proof = Map<(Text, Language), Appearance>
 pub type Leaflet {
   pub readonly round: Size,  // The latest round, counting from 1.
   pub readonly products: Map<Text, Product>,
+  pub readonly corrections: List<Correction>,
 }
 
 pub Leaflet is Bytes { is_saved = true }
 
-pub fn Leaflet.new() -> Leaflet { Leaflet { round: 0, products: Map() } }
+pub fn Leaflet.new() -> Leaflet { Leaflet { round: 0, products: Map(), corrections: [] } }
 
 pub fn Leaflet.product(self, name: Str) -> read Product {
   @products.get(name) else fail Refusal { message: "there's no box {name}" }
 }
 
-// Returns false for a proof that has nothing new, so that a repeated command adds no round.
+pub fn Leaflet.correction(self, number: Int) -> read Correction {
+  if not 1 <= number <= @corrections.size {
+    fail Refusal { message: "there's no correction #{number}" }
+  }
+
+  @corrections[number - 1]
+}
+
+// Returns false if there's nothing new to decide, so that a repeated command adds no round. A proof
+// that comes back unchanged after a request is a round, in which the request was missed.
 pub fn Leaflet.add_round(edit self, proof: Proof) -> Bool {
   for language in Language.all {
     if not proof.any((key, _) => key.1 == language) {
@@ -30,13 +43,18 @@ pub fn Leaflet.add_round(edit self, proof: Proof) -> Bool {
     }
   }
 
-  if proof == @latest_proof() { return false }
+  is_awaited = @corrections.any(correction => correction.status is :pending)
+  if not is_awaited and proof == @latest_proof() { return false }
   @round += 1
   for (name, _), _ in proof { _ = @products.get_or_insert(name, Product {}) }
   for name, edit product in @products {
     for language in Language.all {
       product.edition(language).take_proof(@round, proof.get((name, language)))
     }
+  }
+
+  for edit correction in @corrections {
+    correction.judge(@products[correction.request.box], @round)
   }
 
   true
@@ -51,6 +69,55 @@ fn Leaflet.latest_proof(self) -> Proof {
   }
 
   proof
+}
+
+// The correction that a request became, or the one that it repeats.
+pub type Filing = added(Int) | repeated(Int)
+
+pub fn Leaflet.file_request(edit self, request: Request) -> List<Filing> {
+  edition = @product(request.box).edition(request.language)
+  if edition.appearance is none {
+    fail Refusal { message: "box {request.box} isn't in the {request.language.label} edition" }
+  }
+
+  earlier = @filed_before(request, edition)
+  if not earlier.is_empty() { return earlier.map(number => :repeated(number)) }
+  change = request.edits(edition.wording.text()).wording
+    else fail Refusal { message: "only wording can be corrected" }
+  [@file_wording(request, change)]
+}
+
+// Finds the corrections that this very row made, since reviewers send their growing list again.
+// Once they're closed, the row is a new request if the same error has turned up in another place.
+fn Leaflet.filed_before(self, request: Request, edition: Edition) -> List<Int> {
+  numbers = edition.wording.spans()
+    .map(span => span.mark.number)
+    .filter(number => @corrections[number - 1].request == request)
+  is_open = numbers.any(number => @corrections[number - 1].status.is_open)
+  if is_open or not request.finds_error_in(edition.wording.text()) { numbers } else { [] }
+}
+
+fn Leaflet.file_wording(edit self, request: Request, change: Edit) -> Filing {
+  wording = @products[request.box].edition(request.language).wording
+  if @repeated_by(change, wording) is some(number) { return :repeated(number) }
+  @check_is_free(change, wording)
+  number = @corrections.size + 1
+  @products[request.box].edition(request.language).add_mark(number, change)
+  @corrections.push(Correction(number, request, @round))
+  :added(number)
+}
+
+fn Leaflet.repeated_by(self, change: Edit, tracked: TrackedText) -> Int? {
+  tracked.spans()
+    .filter(span => tracked.repeats(change, span))
+    .map(span => span.mark.number)
+    .first_where(number => @corrections[number - 1].status.is_open)
+}
+
+fn Leaflet.check_is_free(self, change: Edit, tracked: TrackedText) {
+  if tracked.spans().first_where(span => span.overlaps(change)) is some(span) {
+    fail Refusal { message: "correction #{span.mark.number} asks for something else there" }
+  }
 }
 
 // Which editions to approve. Each part that's given narrows the choice.
@@ -71,6 +138,17 @@ pub fn Leaflet.approve(edit self, selection: Selection) -> Int {
   }
 
   if chosen.is_empty() { fail Refusal { message: "there are no boxes on that page" } }
+  is_chosen = Set.of(chosen)
+  for correction in @corrections {
+    box = correction.request.box
+    if correction.status.is_open
+        and correction.languages().any(language => is_chosen.has((box, language))) {
+      fail Refusal {
+        message: "box {box} can't be approved while correction #{correction.number} is open",
+      }
+    }
+  }
+
   for (name, language) in chosen { @products[name].edition(language).approve() }
   chosen.size
 }

@@ -5,6 +5,8 @@ import io
 import printf
 import system
 import ./checklist
+import ./corrections { Status }
+import ./display { title }
 import ./editions { Language, Page }
 import ./history
 import ./leaflets { Leaflet, Proof, Selection }
@@ -18,10 +20,12 @@ data Options {
 }
 
 type Command =
-  | proof(csv: Files)     // add a round, from the columns page, box, language and text
-  | checklist(Checklist)  // print what's done and what's left on each page
-  | approve(Approve)      // approve boxes as they stand
-  | history(box: Text)    // print a box's text in every round
+  | proof(csv: Files)       // add a round, from the columns page, box, language and text
+  | request(csv: cli.File)  // ask for corrections, from the columns box, language, old and new
+  | checklist(Checklist)    // print what's done and what's left on each page
+  | approve(Approve)        // approve boxes as they stand
+  | corrections             // print every correction, and its status over the rounds
+  | history(box: Text)      // print a box's text in every round
 
 type Files = List<cli.File> where it.size > 0
 
@@ -43,8 +47,10 @@ fn run(options: Options) -> List<Text> {
   path = options.leaflet.path()
   match options.command {
     :proof(files) => add_round(path, files)
+    :request(file) => file_requests(path, file)
     :checklist(Checklist { page }) => checklist.lines(load(path), page)
     :approve(choice) => approve(path, choice)
+    :corrections => history.of_corrections(load(path))
     :history(box) => history.of_box(load(path), sheets.box_name(box))
   }
 }
@@ -62,7 +68,39 @@ fn add_round(path: Path, files: [cli.File]) -> List<Text> {
       return ["This is the same proof as round {leaflet.round}, so no round was added."]
     }
 
-    ["Round {leaflet.round} added."]
+    counts = Status.all.filter_map(status => {
+      count = leaflet.corrections.count(correction => correction.status == status)
+      if count == 0 { none } else { "  {count} {status.label}" }
+    })
+
+    ["Round {leaflet.round} added."] + counts
+  })
+}
+
+// Files all of the requests or none. It reports every row that's wrong, and not just the first.
+fn file_requests(path: Path, file: cli.File) -> List<Text> {
+  requests = sheets.read_requests(io.read_text(file.path())) catch Refusal(refusal) {
+    fail Refusal { message: "{file}: {refusal.message}" }
+  }
+
+  change(path, (edit leaflet) => {
+    var lines = List<Text>(), problems = List<Text>()
+    for (line, request) in requests {
+      filings = leaflet.file_request(request) catch refusal {
+        problems.push("{file}: line {line}: {refusal.message}")
+        continue
+      }
+
+      for filing in filings {
+        lines.push(match filing {
+          :added(number) => "Added {title(leaflet.correction(number))}"
+          :repeated(number) => "Line {line} repeats {title(leaflet.correction(number))}"
+        })
+      }
+    }
+
+    if not problems.is_empty() { fail Refusal { message: problems.join("\n") } }
+    if lines.is_empty() { ["There are no requests in {file}."] } else { lines }
   })
 }
 
@@ -107,7 +145,10 @@ fn main() -> u8 {
   options = cli.read<Options>("leaflet") catch e { return cli.report(e) }
   lines = run(options) catch e {
     return match e {
-      Refusal(refusal) => io.report(1, "leaflet: {system.unquoted_line(refusal.message)}")
+      Refusal(refusal) => {
+        for line in refusal.message.lines() { Log.line("leaflet: {system.unquoted_line(line)}") }
+        1
+      }
       io.Error(problem) => io.report(2, "leaflet: {problem}")
     }
   }

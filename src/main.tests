@@ -184,8 +184,83 @@ test "any change removes an approval, and changing back doesn't restore it" with
   })
 }
 
+// Writes the rows to a file, and returns the command that requests them.
+fn request(rows: Str) -> Text {
+  write_file("requests.csv", "box;language;old;new\n{rows}")
+  "request requests.csv"
+}
+
+test "a correction keeps its number while it's missed, made wrongly, made and undone"
+    with scenarios {
+  with_leaflet(() => {
+    expect output(request("apples;de;Aepfel;Äpfel"))
+      == "Added #1 apples DE \"Aepfel\" → \"Äpfel\"\n"
+    item = `#1 DE "Aepfel" → "Äpfel"`
+    expect items_on(1)[0] == "[ ] {item}: waiting for the next proof"
+    expect prove_with([]) == "Round 2 added.\n  1 missed\n"
+    expect refusal("approve --page 1") == "box apples can't be approved while correction #1 is open"
+    _ = output("approve apples --language fr")
+    _ = prove_with([("Aepfel", "Apfel")])
+    expect items_on(1)[0]
+      == "[ ] {item}: applied differently (it reads \"Apfel rot, 1 kg, 4.95 statt 5.95\")"
+    _ = prove_with([("Aepfel", "Äpfel")])
+    expect items_on(1)[0] == "[x] {item}: applied"
+    _ = output("approve apples")
+    _ = prove_with([])
+    expect output("corrections") == """
+      #1 apples DE "Aepfel" → "Äpfel": undone
+        round 1 requested, round 2 missed, round 3 applied differently, round 4 applied, round 5 undone
+
+      """
+  })
+}
+
+test "a deletion isn't applied by losing the whole box" with scenarios {
+  with_leaflet(() => {
+    _ = output(request("milk;it;Latte;"))
+    _ = prove_with([("2;milk;it;Latte 1 l 1.60", "")])
+    expect items_on(2)[0] == `[ ] #1 IT "Latte" → "": applied differently (the box is gone)`
+    expect refusal(request("milk;it;1 l;2 l")).ends_with("box milk isn't in the IT edition")
+    _ = prove_with([])
+    expect items_on(2)[0] == `[ ] #1 IT "Latte" → "": missed`
+  })
+}
+
+test "a request that's made again gets no new number" with scenarios {
+  with_leaflet(() => {
+    rows = "apples;de;Aepfel;Äpfel\nmilk;de;Milch;Bio Milch"
+    _ = output(request(rows))
+    _ = prove_with([("Aepfel", "Apfel")])
+    expect output(request("apples;de;Apfel rot;Äpfel rot")).starts_with("Line 2 repeats #1 ")
+    _ = prove_with([("Aepfel", "Äpfel"), ("Milch", "Bio Milch")])
+    expect output(request(rows)) == """
+      Line 2 repeats #1 apples DE "Aepfel" → "Äpfel"
+      Line 3 repeats #2 milk DE "Milch" → "Bio Milch"
+
+      """
+
+    // The same error in another place is another correction.
+    _ = prove_with([("Aepfel", "Äpfel"), ("statt 5.95", "statt 5.95 Aepfel")])
+    expect output(request("apples;de;Aepfel;Äpfel")).starts_with("Added #3 ")
+  })
+}
+
+test "requests with a mistake are refused whole, and every mistake is named" with scenarios {
+  with_leaflet(() => {
+    expect refusal(
+      request("milk;de;Milch;Rahm\neggs;de;a;b\nmilk;de;Milch 1;Butter 1\nmilk;fr;Milch;x")
+    ) == """
+      requests.csv: line 3: there's no box eggs
+      leaflet: requests.csv: line 4: correction #1 asks for something else there
+      leaflet: requests.csv: line 5: "Milch" isn't in "Lait 1 l 1.60". Quote whole words
+      """
+    expect output("corrections") == "No corrections have been requested.\n"
+  })
+}
+
 table Concurrent | command: Str {
   proof          | "w proof next.csv"
+  request        | "w request requests.csv"
   approve_apples | "w approve apples"
   approve_milk   | "w approve milk"
   checklist      | "w checklist"
@@ -197,6 +272,7 @@ test "two commands at once act as if one ran after the other" (
 ) with scenarios {
   with_leaflet(() => {
     write_file("next.csv", first_proof.replace("Milch", "Vollmilch"))
+    _ = request("milk;de;Milch;Vollmilch")
     check_concurrent(first.command, second.command, reads: ["w checklist"])
   })
 }

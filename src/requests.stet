@@ -32,6 +32,15 @@ pub fn Request.edits(self, text: [Token]) -> Edits {
   Edits { wording, prices }
 }
 
+// Says whether the text has the quote, other than inside the replacement, as "Bio Suisse" has
+// "Bio".
+pub fn Request.finds_error_in(self, text: [Token]) -> Bool {
+  corrected = if @replacement.is_empty() { [] } else { occurrences(text, @replacement) }
+  not @quote.is_empty() and occurrences(text, @quote).any(((start, end)) => {
+    not corrected.any(((from, to)) => from <= start and end <= to)
+  })
+}
+
 fn special_chars(text: Str) -> List<Char> { text.chars.filter(c => tokens.plain(c) != c) }
 
 // Returns the range of tokens to replace.
@@ -53,7 +62,7 @@ fn Request.place_in(self, text: [Token]) -> (Size, Size) {
 }
 
 // Finds a quote as whole tokens, whatever spaces and apostrophes it was typed with.
-pub fn occurrences(text: [Token], quote: Str) -> List<(Size, Size)> {
+fn occurrences(text: [Token], quote: Str) -> List<(Size, Size)> {
   typed = text.map(token => as_typed(token.text))
   sought = as_typed(quote)
   var places = List<(Size, Size)>()

@@ -1,16 +1,20 @@
-// Reads the CSV files that designers supply.
+// Reads the CSV files that designers and reviewers supply.
 import csv
 import unicode
 import ./editions { Appearance, Language, Page }
 import ./leaflets { Proof }
 import ./refusals { Refusal }
+import ./requests { Request }
 
 data BoxRow { page: Page, box: Text, language: Text, text: Text, position: Text = "" }
 BoxRow is csv.Csv
 
+data RequestRow { box: Text, language: Text, quote: Text, replacement: Text }
+RequestRow is csv.Csv { quote as "old", replacement as "new" }
+
 // Adds one file's boxes, since a round may come in several files.
 pub fn read_boxes(edit proof: Proof, sheet: Str) {
-  each_row<BoxRow>(sheet, optional: ["position"], row => {
+  each_row<BoxRow>(sheet, optional: ["position"], (_, row) => {
     name = box_name(row.box)
     language = language_named(row.language)
     if proof.has((name, language)) {
@@ -25,15 +29,35 @@ pub fn read_boxes(edit proof: Proof, sheet: Str) {
   })
 }
 
+// Returns each request with its line.
+pub fn read_requests(sheet: Str) -> List<(Int, Request)> {
+  var found = List<(Int, Request)>()
+  each_row<RequestRow>(sheet, optional: [], (line, row) => {
+    found.push(
+      (
+        line,
+        Request {
+          box: box_name(row.box),
+          language: language_named(row.language),
+          quote: normalized(row.quote),
+          replacement: normalized(row.replacement),
+        },
+      )
+    )
+  })
+
+  found
+}
+
 // Passes on each row that isn't blank, and adds its line to a refusal.
-fn each_row<Row: csv.Csv + Owned>(sheet: Str, optional: [Str], handle: fn(Row) fails Refusal) {
+fn each_row<Row: csv.Csv + Owned>(sheet: Str, optional: [Str], handle: fn(Int, Row) fails Refusal) {
   {
     // The header alone decides the separator, since the texts are full of commas.
     var reader = csv.named_reader(sheet, csv.guess_separator(sheet.cut('\n').0))
     reader.rename_columns(name => name.trim().lower_ascii())
     while reader.next() {
       if reader.row.all(cell => cell.is_blank()) { continue }
-      handle(reader.decode<Row>(csv.RecordOptions {
+      handle(reader.line, reader.decode<Row>(csv.RecordOptions {
         allow_missing: optional,
       })) catch Refusal(refusal) {
         fail Refusal { message: "line {reader.line}: {refusal.message}" }

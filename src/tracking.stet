@@ -59,6 +59,11 @@ pub fn TrackedText.follow(edit self, text: [Token]) {
   }
 }
 
+// Takes the text as it stands to be what's expected from now on.
+pub fn TrackedText.settle(edit self) {
+  for edit piece in @pieces { piece.expected = piece.shown }
+}
+
 fn Piece.pattern(self, layer: Layer) -> Pattern {
   mark = @mark
     else return Pattern { readings: [@expected], role: :plain, comparison: layer.comparison }
@@ -135,4 +140,13 @@ fn Piece.split(self, number: Int, change: Edit, layer: Layer) -> List<Piece> {
     Piece { shown: original, expected: expected[1], mark },
     Piece { shown: after, expected: expected[2] },
   ]
+}
+
+// Says whether an edit asks for the same text as a mark already does, however it's quoted.
+pub fn TrackedText.repeats(self, change: Edit, span: Span) -> Bool {
+  text = @text()
+  change.comparison.equates_all(
+    text[..change.start] + change.wanted + text[change.end..],
+    text[..span.start] + span.mark.wanted + text[span.end..],
+  )
 }
