@@ -14,11 +14,14 @@ pub type Leaflet {
   pub readonly round: Size,  // The latest round, counting from 1.
   pub readonly products: Map<Text, Product>,
   pub readonly corrections: List<Correction>,
+  filed: Map<Request, List<Int>>,  // The corrections that each reviewer's row stands for.
 }
 
 pub Leaflet is Bytes { is_saved = true }
 
-pub fn Leaflet.new() -> Leaflet { Leaflet { round: 0, products: Map(), corrections: [] } }
+pub fn Leaflet.new() -> Leaflet {
+  Leaflet { round: 0, products: Map(), corrections: [], filed: Map() }
+}
 
 pub fn Leaflet.product(self, name: Str) -> read Product {
   @products.get(name) else fail Refusal { message: "there's no box {name}" }
@@ -72,39 +75,45 @@ fn Leaflet.latest_proof(self) -> Proof {
 }
 
 // The correction that a request became, or the one that it repeats.
-pub type Filing = added(Int) | repeated(Int)
+pub data Filing { number: Int, is_new: Bool }
 
 pub fn Leaflet.file_request(edit self, request: Request) -> List<Filing> {
   edition = @product(request.box).edition(request.language)
+  if @filed.get(request) is some(numbers) {
+    @check_is_resent(request, numbers, edition)
+    return numbers.map(number => Filing { number, is_new: false })
+  }
+
   if edition.appearance is none {
     fail Refusal { message: "box {request.box} isn't in the {request.language.label} edition" }
   }
 
-  earlier = @filed_before(request, edition)
-  if not earlier.is_empty() { return earlier.map(number => :repeated(number)) }
   change = request.edits(edition.wording.text()).wording
     else fail Refusal { message: "only wording can be corrected" }
-  [@file_wording(request, change)]
+  filings: List<Filing> = [@file_wording(request, change)]
+  @filed[request] = filings.map(filing => filing.number)
+  filings
 }
 
-// Finds the corrections that this very row made, since reviewers send their growing list again.
-// Once they're closed, the row is a new request if the same error has turned up in another place.
-fn Leaflet.filed_before(self, request: Request, edition: Edition) -> List<Int> {
-  numbers = edition.wording.spans()
-    .map(span => span.mark.number)
-    .filter(number => @corrections[number - 1].request == request)
+// Reviewers send their growing list again. But an old row may by now match another place, and then
+// either guess is harmful: to drop a new request, or to change words that nobody meant.
+fn Leaflet.check_is_resent(self, request: Request, numbers: [Int], edition: Edition) {
   is_open = numbers.any(number => @corrections[number - 1].status.is_open)
-  if is_open or not request.finds_error_in(edition.wording.text()) { numbers } else { [] }
+  if not is_open and request.finds_error_in(edition.wording.text()) {
+    fail Refusal {
+      message: "this row was correction #{numbers[0]}. Remove it, or quote more words to ask anew",
+    }
+  }
 }
 
 fn Leaflet.file_wording(edit self, request: Request, change: Edit) -> Filing {
   wording = @products[request.box].edition(request.language).wording
-  if @repeated_by(change, wording) is some(number) { return :repeated(number) }
+  if @repeated_by(change, wording) is some(number) { return Filing { number, is_new: false } }
   @check_is_free(change, wording)
   number = @corrections.size + 1
   @products[request.box].edition(request.language).add_mark(number, change)
   @corrections.push(Correction(number, request, @round))
-  :added(number)
+  Filing { number, is_new: true }
 }
 
 fn Leaflet.repeated_by(self, change: Edit, tracked: TrackedText) -> Int? {

@@ -92,10 +92,8 @@ fn file_requests(path: Path, file: cli.File) -> List<Text> {
       }
 
       for filing in filings {
-        lines.push(match filing {
-          :added(number) => "Added {title(leaflet.correction(number))}"
-          :repeated(number) => "Line {line} repeats {title(leaflet.correction(number))}"
-        })
+        verb = if filing.is_new { "Added" } else { "Line {line} repeats" }
+        lines.push("{verb} {title(leaflet.correction(filing.number))}")
       }
     }
 
