@@ -1,6 +1,6 @@
 // The checklist for each page.
 import ./corrections { Correction }
-import ./display { demand, quoted }
+import ./display { amounts, demand, quoted }
 import ./editions { Edition, Language, Page }
 import ./leaflets { Leaflet }
 import ./products { Product }
@@ -62,14 +62,31 @@ fn items(product: Product, corrections: [Correction], page: Page) -> List<Item> 
 
 fn correction_item(correction: Correction, product: Product) -> Item {
   status = correction.status
-  detail = if status is :different { " ({found_instead(correction, product)})" } else { "" }
+  detail = match correction.kind {
+    :wording if status is :different => " ({wording_found(correction, product)})"
+    :price(_, _) if status is :different | :partial | :undone =>
+      " ({prices_found(correction, product)})"
+    else => ""
+  }
+
   Item {
     is_done: not status.is_open,
     text: "#{correction.number} {demand(correction)}: {status.label}{detail}",
   }
 }
 
-fn found_instead(correction: Correction, product: Product) -> Text {
+fn prices_found(correction: Correction, product: Product) -> Text {
+  for_each_edition(product, edition => {
+    piece = edition.piece_of(:prices, correction.number) else return "no box"
+    amounts(piece.shown.map(price => price.text))
+  })
+}
+
+fn for_each_edition(product: Product, describe: fn(Edition) -> Text) -> Text {
+  Language.all.map(language => "{language.label} {describe(product.edition(language))}").join(", ")
+}
+
+fn wording_found(correction: Correction, product: Product) -> Text {
   edition = product.edition(correction.request.language)
   text = edition.text() else return "the box is gone"
   "it reads {quoted(text)}"

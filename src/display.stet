@@ -30,7 +30,14 @@ pub fn place(appearance: Appearance) -> Text {
 // What a correction asks for, without its number or its box.
 pub fn demand(correction: Correction) -> Text {
   request = correction.request
-  "{request.language.label} {quoted(request.quote)} → {quoted(request.replacement)}"
+  match correction.kind {
+    :wording => "{request.language.label} {quoted(request.quote)} → {quoted(request.replacement)}"
+    :price(from, to) => "price {amounts(from)} → {amounts(to)}"
+  }
+}
+
+pub fn amounts(prices: [Text]) -> Text {
+  if prices.is_empty() { "none" } else { prices.join(" ") }
 }
 
 pub fn title(correction: Correction) -> Text {

@@ -1,7 +1,7 @@
 // One product box in one language, as the rounds have shown it.
 import bytes { Bytes }
 import ./tokens
-import ./tracking { Edit, Reading, TrackedText }
+import ./tracking { Edit, Layer, Piece, TrackedText }
 
 pub table Language | label: Str {
   de               | "DE"
@@ -24,8 +24,10 @@ pub type Edition {
   pub readonly page: Page? = none,  // A box that's removed stays on its last page's checklist.
   pub readonly versions: List<Version> = [],
   pub readonly approval: Approval = :not_yet,
-  // Stays as it was if the box goes.
+
+  // These stay as they were if the box is removed, in case it comes back.
   pub readonly wording: TrackedText = TrackedText(:wording, []),
+  pub readonly prices: TrackedText = TrackedText(:prices, []),
 }
 
 pub Edition is Bytes
@@ -43,8 +45,10 @@ pub fn Edition.take_proof(edit self, round: Int, appearance: Appearance?) {
   if appearance == @appearance { return }
   if appearance?.text != @text() and @approval is :given { @approval = :lost(round) }
   if appearance is some(shown) {
-    @wording.follow(tokens.split(shown.text))
-    if @versions.is_empty() { @wording.settle() }
+    text = tokens.split(shown.text)
+    @wording.follow(text)
+    @prices.follow(tokens.prices(text))
+    if @versions.is_empty() { @settle() }
     @page = shown.page
   }
 
@@ -55,11 +59,27 @@ pub fn Edition.take_proof(edit self, round: Int, appearance: Appearance?) {
 // Approves the text as it stands, or the removal of a box that's gone.
 pub fn Edition.approve(edit self) { @approval = :given }
 
-pub fn Edition.add_mark(edit self, number: Int, change: Edit) { @wording.add_mark(number, change) }
+fn Edition.settle(edit self) {
+  @wording.settle()
+  @prices.settle()
+}
 
-// Says what a correction's place shows, or returns none if the box isn't in the latest round.
-pub fn Edition.reading(self, number: Int) -> Reading? {
+pub fn Edition.tracked(self, layer: Layer) -> read TrackedText {
+  match layer {
+    :wording => @wording
+    :prices => @prices
+  }
+}
+
+pub fn Edition.add_mark(edit self, layer: Layer, number: Int, change: Edit) {
+  match layer {
+    :wording => @wording.add_mark(number, change)
+    :prices => @prices.add_mark(number, change)
+  }
+}
+
+// Returns a correction's place, or none if the box isn't in the latest round.
+pub fn Edition.piece_of(self, layer: Layer, number: Int) -> read Piece? {
   if @appearance is none { return none }
-  piece = @wording.piece_of(number) else panic("a correction that's followed has a mark")
-  piece.reading()
+  @tracked(layer).piece_of(number) else panic("a correction that's followed has a mark")
 }

@@ -1,11 +1,11 @@
 // All that's remembered about a leaflet, and the changes that commands make to it.
 import bytes { Bytes }
-import ./corrections { Correction }
+import ./corrections { Correction, Kind }
 import ./editions { Appearance, Edition, Language, Page }
 import ./products { Product }
 import ./refusals { Refusal }
 import ./requests { Request }
-import ./tracking { Edit, TrackedText }
+import ./tracking { Edit, Layer, TrackedText }
 
 // One round's boxes, by their name and language.
 pub type Proof = Map<(Text, Language), Appearance>
@@ -74,7 +74,7 @@ fn Leaflet.latest_proof(self) -> Proof {
   proof
 }
 
-// The correction that a request became, or the one that it repeats.
+// A correction that a request became or repeats. There are two if it changes wording and prices.
 pub data Filing { number: Int, is_new: Bool }
 
 pub fn Leaflet.file_request(edit self, request: Request) -> List<Filing> {
@@ -88,9 +88,10 @@ pub fn Leaflet.file_request(edit self, request: Request) -> List<Filing> {
     fail Refusal { message: "box {request.box} isn't in the {request.language.label} edition" }
   }
 
-  change = request.edits(edition.wording.text()).wording
-    else fail Refusal { message: "only wording can be corrected" }
-  filings: List<Filing> = [@file_wording(request, change)]
+  edits = request.edits(edition.wording.text())
+  var filings = List<Filing>()
+  if edits.wording is some(change) { filings.push(@file_edit(request, :wording, change)) }
+  if edits.prices is some(change) { filings.push(@file_edit(request, :prices, change)) }
   @filed[request] = filings.map(filing => filing.number)
   filings
 }
@@ -106,14 +107,36 @@ fn Leaflet.check_is_resent(self, request: Request, numbers: [Int], edition: Edit
   }
 }
 
-fn Leaflet.file_wording(edit self, request: Request, change: Edit) -> Filing {
-  wording = @products[request.box].edition(request.language).wording
-  if @repeated_by(change, wording) is some(number) { return Filing { number, is_new: false } }
-  @check_is_free(change, wording)
-  number = @corrections.size + 1
-  @products[request.box].edition(request.language).add_mark(number, change)
-  @corrections.push(Correction(number, request, @round))
-  Filing { number, is_new: true }
+fn Leaflet.file_edit(edit self, request: Request, layer: Layer, change: Edit) -> Filing {
+  product = @products[request.box]
+  quoted = product.edition(request.language).tracked(layer)
+  if @repeated_by(change, quoted) is some(number) { return Filing { number, is_new: false } }
+
+  correction = Correction(@corrections.size + 1, request, kind_of(layer, change, quoted), @round)
+  var changes = List<(Language, Edit)>()
+  for language in correction.languages() {
+    tracked = product.edition(language).tracked(layer)
+    here = if language == request.language { change } else { quoted.carry_over(change, tracked) }
+    @check_is_free(here, tracked)
+    changes.push((language, here))
+  }
+
+  for (language, here) in changes {
+    @products[request.box].edition(language).add_mark(layer, correction.number, here)
+  }
+
+  @corrections.push(correction)
+  Filing { number: correction.number, is_new: true }
+}
+
+fn kind_of(layer: Layer, change: Edit, tracked: TrackedText) -> Kind {
+  match layer {
+    :wording => :wording
+    :prices => :price(
+      from: tracked.text()[change.start..change.end].map(price => price.text),
+      to: change.wanted.map(price => price.text),
+    )
+  }
 }
 
 fn Leaflet.repeated_by(self, change: Edit, tracked: TrackedText) -> Int? {

@@ -260,6 +260,68 @@ test "requests with a mistake are refused whole, and every mistake is named" wit
   })
 }
 
+test "a price correction closes only when all three editions show it" with scenarios {
+  with_leaflet(() => {
+    expect output(request("apples;de;4.95;3.95\napples;fr;4,95;3,95"))
+      == "Added #1 apples price 4.95 → 3.95\nLine 3 repeats #1 apples price 4.95 → 3.95\n"
+    item = "#1 price 4.95 → 3.95"
+    _ = prove_with([("4.95", "3.95")])
+    expect items_on(1)[0]
+      == "[ ] {item}: applied in only some languages (DE 3.95, FR 4.95, IT 3.95)"
+    expect refusal("approve apples --language it").ends_with("while correction #1 is open")
+    _ = prove_with([("4.95", "3.95"), ("4,95", "13,95")])
+    expect items_on(1)[0].ends_with("(DE 3.95, FR 13.95, IT 3.95)")
+    _ = prove_with([("4.95", "3.95"), ("1;apples;fr", "1;pommes;fr"), ("4,95", "3,95")])
+    expect items_on(1)[0].ends_with("(DE 3.95, FR no box, IT 3.95)")
+    _ = prove_with([("4.95", "3.95"), ("4,95", "3,95")])
+    expect items_on(1)[0] == "[x] {item}: applied"
+    _ = prove_with([("4.95 statt", "3.95 statt"), ("4,95", "3,95")])
+    expect items_on(1)[0] == "[ ] {item}: undone (DE 3.95, FR 3.95, IT 4.95)"
+  })
+}
+
+test "the new price in place of another one doesn't count" with scenarios {
+  with_leaflet(() => {
+    _ = output(request("apples;it;4.95;3.95"))
+    expect prove_with([("5.95", "3.95"), ("5,95", "3,95")]).contains("1 missed")
+    expect prove_with([("5.95", "X"), ("4.95", "5.95"), ("X", "3.95"), ("4,95", "3,95")])
+      .contains("1 applied in only some languages")
+  })
+}
+
+test "a price may take the value that its neighbor had" with scenarios {
+  with_leaflet(() => {
+    _ = output(request("apples;de;4.95;3.95\napples;de;5.95;4.95"))
+    expect prove_with([("4.95", "3.95"), ("4,95", "3,95"), ("5.95", "4.95"), ("5,95", "4,95")])
+      == "Round 2 added.\n  2 applied\n"
+  })
+}
+
+test "a price is found in an edition that orders its prices differently" with scenarios {
+  with_leaflet(() => {
+    french = "4,95 au lieu de 5,95"
+    _ = prove_with([(french, each("avant 5,95, maintenant 4,95", "avant 5,95, maintenant 3,95"))])
+    _ = output(request("apples;de;4.95;3.95"))
+    expect prove_with([("4.95", "3.95"), (french, "avant 5,95, maintenant 3,95")])
+      == "Round 3 added.\n  1 applied\n"
+  })
+}
+
+test "a request for words and a price makes a correction of each" with scenarios {
+  with_leaflet(() => {
+    expect output(request("milk;de;1.60;1.60 statt 1.90")) == """
+      Added #1 milk DE "1.60" → "1.60 statt 1.90"
+      Added #2 milk price none → 1.90
+
+      """
+    _ = prove_with([("Milch 1 l 1.60", "Milch 1 l 1.60 statt 1.90")])
+    expect items_on(2)[0].starts_with("[x] #1")
+    expect items_on(2)[1].ends_with("only some languages (DE 1.90, FR none, IT none)")
+    expect refusal(request("milk;fr;1.60;1.60 au lieu de 1.80"))
+      .ends_with("correction #2 asks for something else there")
+  })
+}
+
 table Concurrent | command: Str {
   proof          | "w proof next.csv"
   request        | "w request requests.csv"

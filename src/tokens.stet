@@ -35,6 +35,11 @@ pub fn prices(tokens: [Token]) -> List<Token> {
   tokens.filter_map(token => token.price.map(amount => Token { text: amount, price: amount }))
 }
 
+// Compares two lists from `prices`, in any order.
+pub fn are_same_prices(a: [Token], b: [Token]) -> Bool {
+  a.map(price => price.text).sorted() == b.map(price => price.text).sorted()
+}
+
 // A loose comparison sees only the wording. It takes all kinds of space to be the same, and both
 // kinds of apostrophe, since reviewers type the plain ones. It also takes any two prices to be the
 // same, since their amounts are followed separately.

@@ -15,12 +15,19 @@ pub table Layer | comparison: Comparison {
 }
 
 // Asks for the tokens in start..end to become `wanted`.
-pub data Edit { start: Size, end: Size, wanted: List<Token>, comparison: Comparison }
+pub data Edit {
+  start: Size,
+  end: Size,
+  wanted: List<Token>,
+  comparison: Comparison,
+  other_errors: List<List<Token>> = [],
+}
 
 pub data Mark {
   number: Int,  // The correction that it belongs to.
   wanted: List<Token>,
   original: List<Token>,
+  other_errors: List<List<Token>> = [],  // Readings that were corrected elsewhere, or earlier.
   comparison: Comparison,
   was_applied: Bool = false,  // In any earlier round.
 }
@@ -68,10 +75,15 @@ fn Piece.pattern(self, layer: Layer) -> Pattern {
   mark = @mark
     else return Pattern { readings: [@expected], role: :plain, comparison: layer.comparison }
 
-  // A word beside a correction may be left over from it, but a price beside a price is another one.
-  is_price_swap = layer is :prices and mark.wanted.size == mark.original.size
-  role: Role = if is_price_swap { :modest } else { :greedy }
-  Pattern { readings: [mark.wanted, mark.original], role, comparison: mark.comparison }
+  role = mark_role(layer, mark.wanted, mark.original)
+  var readings: List<List<Token>> = [mark.wanted, mark.original]
+  readings += mark.other_errors
+  Pattern { readings, role, comparison: mark.comparison }
+}
+
+// A word beside a correction may be left over from it, but a price beside a price is another one.
+fn mark_role(layer: Layer, wanted: [Token], original: [Token]) -> Role {
+  if layer is :prices and wanted.size == original.size { :modest } else { :greedy }
 }
 
 // Returns none for an unmarked piece.
@@ -81,6 +93,7 @@ pub fn Piece.reading(self) -> Reading? {
 
   mark = try @mark
   if mark.comparison.equates_all(@shown, mark.wanted) { return :requested }
+  if mark.other_errors.any(error => mark.comparison.equates_all(@shown, error)) { return :reverted }
   if not mark.comparison.equates_all(@shown, mark.original) { return :different }
   if mark.was_applied { :reverted } else { :unchanged }
 }
@@ -134,7 +147,14 @@ fn Piece.split(self, number: Int, change: Edit, layer: Layer) -> List<Piece> {
     Pattern { readings: [after], role: :plain, comparison: layer.comparison },
   ])
 
-  mark = Mark { number, wanted: change.wanted, original, comparison: change.comparison }
+  mark = Mark {
+    number,
+    wanted: change.wanted,
+    original,
+    other_errors: change.other_errors.filter(error => error != original),
+    comparison: change.comparison,
+  }
+
   [
     Piece { shown: before, expected: expected[0] },
     Piece { shown: original, expected: expected[1], mark },
@@ -149,4 +169,43 @@ pub fn TrackedText.repeats(self, change: Edit, span: Span) -> Bool {
     text[..change.start] + change.wanted + text[change.end..],
     text[..span.start] + span.mark.wanted + text[span.end..],
   )
+}
+
+// Carries an edit of this list of prices over to another edition's, which may already differ.
+pub fn TrackedText.carry_over(self, change: Edit, other: TrackedText) -> Edit {
+  ours = @text()
+  theirs = other.text()
+  original = copy ours[change.start..change.end]
+  (start, end) = reordered_place(ours, change, theirs) else {
+    parts = alignment.cut(theirs, [
+      Pattern { readings: [ours[..change.start]], role: :plain, comparison: :exact },
+      Pattern {
+        readings: [change.wanted, original],
+        role: mark_role(:prices, change.wanted, original),
+        comparison: :exact,
+      },
+      Pattern { readings: [ours[change.end..]], role: :plain, comparison: :exact },
+    ])
+
+    (parts[0].size, parts[0].size + parts[1].size)
+  }
+
+  Edit { ..change, start, end, other_errors: [original] }
+}
+
+// A translation may name the same prices in another order, before the edit or after it.
+fn reordered_place(ours: [Token], change: Edit, theirs: [Token]) -> (Size, Size)? {
+  [original] = ours[change.start..change.end] else return none
+  [wanted] = change.wanted else return none
+  corrected = ours[..change.start] + change.wanted + ours[change.end..]
+  price = if tokens.are_same_prices(theirs, ours) {
+    original
+  } else if tokens.are_same_prices(theirs, corrected) {
+    wanted
+  } else {
+    return none
+  }
+
+  at = try theirs.find(price)
+  if theirs.count(each => each == price) == 1 { (at, at + 1) } else { none }
 }
