@@ -1,4 +1,5 @@
 // The checklist for each page.
+import ./changes { Change }
 import ./corrections { Correction }
 import ./display { amounts, demand, quoted }
 import ./editions { Edition, Language, Page }
@@ -57,6 +58,9 @@ fn items(product: Product, corrections: [Correction], page: Page) -> List<Item> 
   corrections
       .filter(correction => correction.languages().any(language => languages.has(language)))
       .map(correction => correction_item(correction, product))
+    + languages.flat_map(language => {
+      changes.unrequested(product.edition(language)).map(change => change_item(language, change))
+    })
     + approval_items(product, languages)
 }
 
@@ -90,6 +94,17 @@ fn wording_found(correction: Correction, product: Product) -> Text {
   edition = product.edition(correction.request.language)
   text = edition.text() else return "the box is gone"
   "it reads {quoted(text)}"
+}
+
+fn change_item(language: Language, change: Change) -> Item {
+  what = match change {
+    :added => "the box was added"
+    :removed => "the box was removed"
+    :wording(from, to) => "{quoted(from)} → {quoted(to)}"
+    :prices(from, to) => "prices {amounts(from)} → {amounts(to)}"
+  }
+
+  Item { is_done: false, text: "{language.label}, not requested: {what}" }
 }
 
 // Editions whose approval stands the same way share a line.

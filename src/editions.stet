@@ -24,6 +24,8 @@ pub type Edition {
   pub readonly page: Page? = none,  // A box that's removed stays on its last page's checklist.
   pub readonly versions: List<Version> = [],
   pub readonly approval: Approval = :not_yet,
+  // It came after the first round, and nobody has approved that.
+  pub readonly is_new: Bool = false,
 
   // These stay as they were if the box is removed, in case it comes back.
   pub readonly wording: TrackedText = TrackedText(:wording, []),
@@ -43,6 +45,8 @@ pub fn Edition.take_proof(edit self, round: Int, appearance: Appearance?) {
   claim (@approval is :given) == (old @approval is :given and appearance?.text == (old self).text())
 
   if appearance == @appearance { return }
+  is_arriving = @appearance is none and (@versions.is_empty() or @approval is :given)
+  if is_arriving and round > 1 { @is_new = true }
   if appearance?.text != @text() and @approval is :given { @approval = :lost(round) }
   if appearance is some(shown) {
     text = tokens.split(shown.text)
@@ -57,7 +61,11 @@ pub fn Edition.take_proof(edit self, round: Int, appearance: Appearance?) {
 }
 
 // Approves the text as it stands, or the removal of a box that's gone.
-pub fn Edition.approve(edit self) { @approval = :given }
+pub fn Edition.approve(edit self) {
+  @approval = :given
+  @is_new = false
+  if @appearance is not none { @settle() }
+}
 
 fn Edition.settle(edit self) {
   @wording.settle()

@@ -322,6 +322,60 @@ test "a request for words and a price makes a correction of each" with scenarios
   })
 }
 
+fn unrequested_on(page: Int) -> List<Text> {
+  items_on(page)
+    .filter(item => item.contains("not requested"))
+    .map(item => item.replace(", not requested", "").replace("[ ] ", ""))
+}
+
+test "a change that nobody requested is listed until it's taken back or approved" with scenarios {
+  with_leaflet(() => {
+    _ = output(request("apples;de;Aepfel;Äpfel"))
+    _ = prove_with([("Aepfel rot, 1 kg", "Äpfel rot, 2 kg"), ("di 5.95", "di 6.95")])
+    expect unrequested_on(1)
+      == [`DE: "rot, 1 kg" → "rot, 2 kg"`, "IT: prices 4.95 5.95 → 4.95 6.95"]
+    _ = prove_with([("Aepfel rot, 1 kg", "Äpfel rot, 2 kg")])
+    expect unrequested_on(1) == [`DE: "rot, 1 kg" → "rot, 2 kg"`]
+    _ = output("approve apples")
+    expect unrequested_on(1) == []
+    _ = prove_with([("Aepfel", "Äpfel")])
+    expect unrequested_on(1) == [`DE: "rot, 2 kg" → "rot, 1 kg"`]
+  })
+}
+
+test "a change that's hard to see is listed too" with scenarios {
+  with_leaflet(() => {
+    _ = prove_with([
+      ("Milch 1 l 1.60", "Milch 1\u{a0}l 1,60"),
+      ("Lait 1 l 1.60", "\"Lait\n1 l 1.60\""),
+    ])
+    expect unrequested_on(2)
+      == [`DE: "1 l" → "1<U+00A0>l"`, `DE: "l 1.60" → "l 1,60"`, `FR: "Lait 1" → "Lait⏎1"`]
+  })
+}
+
+test "a request to take a change back settles that change, and no other" with scenarios {
+  with_leaflet(() => {
+    _ = prove_with([("Mele rosse, 1 kg", "Mele, 2 kg"), ("invece", "in vece")])
+    _ = output(request("apples;it;Mele;Mele rosse\napples;it;2 kg;1 kg"))
+    _ = prove_with([("invece", "in vece")])
+    expect unrequested_on(1) == [`IT: "4.95 invece di" → "4.95 in vece di"`]
+  })
+}
+
+test "a box that's added or removed is a change" with scenarios {
+  with_leaflet(() => {
+    _ = prove_with([("2;milk", "2;cream")])
+    expect unrequested_on(2).map(item => item[4..]).chunks(3).map(three => three[2])
+      == ["the box was removed", "the box was added"]
+    _ = output("approve --page 2")
+    expect unrequested_on(2) == []
+    _ = prove_with([])
+    expect unrequested_on(2)[0] == "DE: the box was added"
+    expect unrequested_on(2)[3] == "DE: the box was removed"
+  })
+}
+
 table Concurrent | command: Str {
   proof          | "w proof next.csv"
   request        | "w request requests.csv"

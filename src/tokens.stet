@@ -11,6 +11,8 @@ pub data Token {
 
 pub fn Token.is_space(self) -> Bool { @text.chars.all(c => c.is_space()) }
 
+pub fn Token.is_word(self) -> Bool { @text.chars.any(c => is_word_char(c) or is_digit(c)) }
+
 const currencies: List<Text> = ["chf", "fr", "sfr", "franken", "franc", "francs", "franchi"]
 const units: List<Text> = ["%", "g", "kg", "l", "cl", "dl", "ml", "m", "cm", "mm"]
 

@@ -51,6 +51,11 @@ pub fn TrackedText.new(layer: Layer, text: [Token]) -> TrackedText {
 
 pub fn TrackedText.text(self) -> List<Token> { @pieces.flat_map(piece => piece.shown) }
 
+// The text as it would be if nothing had changed outside the corrections' places.
+pub fn TrackedText.expected(self) -> List<Token> {
+  @pieces.flat_map(piece => if piece.mark is none { piece.expected } else { piece.shown })
+}
+
 // Moves on to the next version of the text.
 pub fn TrackedText.follow(edit self, text: [Token]) {
   claim @text() == text
