@@ -61,6 +61,7 @@ fn items(product: Product, corrections: [Correction], page: Page) -> List<Item> 
     + languages.flat_map(language => {
       changes.unrequested(product.edition(language)).map(change => change_item(language, change))
     })
+    + difference_items(product)
     + approval_items(product, languages)
 }
 
@@ -105,6 +106,17 @@ fn change_item(language: Language, change: Change) -> Item {
   }
 
   Item { is_done: false, text: "{language.label}, not requested: {what}" }
+}
+
+// A difference can only be approved on purpose, and it's done once every edition has been.
+fn difference_items(product: Product) -> List<Item> {
+  if not product.editions_differ() { return [] }
+  prices = for_each_edition(product, edition => {
+    if edition.appearance is none { return "no box" }
+    amounts(edition.prices.text().map(price => price.text))
+  })
+
+  [Item { is_done: product.is_approved(), text: "the editions differ ({prices})" }]
 }
 
 // Editions whose approval stands the same way share a line.

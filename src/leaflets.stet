@@ -156,7 +156,7 @@ fn Leaflet.check_is_free(self, change: Edit, tracked: TrackedText) {
 pub data Selection { names: List<Text> = [], page: Page? = none, language: Language? = none }
 
 // Approves all of the selected editions or none, and returns how many there are.
-pub fn Leaflet.approve(edit self, selection: Selection) -> Int {
+pub fn Leaflet.approve(edit self, selection: Selection, may_differ: Bool = false) -> Int {
   var chosen = List<(Text, Language)>()
   names = if selection.names.is_empty() { @products.keys() } else { Set.of(selection.names).keys() }
   for name in names {
@@ -177,6 +177,14 @@ pub fn Leaflet.approve(edit self, selection: Selection) -> Int {
         and correction.languages().any(language => is_chosen.has((box, language))) {
       fail Refusal {
         message: "box {box} can't be approved while correction #{correction.number} is open",
+      }
+    }
+  }
+
+  for (name, _) in chosen {
+    if not may_differ and @products[name].editions_differ() {
+      fail Refusal {
+        message: "the editions of box {name} differ. If they're meant to, add --editions-differ",
       }
     }
   }

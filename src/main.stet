@@ -35,8 +35,9 @@ data Checklist {
 
 data Approve {
   boxes: List<Text>,
-  page: Page?,          // the boxes on this page
-  language: Language?,  // only this edition
+  page: Page?,            // the boxes on this page
+  language: Language?,    // only this edition
+  editions_differ: Bool,  // even if their prices differ, or one lacks the box
 } where boxes.size > 0 or page is not none, "name some boxes, or a --page"
 
 Options is cli.Cli { leaflet as "LEAFLET", command as "COMMAND" }
@@ -106,7 +107,7 @@ fn approve(path: Path, choice: Approve) -> List<Text> {
   names = choice.boxes.map(box => sheets.box_name(box))
   selection = Selection { names, page: choice.page, language: choice.language }
   change(path, (edit leaflet) => {
-    count = leaflet.approve(selection)
+    count = leaflet.approve(selection, may_differ: choice.editions_differ)
     ["Approved {count.with_noun("text", "texts")} as of round {leaflet.round}."]
   })
 }

@@ -376,6 +376,30 @@ test "a box that's added or removed is a change" with scenarios {
   })
 }
 
+test "prices that differ between editions are found without a request" with scenarios {
+  with_leaflet(() => {
+    _ = output("approve milk")
+    _ = prove_with([("Latte 1 l 1.60", "Latte 1 l 1.50")])
+    item = "the editions differ (DE 1.60, FR 1.60, IT 1.50)"
+    expect items_on(2).has("[ ] {item}")
+    expect refusal("approve milk --language it")
+      == "the editions of box milk differ. If they're meant to, add --editions-differ"
+    _ = output("approve milk --language it --editions-differ")
+    expect items_on(2) == ["[x] {item}", "[x] DE, FR, IT: approved"]
+  })
+}
+
+test "a box that only some editions have is found" with scenarios {
+  with_leaflet(() => {
+    _ = prove_with([("Latte 1 l 1.60", "Latte 1 l 1.60\n3;merlot;it;Merlot 9.50")])
+    expect items_on(3) == [
+      "[ ] IT, not requested: the box was added",
+      "[ ] the editions differ (DE no box, FR no box, IT 9.50)",
+      "[ ] IT: to be approved",
+    ]
+  })
+}
+
 table Concurrent | command: Str {
   proof          | "w proof next.csv"
   request        | "w request requests.csv"
