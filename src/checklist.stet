@@ -75,7 +75,7 @@ fn correction_item(correction: Correction, product: Product) -> Item {
   }
 
   Item {
-    is_done: not status.is_open,
+    is_done: not correction.is_open(),
     text: "#{correction.number} {demand(correction)}: {status.label}{detail}",
   }
 }

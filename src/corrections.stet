@@ -2,16 +2,22 @@
 import bytes { Bytes }
 import ./editions { Edition, Language }
 import ./products { Product }
+import ./refusals { Refusal }
 import ./requests { Request }
 import ./tracking { Layer, Reading }
 
-pub table Status | label: Str                       | is_open: Bool {
-  pending        | "waiting for the next proof"     | true
-  applied        | "applied"                        | false
-  missed         | "missed"                         | true
-  different      | "applied differently"            | true
-  partial        | "applied in only some languages" | true
-  undone         | "undone"                         | true
+// A closed correction is still watched, and may open again. One that has ended is not.
+pub type Stage = open | closed | ended
+
+pub table Status | label: Str                          | stage: Stage {
+  pending        | "waiting for the next proof"        | :open
+  applied        | "applied"                           | :closed
+  missed         | "missed"                            | :open
+  different      | "applied differently"               | :open
+  partial        | "applied in only some languages"    | :open
+  undone         | "undone"                            | :open
+  accepted       | "applied differently, and accepted" | :closed
+  withdrawn      | "withdrawn"                         | :ended
 }
 
 // The amounts are as the reviewer's edition had them, in the standard spelling.
@@ -46,6 +52,8 @@ pub fn Correction.new(number: Int, request: Request, kind: Kind, round: Int) -> 
   }
 }
 
+pub fn Correction.is_open(self) -> Bool { @status.stage is :open }
+
 // The editions that have to show it.
 pub fn Correction.languages(self) -> List<Language> {
   if @kind is :wording { [@request.language] } else { [:de, :fr, :it] }
@@ -53,11 +61,43 @@ pub fn Correction.languages(self) -> List<Language> {
 
 // Decides the status from what a new round shows.
 pub fn Correction.judge(edit self, product: Product, round: Int) {
+  if @status.stage is :ended { return }
   readings = @languages().map(language => @reading_in(product.edition(language)))
   @set_status(status_for(readings), round)
 }
 
-pub fn Correction.reading_in(self, edition: Edition) -> Reading? {
+pub fn Correction.withdraw(edit self, edit product: Product, round: Int) {
+  if not @is_open() {
+    fail Refusal {
+      message: "correction #{@number} is {@status.label}, and only an open one can be withdrawn",
+    }
+  }
+
+  for language in @languages() {
+    product.edition(language).remove_mark(@kind.layer(), @number)
+  }
+
+  @set_status(:withdrawn, round)
+}
+
+// Agrees to the designer's own solution.
+pub fn Correction.accept(edit self, edit product: Product, round: Int) {
+  if @kind is not :wording {
+    fail Refusal {
+      message: "correction #{@number} is a price, which every edition has to show as requested",
+    }
+  }
+
+  edit edition = product.edition(@request.language)
+  if @status is not :different or edition.appearance is none {
+    fail Refusal { message: "correction #{@number} has no other solution to accept" }
+  }
+
+  edition.accept_wording(@number)
+  @set_status(:accepted, round)
+}
+
+fn Correction.reading_in(self, edition: Edition) -> Reading? {
   (try edition.piece_of(@kind.layer(), @number)).reading()
 }
 
@@ -67,6 +107,7 @@ fn status_for(readings: [Reading?]) -> Status {
   claim (result is :undone) == readings.has(:reverted)
 
   if readings.all(reading => reading == :requested) { return :applied }
+  if readings is [some(:accepted)] { return :accepted }
   if readings.has(:reverted) { return :undone }
   if readings.has(:requested) { return :partial }
   if readings.all(reading => reading == :unchanged) { :missed } else { :different }

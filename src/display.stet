@@ -43,3 +43,5 @@ pub fn amounts(prices: [Text]) -> Text {
 pub fn title(correction: Correction) -> Text {
   "#{correction.number} {correction.request.box} {demand(correction)}"
 }
+
+pub fn summary(correction: Correction) -> Text { "{title(correction)}: {correction.status.label}" }

@@ -86,6 +86,15 @@ pub fn Edition.add_mark(edit self, layer: Layer, number: Int, change: Edit) {
   }
 }
 
+pub fn Edition.remove_mark(edit self, layer: Layer, number: Int) {
+  match layer {
+    :wording => @wording.remove_mark(number)
+    :prices => @prices.remove_mark(number)
+  }
+}
+
+pub fn Edition.accept_wording(edit self, number: Int) { @wording.accept(number) }
+
 // Returns a correction's place, or none if the box isn't in the latest round.
 pub fn Edition.piece_of(self, layer: Layer, number: Int) -> read Piece? {
   if @appearance is none { return none }

@@ -1,5 +1,5 @@
 // Reports on what has happened over the rounds.
-import ./display { place, quoted, title }
+import ./display { place, quoted, summary }
 import ./editions { Language }
 import ./leaflets { Leaflet }
 
@@ -28,6 +28,6 @@ pub fn of_corrections(leaflet: Leaflet) -> List<Text> {
       "round {change.round} {if change.status is :pending { "requested" } else { change.status.label }}"
     })
 
-    ["{title(correction)}: {correction.status.label}", "  {steps.join(", ")}"]
+    [summary(correction), "  {steps.join(", ")}"]
   })
 }

@@ -99,7 +99,7 @@ pub fn Leaflet.file_request(edit self, request: Request) -> List<Filing> {
 // Reviewers send their growing list again. But an old row may by now match another place, and then
 // either guess is harmful: to drop a new request, or to change words that nobody meant.
 fn Leaflet.check_is_resent(self, request: Request, numbers: [Int], edition: Edition) {
-  is_open = numbers.any(number => @corrections[number - 1].status.is_open)
+  is_open = numbers.any(number => @corrections[number - 1].is_open())
   if not is_open and request.finds_error_in(edition.wording.text()) {
     fail Refusal {
       message: "this row was correction #{numbers[0]}. Remove it, or quote more words to ask anew",
@@ -143,13 +143,23 @@ fn Leaflet.repeated_by(self, change: Edit, tracked: TrackedText) -> Int? {
   tracked.spans()
     .filter(span => tracked.repeats(change, span))
     .map(span => span.mark.number)
-    .first_where(number => @corrections[number - 1].status.is_open)
+    .first_where(number => @corrections[number - 1].is_open())
 }
 
 fn Leaflet.check_is_free(self, change: Edit, tracked: TrackedText) {
   if tracked.spans().first_where(span => span.overlaps(change)) is some(span) {
     fail Refusal { message: "correction #{span.mark.number} asks for something else there" }
   }
+}
+
+pub fn Leaflet.withdraw(edit self, number: Int) {
+  box = copy @correction(number).request.box
+  @corrections[number - 1].withdraw(edit @products[box], @round)
+}
+
+pub fn Leaflet.accept(edit self, number: Int) {
+  box = copy @correction(number).request.box
+  @corrections[number - 1].accept(edit @products[box], @round)
 }
 
 // Which editions to approve. Each part that's given narrows the choice.
@@ -173,7 +183,7 @@ pub fn Leaflet.approve(edit self, selection: Selection, may_differ: Bool = false
   is_chosen = Set.of(chosen)
   for correction in @corrections {
     box = correction.request.box
-    if correction.status.is_open
+    if correction.is_open()
         and correction.languages().any(language => is_chosen.has((box, language))) {
       fail Refusal {
         message: "box {box} can't be approved while correction #{correction.number} is open",

@@ -6,7 +6,7 @@ import printf
 import system
 import ./checklist
 import ./corrections { Status }
-import ./display { title }
+import ./display { summary, title }
 import ./editions { Language, Page }
 import ./history
 import ./leaflets { Leaflet, Proof, Selection }
@@ -20,14 +20,17 @@ data Options {
 }
 
 type Command =
-  | proof(csv: Files)       // add a round, from the columns page, box, language and text
-  | request(csv: cli.File)  // ask for corrections, from the columns box, language, old and new
-  | checklist(Checklist)    // print what's done and what's left on each page
-  | approve(Approve)        // approve boxes as they stand
-  | corrections             // print every correction, and its status over the rounds
-  | history(box: Text)      // print a box's text in every round
+  | proof(csv: Files)           // add a round, from the columns page, box, language and text
+  | request(csv: cli.File)      // ask for corrections, from the columns box, language, old and new
+  | checklist(Checklist)        // print what's done and what's left on each page
+  | approve(Approve)            // approve boxes as they stand
+  | accept(numbers: Numbers)    // agree to corrections that were applied differently
+  | withdraw(numbers: Numbers)  // give up corrections that are open
+  | corrections                 // print every correction, and its status over the rounds
+  | history(box: Text)          // print a box's text in every round
 
 type Files = List<cli.File> where it.size > 0
+type Numbers = List<Int> where it.size > 0
 
 data Checklist {
   page: Page?,  // only this page
@@ -51,6 +54,8 @@ fn run(options: Options) -> List<Text> {
     :request(file) => file_requests(path, file)
     :checklist(Checklist { page }) => checklist.lines(load(path), page)
     :approve(choice) => approve(path, choice)
+    :accept(numbers) => decide(path, numbers, (edit leaflet, number) => leaflet.accept(number))
+    :withdraw(numbers) => decide(path, numbers, (edit leaflet, number) => leaflet.withdraw(number))
     :corrections => history.of_corrections(load(path))
     :history(box) => history.of_box(load(path), sheets.box_name(box))
   }
@@ -93,8 +98,14 @@ fn file_requests(path: Path, file: cli.File) -> List<Text> {
       }
 
       for filing in filings {
-        verb = if filing.is_new { "Added" } else { "Line {line} repeats" }
-        lines.push("{verb} {title(leaflet.correction(filing.number))}")
+        correction = leaflet.correction(filing.number)
+        lines.push(
+          if filing.is_new {
+            "Added {title(correction)}"
+          } else {
+            "Line {line} repeats {summary(correction)}"
+          }
+        )
       }
     }
 
@@ -109,6 +120,23 @@ fn approve(path: Path, choice: Approve) -> List<Text> {
   change(path, (edit leaflet) => {
     count = leaflet.approve(selection, may_differ: choice.editions_differ)
     ["Approved {count.with_noun("text", "texts")} as of round {leaflet.round}."]
+  })
+}
+
+// Makes the same decision on each of these corrections.
+fn decide(
+  path: Path,
+  numbers: [Int],
+  decision: readonly fn(edit Leaflet, Int) fails Refusal,
+) -> List<Text> {
+  change(path, (edit leaflet) => {
+    var lines = List<Text>()
+    for number in Set.of(numbers) {
+      decision(edit leaflet, number)
+      lines.push(summary(leaflet.correction(number)))
+    }
+
+    lines
   })
 }
 

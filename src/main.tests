@@ -234,8 +234,8 @@ test "a request that's made again gets no new number" with scenarios {
     expect output(request("apples;de;Apfel rot;Äpfel rot")).starts_with("Line 2 repeats #1 ")
     _ = prove_with([("Aepfel", "Äpfel"), ("Milch", "Bio Milch")])
     expect output(request(rows)) == """
-      Line 2 repeats #1 apples DE "Aepfel" → "Äpfel"
-      Line 3 repeats #2 milk DE "Milch" → "Bio Milch"
+      Line 2 repeats #1 apples DE "Aepfel" → "Äpfel": applied
+      Line 3 repeats #2 milk DE "Milch" → "Bio Milch": applied
 
       """
 
@@ -263,7 +263,7 @@ test "requests with a mistake are refused whole, and every mistake is named" wit
 test "a price correction closes only when all three editions show it" with scenarios {
   with_leaflet(() => {
     expect output(request("apples;de;4.95;3.95\napples;fr;4,95;3,95"))
-      == "Added #1 apples price 4.95 → 3.95\nLine 3 repeats #1 apples price 4.95 → 3.95\n"
+      == "Added #1 apples price 4.95 → 3.95\nLine 3 repeats #1 apples price 4.95 → 3.95: waiting for the next proof\n"
     item = "#1 price 4.95 → 3.95"
     _ = prove_with([("4.95", "3.95")])
     expect items_on(1)[0]
@@ -397,6 +397,36 @@ test "a box that only some editions have is found" with scenarios {
       "[ ] the editions differ (DE no box, FR no box, IT 9.50)",
       "[ ] IT: to be approved",
     ]
+  })
+}
+
+test "another solution can be accepted, and is then watched like any other" with scenarios {
+  with_leaflet(() => {
+    _ = output(request("apples;de;Aepfel;Äpfel\napples;de;4.95;3.95"))
+    expect refusal("accept 1") == "correction #1 has no other solution to accept"
+    _ = prove_with([("Aepfel", "Gala-Äpfel"), ("4.95", "3.90")])
+    expect refusal("accept 1 2")
+      == "correction #2 is a price, which every edition has to show as requested"
+    expect refusal("accept 3") == "there's no correction #3"
+    expect output("accept 1")
+      == "#1 apples DE \"Aepfel\" → \"Äpfel\": applied differently, and accepted\n"
+    expect prove_with([("Aepfel", "Gala-Äpfel")]).contains("1 applied differently, and accepted")
+    expect prove_with([]).contains("1 undone")
+  })
+}
+
+test "a withdrawn correction keeps its number, and no longer excuses a change" with scenarios {
+  with_leaflet(() => {
+    _ = output(request("milk;de;1.60;1.05\nmilk;de;Milch;Rahm"))
+    _ = prove_with([("Milch 1 l 1.60", "Rahm 1 l 1.05")])
+    expect refusal("withdraw 2")
+      == "correction #2 is applied, and only an open one can be withdrawn"
+    expect output("withdraw 1") == "#1 milk price 1.60 → 1.05: withdrawn\n"
+    expect unrequested_on(2) == ["DE: prices 1.60 → 1.05"]
+    expect output(request("milk;de;1.05;1.50")) == "Added #3 milk price 1.05 → 1.50\n"
+    expect prove_with([("Milch", "Rahm"), ("1.60", "1.50")])
+      == "Round 3 added.\n  2 applied\n  1 withdrawn\n"
+    expect unrequested_on(2) == []
   })
 }
 

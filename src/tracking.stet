@@ -26,6 +26,7 @@ pub data Edit {
 pub data Mark {
   number: Int,  // The correction that it belongs to.
   wanted: List<Token>,
+  accepted: List<Token>? = none,  // Another solution, which a reviewer has agreed to.
   original: List<Token>,
   other_errors: List<List<Token>> = [],  // Readings that were corrected elsewhere, or earlier.
   comparison: Comparison,
@@ -36,7 +37,7 @@ pub data Mark {
 pub data Piece { shown: List<Token>, expected: List<Token>, mark: Mark? = none }
 
 // What a correction's place shows.
-pub type Reading = requested | unchanged | reverted | different
+pub type Reading = requested | accepted | unchanged | reverted | different
 
 // Where a mark is in the text.
 pub data Span { mark: Mark, start: Size, end: Size }
@@ -63,7 +64,7 @@ pub fn TrackedText.follow(edit self, text: [Token]) {
   if text == @text() { return }
   parts = alignment.cut(text, @pieces.map(piece => piece.pattern(@layer)))
   for index, edit piece in @pieces {
-    if piece.reading() is some(:requested) and edit piece.mark is some(mark) {
+    if piece.reading() is some(:requested | :accepted) and edit piece.mark is some(mark) {
       mark.was_applied = true
     }
 
@@ -82,6 +83,7 @@ fn Piece.pattern(self, layer: Layer) -> Pattern {
 
   role = mark_role(layer, mark.wanted, mark.original)
   var readings: List<List<Token>> = [mark.wanted, mark.original]
+  if mark.accepted is some(accepted) { readings.push(accepted) }
   readings += mark.other_errors
   Pattern { readings, role, comparison: mark.comparison }
 }
@@ -98,13 +100,39 @@ pub fn Piece.reading(self) -> Reading? {
 
   mark = try @mark
   if mark.comparison.equates_all(@shown, mark.wanted) { return :requested }
+  if mark.accepted is some(accepted) and mark.comparison.equates_all(@shown, accepted) {
+    return :accepted
+  }
+
   if mark.other_errors.any(error => mark.comparison.equates_all(@shown, error)) { return :reverted }
   if not mark.comparison.equates_all(@shown, mark.original) { return :different }
   if mark.was_applied { :reverted } else { :unchanged }
 }
 
 pub fn TrackedText.piece_of(self, number: Int) -> read Piece? {
-  @pieces.first_where(piece => piece.mark is some(mark) and mark.number == number)
+  @pieces.first_where(piece => piece.belongs_to(number))
+}
+
+fn Piece.belongs_to(self, number: Int) -> Bool { @mark is some(mark) and mark.number == number }
+
+// Agrees to what a correction's place shows now.
+pub fn TrackedText.accept(edit self, number: Int) {
+  for edit piece in @pieces {
+    if edit piece.mark is some(mark) and mark.number == number { mark.accepted = piece.shown }
+  }
+}
+
+// Afterwards, whatever was changed in the correction's place counts as not requested.
+pub fn TrackedText.remove_mark(edit self, number: Int) {
+  at = @pieces.find_where(piece => piece.belongs_to(number))
+    else panic("a correction that's followed has a mark")
+  three = @pieces[at - 1..at + 2]
+  joined = Piece {
+    shown: three.flat_map(piece => piece.shown),
+    expected: three.flat_map(piece => piece.expected),
+  }
+
+  @pieces = @pieces[..at - 1] + [joined] + @pieces[at + 2..]
 }
 
 pub fn TrackedText.spans(self) -> List<Span> {
