@@ -17,6 +17,7 @@ pub table Status | label: Str                          | stage: Stage {
   partial        | "applied in only some languages"    | :open
   undone         | "undone"                            | :open
   accepted       | "applied differently, and accepted" | :closed
+  superseded     | "superseded"                        | :ended
   withdrawn      | "withdrawn"                         | :ended
 }
 
@@ -73,11 +74,22 @@ pub fn Correction.withdraw(edit self, edit product: Product, round: Int) {
     }
   }
 
-  for language in @languages() {
-    product.edition(language).remove_mark(@kind.layer(), @number)
-  }
-
+  @remove_marks(edit product, is_done: false)
   @set_status(:withdrawn, round)
+}
+
+// Gives up its place to a later correction.
+pub fn Correction.supersede(edit self, edit product: Product, round: Int) {
+  require @status.stage is :closed
+
+  @remove_marks(edit product, is_done: true)
+  @set_status(:superseded, round)
+}
+
+fn Correction.remove_marks(self, edit product: Product, is_done: Bool) {
+  for language in @languages() {
+    product.edition(language).remove_mark(@kind.layer(), @number, is_done)
+  }
 }
 
 // Agrees to the designer's own solution.

@@ -86,10 +86,10 @@ pub fn Edition.add_mark(edit self, layer: Layer, number: Int, change: Edit) {
   }
 }
 
-pub fn Edition.remove_mark(edit self, layer: Layer, number: Int) {
+pub fn Edition.remove_mark(edit self, layer: Layer, number: Int, is_done: Bool) {
   match layer {
-    :wording => @wording.remove_mark(number)
-    :prices => @prices.remove_mark(number)
+    :wording => @wording.remove_mark(number, is_done)
+    :prices => @prices.remove_mark(number, is_done)
   }
 }
 

@@ -113,12 +113,16 @@ fn Leaflet.file_edit(edit self, request: Request, layer: Layer, change: Edit) ->
   if @repeated_by(change, quoted) is some(number) { return Filing { number, is_new: false } }
 
   correction = Correction(@corrections.size + 1, request, kind_of(layer, change, quoted), @round)
-  var changes = List<(Language, Edit)>()
+  var changes = List<(Language, Edit)>(), superseded = Set<Int>()
   for language in correction.languages() {
     tracked = product.edition(language).tracked(layer)
     here = if language == request.language { change } else { quoted.carry_over(change, tracked) }
-    @check_is_free(here, tracked)
-    changes.push((language, here))
+    superseded.extend(@closed_under(here, tracked))
+    changes.push((language, tracked.widen(here)))
+  }
+
+  for number in superseded {
+    @corrections[number - 1].supersede(edit @products[request.box], @round)
   }
 
   for (language, here) in changes {
@@ -146,10 +150,14 @@ fn Leaflet.repeated_by(self, change: Edit, tracked: TrackedText) -> Int? {
     .first_where(number => @corrections[number - 1].is_open())
 }
 
-fn Leaflet.check_is_free(self, change: Edit, tracked: TrackedText) {
-  if tracked.spans().first_where(span => span.overlaps(change)) is some(span) {
-    fail Refusal { message: "correction #{span.mark.number} asks for something else there" }
+// Returns the corrections whose place an edit takes. An open one is never pushed aside.
+fn Leaflet.closed_under(self, change: Edit, tracked: TrackedText) -> List<Int> {
+  numbers = tracked.spans().filter(span => span.overlaps(change)).map(span => span.mark.number)
+  if numbers.first_where(number => @corrections[number - 1].is_open()) is some(number) {
+    fail Refusal { message: "correction #{number} asks for something else there" }
   }
+
+  numbers
 }
 
 pub fn Leaflet.withdraw(edit self, number: Int) {

@@ -430,6 +430,41 @@ test "a withdrawn correction keeps its number, and no longer excuses a change" w
   })
 }
 
+test "a later correction takes over the watch for the first error" with scenarios {
+  with_leaflet(() => {
+    _ = output(request("milk;de;1.60;1.50"))
+    _ = prove_with([("1.60", "1.50")])
+    _ = output(request("milk;fr;1.50;1.40"))
+    expect prove_with([("1.60", "1.40")]) == "Round 3 added.\n  1 applied\n  1 superseded\n"
+    _ = prove_with([("Latte 1 l 1.60", "Latte 1 l 1.40"), ("Lait 1 l 1.60", "Lait 1 l 1.40")])
+    expect items_on(2)[..2] == [
+      "[x] #1 price 1.60 → 1.50: superseded",
+      "[ ] #2 price 1.50 → 1.40: undone (DE 1.60, FR 1.40, IT 1.40)",
+    ]
+    expect unrequested_on(2) == []
+  })
+}
+
+test "changing part of an earlier correction keeps the rest of it watched" with scenarios {
+  with_leaflet(() => {
+    _ = output(request("milk;de;Milch;Frische Vollmilch"))
+    _ = prove_with([("Milch", "Frische Vollmilch")])
+    _ = output(request("milk;de;Frische;Haltbare"))
+    expect prove_with([("Milch", "Haltbare Milch")]).contains("1 applied differently")
+    expect prove_with([("Milch", "Haltbare Vollmilch")]).contains("1 applied\n")
+    expect prove_with([]).contains("1 undone")
+  })
+}
+
+test "a correction that's reversed on request isn't an error creeping back" with scenarios {
+  with_leaflet(() => {
+    _ = output(request("milk;de;Milch;Rahm"))
+    _ = prove_with([("Milch", "Rahm")])
+    _ = output(request("milk;de;Rahm;Milch"))
+    expect prove_with([]) == "Round 3 added.\n  1 applied\n  1 superseded\n"
+  })
+}
+
 table Concurrent | command: Str {
   proof          | "w proof next.csv"
   request        | "w request requests.csv"

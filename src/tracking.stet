@@ -122,10 +122,11 @@ pub fn TrackedText.accept(edit self, number: Int) {
   }
 }
 
-// Afterwards, whatever was changed in the correction's place counts as not requested.
-pub fn TrackedText.remove_mark(edit self, number: Int) {
+// Unless it `is_done`, whatever was changed in the correction's place now counts as not requested.
+pub fn TrackedText.remove_mark(edit self, number: Int, is_done: Bool) {
   at = @pieces.find_where(piece => piece.belongs_to(number))
     else panic("a correction that's followed has a mark")
+  if is_done { @pieces[at].expected = @pieces[at].shown }
   three = @pieces[at - 1..at + 2]
   joined = Piece {
     shown: three.flat_map(piece => piece.shown),
@@ -149,6 +150,25 @@ pub fn TrackedText.spans(self) -> List<Span> {
 // Two insertions at one point overlap too, since nothing says which comes first.
 pub fn Span.overlaps(self, change: Edit) -> Bool {
   (@start < change.end and change.start < @end) or (@start == change.start and @end == change.end)
+}
+
+// Widens an edit over the marks that it overlaps, so that it can take over the watch for their
+// errors.
+pub fn TrackedText.widen(self, change: Edit) -> Edit {
+  text = @text()
+  covered = @spans().filter(span => span.overlaps(change))
+  start = min(change.start, covered.first()?.start else change.start)
+  end = max(change.end, covered.last()?.end else change.end)
+  before = text[start..change.start]
+  after = text[change.end..end]
+  var other_errors = change.other_errors.map(error => before + error + after)
+  for span in covered {
+    for error in span.mark.other_errors + [span.mark.original] {
+      other_errors.push(text[start..span.start] + error + text[span.end..end])
+    }
+  }
+
+  Edit { ..change, start, end, wanted: before + change.wanted + after, other_errors }
 }
 
 pub fn TrackedText.add_mark(edit self, number: Int, change: Edit) {
