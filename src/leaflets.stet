@@ -77,11 +77,22 @@ fn Leaflet.latest_proof(self) -> Proof {
 // A correction that a request became or repeats. There are two if it changes wording and prices.
 pub data Filing { number: Int, is_new: Bool }
 
-pub fn Leaflet.file_request(edit self, request: Request) -> List<Filing> {
+// Reviewers send their growing list again, so a row that's been filed is normally a repeat. But it
+// may by now match another place, and then either guess is harmful: to drop a new request, or to
+// change words that nobody meant. So the user has to say that it's asked `anew`.
+pub fn Leaflet.file_request(edit self, request: Request, anew: Bool = false) -> List<Filing> {
   edition = @product(request.box).edition(request.language)
   if @filed.get(request) is some(numbers) {
-    @check_is_resent(request, numbers, edition)
-    return numbers.map(number => Filing { number, is_new: false })
+    is_open = numbers.any(number => @corrections[number - 1].is_open())
+    if is_open or not request.finds_error_in(edition.wording.text()) {
+      return numbers.map(number => Filing { number, is_new: false })
+    }
+
+    if not anew {
+      fail Refusal {
+        message: "this row was correction #{numbers[0]}. Remove it, or add --anew to ask again",
+      }
+    }
   }
 
   if edition.appearance is none {
@@ -94,17 +105,6 @@ pub fn Leaflet.file_request(edit self, request: Request) -> List<Filing> {
   if edits.prices is some(change) { filings.push(@file_edit(request, :prices, change)) }
   @filed[request] = filings.map(filing => filing.number)
   filings
-}
-
-// Reviewers send their growing list again. But an old row may by now match another place, and then
-// either guess is harmful: to drop a new request, or to change words that nobody meant.
-fn Leaflet.check_is_resent(self, request: Request, numbers: [Int], edition: Edition) {
-  is_open = numbers.any(number => @corrections[number - 1].is_open())
-  if not is_open and request.finds_error_in(edition.wording.text()) {
-    fail Refusal {
-      message: "this row was correction #{numbers[0]}. Remove it, or quote more words to ask anew",
-    }
-  }
 }
 
 fn Leaflet.file_edit(edit self, request: Request, layer: Layer, change: Edit) -> Filing {

@@ -20,8 +20,9 @@ data Options {
 }
 
 type Command =
-  | proof(csv: Files)           // add a round, from the columns page, box, language and text
-  | request(csv: cli.File)      // ask for corrections, from the columns box, language, old and new
+  | proof(csv: Files)  // add a round, from the columns page, box, language and text
+  // ask for corrections, from the columns box, language, old and new
+  | request(csv: cli.File, Requesting)
   | checklist(Checklist)        // print what's done and what's left on each page
   | approve(Approve)            // approve boxes as they stand
   | accept(numbers: Numbers)    // agree to corrections that were applied differently
@@ -31,6 +32,10 @@ type Command =
 
 type Files = List<cli.File> where it.size > 0
 type Numbers = List<Int> where it.size > 0
+
+data Requesting {
+  anew: Bool,  // rows that were filed before ask again, if they match the text
+}
 
 data Checklist {
   page: Page?,  // only this page
@@ -51,7 +56,7 @@ fn run(options: Options) -> List<Text> {
   path = options.leaflet.path()
   match options.command {
     :proof(files) => add_round(path, files)
-    :request(file) => file_requests(path, file)
+    :request(file, Requesting { anew }) => file_requests(path, file, anew)
     :checklist(Checklist { page }) => checklist.lines(load(path), page)
     :approve(choice) => approve(path, choice)
     :accept(numbers) => decide(path, numbers, (edit leaflet, number) => leaflet.accept(number))
@@ -84,7 +89,7 @@ fn add_round(path: Path, files: [cli.File]) -> List<Text> {
 }
 
 // Files all of the requests or none. It reports every row that's wrong, and not just the first.
-fn file_requests(path: Path, file: cli.File) -> List<Text> {
+fn file_requests(path: Path, file: cli.File, anew: Bool) -> List<Text> {
   requests = sheets.read_requests(io.read_text(file.path())) catch Refusal(refusal) {
     fail Refusal { message: "{file}: {refusal.message}" }
   }
@@ -92,7 +97,7 @@ fn file_requests(path: Path, file: cli.File) -> List<Text> {
   change(path, (edit leaflet) => {
     var lines = List<Text>(), problems = List<Text>()
     for (line, request) in requests {
-      filings = leaflet.file_request(request) catch refusal {
+      filings = leaflet.file_request(request, anew) catch refusal {
         problems.push("{file}: line {line}: {refusal.message}")
         continue
       }

@@ -242,8 +242,8 @@ test "a request that's made again gets no new number" with scenarios {
     // The same error in another place is another correction, but the old row doesn't say so.
     _ = prove_with([("Aepfel", "Äpfel"), ("statt 5.95", "statt 5.95 Aepfel")])
     expect refusal(request("apples;de;Aepfel;Äpfel"))
-      .ends_with("this row was correction #1. Remove it, or quote more words to ask anew")
-    expect output(request("apples;de;5.95 Aepfel;5.95 Äpfel")).starts_with("Added #3 ")
+      .ends_with("this row was correction #1. Remove it, or add --anew to ask again")
+    expect output("request requests.csv --anew").starts_with("Added #3 ")
   })
 }
 
