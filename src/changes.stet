@@ -31,7 +31,12 @@ pub fn unrequested(edition: Edition) -> List<Change> {
 data Hunk { old_start: Int, old_end: Int, new_start: Int, new_end: Int }
 
 fn wording_changes(before: [Token], after: [Token]) -> List<Change> {
-  hunks(before, after).map(hunk => {
+  hunks(before, after).filter_map(hunk => {
+    removed = tokens.join(before[hunk.old_start..hunk.old_end])
+    added = tokens.join(after[hunk.new_start..hunk.new_end])
+
+    // A number that only became a price, or stopped being one, is the same wording.
+    if removed == added { return none }
     left = after[..hunk.new_start].find_last_where(token => token.is_word()) else 0
     right = after[hunk.new_end..]
         .find_where(token => token.is_word())
@@ -39,10 +44,7 @@ fn wording_changes(before: [Token], after: [Token]) -> List<Change> {
       else after.size
     prefix = tokens.join(after[left..hunk.new_start])
     suffix = tokens.join(after[hunk.new_end..right])
-    Change.wording(
-      from: prefix + tokens.join(before[hunk.old_start..hunk.old_end]) + suffix,
-      to: prefix + tokens.join(after[hunk.new_start..hunk.new_end]) + suffix,
-    )
+    Change.wording(from: prefix + removed + suffix, to: prefix + added + suffix)
   })
 }
 
@@ -52,7 +54,7 @@ fn hunks(before: [Token], after: [Token]) -> List<Hunk> {
   for step in diff.items(before.map(diff_key), after.map(diff_key)) {
     old_end = if step is :added(_) { old_at } else { old_at + 1 }
     new_end = if step is :removed(_) { new_at } else { new_at + 1 }
-    if step is :same(_, _) and not is_respelled(before[old_at], after[new_at]) {
+    if step is :same(_, _) and not tokens.is_respelled(before[old_at], after[new_at]) {
       if after[new_at].is_word() { is_joined = false }
     } else if is_joined {
       found[found.size - 1] = Hunk { ..found[found.size - 1], old_end, new_end }
@@ -72,5 +74,3 @@ fn hunks(before: [Token], after: [Token]) -> List<Hunk> {
 fn diff_key(token: Token) -> Text? {
   if token.price is none { token.text } else { none }
 }
-
-fn is_respelled(a: Token, b: Token) -> Bool { a.price == b.price and a.text != b.text }

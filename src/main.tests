@@ -465,6 +465,16 @@ test "a correction that's reversed on request isn't an error creeping back" with
   })
 }
 
+test "a number that stops being a price on request isn't a change of its own" with scenarios {
+  with_leaflet(() => {
+    _ = prove_with([("1.60", "Fr. 2")])
+    _ = output("approve milk")
+    _ = output(request("milk;de;Fr.;"))
+    _ = prove_with([("Milch 1 l 1.60", "Milch 1 l 2"), ("1.60", "Fr. 2")])
+    expect unrequested_on(2) == []
+  })
+}
+
 table Concurrent | command: Str {
   proof          | "w proof next.csv"
   request        | "w request requests.csv"

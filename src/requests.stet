@@ -22,8 +22,7 @@ pub fn Request.edits(self, text: [Token]) -> Edits {
   )
 
   // Compare exactly only if the request is about something that a loose comparison doesn't see.
-  is_subtle = special_chars(@quote) != special_chars(@replacement)
-    or (prices is none and Comparison.loose.equates_all(text, corrected))
+  is_subtle = @is_subtle() or (prices is none and Comparison.loose.equates_all(text, corrected))
   wording = difference(text, corrected, text.size - end, if is_subtle { :exact } else { :loose })
   if @quote == @replacement or (wording is none and prices is none) {
     fail Refusal { message: "the request changes nothing" }
@@ -39,6 +38,19 @@ pub fn Request.finds_error_in(self, text: [Token]) -> Bool {
   not @quote.is_empty() and occurrences(text, @quote).any(((start, end)) => {
     not corrected.any(((from, to)) => from <= start and end <= to)
   })
+}
+
+// Says whether the reviewer changed a kind of space or apostrophe, or how a price is spelled.
+fn Request.is_subtle(self) -> Bool {
+  if special_chars(@quote) != special_chars(@replacement) { return true }
+  before = tokens.split(@quote)
+  after = tokens.split(@replacement)
+  change = difference(before, after, 0, :loose)
+  prefix = change?.start else before.size
+  suffix = before.size - (change?.end else before.size)
+  (any at in 0..prefix { tokens.is_respelled(before[at], after[at]) }) or any back in 1..=suffix {
+    tokens.is_respelled(before[before.size - back], after[after.size - back])
+  }
 }
 
 fn special_chars(text: Str) -> List<Char> { text.chars.filter(c => tokens.plain(c) != c) }

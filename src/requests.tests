@@ -36,6 +36,8 @@ test "prices are told apart from wording" {
 test "special spaces and apostrophes needn't be typed, but can be requested" {
   expect edits_of("l’ete\nchaud", "l'ete chaud", "l'été chaud") == "l’[ete>été]\nchaud|"
   expect edits_of("l'ete", "l'ete", "l’été") == "l['ete>’été]|"
+  expect edits_of("a\nb c", "a\nb c", "x b\nc") == "[a\nb >x b\n]c|"
+  expect edits_of("nur 4,95", "nur 4,95", "je 4.95") == "[nur 4,95>je 4.95]|"
   expect edits_of("1 kg", "1 kg", "1\u{a0}kg") == "1[ >\u{a0}]kg|"
 }
 

@@ -58,6 +58,9 @@ pub fn Comparison.equates_all(self, a: [Token], b: [Token]) -> Bool {
   a.size == b.size and every at in 0..a.size { @equates(a[at], b[at]) }
 }
 
+// Says whether two tokens that are loosely equal differ in more than a price's amount.
+pub fn is_respelled(a: Token, b: Token) -> Bool { a.price == b.price and a.text != b.text }
+
 // Returns the character on a keyboard that stands for this one.
 pub fn plain(c: Char) -> Char {
   if c.is_space() { ' ' } else if c == '’' { '\'' } else { c }
