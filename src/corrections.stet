@@ -40,6 +40,38 @@ pub type Correction {
   pub readonly status: Status,
   pub readonly history: List<StatusChange>,  // It begins with the round that the request was about.
 }
+  claim every method {
+    @number == old @number and @request == old @request and @kind == old @kind
+  }
+
+  // Only a new round can call a correction applied, or close one of a price.
+  claim every method except [judge, set_status] {
+    @status == old @status
+      or (@status is not :applied and (@kind is :wording or @status.stage is not :closed))
+  }
+
+// Says whether the box is in the latest round, and the correction's place has what was requested.
+pub spec fn is_shown(correction: Correction, edition: Edition) -> Bool {
+  tracked = if correction.kind is :wording { edition.wording } else { edition.prices }
+  edition.appearance is not none and any piece in tracked.pieces {
+    piece.mark is some(mark)
+      and mark.number == correction.number
+      and mark.comparison.equates_all(piece.shown, mark.wanted)
+  }
+}
+
+// A status never promises more than the proof shows.
+pub spec fn is_borne_out(correction: Correction, product: Product) -> Bool {
+  if correction.kind is :wording {
+    correction.status is not :applied
+      or is_shown(correction, product.edition(correction.request.language))
+  } else {
+    correction.status.stage is not :closed
+      or (is_shown(correction, product.de)
+        and is_shown(correction, product.fr)
+        and is_shown(correction, product.it))
+  }
+}
 
 pub Correction is Bytes
 
@@ -62,6 +94,8 @@ pub fn Correction.languages(self) -> List<Language> {
 
 // Decides the status from what a new round shows.
 pub fn Correction.judge(edit self, product: Product, round: Int) {
+  claim is_borne_out(self, product)
+
   if @status.stage is :ended { return }
   readings = @languages().map(language => @reading_in(product.edition(language)))
   @set_status(status_for(readings), round)

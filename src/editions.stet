@@ -31,6 +31,9 @@ pub type Edition {
   pub readonly wording: TrackedText = TrackedText(:wording, []),
   pub readonly prices: TrackedText = TrackedText(:prices, []),
 }
+  // Only a round changes the text, and nothing else touches an approval except to give one.
+  claim every method except [take_proof] { @appearance == old @appearance }
+  claim every method except [take_proof, approve] { @approval == old @approval }
 
 pub Edition is Bytes
 
@@ -38,11 +41,21 @@ pub fn Edition.new() -> Edition { Edition {} }
 
 pub fn Edition.text(self) -> Text? { @appearance?.text }
 
+// An approval lasts exactly as long as the text stays the same, wherever the box is.
+pub spec fn follows_approval_rule(before: Edition, after: Edition, shown: Appearance?) -> Bool {
+  (after.approval is :given)
+    == (before.approval is :given and shown?.text == before.appearance?.text)
+}
+
 pub fn Edition.take_proof(edit self, round: Int, appearance: Appearance?) {
   claim @appearance == appearance
+  claim follows_approval_rule(old self, self, appearance)
 
-  // An approval lasts exactly as long as the text stays the same, wherever the box is.
-  claim (@approval is :given) == (old @approval is :given and appearance?.text == (old self).text())
+  // The pieces that corrections are judged by make up the new text, and its prices.
+  claim if appearance is some(shown) and appearance != old @appearance {
+    @wording.pieces.flat_map(piece => piece.shown) == tokens.split(shown.text)
+      and @prices.pieces.flat_map(piece => piece.shown) == tokens.prices(tokens.split(shown.text))
+  }
 
   if appearance == @appearance { return }
   is_arriving = @appearance is none and (@versions.is_empty() or @approval is :given)

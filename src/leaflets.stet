@@ -1,20 +1,28 @@
 // All that's remembered about a leaflet, and the changes that commands make to it.
 import bytes { Bytes }
 import ./corrections { Correction, Kind }
-import ./editions { Appearance, Edition, Language, Page }
-import ./products { Product }
+import ./editions { Edition, Language, Page }
+import ./products { Product, Proof }
 import ./refusals { Refusal }
 import ./requests { Request }
 import ./tracking { Edit, Layer, TrackedText }
-
-// One round's boxes, by their name and language.
-pub type Proof = Map<(Text, Language), Appearance>
 
 pub type Leaflet {
   pub readonly round: Size,  // The latest round, counting from 1.
   pub readonly products: Map<Text, Product>,
   pub readonly corrections: List<Correction>,
   filed: Map<Request, List<Int>>,  // The corrections that each reviewer's row stands for.
+}
+  // No two corrections have the same number, and none is ever lost or renumbered.
+  claim every at, correction in @corrections { correction.number == at + 1 }
+  claim every method { keeps_corrections(old @corrections, @corrections) }
+
+spec fn keeps_corrections(before: [Correction], after: [Correction]) -> Bool {
+  before.size <= after.size and every at, was in before {
+    after[at].number == was.number
+      and after[at].request == was.request
+      and after[at].kind == was.kind
+  }
 }
 
 pub Leaflet is Bytes { is_saved = true }
@@ -38,6 +46,26 @@ pub fn Leaflet.correction(self, number: Int) -> read Correction {
 // Returns false if there's nothing new to decide, so that a repeated command adds no round. A proof
 // that comes back unchanged after a request is a round, in which the request was missed.
 pub fn Leaflet.add_round(edit self, proof: Proof) -> Bool {
+  claim if succeeds {
+    @round == old @round + if result { 1 } else { 0 }
+  }
+
+  claim if succeeds and proof != (old self).latest_proof() { result }
+  claim if succeeds and result {
+    every correction in @corrections {
+      @products.get(correction.request.box) is some(product)
+        and corrections.is_borne_out(correction, product)
+    }
+  }
+
+  // Each approval is kept if the box's text is the same, on whatever page, and otherwise removed.
+  claim if succeeds and result {
+    every name, was in old @products {
+      @products.get(name) is some(product)
+        and products.follows_approval_rule(name, was, product, proof)
+    }
+  }
+
   for language in Language.all {
     if not proof.any((key, _) => key.1 == language) {
       fail Refusal {
@@ -49,11 +77,26 @@ pub fn Leaflet.add_round(edit self, proof: Proof) -> Bool {
   is_awaited = @corrections.any(correction => correction.status is :pending)
   if not is_awaited and proof == @latest_proof() { return false }
   @round += 1
-  for (name, _), _ in proof { _ = @products.get_or_insert(name, Product {}) }
-  for name, edit product in @products {
-    for language in Language.all {
-      product.edition(language).take_proof(@round, proof.get((name, language)))
+  for (name, _), _ in proof {
+    invariant every known, was in old @products {
+      @products.has(known) and identical(@products[known], was)
     }
+
+    if not @products.has(name) { @products[name] = Product {} }
+  }
+
+  spec before = @products
+  for name, edit product in @products {
+    invariant every known, was in before {
+      @products.get(known) is some(now)
+        and if _rest.has(known) {
+          identical(now, was)
+        } else {
+          products.follows_approval_rule(known, was, now, proof)
+        }
+    }
+
+    product.take_proof(name, @round, proof)
   }
 
   for edit correction in @corrections {

@@ -1,5 +1,6 @@
 import ./changes
 import ./corrections { Status }
+import ./editions { Appearance }
 import ./tokens
 
 fn proof_of(texts: [Text?], page: Page = 1) -> Proof {

@@ -9,7 +9,8 @@ import ./corrections { Status }
 import ./display { summary, title }
 import ./editions { Language, Page }
 import ./history
-import ./leaflets { Leaflet, Proof, Selection }
+import ./leaflets { Leaflet, Selection }
+import ./products { Proof }
 import ./refusals { Refusal }
 import ./sheets
 

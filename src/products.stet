@@ -1,6 +1,9 @@
 // A product box, with its three language editions.
-import ./editions { Edition, Language }
+import ./editions { Appearance, Edition, Language }
 import ./tokens
+
+// One round's boxes, by their name and language.
+pub type Proof = Map<(Text, Language), Appearance>
 
 pub data Product { de: Edition = Edition(), fr: Edition = Edition(), it: Edition = Edition() }
 
@@ -10,6 +13,25 @@ pub fn Product.edition(self, language: Language) -> edit Edition {
     :fr => @fr
     :it => @it
   }
+}
+
+pub spec fn follows_approval_rule(
+  name: Text,
+  before: Product,
+  after: Product,
+  proof: Proof,
+) -> Bool {
+  editions.follows_approval_rule(before.de, after.de, proof.get((name, :de)))
+    and editions.follows_approval_rule(before.fr, after.fr, proof.get((name, :fr)))
+    and editions.follows_approval_rule(before.it, after.it, proof.get((name, :it)))
+}
+
+pub fn Product.take_proof(edit self, name: Text, round: Int, proof: Proof) {
+  claim follows_approval_rule(name, old self, self, proof)
+
+  @de.take_proof(round, proof.get((name, :de)))
+  @fr.take_proof(round, proof.get((name, :fr)))
+  @it.take_proof(round, proof.get((name, :it)))
 }
 
 // Editions differ if one lacks the box or has other prices, whether or not anyone asked for that.

@@ -2,7 +2,7 @@
 import csv
 import unicode
 import ./editions { Appearance, Language, Page }
-import ./leaflets { Proof }
+import ./products { Proof }
 import ./refusals { Refusal }
 import ./requests { Request }
 

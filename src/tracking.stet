@@ -59,17 +59,21 @@ pub fn TrackedText.expected(self) -> List<Token> {
 
 // Moves on to the next version of the text.
 pub fn TrackedText.follow(edit self, text: [Token]) {
-  claim @text() == text
+  claim @pieces.flat_map(piece => piece.shown) == text
 
   if text == @text() { return }
   parts = alignment.cut(text, @pieces.map(piece => piece.pattern(@layer)))
   for index, edit piece in @pieces {
+    invariant @pieces.size == parts.size and every at in 0..index { @pieces[at].shown == parts[at] }
+
     if piece.reading() is some(:requested | :accepted) and edit piece.mark is some(mark) {
       mark.was_applied = true
     }
 
     piece.shown = parts[index]
   }
+
+  proof flat_map_same(@pieces, piece => piece.shown, parts, part => part)
 }
 
 // Takes the text as it stands to be what's expected from now on.
@@ -95,6 +99,7 @@ fn mark_role(layer: Layer, wanted: [Token], original: [Token]) -> Role {
 
 // Returns none for an unmarked piece.
 pub fn Piece.reading(self) -> Reading? {
+  claim (result is none) == (@mark is none)
   claim (result is some(:requested))
     == (@mark is some(mark) and mark.comparison.equates_all(@shown, mark.wanted))
 
