@@ -152,10 +152,10 @@ fn has_centimes(texts: [Text], at: Int) -> Bool {
   texts.get(at) is some(text) and amount(text) is some((_, some(_)))
 }
 
-// The "l" in "4.95 l'unité" is an article, and not liters.
+// The "l" in "4.95 l'unité" is an article, and the "M" in "1.60 M-Budget" isn't meters.
 fn has_unit(texts: [Text], at: Int) -> Bool {
   after = neighbor(texts, at, 1)
-  is_among(texts, after, units) and not is_among(texts, after + 1, ["'", "’"])
+  texts.get(after) is some(word) and units.has(word) and not is_among(texts, after + 1, ["'", "’"])
 }
 
 // Returns the position of the next token in one direction, past spaces and the dot of "Fr.".

@@ -15,6 +15,7 @@ test "a price is recognized however it's spelled" {
   expect prices_of("1'299.– 1’299.00 1\u{202f}299,00") == "1299.00 1299.00 1299.00"
   expect prices_of("Fr. 5, CHF 6, 7 francs") == "5.00 6.00 7.00"
   expect prices_of("4.95/kg, 3.95 l’unité, Fr. 2.50 kg") == "4.95 3.95 2.50"
+  expect prices_of("1.60 M-Budget, 29.90 L oder XL") == "1.60 29.90"
 }
 
 test "measures, counts and full dates aren't prices" {
