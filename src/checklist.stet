@@ -122,12 +122,18 @@ fn difference_items(product: Product) -> List<Item> {
 // Editions whose approval stands the same way share a line.
 fn approval_items(product: Product, languages: [Language]) -> List<Item> {
   var items = List<Item>()
-  for approval, group in languages.group_by(language => product.edition(language).approval) {
+  groups = languages.group_by(language => {
+    edition = product.edition(language)
+    (edition.approval, edition.appearance is none)
+  })
+
+  for (approval, is_removed), group in groups {
     labels = group.map(language => language.label).join(", ")
     items.push(Item {
       is_done: approval is :given,
       text: match approval {
         :not_yet => "{labels}: to be approved"
+        :given if is_removed => "{labels}: removed, with approval"
         :given => "{labels}: approved"
         :lost(round) => "{labels}: to be approved again, since the text changed in round {round}"
       },

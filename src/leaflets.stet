@@ -1,6 +1,7 @@
 // All that's remembered about a leaflet, and the changes that commands make to it.
 import bytes { Bytes }
 import ./corrections { Correction, Kind }
+import ./display { title }
 import ./editions { Edition, Language, Page }
 import ./products { Product, Proof }
 import ./refusals { Refusal }
@@ -197,7 +198,7 @@ fn Leaflet.repeated_by(self, change: Edit, tracked: TrackedText) -> Int? {
 fn Leaflet.closed_under(self, change: Edit, tracked: TrackedText) -> List<Int> {
   numbers = tracked.spans().filter(span => span.overlaps(change)).map(span => span.mark.number)
   if numbers.first_where(number => @corrections[number - 1].is_open()) is some(number) {
-    fail Refusal { message: "correction #{number} asks for something else there" }
+    fail Refusal { message: "it conflicts with {title(@corrections[number - 1])}, which is open" }
   }
 
   numbers

@@ -253,7 +253,7 @@ test "requests with a mistake are refused whole, and every mistake is named" wit
       request("milk;de;Milch;Rahm\neggs;de;a;b\nmilk;de;Milch 1;Butter 1\nmilk;fr;Milch;x")
     ) == """
       requests.csv: line 3: there's no box eggs
-      leaflet: requests.csv: line 4: correction #1 asks for something else there
+      leaflet: requests.csv: line 4: it conflicts with #1 milk DE "Milch" → "Rahm", which is open
       leaflet: requests.csv: line 5: "Milch" isn't in "Lait 1 l 1.60". Quote whole words
       """
     expect output("corrections") == "No corrections have been requested.\n"
@@ -318,7 +318,7 @@ test "a request for words and a price makes a correction of each" with scenarios
     expect items_on(2)[0].starts_with("[x] #1")
     expect items_on(2)[1].ends_with("only some languages (DE 1.90, FR none, IT none)")
     expect refusal(request("milk;fr;1.60;1.60 au lieu de 1.80"))
-      .ends_with("correction #2 asks for something else there")
+      .ends_with("it conflicts with #2 milk price none → 1.90, which is open")
   })
 }
 
@@ -369,7 +369,7 @@ test "a box that's added or removed is a change" with scenarios {
     expect unrequested_on(2).map(item => item[4..]).chunks(3).map(three => three[2])
       == ["the box was removed", "the box was added"]
     _ = output("approve --page 2")
-    expect unrequested_on(2) == []
+    expect items_on(2) == ["[x] DE, FR, IT: removed, with approval", "[x] DE, FR, IT: approved"]
     _ = prove_with([])
     expect unrequested_on(2)[0] == "DE: the box was added"
     expect unrequested_on(2)[3] == "DE: the box was removed"
