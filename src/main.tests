@@ -123,6 +123,13 @@ test "whatever fails, a round is added whole or not at all" with scenarios {
   })
 }
 
+test "whatever fails, requests are filed once or not at all" with scenarios {
+  with_leaflet(() => {
+    command = request("milk;de;Milch;Bio Milch\nmilk;de;1.60;1.50")
+    check_all_or_nothing("w {command}", reads: ["w corrections"])
+  })
+}
+
 // Returns the items on one page's checklist, without the headings.
 fn items_on(page: Int) -> List<Text> {
   output("checklist --page {page}")

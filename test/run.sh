@@ -2,6 +2,53 @@
 # Takes a leaflet through its proofs with the built program, $PROGRAM. It runs in an empty folder.
 set -eu
 
-printf 'page;box;language;text\n1;milk;de;Milch\n1;milk;fr;Lait\n1;milk;it;Latte\n' > proof.csv
-"$PROGRAM" week2.leaflet proof proof.csv
-"$PROGRAM" week2.leaflet history milk | grep -F 'round 1, page 1: "Lait"'
+# Writes a proof of 2,000 boxes, several times a real leaflet, with this word and Italian price.
+write_proof() {
+  awk -v word="$1" -v price="$2" -v italian="$3" 'BEGIN {
+    print "page;box;language;text"
+    rest = "aus der Schweiz, frisch geerntet, im Beutel zu 1 kg, solange der Vorrat reicht"
+    for (box = 0; box < 2000; box++) {
+      start = int(box / 10) + 1 ";box" box
+      print start ";de;" word " " rest ", " price " statt 5.95"
+      print start ";fr;Pommes " rest ", " price " au lieu de 5.95"
+      print start ";it;Mele " rest ", " italian " invece di 5.95"
+    }
+  }' > proof.csv
+}
+
+# Runs a command on the leaflet, and checks that it prints this line.
+expect_line() {
+  line=$1
+  shift
+  "$PROGRAM" week2.leaflet "$@" > out
+  grep -qxF -- "$line" out || { echo "$*: expected '$line', but got:"; head out; exit 1; }
+}
+
+write_proof Aepfel 4.95 4.95
+expect_line 'Round 1 added.' proof proof.csv
+
+awk 'BEGIN {
+  print "box;language;old;new"
+  for (box = 0; box < 2000; box++) print "box" box ";de;Aepfel;Äpfel\nbox" box ";fr;4.95;3.95"
+}' > requests.csv
+expect_line 'Added #4000 box1999 price 4.95 → 3.95' request requests.csv
+
+write_proof Äpfel 3.95 4.95
+expect_line '  2000 applied in only some languages' proof proof.csv
+write_proof Aepfel 3.95 3.95
+expect_line '  2000 undone' proof proof.csv
+
+code=0
+"$PROGRAM" week2.leaflet approve --page 1 2> err || code=$?
+[ "$code" = 1 ]
+grep -qF 'while correction #1 is open' err
+
+write_proof Äpfel 3.95 3.95
+expect_line '  4000 applied' proof proof.csv
+
+# Reviewers approve at the same time, and none of their approvals is lost.
+for language in de fr it; do
+  "$PROGRAM" week2.leaflet approve --language "$language" $(seq -f 'box%g' 0 1999) > /dev/null &
+done
+wait
+expect_line 'Leaflet: ready to print' checklist
