@@ -12,3 +12,19 @@
 4. Any change to an approved box's text removes its approval. Moving the box doesn't.
 5. A change that nobody requested stays on the checklist until it's taken back or someone approves it.
 6. No round is forgotten. A command that's refused or interrupted leaves the leaflet as it was.
+
+## Other rules
+- Each edition of a box is approved by itself. A new request doesn't remove an approval, and changing the text back doesn't restore one.
+- Any difference in the text is a change, even of a space. Only the encoding of accents and of line breaks doesn't count.
+- A proof that equals the latest one adds no round, unless a correction is waiting for it.
+- A box that's added or removed after the first round is an unrequested change. A removed box stays on its last page's checklist.
+- A price is a number with two decimals or a dash (4.95, 4,95, 5.–, –.95, 1'299.–) that no unit such as kg or l follows, or a number beside Fr., CHF or a word for francs. Prices are compared by amount, and between editions in any order.
+- A row that changes both words and prices becomes two corrections. One that only respells a price is about wording, in its own language.
+- When a request is located or judged, all kinds of space are alike, and so are ' and ’, unless the request itself changes one.
+- Deleting a word also deletes one of the spaces around it.
+- Words added right beside a correction make it "applied differently", since they may be left over from it.
+- A request for the same result as an open correction repeats it. Any other request at its place is refused until it's accepted or withdrawn.
+- A row that was filed before, is no longer open and matches the text again is refused without `--anew`.
+- A correction that supersedes another is undone if the earlier error comes back. If it's withdrawn, the earlier one stays superseded, and its error would be listed as an unrequested change.
+- What was changed for a withdrawn correction counts as not requested.
+- A command with several rows, boxes or numbers does all of them or none.
