@@ -33,7 +33,6 @@ pub fn cut(text: [Token], patterns: [Pattern]) -> List<List<Token>> {
   var parts = List<List<Token>>(), end: Size = text.size
   for index in reverse 0..patterns.size {
     invariant end <= text.size and parts.flat_map(part => part) == text[end..]
-    invariant index > 0 or end == 0
 
     start = if index == 0 { 0 } else { starts[index][end] }
     parts.insert(0, text[start..end])

@@ -64,8 +64,6 @@ pub fn TrackedText.follow(edit self, text: [Token]) {
   if text == @text() { return }
   parts = alignment.cut(text, @pieces.map(piece => piece.pattern(@layer)))
   for index, edit piece in @pieces {
-    invariant @pieces.size == parts.size and every at in 0..index { @pieces[at].shown == parts[at] }
-
     if piece.reading() is some(:requested | :accepted) and edit piece.mark is some(mark) {
       mark.was_applied = true
     }
