@@ -76,6 +76,8 @@ pub spec fn is_borne_out(correction: Correction, product: Product) -> Bool {
 pub Correction is Bytes
 
 pub fn Correction.new(number: Int, request: Request, kind: Kind, round: Int) -> Correction {
+  claim result.status is :pending
+
   Correction {
     number,
     request,
