@@ -86,6 +86,7 @@ Only tested:
   are listed as not requested. These are compared with a model, on generated rounds.
 - Finding editions whose prices differ, reading the CSV files and printing the reports.
 - That a refusal, a crash or a power cut leaves the leaflet whole, and that commands can run at once.
+  Its file has a checksum, which every command checks.
 
 A round of 2,000 boxes in three languages takes under a second. The time for one box grows with the
 square of its length, and is about ten seconds for 10,000 words in each language.

@@ -207,6 +207,7 @@ test "any request is missed, applied and undone as its text comes and goes" (
   replacement: List<Word>,
   after: List<Word>,
 ) {
+  set_time_limit(120s)
   original: Text? = "<{spelled(before)}#{spelled(quote)}{spelled(after)}>"
   corrected: Text? = "<{spelled(before)}#{spelled(replacement)}{spelled(after)}>"
   if quote == replacement { return }

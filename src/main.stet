@@ -1,6 +1,7 @@
 // The command line, and all that touches files. The other modules use no ports.
 import bytes
 import cli
+import crc
 import io
 import printf
 import system
@@ -161,7 +162,7 @@ fn change(
     }
 
     lines = apply(edit leaflet)
-    bytes.encode(leaflet)
+    encode(leaflet)
   })
 
   lines
@@ -169,9 +170,20 @@ fn change(
 
 fn load(path: Path) -> Leaflet { decode(io.read(path)) }
 
+// The file ends with a checksum, since a damaged one could otherwise read as another price.
+fn encode(leaflet: Leaflet) -> List<u8> {
+  var saved = bytes.encode(leaflet)
+  saved.put_be32(crc.crc32(0, saved))
+  saved
+}
+
 fn decode(saved: [u8]) -> Leaflet {
-  bytes.try_decode<Leaflet>(saved)
-    else fail Refusal { message: "the first argument isn't a leaflet's file, or it's damaged" }
+  end = saved.size - 4
+  if saved.be32(end) is some(checksum) and checksum == crc.crc32(0, saved[..end]) {
+    if bytes.try_decode<Leaflet>(saved[..end]) is some(leaflet) { return leaflet }
+  }
+
+  fail Refusal { message: "the first argument isn't a leaflet's file, or it's damaged" }
 }
 
 fn main() -> u8 {

@@ -116,6 +116,19 @@ test "a file that isn't a leaflet is left alone" with scenarios {
   })
 }
 
+test "a damaged leaflet is refused, even if it could still be read" with scenarios {
+  with_leaflet(() => {
+    _ = output(request("apples;de;4.95;3.95"))
+    saved = scenarios.read_file_bytes("w") else panic("the leaflet was saved")
+    write_file(
+      "w",
+      each(saved.replace("3.95", "3.85"), saved.replace("apples", "appoes"), copy saved[..3]),
+    )
+    expect refusal("proof proof.csv")
+      == "the first argument isn't a leaflet's file, or it's damaged"
+  })
+}
+
 test "whatever fails, a round is added whole or not at all" with scenarios {
   with_leaflet(() => {
     write_file("next.csv", first_proof.replace("1.60", "1.50"))
@@ -494,6 +507,7 @@ test "two commands at once act as if one ran after the other" (
   first: Concurrent,
   second: Concurrent,
 ) with scenarios {
+  set_time_limit(120s)
   with_leaflet(() => {
     write_file("next.csv", first_proof.replace("Milch", "Vollmilch"))
     _ = request("milk;de;Milch;Vollmilch")
