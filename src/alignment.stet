@@ -42,6 +42,24 @@ pub fn cut(text: [Token], patterns: [Pattern]) -> List<List<Token>> {
   parts
 }
 
+// Cuts `text` into parts of these sizes, for when it's known that nothing has moved.
+pub fn cut_in_place(text: [Token], sizes: [Size]) -> List<List<Token>> {
+  require sizes.sum() == text.size
+  claim result.size == sizes.size
+  claim result.flat_map(part => part) == text
+
+  var parts = List<List<Token>>(), start = 0
+  for index, size in sizes {
+    invariant start == sizes[..index].sum() and start <= text.size
+    invariant parts.flat_map(part => part) == text[..start]
+
+    parts.push(text[start..start + size])
+    start += size
+  }
+
+  parts
+}
+
 // For each pattern and each position where its part might end, returns where it would then start.
 fn best_starts(text: [Token], patterns: [Pattern]) -> List<List<Size>> {
   var costs = List.filled_by(text.size + 1, end => if end == 0 { 0 } else { unreachable })

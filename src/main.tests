@@ -309,6 +309,17 @@ test "the new price in place of another one doesn't count" with scenarios {
   })
 }
 
+test "the new price doesn't count in another place, whatever its own place shows" with scenarios {
+  with_leaflet(() => {
+    _ = output(request("apples;de;4.95;3.95"))
+    _ = prove_with([("4.95 statt 5.95", "2.95 statt 3.95"), ("4.95", "3.95"), ("4,95", "3,95")])
+    expect items_on(1)[..2] == [
+      "[ ] #1 price 4.95 → 3.95: applied in only some languages (DE 2.95, FR 3.95, IT 3.95)",
+      "[ ] DE, not requested: prices 2.95 5.95 → 2.95 3.95",
+    ]
+  })
+}
+
 test "a price may take the value that its neighbor had" with scenarios {
   with_leaflet(() => {
     _ = output(request("apples;de;4.95;3.95\napples;de;5.95;4.95"))

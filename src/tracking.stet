@@ -62,7 +62,11 @@ pub fn TrackedText.follow(edit self, text: [Token]) {
   claim @pieces.flat_map(piece => piece.shown) == text
 
   if text == @text() { return }
-  parts = alignment.cut(text, @pieces.map(piece => piece.pattern(@layer)))
+  parts = match @sizes_in_place(text.size) {
+    some(sizes) => alignment.cut_in_place(text, sizes)
+    none => alignment.cut(text, @pieces.map(piece => piece.pattern(@layer)))
+  }
+
   for index, edit piece in @pieces {
     if piece.reading() is some(:requested | :accepted) and edit piece.mark is some(mark) {
       mark.was_applied = true
@@ -72,6 +76,23 @@ pub fn TrackedText.follow(edit self, text: [Token]) {
   }
 
   proof flat_map_same(@pieces, piece => piece.shown, parts, part => part)
+}
+
+// While a box has as many prices as before, each is taken to be where it was. To go by the amounts
+// would be to find the new price wherever it was put. Returns the pieces' sizes in that case.
+fn TrackedText.sizes_in_place(self, count: Size) -> List<Size>? {
+  if @layer is :wording or @pieces.any(piece => piece.awaits_other_size()) { return none }
+  expected: List<Size> = @pieces.map(piece => piece.mark?.wanted.size else piece.expected.size)
+  if expected.sum() == count { return expected }
+
+  // A place that shows something unknown may not have been found rightly.
+  if @pieces.any(piece => piece.reading() is some(:different)) { return none }
+  shown: List<Size> = @pieces.map(piece => piece.shown.size)
+  if shown.sum() == count { shown } else { none }
+}
+
+fn Piece.awaits_other_size(self) -> Bool {
+  @mark is some(mark) and mark.wanted.size != mark.original.size and mark.wanted.size != @shown.size
 }
 
 // Takes the text as it stands to be what's expected from now on.
@@ -197,11 +218,15 @@ fn Piece.split(self, number: Int, change: Edit, layer: Layer) -> List<Piece> {
   before = copy @shown[..change.start]
   original = copy @shown[change.start..change.end]
   after = copy @shown[change.end..]
-  expected = alignment.cut(@expected, [
-    Pattern { readings: [before], role: :plain, comparison: layer.comparison },
-    Pattern { readings: [original, change.wanted], role: :modest, comparison: layer.comparison },
-    Pattern { readings: [after], role: :plain, comparison: layer.comparison },
-  ])
+  expected = if layer is :prices and @expected.size == @shown.size {
+    alignment.cut_in_place(@expected, [before.size, original.size, after.size])
+  } else {
+    alignment.cut(@expected, [
+      Pattern { readings: [before], role: :plain, comparison: layer.comparison },
+      Pattern { readings: [original, change.wanted], role: :modest, comparison: layer.comparison },
+      Pattern { readings: [after], role: :plain, comparison: layer.comparison },
+    ])
+  }
 
   mark = Mark {
     number,

@@ -10,7 +10,10 @@ fn marked(before: Str, original: Str, after: Str, wanted: Str) -> TrackedText {
 // Returns how correction 1 reads after these versions of the text.
 fn TrackedText.after(self, versions: [Str]) -> Reading? {
   var tracked = copy self
-  for version in versions { tracked.follow(tokens.split(version)) }
+  for version in versions {
+    tracked.follow(if @layer is :prices { prices_in(version) } else { tokens.split(version) })
+  }
+
   (try tracked.piece_of(1)).reading()
 }
 
@@ -38,4 +41,46 @@ test "a mark finds its place again after any text at all" (garbled: Text) {
   tracked = marked("rot, süss", ",", " saftig, frisch", wanted: ".")
   expect tracked.after([garbled, "rot, süss. saftig, frisch"]) == :requested
   expect tracked.after([garbled, "rot, süss, saftig. frisch"]) is some(:unchanged | :reverted)
+}
+
+fn prices_in(text: Str) -> List<Token> { tokens.prices(tokens.split(text)) }
+
+// Tracks a list of prices through these versions, and marks one in the last as correction 1.
+fn marked_price(versions: [Str], at: Size, wanted: Str) -> TrackedText {
+  var tracked = TrackedText(:prices, prices_in(versions[0]))
+  for version in versions[1..] { tracked.follow(prices_in(version)) }
+  tracked.add_mark(1, Edit {
+    start: at,
+    end: at + 1,
+    wanted: prices_in(wanted),
+    comparison: :exact,
+  })
+
+  tracked
+}
+
+test "a price keeps its position while the box has as many prices" {
+  tracked = marked_price(["1.00 2.00 3.00"], 1, wanted: "9.00")
+  expect tracked.after(["9.00 3.00 4.00"]) == :different
+  expect tracked.after(["0.50 1.00 9.00"]) == :different
+  expect tracked.after(["7.00", "9.00 3.00 4.00"]) == :different
+  expect tracked.after(["2.00 9.00 1.00"]) == :requested
+
+  // Nobody has approved the third price yet.
+  grown = marked_price(["1.00 2.00", "1.00 2.00 3.00"], 1, wanted: "9.00")
+  expect grown.after(["0.50 1.00 9.00"]) == :different
+}
+
+test "a price is found by its amount once others are added or dropped" {
+  tracked = marked_price(["1.00 2.00 3.00"], 1, wanted: "9.00")
+  expect tracked.after(["9.00 3.00"]) == :requested
+  expect tracked.after(["0.50 1.00 2.00 3.00"]) == :unchanged
+  expect tracked.after(["5.00 6.00 7.00 8.00", each("9.00 3.00 4.00 5.00", "0.10 0.50 1.00 9.00")])
+    == :requested
+}
+
+test "a price isn't deleted by dropping its neighbor" {
+  tracked = marked_price(["1.00 2.00"], 1, wanted: "")
+  expect tracked.after(["2.00"]) == :unchanged
+  expect tracked.after(["2.00", "1.00"]) == :requested
 }
