@@ -4,6 +4,7 @@
 - **May a product run in only some languages?** The spec says that a price correction closes only when all editions show it, so one on a box that an edition lacks stays open until it's withdrawn.
 - **Do the three editions always arrive together?** A round is taken to be the whole leaflet. One that lacks a language is refused, since a forgotten file would otherwise remove every box of that edition.
 - **What is a price?** The spec doesn't say, so prices are recognized by how they're written. Anything doubtful, such as the date 12.01, counts as one, which at worst asks for a correction in all three languages.
+- **Which price of a translation is meant?** The files don't say, so prices are paired by their amounts: those of the first or last approved texts, or else the present ones. Where amounts can't tell, the editions are taken to have the same order, and in a translation that doesn't, the wrong price is followed. That's so for equal prices, for several that all differ between the editions, and for a row that only exchanges prices which another edition has in the requested order already. A label for each price in the designers' file would settle it.
 
 ## Rules that must always hold
 1. A correction keeps its number for good, and has exactly one status at a time.
@@ -19,12 +20,13 @@
 - A proof that equals the latest one adds no round, unless a correction is waiting for it.
 - A box that's added or removed after the first round is an unrequested change. A removed box stays on its last page's checklist.
 - A price is a number with two decimals or a dash (4.95, 4,95, 5.–, –.95, 1'299.–) that no unit such as kg or l follows, or a number beside Fr., CHF or a word for francs. Prices are compared by amount, and between editions in any order.
+- A price keeps its position while its box has as many prices as before, so a translation that reorders them later has changed them.
 - A row that changes both words and prices becomes two corrections. One that only respells a price is about wording, in its own language.
 - When a request is located or judged, all kinds of space are alike, and so are ' and ’, unless the request itself changes one.
 - Deleting a word also deletes one of the spaces around it.
 - Words added right beside a correction make it "applied differently", since they may be left over from it.
 - A request for the same result as an open correction repeats it. Any other request at its place is refused until it's accepted or withdrawn.
 - A row that was filed before, is no longer open and matches the text again is refused without `--anew`.
-- A correction that supersedes another is undone if the earlier error comes back. If it's withdrawn, the earlier one stays superseded, and its error would be listed as an unrequested change.
+- A correction that supersedes another is undone if the earlier error comes back, at any of that one's prices. If it's withdrawn, the earlier one stays superseded, and its error would be listed as an unrequested change.
 - What was changed for a withdrawn correction counts as not requested.
 - A command with several rows, boxes or numbers does all of them or none.

@@ -6,6 +6,7 @@ import ./editions { Edition, Language, Page }
 import ./leaflets { Leaflet }
 import ./products { Product }
 import ./refusals { Refusal }
+import ./tokens
 
 data Item { is_done: Bool, text: Text }
 
@@ -82,8 +83,18 @@ fn correction_item(correction: Correction, product: Product) -> Item {
 
 fn prices_found(correction: Correction, product: Product) -> Text {
   for_each_edition(product, edition => {
-    piece = edition.piece_of(:prices, correction.number) else return "no box"
-    amounts(piece.shown.map(price => price.text))
+    pieces = edition.pieces_of(:prices, correction.number) else return "no box"
+    shown = pieces.flat_map(piece => piece.shown)
+    wanted = pieces.flat_map(piece => piece.mark?.wanted else [])
+    found = amounts(shown.map(price => price.text))
+
+    // The right amounts in the wrong places would otherwise look as if nothing were amiss.
+    is_misplaced = shown != wanted and tokens.are_same_prices(shown, wanted)
+    if is_misplaced {
+      "{found} instead of {amounts(wanted.map(price => price.text))}"
+    } else {
+      found
+    }
   })
 }
 

@@ -124,7 +124,7 @@ pub fn Correction.supersede(edit self, edit product: Product, round: Int) {
 
 fn Correction.remove_marks(self, edit product: Product, is_done: Bool) {
   for language in @languages() {
-    product.edition(language).remove_mark(@kind.layer(), @number, is_done)
+    product.edition(language).remove_marks(@kind.layer(), @number, is_done)
   }
 }
 
@@ -146,7 +146,7 @@ pub fn Correction.accept(edit self, edit product: Product, round: Int) {
 }
 
 fn Correction.reading_in(self, edition: Edition) -> Reading? {
-  (try edition.piece_of(@kind.layer(), @number)).reading()
+  tracking.reading_of(try edition.pieces_of(@kind.layer(), @number))
 }
 
 // There's a reading for each edition that's concerned, which is none if the box isn't there.

@@ -99,17 +99,21 @@ pub fn Edition.add_mark(edit self, layer: Layer, number: Int, change: Edit) {
   }
 }
 
-pub fn Edition.remove_mark(edit self, layer: Layer, number: Int, is_done: Bool) {
+pub fn Edition.remove_marks(edit self, layer: Layer, number: Int, is_done: Bool) {
   match layer {
-    :wording => @wording.remove_mark(number, is_done)
-    :prices => @prices.remove_mark(number, is_done)
+    :wording => @wording.remove_marks(number, is_done)
+    :prices => @prices.remove_marks(number, is_done)
   }
+}
+
+// Only a correction of prices has several places, of which a later one may take just some.
+pub fn Edition.hand_over_prices(edit self, number: Int, heir: Int, changes: [Edit]) {
+  @prices.hand_over(number, heir, changes)
 }
 
 pub fn Edition.accept_wording(edit self, number: Int) { @wording.accept(number) }
 
-// Returns a correction's place, or none if the box isn't in the latest round.
-pub fn Edition.piece_of(self, layer: Layer, number: Int) -> read Piece? {
-  if @appearance is none { return none }
-  @tracked(layer).piece_of(number) else panic("a correction that's followed has a mark")
+// Returns a correction's places, or none if the box isn't in the latest round.
+pub fn Edition.pieces_of(self, layer: Layer, number: Int) -> List<Piece>? {
+  if @appearance is none { none } else { @tracked(layer).pieces_of(number) }
 }

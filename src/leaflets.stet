@@ -3,6 +3,7 @@ import bytes { Bytes }
 import ./corrections { Correction, Kind }
 import ./display { title }
 import ./editions { Edition, Language, Page }
+import ./pairing
 import ./products { Product, Proof }
 import ./refusals { Refusal }
 import ./requests { Request }
@@ -157,24 +158,44 @@ fn Leaflet.file_edit(edit self, request: Request, layer: Layer, change: Edit) ->
   if @repeated_by(change, quoted) is some(number) { return Filing { number, is_new: false } }
 
   correction = Correction(@corrections.size + 1, request, kind_of(layer, change, quoted), @round)
-  var changes = List<(Language, Edit)>(), superseded = Set<Int>()
+  var changes = List<(Language, List<Edit>)>(), superseded = Set<Int>()
   for language in correction.languages() {
     tracked = product.edition(language).tracked(layer)
-    here = if language == request.language { change } else { quoted.carry_over(change, tracked) }
-    superseded.extend(@closed_under(here, tracked))
-    changes.push((language, tracked.widen(here)))
+    edits = edits_in(product, language, request.language, layer, change)
+    for here in edits { superseded.extend(@closed_under(here, tracked)) }
+    changes.push((language, edits.map(here => tracked.widen(here))))
   }
 
   for number in superseded {
+    for (language, edits) in changes {
+      @products[request.box].edition(language).hand_over_prices(number, correction.number, edits)
+    }
+
     @corrections[number - 1].supersede(edit @products[request.box], @round)
   }
 
-  for (language, here) in changes {
-    @products[request.box].edition(language).add_mark(layer, correction.number, here)
+  for (language, edits) in changes {
+    for here in edits {
+      @products[request.box].edition(language).add_mark(layer, correction.number, here)
+    }
   }
 
   @corrections.push(correction)
   Filing { number: correction.number, is_new: true }
+}
+
+// Returns what a change to the `quoted` edition asks of the one in `language`.
+fn edits_in(
+  product: Product,
+  language: Language,
+  quoted: Language,
+  layer: Layer,
+  change: Edit,
+) -> List<Edit> {
+  if layer is :wording { return [change] }
+  ours = product.edition(quoted)
+  if language == quoted { return pairing.own_edits(change, ours) }
+  pairing.carry_over(change, ours, product.edition(language))
 }
 
 fn kind_of(layer: Layer, change: Edit, tracked: TrackedText) -> Kind {
@@ -189,9 +210,8 @@ fn kind_of(layer: Layer, change: Edit, tracked: TrackedText) -> Kind {
 
 fn Leaflet.repeated_by(self, change: Edit, tracked: TrackedText) -> Int? {
   tracked.spans()
-    .filter(span => tracked.repeats(change, span))
     .map(span => span.mark.number)
-    .first_where(number => @corrections[number - 1].is_open())
+    .first_where(number => @corrections[number - 1].is_open() and tracked.repeats(change, number))
 }
 
 // Returns the corrections whose place an edit takes. An open one is never pushed aside.

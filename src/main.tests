@@ -338,6 +338,51 @@ test "a price is found in an edition that orders its prices differently" with sc
   })
 }
 
+// Adds a round in which the apples have these texts. The Italian one is ordered like the German.
+fn prove_apples(german: Str, french: Str) -> Text {
+  prove_with([
+    ("Aepfel rot, 1 kg, 4.95 statt 5.95", german),
+    ("Pommes rouges, 1 kg, 4,95 au lieu de 5,95", french),
+    ("Mele rosse, 1 kg, 4.95 invece di 5.95", german),
+  ])
+}
+
+test "two prices are each followed in an edition that orders them differently" with scenarios {
+  with_leaflet(() => {
+    _ = prove_apples("statt 5.95 nur 4.95", "4.95 au lieu de 5.95")
+    expect output(request("apples;de;statt 5.95 nur 4.95;statt 6.95 nur 3.95"))
+      == "Added #1 apples price 5.95 4.95 → 6.95 3.95\n"
+    expect output(request("apples;fr;4.95 au lieu de 5.95;3.95 au lieu de 6.95"))
+      .starts_with("Line 2 repeats #1 ")
+    _ = prove_apples("statt 6.95 nur 3.95", "6.95 au lieu de 3.95")
+    expect items_on(1)[0].ends_with(
+      "only some languages (DE 6.95 3.95, FR 6.95 3.95 instead of 3.95 6.95, IT 6.95 3.95)"
+    )
+    expect prove_apples("statt 6.95 nur 3.95", "3.95 au lieu de 6.95")
+      == "Round 4 added.\n  1 applied\n"
+    expect prove_apples("statt 6.95 nur 3.95", "3.95 au lieu de 5.95").ends_with("1 undone\n")
+  })
+}
+
+test "a price between two that a correction changes is no part of it" with scenarios {
+  with_leaflet(() => {
+    _ = prove_apples("statt 5.95 nur 4.95, je 0.50", "4.95 au lieu de 5.95, soit 0.50")
+    _ = output("approve apples")
+    _ = output(request("apples;de;4.95, je 0.50;3.95, je 0.40"))
+    expect prove_apples("statt 5.95 nur 3.95, je 0.40", "3.95 au lieu de 6.50, soit 0.40")
+      == "Round 3 added.\n  1 applied\n"
+    expect unrequested_on(1).size == 1
+
+    // A later correction of one price takes over the watch for the other.
+    _ = output(request("apples;fr;0.40;0.45"))
+    expect prove_apples("statt 5.95 nur 3.95, je 0.40", "3.95 au lieu de 5.95, soit 0.40")
+      .contains("1 missed")
+    expect prove_apples("statt 5.95 nur 3.95, je 0.45", "4.95 au lieu de 5.95, soit 0.45")
+      .contains("1 undone")
+    expect unrequested_on(1) == []
+  })
+}
+
 test "a request for words and a price makes a correction of each" with scenarios {
   with_leaflet(() => {
     expect output(request("milk;de;1.60;1.60 statt 1.90")) == """

@@ -42,6 +42,18 @@ pub fn are_same_prices(a: [Token], b: [Token]) -> Bool {
   a.map(price => price.text).sorted() == b.map(price => price.text).sorted()
 }
 
+// Says whether two texts have the same wording from their first price to their last, so that their
+// prices stand for the same things in the same order.
+pub fn are_laid_out_alike(a: [Token], b: [Token]) -> Bool {
+  Comparison.loose.equates_all(among_prices(a), among_prices(b))
+}
+
+fn among_prices(text: [Token]) -> [Token] {
+  first = text.find_where(token => token.price is not none) else return text[..0]
+  last = text.find_last_where(token => token.price is not none) else first
+  text[first..last + 1]
+}
+
 // A loose comparison sees only the wording. It takes all kinds of space to be the same, and both
 // kinds of apostrophe, since reviewers type the plain ones. It also takes any two prices to be the
 // same, since their amounts are followed separately.

@@ -1,8 +1,9 @@
 // Follows the places of corrections through the versions of a text.
 //
-// A text is kept in pieces. Each correction has a marked piece, and the unmarked pieces between
-// them remember what they're expected to say. Every new version is cut along those expectations,
-// and not along the version before it, so one garbled round doesn't make the marks lose their way.
+// A text is kept in pieces. Each correction has a marked piece, or one for each of its prices, and
+// the unmarked pieces between them remember what they're expected to say. Every new version is cut
+// along those expectations, and not along the version before it, so one garbled round doesn't make
+// the marks lose their way.
 import bytes { Bytes }
 import ./alignment { Pattern, Role }
 import ./tokens { Comparison, Token }
@@ -129,12 +130,29 @@ pub fn Piece.reading(self) -> Reading? {
   }
 
   if mark.other_errors.any(error => mark.comparison.equates_all(@shown, error)) { return :reverted }
-  if not mark.comparison.equates_all(@shown, mark.original) { return :different }
+  if not @is_as_it_was() { return :different }
   if mark.was_applied { :reverted } else { :unchanged }
 }
 
-pub fn TrackedText.piece_of(self, number: Int) -> read Piece? {
-  @pieces.first_where(piece => piece.belongs_to(number))
+// Returns a correction's pieces, in the text's order.
+pub fn TrackedText.pieces_of(self, number: Int) -> List<Piece> {
+  pieces = @pieces.filter(piece => piece.belongs_to(number))
+  if pieces.is_empty() { panic("a correction that's followed has a mark") }
+  pieces
+}
+
+// What a correction's pieces show, taken together.
+pub fn reading_of(pieces: [Piece]) -> Reading {
+  claim (result is :requested) == every piece in pieces { piece.reading() == :requested }
+
+  if pieces.all(piece => piece.reading() == :requested) { return :requested }
+  if pieces.all(piece => piece.reading() == :accepted) { return :accepted }
+  if pieces.any(piece => piece.reading() == :reverted) { return :reverted }
+  if pieces.all(piece => piece.is_as_it_was()) { :unchanged } else { :different }
+}
+
+fn Piece.is_as_it_was(self) -> Bool {
+  @mark is some(mark) and mark.comparison.equates_all(@shown, mark.original)
 }
 
 fn Piece.belongs_to(self, number: Int) -> Bool { @mark is some(mark) and mark.number == number }
@@ -146,18 +164,36 @@ pub fn TrackedText.accept(edit self, number: Int) {
   }
 }
 
-// Unless it `is_done`, whatever was changed in the correction's place now counts as not requested.
-pub fn TrackedText.remove_mark(edit self, number: Int, is_done: Bool) {
-  at = @pieces.find_where(piece => piece.belongs_to(number))
-    else panic("a correction that's followed has a mark")
-  if is_done { @pieces[at].expected = @pieces[at].shown }
-  three = @pieces[at - 1..at + 2]
-  joined = Piece {
-    shown: three.flat_map(piece => piece.shown),
-    expected: three.flat_map(piece => piece.expected),
-  }
+// Unless it `is_done`, whatever was changed in the correction's places now counts as not requested.
+pub fn TrackedText.remove_marks(edit self, number: Int, is_done: Bool) {
+  while @pieces.find_where(piece => piece.belongs_to(number)) is some(at) {
+    if is_done { @pieces[at].expected = @pieces[at].shown }
+    three = @pieces[at - 1..at + 2]
+    joined = Piece {
+      shown: three.flat_map(piece => piece.shown),
+      expected: three.flat_map(piece => piece.expected),
+    }
 
-  @pieces = @pieces[..at - 1] + [joined] + @pieces[at + 2..]
+    @pieces = @pieces[..at - 1] + [joined] + @pieces[at + 2..]
+  }
+}
+
+// Has the correction `heir` watch those of a closed one's places that its own edits leave alone.
+pub fn TrackedText.hand_over(edit self, number: Int, heir: Int, changes: [Edit]) {
+  var start = 0
+  for edit piece in @pieces {
+    end = start + piece.shown.size
+    if edit piece.mark is some(mark)
+        and mark.number == number
+        and not changes.any(change => change.overlaps(start, end)) {
+      mark.number = heir
+      if mark.original != piece.shown { mark.other_errors.push(mark.original) }
+      mark.original = piece.shown
+      piece.expected = piece.shown
+    }
+
+    start = end
+  }
 }
 
 pub fn TrackedText.spans(self) -> List<Span> {
@@ -171,9 +207,11 @@ pub fn TrackedText.spans(self) -> List<Span> {
   spans
 }
 
+pub fn Span.overlaps(self, change: Edit) -> Bool { change.overlaps(@start, @end) }
+
 // Two insertions at one point overlap too, since nothing says which comes first.
-pub fn Span.overlaps(self, change: Edit) -> Bool {
-  (@start < change.end and change.start < @end) or (@start == change.start and @end == change.end)
+fn Edit.overlaps(self, start: Int, end: Int) -> Bool {
+  (start < @end and @start < end) or (start == @start and end == @end)
 }
 
 // Widens an edit over the marks that it overlaps, so that it can take over the watch for their
@@ -243,50 +281,14 @@ fn Piece.split(self, number: Int, change: Edit, layer: Layer) -> List<Piece> {
   ]
 }
 
-// Says whether an edit asks for the same text as a mark already does, however it's quoted.
-pub fn TrackedText.repeats(self, change: Edit, span: Span) -> Bool {
+// Says whether an edit asks for the same text as a correction already does, however it's quoted.
+pub fn TrackedText.repeats(self, change: Edit, number: Int) -> Bool {
   text = @text()
   change.comparison.equates_all(
     text[..change.start] + change.wanted + text[change.end..],
-    text[..span.start] + span.mark.wanted + text[span.end..],
+    @pieces.flat_map(piece => match piece.mark {
+      some(mark) if mark.number == number => mark.wanted
+      else => piece.shown
+    }),
   )
-}
-
-// Carries an edit of this list of prices over to another edition's, which may already differ.
-pub fn TrackedText.carry_over(self, change: Edit, other: TrackedText) -> Edit {
-  ours = @text()
-  theirs = other.text()
-  original = copy ours[change.start..change.end]
-  (start, end) = reordered_place(ours, change, theirs) else {
-    parts = alignment.cut(theirs, [
-      Pattern { readings: [ours[..change.start]], role: :plain, comparison: :exact },
-      Pattern {
-        readings: [change.wanted, original],
-        role: mark_role(:prices, change.wanted, original),
-        comparison: :exact,
-      },
-      Pattern { readings: [ours[change.end..]], role: :plain, comparison: :exact },
-    ])
-
-    (parts[0].size, parts[0].size + parts[1].size)
-  }
-
-  Edit { ..change, start, end, other_errors: [original] }
-}
-
-// A translation may name the same prices in another order, before the edit or after it.
-fn reordered_place(ours: [Token], change: Edit, theirs: [Token]) -> (Size, Size)? {
-  [original] = ours[change.start..change.end] else return none
-  [wanted] = change.wanted else return none
-  corrected = ours[..change.start] + change.wanted + ours[change.end..]
-  price = if tokens.are_same_prices(theirs, ours) {
-    original
-  } else if tokens.are_same_prices(theirs, corrected) {
-    wanted
-  } else {
-    return none
-  }
-
-  at = try theirs.find(price)
-  if theirs.count(each => each == price) == 1 { (at, at + 1) } else { none }
 }

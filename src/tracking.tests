@@ -8,13 +8,13 @@ fn marked(before: Str, original: Str, after: Str, wanted: Str) -> TrackedText {
 }
 
 // Returns how correction 1 reads after these versions of the text.
-fn TrackedText.after(self, versions: [Str]) -> Reading? {
+fn TrackedText.after(self, versions: [Str]) -> Reading {
   var tracked = copy self
   for version in versions {
     tracked.follow(if @layer is :prices { prices_in(version) } else { tokens.split(version) })
   }
 
-  (try tracked.piece_of(1)).reading()
+  reading_of(tracked.pieces_of(1))
 }
 
 test "a replacement is read at its own place" {
@@ -40,7 +40,7 @@ test "an insertion or a deletion has to be made in full" {
 test "a mark finds its place again after any text at all" (garbled: Text) {
   tracked = marked("rot, süss", ",", " saftig, frisch", wanted: ".")
   expect tracked.after([garbled, "rot, süss. saftig, frisch"]) == :requested
-  expect tracked.after([garbled, "rot, süss, saftig. frisch"]) is some(:unchanged | :reverted)
+  expect tracked.after([garbled, "rot, süss, saftig. frisch"]) is :unchanged | :reverted
 }
 
 fn prices_in(text: Str) -> List<Token> { tokens.prices(tokens.split(text)) }

@@ -1,0 +1,232 @@
+// Works out what a change of prices in the reviewer's edition asks of each edition.
+//
+// A translation may name the prices in another order, and some of them may be wrong, or corrected
+// already. So each of our prices is first paired with one of theirs, and the change follows those
+// pairs.
+import ./editions { Edition }
+import ./tokens { Token }
+import ./tracking { Edit, Span }
+
+// A price in one edition. Before any unrequested change, it was the amount in `agreed`.
+data Price { shown: Token, agreed: Token, correction: Int? }
+
+// One of our prices, before and after the change. It has no `now` if it's added, and no `wanted` if
+// it's deleted.
+data Slot { now: Price?, wanted: Token?, is_requested: Bool }
+
+// A range of their prices, with what ours were and what both should become.
+data Place { start: Size, end: Size, ours: List<Token>, wanted: List<Token> }
+
+// The position of their price for each slot, if it has one.
+type Pairs { positions: List<Size?>, is_taken: List<Bool> }
+
+fn Pairs.new(slots: Size, prices: Size) -> Pairs {
+  Pairs { positions: List<Size?>.filled(slots, none), is_taken: List.filled(prices, false) }
+}
+
+// Pairs a slot that has no price yet with the first free one in start..end that `fits`.
+fn Pairs.try_in(edit self, index: Size, start: Int, end: Int, fits: fn(Size) -> Bool) {
+  if @positions[index] is not none { return }
+  for at in start..min(end, @is_taken.size) {
+    if not @is_taken[at] and fits(at) {
+      @positions[index] = at
+      @is_taken[at] = true
+      return
+    }
+  }
+}
+
+fn Pairs.try_beside_neighbor(edit self, index: Size) {
+  at = @after_neighbor(index)
+  @try_in(index, at, at + 1, _ => true)
+}
+
+// Returns the position after their price for the last paired slot before this one.
+fn Pairs.after_neighbor(self, index: Size) -> Size {
+  if @positions[..index].last_where(at => at is not none) is some(some(at)) { at + 1 } else { 0 }
+}
+
+// Returns the edits for the edition that the reviewer quoted, in order.
+pub fn own_edits(change: Edit, ours: Edition) -> List<Edit> {
+  slots = slots_of(change, ours)
+  count = ours.prices.text().size
+  var pairs = Pairs(slots.size, count)
+  for index, slot in slots {
+    if slot.now is not none { pairs.try_in(index, 0, count, _ => true) }
+  }
+
+  edits_for(slots, pairs, ours)
+}
+
+// Returns the edits for another edition, in order.
+pub fn carry_over(change: Edit, ours: Edition, theirs: Edition) -> List<Edit> {
+  slots = slots_of(change, ours)
+  prices = prices_of(theirs)
+  var pairs = pair(slots, prices, best_clues(slots, prices))
+
+  // What's left has nothing in common, so it goes by its neighbors, and then by its order.
+  for index, slot in slots {
+    if slot.now is not none { pairs.try_beside_neighbor(index) }
+  }
+
+  for index, slot in slots {
+    if slot.now is not none { pairs.try_in(index, 0, prices.size, _ => true) }
+  }
+
+  for index in 0..slots.size { pairs.try_beside_neighbor(index) }
+  edits_for(slots, pairs, theirs)
+}
+
+fn prices_of(edition: Edition) -> List<Price> {
+  // What was agreed says nothing about the order once the sentence has been rebuilt.
+  is_as_agreed = tokens.are_laid_out_alike(edition.wording.expected(), edition.wording.text())
+  edition.prices.pieces.flat_map(piece => {
+    agreed = piece.mark?.wanted else piece.expected
+    known = if is_as_agreed and agreed.size == piece.shown.size { agreed } else { piece.shown }
+    List.filled_by(known.size, at => {
+      Price { shown: piece.shown[at], agreed: known[at], correction: piece.mark?.number }
+    })
+  })
+}
+
+fn slots_of(change: Edit, ours: Edition) -> List<Slot> {
+  prices = prices_of(ours)
+  changed = prices[change.start..change.end]
+  kept_slots(prices[..change.start])
+    + List.filled_by(max(changed.size, change.wanted.size), at => {
+      Slot { now: changed.get(at), wanted: change.wanted.get(at), is_requested: true }
+    })
+    + kept_slots(prices[change.end..])
+}
+
+fn kept_slots(prices: [Price]) -> List<Slot> {
+  prices.map(price => Slot { now: price, wanted: price.shown, is_requested: false })
+}
+
+// A reason to think that one of their prices is the same one as ours.
+type Clue = agreed | shown | wanted | shown_or_wanted
+
+fn Clue.links(self, slot: Slot, price: Price) -> Bool {
+  match self {
+    :agreed => slot.now?.agreed == price.agreed and slot.now?.correction == price.correction
+    :shown => slot.now?.shown == price.shown
+    :wanted => slot.wanted == price.shown
+    :shown_or_wanted => slot.now?.shown == price.shown or slot.wanted == price.shown
+  }
+}
+
+// Returns the clues to go by, with the most reliable first.
+fn best_clues(slots: [Slot], theirs: [Price]) -> List<Clue> {
+  now_count = slots.count(slot => slot.now is not none)
+  wanted_count = slots.count(slot => slot.wanted is not none)
+  shown = fit(slots, theirs, :shown)
+  wanted = fit(slots, theirs, :wanted)
+  is_ahead = wanted.distance(wanted_count, theirs.size) < shown.distance(now_count, theirs.size)
+  amounts = if is_ahead { Clue.wanted } else { Clue.shown }
+  had_agreed = fit(slots, theirs, :agreed).paired == min(now_count, theirs.size)
+  if had_agreed and not is_exchanged_already(slots, theirs) {
+    [:agreed, amounts, :shown_or_wanted]
+  } else {
+    [amounts, :agreed, :shown_or_wanted]
+  }
+}
+
+// How many prices one clue pairs, and how many of those have another position.
+data Fit { paired: Int, moved: Int }
+
+fn fit(slots: [Slot], theirs: [Price], clue: Clue) -> Fit {
+  var paired = 0, moved = 0
+  for index, position in pair(slots, theirs, [clue]).positions {
+    if position is none { continue }
+    paired += 1
+    if position != index { moved += 1 }
+  }
+
+  Fit { paired, moved }
+}
+
+// Two lists are closer if fewer of their prices are left over, and then if fewer have moved.
+fn Fit.distance(self, our_count: Int, their_count: Int) -> (Int, Int) {
+  (our_count + their_count - 2 * @paired, @moved)
+}
+
+// If ours were the wrong way round from the start, an edition that has them as requested is more
+// likely to be right than to be both reordered and wrong.
+fn is_exchanged_already(slots: [Slot], theirs: [Price]) -> Bool {
+  ours = slots.filter_map(slot => slot.now)
+  wanted = slots.filter_map(slot => slot.wanted)
+  ours.all(price => price.shown == price.agreed)
+    and tokens.are_same_prices(ours.map(price => price.shown), wanted)
+    and theirs.map(price => price.shown) == wanted
+}
+
+// Pairs the prices that any clue links, taking the strongest links first. Prices that no clue tells
+// apart are taken to be in the same order.
+fn pair(slots: [Slot], theirs: [Price], clues: [Clue]) -> Pairs {
+  var pairs = Pairs(slots.size, theirs.size)
+  for needed in reverse 1..1 << clues.size {
+    if slots.size == theirs.size {
+      for index, slot in slots {
+        pairs.try_in(index, index, index + 1, at => strength(slot, theirs[at], clues) == needed)
+      }
+    }
+
+    for index, slot in slots {
+      pairs.try_in(index, 0, theirs.size, at => strength(slot, theirs[at], clues) == needed)
+    }
+  }
+
+  pairs
+}
+
+// Each clue outweighs all of the later ones.
+fn strength(slot: Slot, price: Price, clues: [Clue]) -> Int {
+  var total = 0
+  for clue in clues {
+    total = 2 * total + if clue.links(slot, price) { 1 } else { 0 }
+  }
+
+  total
+}
+
+fn edits_for(slots: [Slot], pairs: Pairs, edition: Edition) -> List<Edit> {
+  var places = List<Place>()
+  for index, slot in slots {
+    if not slot.is_requested { continue }
+    start = pairs.positions[index] else pairs.after_neighbor(index)
+    places.push(Place {
+      start,
+      end: if pairs.positions[index] is none { start } else { start + 1 },
+      ours: if slot.now is some(price) { [price.shown] } else { [] },
+      wanted: if slot.wanted is some(price) { [price] } else { [] },
+    })
+  }
+
+  text = edition.prices.text()
+  spans = edition.prices.spans()
+  var joined = List<Place>()
+  for place in places.sorted_by(place => (place.start, place.end)) {
+    if edit joined.last() is some(last) and last.is_joined_to(place, spans) {
+      last.ours += text[last.end..place.start] + place.ours
+      last.wanted += text[last.end..place.start] + place.wanted
+      last.end = place.end
+    } else {
+      joined.push(place)
+    }
+  }
+
+  joined.map(place => place.to_edit())
+}
+
+// Each price is followed by itself, unless prices come or go beside it, or an earlier correction
+// follows the two together.
+fn Place.is_joined_to(self, next: Place, spans: [Span]) -> Bool {
+  (@end == next.start and not (@is_one_price() and next.is_one_price()))
+    or spans.any(span => span.overlaps(@to_edit()) and span.overlaps(next.to_edit()))
+}
+
+fn Place.is_one_price(self) -> Bool { @end - @start == 1 and @wanted.size == 1 }
+
+fn Place.to_edit(self) -> Edit {
+  Edit { start: @start, end: @end, wanted: @wanted, comparison: :exact, other_errors: [@ours] }
+}
