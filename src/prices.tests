@@ -1,0 +1,226 @@
+// Compares price corrections with a model in which each edition has its own order of three prices,
+// and any of them may take any amount. The model knows which price is which without reading a text.
+import arrays
+import ./changes
+import ./corrections { Status }
+import ./editions { Appearance, Language }
+import ./leaflets { Leaflet, Selection }
+import ./products { Proof }
+import ./requests { Request }
+
+type Slot = Int where 0 <= it <= 2
+type Amount = Int where 0 <= it <= 3
+type Order = Int where 0 <= it <= 5
+
+const labels: List<Text> = ["nur", "statt", "je"]
+const amounts: List<Text> = ["4.95", "5.95", "0.50", "14.95"]
+const orders: [[Slot; 3]; 6] = [[0, 1, 2], [1, 0, 2], [2, 1, 0], [0, 2, 1], [1, 2, 0], [2, 0, 1]]
+
+type Step =
+  | ask(Language, [Amount?; 3])  // One row, for any of the prices.
+  | set(Language, Slot, Amount)  // The designer edits the next proof.
+  | exchange(Language, Slot, Slot)
+  | apply_all
+  | send
+  | approve(Language?)
+  | withdraw
+
+// One price of a correction, in one edition.
+data Watch {
+  language: Language,
+  slot: Slot,
+  wanted: Amount,
+  original: Amount,
+  errors: List<Amount>,  // What was wrong there before, or in the reviewer's edition.
+  was_seen: Bool = false,
+}
+
+data Asked { watches: List<Watch>, status: Status = :pending }
+
+fn Asked.is_open(self) -> Bool {
+  @status is :pending | :missed | :different | :partial | :undone
+}
+
+fn Asked.watch_at(self, language: Language, slot: Slot) -> Watch? {
+  if @status is :withdrawn | :superseded { return none }
+  @watches.first_where(watch => watch.language == language and watch.slot == slot)
+}
+
+fn Asked.has_any(self, slots: [Slot]) -> Bool {
+  slots.any(slot => @watch_at(:de, slot) is not none)
+}
+
+data Model {
+  order: [Order; 3],
+  draft: [[Amount; 3]; 3] = [[0, 1, 2]; 3],
+  shown: [[Amount; 3]; 3] = [[0, 1, 2]; 3],
+  agreed: [[Amount; 3]; 3] = [[0, 1, 2]; 3],
+  asked: List<Asked> = [],
+}
+
+fn Model.slots(self, language: Language) -> [Slot; 3] { orders[@order[Int(language)]] }
+
+fn Model.listed(self, language: Language, values: [Amount; 3]) -> List<Text> {
+  @slots(language).map(slot => amounts[values[slot]])
+}
+
+fn Model.text(self, language: Language, values: [Amount; 3]) -> Text {
+  @slots(language).map(slot => "{labels[slot]} {amounts[values[slot]]}").join(" ")
+}
+
+fn Model.proof(self) -> Proof {
+  Map.of(Language.all, language => {
+    (("box", language), Appearance { text: @text(language, @shown[Int(language)]), page: 1 })
+  })
+}
+
+// What each price is known by: its correction and the amount that it asks for, or its agreed
+// amount.
+fn Model.identities(self, language: Language) -> List<(Size?, Amount)> {
+  orders[0].map(slot => {
+    at = @asked.find_where(asked => asked.has_any([slot]))
+      else return (none, @agreed[Int(language)][slot])
+
+    (at, @asked[at].watch_at(language, slot)?.wanted else panic("every edition is watched"))
+  })
+}
+
+// Nothing in the texts says which price is which in these cases, which NOTES.md leaves open.
+fn Model.is_ambiguous(self, language: Language, wanted: [Amount; 3]) -> Bool {
+  known = @identities(language)
+  now = @listed(language, @shown[Int(language)])
+  corrected = @listed(language, wanted)
+  Set.of(known).size < 3 or Language.all.any(other => {
+    @identities(other) != known
+      or (@order[Int(other)] != @order[Int(language)]
+        and now.sorted() == corrected.sorted()
+        and @listed(other, @shown[Int(other)]) == corrected)
+  })
+}
+
+fn Model.ask(edit self, quoted: Language, wanted: [Amount; 3]) {
+  // A row is about the prices from the first that it changes to the last.
+  now = @shown[Int(quoted)]
+  order = @slots(quoted)
+  first = order.find_where(slot => wanted[slot] != now[slot]) else return
+  last = order.find_last_where(slot => wanted[slot] != now[slot]) else return
+  slots = order[first..last + 1]
+  if @asked.any(asked => asked.is_open() and asked.has_any(slots)) { return }
+
+  var watches = Language.all.flat_map(language => {
+    slots.map(slot => {
+      original = @shown[Int(language)][slot]
+      Watch { language, slot, wanted: wanted[slot], original, errors: [now[slot]] }
+    })
+  })
+
+  for edit earlier in @asked {
+    if not earlier.has_any(slots) { continue }
+    earlier.status = :superseded
+    for done in earlier.watches {
+      @agreed[Int(done.language)][done.slot] = done.wanted
+      errors = done.errors + [done.original]
+      at = watches.find_where(watch => watch.language == done.language and watch.slot == done.slot)
+      match at {
+        some(index) => watches[index].errors += errors
+        none => watches.push(Watch { ..done, original: done.wanted, errors })
+      }
+    }
+  }
+
+  @asked.push(Asked { watches })
+}
+
+fn Model.send(edit self) {
+  for edit asked in @asked {
+    if asked.status is :withdrawn | :superseded { continue }
+    var failing = Set<Language>(), is_untouched = true, is_undone = false
+    for edit watch in asked.watches {
+      if @shown[Int(watch.language)][watch.slot] == watch.wanted { watch.was_seen = true }
+      value = @draft[Int(watch.language)][watch.slot]
+      if value != watch.original { is_untouched = false }
+      if value == watch.wanted { continue }
+      _ = failing.add(watch.language)
+      if if value == watch.original { watch.was_seen } else { watch.errors.has(value) } {
+        is_undone = true
+      }
+    }
+
+    asked.status = if failing.is_empty() {
+      :applied
+    } else if is_undone {
+      :undone
+    } else if failing.size < 3 {
+      :partial
+    } else if is_untouched {
+      :missed
+    } else {
+      :different
+    }
+  }
+
+  @shown = @draft
+}
+
+fn Model.has_unrequested(self, language: Language) -> Bool {
+  orders[0].any(slot => {
+    @shown[Int(language)][slot] != @agreed[Int(language)][slot]
+      and not @asked.any(asked => asked.has_any([slot]))
+  })
+}
+
+fn take_step(edit leaflet: Leaflet, edit model: Model, step: Step) {
+  match step {
+    :ask(language, changed) => {
+      now = model.shown[Int(language)]
+      wanted = arrays.map(orders[0], slot => changed[slot] else now[slot])
+      if model.is_ambiguous(language, wanted) { return }
+      quote = model.text(language, now)
+      request = Request { box: "box", language, quote, replacement: model.text(language, wanted) }
+      _ = leaflet.file_request(request, anew: true) catch _ { [] }
+      model.ask(language, wanted)
+    }
+    :set(language, slot, value) => model.draft[Int(language)][slot] = value
+    :exchange(language, one, other) => model.draft[Int(language)].swap(one, other)
+    :apply_all => for asked in model.asked.filter(asked => asked.is_open()) {
+      for watch in asked.watches { model.draft[Int(watch.language)][watch.slot] = watch.wanted }
+    }
+    :send => {
+      model.send()
+      _ = leaflet.add_round(model.proof())
+    }
+    :approve(language) => {
+      count = leaflet.approve(Selection { page: 1, language }, may_differ: true) catch _ { 0 }
+      expect (count == 0) == model.asked.any(asked => asked.is_open())
+      for each in Language.all.filter(each => count > 0 and (language else each) == each) {
+        model.agreed[Int(each)] = model.shown[Int(each)]
+      }
+    }
+    :withdraw => {
+      at = model.asked.find_where(asked => asked.is_open()) else return
+      model.asked[at].status = :withdrawn
+      leaflet.withdraw(at + 1)
+    }
+  }
+}
+
+test "price corrections agree with a model, whatever each edition's order" (
+  order: [Order; 3],
+  steps: List<Step>,
+) {
+  var leaflet = Leaflet(), model = Model { order }
+  _ = leaflet.add_round(model.proof())
+
+  // Every run ends with the right proof, which has to close all that's open.
+  for step in steps + [Step.send, :apply_all, :send] {
+    take_step(edit leaflet, edit model, step)
+    expect leaflet.corrections.map(correction => correction.status)
+      == model.asked.map(asked => asked.status)
+    for language in Language.all {
+      found = changes.unrequested(leaflet.product("box").edition(language))
+      expect found.is_empty() == not model.has_unrequested(language)
+    }
+  }
+
+  expect leaflet.corrections.all(correction => not correction.is_open())
+}
