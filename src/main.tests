@@ -364,6 +364,44 @@ test "two prices are each followed in an edition that orders them differently" w
   })
 }
 
+test "a row that turns a sentence around doesn't exchange the other editions' prices"
+    with scenarios {
+  with_leaflet(() => {
+    (former, price) = each(("5.95", "4.95"), ("5.95", "3.95"), ("10.50", "9.95"))
+    german = "statt {former} nur {price}"
+    _ = output(request("apples;de;4.95 statt 5.95;{german}"))
+    for (first, second, status) in [
+      (former, price, "only some languages"),
+      (price, former, "2 applied"),
+    ] {
+      expect prove_with([
+        ("4.95 statt 5.95", german),
+        ("4,95 au lieu de 5,95", "{first} au lieu de {second}"),
+        ("4.95 invece di 5.95", "{price} invece di {former}"),
+      ]).contains(status)
+    }
+  })
+}
+
+test "a row that changes a word among its prices keeps their order" with scenarios {
+  with_leaflet(() => {
+    _ = output(request("apples;de;4.95 statt 5.95;3.95 anstatt 4.95"))
+    expect prove_with([
+      ("4.95 statt 5.95", "3.95 anstatt 4.95"),
+      ("4,95 au lieu de 5,95", "3,95 au lieu de 4,95"),
+      ("4.95 invece di 5.95", "3.95 invece di 4.95"),
+    ]) == "Round 2 added.\n  2 applied\n"
+  })
+}
+
+test "a row that exchanges two prices asks that of every edition" with scenarios {
+  with_leaflet(() => {
+    _ = output(request("apples;de;kg, 4.95 statt 5.95;kg: 5.95 statt 4.95"))
+    expect prove_with([("kg, 4.95 statt 5.95", "kg: 5.95 statt 4.95")])
+      == "Round 2 added.\n  1 applied\n  1 applied in only some languages\n"
+  })
+}
+
 test "a price between two that a correction changes is no part of it" with scenarios {
   with_leaflet(() => {
     _ = prove_apples("statt 5.95 nur 4.95, je 0.50", "4.95 au lieu de 5.95, soit 0.50")

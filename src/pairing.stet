@@ -4,7 +4,7 @@
 // already. So each of our prices is first paired with one of theirs, and the change follows those
 // pairs.
 import ./editions { Edition }
-import ./tokens { Token }
+import ./tokens { Comparison, Token }
 import ./tracking { Edit, Span }
 
 // A price in one edition. Before any unrequested change, it was the amount in `agreed`.
@@ -60,7 +60,13 @@ pub fn own_edits(change: Edit, ours: Edition) -> List<Edit> {
 
 // Returns the edits for another edition, in order.
 pub fn carry_over(change: Edit, ours: Edition, theirs: Edition) -> List<Edit> {
-  slots = slots_of(change, ours)
+  wanted = if change.may_reorder {
+    by_rank(ours.prices.text()[change.start..change.end], change.wanted)
+  } else {
+    change.wanted
+  }
+
+  slots = slots_of(Edit { ..change, wanted }, ours)
   prices = prices_of(theirs)
   var pairs = pair(slots, prices, best_clues(slots, prices))
 
@@ -79,7 +85,7 @@ pub fn carry_over(change: Edit, ours: Edition, theirs: Edition) -> List<Edit> {
 
 fn prices_of(edition: Edition) -> List<Price> {
   // What was agreed says nothing about the order once the sentence has been rebuilt.
-  is_as_agreed = tokens.are_laid_out_alike(edition.wording.expected(), edition.wording.text())
+  is_as_agreed = are_laid_out_alike(edition.wording.expected(), edition.wording.text())
   edition.prices.pieces.flat_map(piece => {
     agreed = piece.mark?.wanted else piece.expected
     known = if is_as_agreed and agreed.size == piece.shown.size { agreed } else { piece.shown }
@@ -88,6 +94,29 @@ fn prices_of(edition: Edition) -> List<Price> {
     })
   })
 }
+
+fn are_laid_out_alike(a: [Token], b: [Token]) -> Bool {
+  Comparison.loose.equates_all(
+    tokens.among_prices(a, 0, a.count(token => token.price is not none)),
+    tokens.among_prices(b, 0, b.count(token => token.price is not none)),
+  )
+}
+
+// Where words move, positions don't say which price becomes which. The lowest is then taken to stay
+// the lowest, and so on. Returns the new prices in the order of the old ones.
+fn by_rank(from: [Token], to: [Token]) -> List<Token> {
+  ascending = to.sorted_by(price => magnitude(price))
+  positions = List.filled_by(from.size, at => at)
+  var wanted = copy to
+  for rank, at in positions.sorted_by(at => (magnitude(from[at]), magnitude(to[at]))) {
+    wanted[at] = ascending[rank]
+  }
+
+  wanted
+}
+
+// Amounts all have two decimals, so a longer one is larger.
+fn magnitude(price: Token) -> (Int, Text) { (price.text.size, price.text) }
 
 fn slots_of(change: Edit, ours: Edition) -> List<Slot> {
   prices = prices_of(ours)

@@ -28,7 +28,22 @@ pub fn Request.edits(self, text: [Token]) -> Edits {
     fail Refusal { message: "the request changes nothing" }
   }
 
-  Edits { wording, prices }
+  Edits {
+    wording,
+    prices: prices.map(change => Edit {
+      ..change,
+      may_reorder: may_reorder(change, text, corrected),
+    }),
+  }
+}
+
+// Says whether the words among the changed prices change too, as when a sentence is turned around.
+fn may_reorder(change: Edit, text: [Token], corrected: [Token]) -> Bool {
+  change.wanted.size == change.end - change.start
+    and not Comparison.loose.equates_all(
+      tokens.among_prices(text, change.start, change.end),
+      tokens.among_prices(corrected, change.start, change.end),
+    )
 }
 
 // Says whether the text has the quote, other than inside the replacement, as "Bio Suisse" has

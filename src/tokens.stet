@@ -42,16 +42,14 @@ pub fn are_same_prices(a: [Token], b: [Token]) -> Bool {
   a.map(price => price.text).sorted() == b.map(price => price.text).sorted()
 }
 
-// Says whether two texts have the same wording from their first price to their last, so that their
-// prices stand for the same things in the same order.
-pub fn are_laid_out_alike(a: [Token], b: [Token]) -> Bool {
-  Comparison.loose.equates_all(among_prices(a), among_prices(b))
-}
+// Returns the stretch of a text that holds its prices start..end, counting only the prices.
+pub fn among_prices(text: [Token], start: Size, end: Size) -> [Token] {
+  var positions = List<Size>()
+  for at, token in text {
+    if token.price is not none { positions.push(at) }
+  }
 
-fn among_prices(text: [Token]) -> [Token] {
-  first = text.find_where(token => token.price is not none) else return text[..0]
-  last = text.find_last_where(token => token.price is not none) else first
-  text[first..last + 1]
+  if start == end { text[..0] } else { text[positions[start]..positions[end - 1] + 1] }
 }
 
 // A loose comparison sees only the wording. It takes all kinds of space to be the same, and both

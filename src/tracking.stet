@@ -22,6 +22,7 @@ pub data Edit {
   wanted: List<Token>,
   comparison: Comparison,
   other_errors: List<List<Token>> = [],
+  may_reorder: Bool = false,  // It's about prices, and the words among them change too.
 }
 
 pub data Mark {
