@@ -436,6 +436,41 @@ test "a request for words and a price makes a correction of each" with scenarios
   })
 }
 
+test "an edition's own row says where it puts a price that's added" with scenarios {
+  with_leaflet(() => {
+    price = each("1.60", "1.50")
+    german = "{price} statt 1.90"
+    french = "avant 1.90, maintenant {price}"
+    expect output(request("milk;de;1.60;{german}\nmilk;fr;1.60;{french}"))
+      .contains("Line 3 repeats #2 ")
+    for (text, status) in [
+      ("avant {price}, maintenant 1.90", "1 applied in only some languages"),
+      (french, "3 applied\n"),
+    ] {
+      expect prove_with([
+        ("Milch 1 l 1.60", "Milch 1 l {german}"),
+        ("Lait 1 l 1.60", "Lait 1 l {text}"),
+        ("Latte 1 l 1.60", "Latte 1 l {german}"),
+      ]).contains(status)
+    }
+  })
+}
+
+test "an edition's own row may turn its sentence around while a price is corrected" with scenarios {
+  with_leaflet(() => {
+    german = each("3.95 statt 5.95", "statt 5.95 nur 3.95")
+    french = "avant 5,95, maintenant 3,95"
+    _ = output(request("apples;de;4.95 statt 5.95;{german}"))
+    expect output(request("apples;fr;4,95 au lieu de 5,95;{french}")).contains("Line 2 repeats #")
+    _ = prove_with([
+      ("4.95 statt 5.95", german),
+      ("4,95 au lieu de 5,95", french),
+      ("4.95", "3.95"),
+    ])
+    expect output("approve apples") == "Approved 3 texts as of round 2.\n"
+  })
+}
+
 fn unrequested_on(page: Int) -> List<Text> {
   items_on(page)
     .filter(item => item.contains("not requested"))

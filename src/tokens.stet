@@ -42,6 +42,13 @@ pub fn are_same_prices(a: [Token], b: [Token]) -> Bool {
   a.map(price => price.text).sorted() == b.map(price => price.text).sorted()
 }
 
+// Says whether there's a price for each of these amounts, and two for one that's named twice.
+pub fn has_amounts(prices: [Token], amounts: [Text]) -> Bool {
+  amounts.all(amount => {
+    prices.count(token => token.price == amount) >= amounts.count(other => other == amount)
+  })
+}
+
 // Returns the stretch of a text that holds its prices start..end, counting only the prices.
 pub fn among_prices(text: [Token], start: Size, end: Size) -> [Token] {
   var positions = List<Size>()

@@ -284,12 +284,25 @@ fn Piece.split(self, number: Int, change: Edit, layer: Layer) -> List<Piece> {
 
 // Says whether an edit asks for the same text as a correction already does, however it's quoted.
 pub fn TrackedText.repeats(self, change: Edit, number: Int) -> Bool {
+  change.comparison.equates_all(@after_edit(change), @after_correction(number))
+}
+
+// Says whether an edit asks for the same prices as a correction, and takes no other one's place.
+pub fn TrackedText.repeats_in_any_order(self, change: Edit, number: Int) -> Bool {
+  wanted = @pieces_of(number).flat_map(piece => piece.mark?.wanted else [])
+  tokens.has_amounts(change.wanted, wanted.map(price => price.text))
+    and tokens.are_same_prices(@after_edit(change), @after_correction(number))
+    and @spans().all(span => span.mark.number == number or not span.overlaps(change))
+}
+
+fn TrackedText.after_edit(self, change: Edit) -> List<Token> {
   text = @text()
-  change.comparison.equates_all(
-    text[..change.start] + change.wanted + text[change.end..],
-    @pieces.flat_map(piece => match piece.mark {
-      some(mark) if mark.number == number => mark.wanted
-      else => piece.shown
-    }),
-  )
+  text[..change.start] + change.wanted + text[change.end..]
+}
+
+fn TrackedText.after_correction(self, number: Int) -> List<Token> {
+  @pieces.flat_map(piece => match piece.mark {
+    some(mark) if mark.number == number => mark.wanted
+    else => piece.shown
+  })
 }
