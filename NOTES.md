@@ -30,5 +30,6 @@
 - A request for the same result as an open correction repeats it. Any other request at its place is refused until it's accepted or withdrawn.
 - A row that was filed before, is no longer open and matches the text again is refused without `--anew`.
 - A correction that supersedes another is undone if the earlier error comes back, at any of that one's prices. If it's withdrawn, the earlier one stays superseded, and its error would be listed as an unrequested change.
+- An unrequested change is quoted from the first or last approved text and from the latest one, so its line may take in a correction beside it. The words or amounts of a superseded correction count as approved, and words that never stood together are quoted apart, joined by +.
 - What was changed for a withdrawn correction counts as not requested.
 - A command with several rows, boxes or numbers does all of them or none.

@@ -6,7 +6,7 @@ import ./tokens { Token }
 pub type Change =
   | added
   | removed
-  | wording(from: Text, to: Text)             // With a word on each side, to show the place.
+  | wording(from: List<Text>, to: Text)       // With a word on each side, to show the place.
   | prices(from: List<Text>, to: List<Text>)  // All of the box's prices.
 
 // Compares the box with its first or its last approved text, leaving out the corrections' places.
@@ -16,36 +16,62 @@ pub fn unrequested(edition: Edition) -> List<Change> {
   }
 
   var changes: List<Change> = if edition.is_new { [:added] } else { [] }
-  expected = edition.prices.expected()
   shown = edition.prices.text()
-  if expected != shown {
-    changes.push(
-      :prices(from: expected.map(price => price.text), to: shown.map(price => price.text))
-    )
+  agreed = edition.prices.agreed()
+  if shown != edition.prices.expected() and shown != agreed {
+    changes.push(:prices(from: agreed.map(price => price.text), to: shown.map(price => price.text)))
   }
 
-  changes + wording_changes(edition.wording.expected(), edition.wording.text())
+  changes + wording_changes(edition)
 }
 
 // A stretch that differs, as a range in each of the two texts.
 data Hunk { old_start: Int, old_end: Int, new_start: Int, new_end: Int }
 
-fn wording_changes(before: [Token], after: [Token]) -> List<Change> {
-  hunks(before, after).filter_map(hunk => {
-    removed = tokens.join(before[hunk.old_start..hunk.old_end])
-    added = tokens.join(after[hunk.new_start..hunk.new_end])
+fn wording_changes(edition: Edition) -> List<Change> {
+  expected = edition.wording.expected()
+  agreed = edition.wording.agreed()
+  shown = edition.wording.text()
+  hunks(expected, shown).filter_map(hunk => {
+    removed = tokens.join(expected[hunk.old_start..hunk.old_end])
+    added = tokens.join(shown[hunk.new_start..hunk.new_end])
 
     // A number that only became a price, or stopped being one, is the same wording.
     if removed == added { return none }
-    left = after[..hunk.new_start].find_last_where(token => token.is_word()) else 0
-    right = after[hunk.new_end..]
-        .find_where(token => token.is_word())
-        .map(at => hunk.new_end + at + 1)
-      else after.size
-    prefix = tokens.join(after[left..hunk.new_start])
-    suffix = tokens.join(after[hunk.new_end..right])
-    Change.wording(from: prefix + removed + suffix, to: prefix + added + suffix)
+    (start, end) = edition.wording.agreed_range(hunk.old_start, hunk.old_end)
+    from = with_context(agreed, start, end)
+    to = tokens.join(with_context(shown, hunk.new_start, hunk.new_end))
+
+    // What a correction's place lost may just have gone to the piece beside it.
+    if tokens.join(from) == to { none } else { Change.wording(from: as_quotes(from, edition), to) }
   })
+}
+
+fn with_context(text: [Token], start: Int, end: Int) -> [Token] {
+  left = text[..start].find_last_where(token => token.is_word()) else 0
+  right = text[end..].find_where(token => token.is_word()).map(at => end + at + 1) else text.size
+  text[left..right]
+}
+
+// Splits agreed words into quotes that proofs really had. There's more than one only if the words
+// of a superseded correction never stood beside the ones that were agreed before it.
+fn as_quotes(words: [Token], edition: Edition) -> List<Text> {
+  whole = tokens.join(words)
+  if was_said(whole, edition) { return [whole] }
+  var quotes = List<Text>()
+  for token in words {
+    if edit quotes.last() is some(last) and was_said(last + token.text, edition) {
+      last += token.text
+    } else {
+      quotes.push(token.text)
+    }
+  }
+
+  quotes
+}
+
+fn was_said(quote: Str, edition: Edition) -> Bool {
+  edition.versions.any(version => version.appearance is some(shown) and shown.text.contains(quote))
 }
 
 // Differences with no whole word between them make one hunk.

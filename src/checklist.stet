@@ -112,7 +112,7 @@ fn change_item(language: Language, change: Change) -> Item {
   what = match change {
     :added => "the box was added"
     :removed => "the box was removed"
-    :wording(from, to) => "{quoted(from)} → {quoted(to)}"
+    :wording(from, to) => "{from.map(part => quoted(part)).join(" + ")} → {quoted(to)}"
     :prices(from, to) => "prices {amounts(from)} → {amounts(to)}"
   }
 

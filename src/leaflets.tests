@@ -128,6 +128,27 @@ fn Model.has_unrequested(self, language: Language) -> Bool {
   })
 }
 
+// Each line about a change quotes an earlier proof and the latest one, and shows a difference.
+fn expect_real_quotes(edition: Edition) {
+  texts = edition.versions.filter_map(version => version.appearance?.text)
+  latest = edition.text() else return
+  for change in changes.unrequested(edition) {
+    match change {
+      :wording(from, to) => {
+        expect from.all(quote => texts.any(text => text.contains(quote)))
+        expect latest.contains(to) and from != [to]
+      }
+      :prices(from, to) => {
+        expect from.all(amount => texts.any(text => amounts_in(text).has(amount)))
+        expect to == amounts_in(latest) and from != to
+      }
+      :added | :removed => {}
+    }
+  }
+}
+
+fn amounts_in(text: Str) -> List<Text> { tokens.split(text).filter_map(token => token.price) }
+
 fn take_step(edit leaflet: Leaflet, edit model: Model, step: Step) {
   match step {
     :ask(language, slot, wanted) => {
@@ -258,7 +279,16 @@ fn Leaflet.undergo(edit self, event: Event) {
   }
 }
 
-test "whatever happens, a closed price correction is in every edition" (
+test "a space that passes from a correction's place to its neighbor isn't a change" {
+  var leaflet = Leaflet()
+  leaflet.undergo(:proof([:b, :five], none, none))
+  leaflet.undergo(:proof([:line], none, none))
+  leaflet.undergo(:request(:de, start: 0, size: 1, []))
+  leaflet.undergo(:proof([:five], none, none))
+  expect changes.unrequested(leaflet.edition(:de)) == [:wording(from: ["b 5"], to: "5")]
+}
+
+test "whatever happens, a closed price correction is in every edition, and quotes are real" (
   first: List<Word>,
   events: List<Event>,
 ) {
@@ -268,6 +298,7 @@ test "whatever happens, a closed price correction is in every edition" (
     var next = copy leaflet
     next.undergo(event) catch _ { continue }
     leaflet = next
+    for language in Language.all { expect_real_quotes(leaflet.edition(language)) }
     for correction in leaflet.corrections {
       expect correction.history.last()?.status == correction.status
       if correction.kind is :price(_, to) and correction.status.stage is :closed {

@@ -315,7 +315,7 @@ test "the new price doesn't count in another place, whatever its own place shows
     _ = prove_with([("4.95 statt 5.95", "2.95 statt 3.95"), ("4.95", "3.95"), ("4,95", "3,95")])
     expect items_on(1)[..2] == [
       "[ ] #1 price 4.95 → 3.95: applied in only some languages (DE 2.95, FR 3.95, IT 3.95)",
-      "[ ] DE, not requested: prices 2.95 5.95 → 2.95 3.95",
+      "[ ] DE, not requested: prices 4.95 5.95 → 2.95 3.95",
     ]
   })
 }
@@ -509,6 +509,28 @@ test "a request to take a change back settles that change, and no other" with sc
     _ = output(request("apples;it;Mele;Mele rosse\napples;it;2 kg;1 kg"))
     _ = prove_with([("invece", "in vece")])
     expect unrequested_on(1) == [`IT: "4.95 invece di" → "4.95 in vece di"`]
+  })
+}
+
+test "a change beside a correction is quoted as the proofs had it" with scenarios {
+  with_leaflet(() => {
+    _ = prove_with([("Milch 1 l 1.60", "Äpfel Golden Delicious")])
+    _ = output("approve milk --editions-differ")
+    _ = prove_with([("Milch 1 l 1.60", "Äpfel Gala")])
+    _ = output(request("milk;de;Gala;Braeburn"))
+    expect unrequested_on(2) == [`DE: "Äpfel Golden Delicious" → "Äpfel Gala"`]
+    _ = prove_with([("Milch 1 l 1.60", "Äpfel Braeburn")])
+    expect unrequested_on(2) == [`DE: "Äpfel Golden Delicious" → "Äpfel Braeburn"`]
+  })
+}
+
+test "words from different proofs aren't put in one quote" with scenarios {
+  with_leaflet(() => {
+    _ = output(request("apples;de;Aepfel;Äpfel"))
+    _ = prove_with([("Aepfel rot", "Äpfel grün")])
+    expect unrequested_on(1) == [`DE: "Aepfel rot, 1" → "Äpfel grün, 1"`]
+    _ = output(request("apples;de;Äpfel;Birnen"))
+    expect unrequested_on(1) == [`DE: "Äpfel " + "rot, 1" → "Äpfel grün, 1"`]
   })
 }
 

@@ -54,9 +54,39 @@ pub fn TrackedText.new(layer: Layer, text: [Token]) -> TrackedText {
 
 pub fn TrackedText.text(self) -> List<Token> { @pieces.flat_map(piece => piece.shown) }
 
-// The text as it would be if nothing had changed outside the corrections' places.
+// The first or the last approved text, with any corrections that have been superseded since.
+pub fn TrackedText.agreed(self) -> List<Token> { @pieces.flat_map(piece => piece.expected) }
+
+// The text as it would be if nothing had changed outside the corrections' places. No proof need
+// ever have said this, so it's not for quoting.
 pub fn TrackedText.expected(self) -> List<Token> {
   @pieces.flat_map(piece => if piece.mark is none { piece.expected } else { piece.shown })
+}
+
+// Returns the range of `agreed` that stands for this range of `expected`. It takes in the whole of
+// any correction's place that the range cuts into.
+pub fn TrackedText.agreed_range(self, start: Int, end: Int) -> (Int, Int) {
+  var from = start, to = end, at = 0
+  for piece in @pieces {
+    if piece.mark is none {
+      at += piece.expected.size
+      continue
+    }
+
+    after = at + piece.shown.size
+    growth = piece.expected.size - piece.shown.size
+    if at < start {
+      from += if after <= start { growth } else { at - start }
+    }
+
+    if at < end {
+      to += if after <= end { growth } else { growth + after - end }
+    }
+
+    at = after
+  }
+
+  (from, to)
 }
 
 // Moves on to the next version of the text.
@@ -87,15 +117,18 @@ fn TrackedText.sizes_in_place(self, count: Size) -> List<Size>? {
   expected: List<Size> = @pieces.map(piece => piece.mark?.wanted.size else piece.expected.size)
   if expected.sum() == count { return expected }
 
-  // A place that shows something unknown may not have been found rightly.
-  if @pieces.any(piece => piece.reading() is some(:different)) { return none }
+  // A place that shows something unknown may not have been found rightly, and one that gained or
+  // lost prices may have gone back.
+  if @pieces.any(piece => piece.reading() is some(:different) or piece.is_resized()) { return none }
   shown: List<Size> = @pieces.map(piece => piece.shown.size)
   if shown.sum() == count { shown } else { none }
 }
 
-fn Piece.awaits_other_size(self) -> Bool {
-  @mark is some(mark) and mark.wanted.size != mark.original.size and mark.wanted.size != @shown.size
+fn Piece.is_resized(self) -> Bool {
+  @mark is some(mark) and mark.wanted.size != mark.original.size
 }
+
+fn Piece.awaits_other_size(self) -> Bool { @is_resized() and @mark?.wanted.size != @shown.size }
 
 // Takes the text as it stands to be what's expected from now on.
 pub fn TrackedText.settle(edit self) {

@@ -84,3 +84,9 @@ test "a price isn't deleted by dropping its neighbor" {
   expect tracked.after(["2.00"]) == :unchanged
   expect tracked.after(["2.00", "1.00"]) == :requested
 }
+
+test "a price that was added is undone when the box goes back to what it was" {
+  var tracked = TrackedText(:prices, prices_in("2.00"))
+  tracked.add_mark(1, Edit { start: 1, end: 1, wanted: prices_in("1.50"), comparison: :exact })
+  expect tracked.after(["1.50", "2.00"]) == :reverted
+}
