@@ -524,6 +524,18 @@ test "a change beside a correction is quoted as the proofs had it" with scenario
   })
 }
 
+test "a request that puts lost words back is applied, and settles their loss" with scenarios {
+  with_leaflet(() => {
+    (shortened, wanted) = each(("Mele", "Pere dolci e rosse"), ("rosse", "Mele dolci e verdi"))
+    _ = prove_with([("Mele rosse, 1", "Le Mele rosse, 1")])
+    _ = output("approve apples")
+    _ = prove_with([("Mele rosse, 1", "Le {shortened}, 1")])
+    _ = output(request("apples;it;{shortened};{wanted}"))
+    expect prove_with([("Mele rosse, 1", "Le {wanted}, 1")]) == "Round 4 added.\n  1 applied\n"
+    expect unrequested_on(1) == []
+  })
+}
+
 test "words from different proofs aren't put in one quote" with scenarios {
   with_leaflet(() => {
     _ = output(request("apples;de;Aepfel;Äpfel"))

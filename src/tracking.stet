@@ -290,7 +290,7 @@ fn Piece.split(self, number: Int, change: Edit, layer: Layer) -> List<Piece> {
   before = copy @shown[..change.start]
   original = copy @shown[change.start..change.end]
   after = copy @shown[change.end..]
-  expected = if layer is :prices and @expected.size == @shown.size {
+  var expected = if layer is :prices and @expected.size == @shown.size {
     alignment.cut_in_place(@expected, [before.size, original.size, after.size])
   } else {
     alignment.cut(@expected, [
@@ -300,6 +300,7 @@ fn Piece.split(self, number: Int, change: Edit, layer: Layer) -> List<Piece> {
     ])
   }
 
+  if layer is :wording { take_restored(edit expected, before, change.wanted, after) }
   mark = Mark {
     number,
     wanted: change.wanted,
@@ -313,6 +314,28 @@ fn Piece.split(self, number: Int, change: Edit, layer: Layer) -> List<Piece> {
     Piece { shown: original, expected: expected[1], mark },
     Piece { shown: after, expected: expected[2] },
   ]
+}
+
+// Gives the middle of three expected parts the words that its neighbors have lost and that its
+// correction puts back. The neighbors would otherwise take them from it once they're there.
+fn take_restored(edit parts: List<List<Token>>, before: [Token], wanted: [Token], after: [Token]) {
+  for size in reverse 1..wanted.size + 1 {
+    if parts[0].last_items(size) == wanted[..size] and before.last_items(size) != wanted[..size] {
+      var restored = parts[0].split_off(parts[0].size - size)
+      restored += parts[1]
+      parts[1] = restored
+      break
+    }
+  }
+
+  for size in reverse 1..wanted.size + 1 {
+    tail = wanted.last_items(size)
+    if parts[2].first_items(size) == tail and after.first_items(size) != tail {
+      parts[1] += tail
+      parts[2].remove_range(0, size)
+      break
+    }
+  }
 }
 
 // Says whether an edit asks for the same text as a correction already does, however it's quoted.
