@@ -1,4 +1,4 @@
-import ./changes
+import ./changes { Change }
 import ./corrections { Status }
 import ./editions { Appearance }
 import ./tokens
@@ -15,19 +15,30 @@ fn proof_of(texts: [Text?], page: Page = 1) -> Proof {
 
 fn Leaflet.edition(self, language: Language) -> read Edition { @products["box"].edition(language) }
 
-// The model is a box with five slots side by side. Each holds one of three values that no other
-// slot can hold, so the model knows where everything is without comparing any texts.
-table Slot | values: Str          | is_price: Bool {
-  brand    | "Bio Demeter Extra"  | false
-  fruit    | "Äpfel Aepfel Apfel" | false
-  price    | "4.95 3.95 14.95"    | true
-  former   | "5.95 6.50 7.–"      | true
-  color    | "rot gelb grün"      | false
+// The model is a box with five slots. Each holds one of three values that no other slot can hold,
+// so the model knows where everything is without comparing any texts. prices.tests has one in which
+// they can.
+table Slot | words: Str           | phrases: Str                            | is_price: Bool {
+  brand    | "Bio/Demeter/Extra"  | "Bio/Prix Garantie/Fine Food Selection" | false
+  fruit    | "Äpfel/Aepfel/Apfel" | "Golden Delicious/Gala/Pink Lady"       | false
+  price    | "4.95/3.95/14.95"    | "4.95/3.95/14.95"                       | true
+  former   | "5.95/6.50/7.–"      | "5.95/6.50/7.–"                         | true
+  color    | "rot/gelb/grün"      | "sehr schön rot/gelb/hell grün"         | false
 }
 
 type Value = Int where 0 <= it <= 2
 
-fn Slot.text(self, value: Value) -> Text { @values.split(' ').list()[value] }
+// Single words stand side by side. Phrases have words between them that never change, since nothing
+// else would say where one ends.
+type Style = words | phrases
+
+fn Slot.text(self, style: Style, value: Value) -> Text {
+  (if style is :words { @words } else { @phrases }).split('/').list()[value]
+}
+
+fn Slot.framed(self, style: Style, value: Value) -> Text {
+  if style is :words { @text(style, value) } else { "vor{@name} {@text(style, value)} nach{@name}" }
+}
 
 type Step =
   | ask(Language, Slot, Value)
@@ -48,15 +59,19 @@ data Asked {
 }
 
 data Model {
+  style: Style,
   draft: [[Value; 5]; 3] = [[0; 5]; 3],
   shown: [[Value; 5]; 3] = [[0; 5]; 3],
   agreed: [[Value; 5]; 3] = [[0; 5]; 3],
   is_approved: [Bool; 3] = [false; 3],
   asked: List<Asked> = [],
+
+  // A request was made about a phrase that had an unrequested change, which it may settle in part.
+  unsettled: Set<(Language, Slot)> = Set(),
 }
 
 fn Model.texts(self) -> List<Text?> {
-  @shown.map(values => some(Slot.all.map(slot => slot.text(values[Int(slot)])).join(" ")))
+  @shown.map(values => some(Slot.all.map(slot => slot.framed(@style, values[Int(slot)])).join(" ")))
 }
 
 fn Asked.watches(self, language: Language, slot: Slot) -> Bool {
@@ -78,6 +93,11 @@ fn Model.ask(edit self, language: Language, slot: Slot, wanted: Value) {
       errors[at] += earlier.errors[at] + [earlier.originals[at]]
       @agreed[at][Int(slot)] = earlier.wanted
     }
+  }
+
+  is_changed = originals[Int(language)] != @agreed[Int(language)][Int(slot)]
+  if @style is :phrases and is_changed and not slot.is_price {
+    _ = @unsettled.add((language, slot))
   }
 
   @asked.push(Asked { slot, languages, wanted, originals, errors })
@@ -121,11 +141,48 @@ fn Model.send(edit self) {
   @shown = @draft
 }
 
-fn Model.has_unrequested(self, language: Language) -> Bool {
-  Slot.all.any(slot => {
-    @shown[Int(language)][Int(slot)] != @agreed[Int(language)][Int(slot)]
-      and not @asked.any(asked => asked.watches(language, slot))
+fn Model.has_unrequested(self, language: Language, slot: Slot) -> Bool {
+  @shown[Int(language)][Int(slot)] != @agreed[Int(language)][Int(slot)]
+    and not @asked.any(asked => asked.watches(language, slot))
+}
+
+fn Model.expect_changes(self, language: Language, found: [Change]) {
+  agreed = @agreed[Int(language)]
+  shown = @shown[Int(language)]
+  changed = Slot.all.filter(slot => @has_unrequested(language, slot))
+  var expected = List<Change>()
+  if changed.any(slot => slot.is_price) {
+    expected.push(:prices(from: amounts_of(agreed), to: amounts_of(shown)))
+  }
+
+  expect found.filter(change => change is not :wording(_, _)) == expected
+  lines = found.filter_map(change => {
+    if change is :wording(from, to) { (from.join(""), copy to) } else { none }
   })
+
+  reworded = changed.filter(slot => not slot.is_price)
+  if @style is :words {
+    // Neighbors share a line, and each line has a word that changed.
+    for slot in reworded { expect lines.any(line => @is_about(line, language, slot)) }
+    for line in lines { expect reworded.any(slot => @is_about(line, language, slot)) }
+    return
+  }
+
+  // Some of a phrase's words may still be taken for the correction's, so these can't be foretold.
+  unsettled = Slot.all.filter(slot => @unsettled.has((language, slot)))
+  expect lines.filter(((from, to)) => not unsettled.any(slot => (from + to).contains(slot.name)))
+    == reworded.filter(slot => not unsettled.has(slot)).map(slot => {
+      (slot.framed(@style, agreed[Int(slot)]), slot.framed(@style, shown[Int(slot)]))
+    })
+}
+
+fn Model.is_about(self, line: (Text, Text), language: Language, slot: Slot) -> Bool {
+  line.0.contains(slot.text(@style, @agreed[Int(language)][Int(slot)]))
+    and line.1.contains(slot.text(@style, @shown[Int(language)][Int(slot)]))
+}
+
+fn amounts_of(values: [Value; 5]) -> List<Text> {
+  [Slot.price, :former].map(slot => slot.text(:words, values[Int(slot)]).replace("–", "00"))
 }
 
 // Each line about a change quotes an earlier proof and the latest one, and shows a difference.
@@ -157,8 +214,8 @@ fn take_step(edit leaflet: Leaflet, edit model: Model, step: Step) {
       request = Request {
         box: "box",
         language,
-        quote: slot.text(now),
-        replacement: slot.text(wanted),
+        quote: slot.text(model.style, now),
+        replacement: slot.text(model.style, wanted),
       }
 
       filings = leaflet.file_request(request, anew: true) catch _ { [] }
@@ -178,6 +235,7 @@ fn take_step(edit leaflet: Leaflet, edit model: Model, step: Step) {
       if model.asked.any(asked => asked.is_open() and asked.languages.has(language)) { return }
       model.is_approved[Int(language)] = true
       model.agreed[Int(language)] = model.shown[Int(language)]
+      model.unsettled.retain(((each, _)) => each != language)
     }
     :withdraw(slot) => {
       at = model.asked.find_where(asked => asked.slot == slot and asked.is_open()) else return
@@ -188,7 +246,7 @@ fn take_step(edit leaflet: Leaflet, edit model: Model, step: Step) {
 }
 
 test "statuses, approvals and unrequested changes agree with a model" (steps: List<Step>) {
-  var leaflet = Leaflet(), model = Model {}
+  var leaflet = Leaflet(), model = Model { style: each(Style.all) }
   _ = leaflet.add_round(proof_of(model.texts()))
   for step in steps {
     take_step(edit leaflet, edit model, step)
@@ -197,7 +255,8 @@ test "statuses, approvals and unrequested changes agree with a model" (steps: Li
     for language in Language.all {
       edition = leaflet.edition(language)
       expect (edition.approval is :given) == model.is_approved[Int(language)]
-      expect changes.unrequested(edition).is_empty() == not model.has_unrequested(language)
+      model.expect_changes(language, changes.unrequested(edition))
+      expect_real_quotes(edition)
     }
   }
 }

@@ -1,7 +1,7 @@
 // Compares price corrections with a model in which each edition has its own order of three prices,
 // and any of them may take any amount. The model knows which price is which without reading a text.
 import arrays
-import ./changes
+import ./changes { Change }
 import ./corrections { Status }
 import ./editions { Appearance, Language }
 import ./leaflets { Leaflet, Selection }
@@ -162,11 +162,18 @@ fn Model.send(edit self) {
   @shown = @draft
 }
 
-fn Model.has_unrequested(self, language: Language) -> Bool {
-  orders[0].any(slot => {
-    @shown[Int(language)][slot] != @agreed[Int(language)][slot]
-      and not @asked.any(asked => asked.has_any([slot]))
+fn Model.unrequested(self, language: Language) -> List<Change> {
+  agreed = @agreed[Int(language)]
+  shown = @shown[Int(language)]
+  is_changed = orders[0].any(slot => {
+    shown[slot] != agreed[slot] and not @asked.any(asked => asked.has_any([slot]))
   })
+
+  if is_changed {
+    [:prices(from: @listed(language, agreed), to: @listed(language, shown))]
+  } else {
+    []
+  }
 }
 
 fn take_step(edit leaflet: Leaflet, edit model: Model, step: Step) {
@@ -218,7 +225,7 @@ test "price corrections agree with a model, whatever each edition's order" (
       == model.asked.map(asked => asked.status)
     for language in Language.all {
       found = changes.unrequested(leaflet.product("box").edition(language))
-      expect found.is_empty() == not model.has_unrequested(language)
+      expect found == model.unrequested(language)
     }
   }
 
