@@ -4,7 +4,8 @@ import ./editions { Edition, Language }
 import ./products { Product }
 import ./refusals { Refusal }
 import ./requests { Request }
-import ./tracking { Layer, Reading }
+import ./tokens
+import ./tracking { Layer, Piece, Reading }
 
 // A closed correction is still watched, and may open again. One that has ended is not.
 pub type Stage = open | closed | ended
@@ -50,13 +51,24 @@ pub type Correction {
       or (@status is not :applied and (@kind is :wording or @status.stage is not :closed))
   }
 
-// Says whether the box is in the latest round, and the correction's place has what was requested.
+// Says whether the box is in the latest round, and the correction's places have what was requested.
 pub spec fn is_shown(correction: Correction, edition: Edition) -> Bool {
   tracked = if correction.kind is :wording { edition.wording } else { edition.prices }
-  edition.appearance is not none and any piece in tracked.pieces {
-    piece.mark is some(mark)
-      and mark.number == correction.number
-      and mark.comparison.equates_all(piece.shown, mark.wanted)
+  places = tracked.pieces.filter(piece => piece.mark?.number == correction.number)
+  edition.appearance is not none
+    and places.size > 0
+    and (every piece in places {
+      piece.mark is some(mark) and mark.comparison.equates_all(piece.shown, mark.wanted)
+    })
+    and (correction.kind is not :price(_, _) or shows_printed_amounts(correction, places))
+}
+
+// This goes by the amounts that the reports print for the correction, and trusts nothing in its
+// marks. The places may hold more, since they take in those of any correction that it superseded.
+pub spec fn shows_printed_amounts(correction: Correction, places: [Piece]) -> Bool {
+  shown = places.flat_map(piece => piece.shown)
+  correction.kind is :price(_, to) and every amount in to {
+    shown.count(token => token.price == amount) >= to.count(other => other == amount)
   }
 }
 
@@ -146,7 +158,19 @@ pub fn Correction.accept(edit self, edit product: Product, round: Int) {
 }
 
 fn Correction.reading_in(self, edition: Edition) -> Reading? {
-  tracking.reading_of(try edition.pieces_of(@kind.layer(), @number))
+  claim if result == :requested { is_shown(self, edition) }
+
+  places = try edition.pieces_of(@kind.layer(), @number)
+  reading = tracking.reading_of(places)
+
+  // Whatever its marks ask for, a price correction is only made by the amounts that it prints.
+  if reading is :requested
+      and @kind is :price(_, to)
+      and not tokens.has_amounts(places.flat_map(piece => piece.shown), to) {
+    return :different
+  }
+
+  reading
 }
 
 // There's a reading for each edition that's concerned, which is none if the box isn't there.

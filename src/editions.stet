@@ -34,6 +34,14 @@ pub type Edition {
   // Only a round changes the text, and nothing else touches an approval except to give one.
   claim every method except [take_proof] { @appearance == old @appearance }
   claim every method except [take_proof, approve] { @approval == old @approval }
+  claim every method except [take_proof] { show_the_same(old self, self) }
+
+spec fn show_the_same(before: Edition, after: Edition) -> Bool {
+  after.wording.pieces.flat_map(piece => piece.shown)
+      == before.wording.pieces.flat_map(piece => piece.shown)
+    and after.prices.pieces.flat_map(piece => piece.shown)
+      == before.prices.pieces.flat_map(piece => piece.shown)
+}
 
 pub Edition is Bytes
 
@@ -56,6 +64,8 @@ pub fn Edition.take_proof(edit self, round: Int, appearance: Appearance?) {
     @wording.pieces.flat_map(piece => piece.shown) == tokens.split(shown.text)
       and @prices.pieces.flat_map(piece => piece.shown) == tokens.prices(tokens.split(shown.text))
   }
+
+  claim if appearance == old @appearance { show_the_same(old self, self) }
 
   if appearance == @appearance { return }
   is_arriving = @appearance is none and (@versions.is_empty() or @approval is :given)

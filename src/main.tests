@@ -436,6 +436,25 @@ test "a request for words and a price makes a correction of each" with scenarios
   })
 }
 
+test "a price is deleted only when it's gone from every edition" with scenarios {
+  with_leaflet(() => {
+    expect output(request("apples;de;statt 5.95;")).ends_with("Added #2 apples price 5.95 → none\n")
+    for (french, status) in [
+      ("4,95 au lieu de 5,95", "applied in only some languages (DE none, FR 5.95, IT none)"),
+      ("5,95", "applied in only some languages (DE none, FR 5.95, IT none)"),
+      ("4,95", "applied"),
+      ("4,95 au lieu de 5,95", "undone (DE none, FR 5.95, IT none)"),
+    ] {
+      _ = prove_with([
+        (" statt 5.95", ""),
+        ("4,95 au lieu de 5,95", french),
+        (" invece di 5.95", ""),
+      ])
+      expect items_on(1)[1].ends_with(": {status}")
+    }
+  })
+}
+
 test "an edition's own row says where it puts a price that's added" with scenarios {
   with_leaflet(() => {
     price = each("1.60", "1.50")

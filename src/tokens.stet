@@ -65,6 +65,8 @@ pub fn among_prices(text: [Token], start: Size, end: Size) -> [Token] {
 pub type Comparison = loose | exact
 
 pub fn Comparison.equates(self, a: Token, b: Token) -> Bool {
+  claim if self is :exact { result == (a.text == b.text) }
+
   if a.text == b.text { return true }
   self is :loose
     and ((a.price is not none and b.price is not none)

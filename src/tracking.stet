@@ -45,6 +45,10 @@ pub type Reading = requested | accepted | unchanged | reverted | different
 pub data Span { mark: Mark, start: Size, end: Size }
 
 pub type TrackedText { layer: Layer, pub readonly pieces: List<Piece> }
+  // Marks come and go, but only a new version changes what the pieces show.
+  claim every method except [follow] {
+    @pieces.flat_map(piece => piece.shown) == (old @pieces).flat_map(piece => piece.shown)
+  }
 
 pub TrackedText is Bytes
 
