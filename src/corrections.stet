@@ -72,6 +72,13 @@ pub spec fn shows_printed_amounts(correction: Correction, places: [Piece]) -> Bo
   }
 }
 
+// Says whether a correction still asks something of this edition of a box.
+pub spec fn holds_up(correction: Correction, box: Text, language: Language) -> Bool {
+  correction.status is not :applied | :accepted | :superseded | :withdrawn
+    and correction.request.box == box
+    and (correction.kind is not :wording or correction.request.language == language)
+}
+
 // A status never promises more than the proof shows.
 pub spec fn is_borne_out(correction: Correction, product: Product) -> Bool {
   if correction.kind is :wording {

@@ -254,21 +254,122 @@ pub fn Leaflet.accept(edit self, number: Int) {
 // Which editions to approve. Each part that's given narrows the choice.
 pub data Selection { names: List<Text> = [], page: Page? = none, language: Language? = none }
 
+spec fn is_selected(
+  selection: Selection,
+  name: Text,
+  product: Product,
+  language: Language,
+) -> Bool {
+  page = product.edition(language).page
+  page is not none
+    and (selection.names.size == 0 or selection.names.has(name))
+    and (selection.page is none or selection.page == page)
+    and (selection.language is none or selection.language == language)
+}
+
+spec fn Leaflet.selects(self, selection: Selection, name: Text, language: Language) -> Bool {
+  @products.get(name) is some(product) and is_selected(selection, name, product, language)
+}
+
+// Says whether the selection has an edition, and one for each box that it names.
+spec fn Leaflet.has_selection(self, selection: Selection) -> Bool {
+  (any name, _ in @products {
+    any language in Language.all { @selects(selection, name, language) }
+  })
+    and every name in selection.names {
+      any language in Language.all { @selects(selection, name, language) }
+    }
+}
+
+spec fn Leaflet.may_approve(self, name: Text, language: Language, may_differ: Bool) -> Bool {
+  (every correction in @corrections { not corrections.holds_up(correction, name, language) })
+    and (may_differ or (@products.get(name) is some(product) and not product.editions_differ()))
+}
+
 // Approves all of the selected editions or none, and returns how many there are.
 pub fn Leaflet.approve(edit self, selection: Selection, may_differ: Bool = false) -> Int {
+  // It's refused exactly when the selection is wrong, or one of its editions isn't ready.
+  claim succeeds
+    == ((old self).has_selection(selection) and every name: Text, language: Language {
+      if (old self).selects(selection, name, language) {
+        (old self).may_approve(name, language, may_differ)
+      }
+    })
+
+  claim if fails { identical(self, old self) }
+  claim identical(self, Leaflet { ..old self, products: @products })
+  claim @products.keys() == (old @products).keys()
+
+  // The selected editions are approved, and no other is touched.
+  claim if succeeds {
+    every name, was in old @products {
+      @products.get(name) is some(now) and every language: Language {
+        if is_selected(selection, name, was, language) {
+          now.edition(language).approval is :given
+        } else {
+          identical(now.edition(language), was.edition(language))
+        }
+      }
+    }
+  }
+
+  chosen = @choose(selection)
+  @check_ready(chosen, may_differ)
+  spec before = @products
+  for at, (name, language) in chosen {
+    invariant @products.keys() == before.keys()
+    invariant every known, was in before {
+      @products.get(known) is some(now) and every each: Language {
+        if chosen[..at].has((known, each)) {
+          now.edition(each).approval is :given
+        } else {
+          identical(now.edition(each), was.edition(each))
+        }
+      }
+    }
+
+    @products[name].edition(language).approve()
+  }
+
+  chosen.size
+}
+
+fn Leaflet.choose(self, selection: Selection) -> List<(Text, Language)> {
+  claim succeeds == @has_selection(selection)
+  claim if succeeds {
+    every name: Text, language: Language {
+      result.has((name, language)) == @selects(selection, name, language)
+    }
+  }
+
   var chosen = List<(Text, Language)>()
   names = if selection.names.is_empty() { @products.keys() } else { Set.of(selection.names).keys() }
-  for name in names {
+  for at, name in names {
+    invariant every known: Text, language: Language {
+      chosen.has((known, language))
+        == (names[..at].has(known) and @selects(selection, known, language))
+    }
+
+    invariant selection.names.size == 0 or every known in names[..at] {
+      any language in Language.all { @selects(selection, known, language) }
+    }
+
     product = @product(name)
     languages = Language.all.filter(language => selection.has(language, product.edition(language)))
     if languages.is_empty() and not selection.names.is_empty() {
       fail Refusal { message: "box {name} isn't on that page or in that language" }
     }
 
-    for language in languages { chosen.push((name, language)) }
+    chosen += languages.map(language => (copy name, language))
   }
 
   if chosen.is_empty() { fail Refusal { message: "there are no boxes on that page" } }
+  chosen
+}
+
+fn Leaflet.check_ready(self, chosen: [(Text, Language)], may_differ: Bool) {
+  claim succeeds == every (name, language) in chosen { @may_approve(name, language, may_differ) }
+
   is_chosen = Set.of(chosen)
   for correction in @corrections {
     box = correction.request.box
@@ -287,9 +388,6 @@ pub fn Leaflet.approve(edit self, selection: Selection, may_differ: Bool = false
       }
     }
   }
-
-  for (name, language) in chosen { @products[name].edition(language).approve() }
-  chosen.size
 }
 
 fn Selection.has(self, language: Language, edition: Edition) -> Bool {

@@ -179,6 +179,17 @@ test "the checklist has a section for each page" with scenarios {
   })
 }
 
+test "a page is approved without the editions that are on another" with scenarios {
+  with_leaflet(() => {
+    _ = prove_with([("2;milk;fr", "3;milk;fr")])
+    _ = output(request("milk;fr;Lait;Lait entier"))
+    expect output("approve --page 2") == "Approved 2 texts as of round 2.\n"
+    expect output("checklist --page 2").contains("Page 2: ready to print")
+    expect items_on(3).last() == "[ ] FR: to be approved"
+    expect refusal("approve --page 3") == "box milk can't be approved while correction #1 is open"
+  })
+}
+
 test "moving a box keeps its approval" with scenarios {
   with_leaflet(() => {
     _ = output("approve milk")
