@@ -10,26 +10,45 @@ import ./tokens
 
 data Item { is_done: Bool, text: Text }
 
+// Says whether an edition is approved, and no correction is open for it.
+spec fn is_cleared(leaflet: Leaflet, name: Text, product: Product, language: Language) -> Bool {
+  product.edition(language).approval is :given and every correction in leaflet.corrections {
+    not corrections.holds_up(correction, name, language)
+  }
+}
+
+spec fn is_cleared_on(leaflet: Leaflet, name: Text, page: Page) -> Bool {
+  leaflet.products.get(name) is some(product) and every language: Language {
+    product.edition(language).page != page or is_cleared(leaflet, name, product, language)
+  }
+}
+
+spec fn is_ready(leaflet: Leaflet, page: Page) -> Bool {
+  every name, _ in leaflet.products { is_cleared_on(leaflet, name, page) }
+}
+
 pub fn lines(leaflet: Leaflet, only_page: Page?) -> List<Text> {
-  var pages = names_by_page(leaflet).entry_list()
-  if only_page is some(page) {
-    pages.retain(entry => entry.key == page)
-    if pages.is_empty() { fail Refusal { message: "there's no page {page}" } }
+  // "Ready to print" means that nothing on the page, or in the leaflet, is open or unapproved.
+  claim before heading(page, open) { open != 0 or is_ready(leaflet, page) }
+  claim if succeeds and result.last() == "Leaflet: ready to print" and only_page is none {
+    every page: Page { is_ready(leaflet, page) }
   }
 
-  corrections = leaflet.corrections.group_by(correction => correction.request.box)
-  var printed: List<Text> = ["Checklist after round {leaflet.round}"], total_open = 0
-  for entry in pages.sorted_by(entry => entry.key) {
-    var page_lines = List<Text>(), open = 0
-    for name in entry.value {
-      page_lines.push("  {name}")
-      for item in items(leaflet.product(name), corrections.get(name) else [], entry.key) {
-        page_lines.push("    [{if item.is_done { "x" } else { " " }}] {item.text}")
-        if not item.is_done { open += 1 }
-      }
-    }
+  names = names_by_page(leaflet)
+  var pages = names.keys().sorted()
+  if only_page is some(page) {
+    if not names.has(page) { fail Refusal { message: "there's no page {page}" } }
+    pages = [page]
+  }
 
-    printed += ["", "Page {entry.key}: {verdict(open)}"]
+  by_box = leaflet.corrections.group_by(correction => correction.request.box)
+  var printed: List<Text> = ["Checklist after round {leaflet.round}"], total_open = 0
+  for at, page in pages {
+    invariant total_open >= 0
+    invariant total_open > 0 or every done in pages[..at] { is_ready(leaflet, done) }
+
+    (page_lines, open) = box_lines(leaflet, by_box, names[page], page)
+    printed += ["", heading(page, open)]
     printed += page_lines
     total_open += open
   }
@@ -38,23 +57,88 @@ pub fn lines(leaflet: Leaflet, only_page: Page?) -> List<Text> {
   printed
 }
 
+// Returns the lines for these boxes of a page, and how many of their items are left to do.
+fn box_lines(
+  leaflet: Leaflet,
+  by_box: Map<Text, List<Correction>>,
+  names: [Text],
+  page: Page,
+) -> (List<Text>, Int) {
+  proved require every correction in leaflet.corrections {
+    by_box.get(correction.request.box) is some(group) and group.has(correction)
+  }
+
+  claim if succeeds { result.1 >= 0 }
+  claim if succeeds and result.1 == 0 {
+    every name in names { is_cleared_on(leaflet, name, page) }
+  }
+
+  var printed = List<Text>(), open = 0
+  for at, name in names {
+    invariant open >= 0
+    invariant open > 0 or every done in names[..at] { is_cleared_on(leaflet, done, page) }
+
+    listed = items(leaflet.product(name), by_box.get(name) else [], page)
+    prove if listed.all(item => item.is_done) { is_cleared_on(leaflet, name, page) }
+    printed.push("  {name}")
+    printed += listed.map(item => "    [{if item.is_done { "x" } else { " " }}] {item.text}")
+    open += listed.count(item => not item.is_done)
+  }
+
+  (printed, open)
+}
+
+fn heading(page: Page, open: Int) -> Text {
+  claim result.ends_with("ready to print") == (open == 0)
+
+  "Page {page}: {verdict(open)}"
+}
+
 fn verdict(open: Int) -> Text {
   if open == 0 { "ready to print" } else { "{open} to do" }
 }
 
 // A box is on several pages if its editions are.
 fn names_by_page(leaflet: Leaflet) -> Map<Page, List<Text>> {
+  claim every name, product in leaflet.products { is_listed(result, name, product) }
+
   var names = Map<Page, List<Text>>()
   for name, product in leaflet.products {
-    for page in Set.of(Language.all.filter_map(language => product.edition(language).page)) {
-      names.get_or_insert(page, []).push(name)
+    invariant every known, other in leaflet.products {
+      _rest.has(known) or is_listed(names, known, other)
     }
+
+    list_on(edit names, name, product.de.page)
+    list_on(edit names, name, product.fr.page)
+    list_on(edit names, name, product.it.page)
   }
 
   names
 }
 
+spec fn is_listed(names: Map<Page, List<Text>>, name: Text, product: Product) -> Bool {
+  every language: Language {
+    if product.edition(language).page is some(page) { names.has(page) and names[page].has(name) }
+  }
+}
+
+fn list_on(edit names: Map<Page, List<Text>>, name: Str, page: Page?) {
+  edit listed = names.get_or_insert(page else return, [])
+  if listed.last() != name { listed.push(name) }
+}
+
 fn items(product: Product, corrections: [Correction], page: Page) -> List<Item> {
+  claim if result.all(item => item.is_done) {
+    every language: Language {
+      if product.edition(language).page == page {
+        product.edition(language).approval is :given and every correction in corrections {
+          not correction.is_open()
+            or (correction.kind is :wording and correction.request.language != language)
+        }
+      }
+    }
+  }
+
   languages = Language.all.filter(language => product.edition(language).page == page)
   corrections
       .filter(correction => correction.languages().any(language => languages.has(language)))
@@ -67,6 +151,8 @@ fn items(product: Product, corrections: [Correction], page: Page) -> List<Item> 
 }
 
 fn correction_item(correction: Correction, product: Product) -> Item {
+  claim result.is_done == not correction.is_open()
+
   status = correction.status
   detail = match correction.kind {
     :wording if status is :different => " ({wording_found(correction, product)})"
@@ -132,6 +218,10 @@ fn difference_items(product: Product) -> List<Item> {
 
 // Editions whose approval stands the same way share a line.
 fn approval_items(product: Product, languages: [Language]) -> List<Item> {
+  claim if result.all(item => item.is_done) {
+    every language in languages { product.edition(language).approval is :given }
+  }
+
   var items = List<Item>()
   groups = languages.group_by(language => {
     edition = product.edition(language)

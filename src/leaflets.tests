@@ -1,4 +1,5 @@
 import ./changes { Change }
+import ./checklist
 import ./corrections { Status }
 import ./editions { Appearance }
 import ./tokens
@@ -248,7 +249,8 @@ fn take_step(edit leaflet: Leaflet, edit model: Model, step: Step) {
 test "statuses, approvals and unrequested changes agree with a model" (steps: List<Step>) {
   var leaflet = Leaflet(), model = Model { style: each(Style.all) }
   _ = leaflet.add_round(proof_of(model.texts()))
-  for step in steps {
+  _ = leaflet.approve(Selection { names: ["other"] })
+  for step in steps + Language.all.map(language => Step.approve(language)) {
     take_step(edit leaflet, edit model, step)
     expect leaflet.corrections.map(correction => correction.status)
       == model.asked.map(asked => asked.status)
@@ -258,6 +260,11 @@ test "statuses, approvals and unrequested changes agree with a model" (steps: Li
       model.expect_changes(language, changes.unrequested(edition))
       expect_real_quotes(edition)
     }
+
+    // Both the page and the leaflet say so.
+    is_ready = model.is_approved == [true; 3] and not model.asked.any(asked => asked.is_open())
+    expect checklist.lines(leaflet, none).count(line => line.ends_with(": ready to print"))
+      == if is_ready { 2 } else { 0 }
   }
 }
 

@@ -190,6 +190,16 @@ test "a page is approved without the editions that are on another" with scenario
   })
 }
 
+test "a request keeps a page from being printed, though its boxes are approved" with scenarios {
+  with_leaflet(() => {
+    _ = output("approve apples milk")
+    expect output("checklist").ends_with("Leaflet: ready to print\n")
+    _ = output(request(each("milk;it;Latte;Panna", "milk;it;1.60;1.50")))
+    printed = output("checklist").lines().filter(line => line.contains(": ") and line[0] != ' ')
+    expect printed == ["Page 1: ready to print", "Page 2: 1 to do", "Leaflet: 1 to do"]
+  })
+}
+
 test "moving a box keeps its approval" with scenarios {
   with_leaflet(() => {
     _ = output("approve milk")
