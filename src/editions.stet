@@ -32,7 +32,9 @@ pub type Edition {
   pub readonly prices: TrackedText = TrackedText(:prices, []),
 }
   // Only a round changes the text, and nothing else touches an approval except to give one.
-  claim every method except [take_proof] { @appearance == old @appearance }
+  claim every method except [take_proof] {
+    @appearance == old @appearance and @versions == old @versions
+  }
   claim every method except [take_proof, approve] { @approval == old @approval }
   claim every method except [take_proof] { show_the_same(old self, self) }
 
@@ -58,6 +60,11 @@ pub spec fn follows_approval_rule(before: Edition, after: Edition, shown: Appear
 pub fn Edition.take_proof(edit self, round: Int, appearance: Appearance?) {
   claim @appearance == appearance
   claim follows_approval_rule(old self, self, appearance)
+
+  // No version is forgotten.
+  claim @versions
+    == old @versions
+      + if appearance == old @appearance { [] } else { [Version { round, appearance }] }
 
   // The pieces that corrections are judged by make up the new text, and its prices.
   claim if appearance is some(shown) and appearance != old @appearance {

@@ -19,11 +19,42 @@ pub type Leaflet {
   claim every at, correction in @corrections { correction.number == at + 1 }
   claim every method { keeps_corrections(old @corrections, @corrections) }
 
+  // Only a round changes a text or its history, or calls a correction applied, and only `approve`
+  // gives an approval. These cover any command that's added later.
+  claim every method except [add_round] { keeps_texts(old @products, @products) }
+  claim every method except [add_round] { closes_nothing(old @corrections, @corrections) }
+  claim every method except [add_round, approve] { keeps_approvals(old @products, @products) }
+
 spec fn keeps_corrections(before: [Correction], after: [Correction]) -> Bool {
   before.size <= after.size and every at, was in before {
     after[at].number == was.number
       and after[at].request == was.request
       and after[at].kind == was.kind
+  }
+}
+
+spec fn keeps_texts(before: Map<Text, Product>, after: Map<Text, Product>) -> Bool {
+  every name, was in before {
+    after.get(name) is some(now) and every language: Language {
+      now.edition(language).appearance == was.edition(language).appearance
+        and now.edition(language).versions == was.edition(language).versions
+    }
+  }
+}
+
+spec fn keeps_approvals(before: Map<Text, Product>, after: Map<Text, Product>) -> Bool {
+  every name, was in before {
+    after.get(name) is some(now) and every language: Language {
+      now.edition(language).approval == was.edition(language).approval
+    }
+  }
+}
+
+// Accepting other wording is the one way to close a correction without a round.
+spec fn closes_nothing(before: [Correction], after: [Correction]) -> Bool {
+  every at, now in after {
+    before.get(at)?.status == now.status
+      or (now.status is not :applied and (now.kind is :wording or now.status is not :accepted))
   }
 }
 

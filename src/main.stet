@@ -53,6 +53,9 @@ data Approve {
 Options is cli.Cli { leaflet as "LEAFLET", command as "COMMAND" }
 Approve is cli.Cli { boxes as "BOX", language as "--language" }
 
+// The leaflet's file is only ever replaced whole, while other runs wait.
+claim never uses files except [files.read, io.update]
+
 // Returns the lines to print.
 fn run(options: Options) -> List<Text> {
   path = options.leaflet.path()
