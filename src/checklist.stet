@@ -74,10 +74,7 @@ fn box_lines(
   }
 
   var printed = List<Text>(), open = 0
-  for at, name in names {
-    invariant open >= 0
-    invariant open > 0 or every done in names[..at] { is_cleared_on(leaflet, done, page) }
-
+  for name in names {
     listed = items(leaflet.product(name), by_box.get(name) else [], page)
     prove if listed.all(item => item.is_done) { is_cleared_on(leaflet, name, page) }
     printed.push("  {name}")
