@@ -20,7 +20,7 @@
 - A proof that equals the latest one adds no round, unless a correction is waiting for it.
 - A box that's added or removed after the first round is an unrequested change. A removed box stays on its last page's checklist.
 - A price is a number with two decimals or a dash (4.95, 4,95, 5.–, –.95, 1'299.–) that no unit such as kg or l follows, or a number beside Fr., CHF or a word for francs. Prices are compared by amount, and between editions in any order.
-- A price keeps its position while its box has as many prices as before, so a translation that reorders them later has changed them.
+- A price keeps its position while its box has as many prices as before, so a translation that reorders them later has changed them. A new price that's added beside the old one hasn't replaced it.
 - If a row changes several prices and the words among them, they may have moved. In the other editions, the lowest old price then becomes the lowest new one, and so on.
 - A price that's added is expected beside the same price in every edition, unless that edition's own row puts it elsewhere. Such a row repeats the open correction, as does one that asks for the same prices in a sentence that's turned around.
 - A row that changes both words and prices becomes two corrections. One that only respells a price is about wording, in its own language.

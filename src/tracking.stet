@@ -147,6 +147,9 @@ fn Piece.pattern(self, layer: Layer) -> Pattern {
   var readings: List<List<Token>> = [mark.wanted, mark.original]
   if mark.accepted is some(accepted) { readings.push(accepted) }
   readings += mark.other_errors
+
+  // If the old price stands beside the new one, nothing says that the new one has taken its place.
+  if role is :modest { readings.push(readings.remove(0)) }
   Pattern { readings, role, comparison: mark.comparison }
 }
 

@@ -79,6 +79,14 @@ test "a price is found by its amount once others are added or dropped" {
     == :requested
 }
 
+test "a new price that's added beside the old one hasn't replaced it" {
+  tracked = marked_price(["1.00 2.00"], 0, wanted: "9.00")
+  both = each("1.00 9.00 2.00", "9.00 1.00 2.00", "1.00 9.00 3.00")
+  expect tracked.after([both]) == :unchanged
+  expect tracked.after(["9.00 2.00", both]) == :reverted
+  expect tracked.after([both, "9.00 2.00"]) == :requested
+}
+
 test "a price isn't deleted by dropping its neighbor" {
   tracked = marked_price(["1.00 2.00"], 1, wanted: "")
   expect tracked.after(["2.00"]) == :unchanged
