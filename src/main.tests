@@ -511,6 +511,47 @@ test "an edition's own row may turn its sentence around while a price is correct
   })
 }
 
+test "a row that asks for something else doesn't just move a correction" with scenarios {
+  with_leaflet(() => {
+    _ = output(request("milk;de;1.60;1.60 statt 1.90"))
+    second = each("milk;de;Milch;1.90 Milch", "milk;fr;1.60;avant 1.90, maintenant 1.50")
+    expect output(request(second)).contains("Added #4 milk price")
+  })
+}
+
+test "a row that turns a sentence around doesn't move a correction onto another, or once it's closed"
+    with scenarios {
+  with_leaflet(() => {
+    _ = output(request("apples;de;4.95;3.95\napples;de;5.95;6.95"))
+    expect refusal(request("apples;fr;4,95 au lieu de 5,95;avant 5,95, maintenant 3,95"))
+      .contains("it conflicts with #1")
+    _ = output("withdraw 2")
+    _ = prove_with([("4.95", "3.95"), ("4,95", "3,95")])
+    expect output(request("apples;fr;3,95 au lieu de 5,95;avant 5,95, maintenant 3,95"))
+      .contains("Added #4 apples price")
+  })
+}
+
+test "a correction that's moved still watches for the first error" with scenarios {
+  with_leaflet(() => {
+    _ = output(request("milk;de;1.60;1.50"))
+    _ = prove_with([("1.60", "1.50")])
+    _ = output(request("milk;de;1.50;1.40 statt 1.90\nmilk;fr;1.50;avant 1.90, maintenant 1.40"))
+    _ = prove_with([("Milch 1 l 1.60", "Milch 1 l 1.50"), ("Latte 1 l 1.60", "Latte 1 l 1.50")])
+    expect output("corrections").contains("#3 milk price 1.50 → 1.40 1.90: undone")
+  })
+}
+
+test "prices that were added together can be corrected together" with scenarios {
+  with_leaflet(() => {
+    _ = output(request("milk;de;1.60;1.60 / 1.90 / 0.20"))
+    _ = prove_with([("1.60", "1.60 / 1.90 / 0.20")])
+    _ = output(request("milk;de;1.90 / 0.20;1.80 / 0.10"))
+    expect prove_with([("1.60", "1.60 / 1.80 / 0.10")])
+      == "Round 3 added.\n  2 applied\n  1 superseded\n"
+  })
+}
+
 fn unrequested_on(page: Int) -> List<Text> {
   items_on(page)
     .filter(item => item.contains("not requested"))

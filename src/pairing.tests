@@ -51,6 +51,8 @@ test "a price that's wrong or corrected already is found by the others" {
   expect carried("2.00 3.00", "1.00 3.00", "1.00 2.00") == "[1.00>1.00] 2.00"
   expect carried("1.00 2.00 3.00", "1.00 2.00 7.00", "2.00 5.00") == "2.00 [5.00>7.00]"
   expect carried("1.00 2.00", "7.00 2.00", "5.00 6.00") == "[5.00>7.00] 6.00"
+  expect carried("1.00 2.00 3.00 4.00", "5.00 6.00 7.00 8.00", "8.00 7.00 2.00 1.00")
+    == "[8.00>8.00] [7.00>7.00] [2.00>6.00] [1.00>5.00]"
 }
 
 test "equal prices are taken to be in the same order" {
@@ -65,6 +67,7 @@ test "equal prices are taken to be in the same order" {
 test "what was agreed shows the order, unless the sentence has been rebuilt" {
   expect carried("1.00 2.00/1.00 1.00", "7.00 1.00", "2.00 1.00/1.00 1.00") == "1.00 [1.00>7.00]"
   expect carried("1.00 2.00", "7.00 2.00", "2.00 1.00/1.00 2.00") == "1.00 [2.00>7.00]"
+  expect carried("1.00 2.00", "7.00 2.00", "5.00 1.00/5.00 6.00") == "5.00 [6.00>7.00]"
   expect carried("1.00 2.00", "7.00 2.00", "2.00 a 1.00/1.00 b 2.00") == "[1.00>7.00] 2.00"
 }
 
@@ -72,6 +75,8 @@ test "prices that were the wrong way round from the start are right where they'r
   expect carried("2.00 1.00", "1.00 2.00", "1.00 2.00") == "[1.00>1.00] [2.00>2.00]"
   expect carried("2.00 1.00", "1.00 2.00", "2.00 1.00") == "[2.00>1.00] [1.00>2.00]"
   expect carried("1.00 2.00/2.00 1.00", "1.00 2.00", "2.00 1.00") == "[2.00>2.00] [1.00>1.00]"
+  expect carried("1.00 2.00/2.00 1.00", "1.00 2.00", "2.00 1.00/1.00 2.00")
+    == "[1.00>2.00] [2.00>1.00]"
 }
 
 test "a price is added beside its neighbor, and deleted wherever it is" {
@@ -82,6 +87,15 @@ test "a price is added beside its neighbor, and deleted wherever it is" {
   expect carried("1.00 2.00", "1.00", "2.00 1.00") == "[2.00>] 1.00"
   expect carried("1.00 2.00", "1.00", "1.00") == "1.00 [>]"
   expect carried("1.00 2.00", "7.00 8.00", "") == "[>7.00 8.00]"
+}
+
+fn ranked(from: Str, to: Str) -> Text {
+  spaced(by_rank(tokens.prices(tokens.split(from)), tokens.prices(tokens.split(to))))
+}
+
+test "prices that may have moved keep their rank, and equal ones their order" {
+  expect ranked("1.00 3.00 2.00", "10.00 9.00 8.00") == "8.00 10.00 9.00"
+  expect ranked("1.00 1.00", "3.00 2.00") == "3.00 2.00"
 }
 
 type Amount = Int where 1 <= it <= 3

@@ -98,3 +98,13 @@ test "a price that was added is undone when the box goes back to what it was" {
   tracked.add_mark(1, Edit { start: 1, end: 1, wanted: prices_in("1.50"), comparison: :exact })
   expect tracked.after(["1.50", "2.00"]) == :reverted
 }
+
+test "a range that cuts into a correction's place takes in all that was agreed there" {
+  var tracked = marked("a ", "b", " c", wanted: "x y z")
+  tracked.follow(tokens.split("a x y z c"))
+  expect tracked.agreed_range(0, 2) == (0, 2)
+  expect tracked.agreed_range(0, 3) == (0, 3)
+  expect tracked.agreed_range(4, 5) == (2, 3)
+  expect tracked.agreed_range(6, 9) == (2, 5)
+  expect tracked.agreed_range(7, 9) == (3, 5)
+}
