@@ -35,7 +35,21 @@ pub fn Product.take_proof(edit self, name: Text, round: Int, proof: Proof) {
 }
 
 // Editions differ if one lacks the box or has other prices, whether or not anyone asked for that.
-pub fn Product.editions_differ(self) -> Bool { not (agree(@de, @fr) and agree(@de, @it)) }
+pub fn Product.editions_differ(self) -> Bool {
+  claim result or (offer_the_same(@de, @fr) and offer_the_same(@de, @it))
+
+  not (agree(@de, @fr) and agree(@de, @it))
+}
+
+// Says whether both lack the box, or both have it with each amount equally often.
+spec fn offer_the_same(a: Edition, b: Edition) -> Bool {
+  (a.appearance is none) == (b.appearance is none)
+    and (a.appearance is none
+      or is_permutation(
+        a.prices.pieces.flat_map(piece => piece.shown).map(price => price.text),
+        b.prices.pieces.flat_map(piece => piece.shown).map(price => price.text),
+      ))
+}
 
 fn agree(a: Edition, b: Edition) -> Bool {
   if a.appearance is none or b.appearance is none { return a.appearance == b.appearance }

@@ -39,6 +39,10 @@ pub fn prices(tokens: [Token]) -> List<Token> {
 
 // Compares two lists from `prices`, in any order.
 pub fn are_same_prices(a: [Token], b: [Token]) -> Bool {
+  claim if result {
+    is_permutation(a.map(price => price.text), b.map(price => price.text))
+  }
+
   a.map(price => price.text).sorted() == b.map(price => price.text).sorted()
 }
 
@@ -74,6 +78,10 @@ pub fn Comparison.equates(self, a: Token, b: Token) -> Bool {
 }
 
 pub fn Comparison.equates_all(self, a: [Token], b: [Token]) -> Bool {
+  claim if self is :exact {
+    result == (a.map(token => token.text) == b.map(token => token.text))
+  }
+
   a.size == b.size and every at in 0..a.size { @equates(a[at], b[at]) }
 }
 
