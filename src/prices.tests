@@ -1,6 +1,5 @@
 // Compares price corrections with a model in which each edition has its own order of three prices,
 // and any of them may take any amount. The model knows which price is which without reading a text.
-import arrays
 import ./changes { Change }
 import ./corrections { Status }
 import ./editions { Appearance, Language }
@@ -180,7 +179,7 @@ fn take_step(edit leaflet: Leaflet, edit model: Model, step: Step) {
   match step {
     :ask(language, changed) => {
       now = model.shown[Int(language)]
-      wanted = arrays.map(orders[0], slot => changed[slot] else now[slot])
+      wanted = [changed[0] else now[0], changed[1] else now[1], changed[2] else now[2]]
       if model.is_ambiguous(language, wanted) { return }
       quote = model.text(language, now)
       request = Request { box: "box", language, quote, replacement: model.text(language, wanted) }
