@@ -34,7 +34,7 @@ spec fn keeps_corrections(before: [Correction], after: [Correction]) -> Bool {
 }
 
 spec fn keeps_texts(before: Map<Text, Product>, after: Map<Text, Product>) -> Bool {
-  every name, was in before {
+  after.size == before.size and every name, was in before {
     after.get(name) is some(now) and every language: Language {
       now.edition(language).appearance == was.edition(language).appearance
         and now.edition(language).versions == was.edition(language).versions
@@ -99,6 +99,15 @@ pub fn Leaflet.add_round(edit self, proof: Proof) -> Bool {
     }
   }
 
+  claim if fails or not result { identical(self, old self) }
+
+  // No version is forgotten, and a box doesn't arrive approved.
+  claim every name, was in old @products {
+    @products.get(name) is some(now) and products.keeps_history(was, now)
+  }
+
+  claim every name, now in @products { (old @products).has(name) or products.has_no_approval(now) }
+
   for language in Language.all {
     if not proof.any((key, _) => key.1 == language) {
       fail Refusal {
@@ -115,6 +124,10 @@ pub fn Leaflet.add_round(edit self, proof: Proof) -> Bool {
       @products.has(known) and identical(@products[known], was)
     }
 
+    invariant every known, now in @products {
+      (old @products).has(known) or products.has_no_approval(now)
+    }
+
     if not @products.has(name) { @products[name] = Product {} }
   }
 
@@ -126,6 +139,7 @@ pub fn Leaflet.add_round(edit self, proof: Proof) -> Bool {
           identical(now, was)
         } else {
           products.follows_approval_rule(known, was, now, proof)
+            and products.keeps_history(was, now)
         }
     }
 

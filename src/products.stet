@@ -26,8 +26,19 @@ pub spec fn follows_approval_rule(
     and editions.follows_approval_rule(before.it, after.it, proof.get((name, :it)))
 }
 
+pub spec fn keeps_history(before: Product, after: Product) -> Bool {
+  every language: Language {
+    before.edition(language).versions.is_prefix_of(after.edition(language).versions)
+  }
+}
+
+pub spec fn has_no_approval(product: Product) -> Bool {
+  every language: Language { product.edition(language).approval is not :given }
+}
+
 pub fn Product.take_proof(edit self, name: Text, round: Int, proof: Proof) {
   claim follows_approval_rule(name, old self, self, proof)
+  claim keeps_history(old self, self)
 
   @de.take_proof(round, proof.get((name, :de)))
   @fr.take_proof(round, proof.get((name, :fr)))
