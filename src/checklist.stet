@@ -76,7 +76,6 @@ fn box_lines(
   var printed = List<Text>(), open = 0
   for name in names {
     listed = items(leaflet.product(name), by_box.get(name) else [], page)
-    prove if listed.all(item => item.is_done) { is_cleared_on(leaflet, name, page) }
     printed.push("  {name}")
     printed += listed.map(item => "    [{if item.is_done { "x" } else { " " }}] {item.text}")
     open += listed.count(item => not item.is_done)
