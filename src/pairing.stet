@@ -105,6 +105,8 @@ fn are_laid_out_alike(a: [Token], b: [Token]) -> Bool {
 // Where words move, positions don't say which price becomes which. The lowest is then taken to stay
 // the lowest, and so on. Returns the new prices in the order of the old ones.
 fn by_rank(from: [Token], to: [Token]) -> List<Token> {
+  require from.size == to.size
+
   ascending = to.sorted_by(price => magnitude(price))
   positions = List.filled_by(from.size, at => at)
   var wanted = copy to
