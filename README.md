@@ -75,18 +75,38 @@ Files are CSV in UTF-8, separated by commas, semicolons or tabs. Other columns a
 Proved, for the leaflet as the program holds it in memory:
 - No two corrections have the same number, and none is lost, renumbered or given another request.
   Each holds a single status.
-- After a round, a correction is applied only if its box is there and the place that was found for it
-  shows what was requested. A price correction is closed only if that holds in all three editions, and
-  nothing but a round closes one. Finding the place, recognizing prices and comparing words and amounts
-  are only tested.
+- After a round, a correction is applied only if its box is there and the places that were found for
+  it show what it asks for there. A price correction is closed only if that holds in all three
+  editions, and nothing but a round closes one. Finding the places, recognizing prices, comparing
+  words and working out what a row asks of each edition are only tested.
+- In each edition, the places of a closed price correction have every new amount that it prints. This
+  holds because every round checks it, and leaves the correction open otherwise. That each amount is
+  in the right one of those places, and that a deleted price is gone, are only tested.
 - A round keeps an approval exactly when that edition's text is the same, whatever its page or position.
+  Only a round changes a text or its history, and a box's history only grows.
+- Only `approve` gives an approval. It approves the selected editions and touches no others. It's
+  refused, changing nothing, exactly when the selection is empty or names a box that isn't in it, a
+  correction is open for a selected edition, or a box's editions are found to differ without
+  `--editions-differ`.
+- Editions that aren't found to differ all lack the box, or have the same recognized prices in some order.
+- A page is "ready to print" only if every edition of a box on it is approved and has no open
+  correction, and the leaflet only if that's so of every page. That they're then called ready is only
+  tested.
 
 Only tested:
 - Which of the open statuses a correction gets, that one which was made does close, and which changes
-  are listed as not requested. These are compared with a model, on generated rounds.
-- Finding editions whose prices differ, reading the CSV files and printing the reports.
+  are listed as not requested, with their quotes. These are compared with two models, on generated
+  rounds. One has words, phrases and prices. In the other, each edition has its own order of three
+  prices, which may take each other's amounts. It leaves out requests where the amounts can't tell
+  which price is meant (see NOTES.md).
+- That each quote of an unrequested change is from a proof, on generated texts of any shape.
+- Reading the CSV files and the command line, and the rest of the reports.
 - That a refusal, a crash or a power cut leaves the leaflet whole, and that commands can run at once.
   Its file has a checksum, which every command checks.
+
+Where a proof adds or drops some of a box's prices, or a correction asks it to, the places are found
+by the amounts alone. A new price in the wrong place can then pass for applied, so check such a box by
+eye before you approve it.
 
 A round of 2,000 boxes in three languages takes under a second. The time for one box grows with the
 square of its length, and is about ten seconds for 10,000 words in each language.
