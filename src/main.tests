@@ -103,6 +103,14 @@ test "a proof with a mistake is refused whole" with scenarios {
   })
 }
 
+test "a file without its header is refused, however short it is" with scenarios {
+  with_leaflet(() => {
+    write_file("short.csv", each("apples;de;4.95;3.95\n", ""))
+    expect refusal("request short.csv") == "short.csv: the header has no column box"
+    expect refusal("proof proof.csv short.csv") == "short.csv: the header has no column page"
+  })
+}
+
 test "a file that isn't a leaflet is left alone" with scenarios {
   with_leaflet(() => {
     expect run_command("proof.csv proof proof.csv") == CommandResult {
