@@ -14,7 +14,7 @@ RequestRow is csv.Csv { quote as "old", replacement as "new" }
 
 // Adds one file's boxes, since a round may come in several files.
 pub fn read_boxes(edit proof: Proof, sheet: Str) {
-  each_row<BoxRow>(sheet, optional: ["position"], (_, row) => {
+  each_row<BoxRow>(sheet, required: ["page", "box", "language", "text"], (_, row) => {
     name = box_name(row.box)
     language = language_named(row.language)
     if proof.has((name, language)) {
@@ -32,7 +32,7 @@ pub fn read_boxes(edit proof: Proof, sheet: Str) {
 // Returns each request with its line.
 pub fn read_requests(sheet: Str) -> List<(Int, Request)> {
   var found = List<(Int, Request)>()
-  each_row<RequestRow>(sheet, optional: [], (line, row) => {
+  each_row<RequestRow>(sheet, required: ["box", "language", "old", "new"], (line, row) => {
     found.push(
       (
         line,
@@ -50,15 +50,25 @@ pub fn read_requests(sheet: Str) -> List<(Int, Request)> {
 }
 
 // Passes on each row that isn't blank, and adds its line to a refusal.
-fn each_row<Row: csv.Csv + Owned>(sheet: Str, optional: [Str], handle: fn(Int, Row) fails Refusal) {
+fn each_row<Row: csv.Csv + Owned>(
+  sheet: Str,
+  required: [Text],
+  handle: fn(Int, Row) fails Refusal,
+) {
   {
     // The header alone decides the separator, since the texts are full of commas.
     var reader = csv.named_reader(sheet, csv.guess_separator(sheet.cut('\n').0))
     reader.rename_columns(name => name.trim().lower_ascii())
+
+    // A file whose only line isn't a header would otherwise pass for one with no rows.
+    if required.first_where(column => not reader.names.has(column)) is some(column) {
+      fail Refusal { message: "the header has no column {column}" }
+    }
+
     while reader.next() {
       if reader.row.all(cell => cell.is_blank()) { continue }
       handle(reader.line, reader.decode<Row>(csv.RecordOptions {
-        allow_missing: optional,
+        allow_missing: ["position"],
       })) catch Refusal(refusal) {
         fail Refusal { message: "line {reader.line}: {refusal.message}" }
       }
