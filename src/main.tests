@@ -296,6 +296,15 @@ test "a request that's made again gets no new number" with scenarios {
   })
 }
 
+test "a row that was withdrawn, in whole or in part, can be asked anew" with scenarios {
+  with_leaflet(() => {
+    command = request(each("milk;de;1 l;1\u{a0}l", "milk;de;1.60;nur 1.50"))
+    count = output(command).lines().size
+    _ = output("withdraw {count}")
+    expect output("{command} --anew").contains("Added #{count + 1} ")
+  })
+}
+
 test "requests with a mistake are refused whole, and every mistake is named" with scenarios {
   with_leaflet(() => {
     expect refusal(
