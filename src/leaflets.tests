@@ -320,6 +320,53 @@ test "any request is missed, applied and undone as its text comes and goes" (
   }
 }
 
+// These can be joined into texts that differ in nothing but their spaces, or a price's spelling.
+table Part | text: Str {
+  word     | "a"
+  space    | " "
+  fixed    | "\u{a0}"
+  straight | "'"
+  curly    | "’"
+  low      | "(1.50)"
+  comma    | "(1,50)"
+  high     | "(2.50)"
+}
+
+type Parts = List<Part> where it.size <= 6
+
+fn joined(parts: [Part]) -> Text { parts.map(part => part.text).join("") }
+
+fn Leaflet.open_kinds(self) -> Set<Kind> {
+  Set.of(@corrections.filter(each => each.is_open()).map(each => each.kind))
+}
+
+test "whatever was withdrawn of a row is open again once the row is asked anew" (
+  quote: Parts,
+  replacement: Parts,
+  is_withdrawn: [Bool; 2],
+) {
+  if quote == replacement { return }
+  text: Text? = joined(quote)
+  var leaflet = Leaflet()
+  _ = leaflet.add_round(proof_of([text, text, text]))
+  request = Request {
+    box: "box",
+    language: :de,
+    quote: joined(quote),
+    replacement: joined(replacement),
+  }
+
+  filings = leaflet.file_request(request)
+  asked = leaflet.open_kinds()
+  for at, filing in filings {
+    if is_withdrawn[at] { leaflet.withdraw(filing.number) }
+  }
+
+  _ = leaflet.file_request(request, anew: true)
+  expect leaflet.open_kinds() == asked
+  expect leaflet.corrections.count(each => each.is_open()) == filings.size
+}
+
 type Event =
   | proof(List<Word>?, List<Word>?, List<Word>?)
   | request(Language, start: u8, size: u8, List<Word>)
