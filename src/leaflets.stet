@@ -174,7 +174,8 @@ pub fn Leaflet.file_request(edit self, request: Request, anew: Bool = false) -> 
   edition = @product(request.box).edition(request.language)
   if @filed.get(request) is some(numbers) {
     is_open = numbers.any(number => @corrections[number - 1].is_open())
-    if is_open or not request.finds_error_in(edition.wording.text()) {
+    is_revived = anew and numbers.any(number => @corrections[number - 1].status is :withdrawn)
+    if (is_open and not is_revived) or not request.finds_error_in(edition.wording.text()) {
       return numbers.map(number => Filing { number, is_new: false })
     }
 

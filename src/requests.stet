@@ -49,10 +49,20 @@ fn may_reorder(change: Edit, text: [Token], corrected: [Token]) -> Bool {
 // Says whether the text has the quote, other than inside the replacement, as "Bio Suisse" has
 // "Bio".
 pub fn Request.finds_error_in(self, text: [Token]) -> Bool {
-  corrected = if @replacement.is_empty() { [] } else { occurrences(text, @replacement) }
-  not @quote.is_empty() and occurrences(text, @quote).any(((start, end)) => {
+  if @quote.is_empty() { return text.is_empty() }
+  corrected = @made_in(text)
+  occurrences(text, @quote).any(((start, end)) => {
     not corrected.any(((from, to)) => from <= start and end <= to)
   })
+}
+
+// Finds the replacement. If only its kinds of space or apostrophe tell it from the quote, they
+// count.
+fn Request.made_in(self, text: [Token]) -> List<(Size, Size)> {
+  if @replacement.is_empty() { return [] }
+  places = occurrences(text, @replacement)
+  if as_typed(@quote) != as_typed(@replacement) { return places }
+  places.filter(((start, end)) => tokens.join(text[start..end]) == @replacement)
 }
 
 // Says whether the reviewer changed a kind of space or apostrophe, or how a price is spelled.
