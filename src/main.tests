@@ -338,6 +338,18 @@ test "a price correction closes only when all three editions show it" with scena
   })
 }
 
+test "a price needs all three editions, however it's typeset" with scenarios {
+  with_leaflet(() => {
+    typeset = each("Fr.\u{2009}2", "Fr.\n2", "2.\u{2212}", "2.00.–")
+    _ = prove_with([("Milch 1 l 1.60", "\"Milch 1 l {typeset}\""), ("1.60", "2.00")])
+    _ = output("approve milk --editions-differ")
+    wanted = typeset.replace("2", "3")
+    _ = output(request("milk;de;\"{typeset}\";\"{wanted}\""))
+    expect prove_with([("Milch 1 l 1.60", "\"Milch 1 l {wanted}\""), ("1.60", "2.00")])
+      == "Round 3 added.\n  1 applied in only some languages\n"
+  })
+}
+
 test "the new price in place of another one doesn't count" with scenarios {
   with_leaflet(() => {
     _ = output(request("apples;it;4.95;3.95"))
