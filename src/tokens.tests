@@ -25,6 +25,30 @@ test "measures, counts and full dates aren't prices" {
   expect prices_of("4.95 CHF 500 g") == "4.95"
 }
 
+table Setting | template: Str    | amounts: Str {
+  francs      | "Fr._5"          | "5.00"
+  code        | "CHF_5"          | "5.00"
+  trailing    | "5_francs"       | "5.00"
+  round       | "nur_5.~_statt"  | "5.00"
+  doubled     | "5,~~"           | "5.00"
+  redundant   | "5.50.~"         | "5.50"
+  centimes    | "je_~.95"        | "0.95"
+  size        | "42_CHF_29.90"   | "29.90"
+  measure     | "0.75_l"         | ""
+  days        | "12.~18._Januar" | ""
+}
+
+test "no kind of space or dash changes what's a price" {
+  setting = each(Setting.all)
+  spaces = List.filled_by(0x3001, code => code).filter_map(code => Char.of(u32(code)))
+  for space in spaces.filter(c => c.is_space()) {
+    for dash in "-‐‑‒–—―−".chars {
+      text = setting.template.replace("_", "{space}").replace("~", "{dash}")
+      expect (text, prices_of(text)) == (text, setting.amounts)
+    }
+  }
+}
+
 test "splitting loses nothing" (text: Text) {
   expect join(split(text)) == text
   expect split(text).all(token => not token.text.is_empty())
