@@ -140,7 +140,7 @@ fn run_end(chars: [Char], start: Int, matches: fn(Char) -> Bool) -> Int {
 
 fn is_word_char(c: Char) -> Bool { unicode.is_letter(c) }
 fn is_digit(c: Char) -> Bool { c is '0'..='9' }
-fn is_dash(c: Char) -> Bool { c is '-' | '–' | '—' }
+fn is_dash(c: Char) -> Bool { c is '-' | '\u{2010}'..='\u{2015}' | '\u{2212}' }
 fn is_decimal_mark(c: Char) -> Bool { c is '.' | ',' }
 fn is_group_mark(c: Char) -> Bool { c is '\'' | '’' | '\u{2009}' | '\u{202f}' }
 
@@ -162,8 +162,11 @@ fn amount(token: Str) -> (Text, Text?)? {
 
   (whole, fraction) = digits.cut('.')
   francs: Text = if whole == "-" { "0" } else { whole }
-  centimes = fraction else return (francs, none)
-  if centimes.chars.all(is_dash) { return (francs, "00") }
+  written = fraction else return (francs, none)
+
+  // The dash in "4.95.–" stands for nothing, but it's often there.
+  centimes = written.trim_chars("-").trim_suffix(".")
+  if centimes.is_empty() { return (francs, "00") }
   if centimes.size == 2 and centimes.chars.all(is_digit) { (francs, centimes) } else { none }
 }
 
@@ -188,7 +191,10 @@ fn has_unit(texts: [Text], at: Int) -> Bool {
 // Returns the position of the next token in one direction, past spaces and the dot of "Fr.".
 fn neighbor(texts: [Text], at: Int, step: Int) -> Int {
   var next = at + step
-  while is_among(texts, next, [" ", "\u{a0}", "\u{202f}", "."]) { next += step }
+  while texts.get(next) is some(text) and text.chars.all(c => c.is_space() or c == '.') {
+    next += step
+  }
+
   next
 }
 
