@@ -634,6 +634,33 @@ test "a change beside a correction is quoted as the proofs had it" with scenario
   })
 }
 
+test "what stood beside a correction when it was requested isn't left over from it" with scenarios {
+  with_leaflet(() => {
+    (text, row, corrected) = each(
+      ("Bio Milsch 1 l 1.60", "Milsch;Milch", "Bio Milch 1 l 1.60"),
+      ("Milch 1 l 1.60 statt 1.90 Depot 0.50", "statt 1.90;", "Milch 1 l 1.60 Depot 0.50"),
+    )
+
+    _ = prove_with([("Milch 1 l 1.60", text)])
+    _ = output(request("milk;de;{row}"))
+    _ = prove_with([("Milch 1 l 1.60", corrected)])
+    expect items_on(2).filter(item => item.contains("#")).all(item => item.ends_with(": applied"))
+    expect unrequested_on(2) != []
+  })
+}
+
+test "a request isn't misled by a price that has changed before it" with scenarios {
+  with_leaflet(() => {
+    _ = prove_with([("1.60", "1.60 je")])
+    _ = output("approve milk")
+    _ = output(request("milk;de;1.60 je;0.50 1.60 je"))
+    _ = prove_with([("1.60", "0.50 1.60 je")])
+    _ = output(request("milk;de;0.50 1.60;0.50 1.60 1.90"))
+    expect prove_with([("1.60", "0.50 1.60 1.90 je")])
+      == "Round 4 added.\n  3 applied\n  1 superseded\n"
+  })
+}
+
 test "a request that puts lost words back is applied, and settles their loss" with scenarios {
   with_leaflet(() => {
     (shortened, wanted) = each(("Mele", "Pere dolci e rosse"), ("rosse", "Mele dolci e verdi"))
