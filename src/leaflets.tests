@@ -320,6 +320,35 @@ test "any request is missed, applied and undone as its text comes and goes" (
   }
 }
 
+type Words = List<Word> where it.size <= 8
+
+// Some of the text's words, and what should stand there.
+data Row { start: u8, size: u8, replacement: Words }
+
+test "a proof that does just what was asked closes it, whatever came before" (
+  earlier: [Words; 2],
+  rows: List<Row>,
+) {
+  var leaflet = Leaflet(), words: List<Word> = earlier[1]
+  for each in earlier { leaflet.undergo(:proof(each, each, each)) }
+  for row in rows.first_items(4) {
+    start = Int(row.start) % (words.size + 1)
+    end = start + Int(row.size) % (words.size - start + 1)
+    corrected = words[..start] + row.replacement + words[end..]
+    if corrected == words or corrected.is_empty() { continue }
+    for language in Language.all {
+      _ = leaflet.file_request(
+        Request { box: "box", language, quote: spelled(words), replacement: spelled(corrected) },
+        anew: true,
+      )
+    }
+
+    words = corrected
+    leaflet.undergo(:proof(words, words, words))
+    expect leaflet.corrections.all(correction => correction.status is :applied | :superseded)
+  }
+}
+
 // These can be joined into texts that differ in nothing but their spaces, or a price's spelling.
 table Part | text: Str {
   word     | "a"
