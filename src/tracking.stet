@@ -5,7 +5,7 @@
 // along those expectations, and not along the version before it, so one garbled round doesn't make
 // the marks lose their way.
 import bytes { Bytes }
-import ./alignment { Pattern, Role }
+import ./alignment { Pattern, Readings, Role }
 import ./tokens { Comparison, Token }
 
 // A box's wording and its prices are tracked apart, since only the prices are the same in all
@@ -140,8 +140,11 @@ pub fn TrackedText.settle(edit self) {
 }
 
 fn Piece.pattern(self, layer: Layer) -> Pattern {
-  mark = @mark
-    else return Pattern { readings: [@expected], role: :plain, comparison: layer.comparison }
+  mark = @mark else {
+    // What stood beside a correction already isn't left over from it, though nobody agreed to it.
+    readings: Readings = if @shown == @expected { [@shown] } else { [@shown, @expected] }
+    return Pattern { readings, role: :plain, comparison: layer.comparison }
+  }
 
   role = mark_role(layer, mark.wanted, mark.original)
   var readings: List<List<Token>> = [mark.wanted, mark.original]
