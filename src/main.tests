@@ -486,6 +486,17 @@ test "a request for words and a price makes a correction of each" with scenarios
   })
 }
 
+test "a price's spelling stays corrected when its amount changes" with scenarios {
+  with_leaflet(() => {
+    _ = output(request("apples;fr;4,95;4.95"))
+    _ = prove_with([("4,95", "4.95")])
+    _ = output(request("apples;de;4.95;3.95"))
+    expect prove_with([("4,95", "3.95"), ("4.95", "3.95")]) == "Round 3 added.\n  2 applied\n"
+    expect prove_with([("4,95", "3,95"), ("4.95", "3.95")])
+      == "Round 4 added.\n  1 applied\n  1 undone\n"
+  })
+}
+
 test "a price is deleted only when it's gone from every edition" with scenarios {
   with_leaflet(() => {
     expect output(request("apples;de;statt 5.95;")).ends_with("Added #2 apples price 5.95 → none\n")
