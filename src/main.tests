@@ -497,6 +497,18 @@ test "a price's spelling stays corrected when its amount changes" with scenarios
   })
 }
 
+test "corrected words stay corrected when a price among them changes and becomes a measure"
+    with scenarios {
+  with_leaflet(() => {
+    for (from, to) in [("Milch", "Milch je 0.75"), ("0.75", "0.50"), ("0.50", "0.50 l")] {
+      _ = output(request("milk;de;{from};{to}"))
+      text = if from == "Milch" { copy to } else { "Milch je {to}" }
+      expect not prove_with([("Milch", text), ("Lait", text), ("Latte", text)])
+        .contains("differently")
+    }
+  })
+}
+
 test "a price is deleted only when it's gone from every edition" with scenarios {
   with_leaflet(() => {
     expect output(request("apples;de;statt 5.95;")).ends_with("Added #2 apples price 5.95 → none\n")

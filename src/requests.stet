@@ -21,9 +21,9 @@ pub fn Request.edits(self, text: [Token]) -> Edits {
     :exact,
   )
 
-  // Compare exactly only if the request is about something that a loose comparison doesn't see.
-  is_subtle = @is_subtle() or (prices is none and Comparison.loose.equates_all(text, corrected))
-  wording = difference(text, corrected, text.size - end, if is_subtle { :exact } else { :loose })
+  is_only_subtle = prices is none and Comparison.loose.equates_all(text, corrected)
+  comparison = @comparison(is_only_subtle)
+  wording = difference(text, corrected, text.size - end, comparison)
   if @quote == @replacement or (wording is none and prices is none) {
     fail Refusal { message: "the request changes nothing" }
   }
@@ -65,17 +65,22 @@ fn Request.made_in(self, text: [Token]) -> List<(Size, Size)> {
   places.filter(((start, end)) => tokens.join(text[start..end]) == @replacement)
 }
 
-// Says whether the reviewer changed a kind of space or apostrophe, or how a price is spelled.
-fn Request.is_subtle(self) -> Bool {
-  if special_chars(@quote) != special_chars(@replacement) { return true }
+// Looks only as closely as it takes to see what the reviewer changed: how a price is spelled, or a
+// kind of space or apostrophe.
+fn Request.comparison(self, is_only_subtle: Bool) -> Comparison {
   before = tokens.split(@quote)
   after = tokens.split(@replacement)
   change = difference(before, after, 0, :loose)
-  prefix = change?.start else before.size
-  suffix = before.size - (change?.end else before.size)
-  (any at in 0..prefix { tokens.is_respelled(before[at], after[at]) }) or any back in 1..=suffix {
-    tokens.is_respelled(before[before.size - back], after[after.size - back])
+  var respelled = List<Token>()
+  for at, token in before {
+    if change is some(middle) and middle.start <= at < middle.end { continue }
+    shift = if at < (change?.start else before.size) { 0 } else { after.size - before.size }
+    if tokens.is_respelled(token, after[at + shift]) { respelled.push(token) }
   }
+
+  if is_only_subtle or respelled.any(token => token.price is not none) { return :spelling }
+  is_spaced_alike = respelled.is_empty() and special_chars(@quote) == special_chars(@replacement)
+  if is_spaced_alike { :loose } else { :spacing }
 }
 
 fn special_chars(text: Str) -> List<Char> { text.chars.filter(c => tokens.plain(c) != c) }
@@ -140,7 +145,7 @@ fn difference(before: [Token], after: [Token], unquoted: Size, comparison: Compa
   shorter = min(before.size, after.size)
   tail = shared_suffix(before, after, min(unquoted, shorter), comparison)
   var prefix = 0
-  while prefix < shorter - tail and comparison.equates(before[prefix], after[prefix]) {
+  while prefix < shorter - tail and is_kept(before[prefix], after[prefix], comparison) {
     prefix += 1
   }
 
@@ -156,9 +161,15 @@ fn difference(before: [Token], after: [Token], unquoted: Size, comparison: Compa
 
 fn shared_suffix(a: [Token], b: [Token], limit: Size, comparison: Comparison) -> Size {
   var size = 0
-  while size < limit and comparison.equates(a[a.size - 1 - size], b[b.size - 1 - size]) {
+  while size < limit and is_kept(a[a.size - 1 - size], b[b.size - 1 - size], comparison) {
     size += 1
   }
 
   size
+}
+
+// A number that becomes a price, or stops being one, is part of the edit. An earlier correction
+// of words may have another amount there, which only matches as long as both are prices.
+fn is_kept(a: Token, b: Token, comparison: Comparison) -> Bool {
+  comparison.equates(a, b) and (a.price is none) == (b.price is none)
 }

@@ -65,16 +65,42 @@ pub fn among_prices(text: [Token], start: Size, end: Size) -> [Token] {
 
 // A loose comparison sees only the wording. It takes all kinds of space to be the same, and both
 // kinds of apostrophe, since reviewers type the plain ones. It also takes any two prices to be the
-// same, since their amounts are followed separately.
-pub type Comparison = loose | exact
+// same, since their amounts are followed separately. One of spacing also sees the kinds of space
+// and apostrophe, and one of spelling sees all but the amounts.
+pub type Comparison = loose | exact | spacing | spelling
 
 pub fn Comparison.equates(self, a: Token, b: Token) -> Bool {
   claim if self is :exact { result == (a.text == b.text) }
 
   if a.text == b.text { return true }
-  self is :loose
-    and ((a.price is not none and b.price is not none)
-      or plain_char(a) is some(c) and c == plain_char(b))
+  are_prices = a.price is not none and b.price is not none
+  match self {
+    :loose => are_prices or (plain_char(a) is some(c) and c == plain_char(b))
+    :spacing => are_prices
+    :spelling => are_prices and a.price != b.price and are_spelled_alike(a, b)
+    :exact => false
+  }
+}
+
+// Two amounts are spelled alike unless both show one of these habits, each in its own way.
+fn are_spelled_alike(a: Token, b: Token) -> Bool {
+  ours = habits(a)
+  theirs = habits(b)
+  every at in 0..ours.size {
+    ours[at] is none or theirs[at] is none or ours[at] == theirs[at]
+  }
+}
+
+// A price's decimal mark, its mark for thousands, and what stands for no francs or no centimes.
+fn habits(token: Token) -> [Char?; 4] {
+  amount = token.price else panic("only prices are compared by their habits")
+  chars = token.text.char_list()
+  [
+    chars.first_where(is_decimal_mark),
+    chars.first_where(is_group_mark),
+    if amount.starts_with("0.") { chars.first() } else { none },
+    if amount.ends_with(".00") and chars.any(is_decimal_mark) { chars.last() } else { none },
+  ]
 }
 
 pub fn Comparison.equates_all(self, a: [Token], b: [Token]) -> Bool {

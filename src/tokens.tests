@@ -54,6 +54,17 @@ test "splitting loses nothing" (text: Text) {
   expect split(text).all(token => not token.text.is_empty())
 }
 
+fn are_alike(a: Str, b: Str) -> Bool { Comparison.spelling.equates_all(split(a), split(b)) }
+
+test "a comparison of spelling sees all but the amounts" {
+  expect are_alike("4.95", each("3.95", "5.–", "–.95", "1'299.00"))
+  expect are_alike("5.–", "6.–") and are_alike("Fr. 5", "Fr. 6.50")
+  expect not are_alike("4.95", each("4,95", "3,95", "495"))
+  expect not are_alike("5.–", each("5.00", "6.00", "6.-"))
+  expect not are_alike("–.95", "0.85") and not are_alike("1'299.–", "1’199.–")
+  expect not are_alike("1 kg", "1\u{a0}kg")
+}
+
 test "a loose comparison sees only the wording" {
   typed = split("l'unité 4.95")
   expect Comparison.loose.equates_all(typed, split("l’unité\n3,50"))
