@@ -584,6 +584,19 @@ test "a row that turns a sentence around doesn't move a correction onto another,
   })
 }
 
+test "an edition's own row can place a correction that has taken over other prices" with scenarios {
+  with_leaflet(() => {
+    _ = prove_apples("je 0.50, 4.95 statt 5.95", "je 0.50, 4.95 statt 5.95")
+    _ = output(request("apples;de;0.50, 4.95;0.40, 3.95"))
+    _ = prove_apples("je 0.40, 3.95 statt 5.95", "je 0.40, 3.95 statt 5.95")
+    row = "3.95 statt 5.95;6.95 nur 2.95"
+    _ = output(request("apples;de;{row}\napples;fr;{row}\napples;it;{row}"))
+    expect prove_apples("je 0.40, 6.95 nur 2.95", "je 0.40, 6.95 nur 2.95")
+      == "Round 4 added.\n  4 applied\n  1 superseded\n"
+    expect prove_apples("je 0.40, 6.95 nur 2.95", "je 0.50, 6.95 nur 2.95").contains("1 undone")
+  })
+}
+
 test "a correction that's moved still watches for the first error" with scenarios {
   with_leaflet(() => {
     _ = output(request("milk;de;1.60;1.50"))
