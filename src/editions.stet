@@ -125,9 +125,9 @@ pub fn Edition.remove_marks(edit self, layer: Layer, number: Int, is_done: Bool)
 
 // Follows a correction of prices at this edit's place from now on.
 pub fn Edition.move_price_marks(edit self, number: Int, change: Edit) {
-  other_errors = @prices.pieces_of(number).flat_map(piece => piece.mark?.other_errors else [])
+  edits = @prices.moved_to(change, number)
   @prices.remove_marks(number, is_done: false)
-  @prices.add_mark(number, Edit { ..change, other_errors })
+  for each in edits { @prices.add_mark(number, each) }
 }
 
 // Only a correction of prices has several places, of which a later one may take just some.
