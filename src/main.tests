@@ -414,6 +414,17 @@ test "two prices are each followed in an edition that orders them differently" w
   })
 }
 
+test "a row's own words don't make another price be followed" with scenarios {
+  with_leaflet(() => {
+    _ = prove_apples("4.95 statt 5.95", "4.95 au lieu de 5.95")
+    _ = output("approve apples")
+    _ = prove_apples("statt 5.95 nur 4.95", "avant 5.95, maintenant 4.95")
+    _ = output(request("apples;de;statt 5.95 nur 4.95;vorher 5.95 jetzt 3.95 je"))
+    _ = prove_apples("vorher 5.95 jetzt 3.95 je", "avant 3.95, maintenant 4.95")
+    expect items_on(1)[1].ends_with("only some languages (DE 3.95, FR 4.95, IT 3.95)")
+  })
+}
+
 test "a row that turns a sentence around doesn't exchange the other editions' prices"
     with scenarios {
   with_leaflet(() => {
