@@ -85,7 +85,7 @@ pub fn carry_over(change: Edit, ours: Edition, theirs: Edition) -> List<Edit> {
 
 fn prices_of(edition: Edition) -> List<Price> {
   // What was agreed says nothing about the order once the sentence has been rebuilt.
-  is_as_agreed = are_laid_out_alike(edition.wording.expected(), edition.wording.text())
+  is_as_agreed = are_laid_out_alike(edition.wording.agreed(), edition.wording.text())
   edition.prices.pieces.flat_map(piece => {
     agreed = piece.mark?.wanted else piece.expected
     known = if is_as_agreed and agreed.size == piece.shown.size { agreed } else { piece.shown }
