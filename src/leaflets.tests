@@ -329,6 +329,10 @@ test "a proof that does just what was asked closes it, whatever came before" (
   earlier: [Words; 2],
   rows: List<Row>,
 ) {
+  expect_right_proofs_close(earlier, rows)
+}
+
+fn expect_right_proofs_close(earlier: [Words; 2], rows: [Row]) {
   var leaflet = Leaflet(), words: List<Word> = earlier[1]
   for each in earlier { leaflet.undergo(:proof(each, each, each)) }
   for row in rows.first_items(4) {
@@ -347,6 +351,17 @@ test "a proof that does just what was asked closes it, whatever came before" (
     leaflet.undergo(:proof(words, words, words))
     expect leaflet.corrections.all(correction => correction.status is :applied | :superseded)
   }
+}
+
+test "prices that are just as requested aren't taken for ones that were dropped earlier" {
+  expect_right_proofs_close(
+    [[:high, :low], [:b, :low, :high, :liter]],
+    [
+      Row { start: 3, size: 0, replacement: [:comma] },
+      Row { start: 3, size: 0, replacement: [:low] },
+      Row { start: 0, size: 3, replacement: [:high, :low] },
+    ],
+  )
 }
 
 // These can be joined into texts that differ in nothing but their spaces, or a price's spelling.
