@@ -98,7 +98,7 @@ pub fn TrackedText.follow(edit self, text: [Token]) {
   claim @pieces.flat_map(piece => piece.shown) == text
 
   if text == @text() { return }
-  parts = match @sizes_in_place(text.size) {
+  parts = match @sizes_in_place(text) {
     some(sizes) => alignment.cut_in_place(text, sizes)
     none => alignment.cut(text, @pieces.map(piece => piece.pattern(@layer)))
   }
@@ -116,16 +116,19 @@ pub fn TrackedText.follow(edit self, text: [Token]) {
 
 // While a box has as many prices as before, each is taken to be where it was. To go by the amounts
 // would be to find the new price wherever it was put. Returns the pieces' sizes in that case.
-fn TrackedText.sizes_in_place(self, count: Size) -> List<Size>? {
-  if @layer is :wording or @pieces.any(piece => piece.awaits_other_size()) { return none }
+fn TrackedText.sizes_in_place(self, text: [Token]) -> List<Size>? {
+  if @layer is :wording { return none }
+  as_requested = @pieces.map(piece => piece.mark?.wanted else piece.shown)
+  if as_requested.flat_map(part => part) == text { return as_requested.map(part => part.size) }
+  if @pieces.any(piece => piece.awaits_other_size()) { return none }
   expected: List<Size> = @pieces.map(piece => piece.mark?.wanted.size else piece.expected.size)
-  if expected.sum() == count { return expected }
+  if expected.sum() == text.size { return expected }
 
   // A place that shows something unknown may not have been found rightly, and one that gained or
   // lost prices may have gone back.
   if @pieces.any(piece => piece.reading() is some(:different) or piece.is_resized()) { return none }
   shown: List<Size> = @pieces.map(piece => piece.shown.size)
-  if shown.sum() == count { shown } else { none }
+  if shown.sum() == text.size { shown } else { none }
 }
 
 fn Piece.is_resized(self) -> Bool {
