@@ -364,6 +364,13 @@ test "prices that are just as requested aren't taken for ones that were dropped 
   )
 }
 
+test "editions whose prices have moved alike get the same edits, whatever their words' marks" {
+  expect_right_proofs_close(
+    [[:high, :low], [:low, :high]],
+    [Row { start: 1, size: 0, replacement: [:a, :a] }, Row { start: 1, size: 3, replacement: [] }],
+  )
+}
+
 // These can be joined into texts that differ in nothing but their spaces, or a price's spelling.
 table Part | text: Str {
   word     | "a"
