@@ -67,7 +67,12 @@ pub fn carry_over(change: Edit, ours: Edition, theirs: Edition) -> List<Edit> {
   }
 
   slots = slots_of(Edit { ..change, wanted }, ours)
-  prices = prices_of(theirs)
+
+  // Prices that have moved alike are read alike, though a request has changed our words among them.
+  is_alike =
+    theirs.prices.agreed() == ours.prices.agreed() and theirs.prices.text() == ours.prices.text()
+  prices =
+    prices_of(theirs, is_as_agreed: is_laid_out_as_agreed(if is_alike { ours } else { theirs }))
   var pairs = pair(slots, prices, best_clues(slots, prices))
 
   // What's left has nothing in common, so it goes by its neighbors, and then by its order.
@@ -83,9 +88,7 @@ pub fn carry_over(change: Edit, ours: Edition, theirs: Edition) -> List<Edit> {
   edits_for(slots, pairs, theirs)
 }
 
-fn prices_of(edition: Edition) -> List<Price> {
-  // What was agreed says nothing about the order once the sentence has been rebuilt.
-  is_as_agreed = are_laid_out_alike(edition.wording.agreed(), edition.wording.text())
+fn prices_of(edition: Edition, is_as_agreed: Bool) -> List<Price> {
   edition.prices.pieces.flat_map(piece => {
     agreed = piece.mark?.wanted else piece.expected
     known = if is_as_agreed and agreed.size == piece.shown.size { agreed } else { piece.shown }
@@ -95,7 +98,10 @@ fn prices_of(edition: Edition) -> List<Price> {
   })
 }
 
-fn are_laid_out_alike(a: [Token], b: [Token]) -> Bool {
+// What was agreed says nothing about the order once the sentence has been rebuilt.
+fn is_laid_out_as_agreed(edition: Edition) -> Bool {
+  a = edition.wording.agreed()
+  b = edition.wording.text()
   Comparison.loose.equates_all(
     tokens.among_prices(a, 0, a.count(token => token.price is not none)),
     tokens.among_prices(b, 0, b.count(token => token.price is not none)),
@@ -121,7 +127,7 @@ fn by_rank(from: [Token], to: [Token]) -> List<Token> {
 fn magnitude(price: Token) -> (Int, Text) { (price.text.size, price.text) }
 
 fn slots_of(change: Edit, ours: Edition) -> List<Slot> {
-  prices = prices_of(ours)
+  prices = prices_of(ours, is_laid_out_as_agreed(ours))
   changed = prices[change.start..change.end]
   kept_slots(prices[..change.start])
     + List.filled_by(max(changed.size, change.wanted.size), at => {
