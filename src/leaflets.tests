@@ -371,6 +371,16 @@ test "editions whose prices have moved alike get the same edits, whatever their 
   )
 }
 
+test "an edition's own row may reorder prices between which one was deleted" {
+  expect_right_proofs_close(
+    [[], [:high, :a, :low, :b, :currency, :five]],
+    [
+      Row { start: 1, size: 2, replacement: [] },
+      Row { start: 0, size: 4, replacement: [:currency, :five, :comma, :high] },
+    ],
+  )
+}
+
 // These can be joined into texts that differ in nothing but their spaces, or a price's spelling.
 table Part | text: Str {
   word     | "a"
