@@ -123,9 +123,9 @@ pub fn Edition.remove_marks(edit self, layer: Layer, number: Int, is_done: Bool)
   }
 }
 
-// Follows a correction of prices at this edit's place from now on.
-pub fn Edition.move_price_marks(edit self, number: Int, change: Edit) {
-  edits = @prices.moved_to(change, number)
+// Follows a correction of prices at these edits' places from now on.
+pub fn Edition.move_price_marks(edit self, number: Int, parts: [Edit]) {
+  edits = @prices.moved_to(parts, number)
   @prices.remove_marks(number, is_done: false)
   for each in edits { @prices.add_mark(number, each) }
 }

@@ -203,8 +203,9 @@ fn Leaflet.file_edit(edit self, request: Request, layer: Layer, change: Edit) ->
   quoted = product.edition(request.language).tracked(layer)
   if @repeated_by(change, quoted) is some(number) { return Filing { number, is_new: false } }
 
-  if layer is :prices and @placed_by(change, request.language, quoted) is some(number) {
-    @products[request.box].edition(request.language).move_price_marks(number, change)
+  parts = edits_in(product, request.language, request.language, layer, change)
+  if layer is :prices and @placed_by(change, parts, request.language, quoted) is some(number) {
+    @products[request.box].edition(request.language).move_price_marks(number, parts)
     return Filing { number, is_new: false }
   }
 
@@ -267,13 +268,19 @@ fn Leaflet.repeated_by(self, change: Edit, tracked: TrackedText) -> Int? {
 
 // Where another edition adds a price, or moves its prices, only its own row can say where they go.
 // Returns the open correction that an edit places in that way.
-fn Leaflet.placed_by(self, change: Edit, language: Language, tracked: TrackedText) -> Int? {
+fn Leaflet.placed_by(
+  self,
+  change: Edit,
+  parts: [Edit],
+  language: Language,
+  tracked: TrackedText,
+) -> Int? {
   if change.wanted.size <= change.end - change.start and not change.may_reorder { return none }
   tracked.spans().map(span => span.mark.number).first_where(number => {
     correction = @corrections[number - 1]
     correction.is_open()
       and correction.request.language != language
-      and tracked.repeats_in_any_order(change, number)
+      and tracked.repeats_in_any_order(change, parts, number)
   })
 }
 

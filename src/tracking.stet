@@ -357,36 +357,40 @@ pub fn TrackedText.repeats(self, change: Edit, number: Int) -> Bool {
 }
 
 // Says whether an edit asks for the same prices as a correction, and takes no other one's place.
-pub fn TrackedText.repeats_in_any_order(self, change: Edit, number: Int) -> Bool {
+// `parts` are the same edit, price by price.
+pub fn TrackedText.repeats_in_any_order(self, change: Edit, parts: [Edit], number: Int) -> Bool {
   wanted = @pieces_of(number).flat_map(piece => piece.mark?.wanted else [])
-  moved = @moved_to(change, number).flat_map(each => each.wanted)
+  moved = @moved_to(parts, number).flat_map(part => part.wanted)
   tokens.has_amounts(moved, wanted.map(price => price.text))
     and tokens.are_same_prices(@after_edit(change), @after_correction(number))
-    and @spans().all(span => span.mark.number == number or not span.overlaps(change))
+    and @spans().all(span => span.mark.number == number or not span.overlaps_any(parts))
 }
 
-// Returns a correction's edits once it's moved to the place of `change`. Those of its places that
-// are right already, and that the change leaves alone, stay where they are.
-pub fn TrackedText.moved_to(self, change: Edit, number: Int) -> List<Edit> {
+// Returns a correction's edits once it's moved to the places of `parts`. Those of its own places
+// that are right already, and that the parts leave alone, stay where they are.
+pub fn TrackedText.moved_to(self, parts: [Edit], number: Int) -> List<Edit> {
   text = @text()
-  var kept = List<Edit>(), other_errors = List<List<Token>>()
-  for span in @spans().filter(span => span.mark.number == number) {
+  var edits = parts.map(part => @widen(part))
+  for span in @spans().filter(span => span.mark.number == number and not span.overlaps_any(parts)) {
     mark = span.mark
-    if span.overlaps(change) or text[span.start..span.end] != mark.wanted {
-      other_errors += mark.other_errors
-    } else {
-      kept.push(Edit {
-        start: span.start,
-        end: span.end,
-        wanted: mark.wanted,
-        comparison: mark.comparison,
-        other_errors: mark.other_errors + [mark.original],
-      })
+    if text[span.start..span.end] != mark.wanted {
+      edits[0].other_errors += mark.other_errors
+      continue
     }
+
+    edits.push(Edit {
+      start: span.start,
+      end: span.end,
+      wanted: mark.wanted,
+      comparison: mark.comparison,
+      other_errors: mark.other_errors + [mark.original],
+    })
   }
 
-  [Edit { ..@widen(change), other_errors }] + kept
+  edits
 }
+
+fn Span.overlaps_any(self, changes: [Edit]) -> Bool { changes.any(change => @overlaps(change)) }
 
 fn TrackedText.after_edit(self, change: Edit) -> List<Token> {
   text = @text()
