@@ -463,6 +463,16 @@ test "a row that exchanges two prices asks that of every edition" with scenarios
   })
 }
 
+test "price corrections close in an edition whose text comes late" with scenarios {
+  with_leaflet(() => {
+    _ = prove_with([("Mele rosse, 1 kg, 4.95 invece di 5.95", "testo segue")])
+    (rows, former) = each(("", "5.95"), ("\napples;de;5.95;6.95", "6.95"))
+    _ = output(request("apples;de;4.95;3.95{rows}"))
+    _ = prove_with([("4.95", "3.95"), ("4,95", "3,95"), ("5.95", former), ("5,95", former)])
+    expect output("approve apples") == "Approved 3 texts as of round 3.\n"
+  })
+}
+
 test "a price between two that a correction changes is no part of it" with scenarios {
   with_leaflet(() => {
     _ = prove_apples("statt 5.95 nur 4.95, je 0.50", "4.95 au lieu de 5.95, soit 0.50")
