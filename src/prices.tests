@@ -230,3 +230,52 @@ test "price corrections agree with a model, whatever each edition's order" (
 
   expect leaflet.corrections.all(correction => not correction.is_open())
 }
+
+fn proof_of(texts: [Text?]) -> Proof {
+  var proof = Proof()
+  for language in Language.all {
+    proof[("other", language)] = Appearance { text: "", page: 1 }
+    if texts[Int(language)] is some(text) {
+      proof[("box", language)] = Appearance { text, page: 1 }
+    }
+  }
+
+  proof
+}
+
+fn old_price(slot: Slot) -> Text { "{labels[slot]} {slot + 1}.00" }
+fn new_price(slot: Slot) -> Text { "{labels[slot]} {slot + 1}.50" }
+
+test "an edition that lacked prices closes just the corrections that it then shows" (
+  has_italian: [Bool; 3]?,
+  rows: List<Slot>,
+  is_made: [Bool; 3],
+) {
+  var leaflet = Leaflet()
+  first: Text? = orders[0].map(old_price).join(" ")
+  italian = has_italian.map(has => orders[0].filter(slot => has[slot]).map(old_price).join(" "))
+  _ = leaflet.add_round(proof_of([first, first, italian]))
+  asked = Set.of(rows).keys()
+  for slot in asked {
+    _ = leaflet.file_request(Request {
+      box: "box",
+      language: :de,
+      quote: old_price(slot),
+      replacement: new_price(slot),
+    })
+  }
+
+  for made in [is_made, [true; 3]] {
+    right: Text? = text_with(slot => asked.has(slot))
+    _ = leaflet.add_round(proof_of([
+      right,
+      right,
+      text_with(slot => asked.has(slot) and made[slot]),
+    ]))
+    expect leaflet.corrections.map(each => each.status is :applied) == asked.map(slot => made[slot])
+  }
+}
+
+fn text_with(is_new: fn(Slot) -> Bool) -> Text {
+  orders[0].map(slot => if is_new(slot) { new_price(slot) } else { old_price(slot) }).join(" ")
+}
