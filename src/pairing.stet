@@ -85,7 +85,12 @@ pub fn carry_over(change: Edit, ours: Edition, theirs: Edition) -> List<Edit> {
   }
 
   for index in 0..slots.size { pairs.try_beside_neighbor(index) }
-  edits_for(slots, pairs, theirs)
+  spans = ours.prices.spans()
+  taken = spans.filter(span => span.overlaps(change)).map(span => span.mark.number)
+  apart = spans.filter(span => not taken.has(span.mark.number))
+  follows = apart.filter(span => span.end <= change.start).map(span => span.mark.number)
+  precedes = apart.filter(span => span.end > change.start).map(span => span.mark.number)
+  edits_for(slots, pairs, theirs).map(each => Edit { ..each, follows, precedes })
 }
 
 fn prices_of(edition: Edition, is_as_agreed: Bool) -> List<Price> {

@@ -23,6 +23,11 @@ pub data Edit {
   comparison: Comparison,
   other_errors: List<List<Token>> = [],
   may_reorder: Bool = false,  // It's about prices, and the words among them change too.
+
+  // The corrections before and after it in the reviewer's edition. They give the order where this
+  // edition lacks the prices, and so has their places at one point.
+  follows: List<Int> = [],
+  precedes: List<Int> = [],
 }
 
 pub data Mark {
@@ -149,7 +154,7 @@ fn Piece.pattern(self, layer: Layer) -> Pattern {
     return Pattern { readings, role: :plain, comparison: layer.comparison }
   }
 
-  role = mark_role(layer, mark.wanted, mark.original)
+  role = mark.role(layer)
   var readings: List<List<Token>> = [mark.wanted, mark.original]
   if mark.accepted is some(accepted) { readings.push(accepted) }
   readings += mark.other_errors
@@ -160,8 +165,14 @@ fn Piece.pattern(self, layer: Layer) -> Pattern {
 }
 
 // A word beside a correction may be left over from it, but a price beside a price is another one.
-fn mark_role(layer: Layer, wanted: [Token], original: [Token]) -> Role {
-  if layer is :prices and wanted.size == original.size { :modest } else { :greedy }
+fn Mark.role(self, layer: Layer) -> Role {
+  is_replacing = @wanted.size == @original.size or @is_lacked()
+  if layer is :prices and is_replacing { :modest } else { :greedy }
+}
+
+// Says whether it replaces prices that this edition didn't have when it was requested.
+fn Mark.is_lacked(self) -> Bool {
+  @original.is_empty() and @other_errors.any(error => error.size == @wanted.size)
 }
 
 // Returns none for an unmarked piece.
@@ -232,7 +243,7 @@ pub fn TrackedText.hand_over(edit self, number: Int, heir: Int, changes: [Edit])
     end = start + piece.shown.size
     if edit piece.mark is some(mark)
         and mark.number == number
-        and not changes.any(change => change.overlaps(start, end)) {
+        and not changes.any(change => change.overlaps(number, start, end)) {
       mark.number = heir
       if mark.original != piece.shown { mark.other_errors.push(mark.original) }
       mark.original = piece.shown
@@ -254,11 +265,12 @@ pub fn TrackedText.spans(self) -> List<Span> {
   spans
 }
 
-pub fn Span.overlaps(self, change: Edit) -> Bool { change.overlaps(@start, @end) }
+pub fn Span.overlaps(self, change: Edit) -> Bool { change.overlaps(@mark.number, @start, @end) }
 
-// Two insertions at one point overlap too, since nothing says which comes first.
-fn Edit.overlaps(self, start: Int, end: Int) -> Bool {
-  (start < @end and @start < end) or (start == @start and end == @end)
+// Two insertions at one point overlap too, if nothing says which comes first.
+fn Edit.overlaps(self, number: Int, start: Int, end: Int) -> Bool {
+  is_ordered = @follows.has(number) or @precedes.has(number)
+  (start < @end and @start < end) or (start == @start and end == @end and not is_ordered)
 }
 
 // Widens an edit over the marks that it overlaps, so that it can take over the watch for their
@@ -286,13 +298,18 @@ pub fn TrackedText.add_mark(edit self, number: Int, change: Edit) {
   var offset = 0
   for index in 0..@pieces.size {
     piece = @pieces[index]
-    if piece.mark is none and offset <= change.start and change.end <= offset + piece.shown.size {
+    end = offset + piece.shown.size
+    is_too_early = change.start == end
+      and @pieces.get(index + 1) is some(next)
+      and next.shown.is_empty()
+      and change.follows.any(earlier => next.belongs_to(earlier))
+    if piece.mark is none and offset <= change.start and change.end <= end and not is_too_early {
       within = Edit { ..change, start: change.start - offset, end: change.end - offset }
       @pieces = @pieces[..index] + piece.split(number, within, @layer) + @pieces[index + 1..]
       return
     }
 
-    offset += piece.shown.size
+    offset = end
   }
 
   panic("an edit that overlaps no mark lies within an unmarked piece")
