@@ -370,6 +370,27 @@ test "the new price doesn't count in another place, whatever its own place shows
   })
 }
 
+test "the new price doesn't count among another price's words, whatever comes and goes"
+    with scenarios {
+  with_leaflet(() => {
+    _ = output(request("apples;de;4.95;3.95"))
+    wrong = each("statt 3.95", "5.95 statt 3.95, je 0.50", "statt 3.95 nur 5.95")
+    _ = prove_with([("4.95 statt 5.95", wrong), ("4.95", "3.95"), ("4,95", "3,95")])
+    expect items_on(1)[0].ends_with("only some languages (DE 3.95 elsewhere, FR 3.95, IT 3.95)")
+    expect refusal("approve apples --editions-differ").ends_with("while correction #1 is open")
+    expect prove_with([]).ends_with("1 missed\n")
+    expect prove_with([("4.95", "3.95"), ("4,95", "3,95")]).ends_with("1 applied\n")
+  })
+}
+
+test "a price isn't added by putting it in its neighbor's place" with scenarios {
+  with_leaflet(() => {
+    _ = output(request("milk;de;1.60;1.60 statt 1.90"))
+    _ = prove_with([("Lait 1 l 1.60", "Lait 1 l 1.90"), ("1.60", "1.60 statt 1.90")])
+    expect items_on(2)[1].ends_with("only some languages (DE 1.90, FR 1.90 elsewhere, IT 1.90)")
+  })
+}
+
 test "a price may take the value that its neighbor had" with scenarios {
   with_leaflet(() => {
     _ = output(request("apples;de;4.95;3.95\napples;de;5.95;4.95"))
