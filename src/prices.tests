@@ -279,3 +279,54 @@ test "an edition that lacked prices closes just the corrections that it then sho
 fn text_with(is_new: fn(Slot) -> Bool) -> Text {
   orders[0].map(slot => if is_new(slot) { new_price(slot) } else { old_price(slot) }).join(" ")
 }
+
+// A price, between two words that say which one it is. The first proof lacks the last of these.
+table Offer | lead: Str | trail: Str {
+  single    | "einzeln" | "pro Stück"
+  pack      | "Duo"     | "im Paar"
+  former    | "statt"   | "bisher"
+  deposit   | "Depot"   | "zusätzlich"
+}
+
+// The offers of a proof, in their order. Any but the first of a kind is left out.
+type Offers = List<(Offer, Amount)> where it.size <= 5
+
+fn offered(offers: [(Offer, Amount)]) -> Text {
+  var seen = Set<Offer>(), parts: List<Text> = ["Äpfel"]
+  for (offer, amount) in offers {
+    if seen.add(offer) { parts.push("{offer.lead} {amounts[amount]} {offer.trail}") }
+  }
+
+  parts.join(", ")
+}
+
+test "a price is only corrected between its own words, whatever a proof adds, drops or moves" (
+  slot: Slot,
+  proofs: List<Offers>,
+) {
+  first: List<(Offer, Amount)> = [(:single, 0), (:pack, 1), (:former, 2)]
+  var leaflet = Leaflet()
+  _ = leaflet.add_round(proof_of([offered(first), offered(first), offered(first)]))
+  _ = leaflet.file_request(Request {
+    box: "box",
+    language: :de,
+    quote: amounts[slot],
+    replacement: amounts[3],
+  })
+
+  offer = first[slot].0
+  for offers in proofs {
+    // A new offer in the very place of this one could just be its new wording.
+    if offers.all(each => each.0 != offer) and offers.any(each => each.0 is :deposit) { continue }
+    text: Text? = offered(offers)
+    _ = leaflet.add_round(proof_of([text, text, text]))
+    if leaflet.correction(1).status is :applied {
+      expect offers.first_where(each => each.0 == offer) == (offer, 3)
+    }
+  }
+
+  var right = copy first
+  right[slot].1 = 3
+  _ = leaflet.add_round(proof_of([offered(right), offered(right), offered(right)]))
+  expect leaflet.correction(1).status is :applied
+}
