@@ -172,7 +172,9 @@ fn prices_found(correction: Correction, product: Product) -> Text {
 
     // The right amounts in the wrong places would otherwise look as if nothing were amiss.
     is_misplaced = shown != wanted and tokens.are_same_prices(shown, wanted)
-    if is_misplaced {
+    if shown == wanted and pieces.any(piece => piece.mark?.is_stray == true) {
+      "{found} elsewhere"
+    } else if is_misplaced {
       "{found} instead of {amounts(wanted.map(price => price.text))}"
     } else {
       found

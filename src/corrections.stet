@@ -58,7 +58,9 @@ pub spec fn is_shown(correction: Correction, edition: Edition) -> Bool {
   edition.appearance is not none
     and places.size > 0
     and (every piece in places {
-      piece.mark is some(mark) and mark.comparison.equates_all(piece.shown, mark.wanted)
+      piece.mark is some(mark)
+        and not mark.is_stray
+        and mark.comparison.equates_all(piece.shown, mark.wanted)
     })
     and (correction.kind is not :price(_, _) or shows_printed_amounts(correction, places))
 }

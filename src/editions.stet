@@ -1,5 +1,6 @@
 // One product box in one language, as the rounds have shown it.
 import bytes { Bytes }
+import ./landmarks
 import ./tokens
 import ./tracking { Edit, Layer, Piece, TrackedText }
 
@@ -82,6 +83,7 @@ pub fn Edition.take_proof(edit self, round: Int, appearance: Appearance?) {
     text = tokens.split(shown.text)
     @wording.follow(text)
     @prices.follow(tokens.prices(text))
+    @prices.set_strays(landmarks.find_strays(@prices, @wording, @versions))
     if @versions.is_empty() { @settle() }
     @page = shown.page
   }
@@ -95,6 +97,13 @@ pub fn Edition.approve(edit self) {
   @approval = :given
   @is_new = false
   if @appearance is not none { @settle() }
+  @note_sites()
+}
+
+// Later proofs are checked against the text that a reviewer last approved or asked about.
+fn Edition.note_sites(edit self) {
+  latest = @versions.find_last_where(version => version.appearance is not none) else return
+  @prices.note_sites(latest)
 }
 
 fn Edition.settle(edit self) {
@@ -114,6 +123,8 @@ pub fn Edition.add_mark(edit self, layer: Layer, number: Int, change: Edit) {
     :wording => @wording.add_mark(number, change)
     :prices => @prices.add_mark(number, change)
   }
+
+  @note_sites()
 }
 
 pub fn Edition.remove_marks(edit self, layer: Layer, number: Int, is_done: Bool) {
@@ -127,7 +138,7 @@ pub fn Edition.remove_marks(edit self, layer: Layer, number: Int, is_done: Bool)
 pub fn Edition.move_price_marks(edit self, number: Int, parts: [Edit]) {
   edits = @prices.moved_to(parts, number)
   @prices.remove_marks(number, is_done: false)
-  for each in edits { @prices.add_mark(number, each) }
+  for each in edits { @add_mark(:prices, number, each) }
 }
 
 // Only a correction of prices has several places, of which a later one may take just some.

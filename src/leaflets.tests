@@ -381,6 +381,13 @@ test "an edition's own row may reorder prices between which one was deleted" {
   )
 }
 
+test "a row's words and its amounts may disagree on which price is the added one" {
+  expect_right_proofs_close(
+    [[], [:low, :a]],
+    [Row { start: 0, size: 2, replacement: [:high, :a, :low] }],
+  )
+}
+
 // These can be joined into texts that differ in nothing but their spaces, or a price's spelling.
 table Part | text: Str {
   word     | "a"

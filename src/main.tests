@@ -378,7 +378,9 @@ test "the new price doesn't count among another price's words, whatever comes an
     _ = prove_with([("4.95 statt 5.95", wrong), ("4.95", "3.95"), ("4,95", "3,95")])
     expect items_on(1)[0].ends_with("only some languages (DE 3.95 elsewhere, FR 3.95, IT 3.95)")
     expect refusal("approve apples --editions-differ").ends_with("while correction #1 is open")
-    expect prove_with([]).ends_with("1 missed\n")
+
+    // The German edition never had it, so nothing is undone there.
+    expect prove_with([("4.95 invece", "3.95 invece"), ("4,95", "3,95")]).contains("only some")
     expect prove_with([("4.95", "3.95"), ("4,95", "3,95")]).ends_with("1 applied\n")
   })
 }

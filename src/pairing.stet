@@ -246,9 +246,10 @@ fn edits_for(slots: [Slot], pairs: Pairs, edition: Edition) -> List<Edit> {
 
   text = edition.prices.text()
   spans = edition.prices.spans()
+  is_resized = slots.any(slot => slot.now is none or slot.wanted is none)
   var joined = List<Place>()
   for place in places.sorted_by(place => (place.start, place.end)) {
-    if edit joined.last() is some(last) and last.is_joined_to(place, spans) {
+    if edit joined.last() is some(last) and last.is_joined_to(place, spans, is_resized) {
       last.ours += text[last.end..place.start] + place.ours
       last.wanted += text[last.end..place.start] + place.wanted
       last.end = place.end
@@ -260,10 +261,10 @@ fn edits_for(slots: [Slot], pairs: Pairs, edition: Edition) -> List<Edit> {
   joined.map(place => place.to_edit())
 }
 
-// Each price is followed by itself, unless prices come or go beside it, or an earlier correction
-// follows the two together.
-fn Place.is_joined_to(self, next: Place, spans: [Span]) -> Bool {
-  (@end == next.start and not (@is_one_price() and next.is_one_price()))
+// Each price is followed by itself, unless prices come or go, which they may do anywhere among the
+// row's, or an earlier correction follows the two together.
+fn Place.is_joined_to(self, next: Place, spans: [Span], is_resized: Bool) -> Bool {
+  (@end == next.start and (is_resized or not (@is_one_price() and next.is_one_price())))
     or spans.any(span => span.overlaps(@to_edit()) and span.overlaps(next.to_edit()))
 }
 

@@ -61,7 +61,7 @@ test "equal prices are taken to be in the same order" {
   expect carried("1.00 1.00", "1.00 7.00", "5.00 1.00 1.00") == "5.00 1.00 [1.00>7.00]"
   same = "1.00 1.00 2.00 2.00 2.00 2.00"
   expect carried(same, "2.00 1.00 1.00 3.00 2.00 2.00 2.00 2.00", same)
-    == "[1.00>2.00] [1.00>1.00 1.00 3.00] 2.00 2.00 2.00 2.00"
+    == "[1.00 1.00>2.00 1.00 1.00 3.00] 2.00 2.00 2.00 2.00"
 }
 
 test "what was agreed shows the order, unless the sentence has been rebuilt" {

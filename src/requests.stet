@@ -30,11 +30,33 @@ pub fn Request.edits(self, text: [Token]) -> Edits {
 
   Edits {
     wording,
-    prices: prices.map(change => Edit {
-      ..change,
-      may_reorder: may_reorder(change, text, corrected),
+    prices: prices.map(found => {
+      change = if wording is some(words) { widened_to(words, found, text) } else { found }
+      Edit { ..change, may_reorder: may_reorder(change, text, corrected) }
     }),
   }
+}
+
+// By its amounts, "4.95 Aktion" → "3.95 Aktion statt 4.95" only adds a price in front. But no price
+// passes a word that stays, so the edit has to reach to where the words add or delete one.
+fn widened_to(words: Edit, change: Edit, text: [Token]) -> Edit {
+  if change.wanted.size == change.end - change.start { return change }
+  prices = tokens.prices(text)
+  start = min(change.start, tokens.prices(text[..words.start]).size)
+  end = max(change.end, tokens.prices(text[..words.end]).size)
+  var seen = 0, passes_word = false
+  for at, token in text {
+    is_between = if at < words.start { start < seen } else { words.end <= at and seen < end }
+    if token.price is not none {
+      seen += 1
+    } else if token.is_word() and is_between {
+      passes_word = true
+    }
+  }
+
+  if not passes_word { return change }
+  wanted = prices[start..change.start] + change.wanted + prices[change.end..end]
+  Edit { ..change, start, end, wanted }
 }
 
 // Says whether the words among the changed prices change too, as when a sentence is turned around.

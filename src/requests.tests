@@ -33,6 +33,13 @@ test "prices are told apart from wording" {
   expect edits_of("4,95", "4,95", "4.95") == "[4,95>4.95]|"
 }
 
+test "no price passes a word that stays" {
+  expect edits_of("4.95 je", "4.95 je", "3.95 je statt 4.95")
+    == "4.95 je[> statt 4.95]|[4.95>3.954.95]"
+  expect edits_of("a 4.95 b 5.95", "a 4.95 b 5.95", "b 4.95") == "[a 4.95 >]b 5.95|[4.955.95>4.95]"
+  expect edits_of("4.95 statt 5.95", "4.95 statt 5.95", "5.95") == "4.95[ statt 5.95>]|[4.95>]5.95"
+}
+
 test "special spaces and apostrophes needn't be typed, but can be requested" {
   expect edits_of("l’ete\nchaud", "l'ete chaud", "l'été chaud") == "l’[ete>été]\nchaud|"
   expect edits_of("l'ete", "l'ete", "l’été") == "l['ete>’été]|"

@@ -38,7 +38,13 @@ pub data Mark {
   other_errors: List<List<Token>> = [],  // Readings that were corrected elsewhere, or earlier.
   comparison: Comparison,
   was_applied: Bool = false,  // In any earlier round.
+  site: Site? = none,
+  is_stray: Bool = false,  // The words around its prices say that they're other ones.
 }
+
+// Where a mark's prices were last known to be: in which of the edition's versions, and at which
+// positions among its prices.
+pub data Site { version: Size, start: Size, end: Size }
 
 // The first and the last piece are unmarked, and so is every other one, even if it's empty.
 pub data Piece { shown: List<Token>, expected: List<Token>, mark: Mark? = none }
@@ -136,11 +142,34 @@ fn TrackedText.sizes_in_place(self, text: [Token]) -> List<Size>? {
   if shown.sum() == text.size { shown } else { none }
 }
 
-fn Piece.is_resized(self) -> Bool {
-  @mark is some(mark) and mark.wanted.size != mark.original.size
-}
+pub fn Mark.is_resized(self) -> Bool { @wanted.size != @original.size }
+
+fn Piece.is_resized(self) -> Bool { @mark is some(mark) and mark.is_resized() }
 
 fn Piece.awaits_other_size(self) -> Bool { @is_resized() and @mark?.wanted.size != @shown.size }
+
+// Notes where the marks are in this version, unless they may not have been found rightly, or their
+// prices have yet to arrive.
+pub fn TrackedText.note_sites(edit self, version: Size) {
+  var start = 0
+  for edit piece in @pieces {
+    end = start + piece.shown.size
+    is_recognized = piece.reading() is not some(:different)
+    if edit piece.mark is some(mark) and is_recognized and not mark.is_stray {
+      is_awaited = start == end and mark.is_lacked()
+      mark.site = if is_awaited { none } else { Site { version, start, end } }
+    }
+
+    start = end
+  }
+}
+
+// There's an answer for each piece.
+pub fn TrackedText.set_strays(edit self, strays: [Bool]) {
+  for index, edit piece in @pieces {
+    if edit piece.mark is some(mark) { mark.is_stray = strays[index] }
+  }
+}
 
 // Takes the text as it stands to be what's expected from now on.
 pub fn TrackedText.settle(edit self) {
@@ -166,7 +195,7 @@ fn Piece.pattern(self, layer: Layer) -> Pattern {
 
 // A word beside a correction may be left over from it, but a price beside a price is another one.
 fn Mark.role(self, layer: Layer) -> Role {
-  is_replacing = @wanted.size == @original.size or @is_lacked()
+  is_replacing = not @is_resized() or @is_lacked()
   if layer is :prices and is_replacing { :modest } else { :greedy }
 }
 
@@ -179,10 +208,15 @@ fn Mark.is_lacked(self) -> Bool {
 pub fn Piece.reading(self) -> Reading? {
   claim (result is none) == (@mark is none)
   claim (result is some(:requested))
-    == (@mark is some(mark) and mark.comparison.equates_all(@shown, mark.wanted))
+    == (@mark is some(mark)
+      and not mark.is_stray
+      and mark.comparison.equates_all(@shown, mark.wanted))
 
   mark = try @mark
-  if mark.comparison.equates_all(@shown, mark.wanted) { return :requested }
+  if mark.comparison.equates_all(@shown, mark.wanted) {
+    return if mark.is_stray { :different } else { :requested }
+  }
+
   if mark.accepted is some(accepted) and mark.comparison.equates_all(@shown, accepted) {
     return :accepted
   }

@@ -1,0 +1,135 @@
+// Checks the places of price corrections against the words around them.
+//
+// Those places are found in a bare list of amounts, which can't tell one price from another. A word
+// that an earlier text and the latest one each have once is a landmark, and says where they are.
+import ./editions { Version }
+import ./tokens { Token }
+import ./tracking { Piece, Site, Span, TrackedText }
+
+// The number of prices before each word, in the text's order. It's none for a word that's in
+// several places.
+data Layout { positions: Map<Text, Int?> = Map(), price_count: Int = 0 }
+
+// The number of prices before a landmark, in the earlier text and in the latest.
+data Landmark { was: Int, now: Int }
+
+// A mark's place in both texts, and the other marks that add or delete prices.
+data Place { was: Site, now: Span, others: List<Span> }
+
+type Side = before | after
+
+// Says for each of the pieces of `prices` whether it's a mark that the words put somewhere else.
+pub fn find_strays(prices: TrackedText, wording: TrackedText, versions: [Version]) -> List<Bool> {
+  spans = prices.spans()
+  if spans.is_empty() { return [false] }
+  latest = layout_of(wording.pieces)
+  resized = spans.filter(span => span.mark.is_resized())
+  var layouts = Map<Size, Layout>(), strays: List<Bool> = [false]
+  for span in spans {
+    var is_stray = false
+    if span.mark.site is some(site) {
+      earlier = layouts.get_or_insert_by(site.version, () => layout_in(versions[site.version]))
+      place = Place { was: site, now: span, others: resized.filter(other => other != span) }
+      is_stray = not place.is_confirmed(earlier, latest)
+    }
+
+    strays += [is_stray, false]
+  }
+
+  strays
+}
+
+// The words on one side are enough, since a price may have been added on the other. But a place
+// that itself gains or loses prices needs both, or it could have taken its neighbor's.
+fn Place.is_confirmed(self, earlier: Layout, latest: Layout) -> Bool {
+  is_resized = @now.mark.is_resized()
+  if earlier.price_count == 1 and latest.price_count == 1 and not is_resized { return true }
+  if @has_lost_its_words(earlier, latest) { return false }
+  landmarks = latest.positions.filter_map((word, _) => @landmark(word, earlier, latest))
+  end = Landmark { was: earlier.price_count, now: latest.price_count }
+  before = @holds(:before, landmarks, edge: Landmark { was: 0, now: 0 })
+  after = @holds(:after, landmarks.reversed(), edge: end)
+  if is_resized { before and after } else { before or after }
+}
+
+// Says whether the two words that enclosed the place now enclose other prices.
+fn Place.has_lost_its_words(self, earlier: Layout, latest: Layout) -> Bool {
+  landmarks = earlier.positions.filter_map((word, _) => @landmark(word, earlier, latest))
+  start = landmarks.last_where(landmark => landmark.was <= @was.start)?.now else 0
+  end = landmarks.first_where(landmark => landmark.was >= @was.end)?.now else latest.price_count
+  start < end and (@now.start < start or end < @now.end)
+}
+
+fn Place.landmark(self, word: Str, earlier: Layout, latest: Layout) -> Landmark? {
+  was = try try earlier.positions.get(word)
+  now = try try latest.positions.get(word)
+  is_outside = is_beside(was, @was.start, @was.end) and is_beside(now, @now.start, @now.end)
+  if is_outside { Landmark { was, now } } else { none }
+}
+
+// A word is on neither side if it's among a place's prices, or at the point of one that has none.
+fn is_beside(at: Int, start: Int, end: Int) -> Bool { (at <= start) != (end <= at) }
+
+// Says whether the nearest landmark on one side was on that side before, as many prices away. The
+// list runs from that side's edge, which stands in for them if neither text has one there.
+fn Place.holds(self, side: Side, landmarks: [Landmark], edge: Landmark) -> Bool {
+  nearest = landmarks.last_where(landmark => @gaps(side, landmark).now >= 0)
+  if nearest is none and landmarks.any(landmark => @gaps(side, landmark).was >= 0) { return false }
+  landmark = nearest else edge
+  gaps = @gaps(side, landmark)
+  gaps.was >= 0 and (gaps.now - gaps.was).abs() <= @leeway(landmark.now)
+}
+
+// How many prices stand between a landmark and the place. It's negative on the other side.
+data Gaps { was: Int, now: Int }
+
+fn Place.gaps(self, side: Side, landmark: Landmark) -> Gaps {
+  match side {
+    :before => Gaps { was: @was.start - landmark.was, now: @now.start - landmark.now }
+    :after => Gaps { was: landmark.was - @was.end, now: landmark.now - @now.end }
+  }
+}
+
+// How many prices may have come or gone on request, between a position and the place.
+fn Place.leeway(self, at: Int) -> Int {
+  @others
+    .filter(span => span.start <= max(at, @now.end) and min(at, @now.start) <= span.end)
+    .sum(span => max(span.mark.wanted.size, span.mark.original.size))
+}
+
+fn layout_in(version: Version) -> Layout {
+  text = tokens.split(version.appearance?.text else panic("a site is in a text that was shown"))
+  layout_of([Piece { shown: text, expected: text }])
+}
+
+// A word that's replaced on request still marks its place. If prices are among the words of such a
+// request, any of them may have moved.
+fn layout_of(pieces: [Piece]) -> Layout {
+  var layout = Layout {}
+  for piece in pieces {
+    mark = piece.mark else {
+      for token in piece.shown { layout.add(token, is_placed: true) }
+      continue
+    }
+
+    readings = piece.shown + mark.original + mark.wanted
+    is_placed = piece.reading() is some(:requested | :unchanged | :reverted)
+      and readings.all(token => token.price is none)
+    for token in Set.of(readings.filter(token => token.price is none)) {
+      layout.add(token, is_placed)
+    }
+
+    layout.price_count += piece.shown.count(token => token.price is not none)
+  }
+
+  layout
+}
+
+fn Layout.add(edit self, token: Token, is_placed: Bool) {
+  if token.price is not none {
+    @price_count += 1
+  } else if token.is_word() {
+    is_unique = is_placed and not @positions.has(token.text)
+    @positions[token.text] = if is_unique { @price_count } else { none }
+  }
+}
