@@ -753,6 +753,27 @@ test "a request that puts lost words back is applied, and settles their loss" wi
   })
 }
 
+test "a price that comes or goes on request isn't listed, whichever stand beside it"
+    with scenarios {
+  with_leaflet(() => {
+    _ = prove_with([("1.60", "1.60 / 1.70 / 1.80 / 1.90 je")])
+    _ = output("approve milk")
+    scenes: List<List<(Text, Text)>> = [
+      [("/ 1.70;\nmilk;de;/ 1.90;", "1.60 / 1.80 je")],
+      [
+        ("1.90 je;0.50 ab 1.90 je", "1.60 / 1.70 / 1.80 / 0.50 ab 1.90 je"),
+        ("ab;", "1.60 / 1.70 / 1.80 / 0.50 1.90 je"),
+      ],
+    ]
+
+    for (rows, text) in scenes[each(0, 1)] {
+      _ = output(request("milk;de;{rows}"))
+      _ = prove_with([("1.60", text)])
+      expect unrequested_on(2).filter(item => item.starts_with("DE")) == []
+    }
+  })
+}
+
 test "words from different proofs aren't put in one quote" with scenarios {
   with_leaflet(() => {
     _ = output(request("apples;de;Aepfel;Äpfel"))
