@@ -350,6 +350,7 @@ fn expect_right_proofs_close(earlier: [Words; 2], rows: [Row]) {
     words = corrected
     leaflet.undergo(:proof(words, words, words))
     expect leaflet.corrections.all(correction => correction.status is :applied | :superseded)
+    if earlier[0] == earlier[1] { expect leaflet.is_clean() }
   }
 }
 
@@ -386,6 +387,25 @@ test "a row's words and its amounts may disagree on which price is the added one
     [[], [:low, :a]],
     [Row { start: 0, size: 2, replacement: [:high, :a, :low] }],
   )
+}
+
+test "deleting any prices of a list, each by its own row, changes nothing else" (
+  is_deleted: [Bool; 5],
+) {
+  listed = List.filled_by(5, at => " / {at}.50")
+  text: Text? = "je{listed.join("")}"
+  var leaflet = Leaflet(), kept = "je"
+  _ = leaflet.add_round(proof_of([text, text, text]))
+  for at, quote in listed {
+    if not is_deleted[at] { kept.add(quote) }
+    for language in Language.all.filter(_ => is_deleted[at]) {
+      _ = leaflet.file_request(Request { box: "box", language, quote, replacement: "" })
+    }
+  }
+
+  _ = leaflet.add_round(proof_of([kept, kept, kept]))
+  expect leaflet.corrections.all(correction => correction.status is :applied)
+  expect leaflet.is_clean()
 }
 
 // These can be joined into texts that differ in nothing but their spaces, or a price's spelling.
