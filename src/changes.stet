@@ -77,7 +77,7 @@ fn was_said(quote: Str, edition: Edition) -> Bool {
 // Differences with no whole word between them make one hunk.
 fn hunks(before: [Token], after: [Token]) -> List<Hunk> {
   var found = List<Hunk>(), old_at = 0, new_at = 0, is_joined = false
-  for step in diff.items(before.map(diff_key), after.map(diff_key)) {
+  for step in diff.items(before.map(tokens.wording_key), after.map(tokens.wording_key)) {
     old_end = if step is :added(_) { old_at } else { old_at + 1 }
     new_end = if step is :removed(_) { new_at } else { new_at + 1 }
     if step is :same(_, _) and not tokens.is_respelled(before[old_at], after[new_at]) {
@@ -94,9 +94,4 @@ fn hunks(before: [Token], after: [Token]) -> List<Hunk> {
   }
 
   found
-}
-
-// All prices have the same key, since a change of amount is found in the list of prices.
-fn diff_key(token: Token) -> Text? {
-  if token.price is none { token.text } else { none }
 }

@@ -329,7 +329,7 @@ test "a proof that does just what was asked closes it, whatever came before" (
   earlier: [Words; 2],
   rows: List<Row>,
 ) {
-  expect_right_proofs_close(earlier, rows)
+  expect_right_proofs_close(each(earlier, [earlier[1], earlier[1]]), rows)
 }
 
 fn expect_right_proofs_close(earlier: [Words; 2], rows: [Row]) {
@@ -386,6 +386,16 @@ test "a row's words and its amounts may disagree on which price is the added one
   expect_right_proofs_close(
     [[], [:low, :a]],
     [Row { start: 0, size: 2, replacement: [:high, :a, :low] }],
+  )
+}
+
+test "a number that a row adds isn't taken for a price that was there once" {
+  expect_right_proofs_close(
+    [[:currency, :five], [:currency, :five]],
+    [
+      Row { start: 1, size: 1, replacement: [:high] },
+      Row { start: 2, size: 0, replacement: [:five] },
+    ],
   )
 }
 

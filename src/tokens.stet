@@ -37,6 +37,11 @@ pub fn prices(tokens: [Token]) -> List<Token> {
   tokens.filter_map(token => token.price.map(amount => Token { text: amount, price: amount }))
 }
 
+// All prices have the same key, since a change of amount is found in the list of prices.
+pub fn wording_key(token: Token) -> Text? {
+  if token.price is none { token.text } else { none }
+}
+
 // Compares two lists from `prices`, in any order.
 pub fn are_same_prices(a: [Token], b: [Token]) -> Bool {
   claim if result {

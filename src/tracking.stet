@@ -384,7 +384,8 @@ fn Piece.split(self, number: Int, change: Edit, layer: Layer) -> List<Piece> {
 // correction puts back. The neighbors would otherwise take them from it once they're there.
 fn take_restored(edit parts: List<List<Token>>, before: [Token], wanted: [Token], after: [Token]) {
   for size in reverse 1..wanted.size + 1 {
-    if parts[0].last_items(size) == wanted[..size] and before.last_items(size) != wanted[..size] {
+    head = wanted[..size]
+    if is_lost(head, parts[0].last_items(size), before.last_items(size)) {
       var restored = parts[0].split_off(parts[0].size - size)
       restored += parts[1]
       parts[1] = restored
@@ -394,7 +395,7 @@ fn take_restored(edit parts: List<List<Token>>, before: [Token], wanted: [Token]
 
   for size in reverse 1..wanted.size + 1 {
     tail = wanted.last_items(size)
-    if parts[2].first_items(size) == tail and after.first_items(size) != tail {
+    if is_lost(tail, parts[2].first_items(size), after.first_items(size)) {
       parts[1] += tail
       parts[2].remove_range(0, size)
       break
@@ -402,9 +403,20 @@ fn take_restored(edit parts: List<List<Token>>, before: [Token], wanted: [Token]
   }
 }
 
+fn is_lost(words: [Token], expected: [Token], shown: [Token]) -> Bool {
+  keys = words.map(tokens.wording_key)
+  expected.map(tokens.wording_key) == keys and shown.map(tokens.wording_key) != keys
+}
+
 // Says whether an edit asks for the same text as a correction already does, however it's quoted.
 pub fn TrackedText.repeats(self, change: Edit, number: Int) -> Bool {
-  change.comparison.equates_all(@after_edit(change), @after_correction(number))
+  edited = @after_edit(change)
+  corrected = @after_correction(number)
+
+  // Somewhere else in a list of prices, the same words are about another of them.
+  is_same_place = @spans().any(span => span.mark.number == number and span.overlaps(change))
+  change.comparison.equates_all(edited, corrected)
+    and (is_same_place or tokens.prices(edited) == tokens.prices(corrected))
 }
 
 // Says whether an edit asks for the same prices as a correction, and takes no other one's place.
