@@ -693,6 +693,17 @@ test "a change that's hard to see is listed too" with scenarios {
   })
 }
 
+test "a change within an approved correction is listed, though it's still applied" with scenarios {
+  with_leaflet(() => {
+    _ = output(request("milk;de;Milch;Frische Vollmilch"))
+    _ = prove_with([("Milch", "Frische Vollmilch")])
+    _ = output("approve milk")
+    expect prove_with([("Milch 1 l 1.60", "\"Frische\nVollmilch 1 l 1.60\"")])
+      .contains("1 applied\n")
+    expect unrequested_on(2) == [`DE: "Frische Vollmilch" → "Frische⏎Vollmilch"`]
+  })
+}
+
 test "a request to take a change back settles that change, and no other" with scenarios {
   with_leaflet(() => {
     _ = prove_with([("Mele rosse, 1 kg", "Mele, 2 kg"), ("invece", "in vece")])
