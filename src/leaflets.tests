@@ -465,6 +465,33 @@ test "whatever was withdrawn of a row is open again once the row is asked anew" 
   expect leaflet.corrections.count(each => each.is_open()) == filings.size
 }
 
+test "any change to an approved text is listed, or opens a correction" (
+  quote: Parts,
+  replacement: Parts,
+  at: u8,
+  part: Part,
+) {
+  if quote == replacement or replacement.is_empty() { return }
+  var leaflet = Leaflet(), changed = copy replacement
+  changed[Int(at) % changed.size] = part
+  [first, corrected, last] =
+    [quote, replacement, changed].map(parts => some(joined(parts))) else return
+  _ = leaflet.add_round(proof_of([first, first, first]))
+  _ = leaflet.file_request(Request {
+    box: "box",
+    language: :de,
+    quote: joined(quote),
+    replacement: joined(replacement),
+  })
+
+  _ = leaflet.add_round(proof_of([corrected, corrected, corrected]))
+  _ = leaflet.approve(Selection { names: ["box"] })
+  _ = leaflet.add_round(proof_of([last, corrected, corrected]))
+
+  is_shown = not leaflet.is_clean() or leaflet.corrections.any(each => each.is_open())
+  expect is_shown == (last != corrected)
+}
+
 type Event =
   | proof(List<Word>?, List<Word>?, List<Word>?)
   | request(Language, start: u8, size: u8, List<Word>)
