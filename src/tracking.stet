@@ -75,7 +75,13 @@ pub fn TrackedText.agreed(self) -> List<Token> { @pieces.flat_map(piece => piece
 // The text as it would be if nothing had changed outside the corrections' places. No proof need
 // ever have said this, so it's not for quoting.
 pub fn TrackedText.expected(self) -> List<Token> {
-  @pieces.flat_map(piece => if piece.mark is none { piece.expected } else { piece.shown })
+  @pieces.flat_map(piece => if piece.is_excused() { piece.shown } else { piece.expected })
+}
+
+// A correction answers for what its place shows, but not for a change that it can't see, such as
+// another kind of space.
+fn Piece.is_excused(self) -> Bool {
+  @mark is some(mark) and not mark.comparison.equates_all(@shown, @expected)
 }
 
 // Returns the range of `agreed` that stands for this range of `expected`. It takes in the whole of
@@ -83,7 +89,7 @@ pub fn TrackedText.expected(self) -> List<Token> {
 pub fn TrackedText.agreed_range(self, start: Int, end: Int) -> (Int, Int) {
   var from = start, to = end, at = 0
   for piece in @pieces {
-    if piece.mark is none {
+    if not piece.is_excused() {
       at += piece.expected.size
       continue
     }
