@@ -39,17 +39,23 @@ pub fn find_strays(prices: TrackedText, wording: TrackedText, versions: [Version
   strays
 }
 
-// The words on one side are enough, since a price may have been added on the other. But a place
-// that itself gains or loses prices needs both, or it could have taken its neighbor's.
+// The words on one side are enough, since a price may have been added on the other. But one that's
+// added or deleted needs both if the count is off, or it could have taken its neighbor's place.
 fn Place.is_confirmed(self, earlier: Layout, latest: Layout) -> Bool {
-  is_resized = @now.mark.is_resized()
-  if earlier.price_count == 1 and latest.price_count == 1 and not is_resized { return true }
+  is_count_right = latest.price_count == earlier.price_count + ([@now] + @others).sum(growth)
+  if is_count_right and earlier.price_count <= 1 { return true }
   if @has_lost_its_words(earlier, latest) { return false }
   landmarks = latest.positions.filter_map((word, _) => @landmark(word, earlier, latest))
   end = Landmark { was: earlier.price_count, now: latest.price_count }
   before = @holds(:before, landmarks, edge: Landmark { was: 0, now: 0 })
   after = @holds(:after, landmarks.reversed(), edge: end)
-  if is_resized { before and after } else { before or after }
+  if @now.mark.is_resized() and not is_count_right { before and after } else { before or after }
+}
+
+// How many prices a mark asks to have added since its site was noted.
+fn growth(span: Span) -> Int {
+  had = span.mark.site.map(site => site.end - site.start) else span.mark.original.size
+  span.mark.wanted.size - had
 }
 
 // Says whether the two words that enclosed the place now enclose other prices.

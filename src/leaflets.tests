@@ -477,12 +477,14 @@ test "any change to an approved text is listed, or opens a correction" (
   [first, corrected, last] =
     [quote, replacement, changed].map(parts => some(joined(parts))) else return
   _ = leaflet.add_round(proof_of([first, first, first]))
-  _ = leaflet.file_request(Request {
-    box: "box",
-    language: :de,
-    quote: joined(quote),
-    replacement: joined(replacement),
-  })
+  for language in Language.all {
+    _ = leaflet.file_request(Request {
+      box: "box",
+      language,
+      quote: joined(quote),
+      replacement: joined(replacement),
+    })
+  }
 
   _ = leaflet.add_round(proof_of([corrected, corrected, corrected]))
   _ = leaflet.approve(Selection { names: ["box"] })

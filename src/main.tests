@@ -393,6 +393,16 @@ test "a price isn't added by putting it in its neighbor's place" with scenarios 
   })
 }
 
+test "a translation may move its words as it adds a price" with scenarios {
+  with_leaflet(() => {
+    _ = output(request("milk;de;1.60;1.60 statt 1.90"))
+    expect prove_with([
+      ("1.60", "1.60 statt 1.90"),
+      ("Lait 1 l 1.60 statt 1.90", "Lait 1.60 au lieu de 1.90, 1 l"),
+    ]) == "Round 2 added.\n  2 applied\n"
+  })
+}
+
 test "a price may take the value that its neighbor had" with scenarios {
   with_leaflet(() => {
     _ = output(request("apples;de;4.95;3.95\napples;de;5.95;4.95"))
