@@ -528,6 +528,14 @@ test "a space that passes from a correction's place to its neighbor isn't a chan
   expect changes.unrequested(leaflet.edition(:de)) == [:wording(from: ["b 5"], to: "5")]
 }
 
+test "a price that a request puts back is quoted with the amount that was agreed" {
+  var leaflet = Leaflet()
+  leaflet.undergo(:proof([:low, :low], none, none))
+  leaflet.undergo(:proof([:five], none, none))
+  leaflet.undergo(:request(:de, start: 0, size: 1, [:high]))
+  expect_real_quotes(leaflet.edition(:de))
+}
+
 test "whatever happens, a closed price correction is in every edition, and quotes are real" (
   first: List<Word>,
   events: List<Event>,

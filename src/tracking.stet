@@ -402,7 +402,7 @@ fn take_restored(edit parts: List<List<Token>>, before: [Token], wanted: [Token]
   for size in reverse 1..wanted.size + 1 {
     tail = wanted.last_items(size)
     if is_lost(tail, parts[2].first_items(size), after.first_items(size)) {
-      parts[1] += tail
+      parts[1] += copy parts[2][..size]
       parts[2].remove_range(0, size)
       break
     }
