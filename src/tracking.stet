@@ -265,15 +265,25 @@ pub fn TrackedText.accept(edit self, number: Int) {
 // Unless it `is_done`, whatever was changed in the correction's places now counts as not requested.
 pub fn TrackedText.remove_marks(edit self, number: Int, is_done: Bool) {
   while @pieces.find_where(piece => piece.belongs_to(number)) is some(at) {
-    if is_done { @pieces[at].expected = @pieces[at].shown }
-    three = @pieces[at - 1..at + 2]
-    joined = Piece {
-      shown: three.flat_map(piece => piece.shown),
-      expected: three.flat_map(piece => piece.expected),
-    }
-
-    @pieces = @pieces[..at - 1] + [joined] + @pieces[at + 2..]
+    @pieces = without_mark(@pieces, at, is_done)
   }
+}
+
+// Joins a marked piece with its two neighbors.
+fn without_mark(pieces: [Piece], at: Size, is_done: Bool) -> List<Piece> {
+  claim result.flat_map(piece => piece.shown) == pieces.flat_map(piece => piece.shown)
+
+  three = pieces[at - 1..at + 2]
+  marked = pieces[at]
+  joined = Piece {
+    shown: three.flat_map(piece => piece.shown),
+    expected: three[0].expected
+      + (if is_done { marked.shown } else { marked.expected })
+      + three[2].expected,
+  }
+
+  prove pieces == pieces[..at - 1] + three + pieces[at + 2..]
+  pieces[..at - 1] + [joined] + pieces[at + 2..]
 }
 
 // Has the correction `heir` watch those of a closed one's places that its own edits leave alone.
