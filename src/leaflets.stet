@@ -2,7 +2,7 @@
 import bytes { Bytes }
 import ./corrections { Correction, Kind }
 import ./display { title }
-import ./editions { Edition, Language, Page }
+import ./editions { Appearance, Edition, Language, Page }
 import ./pairing
 import ./products { Product, Proof }
 import ./refusals { Refusal }
@@ -83,6 +83,15 @@ pub fn Leaflet.add_round(edit self, proof: Proof) -> Bool {
     @round == old @round + if result { 1 } else { 0 }
   }
 
+  // It's only refused for a missing language. Otherwise the leaflet holds just this proof, even if
+  // no round was added.
+  claim succeeds == every language in Language.all { proof.any((key, _) => key.1 == language) }
+  claim if succeeds {
+    every name: Text, language: Language {
+      @appearance_of(name, language) == proof.get((name, language))
+    }
+  }
+
   claim if succeeds and proof != (old self).latest_proof() { result }
   claim if succeeds and result {
     every correction in @corrections {
@@ -140,6 +149,7 @@ pub fn Leaflet.add_round(edit self, proof: Proof) -> Bool {
         } else {
           products.follows_approval_rule(known, was, now, proof)
             and products.keeps_history(was, now)
+            and products.shows(known, now, proof)
         }
     }
 
@@ -153,10 +163,32 @@ pub fn Leaflet.add_round(edit self, proof: Proof) -> Bool {
   true
 }
 
+spec fn Leaflet.appearance_of(self, name: Text, language: Language) -> Appearance? {
+  if @products.get(name) is some(product) { product.edition(language).appearance } else { none }
+}
+
 fn Leaflet.latest_proof(self) -> Proof {
+  claim every name: Text, language: Language {
+    result.get((name, language)) == @appearance_of(name, language)
+  }
+
   var proof = Proof()
   for name, product in @products {
-    for language in Language.all {
+    invariant every known: Text, each: Language {
+      proof.get((known, each)) == if _rest.has(known) { none } else { @appearance_of(known, each) }
+    }
+
+    spec before = proof
+    for at, language in Language.all {
+      invariant every known: Text, each: Language {
+        proof.get((known, each))
+          == if known == name and Language.all[..at].has(each) {
+            product.edition(each).appearance
+          } else {
+            before.get((known, each))
+          }
+      }
+
       if product.edition(language).appearance is some(shown) { proof[(name, language)] = shown }
     }
   }

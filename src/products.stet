@@ -26,6 +26,12 @@ pub spec fn follows_approval_rule(
     and editions.follows_approval_rule(before.it, after.it, proof.get((name, :it)))
 }
 
+pub spec fn shows(name: Text, product: Product, proof: Proof) -> Bool {
+  every language: Language {
+    product.edition(language).appearance == proof.get((name, language))
+  }
+}
+
 pub spec fn keeps_history(before: Product, after: Product) -> Bool {
   every language: Language {
     before.edition(language).versions.is_prefix_of(after.edition(language).versions)
@@ -39,6 +45,7 @@ pub spec fn has_no_approval(product: Product) -> Bool {
 pub fn Product.take_proof(edit self, name: Text, round: Int, proof: Proof) {
   claim follows_approval_rule(name, old self, self, proof)
   claim keeps_history(old self, self)
+  claim shows(name, self, proof)
 
   @de.take_proof(round, proof.get((name, :de)))
   @fr.take_proof(round, proof.get((name, :fr)))
