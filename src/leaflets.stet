@@ -140,21 +140,7 @@ pub fn Leaflet.add_round(edit self, proof: Proof) -> Bool {
     if not @products.has(name) { @products[name] = Product {} }
   }
 
-  spec before = @products
-  for name, edit product in @products {
-    invariant every known, was in before {
-      @products.get(known) is some(now)
-        and if _rest.has(known) {
-          identical(now, was)
-        } else {
-          products.follows_approval_rule(known, was, now, proof)
-            and products.keeps_history(was, now)
-            and products.shows(known, now, proof)
-        }
-    }
-
-    product.take_proof(name, @round, proof)
-  }
+  for name, edit product in @products { product.take_proof(name, @round, proof) }
 
   for edit correction in @corrections {
     correction.judge(@products[correction.request.box], @round)

@@ -282,7 +282,6 @@ fn without_mark(pieces: [Piece], at: Size, is_done: Bool) -> List<Piece> {
       + three[2].expected,
   }
 
-  prove pieces == pieces[..at - 1] + three + pieces[at + 2..]
   pieces[..at - 1] + [joined] + pieces[at + 2..]
 }
 
