@@ -651,6 +651,19 @@ test "an edition's own row can place a correction that has taken over other pric
   })
 }
 
+test "a correction can be moved while another waits at one of its places" with scenarios {
+  with_leaflet(() => {
+    text = "4.95 statt 5.95 je 0.50"
+    _ = prove_apples(text, text)
+    _ = output(request("apples;fr;je 0.50;"))
+    _ = prove_apples("4.95 statt 5.95", text)
+    _ = output(request("apples;fr;0.50;0.50 ab 0.20"))
+    expect output(request("apples;de;4.95 statt 5.95;statt 5.95 nur 4.95")).contains("repeats #2")
+    _ = prove_apples("statt 5.95 nur 4.95 je 0.50", "4.95 statt 5.95")
+    expect output("corrections").contains("#2 apples price 0.50 → none: undone")
+  })
+}
+
 test "a correction that's moved still watches for the first error" with scenarios {
   with_leaflet(() => {
     _ = output(request("milk;de;1.60;1.50"))
