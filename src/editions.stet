@@ -136,9 +136,8 @@ pub fn Edition.remove_marks(edit self, layer: Layer, number: Int, is_done: Bool)
 
 // Follows a correction of prices at these edits' places from now on.
 pub fn Edition.move_price_marks(edit self, number: Int, parts: [Edit]) {
-  edits = @prices.moved_to(parts, number)
-  @prices.remove_marks(number, is_done: false)
-  for each in edits { @add_mark(:prices, number, each) }
+  @prices.move_marks(number, parts)
+  @note_sites()
 }
 
 // Only a correction of prices has several places, of which a later one may take just some.

@@ -292,7 +292,7 @@ pub fn TrackedText.hand_over(edit self, number: Int, heir: Int, changes: [Edit])
     end = start + piece.shown.size
     if edit piece.mark is some(mark)
         and mark.number == number
-        and not changes.any(change => change.overlaps(number, start, end)) {
+        and not changes.any(change => change.overlaps(heir, start, end)) {
       mark.number = heir
       if mark.original != piece.shown { mark.other_errors.push(mark.original) }
       mark.original = piece.shown
@@ -437,35 +437,31 @@ pub fn TrackedText.repeats(self, change: Edit, number: Int) -> Bool {
 // Says whether an edit asks for the same prices as a correction, and takes no other one's place.
 // `parts` are the same edit, price by price.
 pub fn TrackedText.repeats_in_any_order(self, change: Edit, parts: [Edit], number: Int) -> Bool {
-  wanted = @pieces_of(number).flat_map(piece => piece.mark?.wanted else [])
-  moved = @moved_to(parts, number).flat_map(part => part.wanted)
-  tokens.has_amounts(moved, wanted.map(price => price.text))
+  wanted =
+    @spans().filter(span => @is_moved(span, number, parts)).flat_map(span => span.mark.wanted)
+  tokens.has_amounts(parts.flat_map(part => @widen(part).wanted), wanted.map(price => price.text))
     and tokens.are_same_prices(@after_edit(change), @after_correction(number))
     and @spans().all(span => span.mark.number == number or not span.overlaps_any(parts))
 }
 
-// Returns a correction's edits once it's moved to the places of `parts`. Those of its own places
-// that are right already, and that the parts leave alone, stay where they are.
-pub fn TrackedText.moved_to(self, parts: [Edit], number: Int) -> List<Edit> {
-  text = @text()
+// Moves a correction's marks to the places of `parts`.
+pub fn TrackedText.move_marks(edit self, number: Int, parts: [Edit]) {
+  spans = @spans()
+  is_moved = spans.map(span => @is_moved(span, number, parts))
   var edits = parts.map(part => @widen(part))
-  for span in @spans().filter(span => span.mark.number == number and not span.overlaps_any(parts)) {
-    mark = span.mark
-    if text[span.start..span.end] != mark.wanted {
-      edits[0].other_errors += mark.other_errors
-      continue
-    }
-
-    edits.push(Edit {
-      start: span.start,
-      end: span.end,
-      wanted: mark.wanted,
-      comparison: mark.comparison,
-      other_errors: mark.other_errors + [mark.original],
-    })
+  for index, span in reverse spans {
+    if not is_moved[index] { continue }
+    if not span.overlaps_any(parts) { edits[0].other_errors += span.mark.other_errors }
+    @pieces = without_mark(@pieces, 2 * index + 1, is_done: false)
   }
 
-  edits
+  for each in edits { @add_mark(number, each) }
+}
+
+// A place that's right already, and that the parts leave alone, stays where it is.
+fn TrackedText.is_moved(self, span: Span, number: Int, parts: [Edit]) -> Bool {
+  span.mark.number == number
+    and (span.overlaps_any(parts) or @text()[span.start..span.end] != span.mark.wanted)
 }
 
 fn Span.overlaps_any(self, changes: [Edit]) -> Bool { changes.any(change => @overlaps(change)) }
