@@ -3,8 +3,11 @@
 ## Open questions
 - **May a product run in only some languages?** The spec says that a price correction closes only when all editions show it, so one on a box that an edition lacks stays open until it's withdrawn.
 - **Do the three editions always arrive together?** A round is taken to be the whole leaflet. One that lacks a language is refused, since a forgotten file would otherwise remove every box of that edition.
-- **What is a price?** The spec doesn't say, so prices are recognized by how they're written. Anything doubtful, such as the date 12.01, counts as one, which at worst asks for a correction in all three languages.
+- **What is a price?** The spec doesn't say, so prices are recognized by how they're written. The date 12.01 and the 8 in "Mo–Fr 8–18" count as one, so their correction has to be withdrawn if the other editions don't follow. "95 Rp.", "Fr. 4.5", "4⁹⁵" and "1.299,00" don't count, so their correction closes in one language. "1 299.–" with an ordinary or a no-break space is read as 299.00, since "iPhone 15 799.–" looks the same. The retailer's own rules for writing prices would settle it.
 - **Which price of a translation is meant?** The files don't say, so prices are paired by their amounts: those of the first or last approved texts, or else the present ones. Where amounts can't tell, the editions are taken to have the same order, and in a translation that doesn't, the wrong price is followed. That's so for equal prices, for several that all differ between the editions, and for a row that only exchanges prices which another edition has in the requested order already. A label for each price in the designers' file would settle it.
+- **May a price be accepted where a designer has rebuilt the sentence unasked?** If its amount is right but its words or its position have moved, its correction stays open or opens again, and has to be withdrawn. The alternative is to let `accept` close it once every edition has the amount.
+- **Should withdrawing a correction bring back the one that it superseded?** It doesn't, so the earlier error would be listed as an unrequested change, and not as undone.
+- **Is a correction undone if only part of its error is back?** One row that mends two words is "applied differently" when one of them returns, and can then be accepted. Only the whole error makes it undone.
 
 ## Rules that must always hold
 1. A correction keeps its number for good, and has exactly one status at a time.
@@ -21,14 +24,17 @@
 - A box that's added or removed after the first round is an unrequested change. A removed box stays on its last page's checklist.
 - A price is a number with two decimals or a dash (4.95, 4,95, 5.–, –.95, 1'299.–) that no unit such as kg or l follows, or a number beside Fr., CHF or a word for francs. Prices are compared by amount, and between editions in any order.
 - A price keeps its position while its box has as many prices as before, so a translation that reorders them later has changed them. A new price that's added beside the old one hasn't replaced it.
+- A corrected price has to stand among its words. These are the nearest ones that both the latest text and the one last asked about or approved have once, and those on one side are enough. A box that has had just one price isn't checked.
+- An edition that lacked a price when it was corrected is expected to bring it in the order of the reviewer's edition.
+- A row that adds or deletes prices is judged on its neighboring prices as a whole.
 - If a row changes several prices and the words among them, they may have moved. In the other editions, the lowest old price then becomes the lowest new one, and so on.
 - A price that's added is expected beside the same price in every edition, unless that edition's own row puts it elsewhere. Such a row repeats the open correction, as does one that asks for the same prices in a sentence that's turned around.
 - A row that changes both words and prices becomes two corrections. One that only respells a price is about wording, in its own language.
-- When a request is located or judged, all kinds of space are alike, and so are ' and ’, unless the request itself changes one.
+- When a request is located or judged, all kinds of space are alike, and so are ' and ’, unless the request itself changes one. A corrected spelling of a price is still watched after its amount changes.
 - Deleting a word also deletes one of the spaces around it.
-- Words added right beside a correction make it "applied differently", since they may be left over from it.
+- Words added right beside a correction make it "applied differently", since they may be left over from it. Those that stood there already don't.
 - A request for the same result as an open correction repeats it. Any other request at its place is refused until it's accepted or withdrawn.
-- A row that was filed before, is no longer open and matches the text again is refused without `--anew`.
+- A row that was filed before, is no longer open and matches the text again is refused without `--anew`. If one of its two corrections is open and the other withdrawn, it's a repeat, and `--anew` asks for the withdrawn one again.
 - A correction that supersedes another is undone if the earlier error comes back, at any of that one's prices. If it's withdrawn, the earlier one stays superseded, and its error would be listed as an unrequested change.
 - An unrequested change is quoted from the first or last approved text and from the latest one, so its line may take in a correction beside it. The words or amounts of a superseded correction count as approved, and words that never stood together are quoted apart, joined by +.
 - What was changed for a withdrawn correction counts as not requested.

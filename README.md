@@ -52,7 +52,7 @@ The last command prints:
 
 The exit code is 1 if a command is refused, and 2 for a wrong option or a file that can't be read or saved.
 
-Files are CSV in UTF-8, separated by commas, semicolons or tabs. Other columns are ignored.
+Files are CSV in UTF-8 with a header, separated by commas, semicolons or tabs. Other columns are ignored.
 - A **proof** has the columns `page`, `box`, `language` (de, fr or it), `text` and, if you like,
   `position`. A box has the same name in every language and round.
 - **Requests** have `box`, `language`, `old` and `new`. `old` quotes whole words that occur once in
@@ -70,15 +70,21 @@ Files are CSV in UTF-8, separated by commas, semicolons or tabs. Other columns a
 | superseded | It was closed, and a later correction has taken its place. |
 | withdrawn | It was given up. |
 
+"3.95 elsewhere" on a checklist means that the edition has the new amount, but not among the words
+where it was requested.
+
 ## What's proved and what's tested
 
 Proved, for the leaflet as the program holds it in memory:
 - No two corrections have the same number, and none is lost, renumbered or given another request.
   Each holds a single status.
+- A proof is refused exactly when it lacks a language. Otherwise the leaflet then has just its boxes,
+  texts and pages, whether or not a round was added.
 - After a round, a correction is applied only if its box is there and the places that were found for
   it show what it asks for there. A price correction is closed only if that holds in all three
-  editions, and nothing but a round closes one. Finding the places, recognizing prices, comparing
-  words and working out what a row asks of each edition are only tested.
+  editions, and nothing but a round closes one. Finding the places, checking them against the words
+  around them, recognizing prices, comparing words and working out what a row asks of each edition
+  are only tested.
 - In each edition, the places of a closed price correction have every new amount that it prints. This
   holds because every round checks it, and leaves the correction open otherwise. That each amount is
   in the right one of those places, and that a deleted price is gone, are only tested.
@@ -99,14 +105,18 @@ Only tested:
   rounds. One has words, phrases and prices. In the other, each edition has its own order of three
   prices, which may take each other's amounts. It leaves out requests where the amounts can't tell
   which price is meant (see NOTES.md).
+- That a proof which does just what was asked closes it, after generated earlier proofs and requests,
+  and in an edition that lacked prices. That a price is only corrected between its own words, on
+  generated proofs that add, drop and move prices. That a change to an approved text is listed.
 - That each quote of an unrequested change is from a proof, on generated texts of any shape.
 - Reading the CSV files and the command line, and the rest of the reports.
 - That a refusal, a crash or a power cut leaves the leaflet whole, and that commands can run at once.
   Its file has a checksum, which every command checks.
 
-Where a proof adds or drops some of a box's prices, or a correction asks it to, the places are found
-by the amounts alone. A new price in the wrong place can then pass for applied, so check such a box by
-eye before you approve it.
+A price's place is found by its position or its amount, and then checked against the words around it.
+A new price in the wrong place can still pass for applied if the words on one side of it fit, or if
+there are none to go by. So check a box by eye before you approve it if it lists unrequested changes
+among its prices, or has two equal prices.
 
 A round of 2,000 boxes in three languages takes under a second. The time for one box grows with the
-square of its length, and is about ten seconds for 10,000 words in each language.
+square of its length, and is ten to twenty seconds for 10,000 words in each language.
