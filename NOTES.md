@@ -24,7 +24,7 @@
 - A box that's added or removed after the first round is an unrequested change. A removed box stays on its last page's checklist.
 - A price is a number with two decimals or a dash (4.95, 4,95, 5.–, –.95, 1'299.–) that no unit such as kg or l follows, or a number beside Fr., CHF or a word for francs. Prices are compared by amount, and between editions in any order.
 - A price keeps its position while its box has as many prices as before, so a translation that reorders them later has changed them. A new price that's added beside the old one hasn't replaced it.
-- A corrected price has to stand among its words. These are the nearest ones that both the latest text and the one last asked about or approved have once, and those on one side are enough. A box that has had just one price isn't checked.
+- A corrected price has to stand among its words. These are the nearest ones that both the latest text and the one last asked about or approved have once, and those on one side are enough. A box that had one price isn't checked while it has as many as were requested.
 - An edition that lacked a price when it was corrected is expected to bring it in the order of the reviewer's edition.
 - A row that adds or deletes prices is judged on its neighboring prices as a whole.
 - If a row changes several prices and the words among them, they may have moved. In the other editions, the lowest old price then becomes the lowest new one, and so on.

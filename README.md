@@ -78,8 +78,8 @@ where it was requested.
 Proved, for the leaflet as the program holds it in memory:
 - No two corrections have the same number, and none is lost, renumbered or given another request.
   Each holds a single status.
-- A proof is refused exactly when it lacks a language. Otherwise the leaflet then has just its boxes,
-  texts and pages, whether or not a round was added.
+- Once its files have been read, a proof is refused exactly when it lacks a language. Otherwise the
+  leaflet then shows just its boxes, texts and pages, whether or not a round was added.
 - After a round, a correction is applied only if its box is there and the places that were found for
   it show what it asks for there. A price correction is closed only if that holds in all three
   editions, and nothing but a round closes one. Finding the places, checking them against the words
