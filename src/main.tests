@@ -350,6 +350,16 @@ test "a price needs all three editions, however it's typeset" with scenarios {
   })
 }
 
+test "a price in centimes, or with one decimal, needs all three editions" with scenarios {
+  with_leaflet(() => {
+    (from, to) = each(("95 Rp.", "85 Rp."), ("Fr. 4.5", "Fr. 3.5"))
+    _ = prove_with([("1.60", from)])
+    _ = output(request("milk;de;{from};{to}"))
+    expect prove_with([("Milch 1 l 1.60", "Milch 1 l {to}"), ("1.60", from)])
+      == "Round 3 added.\n  1 applied in only some languages\n"
+  })
+}
+
 test "the new price in place of another one doesn't count" with scenarios {
   with_leaflet(() => {
     _ = output(request("apples;it;4.95;3.95"))
