@@ -1,5 +1,6 @@
 // Compares price corrections with a model in which each edition has its own order of three prices,
 // and any of them may take any amount. The model knows which price is which without reading a text.
+import arrays
 import ./changes { Change }
 import ./corrections { Status }
 import ./editions { Appearance, Language }
@@ -329,4 +330,64 @@ test "a price is only corrected between its own words, whatever a proof adds, dr
   right[slot].1 = 3
   _ = leaflet.add_round(proof_of([offered(right), offered(right), offered(right)]))
   expect leaflet.correction(1).status is :applied
+}
+
+type Centimes = Int where 1 <= it <= 120
+
+// # stands for the francs, %% and % for two decimals and one, and * for the amount in centimes.
+table Spelling | template: Str | step: Int | is_below_one: Bool {
+  decimals     | "#.%%"        | 1         | false
+  comma        | "#,%%"        | 1         | false
+  no_francs    | "–.%%"        | 1         | true
+  no_centimes  | "#.–"         | 100       | false
+  whole        | "Fr. #"       | 100       | false
+  short        | "Fr. #.%"     | 10        | false
+  short_code   | "CHF #,%"     | 10        | false
+  short_first  | "#.% francs"  | 10        | false
+  rp           | "* Rp."       | 1         | true
+  rappen       | "* RAPPEN"    | 1         | true
+  ct           | "*ct"         | 1         | true
+  cts          | "* Cts."      | 1         | true
+  centimes     | "* centimes"  | 1         | true
+  centesimi    | "* centesimi" | 1         | true
+}
+
+// Falls back on two decimals if this spelling can't write the amount.
+fn Spelling.write(self, amount: Int) -> Text {
+  fits = amount % @step == 0 and (amount < 100 or not @is_below_one)
+  (if fits { @template } else { Spelling.decimals.template })
+    .replace("#", "{amount / 100}")
+    .replace("%%", (amount % 100).zero_pad(2))
+    .replace("%", "{amount % 100 / 10}")
+    .replace("*", "{amount}")
+}
+
+fn spelled_proof(spellings: [Spelling; 3], centimes: [Int; 3]) -> Proof {
+  proof_of(List.filled_by(3, at => some("Brot {spellings[at].write(centimes[at])} je Stück")))
+}
+
+test "a price closes exactly when all three editions show it, however each of them spells it" (
+  spellings: [Spelling; 3],
+  from: Centimes,
+  to: Centimes,
+  is_made: [Bool; 3],
+) {
+  if from == to { return }
+  scale = each(1, 10, 100)
+  var leaflet = Leaflet()
+  _ = leaflet.add_round(spelled_proof(spellings, [from * scale; 3]))
+  expect not leaflet.product("box").editions_differ()
+  _ = leaflet.file_request(Request {
+    box: "box",
+    language: :de,
+    quote: spellings[0].write(from * scale),
+    replacement: spellings[0].write(to * scale),
+  })
+
+  for made in [is_made, [true; 3]] {
+    shown = arrays.map(made, is_new => scale * if is_new { to } else { from })
+    _ = leaflet.add_round(spelled_proof(spellings, shown))
+    expect leaflet.corrections.all(correction => correction.status is :applied)
+      == (made == [true; 3])
+  }
 }
