@@ -14,6 +14,7 @@ pub fn Token.is_space(self) -> Bool { @text.chars.all(c => c.is_space()) }
 pub fn Token.is_word(self) -> Bool { @text.chars.any(c => is_word_char(c) or is_digit(c)) }
 
 const currencies: List<Text> = ["chf", "fr", "sfr", "franken", "franc", "francs", "franchi"]
+const centime_words: List<Text> = ["rp", "rappen", "ct", "cts", "centimes", "centesimi"]
 const units: List<Text> = ["%", "g", "kg", "l", "cl", "dl", "ml", "m", "cm", "mm"]
 
 pub fn split(text: Str) -> List<Token> {
@@ -96,15 +97,22 @@ fn are_spelled_alike(a: Token, b: Token) -> Bool {
   }
 }
 
-// A price's decimal mark, its mark for thousands, and what stands for no francs or no centimes.
-fn habits(token: Token) -> [Char?; 4] {
+// A price's decimal mark, its mark for thousands, what stands for no francs or no centimes, and how
+// many decimals it has if one would do.
+fn habits(token: Token) -> [Char?; 5] {
   amount = token.price else panic("only prices are compared by their habits")
   chars = token.text.char_list()
+  has_decimals = chars.any(is_decimal_mark)
   [
     chars.first_where(is_decimal_mark),
     chars.first_where(is_group_mark),
-    if amount.starts_with("0.") { chars.first() } else { none },
-    if amount.ends_with(".00") and chars.any(is_decimal_mark) { chars.last() } else { none },
+    if amount.starts_with("0.") and has_decimals { chars.first() } else { none },
+    if amount.ends_with(".00") and has_decimals { chars.last() } else { none },
+    if amount.ends_with("0") and has_decimals and is_digit(chars[chars.size - 1]) {
+      if is_decimal_mark(chars[chars.size - 2]) { '1' } else { '2' }
+    } else {
+      none
+    },
   ]
 }
 
@@ -175,15 +183,19 @@ fn is_dash(c: Char) -> Bool { c is '-' | '\u{2010}'..='\u{2015}' | '\u{2212}' }
 fn is_decimal_mark(c: Char) -> Bool { c is '.' | ',' }
 fn is_group_mark(c: Char) -> Bool { c is '\'' | '’' | '\u{2009}' | '\u{202f}' }
 
-// A number with centimes is a price unless it's a measure. A whole number needs a currency.
+// Its parts stay text, so that no number is too long. It has at most two decimals.
+data Number { whole: Text, decimals: Text }
+
+// A number with two decimals is a price unless it's a measure. Any other needs a currency.
 fn price_at(texts: [Text], at: Int) -> Text? {
-  (francs, centimes) = try amount(texts[at])
-  is_price = has_currency(texts, at) or (centimes is not none and not has_unit(texts, at))
-  if is_price { "{francs}.{centimes else "00"}" } else { none }
+  Number { whole, decimals } = try number_at(texts, at)
+  if is_in_centimes(texts, at) { return "0.{whole.pad_start(2, '0')}" }
+  is_price = has_currency(texts, at) or (decimals.size == 2 and not has_unit(texts, at))
+  if is_price { "{whole}.{decimals.pad_end(2, '0')}" } else { none }
 }
 
-// Reads a token as francs and centimes. They stay text, so that no number is too long.
-fn amount(token: Str) -> (Text, Text?)? {
+fn number_at(texts: [Text], at: Int) -> Number? {
+  token = try texts.get(at)
   if not token.chars.any(is_digit) { return none }
   var digits = ""
   for c in token.chars {
@@ -191,26 +203,50 @@ fn amount(token: Str) -> (Text, Text?)? {
     digits.push_char(if is_dash(c) { '-' } else if is_decimal_mark(c) { '.' } else { c })
   }
 
-  (whole, fraction) = digits.cut('.')
-  francs: Text = if whole == "-" { "0" } else { whole }
-  written = fraction else return (francs, none)
+  (francs, fraction) = digits.cut('.')
+  whole: Text = if francs == "-" { "0" } else { francs }
+  written = fraction else return Number { whole, decimals: "" }
+
+  // One decimal and a dot make a date, as in "Fr. 15.1." and "Fr. 15.1.–Sa. 16.1.".
+  if written.size == 1 and written != "-" and not is_among(texts, at + 1, ["."]) {
+    return Number { whole, decimals: written }
+  }
 
   // The dash in "4.95.–" stands for nothing, but it's often there.
-  centimes = written.trim_chars("-").trim_suffix(".")
-  if centimes.is_empty() { return (francs, "00") }
-  if centimes.size == 2 and centimes.chars.all(is_digit) { (francs, centimes) } else { none }
+  decimals = written.trim_chars("-").trim_suffix(".")
+  if decimals.is_empty() { return Number { whole, decimals: "00" } }
+  if decimals.size == 2 and decimals.chars.all(is_digit) {
+    Number { whole, decimals }
+  } else {
+    none
+  }
+}
+
+fn is_in_centimes(texts: [Text], at: Int) -> Bool {
+  after = neighbor(texts, at, 1)
+  texts[at].size <= 2 and is_among(texts, after, centime_words) and not texts[at..after].has(".")
 }
 
 fn has_currency(texts: [Text], at: Int) -> Bool {
-  // In "Gr. 42 CHF 29.90" and "4.95 CHF 500 g", the currency belongs to the number with centimes.
   [-1, 1].any(step => {
     beside = neighbor(texts, at, step)
-    is_among(texts, beside, currencies) and not has_centimes(texts, neighbor(texts, beside, step))
+    is_currency(texts, beside) and not yields_currency(texts, at, neighbor(texts, beside, step))
   })
 }
 
-fn has_centimes(texts: [Text], at: Int) -> Bool {
-  texts.get(at) is some(text) and amount(text) is some((_, some(_)))
+fn is_currency(texts: [Text], at: Int) -> Bool { is_among(texts, at, currencies) }
+
+// Says whether a currency between two numbers belongs to `rival` alone.
+fn yields_currency(texts: [Text], at: Int, rival: Int) -> Bool {
+  ours = number_at(texts, at)?.decimals.size else panic("only a number has a currency")
+  theirs = number_at(texts, rival)?.decimals.size else return false
+
+  // In "Gr. 42 CHF 29.90" and "4.95 CHF 500 g", it belongs to the number with two decimals.
+  if ours != 1 and theirs != 1 { return theirs == 2 }
+
+  // One decimal says less, as in "5 Fr. 1.5 l" and "Gr. 42.5 CHF 89.90", so what follows decides.
+  if rival < at { return has_unit(texts, at) }
+  theirs > ours and not has_unit(texts, rival) and not is_currency(texts, neighbor(texts, rival, 1))
 }
 
 // The "l" in "4.95 l'unité" is an article, and the "M" in "1.60 M-Budget" isn't meters.

@@ -18,6 +18,30 @@ test "a price is recognized however it's spelled" {
   expect prices_of("1.60 M-Budget, 29.90 L oder XL") == "1.60 29.90"
 }
 
+test "one or two digits before a word for centimes are a price" {
+  expect prices_of("95 Rp., 5 rappen, 20ct, 05 CTS, 1 Centimes, 99 centesimi")
+    == "0.95 0.05 0.20 0.05 0.01 0.99"
+  expect prices_of("100 Rp., 9.5 Rp., Rp. 95, 95 Rappenstück, am 15. Rappen sparen") == ""
+}
+
+test "one decimal beside a currency is a price, unless a dot follows it" {
+  expect prices_of("Fr. 4.5, CHF 1'200,5 oder 3.0 francs, Fr. –.5") == "4.50 1200.50 3.00 0.50"
+  expect prices_of("4.5, Fr. 15.1., Fr. 15.1.–Sa. 16.1., Fr. 15.1.–17.1., Fr. 15.1.2027") == ""
+}
+
+test prices_of {
+  "Gr. 42 CHF 29.9"    => "29.90"
+  "Gr. 42.5 CHF 89.90" => "89.90"
+  "4.5 Fr. 500 g"      => "4.50"
+  "4.5 Fr. 0.75 l"     => "4.50"
+  "4.95 CHF 1.5 l"     => "4.95"
+  "5 Fr. 1.5 l"        => "5.00"
+  "Fr. 5.95 Fr. 4.5"   => "5.95 4.50"
+  "Fr. 4.5 Fr. 4"      => "4.50 4.00"
+  "4.5 Fr. 5.95 Fr."   => "4.50 5.95"
+  "15.1. Fr. 5"        => "5.00"
+}
+
 test "measures, counts and full dates aren't prices" {
   expect prices_of("0.75 l, 1,25kg, 13.50 %, 6 x 1.5 l, 500 g") == ""
   expect prices_of("12.–18. Januar, 12.01.2027") == ""
@@ -33,6 +57,9 @@ table Setting | template: Str    | amounts: Str {
   doubled     | "5,~~"           | "5.00"
   redundant   | "5.50.~"         | "5.50"
   centimes    | "je_~.95"        | "0.95"
+  rappen      | "95_Rp."         | "0.95"
+  short       | "Fr._4.5"        | "4.50"
+  friday      | "Fr._15.1.~Sa."  | ""
   size        | "42_CHF_29.90"   | "29.90"
   measure     | "0.75_l"         | ""
   days        | "12.~18._Januar" | ""
@@ -62,6 +89,8 @@ test "a comparison of spelling sees all but the amounts" {
   expect not are_alike("4.95", each("4,95", "3,95", "495"))
   expect not are_alike("5.–", each("5.00", "6.00", "6.-"))
   expect not are_alike("–.95", "0.85") and not are_alike("1'299.–", "1’199.–")
+  expect are_alike("95 Rp.", "5 Rp.") and are_alike("Fr. 4.5", each("Fr. 3.5", "Fr. 3.95"))
+  expect not are_alike("Fr. 4.5", "Fr. 3.50")
   expect not are_alike("1 kg", "1\u{a0}kg")
 }
 
