@@ -854,6 +854,16 @@ test "prices that differ between editions are found without a request" with scen
   })
 }
 
+test "liters and opening hours don't make editions differ" with scenarios {
+  with_leaflet(() => {
+    (german, french) =
+      each(("Merlot 0.75 Liter 9.95", "Merlot 75 cl 9.95"), ("Mo–Fr 8–18", "lu–ve 8–18"))
+
+    _ = prove_apples(german, french)
+    expect output("approve apples") == "Approved 3 texts as of round 2.\n"
+  })
+}
+
 test "a box that only some editions have is found" with scenarios {
   with_leaflet(() => {
     _ = prove_with([("Latte 1 l 1.60", "Latte 1 l 1.60\n3;merlot;it;Merlot 9.50")])
