@@ -76,6 +76,37 @@ test "no kind of space or dash changes what's a price" {
   }
 }
 
+table Aside | template: Str {
+  l         | "#_l"
+  liter     | "#_Liter"
+  litre     | "#_litre"
+  litres    | "#_litres"
+  litro     | "#_litro"
+  litri     | "#_LITRI"
+  days      | "Mo~Fr #"
+  dotted    | "Mo.~Fr._#"
+  spaced    | "MO_~_FR._#"
+  doubled   | "Mo.~~Fr #"
+}
+
+test "a measure or an hour adds no price to a box, and takes none away" (
+  aside: Aside,
+  whole: u8,
+  decimals: u8,
+) {
+  is_measure = aside.template.starts_with("#")
+  number = each("{whole}", "{whole}.{decimals % 10}", "{whole},{(decimals % 100).zero_pad(2)}")
+
+  // Two decimals are a price without any currency.
+  if not is_measure and number.contains(",") { return }
+  for dash in "-‐‑‒–—―−".chars {
+    for space in ["", " ", "\u{a0}", "\n"] {
+      text = aside.template.replace("#", number).replace("~", "{dash}").replace("_", space)
+      expect (text, prices_of("Fr. 9.5, {text}, Fr. 5")) == (text, "9.50 5.00")
+    }
+  }
+}
+
 test "splitting loses nothing" (text: Text) {
   expect join(split(text)) == text
   expect split(text).all(token => not token.text.is_empty())
