@@ -3,7 +3,7 @@
 ## Open questions
 - **May a product run in only some languages?** The spec says that a price correction closes only when all editions show it, so one on a box that an edition lacks stays open until it's withdrawn.
 - **Do the three editions always arrive together?** A round is taken to be the whole leaflet. One that lacks a language is refused, since a forgotten file would otherwise remove every box of that edition.
-- **What is a price?** The spec doesn't say, so prices are recognized by how they're written. The date 12.01 and the 8 in "Mo–Fr 8–18" count as one, so their correction has to be withdrawn if the other editions don't follow. "4⁹⁵" and "1.299,00" don't count, so their correction closes in one language. "1 299.–" with an ordinary or a no-break space is read as 299.00, since "iPhone 15 799.–" looks the same. The retailer's own rules for writing prices would settle it.
+- **What is a price?** The spec doesn't say, so prices are recognized by how they're written. The date 12.01 counts as one, so its correction has to be withdrawn if the other editions don't follow. "4⁹⁵" and "1.299,00" don't count, so their correction closes in one language. "1 299.–" with an ordinary or a no-break space is read as 299.00, since "iPhone 15 799.–" looks the same. The retailer's own rules for writing prices would settle it.
 - **Which price of a translation is meant?** The files don't say, so prices are paired by their amounts: those of the first or last approved texts, or else the present ones. Where amounts can't tell, the editions are taken to have the same order, and in a translation that doesn't, the wrong price is followed. That's so for equal prices, for several that all differ between the editions, and for a row that only exchanges prices which another edition has in the requested order already. A label for each price in the designers' file would settle it.
 - **May a price be accepted where a designer has rebuilt the sentence unasked?** If its amount is right but its words or its position have moved, its correction stays open or opens again, and has to be withdrawn. The alternative is to let `accept` close it once every edition has the amount.
 - **Should withdrawing a correction bring back the one that it superseded?** It doesn't, so the earlier error would be listed as an unrequested change, and not as undone.
@@ -23,6 +23,7 @@
 - A proof that equals the latest one adds no round, unless a correction is waiting for it.
 - A box that's added or removed after the first round is an unrequested change. A removed box stays on its last page's checklist.
 - A price is a number with two decimals or a dash (4.95, 4,95, 5.–, –.95, 1'299.–) that no unit such as kg or l follows, or a number beside Fr., CHF or a word for francs. That may have one decimal, unless a dot follows it: "Fr. 4.5" is 4.50, and "Fr. 15.1." is a Friday. One or two digits before Rp, Rappen, ct, cts, centimes or centesimi, in any case, are that many centimes. Prices are compared by amount, and between editions in any order.
+- Liter, litre, litres, litro and litri are units, in any case. The Fr of "Mo–Fr" isn't a currency, with any dash, and with or without dots and spaces.
 - A currency between two numbers may belong to just one. The 42.5 in "Gr. 42.5 CHF 89.90" and the 1.5 in "5 Fr. 1.5 l" aren't prices.
 - A price keeps its position while its box has as many prices as before, so a translation that reorders them later has changed them. A new price that's added beside the old one hasn't replaced it.
 - A corrected price has to stand among its words. These are the nearest ones that both the latest text and the one last asked about or approved have once, and those on one side are enough. A box that had one price isn't checked while it has as many as were requested.

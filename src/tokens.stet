@@ -16,6 +16,7 @@ pub fn Token.is_word(self) -> Bool { @text.chars.any(c => is_word_char(c) or is_
 const currencies: List<Text> = ["chf", "fr", "sfr", "franken", "franc", "francs", "franchi"]
 const centime_words: List<Text> = ["rp", "rappen", "ct", "cts", "centimes", "centesimi"]
 const units: List<Text> = ["%", "g", "kg", "l", "cl", "dl", "ml", "m", "cm", "mm"]
+const unit_words: List<Text> = ["liter", "litre", "litres", "litro", "litri"]
 
 pub fn split(text: Str) -> List<Token> {
   chars = text.char_list()
@@ -234,7 +235,21 @@ fn has_currency(texts: [Text], at: Int) -> Bool {
   })
 }
 
-fn is_currency(texts: [Text], at: Int) -> Bool { is_among(texts, at, currencies) }
+fn is_currency(texts: [Text], at: Int) -> Bool {
+  is_among(texts, at, currencies) and not is_friday(texts, at)
+}
+
+// Says whether it's the "Fr" of "Mo–Fr" or "Mo. - Fr.".
+fn is_friday(texts: [Text], at: Int) -> Bool {
+  if not is_among(texts, at, ["fr"]) { return false }
+  var before = neighbor(texts, at, -1), has_dash = false
+  while texts.get(before) is some(text) and text.chars.all(is_dash) {
+    before = neighbor(texts, before, -1)
+    has_dash = true
+  }
+
+  has_dash and is_among(texts, before, ["mo"])
+}
 
 // Says whether a currency between two numbers belongs to `rival` alone.
 fn yields_currency(texts: [Text], at: Int, rival: Int) -> Bool {
@@ -252,6 +267,7 @@ fn yields_currency(texts: [Text], at: Int, rival: Int) -> Bool {
 // The "l" in "4.95 l'unité" is an article, and the "M" in "1.60 M-Budget" isn't meters.
 fn has_unit(texts: [Text], at: Int) -> Bool {
   after = neighbor(texts, at, 1)
+  if is_among(texts, after, unit_words) { return true }
   texts.get(after) is some(word) and units.has(word) and not is_among(texts, after + 1, ["'", "’"])
 }
 

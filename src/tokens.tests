@@ -18,6 +18,10 @@ test "a price is recognized however it's spelled" {
   expect prices_of("1.60 M-Budget, 29.90 L oder XL") == "1.60 29.90"
 }
 
+test "only the Fr of Mo–Fr is a weekday" {
+  expect prices_of("Mo Fr. 5, Promo–Fr. 6, Mo–Fr Fr. 7, Mo–CHF 8") == "5.00 6.00 7.00 8.00"
+}
+
 test "one or two digits before a word for centimes are a price" {
   expect prices_of("95 Rp., 5 rappen, 20ct, 05 CTS, 1 Centimes, 99 centesimi")
     == "0.95 0.05 0.20 0.05 0.01 0.99"
