@@ -457,6 +457,32 @@ test "two prices are each followed in an edition that orders them differently" w
   })
 }
 
+test "a correction among equal prices has a warning until it's withdrawn or superseded"
+    with scenarios {
+  with_leaflet(() => {
+    warning = "; equal prices, check by eye"
+    _ = prove_apples("statt 4.95 nur 4.95", "4.95 au lieu de 4.95")
+    _ = output(request("apples;de;nur 4.95;nur 3.95"))
+    expect items_on(1)[0] == "[ ] #1 price 4.95 → 3.95: waiting for the next proof{warning}"
+    _ = prove_apples("statt 4.95 nur 3.95", "4.95 au lieu de 4.95")
+    expect items_on(1)[0].ends_with("(DE 3.95, FR 4.95, IT 3.95){warning}")
+    _ = prove_apples("statt 4.95 nur 3.95", "4.95 au lieu de 3.95")
+    _ = output("approve apples")
+    expect items_on(1)[0] == "[x] #1 price 4.95 → 3.95: applied{warning}"
+    expect output("checklist").contains("Page 1: ready to print")
+
+    _ = output(request("apples;de;3.95;4.95"))
+    _ = prove_apples("statt 4.95 nur 4.95", "4.95 au lieu de 4.95")
+    _ = output(request("apples;de;statt 4.95;statt 5.95"))
+    _ = output("withdraw 3")
+    expect items_on(1)[..3] == [
+      "[x] #1 price 4.95 → 3.95: superseded",
+      "[x] #2 price 3.95 → 4.95: applied",
+      "[x] #3 price 4.95 → 5.95: withdrawn",
+    ]
+  })
+}
+
 test "a row's own words don't make another price be followed" with scenarios {
   with_leaflet(() => {
     _ = prove_apples("4.95 statt 5.95", "4.95 au lieu de 5.95")
