@@ -2,6 +2,7 @@
 // and any of them may take any amount. The model knows which price is which without reading a text.
 import arrays
 import ./changes { Change }
+import ./checklist
 import ./corrections { Status }
 import ./editions { Appearance, Language }
 import ./leaflets { Leaflet, Selection }
@@ -390,4 +391,43 @@ test "a price closes exactly when all three editions show it, however each of th
     expect leaflet.corrections.all(correction => correction.status is :applied)
       == (made == [true; 3])
   }
+}
+
+type Listed = List<Amount> where it.size <= 4
+
+fn listed_text(listed: [Amount]) -> Text { listed.map(amount => "{amounts[amount]} / ").join("") }
+
+test "a correction has a warning exactly when an edition has an old amount that's to stay" (
+  german: List<(Amount, Amount?)>,  // Each price, and what the row makes of it.
+  french: Listed?,
+  italian: Listed?,
+) {
+  prices = german.first_items(4)
+  before = prices.map(((from, _)) => from)
+  after = prices.map(((from, to)) => to else from)
+  if before == after { return }
+  var leaflet = Leaflet()
+  _ = leaflet.add_round(proof_of([listed_text([0, 0]), listed_text([1, 1]), listed_text([2, 2])]))
+  editions: List<List<Amount>?> = [before, french, italian]
+  _ = leaflet.add_round(proof_of(editions.map(edition => edition.map(each => listed_text(each)))))
+  _ = leaflet.file_request(Request {
+    box: "box",
+    language: :de,
+    quote: listed_text(before),
+    replacement: listed_text(after),
+  })
+
+  // Cross off what's changed. If one of those amounts is left, it could be mistaken for it.
+  changed = prices.filter(((from, to)) => (to else from) != from).map(((from, _)) => from)
+  is_unclear = editions.any(edition => {
+    var left: List<Amount> = edition else []
+    for amount in changed {
+      if left.find(amount) is some(at) { left.remove(at) }
+    }
+
+    left.any(amount => changed.has(amount))
+  })
+
+  warned = checklist.lines(leaflet, none).count(line => line.ends_with("check by eye"))
+  expect warned == if is_unclear { 1 } else { 0 }
 }
