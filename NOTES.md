@@ -25,6 +25,7 @@
 - A price is a number with two decimals or a dash (4.95, 4,95, 5.–, –.95, 1'299.–) that no unit such as kg or l follows, or a number beside Fr., CHF or a word for francs. That may have one decimal, unless a dot follows it: "Fr. 4.5" is 4.50, and "Fr. 15.1." is a Friday. One or two digits before Rp, Rappen, ct, cts, centimes or centesimi, in any case, are that many centimes. Prices are compared by amount, and between editions in any order.
 - Liter, litre, litres, litro and litri are units, in any case. The Fr of "Mo–Fr" isn't a currency, with any dash, and with or without dots and spaces.
 - A currency between two numbers may belong to just one. The 42.5 in "Gr. 42.5 CHF 89.90" and the 1.5 in "5 Fr. 1.5 l" aren't prices.
+- If any edition has one of a price correction's old amounts more often than the correction changes it, when it's filed, its checklist line ends with "; equal prices, check by eye". A price that the row leaves as it is isn't an old amount. The warning changes no status or count, and isn't shown while the correction is withdrawn or superseded.
 - A price keeps its position while its box has as many prices as before, so a translation that reorders them later has changed them. A new price that's added beside the old one hasn't replaced it.
 - A corrected price has to stand among its words. These are the nearest ones that both the latest text and the one last asked about or approved have once, and those on one side are enough. A box that had one price isn't checked while it has as many as were requested.
 - An edition that lacked a price when it was corrected is expected to bring it in the order of the reviewer's edition.

@@ -157,9 +157,11 @@ fn correction_item(correction: Correction, product: Product) -> Item {
     else => ""
   }
 
+  needs_look = correction.has_equal_prices and status.stage is not :ended
+  warning = if needs_look { "; equal prices, check by eye" } else { "" }
   Item {
     is_done: not correction.is_open(),
-    text: "#{correction.number} {demand(correction)}: {status.label}{detail}",
+    text: "#{correction.number} {demand(correction)}: {status.label}{detail}{warning}",
   }
 }
 

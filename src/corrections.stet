@@ -32,6 +32,23 @@ pub fn Kind.layer(self) -> Layer {
   }
 }
 
+// Says whether an edition has an old amount more often than it's changed. Only the order of the
+// prices then says which one is meant, and a translation may have another.
+pub fn Kind.meets_equal_prices(self, product: Product) -> Bool {
+  :price(from, to) = self else return false
+  var changes = Map<Text, Int>()
+  for at, amount in from {
+    if to.get(at) != amount { changes.increment(amount) }
+  }
+
+  Language.all.any(language => {
+    edition = product.edition(language)
+    prices = edition.prices.text()
+    edition.appearance is not none
+      and changes.any((amount, count) => prices.count(price => price.text == amount) > count)
+  })
+}
+
 pub data StatusChange { round: Int, status: Status }
 
 pub type Correction {
@@ -40,6 +57,7 @@ pub type Correction {
   pub readonly kind: Kind,
   pub readonly status: Status,
   pub readonly history: List<StatusChange>,  // It begins with the round that the request was about.
+  pub readonly has_equal_prices: Bool = false,  // When it was filed.
 }
   claim every method {
     @number == old @number and @request == old @request and @kind == old @kind
@@ -96,7 +114,13 @@ pub spec fn is_borne_out(correction: Correction, product: Product) -> Bool {
 
 pub Correction is Bytes
 
-pub fn Correction.new(number: Int, request: Request, kind: Kind, round: Int) -> Correction {
+pub fn Correction.new(
+  number: Int,
+  request: Request,
+  kind: Kind,
+  round: Int,
+  has_equal_prices: Bool = false,
+) -> Correction {
   claim result.status is :pending
 
   Correction {
@@ -105,6 +129,7 @@ pub fn Correction.new(number: Int, request: Request, kind: Kind, round: Int) -> 
     kind,
     status: :pending,
     history: [StatusChange { round, status: :pending }],
+    has_equal_prices,
   }
 }
 

@@ -227,7 +227,9 @@ fn Leaflet.file_edit(edit self, request: Request, layer: Layer, change: Edit) ->
     return Filing { number, is_new: false }
   }
 
-  correction = Correction(@corrections.size + 1, request, kind_of(layer, change, quoted), @round)
+  kind = kind_of(layer, change, quoted)
+  correction =
+    Correction(@corrections.size + 1, request, kind, @round, kind.meets_equal_prices(product))
   var changes = List<(Language, List<Edit>)>(), superseded = Set<Int>()
   for language in correction.languages() {
     tracked = product.edition(language).tracked(layer)
