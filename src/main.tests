@@ -275,6 +275,17 @@ test "a deletion isn't applied by losing the whole box" with scenarios {
   })
 }
 
+test "a box's first two words can be deleted by two rows" with scenarios {
+  with_leaflet(() => {
+    _ = prove_with([("Milch", "Neu Bio Milch")])
+    _ = output("approve milk")
+    rows = each("milk;de;Neu;\nmilk;de;Bio;", "milk;de;Bio;\nmilk;de;Neu;")
+    expect output(request(rows)).lines().map(line => copy line[..8]) == ["Added #1", "Added #2"]
+    expect prove_with([]) == "Round 3 added.\n  2 applied\n"
+    expect unrequested_on(2) == []
+  })
+}
+
 test "a request that's made again gets no new number" with scenarios {
   with_leaflet(() => {
     rows = "apples;de;Aepfel;Äpfel\nmilk;de;Milch;Bio Milch"
