@@ -418,6 +418,49 @@ test "deleting any prices of a list, each by its own row, changes nothing else" 
   expect leaflet.is_clean()
 }
 
+type Position = Int where 0 <= it <= 4
+
+// A reviewer may delete a word by quoting it alone, with a space, or with the word after it.
+type Quoting = alone | with_space | with_next
+
+const deletable: List<Text> = ["Neu", "Bio", "Gala", "rot", "süss"]
+
+fn without(deleted: [Position], ending: Str) -> Text? {
+  deletable.filter(word => not deleted.any(at => deletable[at] == word)).join(" ") + ending
+}
+
+test "any words can be deleted, each by its own row and in any order" (
+  rows: List<(Position, Quoting)>,
+  is_made: [Bool; 5],
+) {
+  ending = each("", ", Birnen", " Birnen")
+  first = without([], ending)
+  var leaflet = Leaflet(), asked = List<Position>()
+  _ = leaflet.add_round(proof_of([first, first, first]))
+  for (at, quoting) in rows.filter(((at, _)) => at < 4 or ending != " Birnen") {
+    if asked.has(at) { continue }
+    word = deletable[at]
+    (quote, replacement) = match (quoting, deletable.get(at + 1)) {
+      (:with_space, some(_)) => ("{word} ", "")
+      (:with_next, some(next)) => ("{word} {next}", copy next)
+      else => (copy word, "")
+    }
+
+    _ = leaflet.file_request(Request { box: "box", language: :de, quote, replacement })
+    asked.push(at)
+  }
+
+  var was_made = false
+  for made in [asked.filter(at => is_made[at]), copy asked, []] {
+    _ = leaflet.add_round(proof_of([without(made, ending), first, first]))
+    unmade = if was_made { Status.undone } else { Status.missed }
+    expect leaflet.corrections.map(correction => correction.status)
+      == asked.map(at => if made.has(at) { Status.applied } else { unmade })
+    expect leaflet.is_clean()
+    if made == asked { was_made = true }
+  }
+}
+
 // These can be joined into texts that differ in nothing but their spaces, or a price's spelling.
 table Part | text: Str {
   word     | "a"
