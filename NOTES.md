@@ -34,7 +34,7 @@
 - A price that's added is expected beside the same price in every edition, unless that edition's own row puts it elsewhere. Such a row repeats the open correction, as does one that asks for the same prices in a sentence that's turned around.
 - A row that changes both words and prices becomes two corrections. One that only respells a price is about wording, in its own language.
 - When a request is located or judged, all kinds of space are alike, and so are ' and ’, unless the request itself changes one. A corrected spelling of a price is still watched after its amount changes.
-- Deleting a word also deletes one of the spaces around it.
+- Deleting a word also deletes one of the spaces around it. Deletions side by side share those spaces out, and don't conflict.
 - Words added right beside a correction make it "applied differently", since they may be left over from it. Those that stood there already don't.
 - A request for the same result as an open correction repeats it. Any other request at its place is refused until it's accepted or withdrawn.
 - A row that was filed before, is no longer open and matches the text again is refused without `--anew`. If one of its two corrections is open and the other withdrawn, it's a repeat, and `--anew` asks for the withdrawn one again.

@@ -2,7 +2,7 @@
 import bytes { Bytes }
 import ./landmarks
 import ./tokens
-import ./tracking { Edit, Layer, Piece, TrackedText }
+import ./tracking { Edit, Layer, Piece, Span, TrackedText }
 
 pub table Language | label: Str {
   de               | "DE"
@@ -144,6 +144,8 @@ pub fn Edition.move_price_marks(edit self, number: Int, parts: [Edit]) {
 pub fn Edition.hand_over_prices(edit self, number: Int, heir: Int, changes: [Edit]) {
   @prices.hand_over(number, heir, changes)
 }
+
+pub fn Edition.shift_wording_marks(edit self, spans: [Span]) { @wording.shift_marks(spans) }
 
 pub fn Edition.accept_wording(edit self, number: Int) { @wording.accept(number) }
 

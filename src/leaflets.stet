@@ -1,6 +1,7 @@
 // All that's remembered about a leaflet, and the changes that commands make to it.
 import bytes { Bytes }
 import ./corrections { Correction, Kind }
+import ./deletions
 import ./display { title }
 import ./editions { Appearance, Edition, Language, Page }
 import ./pairing
@@ -210,10 +211,19 @@ pub fn Leaflet.file_request(edit self, request: Request, anew: Bool = false) -> 
 
   edits = request.edits(edition.wording.text())
   var filings = List<Filing>()
-  if edits.wording is some(change) { filings.push(@file_edit(request, :wording, change)) }
+  if edits.wording is some(change) { filings.push(@file_wording(request, change)) }
   if edits.prices is some(change) { filings.push(@file_edit(request, :prices, change)) }
   @filed[request] = filings.map(filing => filing.number)
   filings
+}
+
+fn Leaflet.file_wording(edit self, request: Request, change: Edit) -> Filing {
+  edit edition = @products[request.box].edition(request.language)
+  sharing = deletions.share_spaces(change, edition.wording)
+    else return @file_edit(request, :wording, change)
+
+  edition.shift_wording_marks(sharing.moved)
+  @file_edit(request, :wording, sharing.change)
 }
 
 fn Leaflet.file_edit(edit self, request: Request, layer: Layer, change: Edit) -> Filing {

@@ -286,6 +286,33 @@ test "a box's first two words can be deleted by two rows" with scenarios {
   })
 }
 
+test "words that were corrected can be deleted side by side, and are still watched" with scenarios {
+  with_leaflet(() => {
+    (first, row) = each(("Neu Demeter Milch", "Demeter;Bio"), ("Neu Milch", "Milch;Bio Milch"))
+    _ = prove_with([("Milch", first)])
+    _ = output("approve milk")
+    _ = output(request("milk;de;{row}"))
+    _ = prove_with([("Milch", "Neu Bio Milch")])
+    _ = output(request(each("milk;de;Neu;\nmilk;de;Bio;", "milk;de;Bio;\nmilk;de;Neu;")))
+    expect prove_with([]) == "Round 4 added.\n  2 applied\n  1 superseded\n"
+    expect unrequested_on(2) == []
+    if first.contains("Demeter") {
+      expect prove_with([("Milch", "Demeter Milch")]).contains("1 applied\n  1 undone")
+    }
+  })
+}
+
+test "deletions that share a word still conflict, and one that's quoted otherwise is a repeat"
+    with scenarios {
+  with_leaflet(() => {
+    _ = prove_with([("Milch", "Neu Bio Milch")])
+    _ = output(request("milk;de;Bio;\nmilk;de;Neu;"))
+    expect refusal(request("milk;de;Bio Milch;")).contains("it conflicts with #1")
+    expect output(request("milk;de;Neu Bio;Neu")).starts_with("Line 2 repeats #1 ")
+    expect output(request("milk;de;Neu Bio;Bio")).starts_with("Line 2 repeats #2 ")
+  })
+}
+
 test "a request that's made again gets no new number" with scenarios {
   with_leaflet(() => {
     rows = "apples;de;Aepfel;Äpfel\nmilk;de;Milch;Bio Milch"

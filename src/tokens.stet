@@ -34,6 +34,13 @@ pub fn split(text: Str) -> List<Token> {
 
 pub fn join(tokens: [Token]) -> Text { tokens.map(token => token.text).join("") }
 
+// Leaves out the spaces at both ends.
+pub fn trim(tokens: [Token]) -> [Token] {
+  start = tokens.find_where(token => not token.is_space()) else return tokens[..0]
+  last = tokens.find_last_where(token => not token.is_space()) else start
+  tokens[start..last + 1]
+}
+
 // Returns just the prices, each spelled in the standard way.
 pub fn prices(tokens: [Token]) -> List<Token> {
   tokens.filter_map(token => token.price.map(amount => Token { text: amount, price: amount }))

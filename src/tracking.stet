@@ -192,6 +192,7 @@ fn Piece.pattern(self, layer: Layer) -> Pattern {
   role = mark.role(layer)
   var readings: List<List<Token>> = [mark.wanted, mark.original]
   if mark.accepted is some(accepted) { readings.push(accepted) }
+  if mark.without_space() is some(words) { readings.push(words) }
   readings += mark.other_errors
 
   // If the old price stands beside the new one, nothing says that the new one has taken its place.
@@ -250,7 +251,16 @@ pub fn reading_of(pieces: [Piece]) -> Reading {
 }
 
 fn Piece.is_as_it_was(self) -> Bool {
-  @mark is some(mark) and mark.comparison.equates_all(@shown, mark.original)
+  mark = @mark else return false
+  mark.comparison.equates_all(@shown, mark.original)
+    or (mark.without_space() is some(words) and mark.comparison.equates_all(@shown, words))
+}
+
+// Words that are to be deleted are still there if their space has gone with the word after them.
+fn Mark.without_space(self) -> List<Token>? {
+  size = @original.size
+  has_space = @wanted.is_empty() and size > 1 and @original[size - 1].is_space()
+  if has_space { copy @original[..size - 1] } else { none }
 }
 
 fn Piece.belongs_to(self, number: Int) -> Bool { @mark is some(mark) and mark.number == number }
@@ -314,6 +324,20 @@ pub fn TrackedText.spans(self) -> List<Span> {
   spans
 }
 
+// The marks whose places show neither what was requested nor what was accepted.
+pub fn TrackedText.open_spans(self) -> List<Span> {
+  var open = List<Span>()
+  for index, span in @spans() {
+    if @pieces[2 * index + 1].reading() is not some(:requested | :accepted) { open.push(span) }
+  }
+
+  open
+}
+
+pub fn Span.as_edit(self) -> Edit {
+  Edit { start: @start, end: @end, wanted: @mark.wanted, comparison: @mark.comparison }
+}
+
 pub fn Span.overlaps(self, change: Edit) -> Bool { change.overlaps(@mark.number, @start, @end) }
 
 // Two insertions at one point overlap too, if nothing says which comes first.
@@ -342,6 +366,21 @@ pub fn TrackedText.widen(self, change: Edit) -> Edit {
 }
 
 pub fn TrackedText.add_mark(edit self, number: Int, change: Edit) {
+  original = copy @text()[change.start..change.end]
+  other_errors = change.other_errors.filter(error => error != original)
+  @put_mark(
+    Mark { number, wanted: change.wanted, original, other_errors, comparison: change.comparison },
+    change,
+  )
+}
+
+// Gives corrections of wording new places.
+pub fn TrackedText.shift_marks(edit self, spans: [Span]) {
+  for span in spans { @remove_marks(span.mark.number, is_done: false) }
+  for span in spans { @put_mark(span.mark, span.as_edit()) }
+}
+
+fn TrackedText.put_mark(edit self, mark: Mark, change: Edit) {
   require not @spans().any(span => span.overlaps(change))
 
   var offset = 0
@@ -354,7 +393,7 @@ pub fn TrackedText.add_mark(edit self, number: Int, change: Edit) {
       and change.follows.any(earlier => next.belongs_to(earlier))
     if piece.mark is none and offset <= change.start and change.end <= end and not is_too_early {
       within = Edit { ..change, start: change.start - offset, end: change.end - offset }
-      @pieces = @pieces[..index] + piece.split(number, within, @layer) + @pieces[index + 1..]
+      @pieces = @pieces[..index] + piece.split(mark, within, @layer) + @pieces[index + 1..]
       return
     }
 
@@ -365,7 +404,7 @@ pub fn TrackedText.add_mark(edit self, number: Int, change: Edit) {
 }
 
 // Splits an unmarked piece in three. What it was expected to say is shared out among them.
-fn Piece.split(self, number: Int, change: Edit, layer: Layer) -> List<Piece> {
+fn Piece.split(self, mark: Mark, change: Edit, layer: Layer) -> List<Piece> {
   before = copy @shown[..change.start]
   original = copy @shown[change.start..change.end]
   after = copy @shown[change.end..]
@@ -380,14 +419,6 @@ fn Piece.split(self, number: Int, change: Edit, layer: Layer) -> List<Piece> {
   }
 
   if layer is :wording { take_restored(edit expected, before, change.wanted, after) }
-  mark = Mark {
-    number,
-    wanted: change.wanted,
-    original,
-    other_errors: change.other_errors.filter(error => error != original),
-    comparison: change.comparison,
-  }
-
   [
     Piece { shown: before, expected: expected[0] },
     Piece { shown: original, expected: expected[1], mark },
