@@ -984,6 +984,27 @@ test "a later correction takes over the watch for the first error" with scenario
   })
 }
 
+test "a withdrawal has the superseded correction watched again" with scenarios {
+  with_leaflet(() => {
+    _ = output(request("apples;de;Aepfel;Äpfel"))
+    _ = prove_with([("Aepfel", "Äpfel")])
+    _ = output(request("apples;de;Äpfel;Tafeläpfel"))
+    if each(false, true) {
+      _ = output("withdraw 2")
+      expect items_on(1)[0] == `[x] #1 DE "Aepfel" → "Äpfel": superseded`
+      _ = prove_with([])
+    } else {
+      _ = prove_with([])
+      _ = output("withdraw 2")
+    }
+
+    expect items_on(1)[0] == `[ ] #1 DE "Aepfel" → "Äpfel": undone`
+    expect unrequested_on(1) == []
+    expect refusal("approve --page 1") == "box apples can't be approved while correction #1 is open"
+    expect prove_with([("Aepfel", "Äpfel")]) == "Round 4 added.\n  1 applied\n  1 withdrawn\n"
+  })
+}
+
 test "changing part of an earlier correction keeps the rest of it watched" with scenarios {
   with_leaflet(() => {
     _ = output(request("milk;de;Milch;Frische Vollmilch"))
