@@ -57,6 +57,8 @@ data Asked {
   errors: List<List<Value>>,  // What was wrong there before, or in the reviewer's edition.
   seen: List<Language> = [],  // Where it has been shown.
   status: Status = :pending,
+  superseded: List<Size> = [],
+  is_resumed: Bool = false,  // It's superseded, but watched again.
 }
 
 data Model {
@@ -76,7 +78,27 @@ fn Model.texts(self) -> List<Text?> {
 }
 
 fn Asked.watches(self, language: Language, slot: Slot) -> Bool {
-  @status is not :withdrawn | :superseded and @slot == slot and @languages.has(language)
+  @status is not :withdrawn | :superseded and @is_at(language, slot)
+}
+
+fn Asked.is_at(self, language: Language, slot: Slot) -> Bool {
+  @slot == slot and @languages.has(language)
+}
+
+// A correction that's watched again is undone as soon as the latest proof has one of its errors.
+fn Model.revive(edit self) {
+  for edit asked in @asked {
+    has_error = asked.languages.any(language => {
+      at = Int(language)
+      value = @shown[at][Int(asked.slot)]
+      value != asked.wanted and (value == asked.originals[at] or asked.errors[at].has(value))
+    })
+
+    if asked.is_resumed and has_error {
+      asked.is_resumed = false
+      asked.status = :undone
+    }
+  }
 }
 
 fn Asked.is_open(self) -> Bool {
@@ -87,12 +109,17 @@ fn Model.ask(edit self, language: Language, slot: Slot, wanted: Value) {
   originals = @shown.map(values => values[Int(slot)])
   var errors = List.filled_by(3, _ => copy originals[Int(language)..Int(language) + 1])
   languages: List<Language> = if slot.is_price { [:de, :fr, :it] } else { [language] }
-  for edit earlier in @asked {
-    if not earlier.watches(language, slot) { continue }
+  var superseded = List<Size>()
+  for index, edit earlier in @asked {
+    is_resumed = earlier.is_resumed and earlier.is_at(language, slot)
+    if not earlier.watches(language, slot) and not is_resumed { continue }
+    superseded.push(index)
     earlier.status = :superseded
+    earlier.is_resumed = false
+    earlier.seen = languages
     for at in languages.map(each => Int(each)) {
       errors[at] += earlier.errors[at] + [earlier.originals[at]]
-      @agreed[at][Int(slot)] = earlier.wanted
+      if not is_resumed { @agreed[at][Int(slot)] = earlier.wanted }
     }
   }
 
@@ -101,7 +128,7 @@ fn Model.ask(edit self, language: Language, slot: Slot, wanted: Value) {
     _ = @unsettled.add((language, slot))
   }
 
-  @asked.push(Asked { slot, languages, wanted, originals, errors })
+  @asked.push(Asked { slot, languages, wanted, originals, errors, superseded })
 }
 
 fn Model.send(edit self) {
@@ -140,6 +167,7 @@ fn Model.send(edit self) {
   }
 
   @shown = @draft
+  @revive()
 }
 
 fn Model.has_unrequested(self, language: Language, slot: Slot) -> Bool {
@@ -241,12 +269,28 @@ fn take_step(edit leaflet: Leaflet, edit model: Model, step: Step) {
     :withdraw(slot) => {
       at = model.asked.find_where(asked => asked.slot == slot and asked.is_open()) else return
       model.asked[at].status = :withdrawn
+      for earlier in copy model.asked[at].superseded { model.asked[earlier].is_resumed = true }
+      model.revive()
       leaflet.withdraw(at + 1)
     }
   }
 }
 
 test "statuses, approvals and unrequested changes agree with a model" (steps: List<Step>) {
+  expect_model_agrees(steps)
+}
+
+// Drawn steps seldom get this far by themselves.
+test "so they do once a correction has superseded another" (
+  slot: Slot,
+  between: List<Step>,
+  after: List<Step>,
+) {
+  superseding: List<Step> = [:ask(:de, slot, 1), :apply_all, :send(1), :ask(:de, slot, 2)]
+  expect_model_agrees(superseding + between + [Step.withdraw(slot)] + after)
+}
+
+fn expect_model_agrees(steps: [Step]) {
   var leaflet = Leaflet(), model = Model { style: each(Style.all) }
   _ = leaflet.add_round(proof_of(model.texts()))
   _ = leaflet.approve(Selection { names: ["other"] })
@@ -325,6 +369,21 @@ type Words = List<Word> where it.size <= 8
 // Some of the text's words, and what should stand there.
 data Row { start: u8, size: u8, replacement: Words }
 
+fn Row.applied_to(self, words: [Word]) -> List<Word> {
+  start = Int(@start) % (words.size + 1)
+  end = start + Int(@size) % (words.size - start + 1)
+  words[..start] + @replacement + words[end..]
+}
+
+fn Leaflet.ask_everywhere(edit self, words: [Word], corrected: [Word]) {
+  for language in Language.all {
+    _ = @file_request(
+      Request { box: "box", language, quote: spelled(words), replacement: spelled(corrected) },
+      anew: true,
+    )
+  }
+}
+
 test "a proof that does just what was asked closes it, whatever came before" (
   earlier: [Words; 2],
   rows: List<Row>,
@@ -336,21 +395,42 @@ fn expect_right_proofs_close(earlier: [Words; 2], rows: [Row]) {
   var leaflet = Leaflet(), words: List<Word> = earlier[1]
   for each in earlier { leaflet.undergo(:proof(each, each, each)) }
   for row in rows.first_items(4) {
-    start = Int(row.start) % (words.size + 1)
-    end = start + Int(row.size) % (words.size - start + 1)
-    corrected = words[..start] + row.replacement + words[end..]
+    corrected = row.applied_to(words)
     if corrected == words or corrected.is_empty() { continue }
-    for language in Language.all {
-      _ = leaflet.file_request(
-        Request { box: "box", language, quote: spelled(words), replacement: spelled(corrected) },
-        anew: true,
-      )
-    }
-
+    leaflet.ask_everywhere(words, corrected)
     words = corrected
     leaflet.undergo(:proof(words, words, words))
     expect leaflet.corrections.all(correction => correction.status is :applied | :superseded)
     if earlier[0] == earlier[1] { expect leaflet.is_clean() }
+  }
+}
+
+test "an error is caught after any later correction has been withdrawn" (
+  first: Words,
+  rows: [Row; 2],
+  between: Words?,  // A proof that comes before the withdrawal.
+) {
+  corrected = rows[0].applied_to(first)
+  later = rows[1].applied_to(corrected)
+  if first.is_empty() or corrected.is_empty() or first == corrected or corrected == later { return }
+  var leaflet = Leaflet()
+  leaflet.undergo(:proof(first, first, first))
+  leaflet.ask_everywhere(first, corrected)
+  leaflet.undergo(:proof(corrected, corrected, corrected))
+  count = leaflet.corrections.size
+  leaflet.ask_everywhere(corrected, later)
+  if between is some(words) and words != later { leaflet.undergo(:proof(words, words, words)) }
+  leaflet.undergo(:proof(corrected, corrected, corrected))
+  for number in count + 1..=leaflet.corrections.size {
+    if leaflet.correction(number).is_open() { leaflet.withdraw(number) }
+  }
+
+  if leaflet.corrections[count..].any(each => each.status is not :withdrawn) { return }
+  expect leaflet.corrections.all(each => not each.is_open()) and leaflet.is_clean()
+  for (words, status) in [(first, Status.undone), (corrected, Status.applied)] {
+    leaflet.undergo(:proof(words, words, words))
+    expect leaflet.corrections[..count].all(each => each.status == status)
+    expect leaflet.is_clean()
   }
 }
 

@@ -34,9 +34,19 @@ data Watch {
   original: Amount,
   errors: List<Amount>,  // What was wrong there before, or in the reviewer's edition.
   was_seen: Bool = false,
+  asks_nothing: Bool = false,  // It came from a correction that was only watched for its errors.
 }
 
-data Asked { watches: List<Watch>, status: Status = :pending }
+fn Watch.is_error(self, value: Amount) -> Bool {
+  value != @wanted and (value == @original or @errors.has(value))
+}
+
+data Asked {
+  watches: List<Watch>,
+  status: Status = :pending,
+  superseded: List<Size> = [],
+  is_resumed: Bool = false,  // It's superseded, but watched again.
+}
 
 fn Asked.is_open(self) -> Bool {
   @status is :pending | :missed | :different | :partial | :undone
@@ -44,7 +54,14 @@ fn Asked.is_open(self) -> Bool {
 
 fn Asked.watch_at(self, language: Language, slot: Slot) -> Watch? {
   if @status is :withdrawn | :superseded { return none }
-  @watches.first_where(watch => watch.language == language and watch.slot == slot)
+  @watches.first_where(watch => {
+    watch.language == language and watch.slot == slot and not watch.asks_nothing
+  })
+}
+
+fn Asked.is_watching(self, slots: [Slot]) -> Bool {
+  (@status is not :withdrawn | :superseded or @is_resumed)
+    and @watches.any(watch => slots.has(watch.slot))
 }
 
 fn Asked.has_any(self, slots: [Slot]) -> Bool {
@@ -106,7 +123,7 @@ fn Model.ask(edit self, quoted: Language, wanted: [Amount; 3]) {
   first = order.find_where(slot => wanted[slot] != now[slot]) else return
   last = order.find_last_where(slot => wanted[slot] != now[slot]) else return
   slots = order[first..last + 1]
-  if @asked.any(asked => asked.is_open() and asked.has_any(slots)) { return }
+  if @asked.any(asked => asked.is_open() and asked.is_watching(slots)) { return }
 
   var watches = Language.all.flat_map(language => {
     slots.map(slot => {
@@ -115,21 +132,37 @@ fn Model.ask(edit self, quoted: Language, wanted: [Amount; 3]) {
     })
   })
 
-  for edit earlier in @asked {
-    if not earlier.has_any(slots) { continue }
+  var superseded = List<Size>()
+  for earlier_at, edit earlier in @asked {
+    if not earlier.is_watching(slots) { continue }
+    superseded.push(earlier_at)
     earlier.status = :superseded
-    for done in earlier.watches {
-      @agreed[Int(done.language)][done.slot] = done.wanted
+    was_resumed = replace(edit earlier.is_resumed, false)
+    for edit done in earlier.watches {
+      done.was_seen = true
+      asks_nothing = was_resumed or done.asks_nothing
+      if not asks_nothing { @agreed[Int(done.language)][done.slot] = done.wanted }
       errors = done.errors + [done.original]
       at = watches.find_where(watch => watch.language == done.language and watch.slot == done.slot)
       match at {
         some(index) => watches[index].errors += errors
-        none => watches.push(Watch { ..done, original: done.wanted, errors })
+        none => watches.push(Watch { ..done, original: done.wanted, errors, asks_nothing })
       }
     }
   }
 
-  @asked.push(Asked { watches })
+  @asked.push(Asked { watches, superseded })
+}
+
+// A correction that's watched again is undone as soon as the latest proof has one of its errors.
+fn Model.revive(edit self) {
+  for edit asked in @asked {
+    if asked.is_resumed
+        and asked.watches.any(watch => watch.is_error(@shown[Int(watch.language)][watch.slot])) {
+      asked.is_resumed = false
+      asked.status = :undone
+    }
+  }
 }
 
 fn Model.send(edit self) {
@@ -139,6 +172,7 @@ fn Model.send(edit self) {
     for edit watch in asked.watches {
       if @shown[Int(watch.language)][watch.slot] == watch.wanted { watch.was_seen = true }
       value = @draft[Int(watch.language)][watch.slot]
+      if watch.asks_nothing and not watch.is_error(value) { continue }
       if value != watch.original { is_untouched = false }
       if value == watch.wanted { continue }
       _ = failing.add(watch.language)
@@ -161,13 +195,20 @@ fn Model.send(edit self) {
   }
 
   @shown = @draft
+  @revive()
 }
 
 fn Model.unrequested(self, language: Language) -> List<Change> {
   agreed = @agreed[Int(language)]
   shown = @shown[Int(language)]
   is_changed = orders[0].any(slot => {
-    shown[slot] != agreed[slot] and not @asked.any(asked => asked.has_any([slot]))
+    is_undone = @asked.any(asked => {
+      asked.is_open() and asked.watches.any(watch => {
+        watch.language == language and watch.slot == slot and watch.is_error(shown[slot])
+      })
+    })
+
+    shown[slot] != agreed[slot] and not is_undone and not @asked.any(asked => asked.has_any([slot]))
   })
 
   if is_changed {
@@ -191,7 +232,10 @@ fn take_step(edit leaflet: Leaflet, edit model: Model, step: Step) {
     :set(language, slot, value) => model.draft[Int(language)][slot] = value
     :exchange(language, one, other) => model.draft[Int(language)].swap(one, other)
     :apply_all => for asked in model.asked.filter(asked => asked.is_open()) {
-      for watch in asked.watches { model.draft[Int(watch.language)][watch.slot] = watch.wanted }
+      for watch in asked.watches {
+        edit value = model.draft[Int(watch.language)][watch.slot]
+        if not watch.asks_nothing or watch.is_error(value) { value = watch.wanted }
+      }
     }
     :send => {
       model.send()
@@ -207,6 +251,8 @@ fn take_step(edit leaflet: Leaflet, edit model: Model, step: Step) {
     :withdraw => {
       at = model.asked.find_where(asked => asked.is_open()) else return
       model.asked[at].status = :withdrawn
+      for earlier in copy model.asked[at].superseded { model.asked[earlier].is_resumed = true }
+      model.revive()
       leaflet.withdraw(at + 1)
     }
   }
@@ -216,6 +262,21 @@ test "price corrections agree with a model, whatever each edition's order" (
   order: [Order; 3],
   steps: List<Step>,
 ) {
+  expect_model_agrees(order, steps)
+}
+
+// Drawn steps seldom get this far by themselves.
+test "so they do once a correction has superseded another" (
+  order: [Order; 3],
+  rows: [[Amount?; 3]; 2],
+  between: List<Step>,
+  after: List<Step>,
+) {
+  superseding: List<Step> = [:ask(:de, rows[0]), :apply_all, :send, :ask(:fr, rows[1])]
+  expect_model_agrees(order, superseding + between + [Step.withdraw] + after)
+}
+
+fn expect_model_agrees(order: [Order; 3], steps: [Step]) {
   var leaflet = Leaflet(), model = Model { order }
   _ = leaflet.add_round(model.proof())
 
