@@ -6,7 +6,6 @@
 - **What is a price?** The spec doesn't say, so prices are recognized by how they're written. The date 12.01 counts as one, so its correction has to be withdrawn if the other editions don't follow. "4⁹⁵" and "1.299,00" don't count, so their correction closes in one language. "1 299.–" with an ordinary or a no-break space is read as 299.00, since "iPhone 15 799.–" looks the same. The retailer's own rules for writing prices would settle it.
 - **Which price of a translation is meant?** The files don't say, so prices are paired by their amounts: those of the first or last approved texts, or else the present ones. Where amounts can't tell, the editions are taken to have the same order, and in a translation that doesn't, the wrong price is followed. That's so for equal prices, for several that all differ between the editions, and for a row that only exchanges prices which another edition has in the requested order already. A label for each price in the designers' file would settle it.
 - **May a price be accepted where a designer has rebuilt the sentence unasked?** If its amount is right but its words or its position have moved, its correction stays open or opens again, and has to be withdrawn. The alternative is to let `accept` close it once every edition has the amount.
-- **Should withdrawing a correction bring back the one that it superseded?** It doesn't, so the earlier error would be listed as an unrequested change, and not as undone.
 - **Is a correction undone if only part of its error is back?** One row that mends two words is "applied differently" when one of them returns, and can then be accepted. Only the whole error makes it undone.
 
 ## Rules that must always hold
@@ -16,6 +15,7 @@
 4. Any change to an approved box's text removes its approval. Moving the box doesn't.
 5. A change that nobody requested stays on the checklist until it's taken back or someone approves it.
 6. No round is forgotten. A command that's refused or interrupted leaves the leaflet as it was.
+7. Withdrawing one correction never stops another's error from being caught.
 
 ## Other rules
 - Each edition of a box is approved by itself. A new request doesn't remove an approval, and changing the text back doesn't restore one.
@@ -38,7 +38,9 @@
 - Words added right beside a correction make it "applied differently", since they may be left over from it. Those that stood there already don't.
 - A request for the same result as an open correction repeats it. Any other request at its place is refused until it's accepted or withdrawn.
 - A row that was filed before, is no longer open and matches the text again is refused without `--anew`. If one of its two corrections is open and the other withdrawn, it's a repeat, and `--anew` asks for the withdrawn one again.
-- A correction that supersedes another is undone if the earlier error comes back, at any of that one's prices. If it's withdrawn, the earlier one stays superseded, and its error would be listed as an unrequested change.
+- A correction that supersedes another is undone if the earlier error comes back, at any of that one's prices.
+- Once a correction is withdrawn, those that it superseded are watched again, for all the errors that they watched before. Each stays superseded until the latest proof shows such an error at its place, at the withdrawal or later, even with other words beside it. It's then undone under its own number, isn't also listed as not requested, and is followed like any other. Any other change there is listed as not requested.
+- A new request supersedes a correction that's watched again, and takes over the watch for its errors. It doesn't ask for that one's other prices, nor settle an unrequested change among its other words.
 - An unrequested change is quoted from the first or last approved text and from the latest one, so its line may take in a correction beside it. The words or amounts of a superseded correction count as approved, and words that never stood together are quoted apart, joined by +.
 - What was changed for a withdrawn correction counts as not requested.
 - A command with several rows, boxes or numbers does all of them or none.

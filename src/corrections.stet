@@ -7,7 +7,8 @@ import ./requests { Request }
 import ./tokens
 import ./tracking { Layer, Piece, Reading }
 
-// A closed correction is still watched, and may open again. One that has ended is not.
+// A closed correction is still watched, and may open again. One that has ended is not, unless the
+// one that superseded it has been withdrawn.
 pub type Stage = open | closed | ended
 
 pub table Status | label: Str                          | stage: Stage {
@@ -72,7 +73,14 @@ pub type Correction {
 // Says whether the box is in the latest round, and the correction's places have what was requested.
 pub spec fn is_shown(correction: Correction, edition: Edition) -> Bool {
   tracked = if correction.kind is :wording { edition.wording } else { edition.prices }
-  places = tracked.pieces.filter(piece => piece.mark?.number == correction.number)
+
+  // A lookout asks for nothing, but it mustn't show an error.
+  places = tracked.pieces.filter(piece => {
+    piece.mark is some(mark)
+      and mark.number == correction.number
+      and (mark.duty is :active or piece.reading() == :reverted)
+  })
+
   edition.appearance is not none
     and places.size > 0
     and (every piece in places {
@@ -156,22 +164,23 @@ pub fn Correction.withdraw(edit self, edit product: Product, round: Int) {
     }
   }
 
-  @remove_marks(edit product, is_done: false)
+  for language in @languages() { product.edition(language).withdraw(@number) }
   @set_status(:withdrawn, round)
 }
 
 // Gives up its place to a later correction.
 pub fn Correction.supersede(edit self, edit product: Product, round: Int) {
-  require @status.stage is :closed
+  require @status.stage is :closed or @status is :superseded
 
-  @remove_marks(edit product, is_done: true)
+  for language in @languages() { product.edition(language).supersede(@number) }
   @set_status(:superseded, round)
 }
 
-fn Correction.remove_marks(self, edit product: Product, is_done: Bool) {
-  for language in @languages() {
-    product.edition(language).remove_marks(@kind.layer(), @number, is_done)
-  }
+// Follows a superseded correction again, now that one of its errors is back.
+pub fn Correction.revive(edit self, edit product: Product, round: Int) {
+  if @status is not :superseded { return }
+  for language in @languages() { product.edition(language).activate(@number) }
+  @set_status(:undone, round)
 }
 
 // Agrees to the designer's own solution.

@@ -127,11 +127,24 @@ pub fn Edition.add_mark(edit self, layer: Layer, number: Int, change: Edit) {
   @note_sites()
 }
 
-pub fn Edition.remove_marks(edit self, layer: Layer, number: Int, is_done: Bool) {
-  match layer {
-    :wording => @wording.remove_marks(number, is_done)
-    :prices => @prices.remove_marks(number, is_done)
-  }
+pub fn Edition.supersede(edit self, number: Int) {
+  @wording.supersede(number)
+  @prices.supersede(number)
+}
+
+pub fn Edition.withdraw(edit self, number: Int) {
+  @wording.withdraw(number)
+  @prices.withdraw(number)
+}
+
+// The corrections that are only watched for errors, where the latest round shows one.
+pub fn Edition.relapses(self) -> List<Int> {
+  if @appearance is none { [] } else { @wording.relapses() + @prices.relapses() }
+}
+
+pub fn Edition.activate(edit self, number: Int) {
+  @wording.activate(number)
+  @prices.activate(number)
 }
 
 // Follows a correction of prices at these edits' places from now on.

@@ -23,7 +23,7 @@ pub fn find_strays(prices: TrackedText, wording: TrackedText, versions: [Version
   spans = prices.spans()
   if spans.is_empty() { return [false] }
   latest = layout_of(wording.pieces)
-  resized = spans.filter(span => span.mark.is_resized())
+  resized = spans.filter(span => span.mark.duty is :active and span.mark.is_resized())
   var layouts = Map<Size, Layout>(), strays: List<Bool> = [false]
   for span in spans {
     var is_stray = false
@@ -113,7 +113,7 @@ fn layout_in(version: Version) -> Layout {
 fn layout_of(pieces: [Piece]) -> Layout {
   var layout = Layout {}
   for piece in pieces {
-    mark = piece.mark else {
+    mark = piece.active_mark() else {
       for token in piece.shown { layout.add(token, is_placed: true) }
       continue
     }

@@ -142,6 +142,7 @@ pub fn Leaflet.add_round(edit self, proof: Proof) -> Bool {
   }
 
   for name, edit product in @products { product.take_proof(name, @round, proof) }
+  for name in @products.keys() { @revive_in(name) }
 
   for edit correction in @corrections {
     correction.judge(@products[correction.request.box], @round)
@@ -245,7 +246,13 @@ fn Leaflet.file_edit(edit self, request: Request, layer: Layer, change: Edit) ->
     tracked = product.edition(language).tracked(layer)
     edits = edits_in(product, language, request.language, layer, change)
     for here in edits { superseded.extend(@closed_under(here, tracked)) }
-    changes.push((language, edits.map(here => tracked.widen(here))))
+    changes.push((language, edits))
+  }
+
+  // An earlier correction gives way in every edition, so its order no longer keeps it apart.
+  for edit (language, edits) in changes {
+    tracked = product.edition(language).tracked(layer)
+    edits = edits.map(here => tracked.widen(here.unordered(superseded)))
   }
 
   for number in superseded {
@@ -327,6 +334,15 @@ fn Leaflet.closed_under(self, change: Edit, tracked: TrackedText) -> List<Int> {
 pub fn Leaflet.withdraw(edit self, number: Int) {
   box = copy @correction(number).request.box
   @corrections[number - 1].withdraw(edit @products[box], @round)
+  @revive_in(box)
+}
+
+fn Leaflet.revive_in(edit self, box: Str) {
+  for language in Language.all {
+    for number in @products[box].edition(language).relapses() {
+      @corrections[number - 1].revive(edit @products[box], @round)
+    }
+  }
 }
 
 pub fn Leaflet.accept(edit self, number: Int) {

@@ -418,20 +418,37 @@ test "an error is caught after any later correction has been withdrawn" (
   leaflet.ask_everywhere(first, corrected)
   leaflet.undergo(:proof(corrected, corrected, corrected))
   count = leaflet.corrections.size
+
+  // A row's words may be the same before and after, if only a number became a price.
+  var undisturbed = copy leaflet
+  undisturbed.undergo(:proof(first, first, first))
+  caught = undisturbed.corrections.filter(each => each.status is :undone).map(each => each.number)
   leaflet.ask_everywhere(corrected, later)
   if between is some(words) and words != later { leaflet.undergo(:proof(words, words, words)) }
   leaflet.undergo(:proof(corrected, corrected, corrected))
+
+  // Where words or prices repeat, a garbled proof can make a correction lose its place before
+  // anything is withdrawn. A right proof may then leave it open.
+  is_traceable = between is none or leaflet.corrections.all(each => {
+    if each.number <= count { not each.is_open() } else { each.status is :missed }
+  })
+
   for number in count + 1..=leaflet.corrections.size {
     if leaflet.correction(number).is_open() { leaflet.withdraw(number) }
   }
 
   if leaflet.corrections[count..].any(each => each.status is not :withdrawn) { return }
-  expect leaflet.corrections.all(each => not each.is_open()) and leaflet.is_clean()
-  for (words, status) in [(first, Status.undone), (corrected, Status.applied)] {
-    leaflet.undergo(:proof(words, words, words))
-    expect leaflet.corrections[..count].all(each => each.status == status)
-    expect leaflet.is_clean()
+
+  if is_traceable {
+    expect leaflet.corrections.all(each => not each.is_open()) and leaflet.is_clean()
   }
+
+  leaflet.undergo(:proof(first, first, first))
+  expect caught.all(number => leaflet.correction(number).is_open())
+  if not is_traceable { return }
+  expect caught.all(number => leaflet.correction(number).status is :undone) and leaflet.is_clean()
+  leaflet.undergo(:proof(corrected, corrected, corrected))
+  expect caught.all(number => leaflet.correction(number).status is :applied) and leaflet.is_clean()
 }
 
 test "prices that are just as requested aren't taken for ones that were dropped earlier" {
@@ -636,8 +653,8 @@ fn Leaflet.undergo(edit self, event: Event) {
         anew: true,
       )
     }
-    :accept(number) => @accept(number)
-    :withdraw(number) => @withdraw(number)
+    :accept(number) => @accept(Int(number) % (@corrections.size + 1))
+    :withdraw(number) => @withdraw(Int(number) % (@corrections.size + 1))
     :approve => _ = @approve(Selection { page: 1 }, may_differ: true)
   }
 }

@@ -1005,6 +1005,116 @@ test "a withdrawal has the superseded correction watched again" with scenarios {
   })
 }
 
+// Has the German milk's name corrected by each row in turn, and shown as the text beside it.
+fn correct_milk(steps: [(Str, Str)]) {
+  for (row, text) in steps {
+    _ = output(request("milk;de;{row}"))
+    _ = prove_with([("Milch", text)])
+  }
+}
+
+fn statuses() -> List<Text> {
+  output("corrections")
+    .lines()
+    .filter(line => line.starts_with("#"))
+    .map(line => copy (line.cut_last(':').1 else "").trim())
+}
+
+test "each withdrawal goes one correction back, with all the errors that it watched"
+    with scenarios {
+  with_leaflet(() => {
+    correct_milk([("Milch;Rahm", "Rahm"), ("Rahm;Butter", "Butter"), ("Butter;Käse", "Butter")])
+    _ = output("withdraw 3")
+    _ = prove_with([])
+    expect statuses() == ["superseded", "undone", "withdrawn"]
+    _ = output("withdraw 2")
+    expect statuses() == ["undone", "withdrawn", "withdrawn"]
+  })
+}
+
+test "corrections that were superseded together are each watched at their own place"
+    with scenarios {
+  with_leaflet(() => {
+    correct_milk([("Milch;Rahm\nmilk;de;1 l;2 l", "Rahm")])
+    _ = prove_with([("Milch 1 l", "Rahm 2 l")])
+    _ = output(request("milk;de;Rahm 2 l;Butter 250 g"))
+    _ = prove_with([("Milch 1 l", "Butter 200 g")])
+    _ = output("withdraw 3")
+    expect unrequested_on(2) == [`DE: "Rahm 2 l 1.60" → "Butter 200 g 1.60"`]
+    _ = output("approve milk")
+    _ = prove_with([("Milch 1 l", "Butter 1 g"), ("1.60", "1.60 Milch")])
+    expect statuses() == ["superseded", "undone", "withdrawn"]
+    _ = prove_with([("Milch 1 l", "Milch 2 g")])
+    expect statuses() == ["undone", "applied", "withdrawn"]
+  })
+}
+
+test "words that were approved beside it don't hide an error that's watched again" with scenarios {
+  with_leaflet(() => {
+    correct_milk([("Milch;Rahm", "Rahm"), ("Rahm;Bio Butter", each("Bio Rahm", "Bio Käse"))])
+    _ = output("withdraw 2")
+    _ = output("approve milk")
+    _ = prove_with([("Milch", "Bio Milch")])
+    expect statuses() == ["undone", "withdrawn"] and unrequested_on(2) == []
+    _ = prove_with([("Milch", "Bio Rahm")])
+    expect statuses() == ["applied", "withdrawn"] and unrequested_on(2) == []
+  })
+}
+
+test "other words, part of the error or a missing box leave a correction superseded"
+    with scenarios {
+  with_leaflet(() => {
+    (wanted, other) = each(("Frische Vollmilch", "Frische Milch"), ("Bio-Milch", "Demeter Milch"))
+    correct_milk([("Milch;{wanted}", wanted), ("{wanted};Rahm", other)])
+    _ = output("withdraw 2")
+    expect statuses() == ["superseded", "withdrawn"] and unrequested_on(2).size == 1
+    _ = prove_with([("2;milk;de;Milch 1 l 1.60", "")])
+    expect statuses() == ["superseded", "withdrawn"]
+    _ = prove_with([])
+    expect statuses() == ["undone", "withdrawn"]
+  })
+}
+
+test "a solution that was accepted still is once its correction is followed again" with scenarios {
+  with_leaflet(() => {
+    correct_milk([("Milch;Rahm", "Sahne")])
+    _ = output("accept 1")
+    correct_milk([("Sahne;Butter", "Milch")])
+    _ = output("withdraw 2")
+    _ = prove_with([("Milch", "Sahne")])
+    expect statuses() == ["applied differently, and accepted", "withdrawn"]
+  })
+}
+
+test "a new request takes over the watch, and doesn't settle a change beside it" with scenarios {
+  with_leaflet(() => {
+    correct_milk([
+      ("Milch;Frische Vollmilch", "Frische Vollmilch"),
+      ("Vollmilch;Rahm", "Frische Sahne"),
+    ])
+    _ = output("withdraw 2")
+    correct_milk([("Frische;Haltbare", "Haltbare Sahne")])
+    expect statuses() == ["superseded", "withdrawn", "applied"]
+    expect unrequested_on(2) == [`DE: "Frische Vollmilch 1" → "Haltbare Sahne 1"`]
+    _ = output("approve milk")
+    _ = prove_with([])
+    expect statuses() == ["superseded", "withdrawn", "undone"] and unrequested_on(2) == []
+  })
+}
+
+test "a price is watched again at its own place, though the later correction had moved"
+    with scenarios {
+  with_leaflet(() => {
+    _ = prove_apples("4.95 je 0.50", "4.95 je 0.50")
+    _ = output(request("apples;it;4.95 je 0.50;4.95 je"))
+    _ = prove_apples("4.95 je", "4.95 je")
+    _ = output(request("apples;de;je;je 0.40\napples;fr;4.95;0.40 ou 4.95"))
+    _ = output("withdraw 3 4 5")
+    _ = prove_apples("4.95 je", "4.95 je 0.50")
+    expect statuses()[1] == "undone"
+  })
+}
+
 test "changing part of an earlier correction keeps the rest of it watched" with scenarios {
   with_leaflet(() => {
     _ = output(request("milk;de;Milch;Frische Vollmilch"))

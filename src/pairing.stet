@@ -95,10 +95,11 @@ pub fn carry_over(change: Edit, ours: Edition, theirs: Edition) -> List<Edit> {
 
 fn prices_of(edition: Edition, is_as_agreed: Bool) -> List<Price> {
   edition.prices.pieces.flat_map(piece => {
-    agreed = piece.mark?.wanted else piece.expected
+    mark = piece.active_mark()
+    agreed = mark?.wanted else piece.expected
     known = if is_as_agreed and agreed.size == piece.shown.size { agreed } else { piece.shown }
     List.filled_by(known.size, at => {
-      Price { shown: piece.shown[at], agreed: known[at], correction: piece.mark?.number }
+      Price { shown: piece.shown[at], agreed: known[at], correction: mark?.number }
     })
   })
 }

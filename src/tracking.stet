@@ -28,7 +28,18 @@ pub data Edit {
   // edition lacks the prices, and so has their places at one point.
   follows: List<Int> = [],
   precedes: List<Int> = [],
+
+  // These are set when it's widened over other marks.
+  replaced: List<Piece> = [],
+  holds_change: Bool = false,
 }
+
+// A mark that isn't active is a lookout. It asks for nothing and only watches for errors, so its
+// place is otherwise like unmarked text.
+pub type Duty =
+  | active
+  | resumed    // The correction that superseded it was withdrawn. An error makes it active again.
+  | inherited  // Its correction only took over the watch there.
 
 pub data Mark {
   number: Int,  // The correction that it belongs to.
@@ -40,6 +51,9 @@ pub data Mark {
   was_applied: Bool = false,  // In any earlier round.
   site: Site? = none,
   is_stray: Bool = false,  // The words around its prices say that they're other ones.
+  duty: Duty = :active,
+  earlier: Size? = none,       // The pieces whose place it took, as an index of `replaced`.
+  holds_change: Bool = false,  // It was widened over a change that nobody has agreed to.
 }
 
 // Where a mark's prices were last known to be: in which of the edition's versions, and at which
@@ -55,7 +69,14 @@ pub type Reading = requested | accepted | unchanged | reverted | different
 // Where a mark is in the text.
 pub data Span { mark: Mark, start: Size, end: Size }
 
-pub type TrackedText { layer: Layer, pub readonly pieces: List<Piece> }
+pub type TrackedText {
+  layer: Layer,
+  pub readonly pieces: List<Piece>,
+
+  // What each superseding mark's place was made of before, in case it's withdrawn. These aren't in
+  // the marks themselves, since the file can only nest so deep.
+  replaced: List<List<Piece>> = [],
+}
   // Marks come and go, but only a new version changes what the pieces show.
   claim every method except [follow] {
     @pieces.flat_map(piece => piece.shown) == (old @pieces).flat_map(piece => piece.shown)
@@ -64,8 +85,19 @@ pub type TrackedText { layer: Layer, pub readonly pieces: List<Piece> }
 pub TrackedText is Bytes
 
 pub fn TrackedText.new(layer: Layer, text: [Token]) -> TrackedText {
-  TrackedText { layer, pieces: [Piece { shown: text, expected: text }] }
+  TrackedText { layer, pieces: [unmarked(text)] }
 }
+
+fn unmarked(text: [Token]) -> Piece { Piece { shown: text, expected: text } }
+
+pub fn Piece.active_mark(self) -> read Mark? {
+  if @mark is some(mark) and mark.duty is :active { mark } else { none }
+}
+
+fn Piece.is_lookout(self) -> Bool { @mark is some(mark) and mark.duty is not :active }
+
+// A lookout only counts as one of its correction's places while it shows an error.
+fn Piece.counts(self) -> Bool { not @is_lookout() or @reading() == :reverted }
 
 pub fn TrackedText.text(self) -> List<Token> { @pieces.flat_map(piece => piece.shown) }
 
@@ -81,7 +113,10 @@ pub fn TrackedText.expected(self) -> List<Token> {
 // A correction answers for what its place shows, but not for a change that it can't see, such as
 // another kind of space.
 fn Piece.is_excused(self) -> Bool {
-  @mark is some(mark) and not mark.comparison.equates_all(@shown, @expected)
+  @mark is some(mark)
+    and @counts()
+    and not mark.holds_change
+    and not mark.comparison.equates_all(@shown, @expected)
 }
 
 // Returns the range of `agreed` that stands for this range of `expected`. It takes in the whole of
@@ -129,28 +164,75 @@ pub fn TrackedText.follow(edit self, text: [Token]) {
   }
 
   proof flat_map_same(@pieces, piece => piece.shown, parts, part => part)
+  @narrow_lookouts()
+}
+
+// Words that were added beside a lookout can be approved, so they mustn't hide an error from it.
+fn TrackedText.narrow_lookouts(edit self) {
+  for at in 0..@pieces.size {
+    piece = @pieces[at]
+    if not piece.is_lookout() or piece.reading() != :different { continue }
+    if piece.narrowed(@layer) is some(parts) { @pieces = spliced(@pieces, at, parts) }
+  }
+}
+
+// Finds one of a mark's readings among other words, and returns the piece in three parts.
+fn Piece.narrowed(self, layer: Layer) -> List<Piece>? {
+  claim if result is some(parts) { parts.flat_map(part => part.shown) == @shown }
+
+  mark = try @mark
+  readings = try Readings.of(mark.readings().filter(reading => not reading.is_empty()))
+  beside = unmarked([]).pattern(layer)
+  within = Pattern { readings, role: :modest, comparison: mark.comparison }
+  shown = alignment.cut(@shown, [beside, within, beside])
+  parts = @divided([unmarked([]), self, unmarked([])], shown, layer)
+  if shown[1].is_empty() or parts[1].reading() == :different { none } else { parts }
+}
+
+// Gives each of these parts its share of what a piece shows, and of what it's expected to say.
+fn Piece.divided(self, parts: [Piece], shown: [List<Token>], layer: Layer) -> List<Piece> {
+  require parts.size == shown.size
+  claim result.flat_map(part => part.shown) == shown.flat_map(part => part)
+
+  var pieces = List.filled_by(parts.size, at => Piece { ..parts[at], shown: shown[at] })
+  for at, expected in cut_along(@expected, pieces, layer) { pieces[at].expected = expected }
+  pieces
+}
+
+fn cut_along(text: [Token], pieces: [Piece], layer: Layer) -> List<List<Token>> {
+  claim result.size == pieces.size and result.flat_map(part => part) == text
+
+  sizes: List<Size> = pieces.map(piece => piece.shown.size)
+  if text == pieces.flat_map(piece => piece.shown)
+      or (layer is :prices and sizes.sum() == text.size) {
+    return alignment.cut_in_place(text, sizes)
+  }
+
+  alignment.cut(text, pieces.map(piece => piece.pattern(layer)))
 }
 
 // While a box has as many prices as before, each is taken to be where it was. To go by the amounts
 // would be to find the new price wherever it was put. Returns the pieces' sizes in that case.
 fn TrackedText.sizes_in_place(self, text: [Token]) -> List<Size>? {
   if @layer is :wording { return none }
-  as_requested = @pieces.map(piece => piece.mark?.wanted else piece.shown)
+  as_requested = @pieces.map(piece => piece.active_mark()?.wanted else piece.shown)
   if as_requested.flat_map(part => part) == text { return as_requested.map(part => part.size) }
   if @pieces.any(piece => piece.awaits_other_size()) { return none }
-  expected: List<Size> = @pieces.map(piece => piece.mark?.wanted.size else piece.expected.size)
+  expected: List<Size> =
+    @pieces.map(piece => piece.active_mark()?.wanted.size else piece.expected.size)
   if expected.sum() == text.size { return expected }
 
   // A place that shows something unknown may not have been found rightly, and one that gained or
   // lost prices may have gone back.
-  if @pieces.any(piece => piece.reading() is some(:different) or piece.is_resized()) { return none }
+  active = @pieces.filter(piece => not piece.is_lookout())
+  if active.any(piece => piece.reading() is some(:different) or piece.is_resized()) { return none }
   shown: List<Size> = @pieces.map(piece => piece.shown.size)
   if shown.sum() == text.size { shown } else { none }
 }
 
 pub fn Mark.is_resized(self) -> Bool { @wanted.size != @original.size }
 
-fn Piece.is_resized(self) -> Bool { @mark is some(mark) and mark.is_resized() }
+fn Piece.is_resized(self) -> Bool { @active_mark() is some(mark) and mark.is_resized() }
 
 fn Piece.awaits_other_size(self) -> Bool { @is_resized() and @mark?.wanted.size != @shown.size }
 
@@ -160,8 +242,9 @@ pub fn TrackedText.note_sites(edit self, version: Size) {
   var start = 0
   for edit piece in @pieces {
     end = start + piece.shown.size
-    is_recognized = piece.reading() is not some(:different)
-    if edit piece.mark is some(mark) and is_recognized and not mark.is_stray {
+    is_found = piece.is_lookout()
+      or (piece.reading() is not some(:different) and piece.mark?.is_stray == false)
+    if edit piece.mark is some(mark) and is_found {
       is_awaited = start == end and mark.is_lacked()
       mark.site = if is_awaited { none } else { Site { version, start, end } }
     }
@@ -179,7 +262,10 @@ pub fn TrackedText.set_strays(edit self, strays: [Bool]) {
 
 // Takes the text as it stands to be what's expected from now on.
 pub fn TrackedText.settle(edit self) {
-  for edit piece in @pieces { piece.expected = piece.shown }
+  for edit piece in @pieces {
+    piece.expected = piece.shown
+    if edit piece.mark is some(mark) { mark.holds_change = false }
+  }
 }
 
 fn Piece.pattern(self, layer: Layer) -> Pattern {
@@ -190,14 +276,20 @@ fn Piece.pattern(self, layer: Layer) -> Pattern {
   }
 
   role = mark.role(layer)
-  var readings: List<List<Token>> = [mark.wanted, mark.original]
-  if mark.accepted is some(accepted) { readings.push(accepted) }
-  if mark.without_space() is some(words) { readings.push(words) }
-  readings += mark.other_errors
+  var readings = mark.readings()
 
   // If the old price stands beside the new one, nothing says that the new one has taken its place.
   if role is :modest { readings.push(readings.remove(0)) }
+  if @is_lookout() and not readings.has(@shown) { readings.push(@shown) }
   Pattern { readings, role, comparison: mark.comparison }
+}
+
+// All that its place is known to say, beginning with what's wanted.
+fn Mark.readings(self) -> List<List<Token>> {
+  var readings: List<List<Token>> = [@wanted, @original]
+  if @accepted is some(accepted) { readings.push(accepted) }
+  if @without_space() is some(words) { readings.push(words) }
+  readings + @other_errors
 }
 
 // A word beside a correction may be left over from it, but a price beside a price is another one.
@@ -235,7 +327,7 @@ pub fn Piece.reading(self) -> Reading? {
 
 // Returns a correction's pieces, in the text's order.
 pub fn TrackedText.pieces_of(self, number: Int) -> List<Piece> {
-  pieces = @pieces.filter(piece => piece.belongs_to(number))
+  pieces = @pieces.filter(piece => piece.belongs_to(number) and piece.counts())
   if pieces.is_empty() { panic("a correction that's followed has a mark") }
   pieces
 }
@@ -268,14 +360,56 @@ fn Piece.belongs_to(self, number: Int) -> Bool { @mark is some(mark) and mark.nu
 // Agrees to what a correction's place shows now.
 pub fn TrackedText.accept(edit self, number: Int) {
   for edit piece in @pieces {
-    if edit piece.mark is some(mark) and mark.number == number { mark.accepted = piece.shown }
+    if edit piece.mark is some(mark) and mark.number == number {
+      mark.accepted = piece.shown
+      mark.holds_change = false
+    }
   }
 }
 
-// Unless it `is_done`, whatever was changed in the correction's places now counts as not requested.
-pub fn TrackedText.remove_marks(edit self, number: Int, is_done: Bool) {
+// Removes a correction's marks. What its places show is agreed, as far as it had asked for that.
+pub fn TrackedText.supersede(edit self, number: Int) {
   while @pieces.find_where(piece => piece.belongs_to(number)) is some(at) {
-    @pieces = without_mark(@pieces, at, is_done)
+    @pieces = without_mark(@pieces, at, is_done: @pieces[at].active_mark()?.holds_change == false)
+  }
+}
+
+// Gives a correction's places back to the marks that it superseded, as lookouts. Whatever was
+// changed there now counts as not requested.
+pub fn TrackedText.withdraw(edit self, number: Int) {
+  while @pieces.find_where(piece => piece.belongs_to(number)) is some(at) {
+    piece = @pieces[at]
+    if piece.mark?.earlier is some(index) {
+      parts = @replaced[index].map(part => part.resumed())
+      shown = cut_along(piece.shown, parts, @layer)
+      @pieces = spliced(@pieces, at, piece.divided(parts, shown, @layer))
+    } else {
+      @pieces = without_mark(@pieces, at, is_done: false)
+    }
+  }
+
+  @narrow_lookouts()
+}
+
+// It had been applied, since only a closed correction is superseded.
+fn Piece.resumed(self) -> Piece {
+  mark = @mark else return self
+  duty = if mark.duty is :active { Duty.resumed } else { mark.duty }
+  Piece { ..self, mark: Mark { ..mark, duty, was_applied: true, holds_change: false } }
+}
+
+// The corrections for which a lookout shows an error.
+pub fn TrackedText.relapses(self) -> List<Int> {
+  @pieces
+    .filter(piece => piece.is_lookout() and piece.counts())
+    .filter_map(piece => piece.mark?.number)
+}
+
+pub fn TrackedText.activate(edit self, number: Int) {
+  for edit piece in @pieces {
+    if edit piece.mark is some(mark) and mark.number == number and mark.duty is :resumed {
+      mark.duty = :active
+    }
   }
 }
 
@@ -283,34 +417,54 @@ pub fn TrackedText.remove_marks(edit self, number: Int, is_done: Bool) {
 fn without_mark(pieces: [Piece], at: Size, is_done: Bool) -> List<Piece> {
   claim result.flat_map(piece => piece.shown) == pieces.flat_map(piece => piece.shown)
 
-  three = pieces[at - 1..at + 2]
-  marked = pieces[at]
-  joined = Piece {
-    shown: three.flat_map(piece => piece.shown),
-    expected: three[0].expected
-      + (if is_done { marked.shown } else { marked.expected })
-      + three[2].expected,
-  }
-
-  pieces[..at - 1] + [joined] + pieces[at + 2..]
+  Piece { shown, expected, .. } = pieces[at]
+  spliced(pieces, at, [Piece { shown, expected: if is_done { shown } else { expected } }])
 }
 
-// Has the correction `heir` watch those of a closed one's places that its own edits leave alone.
+// Puts `parts` in place of a marked piece. The first and the last of them join its neighbors.
+fn spliced(pieces: [Piece], at: Size, parts: [Piece]) -> List<Piece> {
+  proved require parts.flat_map(part => part.shown) == pieces[at].shown
+  claim result.flat_map(piece => piece.shown) == pieces.flat_map(piece => piece.shown)
+
+  joined(joined(pieces[..at], parts), pieces[at + 1..])
+}
+
+// Makes one piece of the two unmarked ones where the lists meet.
+fn joined(before: [Piece], after: [Piece]) -> List<Piece> {
+  claim result.flat_map(piece => piece.shown)
+    == before.flat_map(piece => piece.shown) + after.flat_map(piece => piece.shown)
+
+  last = before[before.size - 1]
+  seam = Piece { shown: last.shown + after[0].shown, expected: last.expected + after[0].expected }
+  before[..before.size - 1] + [seam] + after[1..]
+}
+
+// Has the correction `heir` watch those of an earlier one's places that its own edits leave alone.
 pub fn TrackedText.hand_over(edit self, number: Int, heir: Int, changes: [Edit]) {
   var start = 0
   for edit piece in @pieces {
     end = start + piece.shown.size
-    if edit piece.mark is some(mark)
-        and mark.number == number
-        and not changes.any(change => change.overlaps(heir, start, end)) {
-      mark.number = heir
-      if mark.original != piece.shown { mark.other_errors.push(mark.original) }
-      mark.original = piece.shown
-      piece.expected = piece.shown
+    if piece.belongs_to(number) and not changes.any(change => change.overlaps(heir, start, end)) {
+      @replaced.push([unmarked([]), piece, unmarked([])])
+      piece.pass_to(heir, earlier: @replaced.size - 1)
     }
 
     start = end
   }
+}
+
+fn Piece.pass_to(edit self, heir: Int, earlier: Size) {
+  edit mark = @mark else return
+  mark.number = heir
+  mark.earlier = earlier
+  if mark.duty is not :active {
+    mark.duty = :inherited
+    return
+  }
+
+  if mark.original != @shown { mark.other_errors.push(mark.original) }
+  mark.original = @shown
+  if not mark.holds_change { @expected = @shown }
 }
 
 pub fn TrackedText.spans(self) -> List<Span> {
@@ -324,11 +478,12 @@ pub fn TrackedText.spans(self) -> List<Span> {
   spans
 }
 
-// The marks whose places show neither what was requested nor what was accepted.
+// The active marks whose places show neither what was requested nor what was accepted.
 pub fn TrackedText.open_spans(self) -> List<Span> {
   var open = List<Span>()
   for index, span in @spans() {
-    if @pieces[2 * index + 1].reading() is not some(:requested | :accepted) { open.push(span) }
+    is_closed = @pieces[2 * index + 1].reading() is some(:requested | :accepted)
+    if span.mark.duty is :active and not is_closed { open.push(span) }
   }
 
   open
@@ -346,6 +501,14 @@ fn Edit.overlaps(self, number: Int, start: Int, end: Int) -> Bool {
   (start < @end and @start < end) or (start == @start and end == @end and not is_ordered)
 }
 
+pub fn Edit.unordered(self, numbers: Set<Int>) -> Edit {
+  Edit {
+    ..self,
+    follows: @follows.filter(number => not numbers.has(number)),
+    precedes: @precedes.filter(number => not numbers.has(number)),
+  }
+}
+
 // Widens an edit over the marks that it overlaps, so that it can take over the watch for their
 // errors.
 pub fn TrackedText.widen(self, change: Edit) -> Edit {
@@ -356,27 +519,76 @@ pub fn TrackedText.widen(self, change: Edit) -> Edit {
   before = text[start..change.start]
   after = text[change.end..end]
   var other_errors = change.other_errors.map(error => before + error + after)
+  var replaced = List<Piece>(), done = start
   for span in covered {
+    replaced.push(unmarked(text[done..span.start]))
+    replaced.push(Piece { ..unmarked(text[span.start..span.end]), mark: span.mark })
+    done = span.end
     for error in span.mark.other_errors + [span.mark.original] {
       other_errors.push(text[start..span.start] + error + text[span.end..end])
     }
   }
 
-  Edit { ..change, start, end, wanted: before + change.wanted + after, other_errors }
+  if not covered.is_empty() { replaced.push(unmarked(text[done..end])) }
+  wanted = before + change.wanted + after
+  Edit {
+    ..change,
+    start,
+    end,
+    wanted,
+    other_errors,
+    replaced,
+    holds_change: @has_change_beside(change),
+  }
+}
+
+// Says whether an edit leaves out some of a place that it overlaps, where that isn't as agreed.
+fn TrackedText.has_change_beside(self, change: Edit) -> Bool {
+  comparison = if @layer is :wording { Comparison.spelling } else { Comparison.exact }
+  for index, span in @spans() {
+    if not span.overlaps(change) or (span.mark.duty is :active and not span.mark.holds_change) {
+      continue
+    }
+
+    Piece { shown, expected, .. } = @pieces[2 * index + 1]
+    before = shown.first_items(max(change.start - span.start, 0))
+    after = shown.last_items(max(span.end - change.end, 0))
+    if not comparison.equates_all(before, expected.first_items(before.size))
+        or not comparison.equates_all(after, expected.last_items(after.size)) {
+      return true
+    }
+  }
+
+  false
 }
 
 pub fn TrackedText.add_mark(edit self, number: Int, change: Edit) {
   original = copy @text()[change.start..change.end]
   other_errors = change.other_errors.filter(error => error != original)
-  @put_mark(
-    Mark { number, wanted: change.wanted, original, other_errors, comparison: change.comparison },
-    change,
-  )
+  var mark = Mark {
+    number,
+    wanted: change.wanted,
+    original,
+    other_errors,
+    comparison: change.comparison,
+    holds_change: change.holds_change,
+  }
+
+  if not change.replaced.is_empty() {
+    mark.earlier = @replaced.size
+    @replaced.push(change.replaced)
+  }
+
+  @put_mark(mark, change)
 }
 
 // Gives corrections of wording new places.
 pub fn TrackedText.shift_marks(edit self, spans: [Span]) {
-  for span in spans { @remove_marks(span.mark.number, is_done: false) }
+  while @pieces.find_where(piece => spans.any(span => piece.belongs_to(span.mark.number)))
+      is some(at) {
+    @pieces = without_mark(@pieces, at, is_done: false)
+  }
+
   for span in spans { @put_mark(span.mark, span.as_edit()) }
 }
 
@@ -468,8 +680,9 @@ pub fn TrackedText.repeats(self, change: Edit, number: Int) -> Bool {
 // Says whether an edit asks for the same prices as a correction, and takes no other one's place.
 // `parts` are the same edit, price by price.
 pub fn TrackedText.repeats_in_any_order(self, change: Edit, parts: [Edit], number: Int) -> Bool {
-  wanted =
-    @spans().filter(span => @is_moved(span, number, parts)).flat_map(span => span.mark.wanted)
+  wanted = @spans()
+    .filter(span => span.mark.duty is :active and @is_moved(span, number, parts))
+    .flat_map(span => span.mark.wanted)
   tokens.has_amounts(parts.flat_map(part => @widen(part).wanted), wanted.map(price => price.text))
     and tokens.are_same_prices(@after_edit(change), @after_correction(number))
     and @spans().all(span => span.mark.number == number or not span.overlaps_any(parts))
@@ -482,8 +695,19 @@ pub fn TrackedText.move_marks(edit self, number: Int, parts: [Edit]) {
   var edits = parts.map(part => @widen(part))
   for index, span in reverse spans {
     if not is_moved[index] { continue }
-    if not span.overlaps_any(parts) { edits[0].other_errors += span.mark.other_errors }
-    @pieces = without_mark(@pieces, 2 * index + 1, is_done: false)
+    is_vacated = not span.overlaps_any(parts)
+    if is_vacated { edits[0].other_errors += span.mark.other_errors }
+
+    // What it superseded has to be found at the old place if it's withdrawn.
+    if is_vacated and span.mark.earlier is not none {
+      @pieces[2 * index + 1].mark = Mark {
+        ..span.mark,
+        wanted: span.mark.original,
+        duty: :inherited,
+      }
+    } else {
+      @pieces = without_mark(@pieces, 2 * index + 1, is_done: false)
+    }
   }
 
   for each in edits { @add_mark(number, each) }
@@ -491,8 +715,8 @@ pub fn TrackedText.move_marks(edit self, number: Int, parts: [Edit]) {
 
 // A place that's right already, and that the parts leave alone, stays where it is.
 fn TrackedText.is_moved(self, span: Span, number: Int, parts: [Edit]) -> Bool {
-  span.mark.number == number
-    and (span.overlaps_any(parts) or @text()[span.start..span.end] != span.mark.wanted)
+  is_wrong = span.mark.duty is :active and @text()[span.start..span.end] != span.mark.wanted
+  span.mark.number == number and (span.overlaps_any(parts) or is_wrong)
 }
 
 fn Span.overlaps_any(self, changes: [Edit]) -> Bool { changes.any(change => @overlaps(change)) }
@@ -503,7 +727,7 @@ fn TrackedText.after_edit(self, change: Edit) -> List<Token> {
 }
 
 fn TrackedText.after_correction(self, number: Int) -> List<Token> {
-  @pieces.flat_map(piece => match piece.mark {
+  @pieces.flat_map(piece => match piece.active_mark() {
     some(mark) if mark.number == number => mark.wanted
     else => piece.shown
   })
