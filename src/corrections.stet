@@ -59,6 +59,10 @@ pub type Correction {
   pub readonly status: Status,
   pub readonly history: List<StatusChange>,  // It begins with the round that the request was about.
   pub readonly has_equal_prices: Bool = false,  // When it was filed.
+
+  // It was filed as wording by an earlier version of this program, which didn't recognize its
+  // price.
+  hides_price: Bool = false,
 }
   claim every method {
     @number == old @number and @request == old @request and @kind == old @kind
@@ -154,7 +158,18 @@ pub fn Correction.judge(edit self, product: Product, round: Int) {
 
   if @status.stage is :ended { return }
   readings = @languages().map(language => @reading_in(product.edition(language)))
-  @set_status(status_for(readings), round)
+  status = status_for(readings)
+  @set_status(if @is_held_back(status, product) { :partial } else { status }, round)
+}
+
+pub fn Correction.treat_as_price(edit self, product: Product, round: Int) {
+  @hides_price = true
+  if @is_held_back(@status, product) { @set_status(:partial, round) }
+}
+
+// A hidden price has no place in the other editions, so they have to have all the same prices.
+fn Correction.is_held_back(self, status: Status, product: Product) -> Bool {
+  @hides_price and status.stage is :closed and product.editions_differ()
 }
 
 pub fn Correction.withdraw(edit self, edit product: Product, round: Int) {
@@ -185,7 +200,7 @@ pub fn Correction.revive(edit self, edit product: Product, round: Int) {
 
 // Agrees to the designer's own solution.
 pub fn Correction.accept(edit self, edit product: Product, round: Int) {
-  if @kind is not :wording {
+  if @kind is not :wording or @hides_price {
     fail Refusal {
       message: "correction #{@number} is a price, which every edition has to show as requested",
     }

@@ -3,6 +3,7 @@ import bytes { Bytes }
 import ./landmarks
 import ./tokens
 import ./tracking { Edit, Layer, Piece, Span, TrackedText }
+import ./upgrade
 
 pub table Language | label: Str {
   de               | "DE"
@@ -37,7 +38,7 @@ pub type Edition {
     @appearance == old @appearance and @versions == old @versions
   }
   claim every method except [take_proof, approve] { @approval == old @approval }
-  claim every method except [take_proof] { show_the_same(old self, self) }
+  claim every method except [take_proof, reread] { show_the_same(old self, self) }
 
 spec fn show_the_same(before: Edition, after: Edition) -> Bool {
   after.wording.pieces.flat_map(piece => piece.shown)
@@ -90,6 +91,14 @@ pub fn Edition.take_proof(edit self, round: Int, appearance: Appearance?) {
 
   @versions.push(Version { round, appearance })
   @appearance = appearance
+}
+
+// Recognizes the prices anew in a text that an earlier version of this program saved.
+pub fn Edition.reread(edit self) {
+  pieces = upgrade.reread(@wording, @prices) else return
+  @wording = @wording.with_pieces(pieces.wording)
+  @prices = @prices.with_pieces(pieces.prices)
+  @note_sites()
 }
 
 // Approves the text as it stands, or the removal of a box that's gone.

@@ -9,12 +9,14 @@ import ./products { Product, Proof }
 import ./refusals { Refusal }
 import ./requests { Request }
 import ./tracking { Edit, Layer, TrackedText }
+import ./upgrade
 
 pub type Leaflet {
   pub readonly round: Size,  // The latest round, counting from 1.
   pub readonly products: Map<Text, Product>,
   pub readonly corrections: List<Correction>,
   filed: Map<Request, List<Int>>,  // The corrections that each reviewer's row stands for.
+  is_up_to_date: Bool = false,     // The first version of this program didn't save this.
 }
   // No two corrections have the same number, and none is ever lost or renumbered.
   claim every at, correction in @corrections { correction.number == at + 1 }
@@ -62,7 +64,30 @@ spec fn closes_nothing(before: [Correction], after: [Correction]) -> Bool {
 pub Leaflet is Bytes { is_saved = true }
 
 pub fn Leaflet.new() -> Leaflet {
-  Leaflet { round: 0, products: Map(), corrections: [], filed: Map() }
+  Leaflet { round: 0, products: Map(), corrections: [], filed: Map(), is_up_to_date: true }
+}
+
+// Has a leaflet that the first version of this program saved follow today's rules.
+pub fn Leaflet.bring_up_to_date(edit self) {
+  if @is_up_to_date { return }
+  @is_up_to_date = true
+  hiding_prices = @corrections
+    .filter(correction => {
+      edition = @products[correction.request.box].edition(correction.request.language)
+      upgrade.changes_price(edition.wording, correction.number)
+    })
+    .map(correction => correction.number)
+
+  for _, edit product in @products {
+    product.de.reread()
+    product.fr.reread()
+    product.it.reread()
+  }
+
+  for number in hiding_prices {
+    edit correction = @corrections[number - 1]
+    correction.treat_as_price(@products[correction.request.box], @round)
+  }
 }
 
 pub fn Leaflet.product(self, name: Str) -> read Product {

@@ -183,7 +183,11 @@ fn encode(leaflet: Leaflet) -> List<u8> {
 fn decode(saved: [u8]) -> Leaflet {
   end = saved.size - 4
   if saved.be32(end) is some(checksum) and checksum == crc.crc32(0, saved[..end]) {
-    if bytes.try_decode<Leaflet>(saved[..end]) is some(leaflet) { return leaflet }
+    var decoded = bytes.try_decode<Leaflet>(saved[..end])
+    if edit decoded is some(leaflet) {
+      leaflet.bring_up_to_date()
+      return leaflet
+    }
   }
 
   fail Refusal { message: "the first argument isn't a leaflet's file, or it's damaged" }

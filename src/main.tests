@@ -1145,6 +1145,77 @@ test "a number that stops being a price on request isn't a change of its own" wi
   })
 }
 
+// The first version of this program saved this after two rounds, the second of which is below. The
+// roll is approved. #1 asks for 8.95 for the wine, #2 for 3.5 for the cheese in German, #3 for –.50
+// for the egg in French, and #4 for 10 for the bag in French. The German bag cost 20 at first.
+const old_prices: [u8] = embed "samples/prices.leaflet"
+
+const old_proof = """
+  page;box;language;text
+  1;roll;de;Weggli 95 Rp.
+  1;roll;fr;Petit pain 95 ct.
+  1;roll;it;Panino 95 ct.
+  2;wine;de;Merlot 0.75 Liter 9.95 Depot 30 Rp.
+  2;wine;fr;Merlot 75 cl 9.95 dépôt 30 ct.
+  2;wine;it;Merlot 0,75 litri 9.95 deposito 30 ct.
+  3;cheese;de;Käse Fr. 3.5
+  3;cheese;fr;Fromage Fr. 4.5
+  3;cheese;it;Formaggio Fr. 4.5
+  4;egg;de;Ei 60 Rp.
+  4;egg;fr;Oeuf –.60
+  4;egg;it;Uovo –.60
+  5;bag;de;Sack 25 Rp.
+  5;bag;fr;Sac 20 ct.
+  5;bag;it;Borsa 20 ct.
+  """
+
+fn with_old_leaflet(saved: [u8], scene: fn()) {
+  scenarios.run(main, autostart: false, () => {
+    write_file("w", saved)
+    scene()
+  })
+}
+
+test "an old leaflet's prices are read anew, and that's no change to its texts" with scenarios {
+  with_old_leaflet(old_prices, () => {
+    if each(false, true) {
+      write_file(
+        "proof.csv",
+        old_proof.replace("\n", ";top\n").replace("text;top", "text;position") + ";top",
+      )
+      expect output("proof proof.csv").starts_with("Round 3 added.")
+    }
+
+    expect items_on(1) == ["[x] DE, FR, IT: approved"]
+    expect items_on(2) == ["[ ] #1 price 9.95 → 8.95: missed", "[ ] DE, FR, IT: to be approved"]
+    expect items_on(3)[..2] == [
+      `[ ] #2 DE "4.5" → "3.5": applied in only some languages`,
+      "[ ] the editions differ (DE 3.50, FR 4.50, IT 4.50)",
+    ]
+    expect items_on(4) == ["[ ] #3 price 0.60 → 0.50: missed", "[ ] DE, FR, IT: to be approved"]
+    expect items_on(5)[..2]
+      == [`[ ] #4 FR "20" → "10": missed`, "[ ] DE, not requested: prices 0.20 → 0.25"]
+  })
+}
+
+test "an old leaflet's corrections close once every edition shows them" with scenarios {
+  with_old_leaflet(old_prices, () => {
+    expect output(request("roll;de;95;85")) == "Added #5 roll price 0.95 → 0.85\n"
+    var sheet = old_proof.replace("9.95", "8.95").replace("60", "50").replace("Sac 20", "Sac 10")
+    write_file("proof.csv", sheet.replace("95 Rp", "85 Rp"))
+    expect output("proof proof.csv")
+      == "Round 3 added.\n  2 applied\n  3 applied in only some languages\n"
+    expect refusal("accept 4").contains("is a price")
+    for (from, to) in [(" 95 ", " 85 "), ("4.5", "3.5"), ("25", "10"), ("20", "10")] {
+      sheet = sheet.replace(from, to)
+    }
+
+    write_file("proof.csv", sheet)
+    expect output("proof proof.csv") == "Round 4 added.\n  5 applied\n"
+    expect unrequested_on(each(1, 2, 4)) == []
+  })
+}
+
 table Concurrent | command: Str {
   proof          | "w proof next.csv"
   request        | "w request requests.csv"

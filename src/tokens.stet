@@ -29,6 +29,13 @@ pub fn split(text: Str) -> List<Token> {
     start = end
   }
 
+  with_prices(texts)
+}
+
+// Recognizes the prices among tokens anew.
+pub fn reread(tokens: [Token]) -> List<Token> { with_prices(tokens.map(token => token.text)) }
+
+fn with_prices(texts: [Text]) -> List<Token> {
   List.filled_by(texts.size, at => Token { text: texts[at], price: price_at(texts, at) })
 }
 

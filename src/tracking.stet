@@ -88,6 +88,10 @@ pub fn TrackedText.new(layer: Layer, text: [Token]) -> TrackedText {
   TrackedText { layer, pieces: [unmarked(text)] }
 }
 
+pub fn TrackedText.with_pieces(take self, take pieces: List<Piece>) -> TrackedText {
+  TrackedText { ..self, pieces }
+}
+
 fn unmarked(text: [Token]) -> Piece { Piece { shown: text, expected: text } }
 
 pub fn Piece.active_mark(self) -> read Mark? {
@@ -106,13 +110,15 @@ pub fn TrackedText.agreed(self) -> List<Token> { @pieces.flat_map(piece => piece
 
 // The text as it would be if nothing had changed outside the corrections' places. No proof need
 // ever have said this, so it's not for quoting.
-pub fn TrackedText.expected(self) -> List<Token> {
-  @pieces.flat_map(piece => if piece.is_excused() { piece.shown } else { piece.expected })
+pub fn TrackedText.expected(self) -> List<Token> { @pieces.flat_map(piece => piece.as_expected()) }
+
+pub fn Piece.as_expected(self) -> List<Token> {
+  if @is_excused() { @shown } else { @expected }
 }
 
 // A correction answers for what its place shows, but not for a change that it can't see, such as
 // another kind of space.
-fn Piece.is_excused(self) -> Bool {
+pub fn Piece.is_excused(self) -> Bool {
   @mark is some(mark)
     and @counts()
     and not mark.holds_change
@@ -299,7 +305,7 @@ fn Mark.role(self, layer: Layer) -> Role {
 }
 
 // Says whether it replaces prices that this edition didn't have when it was requested.
-fn Mark.is_lacked(self) -> Bool {
+pub fn Mark.is_lacked(self) -> Bool {
   @original.is_empty() and @other_errors.any(error => error.size == @wanted.size)
 }
 

@@ -1,0 +1,101 @@
+// Works out what a leaflet from the first version of this program lacks.
+//
+// Its tokens were saved with the prices that were recognized then, which left out "95 Rp." and took
+// in "0.75 Liter". They're split just as they are now.
+import ./alignment { Pattern }
+import ./tokens { Token }
+import ./tracking { Piece, TrackedText }
+
+// An edition's pieces, with the prices that are recognized now.
+pub data Rereading { wording: List<Piece>, prices: List<Piece> }
+
+// Returns none if they're the same prices.
+pub fn reread(wording: TrackedText, prices: TrackedText) -> Rereading? {
+  shown = tokens.reread(wording.text())
+  expected = tokens.reread(wording.expected())
+  if shown == wording.text() and expected == wording.expected() { return none }
+
+  // The two layers only expect different numbers of prices if a correction has added or deleted
+  // one.
+  expected_prices = reread_prices(prices.expected(), wording.expected())
+    else reread_prices(prices.expected(), wording.text())
+    else prices.expected()
+
+  Rereading {
+    wording: wording_pieces(wording.pieces, shown, expected),
+    prices: price_pieces(prices.pieces, tokens.prices(shown), expected_prices),
+  }
+}
+
+// Adds and drops the prices that are read differently in `text`. Returns none if the list isn't one
+// for each price that the text had.
+fn reread_prices(prices: [Token], text: [Token]) -> List<Token>? {
+  if prices.size != tokens.prices(text).size { return none }
+  var found = List<Token>(), next = 0
+  for at, token in tokens.reread(text) {
+    if token != text[at] {
+      found += tokens.prices([token])
+    } else if token.price is not none {
+      found.push(prices[next])
+    }
+
+    if text[at].price is not none { next += 1 }
+  }
+
+  found
+}
+
+// Marks stay as they are, so one that changed "95 Rp." still tells that from "85 Rp.".
+fn wording_pieces(pieces: [Piece], shown: [Token], expected: [Token]) -> List<Piece> {
+  shown_parts = alignment.cut_in_place(shown, pieces.map(piece => piece.shown.size))
+  expected_parts = alignment.cut_in_place(expected, pieces.map(piece => piece.as_expected().size))
+  List.filled_by(pieces.size, at => Piece {
+    shown: shown_parts[at],
+    expected: if pieces[at].mark is none { expected_parts[at] } else { pieces[at].expected },
+    mark: pieces[at].mark,
+  })
+}
+
+fn price_pieces(pieces: [Piece], shown: [Token], expected: [Token]) -> List<Piece> {
+  shown_parts = alignment.cut(shown, pieces.map(piece => pattern(piece, piece.shown)))
+  expected_parts = alignment.cut(expected, pieces.map(piece => pattern(piece, piece.as_expected())))
+  List.filled_by(pieces.size, at => {
+    var piece = Piece { ..pieces[at], shown: shown_parts[at] }
+    if not pieces[at].is_excused() { piece.expected = expected_parts[at] }
+    if edit piece.mark is some(mark) {
+      mark.site = none  // It counted the prices as they were.
+      if mark.is_lacked() and mark.other_errors.has(piece.shown) {
+        mark.original = piece.shown
+        mark.other_errors.retain(error => error != piece.shown)
+      }
+    }
+
+    piece
+  })
+}
+
+// A price that's recognized now may be the one that a correction found to be lacking.
+fn pattern(piece: Piece, known: [Token]) -> Pattern {
+  mark = piece.mark else return Pattern { readings: [known], role: :plain, comparison: :exact }
+  var readings: List<List<Token>> = [known]
+  if mark.is_lacked() { readings += [mark.wanted] + mark.other_errors }
+  Pattern { readings, role: :modest, comparison: :exact }
+}
+
+// Says whether a correction of wording changes a price that wasn't recognized when it was filed.
+pub fn changes_price(wording: TrackedText, number: Int) -> Bool {
+  text = wording.text()
+  wording.spans().filter(span => span.mark.number == number).any(span => {
+    overlooked(text[..span.start] + span.mark.original + text[span.end..])
+      != overlooked(text[..span.start] + span.mark.wanted + text[span.end..])
+  })
+}
+
+fn overlooked(text: [Token]) -> List<Text> {
+  var amounts = List<Text>()
+  for at, token in tokens.reread(text) {
+    if text[at].price is none and token.price is some(amount) { amounts.push(amount) }
+  }
+
+  amounts
+}
