@@ -101,6 +101,11 @@ pub fn Edition.reread(edit self) {
   @note_sites()
 }
 
+pub fn Edition.recall(edit self, past: Edition, numbers: [Int]) {
+  @wording.recall(past.wording, numbers)
+  @prices.recall(past.prices, numbers)
+}
+
 // Approves the text as it stands, or the removal of a box that's gone.
 pub fn Edition.approve(edit self) {
   @approval = :given

@@ -78,10 +78,9 @@ pub fn Leaflet.bring_up_to_date(edit self) {
     })
     .map(correction => correction.number)
 
-  for _, edit product in @products {
-    product.de.reread()
-    product.fr.reread()
-    product.it.reread()
+  by_box = @corrections.group_by(correction => correction.request.box)
+  for name, edit product in @products {
+    product.bring_up_to_date(name, by_box.get(name) else [], @round)
   }
 
   for number in hiding_prices {

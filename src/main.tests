@@ -1216,6 +1216,24 @@ test "an old leaflet's corrections close once every edition shows them" with sce
   })
 }
 
+// The first version saved this one too, after three rounds from the first proof. The milk's 1.60
+// was corrected to 1.50 by #1, and #4 asks for 1.40. #2 asked for "Äpfel" and had "Apfel"
+// accepted, #3 made that "Gala", and #5 asks for "Boskop".
+const old_superseded: [u8] = embed "samples/superseded.leaflet"
+
+test "an old leaflet's corrections are watched again when their successors are withdrawn"
+    with scenarios {
+  with_old_leaflet(old_superseded, () => {
+    _ = output("withdraw 4 5")
+    expect statuses() == ["superseded", "superseded", "superseded", "withdrawn", "withdrawn"]
+    _ = prove_with([("Milch 1 l 1.60", "Milch 1 l 1.50")])
+    expect statuses() == ["undone", "superseded", "undone", "withdrawn", "withdrawn"]
+    expect unrequested_on(each(1, 2)) == []
+    _ = output("withdraw 3")
+    expect statuses()[1] == "undone"
+  })
+}
+
 table Concurrent | command: Str {
   proof          | "w proof next.csv"
   request        | "w request requests.csv"

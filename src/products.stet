@@ -1,6 +1,8 @@
 // A product box, with its three language editions.
+import ./corrections { Correction }
 import ./editions { Appearance, Edition, Language }
 import ./tokens
+import ./upgrade
 
 // One round's boxes, by their name and language.
 pub type Proof = Map<(Text, Language), Appearance>
@@ -50,6 +52,14 @@ pub fn Product.take_proof(edit self, name: Text, round: Int, proof: Proof) {
   @de.take_proof(round, proof.get((name, :de)))
   @fr.take_proof(round, proof.get((name, :fr)))
   @it.take_proof(round, proof.get((name, :it)))
+}
+
+pub fn Product.bring_up_to_date(edit self, name: Str, corrections: [Correction], rounds: Size) {
+  for language in Language.all { @edition(language).reread() }
+  if not corrections.any(correction => correction.status is :superseded) { return }
+  past = upgrade.replay(name, self, corrections, rounds) else return
+  numbers = corrections.map(correction => correction.number)
+  for language in Language.all { @edition(language).recall(past.edition(language), numbers) }
 }
 
 // Editions differ if one lacks the box or has other prices, whether or not anyone asked for that.

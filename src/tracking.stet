@@ -397,6 +397,22 @@ pub fn TrackedText.withdraw(edit self, number: Int) {
   @narrow_lookouts()
 }
 
+// Learns what its marks have superseded from a text that has the same active ones. Correction n
+// there is `numbers[n - 1]` here.
+pub fn TrackedText.recall(edit self, past: TrackedText, numbers: [Int]) {
+  @replaced = past.replaced
+  for edit pieces in @replaced {
+    for edit piece in pieces {
+      if edit piece.mark is some(mark) { mark.number = numbers[mark.number - 1] }
+    }
+  }
+
+  spans = past.spans().filter(span => span.mark.duty is :active)
+  for index, edit piece in @pieces {
+    if edit piece.mark is some(mark) { mark.earlier = spans[index / 2].mark.earlier }
+  }
+}
+
 // It had been applied, since only a closed correction is superseded.
 fn Piece.resumed(self) -> Piece {
   mark = @mark else return self
