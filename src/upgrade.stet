@@ -56,7 +56,7 @@ fn wording_pieces(pieces: [Piece], shown: [Token], expected: [Token]) -> List<Pi
   expected_parts = alignment.cut_in_place(expected, pieces.map(piece => piece.as_expected().size))
   List.filled_by(pieces.size, at => Piece {
     shown: shown_parts[at],
-    expected: if pieces[at].mark is none { expected_parts[at] } else { pieces[at].expected },
+    expected: if pieces[at].is_excused() { pieces[at].expected } else { expected_parts[at] },
     mark: pieces[at].mark,
   })
 }
