@@ -1145,6 +1145,112 @@ test "a number that stops being a price on request isn't a change of its own" wi
   })
 }
 
+const mixed_proof = """
+  page;box;language;text
+  1;apples;de;Aepfel Gala 2.95
+  1;apples;fr;Pommes Gala 2.95
+  1;apples;it;Mele Gala 2.95
+  1;cheese;de;Käse Fr. 4.5
+  1;cheese;fr;Fromage Fr. 4.5
+  1;cheese;it;Formaggio Fr. 4.50
+  1;hours;de;Mo–Fr 8–18 Uhr
+  1;hours;fr;lu–ve 8–18 h
+  1;hours;it;lu–ve ore 8–18
+  1;oil;de;Öl 4.95 statt 4.95
+  1;oil;fr;Huile 4.95 au lieu de 4.95
+  1;oil;it;Olio 4.95 invece di 4.95
+  1;pears;de;Neu Bio Birnen 3.20
+  1;pears;fr;Poires 3.20
+  1;pears;it;Pere 3.20
+  1;roll;de;Weggli 95 Rp.
+  1;roll;fr;Petit pain 95 ct.
+  1;roll;it;Panino –.95
+  1;wine;de;Nur Fr. 15.1. Merlot 0.75 Liter 9.95
+  1;wine;fr;Seulement ve 15.1. Merlot 75 cl 9.95
+  1;wine;it;Solo ve 15.1. Merlot 0,75 litri 9.95
+  """
+
+// Adds a round that's the last one with these replacements.
+fn prove_next(edits: [(Str, Str)]) -> Text {
+  var sheet = read_file("proof.csv") else panic("there has been a round")
+  for (from, to) in edits { sheet = sheet.replace(from, to) }
+  write_file("proof.csv", sheet)
+  output("proof proof.csv")
+}
+
+test "a week with centimes, liters, equal prices, deletions and a withdrawal" with scenarios {
+  scenarios.run(main, autostart: false, () => {
+    write_file("proof.csv", mixed_proof)
+    expect output("proof proof.csv") == "Round 1 added.\n"
+    rows = """
+      roll;de;95 Rp.;85 Rp.
+      cheese;de;Fr. 4.5;Fr. 3.5
+      oil;de;Öl 4.95;Öl 3.95
+      apples;de;Aepfel;Äpfel
+      pears;de;Neu;
+      pears;de;Bio;
+      """
+    expect output(request(rows)) == """
+      Added #1 roll price 0.95 → 0.85
+      Added #2 cheese price 4.50 → 3.50
+      Added #3 oil price 4.95 → 3.95
+      Added #4 apples DE "Aepfel" → "Äpfel"
+      Added #5 pears DE "Neu" → ""
+      Added #6 pears DE "Bio" → ""
+
+      """
+    expect prove_next([
+      ("Aepfel", "Äpfel"),
+      ("Käse Fr. 4.5", "Käse Fr. 3.5"),
+      ("4.95 ", "3.95 "),
+      ("Neu Bio ", ""),
+      ("95 Rp.", "85 Rp."),
+    ]) == "Round 2 added.\n  4 applied\n  2 applied in only some languages\n"
+    item = `#7 apples DE "Äpfel" → "Tafeläpfel"`
+    expect output(request("apples;de;Äpfel;Tafeläpfel")) == "Added {item}\n"
+    expect output("withdraw 7") == "{item}: withdrawn\n"
+    expect prove_next([("Äpfel", "Aepfel"), ("95 ct.", "85 ct."), ("–.95", "–.85")]) == """
+      Round 3 added.
+        4 applied
+        1 applied in only some languages
+        1 undone
+        1 withdrawn
+
+      """
+    expect output("approve hours wine") == "Approved 6 texts as of round 3.\n"
+    expect output("checklist") == """
+      Checklist after round 3
+
+      Page 1: 8 to do
+        apples
+          [ ] #4 DE "Aepfel" → "Äpfel": undone
+          [x] #7 DE "Äpfel" → "Tafeläpfel": withdrawn
+          [ ] DE, FR, IT: to be approved
+        cheese
+          [ ] #2 price 4.50 → 3.50: applied in only some languages (DE 3.50, FR 4.50, IT 4.50)
+          [ ] the editions differ (DE 3.50, FR 4.50, IT 4.50)
+          [ ] DE, FR, IT: to be approved
+        hours
+          [x] DE, FR, IT: approved
+        oil
+          [x] #3 price 4.95 → 3.95: applied; equal prices, check by eye
+          [ ] DE, FR, IT: to be approved
+        pears
+          [x] #5 DE "Neu" → "": applied
+          [x] #6 DE "Bio" → "": applied
+          [ ] DE, FR, IT: to be approved
+        roll
+          [x] #1 price 0.95 → 0.85: applied
+          [ ] DE, FR, IT: to be approved
+        wine
+          [x] DE, FR, IT: approved
+
+      Leaflet: 8 to do
+
+      """
+  })
+}
+
 // The first version of this program saved this after two rounds, the second of which is below. The
 // roll is approved. #1 asks for 8.95 for the wine, #2 for 3.5 for the cheese in German, #3 for –.50
 // for the egg in French, and #4 for 10 for the bag in French. The German bag cost 20 at first.
