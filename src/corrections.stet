@@ -192,10 +192,8 @@ pub fn Correction.supersede(edit self, edit product: Product, round: Int) {
 }
 
 // Follows a superseded correction again, now that one of its errors is back.
-pub fn Correction.revive(edit self, edit product: Product, round: Int) {
-  if @status is not :superseded { return }
-  for language in @languages() { product.edition(language).activate(@number) }
-  @set_status(:undone, round)
+pub fn Correction.revive(edit self, round: Int) {
+  if @status is :superseded { @set_status(:undone, round) }
 }
 
 // Agrees to the designer's own solution.

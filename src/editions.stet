@@ -156,9 +156,9 @@ pub fn Edition.relapses(self) -> List<Int> {
   if @appearance is none { [] } else { @wording.relapses() + @prices.relapses() }
 }
 
-pub fn Edition.activate(edit self, number: Int) {
-  @wording.activate(number)
-  @prices.activate(number)
+pub fn Edition.activate(edit self, numbers: [Int]) {
+  @wording.activate(numbers)
+  @prices.activate(numbers)
 }
 
 // Follows a correction of prices at these edits' places from now on.

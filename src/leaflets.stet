@@ -165,10 +165,14 @@ pub fn Leaflet.add_round(edit self, proof: Proof) -> Bool {
     if not @products.has(name) { @products[name] = Product {} }
   }
 
-  for name, edit product in @products { product.take_proof(name, @round, proof) }
-  for name in @products.keys() { @revive_in(name) }
+  var relapsed = Set<Int>()
+  for name, edit product in @products { relapsed.extend(product.take_proof(name, @round, proof)) }
+
+  prove every name, product in @products { products.shows(name, product, proof) }
+  prove every (name, _), _ in proof { @products.has(name) }
 
   for edit correction in @corrections {
+    if relapsed.has(correction.number) { correction.revive(@round) }
     correction.judge(@products[correction.request.box], @round)
   }
 
@@ -358,15 +362,7 @@ fn Leaflet.closed_under(self, change: Edit, tracked: TrackedText) -> List<Int> {
 pub fn Leaflet.withdraw(edit self, number: Int) {
   box = copy @correction(number).request.box
   @corrections[number - 1].withdraw(edit @products[box], @round)
-  @revive_in(box)
-}
-
-fn Leaflet.revive_in(edit self, box: Str) {
-  for language in Language.all {
-    for number in @products[box].edition(language).relapses() {
-      @corrections[number - 1].revive(edit @products[box], @round)
-    }
-  }
+  for relapsed in @products[box].activate_relapses() { @corrections[relapsed - 1].revive(@round) }
 }
 
 pub fn Leaflet.accept(edit self, number: Int) {

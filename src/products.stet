@@ -44,7 +44,8 @@ pub spec fn has_no_approval(product: Product) -> Bool {
   every language: Language { product.edition(language).approval is not :given }
 }
 
-pub fn Product.take_proof(edit self, name: Text, round: Int, proof: Proof) {
+// Returns the corrections for which a lookout now shows an error.
+pub fn Product.take_proof(edit self, name: Text, round: Int, proof: Proof) -> List<Int> {
   claim follows_approval_rule(name, old self, self, proof)
   claim keeps_history(old self, self)
   claim shows(name, self, proof)
@@ -52,6 +53,16 @@ pub fn Product.take_proof(edit self, name: Text, round: Int, proof: Proof) {
   @de.take_proof(round, proof.get((name, :de)))
   @fr.take_proof(round, proof.get((name, :fr)))
   @it.take_proof(round, proof.get((name, :it)))
+  @activate_relapses()
+}
+
+// Returns the corrections for which a lookout shows an error, and follows them in full again.
+pub fn Product.activate_relapses(edit self) -> List<Int> {
+  numbers = @de.relapses() + @fr.relapses() + @it.relapses()
+  @de.activate(numbers)
+  @fr.activate(numbers)
+  @it.activate(numbers)
+  numbers
 }
 
 pub fn Product.bring_up_to_date(edit self, name: Str, corrections: [Correction], rounds: Size) {

@@ -427,9 +427,9 @@ pub fn TrackedText.relapses(self) -> List<Int> {
     .filter_map(piece => piece.mark?.number)
 }
 
-pub fn TrackedText.activate(edit self, number: Int) {
+pub fn TrackedText.activate(edit self, numbers: [Int]) {
   for edit piece in @pieces {
-    if edit piece.mark is some(mark) and mark.number == number and mark.duty is :resumed {
+    if edit piece.mark is some(mark) and numbers.has(mark.number) and mark.duty is :resumed {
       mark.duty = :active
     }
   }
