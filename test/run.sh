@@ -46,6 +46,18 @@ grep -qF 'while correction #1 is open' err
 write_proof Äpfel 3.95 3.95
 expect_line '  4000 applied' proof proof.csv
 
+# Every correction is superseded, and its successor withdrawn, by a command that can't print.
+awk 'BEGIN {
+  print "box;language;old;new"
+  for (box = 0; box < 2000; box++) print "box" box ";de;Äpfel;Gala\nbox" box ";fr;3.95;2.95"
+}' > requests.csv
+expect_line 'Added #8000 box1999 price 3.95 → 2.95' request requests.csv
+if "$PROGRAM" week2.leaflet withdraw $(seq 4001 8000) > /dev/full 2> err; then exit 1; fi
+write_proof Aepfel 3.95 4.95
+expect_line '  4000 undone' proof proof.csv
+write_proof Äpfel 3.95 3.95
+expect_line '  4000 applied' proof proof.csv
+
 # Reviewers approve at the same time, and none of their approvals is lost.
 for language in de fr it; do
   "$PROGRAM" week2.leaflet approve --language "$language" $(seq -f 'box%g' 0 1999) > /dev/null &
