@@ -1,17 +1,13 @@
 # Notes
 
 ## Open questions
-- **May a product run in only some languages?** The spec says that a price correction closes only when all editions show it, so one on a box that an edition lacks stays open until it's withdrawn.
-- **Do the three editions always arrive together?** A round is taken to be the whole leaflet. One that lacks a language is refused, since a forgotten file would otherwise remove every box of that edition.
-- **What is a price?** The spec doesn't say, so prices are recognized by how they're written. The date 12.01 counts as one, so its correction has to be withdrawn if the other editions don't follow. "4⁹⁵" and "1.299,00" don't count, so their correction closes in one language. "1 299.–" with an ordinary or a no-break space is read as 299.00, since "iPhone 15 799.–" looks the same. The retailer's own rules for writing prices would settle it.
-- **Which price of a translation is meant?** The files don't say, so prices are paired by their amounts: those of the first or last approved texts, or else the present ones. Where amounts can't tell, the editions are taken to have the same order, and in a translation that doesn't, the wrong price is followed. That's so for equal prices, for several that all differ between the editions, and for a row that only exchanges prices which another edition has in the requested order already. A label for each price in the designers' file would settle it.
-- **May a price be accepted where a designer has rebuilt the sentence unasked?** If its amount is right but its words or its position have moved, its correction stays open or opens again, and has to be withdrawn. The alternative is to let `accept` close it once every edition has the amount.
-- **Is a correction undone if only part of its error is back?** One row that mends two words is "applied differently" when one of them returns, and can then be accepted. Only the whole error makes it undone.
+- **Is the Fr of other ranges of days a weekday too?** Only "Mo–Fr" was named, so the 8 in "Di–Fr 8–18" is still a price, and that box needs `--editions-differ`.
+- **May a sentence end in "Fr. 4.5."?** It looks just like a date, so it isn't a price, and its correction closes in one language.
 
 ## Rules that must always hold
 1. A correction keeps its number for good, and has exactly one status at a time.
 2. A correction is called applied only while the proof shows it, at the place where it was requested. An error that creeps back reopens it.
-3. A price correction closes only when the German, French and Italian editions all show it.
+3. A price correction closes only when the German, French and Italian editions all show it, in any spelling that counts as a price.
 4. Any change to an approved box's text removes its approval. Moving the box doesn't.
 5. A change that nobody requested stays on the checklist until it's taken back or someone approves it.
 6. No round is forgotten. A command that's refused or interrupted leaves the leaflet as it was.
@@ -20,11 +16,16 @@
 ## Other rules
 - Each edition of a box is approved by itself. A new request doesn't remove an approval, and changing the text back doesn't restore one.
 - Any difference in the text is a change, even of a space. Only the encoding of accents and of line breaks doesn't count.
+- A round holds all three languages. One that lacks a language is refused.
 - A proof that equals the latest one adds no round, unless a correction is waiting for it.
 - A box that's added or removed after the first round is an unrequested change. A removed box stays on its last page's checklist.
 - A price is a number with two decimals or a dash (4.95, 4,95, 5.–, –.95, 1'299.–) that no unit such as kg or l follows, or a number beside Fr., CHF or a word for francs. That may have one decimal, unless a dot follows it: "Fr. 4.5" is 4.50, and "Fr. 15.1." is a Friday. One or two digits before Rp, Rappen, ct, cts, centimes or centesimi, in any case, are that many centimes. Prices are compared by amount, and between editions in any order.
 - Liter, litre, litres, litro and litri are units, in any case. The Fr of "Mo–Fr" isn't a currency, with any dash, and with or without dots and spaces.
+- "12.01" counts as a price. "4⁹⁵" and "1.299,00" don't, and thousands need an apostrophe or a thin space.
 - A currency between two numbers may belong to just one. The 42.5 in "Gr. 42.5 CHF 89.90" and the 1.5 in "5 Fr. 1.5 l" aren't prices.
+- A price correction on a box that an edition lacks stays open until it's withdrawn.
+- A price is never accepted, even in a rebuilt sentence.
+- Prices are paired between editions by their amounts: those of the first or last approved texts, or else the present ones. Where amounts can't tell, editions are taken to have the same order. There are no labels.
 - If any edition has one of a price correction's old amounts more often than the correction changes it, when it's filed, its checklist line ends with "; equal prices, check by eye". A price that the row leaves as it is isn't an old amount. The warning changes no status or count, and isn't shown while the correction is withdrawn or superseded.
 - A price keeps its position while its box has as many prices as before, so a translation that reorders them later has changed them. A new price that's added beside the old one hasn't replaced it.
 - A corrected price has to stand among its words. These are the nearest ones that both the latest text and the one last asked about or approved have once, and those on one side are enough. A box that had one price isn't checked while it has as many as were requested.
@@ -36,6 +37,7 @@
 - When a request is located or judged, all kinds of space are alike, and so are ' and ’, unless the request itself changes one. A corrected spelling of a price is still watched after its amount changes.
 - Deleting a word also deletes one of the spaces around it. Deletions side by side share those spaces out, and don't conflict.
 - Words added right beside a correction make it "applied differently", since they may be left over from it. Those that stood there already don't.
+- Part of a wording error coming back is "applied differently". Only the whole error makes a correction undone.
 - A request for the same result as an open correction repeats it. Any other request at its place is refused until it's accepted or withdrawn.
 - A row that was filed before, is no longer open and matches the text again is refused without `--anew`. If one of its two corrections is open and the other withdrawn, it's a repeat, and `--anew` asks for the withdrawn one again.
 - A correction that supersedes another is undone if the earlier error comes back, at any of that one's prices.
@@ -44,5 +46,6 @@
 - An unrequested change is quoted from the first or last approved text and from the latest one, so its line may take in a correction beside it. The words or amounts of a superseded correction count as approved, and words that never stood together are quoted apart, joined by +.
 - What was changed for a withdrawn correction counts as not requested.
 - A command with several rows, boxes or numbers does all of them or none.
+- A command that can't write its output has still saved its change.
 - A leaflet that was saved before "95 Rp." was a price has its prices read anew. It keeps its numbers and approvals, and a text that hasn't changed isn't listed as changed. A correction that it filed as wording, and that changes such a price, can't be accepted, and closes only while the editions have the same prices. The new amounts may be listed as not requested. One that it filed as a price, such as that of "0.75 Liter", is open from the next round until it's withdrawn, and what was changed for it is listed as not requested.
 - Such a leaflet's earlier withdrawals needn't have anything watched again, and its earlier price corrections have no warning. A withdrawal from now on works as in any other, unless that box's rows would be filed differently today.

@@ -51,6 +51,7 @@ The last command prints:
 | `history BOX` | Prints each version of a box, and where it stood. |
 
 The exit code is 1 if a command is refused, and 2 for a wrong option or a file that can't be read or saved.
+A command that can't write its output has still saved its change, though its exit code isn't 0.
 
 Files are CSV in UTF-8 with a header, separated by commas, semicolons or tabs. Other columns are ignored.
 - A **proof** has the columns `page`, `box`, `language` (de, fr or it), `text` and, if you like,
@@ -67,11 +68,30 @@ Files are CSV in UTF-8 with a header, separated by commas, semicolons or tabs. O
 | applied differently | The place shows something else, or the box is gone. `accept` closes it. |
 | applied in only some languages | One or two editions show the new price. |
 | undone | An error that had been corrected is back. |
-| superseded | It was closed, and a later correction has taken its place. |
+| superseded | It was closed, and a later correction has taken its place. If that one is withdrawn, it's undone when its error is back. |
 | withdrawn | It was given up. |
 
 "3.95 elsewhere" on a checklist means that the edition has the new amount, but not among the words
-where it was requested.
+where it was requested. "equal prices, check by eye" means that an edition had the old amount more
+often than it was to be changed, so the wrong one may be followed.
+
+## Limits
+
+- A price is written like 4.95, 4,95, 5.–, –.95, Fr. 5, Fr. 4.5 or 95 Rp. The date "12.01" counts as
+  one too, so its correction has to be withdrawn if the other editions don't follow. "4⁹⁵",
+  "1.299,00" and a "Fr. 4.5" that a dot follows don't count, so their correction closes in one
+  language. Thousands need an apostrophe or a thin space: "1 299.–" with another space is 299.00.
+- Every round has to hold all three languages. A price correction on a box that an edition lacks
+  stays open until it's withdrawn.
+- Prices have no labels. Where their amounts can't tell which is which, the editions are taken to have
+  the same order, and in one that doesn't, the wrong price is followed. That's so for equal prices,
+  for several that all differ between the editions, and for a row that only exchanges prices which
+  another edition has in the requested order already. Only equal prices get a warning.
+- A price is never accepted. If a designer rebuilds its sentence unasked, its correction can stay open
+  though the amount is right, and has to be withdrawn.
+- If only part of a wording error comes back, that's "applied differently", and can be accepted.
+- A leaflet from an earlier version is read, with the limits in NOTES.md. Once this version has saved
+  it, the earlier one can't.
 
 ## What's proved and what's tested
 
@@ -81,7 +101,7 @@ Proved, for the leaflet as the program holds it in memory:
 - Once its files have been read, a proof is refused exactly when it lacks a language. Otherwise the
   leaflet then shows just its boxes, texts and pages, whether or not a round was added.
 - After a round, a correction is applied only if its box is there and the places that were found for
-  it show what it asks for there. A price correction is closed only if that holds in all three
+  it show what it asks for there, or no error where it only took over a watch. A price correction is closed only if that holds in all three
   editions, and nothing but a round closes one. Finding the places, checking them against the words
   around them, recognizing prices, comparing words and working out what a row asks of each edition
   are only tested.
@@ -90,6 +110,8 @@ Proved, for the leaflet as the program holds it in memory:
   in the right one of those places, and that a deleted price is gone, are only tested.
 - A round keeps an approval exactly when that edition's text is the same, whatever its page or position.
   Only a round changes a text or its history, and a box's history only grows.
+- Bringing an old leaflet up to date keeps its numbers, texts and approvals, and closes no price
+  correction.
 - Only `approve` gives an approval. It approves the selected editions and touches no others. It's
   refused, changing nothing, exactly when the selection is empty or names a box that isn't in it, a
   correction is open for a selected edition, or a box's editions are found to differ without
@@ -104,7 +126,11 @@ Only tested:
   are listed as not requested, with their quotes. These are compared with two models, on generated
   rounds. One has words, phrases and prices. In the other, each edition has its own order of three
   prices, which may take each other's amounts. It leaves out requests where the amounts can't tell
-  which price is meant (see NOTES.md).
+  which price is meant (see Limits).
+- That an error is caught after a later correction has been withdrawn, in both models and for any
+  two rows. That a price needs all three editions in each of its spellings, which corrections get
+  the warning, and that any words can be deleted side by side, on generated cases.
+- That an old leaflet's unchanged texts aren't listed, and how its corrections go on, on two samples.
 - That a proof which does just what was asked closes it, after generated earlier proofs and requests,
   and in an edition that lacked prices. That a price is only corrected between its own words, on
   generated proofs that add, drop and move prices. That a change to an approved text is listed.
@@ -116,7 +142,7 @@ Only tested:
 A price's place is found by its position or its amount, and then checked against the words around it.
 A new price in the wrong place can still pass for applied if the words on one side of it fit, or if
 there are none to go by. So check a box by eye before you approve it if it lists unrequested changes
-among its prices, or has two equal prices.
+among its prices, or has the warning about equal prices.
 
 A round of 2,000 boxes in three languages takes under a second. The time for one box grows with the
 square of its length, and is ten to twenty seconds for 10,000 words in each language.

@@ -103,7 +103,7 @@ fn Model.identities(self, language: Language) -> List<(Size?, Amount)> {
   })
 }
 
-// Nothing in the texts says which price is which in these cases, which NOTES.md leaves open.
+// Nothing in the texts says which price is which in these cases, which are a limit in README.md.
 fn Model.is_ambiguous(self, language: Language, wanted: [Amount; 3]) -> Bool {
   known = @identities(language)
   now = @listed(language, @shown[Int(language)])
