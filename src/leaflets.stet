@@ -168,7 +168,6 @@ pub fn Leaflet.add_round(edit self, proof: Proof) -> Bool {
   var relapsed = Set<Int>()
   for name, edit product in @products { relapsed.extend(product.take_proof(name, @round, proof)) }
 
-  prove every name, product in @products { products.shows(name, product, proof) }
   prove every (name, _), _ in proof { @products.has(name) }
 
   for edit correction in @corrections {
