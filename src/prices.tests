@@ -1,6 +1,5 @@
 // Compares price corrections with a model in which each edition has its own order of three prices,
 // and any of them may take any amount. The model knows which price is which without reading a text.
-import arrays
 import ./changes { Change }
 import ./checklist
 import ./corrections { Status }
@@ -424,7 +423,7 @@ fn Spelling.write(self, amount: Int) -> Text {
     .replace("*", "{amount}")
 }
 
-fn spelled_proof(spellings: [Spelling; 3], centimes: [Int; 3]) -> Proof {
+fn spelled_proof(spellings: [Spelling; 3], centimes: [Int]) -> Proof {
   proof_of(List.filled_by(3, at => some("Brot {spellings[at].write(centimes[at])} je Stück")))
 }
 
@@ -447,7 +446,7 @@ test "a price closes exactly when all three editions show it, however each of th
   })
 
   for made in [is_made, [true; 3]] {
-    shown = arrays.map(made, is_new => scale * if is_new { to } else { from })
+    shown = made.map(is_new => scale * if is_new { to } else { from })
     _ = leaflet.add_round(spelled_proof(spellings, shown))
     expect leaflet.corrections.all(correction => correction.status is :applied)
       == (made == [true; 3])
