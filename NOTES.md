@@ -1,8 +1,8 @@
 # Notes
 
 ## Open questions
-- **Is the Fr of other ranges of days a weekday too?** Only "Mo–Fr" was named, so the 8 in "Di–Fr 8–18" is still a price, and that box needs `--editions-differ`.
-- **May a sentence end in "Fr. 4.5."?** It looks just like a date, so it isn't a price, and its correction closes in one language.
+- **Is "0.75 L" a volume?** It has always been a price, like the one in "29.90 L oder XL", and a price stays a price. So it isn't a figure, though "1.5 L" and "0.75 l" are.
+- **Should an old leaflet's correction of "20%" to "30%" give way to a later correction of that figure?** It stays wording, so it isn't superseded. It becomes "applied differently", and can be accepted.
 
 ## Rules that must always hold
 1. A correction keeps its number for good, and has exactly one status at a time.
@@ -12,6 +12,8 @@
 5. A change that nobody requested stays on the checklist until it's taken back or someone approves it.
 6. No round is forgotten. A command that's refused or interrupted leaves the leaflet as it was.
 7. Withdrawing one correction never stops another's error from being caught.
+8. A correction of a figure closes only when all three editions show it, and reopens when the old figure comes back.
+9. Differing figures are approved only with `--figures-differ`, which never lets a differing price through.
 
 ## Other rules
 - Each edition of a box is approved by itself. A new request doesn't remove an approval, and changing the text back doesn't restore one.
@@ -19,8 +21,8 @@
 - A round holds all three languages. One that lacks a language is refused.
 - A proof that equals the latest one adds no round, unless a correction is waiting for it.
 - A box that's added or removed after the first round is an unrequested change. A removed box stays on its last page's checklist.
-- A price is a number with two decimals or a dash (4.95, 4,95, 5.–, –.95, 1'299.–) that no unit such as kg or l follows, or a number beside Fr., CHF or a word for francs. That may have one decimal, unless a dot follows it: "Fr. 4.5" is 4.50, and "Fr. 15.1." is a Friday. One or two digits before Rp, Rappen, ct, cts, centimes or centesimi, in any case, are that many centimes. Prices are compared by amount, and between editions in any order.
-- Liter, litre, litres, litro and litri are units, in any case. The Fr of "Mo–Fr" isn't a currency, with any dash, and with or without dots and spaces.
+- A price is a number with two decimals or a dash (4.95, 4,95, 5.–, –.95, 1'299.–) that no unit such as kg or l follows, or a number beside Fr., CHF or a word for francs. That may have one decimal, unless a dot follows it: "Fr. 4.5" is 4.50, and "Fr. 15.1." and "Fr. 4.5." are Fridays. One or two digits before Rp, Rappen, ct, cts, centimes or centesimi, in any case, are that many centimes. Prices are compared by amount, and between editions in any order.
+- Liter, litre, litres, litro and litri are units, in any case. The Fr after a German weekday and a dash, as in "Do–Fr" or "Montag - Fr.", isn't a currency, in any case, with any dash, and with or without dots and spaces.
 - "12.01" counts as a price. "4⁹⁵" and "1.299,00" don't, and thousands need an apostrophe or a thin space.
 - A currency between two numbers may belong to just one. The 42.5 in "Gr. 42.5 CHF 89.90" and the 1.5 in "5 Fr. 1.5 l" aren't prices.
 - A price correction on a box that an edition lacks stays open until it's withdrawn.
@@ -33,13 +35,18 @@
 - A row that adds or deletes prices is judged on its neighboring prices as a whole.
 - If a row changes several prices and the words among them, they may have moved. In the other editions, the lowest old price then becomes the lowest new one, and so on.
 - A price that's added is expected beside the same price in every edition, unless that edition's own row puts it elsewhere. Such a row repeats the open correction, as does one that asks for the same prices in a sentence that's turned around.
-- A row that changes both words and prices becomes two corrections. One that only respells a price is about wording, in its own language.
+- A row becomes up to three corrections, numbered in this order: wording, price, figure. One that only respells a price or a figure is about wording, in its own language.
+- A figure is a number that isn't a price, any spaces and a unit: %, g, kg, ml, cl, dl, l, L, x, × or a word for liter. Only those words count in any case, and the l of "2 l'unité" is an article. One point or comma marks the decimals, so "1.500 kg" is 1500 g. Figures are compared by kind and exact value.
+- All that's said here of price corrections holds for those of figures, with "; equal figures, check by eye" as the warning. Each kind of figure has an order of its own, and is paired and counted by itself. So an edition may add a percentage before or after its weight, or move it there later.
+- The unit is part of the figure, so "1 kg" → "1 l" changes no wording. Nor does a figure count as a word where a row changes several prices. To put figures of different kinds in another order is a change of wording.
+- A corrected spelling of a figure is still watched after its value changes. Its unit only is while the value stays on the same side of 1 kg or 1 l, so "1000 g" → "1 kg" isn't undone by "500 g".
+- The figures differ if the editions that have the box don't have the same ones, in any order. That needs `--figures-differ`, and a box that one edition lacks needs only `--editions-differ`.
 - When a request is located or judged, all kinds of space are alike, and so are ' and ’, unless the request itself changes one. A corrected spelling of a price is still watched after its amount changes.
 - Deleting a word also deletes one of the spaces around it. Deletions side by side share those spaces out, and don't conflict.
 - Words added right beside a correction make it "applied differently", since they may be left over from it. Those that stood there already don't.
 - Part of a wording error coming back is "applied differently". Only the whole error makes a correction undone.
 - A request for the same result as an open correction repeats it. Any other request at its place is refused until it's accepted or withdrawn.
-- A row that was filed before, is no longer open and matches the text again is refused without `--anew`. If one of its two corrections is open and the other withdrawn, it's a repeat, and `--anew` asks for the withdrawn one again.
+- A row that was filed before, is no longer open and matches the text again is refused without `--anew`. If one of its corrections is open and another withdrawn, it's a repeat, and `--anew` asks for the withdrawn one again.
 - A correction that supersedes another is undone if the earlier error comes back, at any of that one's prices.
 - Once a correction is withdrawn, those that it superseded are watched again, for all the errors that they watched before. Each stays superseded until the latest proof shows such an error at its place, at the withdrawal or later, even with other words beside it. It's then undone under its own number, isn't also listed as not requested, and is followed like any other. Any other change there is listed as not requested.
 - A new request supersedes a correction that's watched again, and takes over the watch for its errors. It doesn't ask for that one's other prices, nor settle an unrequested change among its other words.
@@ -49,3 +56,4 @@
 - A command that can't write its output has still saved its change.
 - A leaflet that was saved before "95 Rp." was a price has its prices read anew. It keeps its numbers and approvals, and a text that hasn't changed isn't listed as changed. A correction that it filed as wording, and that changes such a price, can't be accepted, and closes only while the editions have the same prices. The new amounts may be listed as not requested. One that it filed as a price, such as that of "0.75 Liter", is open from the next round until it's withdrawn, and what was changed for it is listed as not requested.
 - Such a leaflet's earlier withdrawals needn't have anything watched again, and its earlier price corrections have no warning. A withdrawal from now on works as in any other, unless that box's rows would be filed differently today.
+- A leaflet that was saved before there were figures keeps its numbers, statuses and approvals, and a text that hasn't changed isn't listed as changed. What it filed as wording stays wording: it closes in one language, with just the words that it asked for. Figures that are changed for it may be listed as not requested. Its "Do–Fr 8" is no longer a price, and a correction of that price has to be withdrawn.
