@@ -18,6 +18,11 @@ const centime_words: List<Text> = ["rp", "rappen", "ct", "cts", "centimes", "cen
 const units: List<Text> = ["%", "g", "kg", "l", "cl", "dl", "ml", "m", "cm", "mm"]
 const unit_words: List<Text> = ["liter", "litre", "litres", "litro", "litri"]
 
+const weekdays: List<Text> = [
+  "mo", "di", "mi", "do", "fr", "sa", "so", "montag", "dienstag", "mittwoch", "donnerstag",
+  "freitag", "samstag", "sonnabend", "sonntag",
+]
+
 pub fn split(text: Str) -> List<Token> {
   chars = text.char_list()
   var texts = List<Text>(), start = 0
@@ -253,7 +258,7 @@ fn is_currency(texts: [Text], at: Int) -> Bool {
   is_among(texts, at, currencies) and not is_friday(texts, at)
 }
 
-// Says whether it's the "Fr" of "Mo–Fr" or "Mo. - Fr.".
+// Says whether it's the "Fr" of "Mo–Fr" or "Do. - Fr.".
 fn is_friday(texts: [Text], at: Int) -> Bool {
   if not is_among(texts, at, ["fr"]) { return false }
   var before = neighbor(texts, at, -1), has_dash = false
@@ -262,7 +267,7 @@ fn is_friday(texts: [Text], at: Int) -> Bool {
     has_dash = true
   }
 
-  has_dash and is_among(texts, before, ["mo"])
+  has_dash and is_among(texts, before, weekdays)
 }
 
 // Says whether a currency between two numbers belongs to `rival` alone.

@@ -18,7 +18,12 @@ test "a price is recognized however it's spelled" {
   expect prices_of("1.60 M-Budget, 29.90 L oder XL") == "1.60 29.90"
 }
 
-test "only the Fr of Mo–Fr is a weekday" {
+test "the Fr after any German weekday and a dash isn't a currency" {
+  day = each("Mo", "Di", "Mi", "Do", "Fr", "Sa", "So", "DO.", "Dienstag", "Donnerstag ")
+  expect prices_of("{day}–Fr 8–21, Fr. 5") == "5.00"
+}
+
+test "any other Fr is a currency" {
   expect prices_of("Mo Fr. 5, Promo–Fr. 6, Mo–Fr Fr. 7, Mo–CHF 8") == "5.00 6.00 7.00 8.00"
 }
 
@@ -31,6 +36,7 @@ test "one or two digits before a word for centimes are a price" {
 test "one decimal beside a currency is a price, unless a dot follows it" {
   expect prices_of("Fr. 4.5, CHF 1'200,5 oder 3.0 francs, Fr. –.5") == "4.50 1200.50 3.00 0.50"
   expect prices_of("4.5, Fr. 15.1., Fr. 15.1.–Sa. 16.1., Fr. 15.1.–17.1., Fr. 15.1.2027") == ""
+  expect prices_of("Nur Fr. 4.5.") == ""
 }
 
 test prices_of {
