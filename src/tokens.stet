@@ -1,12 +1,14 @@
-// Splits a box's text into tokens, and recognizes the prices among them.
+// Splits a box's text into tokens, and recognizes the prices and the figures among them.
 //
 // A token is a word, a number or any other single character, including a space. Texts are compared
 // by tokens, so that "4.95" is never found inside "14.95", nor "Ei" inside "Eis".
 import unicode
+import ./figures { Figure, Part }
 
 pub data Token {
   text: Text,
-  price: Text? = none,  // The amount in one spelling, such as "5.00" for "5.–".
+  price: Text? = none,     // The amount in one spelling, such as "5.00" for "5.–".
+  figure: Figure? = none,  // The one that it's a part of.
 }
 
 pub fn Token.is_space(self) -> Bool { @text.chars.all(c => c.is_space()) }
@@ -16,7 +18,6 @@ pub fn Token.is_word(self) -> Bool { @text.chars.any(c => is_word_char(c) or is_
 const currencies: List<Text> = ["chf", "fr", "sfr", "franken", "franc", "francs", "franchi"]
 const centime_words: List<Text> = ["rp", "rappen", "ct", "cts", "centimes", "centesimi"]
 const units: List<Text> = ["%", "g", "kg", "l", "cl", "dl", "ml", "m", "cm", "mm"]
-const unit_words: List<Text> = ["liter", "litre", "litres", "litro", "litri"]
 
 const weekdays: List<Text> = [
   "mo", "di", "mi", "do", "fr", "sa", "so", "montag", "dienstag", "mittwoch", "donnerstag",
@@ -34,7 +35,7 @@ pub fn split(text: Str) -> List<Token> {
     start = end
   }
 
-  with_prices(texts)
+  with_figures(with_prices(texts))
 }
 
 // Recognizes the prices among tokens anew.
@@ -42,6 +43,29 @@ pub fn reread(tokens: [Token]) -> List<Token> { with_prices(tokens.map(token => 
 
 fn with_prices(texts: [Text]) -> List<Token> {
   List.filled_by(texts.size, at => Token { text: texts[at], price: price_at(texts, at) })
+}
+
+// Recognizes the figures anew, among tokens whose prices are known.
+pub fn with_figures(take text: List<Token>) -> List<Token> {
+  for edit token in text { token.figure = none }
+  for start in 0..text.size {
+    (figure, last) = figure_at(text, start) else continue
+    for at in start..=last {
+      part = if at == start { Part.number } else if at == last { Part.unit } else { Part.space }
+      text[at].figure = Figure { ..figure, part }
+    }
+  }
+
+  text
+}
+
+// Returns the figure that begins here, and where its unit is.
+fn figure_at(text: [Token], start: Size) -> (Figure, Size)? {
+  number = text[start]
+  if number.price is not none or not number.text.chars.any(is_digit) { return none }
+  last = start + 1 + try text[start + 1..].find_where(token => not token.is_space())
+  is_article = text[last].text is "l" | "L" and text.get(last + 1)?.text is some("'" | "’")
+  if is_article { none } else { (try figures.read(number.text, text[last].text), last) }
 }
 
 pub fn join(tokens: [Token]) -> Text { tokens.map(token => token.text).join("") }
@@ -56,6 +80,14 @@ pub fn trim(tokens: [Token]) -> [Token] {
 // Returns just the prices, each spelled in the standard way.
 pub fn prices(tokens: [Token]) -> List<Token> {
   tokens.filter_map(token => token.price.map(amount => Token { text: amount, price: amount }))
+}
+
+// Returns just the figures, each as one token that's spelled in the standard way.
+pub fn figures_in(tokens: [Token]) -> List<Token> {
+  tokens.filter_map(token => {
+    figure = try token.figure
+    if figure.part is :number { Token { text: figure.printed(), figure } } else { none }
+  })
 }
 
 // All prices have the same key, since a change of amount is found in the list of prices.
@@ -217,13 +249,7 @@ fn price_at(texts: [Text], at: Int) -> Text? {
 fn number_at(texts: [Text], at: Int) -> Number? {
   token = try texts.get(at)
   if not token.chars.any(is_digit) { return none }
-  var digits = ""
-  for c in token.chars {
-    if is_group_mark(c) { continue }
-    digits.push_char(if is_dash(c) { '-' } else if is_decimal_mark(c) { '.' } else { c })
-  }
-
-  (francs, fraction) = digits.cut('.')
+  (francs, fraction) = plain_number(token).cut('.')
   whole: Text = if francs == "-" { "0" } else { francs }
   written = fraction else return Number { whole, decimals: "" }
 
@@ -240,6 +266,17 @@ fn number_at(texts: [Text], at: Int) -> Number? {
   } else {
     none
   }
+}
+
+// Leaves out the marks for thousands, and has one kind of dash and of decimal mark.
+pub fn plain_number(number: Str) -> Text {
+  var digits = ""
+  for c in number.chars {
+    if is_group_mark(c) { continue }
+    digits.push_char(if is_dash(c) { '-' } else if is_decimal_mark(c) { '.' } else { c })
+  }
+
+  digits
 }
 
 fn is_in_centimes(texts: [Text], at: Int) -> Bool {
@@ -286,8 +323,8 @@ fn yields_currency(texts: [Text], at: Int, rival: Int) -> Bool {
 // The "l" in "4.95 l'unité" is an article, and the "M" in "1.60 M-Budget" isn't meters.
 fn has_unit(texts: [Text], at: Int) -> Bool {
   after = neighbor(texts, at, 1)
-  if is_among(texts, after, unit_words) { return true }
-  texts.get(after) is some(word) and units.has(word) and not is_among(texts, after + 1, ["'", "’"])
+  word = texts.get(after) else return false
+  figures.is_liter_word(word) or (units.has(word) and not is_among(texts, after + 1, ["'", "’"]))
 }
 
 // Returns the position of the next token in one direction, past spaces and the dot of "Fr.".

@@ -117,6 +117,49 @@ test "a measure or an hour adds no price to a box, and takes none away" (
   }
 }
 
+fn figures_of(text: Str) -> Text { figures_in(split(text)).map(token => token.text).join("|") }
+
+test figures_of {
+  "20%, -12,5 %, 33.30%"                        => "20%|12.5%|33.3%"
+  "500g 1 kg 1,5 kg 0.250 kg 1.500 kg"          => "500 g|1000 g|1500 g|250 g|1500 g"
+  "750 ml 75 cl 7,5 dl 0,75 l 1.5 L"            => "750 ml|750 ml|750 ml|750 ml|1500 ml"
+  "1 Liter 2 LITRES 0,75 litri"                 => "1000 ml|2000 ml|750 ml"
+  "6 x 1,5 l, 6×150 cl, 6x1.5L"                 => "6 x|1500 ml|6 x|1500 ml|6 x|1500 ml"
+  "1'500 g, 1’500,5 g, 1\u{202f}500 g, 1 500 g" => "1500 g|1500.5 g|1500 g|500 g"
+  "1\u{a0}kg, 2 \nkg"                           => "1000 g|2000 g"
+  "0 g, 0,0 kg, 05 cl, 0.0005 kg"               => "0 g|0 g|50 ml|0.5 g"
+  "123456789012345678901234567890 kg"           => "123456789012345678901234567890000 g"
+}
+
+test "a price is never a figure" {
+  text = "Fr. 2.50 kg, 29.90 L oder XL, 4.95 x 2, 3.95 l’unité"
+  expect figures_of(text) == "" and prices_of(text) == "2.50 29.90 4.95 3.95"
+}
+
+test "other numbers stay wording" {
+  expect figures_of("6er-Pack, 12.01.2027, 30 cm, 5 G, 500 gr, 2 Gläser, 3 xl, am 15. L") == ""
+  expect figures_of("2 l'unité, 3 L’Oréal, 1.000,5 g, 5.– kg, 1,5-l-Flasche") == ""
+}
+
+table Scale | unit: Str | printed: Str | places: Int {
+  percent   | "%"       | "%"          | 0
+  g         | "g"       | " g"         | 0
+  kg        | "kg"      | " g"         | 3
+  ml        | "ml"      | " ml"        | 0
+  cl        | "cl"      | " ml"        | 1
+  dl        | "dl"      | " ml"        | 2
+  l         | "l"       | " ml"        | 3
+  litro     | "Litro"   | " ml"        | 3
+}
+
+test "a figure has the same value in any unit and spelling" (scale: Scale, value: u32) {
+  size = Int(10).pow(scale.places)
+  whole = (Int(value) / size).with_commas().replace(",", each("", "'"))
+  decimals = (Int(value) % size).zero_pad(scale.places) + each("", "0")
+  text = "je {whole}{each(".", ",")}{decimals}{each("", " ")}{scale.unit} 4.95"
+  expect figures_of(text) == "{value}{scale.printed}" and prices_of(text) == "4.95"
+}
+
 test "splitting loses nothing" (text: Text) {
   expect join(split(text)) == text
   expect split(text).all(token => not token.text.is_empty())

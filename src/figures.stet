@@ -1,0 +1,59 @@
+// Discounts, weights, volumes and pack sizes, and what their units are worth.
+import ./tokens
+
+// The kind of a figure, and what's printed after its number.
+pub table Measure | suffix: Str {
+  percentage      | "%"
+  weight          | " g"
+  volume          | " ml"
+  count           | " x"
+}
+
+// A figure is several tokens, since a request may quote just its number or its unit.
+pub type Part = number | space | unit
+
+pub data Figure {
+  measure: Measure,
+  value: Text,  // In one spelling, such as "1500" for "1,5 kg". No number is too long for it.
+  part: Part = :number,
+}
+
+pub fn Figure.printed(self) -> Text { "{@value}{@measure.suffix}" }
+
+// A unit is 10 to the power of `zeros` times the one that's printed.
+data Unit { measure: Measure, zeros: Size }
+
+const liter_words: List<Text> = ["liter", "litre", "litres", "litro", "litri"]
+
+pub fn is_liter_word(word: Str) -> Bool {
+  liter_words.any(known => word.equals_no_case_ascii(known))
+}
+
+fn unit_named(word: Str) -> Unit? {
+  match if is_liter_word(word) { "l" } else { word } {
+    "%" => Unit { measure: :percentage, zeros: 0 }
+    "g" => Unit { measure: :weight, zeros: 0 }
+    "kg" => Unit { measure: :weight, zeros: 3 }
+    "ml" => Unit { measure: :volume, zeros: 0 }
+    "cl" => Unit { measure: :volume, zeros: 1 }
+    "dl" => Unit { measure: :volume, zeros: 2 }
+    "l" | "L" => Unit { measure: :volume, zeros: 3 }
+    "x" | "×" => Unit { measure: :count, zeros: 0 }
+    else => none
+  }
+}
+
+// Returns none unless they're a number with at most one decimal mark, and a unit.
+pub fn read(number: Str, word: Str) -> Figure? {
+  Unit { measure, zeros } = try unit_named(word)
+  (whole, fraction) = tokens.plain_number(number).cut('.')
+  decimals = (fraction else "").pad_end(zeros, '0')
+  if whole.is_empty() or not (whole + decimals).bytes.all(byte => byte.is_digit()) { return none }
+  Figure { measure, value: without_needless_zeros(whole + decimals[..zeros], decimals[zeros..]) }
+}
+
+fn without_needless_zeros(whole: Str, decimals: Str) -> Text {
+  start = whole.bytes.find_where(digit => digit != '0') else (whole.size - 1)
+  last = decimals.bytes.find_last_where(digit => digit != '0') else return copy whole[start..]
+  "{whole[start..]}.{decimals[..last + 1]}"
+}
