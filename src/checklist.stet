@@ -6,7 +6,7 @@ import ./editions { Edition, Language, Page }
 import ./leaflets { Leaflet }
 import ./products { Product }
 import ./refusals { Refusal }
-import ./tokens
+import ./tokens { Token }
 
 data Item { is_done: Bool, text: Text }
 
@@ -173,7 +173,7 @@ fn prices_found(correction: Correction, product: Product) -> Text {
     found = amounts(shown.map(price => price.text))
 
     // The right amounts in the wrong places would otherwise look as if nothing were amiss.
-    is_misplaced = shown != wanted and tokens.are_same_prices(shown, wanted)
+    is_misplaced = shown != wanted and tokens.are_same_amounts(shown, wanted)
     if shown == wanted and pieces.any(piece => piece.mark?.is_stray == true) {
       "{found} elsewhere"
     } else if is_misplaced {
@@ -207,13 +207,23 @@ fn change_item(language: Language, change: Change) -> Item {
 
 // A difference can only be approved on purpose, and it's done once every edition has been.
 fn difference_items(product: Product) -> List<Item> {
-  if not product.editions_differ() { return [] }
-  prices = for_each_edition(product, edition => {
-    if edition.appearance is none { return "no box" }
-    amounts(edition.prices.text().map(price => price.text))
-  })
+  var texts = List<Text>()
+  if product.editions_differ() {
+    texts.push("the editions differ ({side_by_side(product, edition => edition.prices.text())})")
+  }
 
-  [Item { is_done: product.is_approved(), text: "the editions differ ({prices})" }]
+  if product.figures_differ() {
+    texts.push("the figures differ ({side_by_side(product, edition => edition.figures())})")
+  }
+
+  texts.map(text => Item { is_done: product.is_approved(), text })
+}
+
+fn side_by_side(product: Product, listed: fn(Edition) -> List<Token>) -> Text {
+  for_each_edition(product, edition => {
+    if edition.appearance is none { return "no box" }
+    amounts(listed(edition).map(amount => amount.text))
+  })
 }
 
 // Editions whose approval stands the same way share a line.

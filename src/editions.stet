@@ -1,7 +1,7 @@
 // One product box in one language, as the rounds have shown it.
 import bytes { Bytes }
 import ./landmarks
-import ./tokens
+import ./tokens { Token }
 import ./tracking { Edit, Layer, Piece, Span, TrackedText }
 import ./upgrade
 
@@ -52,6 +52,11 @@ pub Edition is Bytes
 pub fn Edition.new() -> Edition { Edition {} }
 
 pub fn Edition.text(self) -> Text? { @appearance?.text }
+
+// All of the text's figures, in its order.
+pub fn Edition.figures(self) -> List<Token> {
+  @wording.pieces.flat_map(piece => tokens.figures_in(piece.shown))
+}
 
 // An approval lasts exactly as long as the text stays the same, wherever the box is.
 pub spec fn follows_approval_rule(before: Edition, after: Edition, shown: Appearance?) -> Bool {

@@ -372,6 +372,9 @@ pub fn Leaflet.accept(edit self, number: Int) {
 // Which editions to approve. Each part that's given narrows the choice.
 pub data Selection { names: List<Text> = [], page: Page? = none, language: Language? = none }
 
+// The differences between a box's editions that are meant to be there.
+pub data Allowed { editions_differ: Bool = false, figures_differ: Bool = false }
+
 spec fn is_selected(
   selection: Selection,
   name: Text,
@@ -399,18 +402,20 @@ spec fn Leaflet.has_selection(self, selection: Selection) -> Bool {
     }
 }
 
-spec fn Leaflet.may_approve(self, name: Text, language: Language, may_differ: Bool) -> Bool {
+spec fn Leaflet.may_approve(self, name: Text, language: Language, allowed: Allowed) -> Bool {
   (every correction in @corrections { not corrections.holds_up(correction, name, language) })
-    and (may_differ or (@products.get(name) is some(product) and not product.editions_differ()))
+    and @products.get(name) is some(product)
+    and (allowed.editions_differ or not product.editions_differ())
+    and (allowed.figures_differ or not product.figures_differ())
 }
 
 // Approves all of the selected editions or none, and returns how many there are.
-pub fn Leaflet.approve(edit self, selection: Selection, may_differ: Bool = false) -> Int {
+pub fn Leaflet.approve(edit self, selection: Selection, allowed: Allowed = Allowed {}) -> Int {
   // It's refused exactly when the selection is wrong, or one of its editions isn't ready.
   claim succeeds
     == ((old self).has_selection(selection) and every name: Text, language: Language {
       if (old self).selects(selection, name, language) {
-        (old self).may_approve(name, language, may_differ)
+        (old self).may_approve(name, language, allowed)
       }
     })
 
@@ -432,7 +437,7 @@ pub fn Leaflet.approve(edit self, selection: Selection, may_differ: Bool = false
   }
 
   chosen = @choose(selection)
-  @check_ready(chosen, may_differ)
+  @check_ready(chosen, allowed)
   spec before = @products
   for at, (name, language) in chosen {
     invariant @products.keys() == before.keys()
@@ -485,8 +490,8 @@ fn Leaflet.choose(self, selection: Selection) -> List<(Text, Language)> {
   chosen
 }
 
-fn Leaflet.check_ready(self, chosen: [(Text, Language)], may_differ: Bool) {
-  claim succeeds == every (name, language) in chosen { @may_approve(name, language, may_differ) }
+fn Leaflet.check_ready(self, chosen: [(Text, Language)], allowed: Allowed) {
+  claim succeeds == every (name, language) in chosen { @may_approve(name, language, allowed) }
 
   is_chosen = Set.of(chosen)
   for correction in @corrections {
@@ -499,13 +504,18 @@ fn Leaflet.check_ready(self, chosen: [(Text, Language)], may_differ: Bool) {
     }
   }
 
-  for (name, _) in chosen {
-    if not may_differ and @products[name].editions_differ() {
-      fail Refusal {
-        message: "the editions of box {name} differ. If they're meant to, add --editions-differ",
-      }
-    }
+  var problems = List<Text>()
+  if not allowed.editions_differ
+      and chosen.first_where(((name, _)) => @products[name].editions_differ()) is some((box, _)) {
+    problems.push("the editions of box {box} differ. If they're meant to, add --editions-differ")
   }
+
+  if not allowed.figures_differ
+      and chosen.first_where(((name, _)) => @products[name].figures_differ()) is some((box, _)) {
+    problems.push("the figures of box {box} differ. If they're meant to, add --figures-differ")
+  }
+
+  if not problems.is_empty() { fail Refusal { message: problems.join("\n") } }
 }
 
 fn Selection.has(self, language: Language, edition: Edition) -> Bool {

@@ -4,6 +4,8 @@ import ./corrections { Status }
 import ./editions { Appearance }
 import ./tokens
 
+const any_difference = Allowed { editions_differ: true, figures_differ: true }
+
 fn proof_of(texts: [Text?], page: Page = 1) -> Proof {
   var proof = Proof()
   for language in Language.all {
@@ -260,7 +262,7 @@ fn take_step(edit leaflet: Leaflet, edit model: Model, step: Step) {
       _ = leaflet.add_round(proof_of(model.texts(), page))
     }
     :approve(language) => {
-      _ = leaflet.approve(Selection { names: ["box"], language }, may_differ: true) catch _ { 0 }
+      _ = leaflet.approve(Selection { names: ["box"], language }, any_difference) catch _ { 0 }
       if model.asked.any(asked => asked.is_open() and asked.languages.has(language)) { return }
       model.is_approved[Int(language)] = true
       model.agreed[Int(language)] = model.shown[Int(language)]
@@ -655,7 +657,7 @@ fn Leaflet.undergo(edit self, event: Event) {
     }
     :accept(number) => @accept(Int(number) % (@corrections.size + 1))
     :withdraw(number) => @withdraw(Int(number) % (@corrections.size + 1))
-    :approve => _ = @approve(Selection { page: 1 }, may_differ: true)
+    :approve => _ = @approve(Selection { page: 1 }, any_difference)
   }
 }
 

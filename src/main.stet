@@ -10,7 +10,7 @@ import ./corrections { Status }
 import ./display { summary, title }
 import ./editions { Language, Page }
 import ./history
-import ./leaflets { Leaflet, Selection }
+import ./leaflets { Allowed, Leaflet, Selection }
 import ./products { Proof }
 import ./refusals { Refusal }
 import ./sheets
@@ -48,6 +48,7 @@ data Approve {
   page: Page?,            // the boxes on this page
   language: Language?,    // only this edition
   editions_differ: Bool,  // even if their prices differ, or one lacks the box
+  figures_differ: Bool,   // even if their discounts, weights, volumes or counts differ
 } where boxes.size > 0 or page is not none, "name some boxes, or a --page"
 
 Options is cli.Cli { leaflet as "LEAFLET", command as "COMMAND" }
@@ -127,8 +128,13 @@ fn file_requests(path: Path, file: cli.File, anew: Bool) -> List<Text> {
 fn approve(path: Path, choice: Approve) -> List<Text> {
   names = choice.boxes.map(box => sheets.box_name(box))
   selection = Selection { names, page: choice.page, language: choice.language }
+  allowed = Allowed {
+    editions_differ: choice.editions_differ,
+    figures_differ: choice.figures_differ,
+  }
+
   change(path, (edit leaflet) => {
-    count = leaflet.approve(selection, may_differ: choice.editions_differ)
+    count = leaflet.approve(selection, allowed)
     ["Approved {count.with_noun("text", "texts")} as of round {leaflet.round}."]
   })
 }

@@ -772,7 +772,7 @@ test "a change that nobody requested is listed until it's taken back or approved
       == [`DE: "rot, 1 kg" → "rot, 2 kg"`, "IT: prices 4.95 5.95 → 4.95 6.95"]
     _ = prove_with([("Aepfel rot, 1 kg", "Äpfel rot, 2 kg")])
     expect unrequested_on(1) == [`DE: "rot, 1 kg" → "rot, 2 kg"`]
-    _ = output("approve apples")
+    _ = output("approve apples --figures-differ")
     expect unrequested_on(1) == []
     _ = prove_with([("Aepfel", "Äpfel")])
     expect unrequested_on(1) == [`DE: "rot, 2 kg" → "rot, 1 kg"`]
@@ -813,7 +813,7 @@ test "a request to take a change back settles that change, and no other" with sc
 test "a change beside a correction is quoted as the proofs had it" with scenarios {
   with_leaflet(() => {
     _ = prove_with([("Milch 1 l 1.60", "Äpfel Golden Delicious")])
-    _ = output("approve milk --editions-differ")
+    _ = output("approve milk --editions-differ --figures-differ")
     _ = prove_with([("Milch 1 l 1.60", "Äpfel Gala")])
     _ = output(request("milk;de;Gala;Braeburn"))
     expect unrequested_on(2) == [`DE: "Äpfel Golden Delicious" → "Äpfel Gala"`]
@@ -925,6 +925,48 @@ test "liters and opening hours don't make editions differ" with scenarios {
 
     _ = prove_apples(german, french)
     expect output("approve apples") == "Approved 3 texts as of round 2.\n"
+  })
+}
+
+test "figures that differ are found, and approved only on purpose" with scenarios {
+  with_leaflet(() => {
+    (italian, listed) =
+      each(("9 dl", "900 ml"), ("1 kg", "1000 g"), ("2 x 1 l", "2 x 1000 ml"), ("fresco", "none"))
+    _ = prove_with([("Latte 1 l", "Latte {italian}"), ("Lait 1 l", "Lait 100cl")])
+    item = "the figures differ (DE 1000 ml, FR 1000 ml, IT {listed})"
+    expect refusal(each("approve milk --language de", "approve --page 2 --editions-differ"))
+      == "the figures of box milk differ. If they're meant to, add --figures-differ"
+    _ = output("approve milk --language it --figures-differ")
+    expect items_on(2).has("[ ] {item}")
+    _ = output("approve milk --figures-differ")
+    expect items_on(2) == ["[x] {item}", "[x] DE, FR, IT: approved"]
+  })
+}
+
+test "figures don't differ by their order, their spelling or a missing box" with scenarios {
+  with_leaflet(() => {
+    _ = prove_apples("20% 6 x 0,75 l, 1 kg", "1000g, 75 cl, 6×, 20 %")
+    expect output("approve apples") == "Approved 3 texts as of round 2.\n"
+    _ = prove_with([("2;milk;de;Milch 1 l 1.60", "")])
+    expect output("approve milk --editions-differ") == "Approved 3 texts as of round 3.\n"
+  })
+}
+
+test "a box with both differences needs both options" with scenarios {
+  with_leaflet(() => {
+    _ = prove_with([("2;milk;de;Milch 1 l 1.60", ""), ("Latte 1 l", "Latte 2 l")])
+    expect items_on(2).filter(item => item.contains("differ")) == [
+      "[ ] the editions differ (DE no box, FR 1.60, IT 1.60)",
+      "[ ] the figures differ (DE no box, FR 1000 ml, IT 2000 ml)",
+    ]
+
+    if each(false, true) { _ = prove_with([("Latte 1 l 1.60", "Latte 2 l 1.50")]) }
+    editions = "the editions of box milk differ. If they're meant to, add --editions-differ"
+    figures = "the figures of box milk differ. If they're meant to, add --figures-differ"
+    expect refusal("approve milk") == "{editions}\nleaflet: {figures}"
+    expect refusal("approve milk --figures-differ") == editions
+    expect refusal("approve milk --editions-differ") == figures
+    _ = output("approve milk --editions-differ --figures-differ")
   })
 }
 
@@ -1041,7 +1083,7 @@ test "corrections that were superseded together are each watched at their own pl
     _ = prove_with([("Milch 1 l", "Butter 200 g")])
     _ = output("withdraw 3")
     expect unrequested_on(2) == [`DE: "Rahm 2 l 1.60" → "Butter 200 g 1.60"`]
-    _ = output("approve milk")
+    _ = output("approve milk --figures-differ")
     _ = prove_with([("Milch 1 l", "Butter 1 g"), ("1.60", "1.60 Milch")])
     expect statuses() == ["superseded", "undone", "withdrawn"]
     _ = prove_with([("Milch 1 l", "Milch 2 g")])

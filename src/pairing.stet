@@ -199,7 +199,7 @@ fn is_exchanged_already(slots: [Slot], theirs: [Price]) -> Bool {
   ours = slots.filter_map(slot => slot.now)
   wanted = slots.filter_map(slot => slot.wanted)
   ours.all(price => price.shown == price.agreed)
-    and tokens.are_same_prices(ours.map(price => price.shown), wanted)
+    and tokens.are_same_amounts(ours.map(price => price.shown), wanted)
     and theirs.map(price => price.shown) == wanted
 }
 

@@ -4,7 +4,7 @@ import ./changes { Change }
 import ./checklist
 import ./corrections { Status }
 import ./editions { Appearance, Language }
-import ./leaflets { Leaflet, Selection }
+import ./leaflets { Allowed, Leaflet, Selection }
 import ./products { Proof }
 import ./requests { Request }
 
@@ -241,7 +241,13 @@ fn take_step(edit leaflet: Leaflet, edit model: Model, step: Step) {
       _ = leaflet.add_round(model.proof())
     }
     :approve(language) => {
-      count = leaflet.approve(Selection { page: 1, language }, may_differ: true) catch _ { 0 }
+      count = leaflet.approve(
+        Selection { page: 1, language },
+        Allowed { editions_differ: true },
+      ) catch _ {
+        0
+      }
+
       expect (count == 0) == model.asked.any(asked => asked.is_open())
       for each in Language.all.filter(each => count > 0 and (language else each) == each) {
         model.agreed[Int(each)] = model.shown[Int(each)]

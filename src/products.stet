@@ -92,7 +92,29 @@ spec fn offer_the_same(a: Edition, b: Edition) -> Bool {
 
 fn agree(a: Edition, b: Edition) -> Bool {
   if a.appearance is none or b.appearance is none { return a.appearance == b.appearance }
-  tokens.are_same_prices(a.prices.text(), b.prices.text())
+  tokens.are_same_amounts(a.prices.text(), b.prices.text())
+}
+
+// An edition that lacks the box has no say in this.
+pub fn Product.figures_differ(self) -> Bool {
+  claim result or every one: Language, other: Language {
+    have_the_same_figures(@edition(one), @edition(other))
+  }
+
+  not (figures_agree(@de, @fr) and figures_agree(@de, @it) and figures_agree(@fr, @it))
+}
+
+spec fn have_the_same_figures(a: Edition, b: Edition) -> Bool {
+  a.appearance is none
+    or b.appearance is none
+    or is_permutation(
+      a.figures().map(figure => figure.text),
+      b.figures().map(figure => figure.text),
+    )
+}
+
+fn figures_agree(a: Edition, b: Edition) -> Bool {
+  a.appearance is none or b.appearance is none or tokens.are_same_amounts(a.figures(), b.figures())
 }
 
 // Says whether every edition that has had the box is approved.

@@ -95,13 +95,13 @@ pub fn wording_key(token: Token) -> Text? {
   if token.price is none { token.text } else { none }
 }
 
-// Compares two lists from `prices`, in any order.
-pub fn are_same_prices(a: [Token], b: [Token]) -> Bool {
+// Compares two lists from `prices` or `figures_in`, in any order.
+pub fn are_same_amounts(a: [Token], b: [Token]) -> Bool {
   claim if result {
-    is_permutation(a.map(price => price.text), b.map(price => price.text))
+    is_permutation(a.map(amount => amount.text), b.map(amount => amount.text))
   }
 
-  a.map(price => price.text).sorted() == b.map(price => price.text).sorted()
+  a.map(amount => amount.text).sorted() == b.map(amount => amount.text).sorted()
 }
 
 // Says whether there's a price for each of these amounts, and two for one that's named twice.

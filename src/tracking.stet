@@ -706,7 +706,7 @@ pub fn TrackedText.repeats_in_any_order(self, change: Edit, parts: [Edit], numbe
     .filter(span => span.mark.duty is :active and @is_moved(span, number, parts))
     .flat_map(span => span.mark.wanted)
   tokens.has_amounts(parts.flat_map(part => @widen(part).wanted), wanted.map(price => price.text))
-    and tokens.are_same_prices(@after_edit(change), @after_correction(number))
+    and tokens.are_same_amounts(@after_edit(change), @after_correction(number))
     and @spans().all(span => span.mark.number == number or not span.overlaps_any(parts))
 }
 
