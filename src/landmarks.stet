@@ -4,7 +4,7 @@
 // that an earlier text and the latest one each have once is a landmark, and says where they are.
 import ./editions { Version }
 import ./tokens { Token }
-import ./tracking { Piece, Site, Span, TrackedText }
+import ./tracking { Layer, Piece, Site, Span, TrackedText }
 
 // The number of prices before each word, in the text's order. It's none for a word that's in
 // several places.
@@ -22,13 +22,16 @@ type Side = before | after
 pub fn find_strays(prices: TrackedText, wording: TrackedText, versions: [Version]) -> List<Bool> {
   spans = prices.spans()
   if spans.is_empty() { return [false] }
-  latest = layout_of(wording.pieces)
+  latest = layout_of(wording.pieces, prices.layer)
   resized = spans.filter(span => span.mark.duty is :active and span.mark.is_resized())
   var layouts = Map<Size, Layout>(), strays: List<Bool> = [false]
   for span in spans {
     var is_stray = false
     if span.mark.site is some(site) {
-      earlier = layouts.get_or_insert_by(site.version, () => layout_in(versions[site.version]))
+      earlier = layouts.get_or_insert_by(
+        site.version,
+        () => layout_in(versions[site.version], prices.layer),
+      )
       place = Place { was: site, now: span, others: resized.filter(other => other != span) }
       is_stray = not place.is_confirmed(earlier, latest)
     }
@@ -103,36 +106,36 @@ fn Place.leeway(self, at: Int) -> Int {
     .sum(span => max(span.mark.wanted.size, span.mark.original.size))
 }
 
-fn layout_in(version: Version) -> Layout {
+fn layout_in(version: Version, layer: Layer) -> Layout {
   text = tokens.split(version.appearance?.text else panic("a site is in a text that was shown"))
-  layout_of([Piece { shown: text, expected: text }])
+  layout_of([Piece { shown: text, expected: text }], layer)
 }
 
 // A word that's replaced on request still marks its place. If prices are among the words of such a
 // request, any of them may have moved.
-fn layout_of(pieces: [Piece]) -> Layout {
+fn layout_of(pieces: [Piece], layer: Layer) -> Layout {
   var layout = Layout {}
   for piece in pieces {
     mark = piece.active_mark() else {
-      for token in piece.shown { layout.add(token, is_placed: true) }
+      for token in piece.shown { layout.add(token, layer, is_placed: true) }
       continue
     }
 
     readings = piece.shown + mark.original + mark.wanted
     is_placed = piece.reading() is some(:requested | :unchanged | :reverted)
-      and readings.all(token => token.price is none)
-    for token in Set.of(readings.filter(token => token.price is none)) {
-      layout.add(token, is_placed)
+      and not readings.any(token => layer.has_amount(token))
+    for token in Set.of(readings.filter(token => not layer.has_amount(token))) {
+      layout.add(token, layer, is_placed)
     }
 
-    layout.price_count += piece.shown.count(token => token.price is not none)
+    layout.price_count += piece.shown.count(token => layer.has_amount(token))
   }
 
   layout
 }
 
-fn Layout.add(edit self, token: Token, is_placed: Bool) {
-  if token.price is not none {
+fn Layout.add(edit self, token: Token, layer: Layer, is_placed: Bool) {
+  if layer.has_amount(token) {
     @price_count += 1
   } else if token.is_word() {
     is_unique = is_placed and not @positions.has(token.text)

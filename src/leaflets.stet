@@ -310,8 +310,8 @@ fn edits_in(
 ) -> List<Edit> {
   if layer is :wording { return [change] }
   ours = product.edition(quoted)
-  if language == quoted { return pairing.own_edits(change, ours) }
-  pairing.carry_over(change, ours, product.edition(language))
+  if language == quoted { return pairing.own_edits(layer, change, ours) }
+  pairing.carry_over(layer, change, ours, product.edition(language))
 }
 
 fn kind_of(layer: Layer, change: Edit, tracked: TrackedText) -> Kind {

@@ -5,7 +5,7 @@
 // pairs.
 import ./editions { Edition }
 import ./tokens { Comparison, Token }
-import ./tracking { Edit, Span }
+import ./tracking { Edit, Layer, Span, TrackedText }
 
 // A price in one edition. Before any unrequested change, it was the amount in `agreed`.
 data Price { shown: Token, agreed: Token, correction: Int? }
@@ -47,9 +47,10 @@ fn Pairs.after_neighbor(self, index: Size) -> Size {
 }
 
 // Returns the edits for the edition that the reviewer quoted, in order.
-pub fn own_edits(change: Edit, ours: Edition) -> List<Edit> {
-  slots = slots_of(change, ours)
-  count = ours.prices.text().size
+pub fn own_edits(layer: Layer, change: Edit, edition: Edition) -> List<Edit> {
+  ours = edition.tracked(layer)
+  slots = slots_of(change, prices_of(ours, is_laid_out_as_agreed(edition, layer)))
+  count = ours.text().size
   var pairs = Pairs(slots.size, count)
   for index, slot in slots {
     if slot.now is not none { pairs.try_in(index, 0, count, _ => true) }
@@ -59,20 +60,20 @@ pub fn own_edits(change: Edit, ours: Edition) -> List<Edit> {
 }
 
 // Returns the edits for another edition, in order.
-pub fn carry_over(change: Edit, ours: Edition, theirs: Edition) -> List<Edit> {
+pub fn carry_over(layer: Layer, change: Edit, quoted: Edition, other: Edition) -> List<Edit> {
+  ours = quoted.tracked(layer)
+  theirs = other.tracked(layer)
   wanted = if change.may_reorder {
-    by_rank(ours.prices.text()[change.start..change.end], change.wanted)
+    by_rank(ours.text()[change.start..change.end], change.wanted)
   } else {
     change.wanted
   }
 
-  slots = slots_of(Edit { ..change, wanted }, ours)
+  slots = slots_of(Edit { ..change, wanted }, prices_of(ours, is_laid_out_as_agreed(quoted, layer)))
 
   // Prices that have moved alike are read alike, though a request has changed our words among them.
-  is_alike =
-    theirs.prices.agreed() == ours.prices.agreed() and theirs.prices.text() == ours.prices.text()
-  prices =
-    prices_of(theirs, is_as_agreed: is_laid_out_as_agreed(if is_alike { ours } else { theirs }))
+  is_alike = theirs.agreed() == ours.agreed() and theirs.text() == ours.text()
+  prices = prices_of(theirs, is_laid_out_as_agreed(if is_alike { quoted } else { other }, layer))
   var pairs = pair(slots, prices, best_clues(slots, prices))
 
   // What's left has nothing in common, so it goes by its neighbors, and then by its order.
@@ -85,7 +86,7 @@ pub fn carry_over(change: Edit, ours: Edition, theirs: Edition) -> List<Edit> {
   }
 
   for index in 0..slots.size { pairs.try_beside_neighbor(index) }
-  spans = ours.prices.spans()
+  spans = ours.spans()
   taken = spans.filter(span => span.overlaps(change)).map(span => span.mark.number)
   apart = spans.filter(span => not taken.has(span.mark.number))
   follows = apart.filter(span => span.end <= change.start).map(span => span.mark.number)
@@ -93,8 +94,8 @@ pub fn carry_over(change: Edit, ours: Edition, theirs: Edition) -> List<Edit> {
   edits_for(slots, pairs, theirs).map(each => Edit { ..each, follows, precedes })
 }
 
-fn prices_of(edition: Edition, is_as_agreed: Bool) -> List<Price> {
-  edition.prices.pieces.flat_map(piece => {
+fn prices_of(tracked: TrackedText, is_as_agreed: Bool) -> List<Price> {
+  tracked.pieces.flat_map(piece => {
     mark = piece.active_mark()
     agreed = mark?.wanted else piece.expected
     known = if is_as_agreed and agreed.size == piece.shown.size { agreed } else { piece.shown }
@@ -105,12 +106,12 @@ fn prices_of(edition: Edition, is_as_agreed: Bool) -> List<Price> {
 }
 
 // What was agreed says nothing about the order once the sentence has been rebuilt.
-fn is_laid_out_as_agreed(edition: Edition) -> Bool {
+fn is_laid_out_as_agreed(edition: Edition, layer: Layer) -> Bool {
   a = edition.wording.agreed()
   b = edition.wording.text()
   Comparison.loose.equates_all(
-    tokens.among_prices(a, 0, a.count(token => token.price is not none)),
-    tokens.among_prices(b, 0, b.count(token => token.price is not none)),
+    layer.among(a, 0, a.count(token => layer.has_amount(token))),
+    layer.among(b, 0, b.count(token => layer.has_amount(token))),
   )
 }
 
@@ -132,8 +133,7 @@ fn by_rank(from: [Token], to: [Token]) -> List<Token> {
 // Amounts all have two decimals, so a longer one is larger.
 fn magnitude(price: Token) -> (Int, Text) { (price.text.size, price.text) }
 
-fn slots_of(change: Edit, ours: Edition) -> List<Slot> {
-  prices = prices_of(ours, is_laid_out_as_agreed(ours))
+fn slots_of(change: Edit, prices: [Price]) -> List<Slot> {
   changed = prices[change.start..change.end]
   kept_slots(prices[..change.start])
     + List.filled_by(max(changed.size, change.wanted.size), at => {
@@ -232,7 +232,7 @@ fn strength(slot: Slot, price: Price, clues: [Clue]) -> Int {
   total
 }
 
-fn edits_for(slots: [Slot], pairs: Pairs, edition: Edition) -> List<Edit> {
+fn edits_for(slots: [Slot], pairs: Pairs, tracked: TrackedText) -> List<Edit> {
   var places = List<Place>()
   for index, slot in slots {
     if not slot.is_requested { continue }
@@ -245,8 +245,8 @@ fn edits_for(slots: [Slot], pairs: Pairs, edition: Edition) -> List<Edit> {
     })
   }
 
-  text = edition.prices.text()
-  spans = edition.prices.spans()
+  text = tracked.text()
+  spans = tracked.spans()
   is_resized = slots.any(slot => slot.now is none or slot.wanted is none)
   var joined = List<Place>()
   for place in places.sorted_by(place => (place.start, place.end)) {

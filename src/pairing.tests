@@ -27,7 +27,7 @@ fn carried(ours: Str, corrected: Str, theirs: Str) -> Text {
   change = Edit { start, end, wanted, comparison: :exact }
   text = edition_with(theirs).prices.text()
   var parts = List<Text>(), done = 0
-  for each in carry_over(change, edition_with(ours), edition_with(theirs)) {
+  for each in carry_over(:prices, change, edition_with(ours), edition_with(theirs)) {
     parts += text[done..each.start].map(price => price.text)
     parts.push("[{spaced(text[each.start..each.end])}>{spaced(each.wanted)}]")
     done = each.end
@@ -117,5 +117,5 @@ test "an edition with the same prices gets the same edits" (
     comparison: :exact,
   }
 
-  expect carry_over(change, edition, edition) == own_edits(change, edition)
+  expect carry_over(:prices, change, edition, edition) == own_edits(:prices, change, edition)
 }

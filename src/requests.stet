@@ -3,7 +3,7 @@ import ./display { quoted }
 import ./editions { Language }
 import ./refusals { Refusal }
 import ./tokens { Comparison, Token }
-import ./tracking { Edit }
+import ./tracking { Edit, Layer }
 
 // Replace `quote` with `replacement`, in one edition of one box.
 pub data Request { box: Text, language: Language, quote: Text, replacement: Text }
@@ -32,7 +32,7 @@ pub fn Request.edits(self, text: [Token]) -> Edits {
     wording,
     prices: prices.map(found => {
       change = if wording is some(words) { widened_to(words, found, text) } else { found }
-      Edit { ..change, may_reorder: may_reorder(change, text, corrected) }
+      Edit { ..change, may_reorder: may_reorder(:prices, change, text, corrected) }
     }),
   }
 }
@@ -60,11 +60,11 @@ fn widened_to(words: Edit, change: Edit, text: [Token]) -> Edit {
 }
 
 // Says whether the words among the changed prices change too, as when a sentence is turned around.
-fn may_reorder(change: Edit, text: [Token], corrected: [Token]) -> Bool {
+fn may_reorder(layer: Layer, change: Edit, text: [Token], corrected: [Token]) -> Bool {
   change.wanted.size == change.end - change.start
     and not Comparison.loose.equates_all(
-      tokens.among_prices(text, change.start, change.end),
-      tokens.among_prices(corrected, change.start, change.end),
+      layer.among(text, change.start, change.end),
+      layer.among(corrected, change.start, change.end),
     )
 }
 

@@ -111,16 +111,6 @@ pub fn has_amounts(prices: [Token], amounts: [Text]) -> Bool {
   })
 }
 
-// Returns the stretch of a text that holds its prices start..end, counting only the prices.
-pub fn among_prices(text: [Token], start: Size, end: Size) -> [Token] {
-  var positions = List<Size>()
-  for at, token in text {
-    if token.price is not none { positions.push(at) }
-  }
-
-  if start == end { text[..0] } else { text[positions[start]..positions[end - 1] + 1] }
-}
-
 // A loose comparison sees only the wording. It takes all kinds of space to be the same, and both
 // kinds of apostrophe, since reviewers type the plain ones. It also takes any two prices to be the
 // same, since their amounts are followed separately. One of spacing also sees the kinds of space

@@ -10,9 +10,36 @@ import ./tokens { Comparison, Token }
 
 // A box's wording and its prices are tracked apart, since only the prices are the same in all
 // languages, and either may be corrected without disturbing the other.
-pub table Layer | comparison: Comparison {
-  wording       | :loose
-  prices        | :exact
+pub type Layer = wording | prices
+
+pub fn Layer.comparison(self) -> Comparison {
+  if self is :wording { :loose } else { :exact }
+}
+
+// Returns what this layer follows of a text.
+pub fn Layer.of(self, text: [Token]) -> List<Token> {
+  match self {
+    :wording => copy text
+    :prices => tokens.prices(text)
+  }
+}
+
+// Says whether one of this layer's amounts begins at a token.
+pub fn Layer.has_amount(self, token: Token) -> Bool {
+  match self {
+    :wording => false
+    :prices => token.price is not none
+  }
+}
+
+// Returns the stretch of a text that holds its amounts start..end, counting only those.
+pub fn Layer.among(self, text: [Token], start: Size, end: Size) -> [Token] {
+  var positions = List<Size>()
+  for at, token in text {
+    if @has_amount(token) { positions.push(at) }
+  }
+
+  if start == end { text[..0] } else { text[positions[start]..positions[end - 1] + 1] }
 }
 
 // Asks for the tokens in start..end to become `wanted`.
@@ -70,7 +97,7 @@ pub type Reading = requested | accepted | unchanged | reverted | different
 pub data Span { mark: Mark, start: Size, end: Size }
 
 pub type TrackedText {
-  layer: Layer,
+  pub readonly layer: Layer,
   pub readonly pieces: List<Piece>,
 
   // What each superseding mark's place was made of before, in case it's withdrawn. These aren't in
@@ -210,7 +237,7 @@ fn cut_along(text: [Token], pieces: [Piece], layer: Layer) -> List<List<Token>> 
 
   sizes: List<Size> = pieces.map(piece => piece.shown.size)
   if text == pieces.flat_map(piece => piece.shown)
-      or (layer is :prices and sizes.sum() == text.size) {
+      or (layer is not :wording and sizes.sum() == text.size) {
     return alignment.cut_in_place(text, sizes)
   }
 
@@ -278,7 +305,7 @@ fn Piece.pattern(self, layer: Layer) -> Pattern {
   mark = @mark else {
     // What stood beside a correction already isn't left over from it, though nobody agreed to it.
     readings: Readings = if @shown == @expected { [@shown] } else { [@shown, @expected] }
-    return Pattern { readings, role: :plain, comparison: layer.comparison }
+    return Pattern { readings, role: :plain, comparison: layer.comparison() }
   }
 
   role = mark.role(layer)
@@ -301,7 +328,7 @@ fn Mark.readings(self) -> List<List<Token>> {
 // A word beside a correction may be left over from it, but a price beside a price is another one.
 fn Mark.role(self, layer: Layer) -> Role {
   is_replacing = not @is_resized() or @is_lacked()
-  if layer is :prices and is_replacing { :modest } else { :greedy }
+  if layer is not :wording and is_replacing { :modest } else { :greedy }
 }
 
 // Says whether it replaces prices that this edition didn't have when it was requested.
@@ -642,13 +669,17 @@ fn Piece.split(self, mark: Mark, change: Edit, layer: Layer) -> List<Piece> {
   before = copy @shown[..change.start]
   original = copy @shown[change.start..change.end]
   after = copy @shown[change.end..]
-  var expected = if layer is :prices and @expected.size == @shown.size {
+  var expected = if layer is not :wording and @expected.size == @shown.size {
     alignment.cut_in_place(@expected, [before.size, original.size, after.size])
   } else {
     alignment.cut(@expected, [
-      Pattern { readings: [before], role: :plain, comparison: layer.comparison },
-      Pattern { readings: [original, change.wanted], role: :modest, comparison: layer.comparison },
-      Pattern { readings: [after], role: :plain, comparison: layer.comparison },
+      Pattern { readings: [before], role: :plain, comparison: layer.comparison() },
+      Pattern {
+        readings: [original, change.wanted],
+        role: :modest,
+        comparison: layer.comparison(),
+      },
+      Pattern { readings: [after], role: :plain, comparison: layer.comparison() },
     ])
   }
 

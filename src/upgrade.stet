@@ -118,7 +118,7 @@ pub fn replay(name: Str, product: Product, corrections: [Correction], rounds: Si
   replayed = try past.products.get(name)
   if past.corrections.map(outline) != corrections.map(outline) { return none }
   numbers = corrections.map(correction => correction.number)
-  is_alike = Language.all.all(language => Layer.all.all(layer => {
+  is_alike = Language.all.all(language => [Layer.wording, :prices].all(layer => {
     ours = product.edition(language).tracked(layer).spans()
     theirs =
       replayed.edition(language).tracked(layer).spans().filter(span => span.mark.duty is :active)
