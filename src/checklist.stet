@@ -3,6 +3,7 @@ import ./changes { Change }
 import ./corrections { Correction }
 import ./display { amounts, demand, quoted }
 import ./editions { Edition, Language, Page }
+import ./figures
 import ./leaflets { Leaflet }
 import ./products { Product }
 import ./refusals { Refusal }
@@ -152,32 +153,37 @@ fn correction_item(correction: Correction, product: Product) -> Item {
   status = correction.status
   detail = match correction.kind {
     :wording if status is :different => " ({wording_found(correction, product)})"
-    :price(_, _) if status is :different | :partial | :undone =>
-      " ({prices_found(correction, product)})"
+    :price(_, _) | :figure(_, _) if status is :different | :partial | :undone =>
+      " ({amounts_found(correction, product)})"
     else => ""
   }
 
-  needs_look = correction.has_equal_prices and status.stage is not :ended
-  warning = if needs_look { "; equal prices, check by eye" } else { "" }
+  needs_look = correction.has_equal_amounts and status.stage is not :ended
+  warning = if needs_look { "; equal {correction.kind.noun()}s, check by eye" } else { "" }
   Item {
     is_done: not correction.is_open(),
     text: "#{correction.number} {demand(correction)}: {status.label}{detail}{warning}",
   }
 }
 
-fn prices_found(correction: Correction, product: Product) -> Text {
+fn amounts_found(correction: Correction, product: Product) -> Text {
   for_each_edition(product, edition => {
-    pieces = edition.pieces_of(:prices, correction.number) else return "no box"
-    shown = pieces.flat_map(piece => piece.shown)
-    wanted = pieces.flat_map(piece => piece.mark?.wanted else [])
-    found = amounts(shown.map(price => price.text))
+    pieces = correction.places_in(edition) else return "no box"
+    var shown = pieces.flat_map(piece => piece.shown)
+    var wanted = pieces.flat_map(piece => piece.mark?.wanted else [])
+    if correction.kind is :figure(_, _) {
+      shown = tokens.figures_in(edition.figure_parts(piece => piece.is_place_of(correction.number)))
+      wanted = figures.arranged(wanted, like: shown)
+    }
+
+    found = amounts(shown.map(amount => amount.text))
 
     // The right amounts in the wrong places would otherwise look as if nothing were amiss.
     is_misplaced = shown != wanted and tokens.are_same_amounts(shown, wanted)
     if shown == wanted and pieces.any(piece => piece.mark?.is_stray == true) {
       "{found} elsewhere"
     } else if is_misplaced {
-      "{found} instead of {amounts(wanted.map(price => price.text))}"
+      "{found} instead of {amounts(wanted.map(amount => amount.text))}"
     } else {
       found
     }

@@ -5,7 +5,7 @@ import ./products { Product }
 import ./refusals { Refusal }
 import ./requests { Request }
 import ./tokens
-import ./tracking { Layer, Piece, Reading }
+import ./tracking { Piece, Reading }
 
 // A closed correction is still watched, and may open again. One that has ended is not, unless the
 // one that superseded it has been withdrawn.
@@ -24,30 +24,17 @@ pub table Status | label: Str                          | stage: Stage {
 }
 
 // The amounts are as the reviewer's edition had them, in the standard spelling.
-pub type Kind = wording | price(from: List<Text>, to: List<Text>)
+pub type Kind =
+  | wording
+  | price(from: List<Text>, to: List<Text>)
+  | figure(from: List<Text>, to: List<Text>)
 
-pub fn Kind.layer(self) -> Layer {
+pub fn Kind.noun(self) -> Str {
   match self {
-    :wording => :wording
-    :price(_, _) => :prices
+    :wording => "wording"
+    :price(_, _) => "price"
+    :figure(_, _) => "figure"
   }
-}
-
-// Says whether an edition has an old amount more often than it's changed. Only the order of the
-// prices then says which one is meant, and a translation may have another.
-pub fn Kind.meets_equal_prices(self, product: Product) -> Bool {
-  :price(from, to) = self else return false
-  var changes = Map<Text, Int>()
-  for at, amount in from {
-    if to.get(at) != amount { changes.increment(amount) }
-  }
-
-  Language.all.any(language => {
-    edition = product.edition(language)
-    prices = edition.prices.text()
-    edition.appearance is not none
-      and changes.any((amount, count) => prices.count(price => price.text == amount) > count)
-  })
 }
 
 pub data StatusChange { round: Int, status: Status }
@@ -58,7 +45,7 @@ pub type Correction {
   pub readonly kind: Kind,
   pub readonly status: Status,
   pub readonly history: List<StatusChange>,  // It begins with the round that the request was about.
-  pub readonly has_equal_prices: Bool = false,  // When it was filed.
+  pub readonly has_equal_amounts: Bool = false,  // When it was filed.
 
   // It was filed as wording by an earlier version of this program, which didn't recognize its
   // price.
@@ -68,7 +55,7 @@ pub type Correction {
     @number == old @number and @request == old @request and @kind == old @kind
   }
 
-  // Only a new round can call a correction applied, or close one of a price.
+  // Only a new round can call a correction applied, or close one of a price or a figure.
   claim every method except [judge, set_status] {
     @status == old @status
       or (@status is not :applied and (@kind is :wording or @status.stage is not :closed))
@@ -76,10 +63,14 @@ pub type Correction {
 
 // Says whether the box is in the latest round, and the correction's places have what was requested.
 pub spec fn is_shown(correction: Correction, edition: Edition) -> Bool {
-  tracked = if correction.kind is :wording { edition.wording } else { edition.prices }
+  pieces = match correction.kind {
+    :wording => edition.wording.pieces
+    :price(_, _) => edition.prices.pieces
+    :figure(_, _) => edition.measures.flat_map(tracked => tracked.pieces)
+  }
 
   // A lookout asks for nothing, but it mustn't show an error.
-  places = tracked.pieces.filter(piece => {
+  places = pieces.filter(piece => {
     piece.mark is some(mark)
       and mark.number == correction.number
       and (mark.duty is :active or piece.reading() == :reverted)
@@ -92,15 +83,15 @@ pub spec fn is_shown(correction: Correction, edition: Edition) -> Bool {
         and not mark.is_stray
         and mark.comparison.equates_all(piece.shown, mark.wanted)
     })
-    and (correction.kind is not :price(_, _) or shows_printed_amounts(correction, places))
+    and (correction.kind is :wording or shows_printed_amounts(correction, places))
 }
 
 // This goes by the amounts that the reports print for the correction, and trusts nothing in its
 // marks. The places may hold more, since they take in those of any correction that it superseded.
 pub spec fn shows_printed_amounts(correction: Correction, places: [Piece]) -> Bool {
   shown = places.flat_map(piece => piece.shown)
-  correction.kind is :price(_, to) and every amount in to {
-    shown.count(token => token.price == amount) >= to.count(other => other == amount)
+  correction.kind is :price(_, to) | :figure(_, to) and every amount in to {
+    shown.count(token => token.text == amount) >= to.count(other => other == amount)
   }
 }
 
@@ -124,14 +115,14 @@ pub spec fn is_borne_out(correction: Correction, product: Product) -> Bool {
   }
 }
 
-pub Correction is Bytes
+pub Correction is Bytes { has_equal_amounts as "has_equal_prices" }
 
 pub fn Correction.new(
   number: Int,
   request: Request,
   kind: Kind,
   round: Int,
-  has_equal_prices: Bool = false,
+  has_equal_amounts: Bool = false,
 ) -> Correction {
   claim result.status is :pending
 
@@ -141,7 +132,7 @@ pub fn Correction.new(
     kind,
     status: :pending,
     history: [StatusChange { round, status: :pending }],
-    has_equal_prices,
+    has_equal_amounts,
   }
 }
 
@@ -199,8 +190,9 @@ pub fn Correction.revive(edit self, round: Int) {
 // Agrees to the designer's own solution.
 pub fn Correction.accept(edit self, edit product: Product, round: Int) {
   if @kind is not :wording or @hides_price {
+    noun = if @hides_price { "price" } else { @kind.noun() }
     fail Refusal {
-      message: "correction #{@number} is a price, which every edition has to show as requested",
+      message: "correction #{@number} is a {noun}, which every edition has to show as requested",
     }
   }
 
@@ -213,15 +205,25 @@ pub fn Correction.accept(edit self, edit product: Product, round: Int) {
   @set_status(:accepted, round)
 }
 
+// Returns none if the box isn't in the latest round.
+pub fn Correction.places_in(self, edition: Edition) -> List<Piece>? {
+  if edition.appearance is none { return none }
+  match @kind {
+    :wording => edition.wording.pieces_of(@number)
+    :price(_, _) => edition.prices.pieces_of(@number)
+    :figure(_, _) => tracking.places_among(edition.figure_pieces(), @number)
+  }
+}
+
 fn Correction.reading_in(self, edition: Edition) -> Reading? {
   claim if result == :requested { is_shown(self, edition) }
 
-  places = try edition.pieces_of(@kind.layer(), @number)
+  places = try @places_in(edition)
   reading = tracking.reading_of(places)
 
-  // Whatever its marks ask for, a price correction is only made by the amounts that it prints.
+  // Whatever its marks ask for, a correction of amounts is only made by those that it prints.
   if reading is :requested
-      and @kind is :price(_, to)
+      and @kind is :price(_, to) | :figure(_, to)
       and not tokens.has_amounts(places.flat_map(piece => piece.shown), to) {
     return :different
   }

@@ -32,12 +32,13 @@ pub fn demand(correction: Correction) -> Text {
   request = correction.request
   match correction.kind {
     :wording => "{request.language.label} {quoted(request.quote)} → {quoted(request.replacement)}"
-    :price(from, to) => "price {amounts(from)} → {amounts(to)}"
+    :price(from, to) | :figure(from, to) =>
+      "{correction.kind.noun()} {amounts(from)} → {amounts(to)}"
   }
 }
 
-pub fn amounts(prices: [Text]) -> Text {
-  if prices.is_empty() { "none" } else { prices.join(" ") }
+pub fn amounts(listed: [Text]) -> Text {
+  if listed.is_empty() { "none" } else { listed.join(" ") }
 }
 
 pub fn title(correction: Correction) -> Text {

@@ -32,6 +32,12 @@ pub type Edition {
   // These stay as they were if the box is removed, in case it comes back.
   pub readonly wording: TrackedText = TrackedText(:wording, []),
   pub readonly prices: TrackedText = TrackedText(:prices, []),
+  pub readonly measures: [TrackedText; 4] = [
+    TrackedText(:figures(:percentage), []),
+    TrackedText(:figures(:weight), []),
+    TrackedText(:figures(:volume), []),
+    TrackedText(:figures(:count), []),
+  ],
 }
   // Only a round changes the text, and nothing else touches an approval except to give one.
   claim every method except [take_proof] {
@@ -56,6 +62,26 @@ pub fn Edition.text(self) -> Text? { @appearance?.text }
 // All of the text's figures, in its order.
 pub fn Edition.figures(self) -> List<Token> {
   @wording.pieces.flat_map(piece => tokens.figures_in(piece.shown))
+}
+
+// The pieces of one kind of figure after another.
+pub fn Edition.figure_pieces(self) -> List<Piece> { @measures.flat_map(tracked => tracked.pieces) }
+
+// Returns the tokens of the text that make up the figures in some of those pieces.
+pub fn Edition.figure_parts(self, is_chosen: fn(Piece) -> Bool) -> List<Token> {
+  choices = @measures.map(tracked => {
+    tracked.pieces.flat_map(piece => List.filled(piece.shown.size, is_chosen(piece)))
+  })
+
+  var parts = List<Token>(), seen = [0; 4]
+  for token in @wording.text() {
+    figure = token.figure else continue
+    at = Int(figure.measure)
+    if figure.part is :number { seen[at] += 1 }
+    if choices[at][seen[at] - 1] { parts.push(token) }
+  }
+
+  parts
 }
 
 // An approval lasts exactly as long as the text stays the same, wherever the box is.
@@ -90,6 +116,11 @@ pub fn Edition.take_proof(edit self, round: Int, appearance: Appearance?) {
     @wording.follow(text)
     @prices.follow(tokens.prices(text))
     @prices.set_strays(landmarks.find_strays(@prices, @wording, @versions))
+    for edit tracked in @measures {
+      tracked.follow(tracked.layer.of(text))
+      tracked.set_strays(landmarks.find_strays(tracked, @wording, @versions))
+    }
+
     if @versions.is_empty() { @settle() }
     @page = shown.page
   }
@@ -123,17 +154,20 @@ pub fn Edition.approve(edit self) {
 fn Edition.note_sites(edit self) {
   latest = @versions.find_last_where(version => version.appearance is not none) else return
   @prices.note_sites(latest)
+  for edit tracked in @measures { tracked.note_sites(latest) }
 }
 
 fn Edition.settle(edit self) {
   @wording.settle()
   @prices.settle()
+  for edit tracked in @measures { tracked.settle() }
 }
 
 pub fn Edition.tracked(self, layer: Layer) -> read TrackedText {
   match layer {
     :wording => @wording
     :prices => @prices
+    :figures(measure) => @measures[Int(measure)]
   }
 }
 
@@ -141,6 +175,7 @@ pub fn Edition.add_mark(edit self, layer: Layer, number: Int, change: Edit) {
   match layer {
     :wording => @wording.add_mark(number, change)
     :prices => @prices.add_mark(number, change)
+    :figures(measure) => @measures[Int(measure)].add_mark(number, change)
   }
 
   @note_sites()
@@ -149,39 +184,47 @@ pub fn Edition.add_mark(edit self, layer: Layer, number: Int, change: Edit) {
 pub fn Edition.supersede(edit self, number: Int) {
   @wording.supersede(number)
   @prices.supersede(number)
+  for edit tracked in @measures { tracked.supersede(number) }
 }
 
 pub fn Edition.withdraw(edit self, number: Int) {
   @wording.withdraw(number)
   @prices.withdraw(number)
+  for edit tracked in @measures { tracked.withdraw(number) }
 }
 
 // The corrections that are only watched for errors, where the latest round shows one.
 pub fn Edition.relapses(self) -> List<Int> {
-  if @appearance is none { [] } else { @wording.relapses() + @prices.relapses() }
+  if @appearance is none { return [] }
+  @wording.relapses() + @prices.relapses() + @measures.flat_map(tracked => tracked.relapses())
 }
 
 pub fn Edition.activate(edit self, numbers: [Int]) {
   @wording.activate(numbers)
   @prices.activate(numbers)
+  for edit tracked in @measures { tracked.activate(numbers) }
 }
 
-// Follows a correction of prices at these edits' places from now on.
-pub fn Edition.move_price_marks(edit self, number: Int, parts: [Edit]) {
-  @prices.move_marks(number, parts)
+// Follows a correction of amounts at these edits' places from now on.
+pub fn Edition.move_marks(edit self, layer: Layer, number: Int, parts: [Edit]) {
+  match layer {
+    :wording => panic("only amounts are placed by another edition's row")
+    :prices => @prices.move_marks(number, parts)
+    :figures(measure) => @measures[Int(measure)].move_marks(number, parts)
+  }
+
   @note_sites()
 }
 
-// Only a correction of prices has several places, of which a later one may take just some.
-pub fn Edition.hand_over_prices(edit self, number: Int, heir: Int, changes: [Edit]) {
-  @prices.hand_over(number, heir, changes)
+// Only a correction of amounts has several places, of which a later one may take just some.
+pub fn Edition.hand_over(edit self, layer: Layer, number: Int, heir: Int, changes: [Edit]) {
+  match layer {
+    :wording => {}
+    :prices => @prices.hand_over(number, heir, changes)
+    :figures(measure) => @measures[Int(measure)].hand_over(number, heir, changes)
+  }
 }
 
 pub fn Edition.shift_wording_marks(edit self, spans: [Span]) { @wording.shift_marks(spans) }
 
 pub fn Edition.accept_wording(edit self, number: Int) { @wording.accept(number) }
-
-// Returns a correction's places, or none if the box isn't in the latest round.
-pub fn Edition.pieces_of(self, layer: Layer, number: Int) -> List<Piece>? {
-  if @appearance is none { none } else { @tracked(layer).pieces_of(number) }
-}

@@ -1,5 +1,5 @@
 // Discounts, weights, volumes and pack sizes, and what their units are worth.
-import ./tokens
+import ./tokens { Token }
 
 // The kind of a figure, and what's printed after its number.
 pub table Measure | suffix: Str {
@@ -56,4 +56,16 @@ fn without_needless_zeros(whole: Str, decimals: Str) -> Text {
   start = whole.bytes.find_where(digit => digit != '0') else (whole.size - 1)
   last = decimals.bytes.find_last_where(digit => digit != '0') else return copy whole[start..]
   "{whole[start..]}.{decimals[..last + 1]}"
+}
+
+// Mixes the kinds in a list of figures as another list does. Each kind keeps its own order, and any
+// that the other list has no room for come last.
+pub fn arranged(figures: [Token], like: [Token]) -> List<Token> {
+  var rest = copy figures, mixed = List<Token>()
+  for model in like {
+    at = rest.find_where(each => each.figure?.measure == model.figure?.measure) else continue
+    mixed.push(rest.remove(at))
+  }
+
+  mixed + rest
 }

@@ -2,6 +2,7 @@
 //
 // Those places are found in a bare list of amounts, which can't tell one price from another. A word
 // that an earlier text and the latest one each have once is a landmark, and says where they are.
+// The figures of one kind are checked in just the same way.
 import ./editions { Version }
 import ./tokens { Token }
 import ./tracking { Layer, Piece, Site, Span, TrackedText }

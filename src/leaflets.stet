@@ -1,13 +1,13 @@
 // All that's remembered about a leaflet, and the changes that commands make to it.
 import bytes { Bytes }
-import ./corrections { Correction, Kind }
+import ./corrections { Correction }
 import ./deletions
 import ./display { title }
 import ./editions { Appearance, Edition, Language, Page }
 import ./pairing
 import ./products { Product, Proof }
 import ./refusals { Refusal }
-import ./requests { Request }
+import ./requests { Demand, Request }
 import ./tracking { Edit, Layer, TrackedText }
 import ./upgrade
 
@@ -211,7 +211,7 @@ fn Leaflet.latest_proof(self) -> Proof {
   proof
 }
 
-// A correction that a request became or repeats. There are two if it changes wording and prices.
+// A correction that a request became or repeats. A request has up to three.
 pub data Filing { number: Int, is_new: Bool }
 
 // Reviewers send their growing list again, so a row that's been filed is normally a repeat. But it
@@ -237,60 +237,66 @@ pub fn Leaflet.file_request(edit self, request: Request, anew: Bool = false) -> 
     fail Refusal { message: "box {request.box} isn't in the {request.language.label} edition" }
   }
 
-  edits = request.edits(edition.wording.text())
   var filings = List<Filing>()
-  if edits.wording is some(change) { filings.push(@file_wording(request, change)) }
-  if edits.prices is some(change) { filings.push(@file_edit(request, :prices, change)) }
+  for demand in request.demands(edition.wording.text()) {
+    filings.push(@file_demand(request, @with_shared_spaces(request, demand)))
+  }
+
   @filed[request] = filings.map(filing => filing.number)
   filings
 }
 
-fn Leaflet.file_wording(edit self, request: Request, change: Edit) -> Filing {
+// Makes room for a deletion of words among those that are open beside it.
+fn Leaflet.with_shared_spaces(edit self, request: Request, demand: Demand) -> Demand {
+  [(:wording, change)] = demand.changes else return demand
   edit edition = @products[request.box].edition(request.language)
-  sharing = deletions.share_spaces(change, edition.wording)
-    else return @file_edit(request, :wording, change)
-
+  sharing = deletions.share_spaces(change, edition.wording) else return demand
   edition.shift_wording_marks(sharing.moved)
-  @file_edit(request, :wording, sharing.change)
+  Demand { ..demand, changes: [(:wording, sharing.change)] }
 }
 
-fn Leaflet.file_edit(edit self, request: Request, layer: Layer, change: Edit) -> Filing {
+fn Leaflet.file_demand(edit self, request: Request, demand: Demand) -> Filing {
   product = @products[request.box]
-  quoted = product.edition(request.language).tracked(layer)
-  if @repeated_by(change, quoted) is some(number) { return Filing { number, is_new: false } }
+  quoted = product.edition(request.language)
+  if @repeated_by(demand, quoted) is some(number) { return Filing { number, is_new: false } }
 
-  parts = edits_in(product, request.language, request.language, layer, change)
-  if layer is :prices and @placed_by(change, parts, request.language, quoted) is some(number) {
-    @products[request.box].edition(request.language).move_price_marks(number, parts)
+  if @placed_by(demand, request.language, quoted) is some(number) {
+    edit edition = @products[request.box].edition(request.language)
+    for (layer, change) in demand.changes {
+      if edition.tracked(layer).repeats(change, number) { continue }
+      edition.move_marks(layer, number, pairing.own_edits(layer, change, edition))
+    }
+
     return Filing { number, is_new: false }
   }
 
-  kind = kind_of(layer, change, quoted)
-  correction =
-    Correction(@corrections.size + 1, request, kind, @round, kind.meets_equal_prices(product))
-  var changes = List<(Language, List<Edit>)>(), superseded = Set<Int>()
+  has_equal_amounts = demand.meets_equal_amounts(product, request.language)
+  correction = Correction(@corrections.size + 1, request, demand.kind, @round, has_equal_amounts)
+  var changes = List<(Language, Layer, List<Edit>)>(), superseded = Set<Int>()
   for language in correction.languages() {
-    tracked = product.edition(language).tracked(layer)
-    edits = edits_in(product, language, request.language, layer, change)
-    for here in edits { superseded.extend(@closed_under(here, tracked)) }
-    changes.push((language, edits))
+    for (layer, change) in demand.changes {
+      tracked = product.edition(language).tracked(layer)
+      edits = edits_in(product, language, request.language, layer, change)
+      for here in edits { superseded.extend(@closed_under(here, tracked)) }
+      changes.push((language, layer, edits))
+    }
   }
 
   // An earlier correction gives way in every edition, so its order no longer keeps it apart.
-  for edit (language, edits) in changes {
+  for edit (language, layer, edits) in changes {
     tracked = product.edition(language).tracked(layer)
     edits = edits.map(here => tracked.widen(here.unordered(superseded)))
   }
 
   for number in superseded {
-    for (language, edits) in changes {
-      @products[request.box].edition(language).hand_over_prices(number, correction.number, edits)
+    for (language, layer, edits) in changes {
+      @products[request.box].edition(language).hand_over(layer, number, correction.number, edits)
     }
 
     @corrections[number - 1].supersede(edit @products[request.box], @round)
   }
 
-  for (language, edits) in changes {
+  for (language, layer, edits) in changes {
     for here in edits {
       @products[request.box].edition(language).add_mark(layer, correction.number, here)
     }
@@ -314,37 +320,36 @@ fn edits_in(
   pairing.carry_over(layer, change, ours, product.edition(language))
 }
 
-fn kind_of(layer: Layer, change: Edit, tracked: TrackedText) -> Kind {
-  match layer {
-    :wording => :wording
-    :prices => :price(
-      from: tracked.text()[change.start..change.end].map(price => price.text),
-      to: change.wanted.map(price => price.text),
-    )
-  }
+// The open corrections that have a place in one of the layers that a demand is about.
+fn Leaflet.open_beside(self, demand: Demand, edition: Edition) -> List<Int> {
+  demand.changes
+    .flat_map(((layer, _)) => edition.tracked(layer).spans().map(span => span.mark.number))
+    .filter(number => @corrections[number - 1].is_open())
 }
 
-fn Leaflet.repeated_by(self, change: Edit, tracked: TrackedText) -> Int? {
-  tracked.spans()
-    .map(span => span.mark.number)
-    .first_where(number => @corrections[number - 1].is_open() and tracked.repeats(change, number))
+fn Leaflet.repeated_by(self, demand: Demand, edition: Edition) -> Int? {
+  @open_beside(demand, edition).first_where(number => {
+    demand.changes.all(((layer, change)) => edition.tracked(layer).repeats(change, number))
+  })
 }
 
-// Where another edition adds a price, or moves its prices, only its own row can say where they go.
-// Returns the open correction that an edit places in that way.
-fn Leaflet.placed_by(
-  self,
-  change: Edit,
-  parts: [Edit],
-  language: Language,
-  tracked: TrackedText,
-) -> Int? {
-  if change.wanted.size <= change.end - change.start and not change.may_reorder { return none }
-  tracked.spans().map(span => span.mark.number).first_where(number => {
-    correction = @corrections[number - 1]
-    correction.is_open()
-      and correction.request.language != language
-      and tracked.repeats_in_any_order(change, parts, number)
+// Where another edition adds an amount, or moves its amounts, only its own row can say where they
+// go. Returns the open correction that a demand places in that way.
+fn Leaflet.placed_by(self, demand: Demand, language: Language, edition: Edition) -> Int? {
+  @open_beside(demand, edition).first_where(number => {
+    @corrections[number - 1].request.language != language
+      and demand.changes.all(((layer, change)) => {
+        tracked = edition.tracked(layer)
+        is_placing = change.wanted.size > change.end - change.start or change.may_reorder
+        tracked.repeats(change, number)
+          or (is_placing
+            and tracked.spans().any(span => span.mark.number == number)
+            and tracked.repeats_in_any_order(
+              change,
+              pairing.own_edits(layer, change, edition),
+              number,
+            ))
+      })
   })
 }
 

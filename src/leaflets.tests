@@ -1,6 +1,6 @@
 import ./changes { Change }
 import ./checklist
-import ./corrections { Status }
+import ./corrections { Kind, Status }
 import ./editions { Appearance }
 import ./tokens
 
@@ -583,7 +583,7 @@ fn Leaflet.open_kinds(self) -> Set<Kind> {
 test "whatever was withdrawn of a row is open again once the row is asked anew" (
   quote: Parts,
   replacement: Parts,
-  is_withdrawn: [Bool; 2],
+  is_withdrawn: [Bool; 3],
 ) {
   if quote == replacement { return }
   text: Text? = joined(quote)

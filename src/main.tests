@@ -1077,16 +1077,19 @@ test "each withdrawal goes one correction back, with all the errors that it watc
 test "corrections that were superseded together are each watched at their own place"
     with scenarios {
   with_leaflet(() => {
-    correct_milk([("Milch;Rahm\nmilk;de;1 l;2 l", "Rahm")])
-    _ = prove_with([("Milch 1 l", "Rahm 2 l")])
-    _ = output(request("milk;de;Rahm 2 l;Butter 250 g"))
-    _ = prove_with([("Milch 1 l", "Butter 200 g")])
-    _ = output("withdraw 3")
-    expect unrequested_on(2) == [`DE: "Rahm 2 l 1.60" → "Butter 200 g 1.60"`]
+    _ = prove_with([("Milch 1 l", "Milch 1 Glas")])
     _ = output("approve milk --figures-differ")
-    _ = prove_with([("Milch 1 l", "Butter 1 g"), ("1.60", "1.60 Milch")])
+    _ = output(request("milk;de;Milch;Rahm\nmilk;de;1 Glas;2 Glas"))
+    _ = prove_with([("Milch 1 l", "Rahm 1 Glas")])
+    _ = prove_with([("Milch 1 l", "Rahm 2 Glas")])
+    _ = output(request("milk;de;Rahm 2 Glas;Butter 250 Stück"))
+    _ = prove_with([("Milch 1 l", "Butter 200 Stück")])
+    _ = output("withdraw 3")
+    expect unrequested_on(2) == [`DE: "Rahm 2 Glas 1.60" → "Butter 200 Stück 1.60"`]
+    _ = output("approve milk --figures-differ")
+    _ = prove_with([("Milch 1 l", "Butter 1 Stück"), ("1.60", "1.60 Milch")])
     expect statuses() == ["superseded", "undone", "withdrawn"]
-    _ = prove_with([("Milch 1 l", "Milch 2 g")])
+    _ = prove_with([("Milch 1 l", "Milch 2 Stück")])
     expect statuses() == ["undone", "applied", "withdrawn"]
   })
 }
@@ -1184,6 +1187,144 @@ test "a number that stops being a price on request isn't a change of its own" wi
     _ = output(request("milk;de;Fr.;"))
     _ = prove_with([("Milch 1 l 1.60", "Milch 1 l 2"), ("1.60", "Fr. 2")])
     expect unrequested_on(2) == []
+  })
+}
+
+// Starts over with a leaflet of one box, which has these texts.
+fn with_offer(german: Str, french: Str, italian: Str, scene: fn()) {
+  scenarios.run(main, autostart: false, () => {
+    prove_offer(german, french, italian)
+    scene()
+  })
+}
+
+fn prove_offer(german: Str, french: Str, italian: Str) {
+  rows = "1;offer;de;{german}\n1;offer;fr;{french}\n1;offer;it;{italian}"
+  write_file("proof.csv", "page;box;language;text\n{rows}")
+  _ = output("proof proof.csv")
+}
+
+// What the checklist says of each correction of figures, after its number.
+fn figure_items() -> List<Text> {
+  items_on(1).filter_map(item => item.cut_text(" figure ").1.map(rest => copy rest))
+}
+
+test "a figure closes only when all three editions show it, and reopens when the old one is back"
+    with scenarios {
+  with_offer("Reis 1 kg", "Riz 1000 g", "Riso 1kg", () => {
+    expect output(request("offer;de;{each("1 kg;500 g", "1;0.5", "Reis 1;Reis 0,5")}"))
+      .ends_with(" offer figure 1000 g → 500 g\n")
+    for (french, italian, status) in [
+      ("0,5 kg", "1kg", "applied in only some languages (DE 500 g, FR 500 g, IT 1000 g)"),
+      ("0,5 kg", "500 ml", "applied in only some languages (DE 500 g, FR 500 g, IT none)"),
+      ("0,5 kg", "500g", "applied"),
+      ("1 kg", "500g", "undone (DE 500 g, FR 1000 g, IT 500 g)"),
+    ] {
+      prove_offer("Reis 500 g", "Riz {french}", "Riso {italian}")
+      expect figure_items() == ["1000 g → 500 g: {status}"]
+    }
+
+    expect refusal("approve offer --language it --figures-differ --editions-differ")
+      .ends_with(" is open")
+  })
+}
+
+test "a figure that's missed or made wrongly can be withdrawn, but not accepted" with scenarios {
+  with_offer("20% Reis", "Riz 20%", "Riso 20%", () => {
+    number = output(request("offer;de;20%;30%")).lines().size
+    prove_offer("20% Reis", "Riz 20%", "Riso 20%")
+    expect figure_items() == ["20% → 30%: missed"]
+    prove_offer("25% Reis", "Riz 25%", "Riso 25%")
+    expect figure_items() == ["20% → 30%: applied differently (DE 25%, FR 25%, IT 25%)"]
+    expect refusal("accept {number}")
+      == "correction #{number} is a figure, which every edition has to show as requested"
+    expect output("withdraw {number}").ends_with("figure 20% → 30%: withdrawn\n")
+  })
+}
+
+test "a figure is paired with one of its own kind, whatever each edition has" with scenarios {
+  with_offer("20% Reis 2 x 1 kg", "Riz 900 g, 25%, 2 x", "Riso 2 x 1 l", () => {
+    _ = output(request("offer;de;20% Reis 2 x 1 kg;30% Reis 2 x 500 g"))
+    demand = "20% 2 x 1000 g → 30% 2 x 500 g"
+    prove_offer("30% Reis 2 x 500 g", "Riz 900 g, 25%, 2 x", "Riso 2 x 1 l")
+    expect figure_items()
+      == ["{demand}: applied in only some languages (DE 30% 2 x 500 g, FR 900 g 25% 2 x, IT 2 x)"]
+    prove_offer("30% Reis 2 x 500 g", "30% Riz 2 x 500 g", "Riso 500 g 2 x 1 l 30%")
+    expect figure_items() == ["{demand}: applied"]
+  })
+}
+
+test "an edition may put a figure that's added before or after the other kinds" with scenarios {
+  with_offer("Reis 1 kg", "Riz 1 kg", "Riso 1 kg", () => {
+    _ = output(request("offer;de;Reis;20% Reis"))
+    prove_offer("20% Reis 1 kg", "Riz 1 kg, 20%", "Riso 1 kg")
+    expect figure_items()
+      == ["none → 20%: applied in only some languages (DE 20%, FR 20%, IT none)"]
+    prove_offer("20% Reis 1 kg", "Riz 1 kg, 20%", "Riso 20% 1 kg")
+    _ = output(request("offer;fr;, 20%;"))
+    prove_offer("20% Reis 1 kg", "Riz 1 kg", "Riso 1 kg")
+    expect figure_items() == [
+      "none → 20%: superseded",
+      "20% → none: applied in only some languages (DE 20%, FR none, IT none)",
+    ]
+  })
+}
+
+test "another edition's row repeats a correction of figures, or conflicts with it" with scenarios {
+  with_offer("6 x 1,5 l", "150 cl, 6 ×", "6x1.5 L", () => {
+    _ = output(request("offer;de;6 x 1,5 l;4 x 1 l"))
+    expect output(request("offer;fr;150 cl, 6 ×;100 cl, 4 ×"))
+      .ends_with(" figure 6 x 1500 ml → 4 x 1000 ml: waiting for the next proof\n")
+    expect refusal(request("offer;it;6x1.5 L;{each("4x2 L", "4x1.5 L", "4x1 kg")}"))
+      .ends_with("figure 6 x 1500 ml → 4 x 1000 ml, which is open")
+  })
+}
+
+test "an edition's own row says where it puts a figure beside one of its kind" with scenarios {
+  with_offer("Reis 1 kg 20%", "Riz 1 kg 20%", "Riso 1 kg 20%", () => {
+    _ = output(request("offer;de;1 kg 20%;1 kg statt 800 g 30%"))
+    expect output(request("offer;fr;1 kg 20%;avant 800 g, maintenant 1 kg 30%"))
+      .contains("Line 2 repeats #2 ")
+    for (french, status) in [
+      ("avant 1 kg, maintenant 800 g", "applied in only some languages"),
+      ("avant 800 g, maintenant 1 kg", "applied"),
+    ] {
+      prove_offer("Reis 1 kg statt 800 g 30%", "Riz {french} 30%", "Riso 1 kg invece di 800 g 30%")
+      expect figure_items().map(item => copy item.cut_text(" (").0) == ["20% → 800 g 30%: {status}"]
+    }
+  })
+}
+
+test "figures in the wrong places are pointed out" with scenarios {
+  text = "20% Glas 250 g, Sack 1 kg"
+  with_offer(text, text, text, () => {
+    right = "30% Glas 200 g, Sack 900 g"
+    _ = output(request("offer;de;{text};{right}"))
+    prove_offer(right, "Glas 900 g, 30% Sack 200 g", "30% Sack 200 g, Glas 900 g")
+    expect figure_items()[0]
+      .ends_with("FR 900 g 30% 200 g instead of 200 g 30% 900 g, IT 30% 200 g 900 g elsewhere)")
+  })
+}
+
+test "a later correction of one kind takes over the watch for the others" with scenarios {
+  with_offer("20% 1 kg", "1 kg 20%", "20% 1 kg", () => {
+    _ = output(request("offer;de;20% 1 kg;30% 1 l"))
+    prove_offer("30% 1 l", "1 l 30%", "30% 1 l")
+    number = statuses().size + output(request("offer;fr;30%;40%")).lines().size
+    prove_offer("40% 1 l", "1 kg 40%", "40% 1 l")
+    expect figure_items().map(item => copy item.cut_text(" (").0)
+      == ["20% 1000 g → 30% 1000 ml: superseded", "30% → 40%: undone"]
+    _ = output("withdraw {number}")
+    expect figure_items()[0].ends_with("undone (DE 40% 1000 ml, FR 1000 g 40%, IT 40% 1000 ml)")
+  })
+}
+
+test "a correction has a warning if an edition has its old figure once more" with scenarios {
+  (french, warning) =
+    each(("100 g (0,1 kg)", "; equal figures, check by eye"), ("100 g 100 ml", ""))
+  with_offer("100 g", french, "100 g", () => {
+    _ = output(request("offer;de;100 g;150 g"))
+    expect figure_items() == ["100 g → 150 g: waiting for the next proof{warning}"]
   })
 }
 

@@ -2,7 +2,7 @@
 //
 // A translation may name the prices in another order, and some of them may be wrong, or corrected
 // already. So each of our prices is first paired with one of theirs, and the change follows those
-// pairs.
+// pairs. The figures of one kind are paired in just the same way.
 import ./editions { Edition }
 import ./tokens { Comparison, Token }
 import ./tracking { Edit, Layer, Span, TrackedText }
@@ -130,8 +130,11 @@ fn by_rank(from: [Token], to: [Token]) -> List<Token> {
   wanted
 }
 
-// Amounts all have two decimals, so a longer one is larger.
-fn magnitude(price: Token) -> (Int, Text) { (price.text.size, price.text) }
+// An amount with more digits before its point is larger.
+fn magnitude(amount: Token) -> (Int, Text) {
+  number = amount.figure?.value else amount.text
+  (number.cut('.').0.size, number)
+}
 
 fn slots_of(change: Edit, prices: [Price]) -> List<Slot> {
   changed = prices[change.start..change.end]

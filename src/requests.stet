@@ -1,6 +1,9 @@
 // Works out which tokens a reviewer's request changes.
+import ./corrections { Kind }
 import ./display { quoted }
 import ./editions { Language }
+import ./figures { Measure }
+import ./products { Product }
 import ./refusals { Refusal }
 import ./tokens { Comparison, Token }
 import ./tracking { Edit, Layer }
@@ -8,58 +11,132 @@ import ./tracking { Edit, Layer }
 // Replace `quote` with `replacement`, in one edition of one box.
 pub data Request { box: Text, language: Language, quote: Text, replacement: Text }
 
-// A request may change the wording, the prices or both.
-pub data Edits { wording: Edit?, prices: Edit? }
+// What a request asks for as one correction. One of figures has a change for each kind of them,
+// which is empty for a kind that it leaves alone.
+pub data Demand { kind: Kind, changes: List<(Layer, Edit)> }
 
-pub fn Request.edits(self, text: [Token]) -> Edits {
+// A request may change the wording, the prices and the figures, which come in this order.
+pub fn Request.demands(self, text: [Token]) -> List<Demand> {
   (start, end) = @place_in(text)
   corrected = tokens.split(tokens.join(text[..start]) + @replacement + tokens.join(text[end..]))
-  prices = difference(
-    tokens.prices(text),
-    tokens.prices(corrected),
-    tokens.prices(text[end..]).size,
-    :exact,
-  )
+  prices = amounts_difference(tokens.prices, text, corrected, end)
+  figures = if figure_layers().all(layer => layer.of(text) == layer.of(corrected)) {
+    none
+  } else {
+    amounts_difference(tokens.figures_in, text, corrected, end)
+  }
 
   is_only_subtle = prices is none and Comparison.loose.equates_all(text, corrected)
   comparison = @comparison(is_only_subtle)
   wording = difference(text, corrected, text.size - end, comparison)
-  if @quote == @replacement or (wording is none and prices is none) {
+  var demands = List<Demand>()
+  if wording is some(change) {
+    demands.push(Demand { kind: :wording, changes: [(:wording, change)] })
+  }
+
+  if prices is some(change) {
+    demands.push(price_demand(widened_to(wording, change, text, tokens.prices), text, corrected))
+  }
+
+  if figures is some(change) {
+    demands.push(
+      figure_demand(widened_to(wording, change, text, tokens.figures_in), text, corrected)
+    )
+  }
+
+  if @quote == @replacement or demands.is_empty() {
     fail Refusal { message: "the request changes nothing" }
   }
 
-  Edits {
-    wording,
-    prices: prices.map(found => {
-      change = if wording is some(words) { widened_to(words, found, text) } else { found }
-      Edit { ..change, may_reorder: may_reorder(:prices, change, text, corrected) }
+  demands
+}
+
+fn figure_layers() -> List<Layer> { Measure.all.map(measure => Layer.figures(measure)) }
+
+// Compares the prices or the figures of two texts, where the quote ends at `end`.
+fn amounts_difference(
+  listed: fn([Token]) -> List<Token>,
+  text: [Token],
+  corrected: [Token],
+  end: Size,
+) -> Edit? {
+  difference(listed(text), listed(corrected), listed(text[end..]).size, :exact)
+}
+
+fn price_demand(change: Edit, text: [Token], corrected: [Token]) -> Demand {
+  Demand {
+    kind: :price(printed(tokens.prices(text)[change.start..change.end]), printed(change.wanted)),
+    changes: [
+      (:prices, Edit { ..change, may_reorder: may_reorder(:prices, change, text, corrected) }),
+    ],
+  }
+}
+
+fn figure_demand(change: Edit, text: [Token], corrected: [Token]) -> Demand {
+  figures = tokens.figures_in(text)
+  Demand {
+    kind: :figure(printed(figures[change.start..change.end]), printed(change.wanted)),
+    changes: figure_layers().map(layer => {
+      share = Edit {
+        start: layer.of(figures[..change.start]).size,
+        end: layer.of(figures[..change.end]).size,
+        wanted: layer.of(change.wanted),
+        comparison: :exact,
+      }
+
+      (layer, Edit { ..share, may_reorder: may_reorder(layer, share, text, corrected) })
     }),
   }
 }
 
+fn printed(amounts: [Token]) -> List<Text> { amounts.map(amount => amount.text) }
+
 // By its amounts, "4.95 Aktion" → "3.95 Aktion statt 4.95" only adds a price in front. But no price
-// passes a word that stays, so the edit has to reach to where the words add or delete one.
-fn widened_to(words: Edit, change: Edit, text: [Token]) -> Edit {
+// passes a word that stays, so the edit has to reach to where the words add or delete one. The same
+// goes for figures.
+fn widened_to(
+  wording: Edit?,
+  change: Edit,
+  text: [Token],
+  listed: fn([Token]) -> List<Token>,
+) -> Edit {
+  words = wording else return change
   if change.wanted.size == change.end - change.start { return change }
-  prices = tokens.prices(text)
-  start = min(change.start, tokens.prices(text[..words.start]).size)
-  end = max(change.end, tokens.prices(text[..words.end]).size)
-  var seen = 0, passes_word = false
+  amounts = listed(text)
+  start = min(change.start, listed(text[..words.start]).size)
+  end = max(change.end, listed(text[..words.end]).size)
+  var seen = 0, passes_word = false, is_amount = false
   for at, token in text {
     is_between = if at < words.start { start < seen } else { words.end <= at and seen < end }
-    if token.price is not none {
-      seen += 1
-    } else if token.is_word() and is_between {
-      passes_word = true
-    }
+    if token.continues_figure() and is_amount { continue }
+    is_amount = not listed(text[at..at + 1]).is_empty()
+    if is_amount { seen += 1 } else if token.is_word() and is_between { passes_word = true }
   }
 
   if not passes_word { return change }
-  wanted = prices[start..change.start] + change.wanted + prices[change.end..end]
+  wanted = amounts[start..change.start] + change.wanted + amounts[change.end..end]
   Edit { ..change, start, end, wanted }
 }
 
-// Says whether the words among the changed prices change too, as when a sentence is turned around.
+// Says whether an edition has an old amount more often than it's changed. Only the order of the
+// amounts then says which one is meant, and a translation may have another.
+pub fn Demand.meets_equal_amounts(self, product: Product, quoted: Language) -> Bool {
+  @kind is not :wording and @changes.any(((layer, change)) => {
+    var counts = Map<Text, Int>()
+    for at, amount in product.edition(quoted).tracked(layer).text()[change.start..change.end] {
+      if change.wanted.get(at) != amount { counts.increment(amount.text) }
+    }
+
+    Language.all.any(language => {
+      edition = product.edition(language)
+      shown = edition.tracked(layer).text()
+      edition.appearance is not none
+        and counts.any((amount, count) => shown.count(each => each.text == amount) > count)
+    })
+  })
+}
+
+// Says whether the words among the changed amounts change too, as when a sentence is turned around.
 fn may_reorder(layer: Layer, change: Edit, text: [Token], corrected: [Token]) -> Bool {
   change.wanted.size == change.end - change.start
     and not Comparison.loose.equates_all(

@@ -1,8 +1,9 @@
 // Writes the edits as [old>new], first in the text and then in its list of prices.
 fn edits_of(text: Str, quote: Str, replacement: Str) -> Text {
   all = tokens.split(text)
-  edits = Request { box: "a", language: :de, quote, replacement }.edits(all)
-  "{drawn(all, edits.wording)}|{drawn(tokens.prices(all), edits.prices)}"
+  demands = Request { box: "a", language: :de, quote, replacement }.demands(all)
+  edits = Map.of_pairs(demands.flat_map(demand => demand.changes))
+  "{drawn(all, edits.get(:wording))}|{drawn(tokens.prices(all), edits.get(:prices))}"
 }
 
 fn drawn(text: [Token], change: Edit?) -> Text {

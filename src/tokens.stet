@@ -15,6 +15,8 @@ pub fn Token.is_space(self) -> Bool { @text.chars.all(c => c.is_space()) }
 
 pub fn Token.is_word(self) -> Bool { @text.chars.any(c => is_word_char(c) or is_digit(c)) }
 
+pub fn Token.continues_figure(self) -> Bool { @figure?.part is some(:space | :unit) }
+
 const currencies: List<Text> = ["chf", "fr", "sfr", "franken", "franc", "francs", "franchi"]
 const centime_words: List<Text> = ["rp", "rappen", "ct", "cts", "centimes", "centesimi"]
 const units: List<Text> = ["%", "g", "kg", "l", "cl", "dl", "ml", "m", "cm", "mm"]
@@ -104,10 +106,11 @@ pub fn are_same_amounts(a: [Token], b: [Token]) -> Bool {
   a.map(amount => amount.text).sorted() == b.map(amount => amount.text).sorted()
 }
 
-// Says whether there's a price for each of these amounts, and two for one that's named twice.
-pub fn has_amounts(prices: [Token], amounts: [Text]) -> Bool {
+// Says whether a list from `prices` or `figures_in` has each of these amounts, and twice if it's
+// named twice.
+pub fn has_amounts(listed: [Token], amounts: [Text]) -> Bool {
   amounts.all(amount => {
-    prices.count(token => token.price == amount) >= amounts.count(other => other == amount)
+    listed.count(token => token.text == amount) >= amounts.count(other => other == amount)
   })
 }
 

@@ -6,11 +6,13 @@
 // the marks lose their way.
 import bytes { Bytes }
 import ./alignment { Pattern, Readings, Role }
+import ./figures { Measure }
 import ./tokens { Comparison, Token }
 
 // A box's wording and its prices are tracked apart, since only the prices are the same in all
-// languages, and either may be corrected without disturbing the other.
-pub type Layer = wording | prices
+// languages, and either may be corrected without disturbing the other. Each kind of figure is a
+// list of amounts too, so what's said of prices here holds for it as well.
+pub type Layer = wording | prices | figures(Measure)
 
 pub fn Layer.comparison(self) -> Comparison {
   if self is :wording { :loose } else { :exact }
@@ -21,6 +23,7 @@ pub fn Layer.of(self, text: [Token]) -> List<Token> {
   match self {
     :wording => copy text
     :prices => tokens.prices(text)
+    :figures(_) => tokens.figures_in(text).filter(figure => @has_amount(figure))
   }
 }
 
@@ -29,6 +32,7 @@ pub fn Layer.has_amount(self, token: Token) -> Bool {
   match self {
     :wording => false
     :prices => token.price is not none
+    :figures(measure) => token.figure?.measure == measure and token.figure?.part == :number
   }
 }
 
@@ -359,11 +363,15 @@ pub fn Piece.reading(self) -> Reading? {
 }
 
 // Returns a correction's pieces, in the text's order.
-pub fn TrackedText.pieces_of(self, number: Int) -> List<Piece> {
-  pieces = @pieces.filter(piece => piece.belongs_to(number) and piece.counts())
-  if pieces.is_empty() { panic("a correction that's followed has a mark") }
-  pieces
+pub fn TrackedText.pieces_of(self, number: Int) -> List<Piece> { places_among(@pieces, number) }
+
+pub fn places_among(pieces: [Piece], number: Int) -> List<Piece> {
+  places = pieces.filter(piece => piece.is_place_of(number))
+  if places.is_empty() { panic("a correction that's followed has a mark") }
+  places
 }
+
+pub fn Piece.is_place_of(self, number: Int) -> Bool { @belongs_to(number) and @counts() }
 
 // What a correction's pieces show, taken together.
 pub fn reading_of(pieces: [Piece]) -> Reading {
