@@ -129,12 +129,22 @@ pub fn Edition.take_proof(edit self, round: Int, appearance: Appearance?) {
   @appearance = appearance
 }
 
-// Recognizes the prices anew in a text that an earlier version of this program saved.
+// Recognizes the prices and the figures in a text that an earlier version of this program saved.
 pub fn Edition.reread(edit self) {
-  pieces = upgrade.reread(@wording, @prices) else return
-  @wording = @wording.with_pieces(pieces.wording)
-  @prices = @prices.with_pieces(pieces.prices)
-  @note_sites()
+  if upgrade.reread(@wording, @prices) is some(pieces) {
+    @wording = @wording.with_pieces(pieces.wording)
+    @prices = @prices.with_pieces(pieces.prices)
+    @note_sites()
+  }
+
+  @wording = @wording.with_pieces(upgrade.with_figures(@wording))
+  agreed = upgrade.with_closed_corrections(@wording)
+  shown = @wording.text()
+  for edit tracked in @measures {
+    tracked.follow(tracked.layer.of(agreed))
+    tracked.settle()
+    tracked.follow(tracked.layer.of(shown))
+  }
 }
 
 pub fn Edition.recall(edit self, past: Edition, numbers: [Int]) {

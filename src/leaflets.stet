@@ -17,6 +17,7 @@ pub type Leaflet {
   pub readonly corrections: List<Correction>,
   filed: Map<Request, List<Int>>,  // The corrections that each reviewer's row stands for.
   is_up_to_date: Bool = false,     // The first version of this program didn't save this.
+  has_figures: Bool = false,       // Nor did the second save this.
 }
   // No two corrections have the same number, and none is ever lost or renumbered.
   claim every at, correction in @corrections { correction.number == at + 1 }
@@ -63,14 +64,26 @@ spec fn closes_nothing(before: [Correction], after: [Correction]) -> Bool {
 
 pub Leaflet is Bytes { is_saved = true }
 
-pub fn Leaflet.new() -> Leaflet {
+pub fn Leaflet.new() -> Leaflet { Leaflet { ..Leaflet.without_figures(), has_figures: true } }
+
+// This one files a change of figures as wording, as earlier versions of this program did.
+pub fn Leaflet.without_figures() -> Leaflet {
   Leaflet { round: 0, products: Map(), corrections: [], filed: Map(), is_up_to_date: true }
 }
 
-// Has a leaflet that the first version of this program saved follow today's rules.
+// Has a leaflet that an earlier version of this program saved follow today's rules.
 pub fn Leaflet.bring_up_to_date(edit self) {
-  if @is_up_to_date { return }
+  if not @is_up_to_date {
+    @upgrade_first_version()
+  } else if not @has_figures {
+    for _, edit product in @products { product.reread() }
+  }
+
   @is_up_to_date = true
+  @has_figures = true
+}
+
+fn Leaflet.upgrade_first_version(edit self) {
   hiding_prices = @corrections
     .filter(correction => {
       edition = @products[correction.request.box].edition(correction.request.language)
@@ -80,7 +93,8 @@ pub fn Leaflet.bring_up_to_date(edit self) {
 
   by_box = @corrections.group_by(correction => correction.request.box)
   for name, edit product in @products {
-    product.bring_up_to_date(name, by_box.get(name) else [], @round)
+    product.reread()
+    product.recall(name, by_box.get(name) else [], @round)
   }
 
   for number in hiding_prices {
@@ -238,7 +252,7 @@ pub fn Leaflet.file_request(edit self, request: Request, anew: Bool = false) -> 
   }
 
   var filings = List<Filing>()
-  for demand in request.demands(edition.wording.text()) {
+  for demand in request.demands(edition.wording.text(), @has_figures) {
     filings.push(@file_demand(request, @with_shared_spaces(request, demand)))
   }
 

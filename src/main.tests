@@ -1523,6 +1523,92 @@ test "an old leaflet's corrections are watched again when their successors are w
   })
 }
 
+// The first version saved this after two rounds. #1 made the German 1 l into 2 l, and #2 asks for
+// 3 l.
+const old_liters: [u8] = embed "samples/liters.leaflet"
+
+test "they're watched again for just their own words, though those are a figure now"
+    with scenarios {
+  with_old_leaflet(old_liters, () => {
+    _ = output("withdraw 2")
+    prove_offer("Milch 4 l", "Lait 2 l", "Latte 2 l")
+    expect statuses() == ["superseded", "withdrawn"]
+    prove_offer("Milch 1 l", "Lait 2 l", "Latte 2 l")
+    expect statuses() == ["undone", "withdrawn"]
+  })
+}
+
+// The last version without figures saved this after two rounds, the second of which is below. In
+// German, #1 made 20% into 30% and #2 put a space in "500g". #3 asks for 400 there, and #4 for
+// "5 dl" of oil. #5 asks for 2.20 for the bread, which is approved, as is the wine. The Italian
+// cheese weighed 250 g at first.
+const old_wording: [u8] = embed "samples/wording.leaflet"
+
+const old_figures = """
+  page;box;language;text
+  1;apples;de;30% Äpfel 3.95
+  1;apples;fr;20% Pommes 3.95
+  1;apples;it;20% Mele 3.95
+  2;rice;de;Reis 500 g 2.95
+  2;rice;fr;Riz 500 g 2.95
+  2;rice;it;Riso 500 g 2.95
+  3;wine;de;Merlot 0,75 l 9.95
+  3;wine;fr;Merlot 75 cl 9.95
+  3;wine;it;Merlot 7 dl 9.95
+  4;bread;de;Do–Fr 8–21 Brot 2.50
+  4;bread;fr;je–ve 8–21 Pain 2.50
+  4;bread;it;gi–ve 8–21 Pane 2.50
+  5;cheese;de;Käse 250 g 4.50
+  5;cheese;fr;Fromage 250 g 4.50
+  5;cheese;it;Formaggio 200 g 4.50
+  6;oil;de;Öl 0,5 l 6.95
+  6;oil;fr;Huile 5 dl 6.95
+  6;oil;it;Olio 5 dl 6.95
+  """
+
+test "an old leaflet's figures are found, and it keeps its statuses and approvals" with scenarios {
+  with_old_leaflet(old_wording, () => {
+    if each(false, true) {
+      write_file("proof.csv", old_figures)
+      expect output("proof proof.csv") == "Round 3 added.\n  2 applied\n  3 missed\n"
+    }
+
+    expect items_on(1) == [
+      `[x] #1 DE "20%" → "30%": applied`,
+      "[ ] the figures differ (DE 30%, FR 20%, IT 20%)",
+      "[ ] DE, FR, IT: to be approved",
+    ]
+    expect items_on(3)
+      == ["[x] the figures differ (DE 750 ml, FR 750 ml, IT 700 ml)", "[x] DE, FR, IT: approved"]
+    expect items_on(4)[1..] == ["[x] DE, FR, IT: approved"]
+    expect unrequested_on(each(2, 6)) == [] and unrequested_on(5).size == 1
+    expect refusal("approve apples").ends_with("add --figures-differ")
+  })
+}
+
+test "what an old leaflet filed as wording is still judged by its own words" with scenarios {
+  with_old_leaflet(old_wording, () => {
+    write_file("proof.csv", old_figures)
+    _ = prove_next([("30%", "25%"), ("Reis 500 g", "Reis 300g"), ("0,5 l", "50 cl")])
+    different = "applied differently"
+    expect statuses() == [different, "undone", different, different, "missed"]
+    _ = prove_next([("25%", "20%"), ("300g", "400 g"), ("50 cl", "5 dl"), ("2.50", "2.20")])
+    expect statuses() == ["undone", "applied", "applied", "applied", "applied"]
+    expect unrequested_on(each(4, 6)) == []
+  })
+}
+
+test "an old leaflet's figures can be corrected" with scenarios {
+  with_old_leaflet(old_wording, () => {
+    write_file("proof.csv", old_figures)
+    _ = output(request("apples;fr;20%;30%\ncheese;it;200 g;250 g"))
+    _ = prove_next([("20%", "30%"), ("200 g", "250 g")])
+    expect figure_items() == ["20% → 30%: applied"] and statuses().last() == "applied"
+    expect unrequested_on(5) == []
+    _ = output("approve apples cheese")
+  })
+}
+
 table Concurrent | command: Str {
   proof          | "w proof next.csv"
   request        | "w request requests.csv"

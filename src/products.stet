@@ -65,8 +65,12 @@ pub fn Product.activate_relapses(edit self) -> List<Int> {
   numbers
 }
 
-pub fn Product.bring_up_to_date(edit self, name: Str, corrections: [Correction], rounds: Size) {
+pub fn Product.reread(edit self) {
   for language in Language.all { @edition(language).reread() }
+}
+
+// Finds out what its corrections have superseded, which the first version didn't save.
+pub fn Product.recall(edit self, name: Str, corrections: [Correction], rounds: Size) {
   if not corrections.any(correction => correction.status is :superseded) { return }
   past = upgrade.replay(name, self, corrections, rounds) else return
   numbers = corrections.map(correction => correction.number)

@@ -16,9 +16,15 @@ pub data Request { box: Text, language: Language, quote: Text, replacement: Text
 pub data Demand { kind: Kind, changes: List<(Layer, Edit)> }
 
 // A request may change the wording, the prices and the figures, which come in this order.
-pub fn Request.demands(self, text: [Token]) -> List<Demand> {
+pub fn Request.demands(self, text: [Token], has_figures: Bool = true) -> List<Demand> {
   (start, end) = @place_in(text)
   corrected = tokens.split(tokens.join(text[..start]) + @replacement + tokens.join(text[end..]))
+  if has_figures { return @demands_for(text, corrected, end) }
+  @demands_for(tokens.without_figures(text), tokens.without_figures(corrected), end)
+}
+
+// The quote ends at `end`.
+fn Request.demands_for(self, text: [Token], corrected: [Token], end: Size) -> List<Demand> {
   prices = amounts_difference(tokens.prices, text, corrected, end)
   figures = if figure_layers().all(layer => layer.of(text) == layer.of(corrected)) {
     none

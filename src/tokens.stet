@@ -40,7 +40,7 @@ pub fn split(text: Str) -> List<Token> {
   with_figures(with_prices(texts))
 }
 
-// Recognizes the prices among tokens anew.
+// Recognizes the prices among tokens anew, but no figures.
 pub fn reread(tokens: [Token]) -> List<Token> { with_prices(tokens.map(token => token.text)) }
 
 fn with_prices(texts: [Text]) -> List<Token> {
@@ -59,6 +59,10 @@ pub fn with_figures(take text: List<Token>) -> List<Token> {
   }
 
   text
+}
+
+pub fn without_figures(text: [Token]) -> List<Token> {
+  text.map(token => Token { ..token, figure: none })
 }
 
 // Returns the figure that begins here, and where its unit is.

@@ -438,13 +438,25 @@ pub fn TrackedText.recall(edit self, past: TrackedText, numbers: [Int]) {
   @replaced = past.replaced
   for edit pieces in @replaced {
     for edit piece in pieces {
-      if edit piece.mark is some(mark) { mark.number = numbers[mark.number - 1] }
+      if edit piece.mark is some(mark) {
+        mark = Mark { ..mark.without_figures(), number: numbers[mark.number - 1] }
+      }
     }
   }
 
   spans = past.spans().filter(span => span.mark.duty is :active)
   for index, edit piece in @pieces {
     if edit piece.mark is some(mark) { mark.earlier = spans[index / 2].mark.earlier }
+  }
+}
+
+fn Mark.without_figures(self) -> Mark {
+  Mark {
+    ..self,
+    wanted: tokens.without_figures(@wanted),
+    accepted: @accepted.map(words => tokens.without_figures(words)),
+    original: tokens.without_figures(@original),
+    other_errors: @other_errors.map(words => tokens.without_figures(words)),
   }
 }
 

@@ -1,7 +1,8 @@
-// Works out what a leaflet from the first version of this program lacks.
+// Works out what a leaflet from an earlier version of this program lacks.
 //
-// Its tokens were saved with the prices that were recognized then, which left out "95 Rp." and took
-// in "0.75 Liter". They're split just as they are now.
+// Its tokens were saved with no figures, and with the prices that were recognized then. Those took
+// in "Do–Fr 8", and in the first version "0.75 Liter" but not "95 Rp.". They're split just as they
+// are now.
 import ./alignment { Pattern }
 import ./corrections { Correction, Kind }
 import ./editions { Appearance, Language }
@@ -18,7 +19,9 @@ pub data Rereading { wording: List<Piece>, prices: List<Piece> }
 pub fn reread(wording: TrackedText, prices: TrackedText) -> Rereading? {
   shown = tokens.reread(wording.text())
   expected = tokens.reread(wording.expected())
-  if shown == wording.text() and expected == wording.expected() { return none }
+  is_as_agreed =
+    expected == wording.expected() or tokens.reread(wording.agreed()) == wording.agreed()
+  if shown == wording.text() and is_as_agreed { return none }
 
   // The two layers only expect different numbers of prices if a correction has added or deleted
   // one.
@@ -87,6 +90,37 @@ fn pattern(piece: Piece, known: [Token]) -> Pattern {
   Pattern { readings, role: :modest, comparison: :exact }
 }
 
+// Recognizes the figures in a text. Its marks stay without them, as does what's expected in their
+// places, so one that changed "20%" still tells that from "30%".
+pub fn with_figures(wording: TrackedText) -> List<Piece> {
+  pieces = wording.pieces
+  shown = alignment.cut_in_place(
+    tokens.with_figures(wording.text()),
+    pieces.map(piece => piece.shown.size),
+  )
+
+  expected = alignment.cut_in_place(
+    tokens.with_figures(wording.agreed()),
+    pieces.map(piece => piece.expected.size),
+  )
+
+  List.filled_by(pieces.size, at => Piece {
+    shown: shown[at],
+    expected: if pieces[at].mark is none { expected[at] } else { pieces[at].expected },
+    mark: pieces[at].mark,
+  })
+}
+
+// The text whose figures count as agreed. What a closed correction has changed was requested.
+pub fn with_closed_corrections(wording: TrackedText) -> List<Token> {
+  text = wording.pieces.flat_map(piece => {
+    is_closed = piece.is_excused() and piece.reading() is some(:requested | :accepted)
+    if is_closed { piece.shown } else { piece.expected }
+  })
+
+  tokens.with_figures(tokens.reread(text))
+}
+
 // Says whether a correction of wording changes a price that wasn't recognized when it was filed.
 pub fn changes_price(wording: TrackedText, number: Int) -> Bool {
   text = wording.text()
@@ -108,7 +142,7 @@ fn overlooked(text: [Token]) -> List<Text> {
 // Goes through one box's rounds and corrections again, since the first version didn't keep what a
 // correction had superseded. The result numbers them from 1. Returns none if they go another way.
 pub fn replay(name: Str, product: Product, corrections: [Correction], rounds: Size) -> Product? {
-  var past = Leaflet()
+  var past = Leaflet.without_figures()
   for round in 1..=rounds {
     replay_round(edit past, proof_in(name, product, round), corrections, round) catch _ {
       return none
