@@ -1,13 +1,16 @@
 // Finds the changes that nobody requested.
 import diff
 import ./editions { Edition }
+import ./figures { Measure }
 import ./tokens { Token }
+import ./tracking { TrackedText }
 
 pub type Change =
   | added
   | removed
-  | wording(from: List<Text>, to: Text)       // With a word on each side, to show the place.
-  | prices(from: List<Text>, to: List<Text>)  // All of the box's prices.
+  | wording(from: List<Text>, to: Text)        // With a word on each side, to show the place.
+  | prices(from: List<Text>, to: List<Text>)   // All of the box's prices.
+  | figures(from: List<Text>, to: List<Text>)  // All of its figures.
 
 // Compares the box with its first or its last approved text, leaving out the corrections' places.
 pub fn unrequested(edition: Edition) -> List<Change> {
@@ -16,27 +19,51 @@ pub fn unrequested(edition: Edition) -> List<Change> {
   }
 
   var changes: List<Change> = if edition.is_new { [:added] } else { [] }
-  shown = edition.prices.text()
-  agreed = edition.prices.agreed()
-  if shown != edition.prices.expected() and shown != agreed {
-    changes.push(:prices(from: agreed.map(price => price.text), to: shown.map(price => price.text)))
+  if has_changed(edition.prices) {
+    changes.push(
+      :prices(tokens.texts_in(edition.prices.agreed()), tokens.texts_in(edition.prices.text()))
+    )
+  }
+
+  if edition.measures.any(has_changed) {
+    changes.push(
+      :figures(tokens.texts_in(agreed_figures(edition)), tokens.texts_in(edition.figures()))
+    )
   }
 
   changes + wording_changes(edition)
+}
+
+fn has_changed(amounts: TrackedText) -> Bool {
+  shown = amounts.text()
+  shown != amounts.expected() and shown != amounts.agreed()
+}
+
+// Each kind is agreed by itself, so their order comes from a text that has as many of each.
+fn agreed_figures(edition: Edition) -> List<Token> {
+  agreed = edition.measures.flat_map(tracked => tracked.agreed())
+  orders = [edition.wording.agreed(), edition.wording.expected(), edition.wording.text()].map(
+    text => tokens.figures_in(tokens.with_figures(text))
+  )
+  figures.arranged(
+    agreed,
+    like: orders.first_where(order => figures.have_same_kinds(order, agreed)) else orders[0],
+  )
 }
 
 // A stretch that differs, as a range in each of the two texts.
 data Hunk { old_start: Int, old_end: Int, new_start: Int, new_end: Int }
 
 fn wording_changes(edition: Edition) -> List<Change> {
-  expected = edition.wording.expected()
+  // A number and its unit may be expected by different pieces.
+  expected = tokens.with_figures(edition.wording.expected())
   agreed = edition.wording.agreed()
   shown = edition.wording.text()
   hunks(expected, shown).filter_map(hunk => {
     removed = tokens.join(expected[hunk.old_start..hunk.old_end])
     added = tokens.join(shown[hunk.new_start..hunk.new_end])
 
-    // A number that only became a price, or stopped being one, is the same wording.
+    // A number that only became a price or a figure, or stopped being one, is the same wording.
     if removed == added { return none }
     (start, end) = edition.wording.agreed_range(hunk.old_start, hunk.old_end)
     from = with_context(agreed, start, end)
@@ -76,12 +103,18 @@ fn was_said(quote: Str, edition: Edition) -> Bool {
 
 // Differences with no whole word between them make one hunk.
 fn hunks(before: [Token], after: [Token]) -> List<Hunk> {
-  var found = List<Hunk>(), old_at = 0, new_at = 0, is_joined = false
-  for step in diff.items(before.map(tokens.wording_key), after.map(tokens.wording_key)) {
+  // A figure may become one of another kind with no change of wording, but not change places.
+  sees_kinds = figures.has_kinds_of(before, after) or figures.has_kinds_of(after, before)
+  var found = List<Hunk>(), old_at = 0, new_at = 0, is_joined = false, is_other_figure = false
+  for step in diff.items(keys(before, sees_kinds), keys(after, sees_kinds)) {
     old_end = if step is :added(_) { old_at } else { old_at + 1 }
     new_end = if step is :removed(_) { new_at } else { new_at + 1 }
-    if step is :same(_, _) and not tokens.is_respelled(before[old_at], after[new_at]) {
-      if after[new_at].is_word() { is_joined = false }
+    token = if step is :added(_) { after[new_at] } else { before[old_at] }
+    if step is :same(_, _) { is_other_figure = token.figure != after[new_at].figure }
+    if step is :same(_, _) and not tokens.is_respelled(token, after[new_at]) {
+      if token.is_word() { is_joined = false }
+    } else if is_other_figure and token.figure?.part == :space {
+      // Another figure may be spaced in another way.
     } else if is_joined {
       found[found.size - 1] = Hunk { ..found[found.size - 1], old_end, new_end }
     } else {
@@ -94,4 +127,10 @@ fn hunks(before: [Token], after: [Token]) -> List<Hunk> {
   }
 
   found
+}
+
+fn keys(text: [Token], sees_kinds: Bool) -> List<(Text?, Measure?)> {
+  text.map(
+    token => (tokens.wording_key(token), if sees_kinds { token.figure?.measure } else { none })
+  )
 }

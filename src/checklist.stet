@@ -176,14 +176,14 @@ fn amounts_found(correction: Correction, product: Product) -> Text {
       wanted = figures.arranged(wanted, like: shown)
     }
 
-    found = amounts(shown.map(amount => amount.text))
+    found = amounts(tokens.texts_in(shown))
 
     // The right amounts in the wrong places would otherwise look as if nothing were amiss.
     is_misplaced = shown != wanted and tokens.are_same_amounts(shown, wanted)
     if shown == wanted and pieces.any(piece => piece.mark?.is_stray == true) {
       "{found} elsewhere"
     } else if is_misplaced {
-      "{found} instead of {amounts(wanted.map(amount => amount.text))}"
+      "{found} instead of {amounts(tokens.texts_in(wanted))}"
     } else {
       found
     }
@@ -206,6 +206,7 @@ fn change_item(language: Language, change: Change) -> Item {
     :removed => "the box was removed"
     :wording(from, to) => "{from.map(part => quoted(part)).join(" + ")} → {quoted(to)}"
     :prices(from, to) => "prices {amounts(from)} → {amounts(to)}"
+    :figures(from, to) => "figures {amounts(from)} → {amounts(to)}"
   }
 
   Item { is_done: false, text: "{language.label}, not requested: {what}" }
@@ -228,7 +229,7 @@ fn difference_items(product: Product) -> List<Item> {
 fn side_by_side(product: Product, listed: fn(Edition) -> List<Token>) -> Text {
   for_each_edition(product, edition => {
     if edition.appearance is none { return "no box" }
-    amounts(listed(edition).map(amount => amount.text))
+    amounts(tokens.texts_in(listed(edition)))
   })
 }
 

@@ -69,3 +69,17 @@ pub fn arranged(figures: [Token], like: [Token]) -> List<Token> {
 
   mixed + rest
 }
+
+// The kind of each figure in a text, or in a list of figures.
+pub fn kinds_in(text: [Token]) -> List<Measure> {
+  text.filter_map(token => if token.continues_figure() { none } else { token.figure?.measure })
+}
+
+// Says whether a text has each kind of figure at least as often as another does.
+pub fn has_kinds_of(text: [Token], other: [Token]) -> Bool {
+  ours = kinds_in(text)
+  theirs = kinds_in(other)
+  Measure.all.all(kind => ours.count(each => each == kind) >= theirs.count(each => each == kind))
+}
+
+pub fn have_same_kinds(a: [Token], b: [Token]) -> Bool { has_kinds_of(a, b) and has_kinds_of(b, a) }

@@ -230,12 +230,18 @@ fn expect_real_quotes(edition: Edition) {
         expect from.all(amount => texts.any(text => amounts_in(text).has(amount)))
         expect to == amounts_in(latest) and from != to
       }
+      :figures(from, to) => {
+        expect from.all(figure => texts.any(text => figures_in(text).has(figure)))
+        expect to == figures_in(latest) and from != to
+      }
       :added | :removed => {}
     }
   }
 }
 
 fn amounts_in(text: Str) -> List<Text> { tokens.split(text).filter_map(token => token.price) }
+
+fn figures_in(text: Str) -> List<Text> { tokens.texts_in(tokens.figures_in(tokens.split(text))) }
 
 fn take_step(edit leaflet: Leaflet, edit model: Model, step: Step) {
   match step {

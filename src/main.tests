@@ -767,15 +767,17 @@ fn unrequested_on(page: Int) -> List<Text> {
 test "a change that nobody requested is listed until it's taken back or approved" with scenarios {
   with_leaflet(() => {
     _ = output(request("apples;de;Aepfel;Äpfel"))
-    _ = prove_with([("Aepfel rot, 1 kg", "Äpfel rot, 2 kg"), ("di 5.95", "di 6.95")])
+    reworded = `DE: "5.95" → "5.95 je"`
+    last = "statt 5.95"
+    _ = prove_with([("Aepfel rot, 1", "Äpfel rot, 2"), (last, "{last} je"), ("di 5.95", "di 6.95")])
     expect unrequested_on(1)
-      == [`DE: "rot, 1 kg" → "rot, 2 kg"`, "IT: prices 4.95 5.95 → 4.95 6.95"]
-    _ = prove_with([("Aepfel rot, 1 kg", "Äpfel rot, 2 kg")])
-    expect unrequested_on(1) == [`DE: "rot, 1 kg" → "rot, 2 kg"`]
+      == ["DE: figures 1000 g → 2000 g", reworded, "IT: prices 4.95 5.95 → 4.95 6.95"]
+    _ = prove_with([("Aepfel rot, 1", "Äpfel rot, 2"), (last, "{last} je")])
+    expect unrequested_on(1) == ["DE: figures 1000 g → 2000 g", reworded]
     _ = output("approve apples --figures-differ")
     expect unrequested_on(1) == []
     _ = prove_with([("Aepfel", "Äpfel")])
-    expect unrequested_on(1) == [`DE: "rot, 2 kg" → "rot, 1 kg"`]
+    expect unrequested_on(1) == ["DE: figures 2000 g → 1000 g", `DE: "5.95 je" → "5.95"`]
   })
 }
 
@@ -1328,6 +1330,46 @@ test "a correction has a warning if an edition has its old figure once more" wit
   })
 }
 
+test "figures that changed unasked are listed after the prices, each text's in its own order"
+    with scenarios {
+  with_offer("1 kg, 20% 4.95", "1 kg 4.95", "6 x 1 l 4.95", () => {
+    prove_offer("900g, 25 % 3.95", "1 l 4.95", "4.95")
+    expect unrequested_on(1) == [
+      "DE: prices 4.95 → 3.95",
+      "DE: figures 1000 g 20% → 900 g 25%",
+      "FR: figures 1000 g → 1000 ml",
+      "IT: figures 6 x 1000 ml → none",
+      `IT: "6 x 1 l 4.95" → "4.95"`,
+    ]
+    prove_offer("1 kg, 20% 4.95", "1 kg 4.95", "6 x 1 l 4.95")
+    expect unrequested_on(1) == []
+  })
+}
+
+test "figures that are only respelled or moved unasked are listed as wording" with scenarios {
+  with_offer("Wein 0,75 l", "Vin 75 cl", "20% Vino 75 cl", () => {
+    prove_offer("Wein 75 cl", "Vin 75cl", "75 cl Vino 20%")
+    expect unrequested_on(1) == [
+      `DE: "Wein 0,75 l" → "Wein 75 cl"`,
+      `FR: "75 cl" → "75cl"`,
+      `IT: "20% Vino 75" → "75"`,
+      `IT: "cl" → "cl Vino 20%"`,
+    ]
+  })
+}
+
+test "a figure that was asked for isn't listed, unless that's withdrawn" with scenarios {
+  with_offer("1 kg 20%", "1 kg 20%", "1 kg 20%", () => {
+    _ = output(request("offer;de;1 kg;1 l"))
+    prove_offer("1 l 20%", "1 l 20%", "1 l 20%")
+    number = statuses().size + output(request("offer;de;1 l;2 l")).lines().size
+    prove_offer("2 l 20%", "1 l 20%", "1 l 20%")
+    expect not unrequested_on(1).any(item => item.contains("figures"))
+    _ = output("withdraw {number}")
+    expect unrequested_on(1)[0] == "DE: figures 1000 ml 20% → 2000 ml 20%"
+  })
+}
+
 const mixed_proof = """
   page;box;language;text
   1;apples;de;Aepfel Gala 2.95
@@ -1581,7 +1623,8 @@ test "an old leaflet's figures are found, and it keeps its statuses and approval
     expect items_on(3)
       == ["[x] the figures differ (DE 750 ml, FR 750 ml, IT 700 ml)", "[x] DE, FR, IT: approved"]
     expect items_on(4)[1..] == ["[x] DE, FR, IT: approved"]
-    expect unrequested_on(each(2, 6)) == [] and unrequested_on(5).size == 1
+    expect unrequested_on(each(2, 6)) == []
+    expect unrequested_on(5) == ["IT: figures 250 g → 200 g"]
     expect refusal("approve apples").ends_with("add --figures-differ")
   })
 }

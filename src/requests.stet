@@ -71,7 +71,10 @@ fn amounts_difference(
 
 fn price_demand(change: Edit, text: [Token], corrected: [Token]) -> Demand {
   Demand {
-    kind: :price(printed(tokens.prices(text)[change.start..change.end]), printed(change.wanted)),
+    kind: :price(
+      tokens.texts_in(tokens.prices(text)[change.start..change.end]),
+      tokens.texts_in(change.wanted),
+    ),
     changes: [
       (:prices, Edit { ..change, may_reorder: may_reorder(:prices, change, text, corrected) }),
     ],
@@ -81,7 +84,10 @@ fn price_demand(change: Edit, text: [Token], corrected: [Token]) -> Demand {
 fn figure_demand(change: Edit, text: [Token], corrected: [Token]) -> Demand {
   figures = tokens.figures_in(text)
   Demand {
-    kind: :figure(printed(figures[change.start..change.end]), printed(change.wanted)),
+    kind: :figure(
+      tokens.texts_in(figures[change.start..change.end]),
+      tokens.texts_in(change.wanted),
+    ),
     changes: figure_layers().map(layer => {
       share = Edit {
         start: layer.of(figures[..change.start]).size,
@@ -94,8 +100,6 @@ fn figure_demand(change: Edit, text: [Token], corrected: [Token]) -> Demand {
     }),
   }
 }
-
-fn printed(amounts: [Token]) -> List<Text> { amounts.map(amount => amount.text) }
 
 // By its amounts, "4.95 Aktion" → "3.95 Aktion statt 4.95" only adds a price in front. But no price
 // passes a word that stays, so the edit has to reach to where the words add or delete one. The same

@@ -74,7 +74,9 @@ fn figure_at(text: [Token], start: Size) -> (Figure, Size)? {
   if is_article { none } else { (try figures.read(number.text, text[last].text), last) }
 }
 
-pub fn join(tokens: [Token]) -> Text { tokens.map(token => token.text).join("") }
+pub fn texts_in(tokens: [Token]) -> List<Text> { tokens.map(token => token.text) }
+
+pub fn join(tokens: [Token]) -> Text { texts_in(tokens).join("") }
 
 // Leaves out the spaces at both ends.
 pub fn trim(tokens: [Token]) -> [Token] {
@@ -96,8 +98,10 @@ pub fn figures_in(tokens: [Token]) -> List<Token> {
   })
 }
 
-// All prices have the same key, since a change of amount is found in the list of prices.
+// All prices have the same key, since a change of amount is found in the list of prices. So do the
+// like parts of all figures, and no other token has several words.
 pub fn wording_key(token: Token) -> Text? {
+  if token.figure is some(figure) { return "any {figure.part.name}" }
   if token.price is none { token.text } else { none }
 }
 
@@ -173,8 +177,10 @@ pub fn Comparison.equates_all(self, a: [Token], b: [Token]) -> Bool {
   a.size == b.size and every at in 0..a.size { @equates(a[at], b[at]) }
 }
 
-// Says whether two tokens that are loosely equal differ in more than a price's amount.
-pub fn is_respelled(a: Token, b: Token) -> Bool { a.price == b.price and a.text != b.text }
+// Says whether two tokens that are loosely equal differ in nothing but their spelling.
+pub fn is_respelled(a: Token, b: Token) -> Bool {
+  a.price == b.price and a.figure == b.figure and a.text != b.text
+}
 
 // Returns the character on a keyboard that stands for this one.
 pub fn plain(c: Char) -> Char {
