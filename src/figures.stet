@@ -58,6 +58,21 @@ fn without_needless_zeros(whole: Str, decimals: Str) -> Text {
   "{whole[start..]}.{decimals[..last + 1]}"
 }
 
+// Says whether the like parts of two figures, which have these texts, differ only by their values.
+// Whoever prefers "1 kg" to "1000 g" still writes "500 g".
+pub fn are_spelled_alike(a: Figure, a_text: Str, b: Figure, b_text: Str) -> Bool {
+  a.measure == b.measure and a.value != b.value and match a.part {
+    :number => are_compatible(tokens.decimal_mark(a_text), tokens.decimal_mark(b_text))
+      and are_compatible(tokens.group_mark(a_text), tokens.group_mark(b_text))
+    :space => false
+    :unit => a.is_below_thousand() != b.is_below_thousand()
+  }
+}
+
+fn are_compatible(a: Char?, b: Char?) -> Bool { a is none or b is none or a == b }
+
+fn Figure.is_below_thousand(self) -> Bool { @value.cut('.').0.size <= 3 }
+
 // Mixes the kinds in a list of figures as another list does. Each kind keeps its own order, and any
 // that the other list has no room for come last.
 pub fn arranged(figures: [Token], like: [Token]) -> List<Token> {
@@ -83,3 +98,7 @@ pub fn has_kinds_of(text: [Token], other: [Token]) -> Bool {
 }
 
 pub fn have_same_kinds(a: [Token], b: [Token]) -> Bool { has_kinds_of(a, b) and has_kinds_of(b, a) }
+
+pub fn are_reordered(a: [Token], b: [Token]) -> Bool {
+  have_same_kinds(a, b) and kinds_in(a) != kinds_in(b)
+}

@@ -1215,7 +1215,7 @@ test "a figure closes only when all three editions show it, and reopens when the
     with scenarios {
   with_offer("Reis 1 kg", "Riz 1000 g", "Riso 1kg", () => {
     expect output(request("offer;de;{each("1 kg;500 g", "1;0.5", "Reis 1;Reis 0,5")}"))
-      .ends_with(" offer figure 1000 g → 500 g\n")
+      == "Added #1 offer figure 1000 g → 500 g\n"
     for (french, italian, status) in [
       ("0,5 kg", "1kg", "applied in only some languages (DE 500 g, FR 500 g, IT 1000 g)"),
       ("0,5 kg", "500 ml", "applied in only some languages (DE 500 g, FR 500 g, IT none)"),
@@ -1233,14 +1233,14 @@ test "a figure closes only when all three editions show it, and reopens when the
 
 test "a figure that's missed or made wrongly can be withdrawn, but not accepted" with scenarios {
   with_offer("20% Reis", "Riz 20%", "Riso 20%", () => {
-    number = output(request("offer;de;20%;30%")).lines().size
+    expect output(request("offer;de;20%;30%")) == "Added #1 offer figure 20% → 30%\n"
     prove_offer("20% Reis", "Riz 20%", "Riso 20%")
     expect figure_items() == ["20% → 30%: missed"]
     prove_offer("25% Reis", "Riz 25%", "Riso 25%")
     expect figure_items() == ["20% → 30%: applied differently (DE 25%, FR 25%, IT 25%)"]
-    expect refusal("accept {number}")
-      == "correction #{number} is a figure, which every edition has to show as requested"
-    expect output("withdraw {number}").ends_with("figure 20% → 30%: withdrawn\n")
+    expect refusal("accept 1")
+      == "correction #1 is a figure, which every edition has to show as requested"
+    expect output("withdraw 1") == "#1 offer figure 20% → 30%: withdrawn\n"
   })
 }
 
@@ -1276,7 +1276,7 @@ test "another edition's row repeats a correction of figures, or conflicts with i
   with_offer("6 x 1,5 l", "150 cl, 6 ×", "6x1.5 L", () => {
     _ = output(request("offer;de;6 x 1,5 l;4 x 1 l"))
     expect output(request("offer;fr;150 cl, 6 ×;100 cl, 4 ×"))
-      .ends_with(" figure 6 x 1500 ml → 4 x 1000 ml: waiting for the next proof\n")
+      == "Line 2 repeats #1 offer figure 6 x 1500 ml → 4 x 1000 ml: waiting for the next proof\n"
     expect refusal(request("offer;it;6x1.5 L;{each("4x2 L", "4x1.5 L", "4x1 kg")}"))
       .ends_with("figure 6 x 1500 ml → 4 x 1000 ml, which is open")
   })
@@ -1312,11 +1312,11 @@ test "a later correction of one kind takes over the watch for the others" with s
   with_offer("20% 1 kg", "1 kg 20%", "20% 1 kg", () => {
     _ = output(request("offer;de;20% 1 kg;30% 1 l"))
     prove_offer("30% 1 l", "1 l 30%", "30% 1 l")
-    number = statuses().size + output(request("offer;fr;30%;40%")).lines().size
+    _ = output(request("offer;fr;30%;40%"))
     prove_offer("40% 1 l", "1 kg 40%", "40% 1 l")
     expect figure_items().map(item => copy item.cut_text(" (").0)
       == ["20% 1000 g → 30% 1000 ml: superseded", "30% → 40%: undone"]
-    _ = output("withdraw {number}")
+    _ = output("withdraw 2")
     expect figure_items()[0].ends_with("undone (DE 40% 1000 ml, FR 1000 g 40%, IT 40% 1000 ml)")
   })
 }
@@ -1362,11 +1362,54 @@ test "a figure that was asked for isn't listed, unless that's withdrawn" with sc
   with_offer("1 kg 20%", "1 kg 20%", "1 kg 20%", () => {
     _ = output(request("offer;de;1 kg;1 l"))
     prove_offer("1 l 20%", "1 l 20%", "1 l 20%")
-    number = statuses().size + output(request("offer;de;1 l;2 l")).lines().size
+    _ = output(request("offer;de;1 l;2 l"))
     prove_offer("2 l 20%", "1 l 20%", "1 l 20%")
-    expect not unrequested_on(1).any(item => item.contains("figures"))
-    _ = output("withdraw {number}")
-    expect unrequested_on(1)[0] == "DE: figures 1000 ml 20% → 2000 ml 20%"
+    expect unrequested_on(1) == []
+    _ = output("withdraw 2")
+    expect unrequested_on(1) == ["DE: figures 1000 ml 20% → 2000 ml 20%"]
+  })
+}
+
+test "corrected words stay corrected when a figure among them changes" with scenarios {
+  with_offer("Aepfel 1 kg rot", "1 kg", "1 kg", () => {
+    _ = output(request("offer;de;Aepfel 1 kg rot;Äpfel 500 g grün"))
+    prove_offer("Äpfel {each("1 kg", "2kg", "1 l")} grün", "500 g", "500 g")
+    expect statuses() == ["applied", "applied in only some languages"]
+    prove_offer("Äpfel 0,5kg grün", "500 g", "500 g")
+    expect statuses() == ["applied", "applied"] and unrequested_on(1) == []
+  })
+}
+
+test "a figure's spelling stays corrected when its value changes" with scenarios {
+  (old_spelling, spelling, changed, relapse) = each(
+    ("0,75 l", "75 cl", "50 cl", "0,5 l"),
+    ("1000 g", "1 kg", "500 g", "500g"),
+    ("1,5 l", "1.5 l", "2.5 l", "2,5 l"),
+    ("20%", "20 %", "30 %", "30%"),
+  )
+
+  with_offer(old_spelling, spelling, spelling, () => {
+    _ = output(request("offer;de;{old_spelling};{spelling}"))
+    prove_offer(old_spelling, spelling, spelling)
+    expect statuses() == ["missed"]
+    prove_offer(spelling.replace(" ", "\u{a0}"), spelling, spelling)
+    expect statuses() == ["applied"] and unrequested_on(1) == []
+    _ = output(request("offer;fr;{spelling};{changed}"))
+    prove_offer(changed, changed, changed)
+    expect statuses() == ["applied", "applied"]
+    prove_offer(relapse, changed, changed)
+    expect statuses()
+      == [if relapse == "500g" { "applied differently" } else { "undone" }, "applied"]
+  })
+}
+
+test "a row that only moves figures past each other is about its own edition" with scenarios {
+  with_offer("20% Reis 1 kg", "20% Riz 1 kg", "20% Riso 1 kg", () => {
+    _ = output(request("offer;de;20% Reis 1 kg;1 kg Reis 20%"))
+    for (german, status) in [("20% Reis 1 kg", "missed"), ("1 kg Reis 20%", "applied")] {
+      prove_offer(german, "20% Riz 1 kg", "20% Riso 1 kg")
+      expect statuses() == [status] and unrequested_on(1) == []
+    }
   })
 }
 
@@ -1638,6 +1681,17 @@ test "what an old leaflet filed as wording is still judged by its own words" wit
     _ = prove_next([("25%", "20%"), ("300g", "400 g"), ("50 cl", "5 dl"), ("2.50", "2.20")])
     expect statuses() == ["undone", "applied", "applied", "applied", "applied"]
     expect unrequested_on(each(4, 6)) == []
+  })
+}
+
+test "a figure that's accepted as an old leaflet's wording doesn't stand for any other"
+    with scenarios {
+  with_old_leaflet(old_wording, () => {
+    write_file("proof.csv", old_figures)
+    _ = prove_next([("30%", "25%")])
+    _ = output("accept 1")
+    _ = prove_next([("25%", "20%")])
+    expect statuses()[0] == "undone"
   })
 }
 

@@ -26,15 +26,16 @@ pub fn Request.demands(self, text: [Token], has_figures: Bool = true) -> List<De
 // The quote ends at `end`.
 fn Request.demands_for(self, text: [Token], corrected: [Token], end: Size) -> List<Demand> {
   prices = amounts_difference(tokens.prices, text, corrected, end)
-  figures = if figure_layers().all(layer => layer.of(text) == layer.of(corrected)) {
+  values = if figure_layers().all(layer => layer.of(text) == layer.of(corrected)) {
     none
   } else {
     amounts_difference(tokens.figures_in, text, corrected, end)
   }
 
-  is_only_subtle = prices is none and Comparison.loose.equates_all(text, corrected)
-  comparison = @comparison(is_only_subtle)
-  wording = difference(text, corrected, text.size - end, comparison)
+  is_only_subtle =
+    prices is none and values is none and Comparison.figures.equates_all(text, corrected)
+  comparison = @comparison(is_only_subtle, figure_comparison(text, corrected, end))
+  wording = wording_difference(text, corrected, end, comparison)
   var demands = List<Demand>()
   if wording is some(change) {
     demands.push(Demand { kind: :wording, changes: [(:wording, change)] })
@@ -44,7 +45,7 @@ fn Request.demands_for(self, text: [Token], corrected: [Token], end: Size) -> Li
     demands.push(price_demand(widened_to(wording, change, text, tokens.prices), text, corrected))
   }
 
-  if figures is some(change) {
+  if values is some(change) {
     demands.push(
       figure_demand(widened_to(wording, change, text, tokens.figures_in), text, corrected)
     )
@@ -58,6 +59,57 @@ fn Request.demands_for(self, text: [Token], corrected: [Token], end: Size) -> Li
 }
 
 fn figure_layers() -> List<Layer> { Measure.all.map(measure => Layer.figures(measure)) }
+
+// A figure is inside the edit or outside it as a whole.
+fn wording_difference(
+  text: [Token],
+  corrected: [Token],
+  end: Size,
+  comparison: Comparison,
+) -> Edit? {
+  unquoted = text[end..].count(token => not token.continues_figure())
+  change = try difference(tokens.fused(text), tokens.fused(corrected), unquoted, comparison)
+  ours = fused_starts(text)
+  theirs = fused_starts(corrected)
+  Edit {
+    start: ours[change.start],
+    end: ours[change.end],
+    wanted: corrected[theirs[change.start]..theirs[change.start + change.wanted.size]],
+    comparison,
+  }
+}
+
+// Where each token of `tokens.fused` begins in a text, and where the last one ends.
+fn fused_starts(text: [Token]) -> List<Size> {
+  var starts = List<Size>()
+  for at, token in text {
+    if not token.continues_figure() { starts.push(at) }
+  }
+
+  starts + [text.size]
+}
+
+// The wording has to see a figure that's respelled, or that changes places with another kind.
+fn figure_comparison(text: [Token], corrected: [Token], end: Size) -> Comparison {
+  before = typed_figures(text)
+  after = typed_figures(corrected)
+  for at in 0..min(before.size, after.size) {
+    if tokens.is_respelled(before[at], after[at])
+        or tokens.is_respelled(before[before.size - 1 - at], after[after.size - 1 - at]) {
+      return :figures
+    }
+  }
+
+  if figures.are_reordered(text, corrected) { return :kinds }
+  words = wording_difference(text, corrected, end, :loose) else return :loose
+  reworded = text[..words.start] + words.wanted + text[words.end..]
+  if figures.are_reordered(reworded, corrected) { :kinds } else { :loose }
+}
+
+fn typed_figures(text: [Token]) -> List<Token> {
+  tokens.fused(text.filter(token => token.figure is not none))
+    .map(figure => Token { ..figure, text: as_typed(figure.text) })
+}
 
 // Compares the prices or the figures of two texts, where the quote ends at `end`.
 fn amounts_difference(
@@ -82,16 +134,16 @@ fn price_demand(change: Edit, text: [Token], corrected: [Token]) -> Demand {
 }
 
 fn figure_demand(change: Edit, text: [Token], corrected: [Token]) -> Demand {
-  figures = tokens.figures_in(text)
+  listed = tokens.figures_in(text)
   Demand {
     kind: :figure(
-      tokens.texts_in(figures[change.start..change.end]),
+      tokens.texts_in(listed[change.start..change.end]),
       tokens.texts_in(change.wanted),
     ),
     changes: figure_layers().map(layer => {
       share = Edit {
-        start: layer.of(figures[..change.start]).size,
-        end: layer.of(figures[..change.end]).size,
+        start: layer.of(listed[..change.start]).size,
+        end: layer.of(listed[..change.end]).size,
         wanted: layer.of(change.wanted),
         comparison: :exact,
       }
@@ -174,22 +226,24 @@ fn Request.made_in(self, text: [Token]) -> List<(Size, Size)> {
   places.filter(((start, end)) => tokens.join(text[start..end]) == @replacement)
 }
 
-// Looks only as closely as it takes to see what the reviewer changed: how a price is spelled, or a
-// kind of space or apostrophe.
-fn Request.comparison(self, is_only_subtle: Bool) -> Comparison {
-  before = tokens.split(@quote)
-  after = tokens.split(@replacement)
+// Looks only as closely as it takes to see what the reviewer changed: how a price is spelled, a
+// kind of space or apostrophe, or what `for_figures` sees.
+fn Request.comparison(self, is_only_subtle: Bool, for_figures: Comparison) -> Comparison {
+  before = tokens.fused(tokens.split(@quote))
+  after = tokens.fused(tokens.split(@replacement))
   change = difference(before, after, 0, :loose)
   var respelled = List<Token>()
   for at, token in before {
     if change is some(middle) and middle.start <= at < middle.end { continue }
     shift = if at < (change?.start else before.size) { 0 } else { after.size - before.size }
-    if tokens.is_respelled(token, after[at + shift]) { respelled.push(token) }
+    if token.figure is none and tokens.is_respelled(token, after[at + shift]) {
+      respelled.push(token)
+    }
   }
 
   if is_only_subtle or respelled.any(token => token.price is not none) { return :spelling }
   is_spaced_alike = respelled.is_empty() and special_chars(@quote) == special_chars(@replacement)
-  if is_spaced_alike { :loose } else { :spacing }
+  if is_spaced_alike { for_figures } else if for_figures is :loose { :spacing } else { :spelling }
 }
 
 fn special_chars(text: Str) -> List<Char> { text.chars.filter(c => tokens.plain(c) != c) }
@@ -277,8 +331,10 @@ fn shared_suffix(a: [Token], b: [Token], limit: Size, comparison: Comparison) ->
   size
 }
 
-// A number that becomes a price, or stops being one, is part of the edit. An earlier correction
-// of words may have another amount there, which only matches as long as both are prices.
+// A number that becomes a price or a figure, or stops being one, is part of the edit. An earlier
+// correction of words may have another amount there, which only matches as long as both are one.
 fn is_kept(a: Token, b: Token, comparison: Comparison) -> Bool {
-  comparison.equates(a, b) and (a.price is none) == (b.price is none)
+  comparison.equates(a, b)
+    and (a.price is none) == (b.price is none)
+    and (a.figure is none) == (b.figure is none)
 }

@@ -16,7 +16,7 @@ test "words that only show the place aren't part of the edit" {
   expect edits_of("rot oder rot", "oder rot", "oder blau") == "rot oder [rot>blau]|"
   expect edits_of("Bio Äpfel", "Bio", "Bio Suisse") == "Bio[> Suisse] Äpfel|"
   expect edits_of("Bio Äpfel", "Äpfel", "rote Äpfel") == "Bio [>rote ]Äpfel|"
-  expect edits_of("500g", "500g", "500 g") == "500[> ]g|"
+  expect edits_of("500g", "500g", "500 g") == "[500g>500 g]|"
   expect edits_of("", "", "Neu") == "[>Neu]|"
 }
 
@@ -46,7 +46,43 @@ test "special spaces and apostrophes needn't be typed, but can be requested" {
   expect edits_of("l'ete", "l'ete", "l’été") == "l['ete>’été]|"
   expect edits_of("a\nb c", "a\nb c", "x b\nc") == "[a\nb >x b\n]c|"
   expect edits_of("nur 4,95", "nur 4,95", "je 4.95") == "[nur 4,95>je 4.95]|"
-  expect edits_of("1 kg", "1 kg", "1\u{a0}kg") == "1[ >\u{a0}]kg|"
+  expect edits_of("1 kg", "1 kg", "1\u{a0}kg") == "[1 kg>1\u{a0}kg]|"
+}
+
+// Names each correction that a row becomes, with the words that one of wording changes.
+fn demands_of(text: Str, quote: Str, replacement: Str) -> Text {
+  all = tokens.split(text)
+  Request { box: "a", language: :de, quote, replacement }.demands(all)
+    .map(demand => match demand.kind {
+      :wording => drawn(all, demand.changes[0].1)
+      :price(from, to) | :figure(from, to) => "{from.join(" ")}>{to.join(" ")}"
+    })
+    .join("|")
+}
+
+test "the unit is part of the figure" {
+  expect demands_of("Reis 1 kg", "1 kg", each("500 g", "0,5kg", "500\u{a0}g")) == "1000 g>500 g"
+  expect demands_of("Reis 1 kg", "kg", "l") == "1000 g>1000 ml"
+  expect demands_of("20% Rabatt", "20%", "12,5 %") == "20%>12.5%"
+  expect demands_of("1 kg 4,95", "1 kg 4,95", "2000g 4.95") == "1 kg [4,95>4.95]|1000 g>2000 g"
+}
+
+test "a row becomes corrections of wording, prices and figures, in that order" {
+  expect demands_of("20% Aepfel 1 kg 3.95", "20% Aepfel 1 kg 3.95", "30 % Äpfel 1 kg 3.45")
+    == "20% [Aepfel>Äpfel] 1 kg 3.95|3.95>3.45|20%>30%"
+  expect demands_of("6 x 1 l", "6 x", "") == "[6 x >]1 l|6 x>"
+  expect demands_of("500 gr", "gr", "g") == "[500 gr>500 g]|>500 g"
+  expect demands_of("2 kg", "2", "Fr. 2") == "[2 kg>Fr. 2 kg]|>2.00|2000 g>"
+  expect demands_of("20% je", "20% je", "30% je statt 20%") == "20% je[> statt 20%]|20%>30% 20%"
+}
+
+test "a figure that's only respelled, or moved past another kind, is wording" {
+  expect demands_of("je 0,75 l", "0,75 l", "75 cl") == "je [0,75 l>75 cl]"
+  expect demands_of("je 1,5 l", "je 1,5", "à 1.5") == "[je 1,5 l>à 1.5 l]"
+  expect demands_of("6 x 1 l", "6 x 1 l", "4 x 10 dl") == "6 x [1 l>10 dl]|6 x>4 x"
+  expect demands_of("je 1 kg", "je 1 kg", "à 1\u{a0}kg") == "[je 1 kg>à 1\u{a0}kg]"
+  expect demands_of("20% 1 kg", "20% 1 kg", "1 kg 20%") == "[20% 1 kg>1 kg 20%]"
+  expect demands_of("je 1\u{a0}kg", "je 1 kg", "à 1 kg") == "[je>à] 1\u{a0}kg"
 }
 
 test "a request has to name one place, and change it" {

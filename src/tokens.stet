@@ -122,21 +122,53 @@ pub fn has_amounts(listed: [Token], amounts: [Text]) -> Bool {
   })
 }
 
+// Joins the parts of each whole figure into one token.
+pub fn fused(text: [Token]) -> List<Token> {
+  var joined = List<Token>(), number_at: Size? = none
+  for at, token in text {
+    joined.push(token)
+    if token.figure?.part == :number { number_at = at }
+    if token.figure?.part == :unit and number_at.take() is some(start) {
+      joined.truncate(joined.size - (at + 1 - start))
+      joined.push(Token { ..text[start], text: join(text[start..at + 1]) })
+    }
+  }
+
+  joined
+}
+
 // A loose comparison sees only the wording. It takes all kinds of space to be the same, and both
-// kinds of apostrophe, since reviewers type the plain ones. It also takes any two prices to be the
-// same, since their amounts are followed separately. One of spacing also sees the kinds of space
-// and apostrophe, and one of spelling sees all but the amounts.
-pub type Comparison = loose | exact | spacing | spelling
+// kinds of apostrophe, since reviewers type the plain ones. It also takes any two prices or figures
+// to be the same, since their amounts are followed separately.
+pub type Comparison =
+  | loose
+  | exact
+  | spacing   // Also sees the kinds of space and apostrophe.
+  | spelling  // Sees all but the amounts.
+  | kinds     // Is loose, but sees the kind of a figure.
+  | figures   // Is loose, but sees the kind and the spelling of a figure.
 
 pub fn Comparison.equates(self, a: Token, b: Token) -> Bool {
   claim if self is :exact { result == (a.text == b.text) }
 
   if a.text == b.text { return true }
-  are_prices = a.price is not none and b.price is not none
-  match self {
-    :loose => are_prices or (plain_char(a) is some(c) and c == plain_char(b))
-    :spacing => are_prices
-    :spelling => are_prices and a.price != b.price and are_spelled_alike(a, b)
+  if self is :exact { return false }
+  if a.price is not none and b.price is not none {
+    return self is not :spelling or (a.price != b.price and are_spelled_alike(a, b))
+  }
+
+  if @equates_figures(a, b) { return true }
+  self is not :spacing | :spelling and plain_char(a) is some(c) and c == plain_char(b)
+}
+
+fn Comparison.equates_figures(self, a: Token, b: Token) -> Bool {
+  ours = a.figure else return false
+  theirs = b.figure else return false
+  ours.part == theirs.part and match self {
+    :loose => true
+    :kinds => ours.measure == theirs.measure
+    :spacing => ours != theirs
+    :spelling | :figures => figures.are_spelled_alike(ours, a.text, theirs, b.text)
     :exact => false
   }
 }
@@ -157,8 +189,8 @@ fn habits(token: Token) -> [Char?; 5] {
   chars = token.text.char_list()
   has_decimals = chars.any(is_decimal_mark)
   [
-    chars.first_where(is_decimal_mark),
-    chars.first_where(is_group_mark),
+    decimal_mark(token.text),
+    group_mark(token.text),
     if amount.starts_with("0.") and has_decimals { chars.first() } else { none },
     if amount.ends_with(".00") and has_decimals { chars.last() } else { none },
     if amount.ends_with("0") and has_decimals and is_digit(chars[chars.size - 1]) {
@@ -169,7 +201,24 @@ fn habits(token: Token) -> [Char?; 5] {
   ]
 }
 
+pub fn decimal_mark(number: Str) -> Char? { number.chars.first_where(is_decimal_mark) }
+pub fn group_mark(number: Str) -> Char? { number.chars.first_where(is_group_mark) }
+
 pub fn Comparison.equates_all(self, a: [Token], b: [Token]) -> Bool {
+  claim if self is :exact {
+    result == (a.map(token => token.text) == b.map(token => token.text))
+  }
+
+  if @equates_each(a, b) { return true }
+
+  // "20%" and "30 %" have different numbers of tokens.
+  self is :loose | :kinds | :spacing
+    and a.any(token => token.continues_figure())
+    and b.any(token => token.continues_figure())
+    and @equates_each(fused(a), fused(b))
+}
+
+fn Comparison.equates_each(self, a: [Token], b: [Token]) -> Bool {
   claim if self is :exact {
     result == (a.map(token => token.text) == b.map(token => token.text))
   }

@@ -85,6 +85,7 @@ pub data Mark {
   duty: Duty = :active,
   earlier: Size? = none,       // The pieces whose place it took, as an index of `replaced`.
   holds_change: Bool = false,  // It was widened over a change that nobody has agreed to.
+  has_figures: Bool = false,   // One from an earlier version of this program takes them for words.
 }
 
 // Where a mark's prices were last known to be: in which of the edition's versions, and at which
@@ -300,9 +301,14 @@ pub fn TrackedText.set_strays(edit self, strays: [Bool]) {
 // Takes the text as it stands to be what's expected from now on.
 pub fn TrackedText.settle(edit self) {
   for edit piece in @pieces {
-    piece.expected = piece.shown
+    piece.expected = piece.as_read()
     if edit piece.mark is some(mark) { mark.holds_change = false }
   }
+}
+
+// What it shows, in the terms of its mark.
+fn Piece.as_read(self) -> List<Token> {
+  if @mark?.has_figures == false { tokens.without_figures(@shown) } else { @shown }
 }
 
 fn Piece.pattern(self, layer: Layer) -> Pattern {
@@ -401,8 +407,10 @@ fn Piece.belongs_to(self, number: Int) -> Bool { @mark is some(mark) and mark.nu
 // Agrees to what a correction's place shows now.
 pub fn TrackedText.accept(edit self, number: Int) {
   for edit piece in @pieces {
-    if edit piece.mark is some(mark) and mark.number == number {
-      mark.accepted = piece.shown
+    if not piece.belongs_to(number) { continue }
+    words = piece.as_read()
+    if edit piece.mark is some(mark) {
+      mark.accepted = words
       mark.holds_change = false
     }
   }
@@ -457,6 +465,7 @@ fn Mark.without_figures(self) -> Mark {
     accepted: @accepted.map(words => tokens.without_figures(words)),
     original: tokens.without_figures(@original),
     other_errors: @other_errors.map(words => tokens.without_figures(words)),
+    has_figures: false,
   }
 }
 
@@ -641,6 +650,7 @@ pub fn TrackedText.add_mark(edit self, number: Int, change: Edit) {
     other_errors,
     comparison: change.comparison,
     holds_change: change.holds_change,
+    has_figures: true,
   }
 
   if not change.replaced.is_empty() {
@@ -744,10 +754,11 @@ pub fn TrackedText.repeats(self, change: Edit, number: Int) -> Bool {
   edited = @after_edit(change)
   corrected = @after_correction(number)
 
-  // Somewhere else in a list of prices, the same words are about another of them.
+  // Somewhere else in a list of amounts, the same words are about another of them.
   is_same_place = @spans().any(span => span.mark.number == number and span.overlaps(change))
-  change.comparison.equates_all(edited, corrected)
-    and (is_same_place or tokens.prices(edited) == tokens.prices(corrected))
+  has_same_amounts = tokens.prices(edited) == tokens.prices(corrected)
+    and tokens.figures_in(edited) == tokens.figures_in(corrected)
+  change.comparison.equates_all(edited, corrected) and (is_same_place or has_same_amounts)
 }
 
 // Says whether an edit asks for the same prices as a correction, and takes no other one's place.
