@@ -74,6 +74,7 @@ pub fn Edition.figure_parts(self, is_chosen: fn(Piece) -> Bool) -> List<Token> {
   })
 
   var parts = List<Token>(), seen = [0; 4]
+  if not choices.any(kind => kind.has(true)) { return parts }
   for token in @wording.text() {
     figure = token.figure else continue
     at = Int(figure.measure)
@@ -115,18 +116,21 @@ pub fn Edition.take_proof(edit self, round: Int, appearance: Appearance?) {
     text = tokens.split(shown.text)
     @wording.follow(text)
     @prices.follow(tokens.prices(text))
-    @prices.set_strays(landmarks.find_strays(@prices, @wording, @versions))
-    for edit tracked in @measures {
-      tracked.follow(tracked.layer.of(text))
-      tracked.set_strays(landmarks.find_strays(tracked, @wording, @versions))
-    }
-
+    for edit tracked in @measures { tracked.follow(tracked.layer.of(text)) }
+    @find_strays()
     if @versions.is_empty() { @settle() }
     @page = shown.page
   }
 
   @versions.push(Version { round, appearance })
   @appearance = appearance
+}
+
+fn Edition.find_strays(edit self) {
+  @prices.set_strays(landmarks.find_strays(@prices, self))
+  for at in 0..@measures.size {
+    @measures[at].set_strays(landmarks.find_strays(@measures[at], self))
+  }
 }
 
 // Recognizes the prices and the figures in a text that an earlier version of this program saved.

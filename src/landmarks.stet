@@ -2,8 +2,9 @@
 //
 // Those places are found in a bare list of amounts, which can't tell one price from another. A word
 // that an earlier text and the latest one each have once is a landmark, and says where they are.
-// The figures of one kind are checked in just the same way.
-import ./editions { Version }
+// The figures of one kind are checked in just the same way, but no price or figure is a word to
+// them.
+import ./editions { Edition, Version }
 import ./tokens { Token }
 import ./tracking { Layer, Piece, Site, Span, TrackedText }
 
@@ -20,10 +21,16 @@ data Place { was: Site, now: Span, others: List<Span> }
 type Side = before | after
 
 // Says for each of the pieces of `prices` whether it's a mark that the words put somewhere else.
-pub fn find_strays(prices: TrackedText, wording: TrackedText, versions: [Version]) -> List<Bool> {
+pub fn find_strays(prices: TrackedText, edition: Edition) -> List<Bool> {
   spans = prices.spans()
   if spans.is_empty() { return [false] }
-  latest = layout_of(wording.pieces, prices.layer)
+  var latest = layout_of(edition.wording.pieces, prices.layer)
+
+  // A figure that's corrected may have become what another one was.
+  for token in edition.figure_parts(piece => piece.active_mark() is not none) {
+    latest.positions[token.text] = none
+  }
+
   resized = spans.filter(span => span.mark.duty is :active and span.mark.is_resized())
   var layouts = Map<Size, Layout>(), strays: List<Bool> = [false]
   for span in spans {
@@ -31,7 +38,7 @@ pub fn find_strays(prices: TrackedText, wording: TrackedText, versions: [Version
     if span.mark.site is some(site) {
       earlier = layouts.get_or_insert_by(
         site.version,
-        () => layout_in(versions[site.version], prices.layer),
+        () => layout_in(edition.versions[site.version], prices.layer),
       )
       place = Place { was: site, now: span, others: resized.filter(other => other != span) }
       is_stray = not place.is_confirmed(earlier, latest)
@@ -118,15 +125,15 @@ fn layout_of(pieces: [Piece], layer: Layer) -> Layout {
   var layout = Layout {}
   for piece in pieces {
     mark = piece.active_mark() else {
-      for token in piece.shown { layout.add(token, layer, is_placed: true) }
+      for token in piece.shown { layout.add(token, layer) }
       continue
     }
 
     readings = piece.shown + mark.original + mark.wanted
     is_placed = piece.reading() is some(:requested | :unchanged | :reverted)
       and not readings.any(token => layer.has_amount(token))
-    for token in Set.of(readings.filter(token => not layer.has_amount(token))) {
-      layout.add(token, layer, is_placed)
+    for word in Set.of(tokens.texts_in(readings.filter(token => is_word_to(layer, token)))) {
+      layout.add_word(word, is_placed)
     }
 
     layout.price_count += piece.shown.count(token => layer.has_amount(token))
@@ -135,11 +142,19 @@ fn layout_of(pieces: [Piece], layer: Layer) -> Layout {
   layout
 }
 
-fn Layout.add(edit self, token: Token, layer: Layer, is_placed: Bool) {
+fn Layout.add(edit self, token: Token, layer: Layer) {
   if layer.has_amount(token) {
     @price_count += 1
-  } else if token.is_word() {
-    is_unique = is_placed and not @positions.has(token.text)
-    @positions[token.text] = if is_unique { @price_count } else { none }
+  } else if is_word_to(layer, token) {
+    @add_word(token.text, is_placed: true)
   }
+}
+
+fn Layout.add_word(edit self, word: Str, is_placed: Bool) {
+  is_unique = is_placed and not @positions.has(word)
+  @positions[word] = if is_unique { @price_count } else { none }
+}
+
+fn is_word_to(layer: Layer, token: Token) -> Bool {
+  token.is_word() and token.price is none and (layer is :prices or token.figure is none)
 }

@@ -1413,6 +1413,45 @@ test "a row that only moves figures past each other is about its own edition" wi
   })
 }
 
+test "a figure that's corrected doesn't put a price in another place" with scenarios {
+  first = "500 g 4.95 / 250 g 2.95"
+  with_offer(first, first, first, () => {
+    _ = output(request("offer;de;{first};1 kg 3.95 / 500 g 2.95"))
+    right = "1 kg 3.95 / 500 g 2.95"
+    prove_offer(right, right, right)
+    expect statuses() == ["applied", "applied"]
+  })
+}
+
+test "a price still has to stand beside its own weight" with scenarios {
+  first = "1 kg 4.95 / 500 g 2.95"
+  with_offer(first, first, first, () => {
+    _ = output(request("offer;de;4.95;3.95"))
+    prove_offer("1 kg 3.95 / 500 g 2.95", "500 g 3.95 / 1 kg 2.95", "1 kg 3.95 / 500 g 2.95")
+    expect items_on(1)[0].ends_with("(DE 3.95, FR 3.95 elsewhere, IT 3.95)")
+  })
+}
+
+test "a figure needn't stand beside the same figures of other kinds" with scenarios {
+  with_offer("20% 1 kg / 500 g", "20% 1 kg / 500 g", "20% 1 kg / 500 g", () => {
+    _ = output(request("offer;de;1 kg;2 kg"))
+    prove_offer("20% 2 kg / 500 g", "2 kg / 500 g 20%", "2 kg 20% / 500 g")
+    expect statuses() == ["applied"]
+  })
+}
+
+test "offers that an edition has exchanged unasked are paired by their amounts" with scenarios {
+  first = "1 kg 4.95 / 500 g 2.95"
+  with_offer(first, first, first, () => {
+    exchanged = "500 g 2.95 / 1 kg 4.95"
+    prove_offer(first, exchanged, first)
+    (from, to) = each(("4.95", "3.95"), ("1 kg", "2 kg"))
+    _ = output(request("offer;de;{from};{to}"))
+    prove_offer(first.replace(from, to), exchanged.replace(from, to), first.replace(from, to))
+    expect statuses() == ["applied"]
+  })
+}
+
 const mixed_proof = """
   page;box;language;text
   1;apples;de;Aepfel Gala 2.95

@@ -107,12 +107,20 @@ fn prices_of(tracked: TrackedText, is_as_agreed: Bool) -> List<Price> {
 
 // What was agreed says nothing about the order once the sentence has been rebuilt.
 fn is_laid_out_as_agreed(edition: Edition, layer: Layer) -> Bool {
-  a = edition.wording.agreed()
-  b = edition.wording.text()
   Comparison.loose.equates_all(
-    layer.among(a, 0, a.count(token => layer.has_amount(token))),
-    layer.among(b, 0, b.count(token => layer.has_amount(token))),
+    sentence_of(edition.wording.agreed(), layer),
+    sentence_of(edition.wording.text(), layer),
   )
+}
+
+// Returns the stretch that holds a layer's amounts. Any others are words there, since a weight may
+// be all that tells two prices apart, or a price two weights.
+fn sentence_of(text: [Token], layer: Layer) -> List<Token> {
+  layer.among(text, 0, text.count(token => layer.has_amount(token))).map(token => {
+    is_own = layer.has_amount(token)
+      or (token.figure is some(figure) and layer == :figures(figure.measure))
+    if is_own { copy token } else { Token { ..token, price: none, figure: none } }
+  })
 }
 
 // Where words move, positions don't say which price becomes which. The lowest is then taken to stay
