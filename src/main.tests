@@ -1558,6 +1558,109 @@ test "a week with centimes, liters, equal prices, deletions and a withdrawal" wi
   })
 }
 
+const figures_proof = """
+  page;box;language;text
+  1;apples;de;20% Aepfel Gala, 1 kg 3.95
+  1;apples;fr;Pommes Gala, 1000 g, 20 % 3.95
+  1;apples;it;20% Mele Gala, 1 kg 3.95
+  1;water;de;Wasser 6 x 1,5 l 4.95
+  1;water;fr;Eau 6 × 150 cl 4.95
+  1;water;it;Acqua 6x1.5 L 4.95
+  1;rice;de;Reis 1 kg 2.95
+  1;rice;fr;Riz 1 kg 2.95
+  1;rice;it;Riso 1 kg 2.95
+  1;wine;de;Merlot 0,75 l 9.95
+  1;wine;fr;Merlot 75 cl 9.95
+  1;wine;it;Merlot 7 dl 9.50
+  1;ham;de;Schinken 100 g 2.50 (100 g = 2.50)
+  1;ham;fr;Jambon 100 g 2.50 (100 g = 2.50)
+  1;ham;it;Prosciutto 100 g 2.50 (100 g = 2.50)
+  1;cheese;de;Käse 250 g 4.50 (100 g = 1.80)
+  1;cheese;fr;Fromage 250 g 4.50 (100 g = 1.80)
+  1;cheese;it;Formaggio 250 g 4.50 (100 g = 1.80)
+  1;hours;de;Do–Fr 8–21
+  1;hours;fr;je–ve 8–21
+  1;hours;it;gi–ve 8–21
+  """
+
+test "a week with discounts, weights and pack sizes" with scenarios {
+  scenarios.run(main, autostart: false, () => {
+    write_file("proof.csv", figures_proof)
+    expect output("proof proof.csv") == "Round 1 added.\n"
+    rows = """
+      apples;de;20% Aepfel Gala, 1 kg 3.95;30% Äpfel Gala, 1 kg 3.45
+      water;fr;6 × 150 cl;4 × 150 cl
+      water;it;6x1.5 L;4x1.5 L
+      rice;de;1 kg;500 g
+      wine;de;0,75 l;75 cl
+      ham;de;Schinken 100 g;Schinken 150 g
+      """
+    expect output(request(rows)) == """
+      Added #1 apples DE "20% Aepfel Gala, 1 kg 3.95" → "30% Äpfel Gala, 1 kg 3.45"
+      Added #2 apples price 3.95 → 3.45
+      Added #3 apples figure 20% → 30%
+      Added #4 water figure 6 x → 4 x
+      Line 4 repeats #4 water figure 6 x → 4 x: waiting for the next proof
+      Added #5 rice figure 1000 g → 500 g
+      Added #6 wine DE "0,75 l" → "75 cl"
+      Added #7 ham figure 100 g → 150 g
+
+      """
+    expect prove_next([
+      ("Aepfel", "Äpfel"),
+      ("20%", "30%"),
+      ("20 %", "30 %"),
+      ("3.95", "3.45"),
+      ("Eau 6", "Eau 4"),
+      ("Reis 1 kg", "Reis 500 g"),
+      ("Riz 1 kg", "Riz 0,5 kg"),
+      ("Riso 1 kg", "Riso 500 g"),
+      ("0,75 l", "75 cl"),
+    ]) == "Round 2 added.\n  5 applied\n  1 missed\n  1 applied in only some languages\n"
+    expect prove_next([("30% Mele", "20% Mele"), ("6x", "4x"), ("Formaggio 250", "Formaggio 200")])
+      == "Round 3 added.\n  4 applied\n  1 missed\n  1 applied in only some languages\n  1 undone\n"
+    expect refusal("approve wine --editions-differ").contains("--figures-differ")
+    expect refusal("approve wine --figures-differ").contains("--editions-differ")
+    expect output("approve wine --figures-differ --editions-differ")
+      == "Approved 3 texts as of round 3.\n"
+    expect output("checklist") == """
+      Checklist after round 3
+
+      Page 1: 13 to do
+        apples
+          [x] #1 DE "20% Aepfel Gala, 1 kg 3.95" → "30% Äpfel Gala, 1 kg 3.45": applied
+          [x] #2 price 3.95 → 3.45: applied
+          [ ] #3 figure 20% → 30%: undone (DE 30%, FR 30%, IT 20%)
+          [ ] the figures differ (DE 30% 1000 g, FR 1000 g 30%, IT 20% 1000 g)
+          [ ] DE, FR, IT: to be approved
+        water
+          [ ] #4 figure 6 x → 4 x: applied in only some languages (DE 6 x, FR 4 x, IT 4 x)
+          [ ] the figures differ (DE 6 x 1500 ml, FR 4 x 1500 ml, IT 4 x 1500 ml)
+          [ ] DE, FR, IT: to be approved
+        rice
+          [x] #5 figure 1000 g → 500 g: applied
+          [ ] DE, FR, IT: to be approved
+        wine
+          [x] #6 DE "0,75 l" → "75 cl": applied
+          [x] the editions differ (DE 9.95, FR 9.95, IT 9.50)
+          [x] the figures differ (DE 750 ml, FR 750 ml, IT 700 ml)
+          [x] DE, FR, IT: approved
+        ham
+          [ ] #7 figure 100 g → 150 g: missed; equal figures, check by eye
+          [ ] DE, FR, IT: to be approved
+        cheese
+          [ ] IT, not requested: figures 250 g 100 g → 200 g 100 g
+          [ ] the figures differ (DE 250 g 100 g, FR 250 g 100 g, IT 200 g 100 g)
+          [ ] DE, FR, IT: to be approved
+        hours
+          [ ] DE, FR, IT: to be approved
+
+      Leaflet: 13 to do
+
+      """
+  })
+}
+
 // The first version of this program saved this after two rounds, the second of which is below. The
 // roll is approved. #1 asks for 8.95 for the wine, #2 for 3.5 for the cheese in German, #3 for –.50
 // for the egg in French, and #4 for 10 for the bag in French. The German bag cost 20 at first.
