@@ -332,6 +332,9 @@ table Word | text: Str {
   currency | "Fr. "
   five     | "5 "
   liter    | "l "
+  pack     | "6x "
+  kilo     | "1 kg "
+  grams    | "1000g "
 }
 
 fn spelled(words: [Word]) -> Text { words.map(word => word.text).join("") }
@@ -504,6 +507,27 @@ test "a number that a row adds isn't taken for a price that was there once" {
   )
 }
 
+test "a figure that's added in front doesn't take the place of one whose spelling is watched" {
+  expect_right_proofs_close(
+    [[], []],
+    [
+      Row { start: 0, size: 0, replacement: [:kilo] },
+      Row { start: 0, size: 0, replacement: [:grams] },
+      Row { start: 0, size: 0, replacement: [:pack, :kilo] },
+    ],
+  )
+}
+
+test "a line break that a row adds isn't taken for one that goes with a figure" {
+  expect_right_proofs_close(
+    [[:liter, :kilo], [:liter, :kilo]],
+    [
+      Row { start: 0, size: 0, replacement: [:five, :line] },
+      Row { start: 0, size: 3, replacement: [:kilo, :line] },
+    ],
+  )
+}
+
 test "deleting any prices of a list, each by its own row, changes nothing else" (
   is_deleted: [Bool; 5],
 ) {
@@ -576,6 +600,10 @@ table Part | text: Str {
   low      | "(1.50)"
   comma    | "(1,50)"
   high     | "(2.50)"
+  kilo     | "(1 kg)"
+  grams    | "(1000g)"
+  half     | "(0,5 kg)"
+  percent  | "(5%)"
 }
 
 type Parts = List<Part> where it.size <= 6
@@ -684,7 +712,7 @@ test "a price that a request puts back is quoted with the amount that was agreed
   expect_real_quotes(leaflet.edition(:de))
 }
 
-test "whatever happens, a closed price correction is in every edition, and quotes are real" (
+test "whatever happens, a closed correction of amounts is in every edition, and quotes are real" (
   first: List<Word>,
   events: List<Event>,
 ) {
@@ -697,10 +725,10 @@ test "whatever happens, a closed price correction is in every edition, and quote
     for language in Language.all { expect_real_quotes(leaflet.edition(language)) }
     for correction in leaflet.corrections {
       expect correction.history.last()?.status == correction.status
-      if correction.kind is :price(_, to) and correction.status.stage is :closed {
+      if correction.kind is :price(_, to) | :figure(_, to) and correction.status.stage is :closed {
         for language in Language.all {
           text = leaflet.edition(language).text() else panic("the box has to be there")
-          expect to.all(amount => tokens.split(text).any(token => token.price == amount))
+          expect to.all(amount => (amounts_in(text) + figures_in(text)).has(amount))
         }
       }
     }

@@ -1,5 +1,6 @@
 // Compares price corrections with a model in which each edition has its own order of three prices,
 // and any of them may take any amount. The model knows which price is which without reading a text.
+// Figures follow the same rules, so the model may have those in place of the prices.
 import ./changes { Change }
 import ./checklist
 import ./corrections { Status }
@@ -15,6 +16,28 @@ type Order = Int where 0 <= it <= 5
 const labels: List<Text> = ["nur", "statt", "je"]
 const amounts: List<Text> = ["4.95", "5.95", "0.50", "14.95"]
 const orders: [[Slot; 3]; 6] = [[0, 1, 2], [1, 0, 2], [2, 1, 0], [0, 2, 1], [1, 2, 0], [2, 0, 1]]
+
+// Three prices, three weights, or a percentage, a weight and a count.
+type Subject = prices | weights | kinds
+
+const grams: List<Text> = ["1000 g", "250 g", "80 g", "1500 g"]
+const kilos: List<Text> = ["1kg", "0,25 kg", "0.080 kg", "1.5kg"]
+
+fn Subject.printed(self, slot: Slot, amount: Amount) -> Text {
+  match (self, slot) {
+    (:prices, _) => amounts[amount]
+    (:kinds, 0) => "{amount + 20}%"
+    (:kinds, 2) => "{amount + 2} x"
+    else => grams[amount]
+  }
+}
+
+// The French edition has its own spelling of figures.
+fn Subject.written(self, language: Language, slot: Slot, amount: Amount) -> Text {
+  printed = @printed(slot, amount)
+  if language is not :fr { return printed }
+  if printed.ends_with("g") { kilos[amount] } else { printed.replace("%", " %").replace(" x", "×") }
+}
 
 type Step =
   | ask(Language, [Amount?; 3])  // One row, for any of the prices.
@@ -68,6 +91,7 @@ fn Asked.has_any(self, slots: [Slot]) -> Bool {
 }
 
 data Model {
+  subject: Subject,
   order: [Order; 3],
   draft: [[Amount; 3]; 3] = [[0, 1, 2]; 3],
   shown: [[Amount; 3]; 3] = [[0, 1, 2]; 3],
@@ -78,11 +102,13 @@ data Model {
 fn Model.slots(self, language: Language) -> [Slot; 3] { orders[@order[Int(language)]] }
 
 fn Model.listed(self, language: Language, values: [Amount; 3]) -> List<Text> {
-  @slots(language).map(slot => amounts[values[slot]])
+  @slots(language).map(slot => @subject.printed(slot, values[slot]))
 }
 
 fn Model.text(self, language: Language, values: [Amount; 3]) -> Text {
-  @slots(language).map(slot => "{labels[slot]} {amounts[values[slot]]}").join(" ")
+  @slots(language)
+    .map(slot => "{labels[slot]} {@subject.written(language, slot, values[slot])}")
+    .join(" ")
 }
 
 fn Model.proof(self) -> Proof {
@@ -104,6 +130,7 @@ fn Model.identities(self, language: Language) -> List<(Size?, Amount)> {
 
 // Nothing in the texts says which price is which in these cases, which are a limit in README.md.
 fn Model.is_ambiguous(self, language: Language, wanted: [Amount; 3]) -> Bool {
+  if @subject is :kinds { return false }
   known = @identities(language)
   now = @listed(language, @shown[Int(language)])
   corrected = @listed(language, wanted)
@@ -210,11 +237,9 @@ fn Model.unrequested(self, language: Language) -> List<Change> {
     shown[slot] != agreed[slot] and not is_undone and not @asked.any(asked => asked.has_any([slot]))
   })
 
-  if is_changed {
-    [:prices(from: @listed(language, agreed), to: @listed(language, shown))]
-  } else {
-    []
-  }
+  if not is_changed { return [] }
+  (from, to) = (@listed(language, agreed), @listed(language, shown))
+  if @subject is :prices { [:prices(from, to)] } else { [:figures(from, to)] }
 }
 
 fn take_step(edit leaflet: Leaflet, edit model: Model, step: Step) {
@@ -243,7 +268,7 @@ fn take_step(edit leaflet: Leaflet, edit model: Model, step: Step) {
     :approve(language) => {
       count = leaflet.approve(
         Selection { page: 1, language },
-        Allowed { editions_differ: true },
+        Allowed { editions_differ: true, figures_differ: true },
       ) catch _ {
         0
       }
@@ -263,7 +288,7 @@ fn take_step(edit leaflet: Leaflet, edit model: Model, step: Step) {
   }
 }
 
-test "price corrections agree with a model, whatever each edition's order" (
+test "corrections of prices and of figures agree with a model, whatever each edition's order" (
   order: [Order; 3],
   steps: List<Step>,
 ) {
@@ -282,7 +307,7 @@ test "so they do once a correction has superseded another" (
 }
 
 fn expect_model_agrees(order: [Order; 3], steps: [Step]) {
-  var leaflet = Leaflet(), model = Model { order }
+  var leaflet = Leaflet(), model = Model { subject: each(Subject.all), order }
   _ = leaflet.add_round(model.proof())
 
   // Every run ends with the right proof, which has to close all that's open.

@@ -67,8 +67,18 @@ fn wording_difference(
   end: Size,
   comparison: Comparison,
 ) -> Edit? {
-  unquoted = text[end..].count(token => not token.continues_figure())
-  change = try difference(tokens.fused(text), tokens.fused(corrected), unquoted, comparison)
+  before = tokens.fused(text)
+  after = tokens.fused(corrected)
+
+  // "75 cl" → "6 x 75 cl" adds a figure in front, though by the wording it could be either. So what
+  // stays at the end is first found by the figures' values, and then by their kinds.
+  var tail = text[end..].count(token => not token.continues_figure())
+  for by_value in [true, false] {
+    closer = difference(named(before, by_value), named(after, by_value), tail, comparison)
+    if closer is some(found) { tail = max(tail, before.size - found.end) }
+  }
+
+  change = try difference(before, after, tail, comparison)
   ours = fused_starts(text)
   theirs = fused_starts(corrected)
   Edit {
@@ -77,6 +87,14 @@ fn wording_difference(
     wanted: corrected[theirs[change.start]..theirs[change.start + change.wanted.size]],
     comparison,
   }
+}
+
+// Makes a word of each fused figure.
+fn named(text: [Token], by_value: Bool) -> List<Token> {
+  text.map(token => {
+    figure = token.figure else return token
+    Token { text: if by_value { figure.printed() } else { "any{figure.measure.suffix}" } }
+  })
 }
 
 // Where each token of `tokens.fused` begins in a text, and where the last one ends.
@@ -242,11 +260,16 @@ fn Request.comparison(self, is_only_subtle: Bool, for_figures: Comparison) -> Co
   }
 
   if is_only_subtle or respelled.any(token => token.price is not none) { return :spelling }
-  is_spaced_alike = respelled.is_empty() and special_chars(@quote) == special_chars(@replacement)
+  is_spaced_alike = respelled.is_empty() and special_chars(before) == special_chars(after)
   if is_spaced_alike { for_figures } else if for_figures is :loose { :spacing } else { :spelling }
 }
 
-fn special_chars(text: Str) -> List<Char> { text.chars.filter(c => tokens.plain(c) != c) }
+// Each comes with whether it's in a figure.
+fn special_chars(text: [Token]) -> List<(Char, Bool)> {
+  text.flat_map(token => {
+    token.text.chars.filter(c => tokens.plain(c) != c).map(c => (c, token.figure is not none))
+  })
+}
 
 // Returns the range of tokens to replace.
 fn Request.place_in(self, text: [Token]) -> (Size, Size) {

@@ -76,6 +76,12 @@ test "a row becomes corrections of wording, prices and figures, in that order" {
   expect demands_of("20% je", "20% je", "30% je statt 20%") == "20% je[> statt 20%]|20%>30% 20%"
 }
 
+test "a figure that's added or deleted isn't taken for its neighbor" {
+  expect demands_of("75 cl", "75 cl", "6 x 75 cl") == "[>6 x ]75 cl|>6 x"
+  expect demands_of("75 cl", "75 cl", "6 x 50 cl") == "[>6 x ]75 cl|750 ml>6 x 500 ml"
+  expect demands_of("2 kg 1 kg", "2 kg 1 kg", "1 kg") == "[2 kg >]1 kg|2000 g>"
+}
+
 test "a figure that's only respelled, or moved past another kind, is wording" {
   expect demands_of("je 0,75 l", "0,75 l", "75 cl") == "je [0,75 l>75 cl]"
   expect demands_of("je 1,5 l", "je 1,5", "à 1.5") == "[je 1,5 l>à 1.5 l]"
