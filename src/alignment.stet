@@ -13,7 +13,13 @@ pub table Role | insertion: Int | deletion: Int | substitution: Int {
 }
 
 // A part may have any of its readings. The first wins a tie.
-pub data Pattern { readings: Readings, role: Role, comparison: Comparison }
+pub data Pattern {
+  readings: Readings,
+  role: Role,
+  comparison: Comparison,
+  has_figures: Bool = true,  // Otherwise it takes their numbers and units for words.
+}
+
 pub type Readings = List<List<Token>> where it.size > 0
 
 // The cheapest way to reach a position in the text, and where its last part began.
@@ -23,6 +29,47 @@ const unreachable = 1 << 60
 
 // Returns the part of `text` for each pattern.
 pub fn cut(text: [Token], patterns: [Pattern]) -> List<List<Token>> {
+  require patterns.size > 0
+  claim result.size == patterns.size
+  claim result.flat_map(part => part) == text
+
+  // A figure counts as one token, however it's spaced, unless a part has just some of one.
+  if not text.any(token => token.continues_figure()) or patterns.any(splits_figures) {
+    return cut_tokens(text, patterns)
+  }
+
+  fused =
+    patterns.map(pattern => Pattern { ..pattern, readings: pattern.readings.map(tokens.fused) })
+  cut_like(text, cut_tokens(tokens.fused(text), fused))
+}
+
+fn splits_figures(pattern: Pattern) -> Bool {
+  not pattern.has_figures or pattern.readings.any(reading => {
+    reading.first() is some(token) and token.continues_figure()
+  })
+}
+
+// Cuts `text` into the same words as `parts`, in which its figures may be fused.
+pub fn cut_like(text: [Token], parts: [List<Token>]) -> List<List<Token>> {
+  claim result.size == parts.size
+  claim result.flat_map(part => part) == text
+
+  var sizes = List<Size>(), end = 0
+  for part in parts {
+    var bytes = part.sum(token => token.text.size)
+    start = end
+    while bytes > 0 {
+      bytes -= text[end].text.size
+      end += 1
+    }
+
+    sizes.push(end - start)
+  }
+
+  cut_in_place(text, sizes)
+}
+
+fn cut_tokens(text: [Token], patterns: [Pattern]) -> List<List<Token>> {
   require patterns.size > 0
 
   // The parts are the whole text, in order.

@@ -3,7 +3,7 @@ import diff
 import ./editions { Edition }
 import ./figures { Measure }
 import ./tokens { Token }
-import ./tracking { TrackedText }
+import ./tracking { Piece, TrackedText }
 
 pub type Change =
   | added
@@ -59,7 +59,11 @@ fn wording_changes(edition: Edition) -> List<Change> {
   expected = tokens.with_figures(edition.wording.expected())
   agreed = edition.wording.agreed()
   shown = edition.wording.text()
-  hunks(expected, shown).filter_map(hunk => {
+
+  // A figure may become one of another kind with no change of wording, but not change places.
+  sees_kinds = (figures.has_kinds_of(expected, shown) or figures.has_kinds_of(shown, expected))
+    and not edition.measures.any(tracked => tracked.pieces.any(is_resized_on_request))
+  hunks(expected, shown, sees_kinds).filter_map(hunk => {
     removed = tokens.join(expected[hunk.old_start..hunk.old_end])
     added = tokens.join(shown[hunk.new_start..hunk.new_end])
 
@@ -72,6 +76,10 @@ fn wording_changes(edition: Edition) -> List<Change> {
     // What a correction's place lost may just have gone to the piece beside it.
     if tokens.join(from) == to { none } else { Change.wording(from: as_quotes(from, edition), to) }
   })
+}
+
+fn is_resized_on_request(piece: Piece) -> Bool {
+  piece.is_excused() and piece.shown.size != piece.expected.size
 }
 
 fn with_context(text: [Token], start: Int, end: Int) -> [Token] {
@@ -102,9 +110,7 @@ fn was_said(quote: Str, edition: Edition) -> Bool {
 }
 
 // Differences with no whole word between them make one hunk.
-fn hunks(before: [Token], after: [Token]) -> List<Hunk> {
-  // A figure may become one of another kind with no change of wording, but not change places.
-  sees_kinds = figures.has_kinds_of(before, after) or figures.has_kinds_of(after, before)
+fn hunks(before: [Token], after: [Token], sees_kinds: Bool) -> List<Hunk> {
   var found = List<Hunk>(), old_at = 0, new_at = 0, is_joined = false, is_other_figure = false
   for step in diff.items(keys(before, sees_kinds), keys(after, sees_kinds)) {
     old_end = if step is :added(_) { old_at } else { old_at + 1 }

@@ -1,4 +1,5 @@
 // Discounts, weights, volumes and pack sizes, and what their units are worth.
+import unicode
 import ./tokens { Token }
 
 // The kind of a figure, and what's printed after its number.
@@ -58,15 +59,24 @@ fn without_needless_zeros(whole: Str, decimals: Str) -> Text {
   "{whole[start..]}.{decimals[..last + 1]}"
 }
 
-// Says whether the like parts of two figures, which have these texts, differ only by their values.
-// Whoever prefers "1 kg" to "1000 g" still writes "500 g".
+// Says whether two figures of different values, which have these texts, show the same habits.
+// Whoever prefers "1 kg" to "1000 g" still writes "500 g", and has said nothing about liters.
 pub fn are_spelled_alike(a: Figure, a_text: Str, b: Figure, b_text: Str) -> Bool {
-  a.measure == b.measure and a.value != b.value and match a.part {
-    :number => are_compatible(tokens.decimal_mark(a_text), tokens.decimal_mark(b_text))
-      and are_compatible(tokens.group_mark(a_text), tokens.group_mark(b_text))
-    :space => false
-    :unit => a.is_below_thousand() != b.is_below_thousand()
-  }
+  if a.measure != b.measure { return true }
+  ours = spelling_of(a_text)
+  theirs = spelling_of(b_text)
+  are_compatible(tokens.decimal_mark(ours.number), tokens.decimal_mark(theirs.number))
+    and are_compatible(tokens.group_mark(ours.number), tokens.group_mark(theirs.number))
+    and ours.space == theirs.space
+    and (ours.unit == theirs.unit or a.is_below_thousand() != b.is_below_thousand())
+}
+
+data Spelling { number: Str, space: Str, unit: Str }
+
+fn spelling_of(text: Str) -> Spelling {
+  end = text.bytes.find_last_where(byte => byte.is_digit()).map(at => at + 1) else 0
+  unit = unicode.trim(text[end..])
+  Spelling { number: text[..end], space: text[end..text.size - unit.size], unit }
 }
 
 fn are_compatible(a: Char?, b: Char?) -> Bool { a is none or b is none or a == b }
@@ -94,11 +104,21 @@ pub fn kinds_in(text: [Token]) -> List<Measure> {
 pub fn has_kinds_of(text: [Token], other: [Token]) -> Bool {
   ours = kinds_in(text)
   theirs = kinds_in(other)
-  Measure.all.all(kind => ours.count(each => each == kind) >= theirs.count(each => each == kind))
+  Measure.all.all(kind => growth(kind, theirs, ours) >= 0)
 }
 
 pub fn have_same_kinds(a: [Token], b: [Token]) -> Bool { has_kinds_of(a, b) and has_kinds_of(b, a) }
 
-pub fn are_reordered(a: [Token], b: [Token]) -> Bool {
-  have_same_kinds(a, b) and kinds_in(a) != kinds_in(b)
+// Says whether a figure has changed places with one of another kind, in two texts that have equally
+// many. It hasn't if there's just one fewer of its kind, and one more of the other.
+pub fn are_reordered(before: [Token], after: [Token]) -> Bool {
+  was = kinds_in(before)
+  now = kinds_in(after)
+  was.size == now.size and any at, kind in was {
+    kind != now[at] and (growth(kind, was, now) >= 0 or growth(now[at], was, now) <= 0)
+  }
+}
+
+fn growth(kind: Measure, before: [Measure], after: [Measure]) -> Int {
+  after.count(each => each == kind) - before.count(each => each == kind)
 }

@@ -334,7 +334,7 @@ table Word | text: Str {
   liter    | "l "
   pack     | "6x "
   kilo     | "1 kg "
-  grams    | "1000g "
+  grams    | "500g "
 }
 
 fn spelled(words: [Word]) -> Text { words.map(word => word.text).join("") }
@@ -507,15 +507,40 @@ test "a number that a row adds isn't taken for a price that was there once" {
   )
 }
 
-test "a figure that's added in front doesn't take the place of one whose spelling is watched" {
-  expect_right_proofs_close(
-    [[], []],
-    [
-      Row { start: 0, size: 0, replacement: [:kilo] },
-      Row { start: 0, size: 0, replacement: [:grams] },
-      Row { start: 0, size: 0, replacement: [:pack, :kilo] },
-    ],
-  )
+// Asks for each of these texts in turn, in every edition, and has the next proof show it.
+fn expect_texts_close(texts: [Text]) {
+  var leaflet = Leaflet()
+  for at, text in texts {
+    for language in Language.all.filter(_ => at > 0) {
+      _ = leaflet.file_request(
+        Request { box: "box", language, quote: texts[at - 1], replacement: text },
+        anew: true,
+      )
+    }
+
+    expect at == 0 or leaflet.is_clean()
+    _ = leaflet.add_round(proof_of([text, text, text]))
+    expect leaflet.corrections.all(correction => not correction.is_open()) and leaflet.is_clean()
+  }
+}
+
+test "a figure that's added doesn't take the place of one whose spelling is watched" {
+  expect_texts_close(["", "1 kg ", "1000g 1 kg ", "6x 1 kg 1000g 1 kg "])
+  expect_texts_close(["0,75 l", "75 cl", "6 x 75 cl"])
+  expect_texts_close(["6x a 1 kg", "6x 1 kg 1000g"])
+}
+
+test "words are found beside a figure that has been spaced in another way since" {
+  expect_texts_close(["30 % ", "20% ", "20% 75 cl "])
+  expect_texts_close(["0,75 l ", "6x", "6x500 g b "])
+}
+
+test "a figure may become another kind, whatever was asked of its spelling or its place" {
+  expect_texts_close(["1000g", "1 kg", "20%"])
+  expect_texts_close(["500g 500g 6x ", "500g 500g 6x \nb ", "500g 6x 1 kg b "])
+  expect_texts_close(["4 x 30 %", "30 % 4 x", "20 % 500 g"])
+  expect_texts_close(["500 g 500 g c 4 x", "500 g 20% 500 g"])
+  expect_texts_close(["500g 6x 1 kg 1 kg", "500g 6x 1 kg 6x", "500g 500g 1 kg 6x"])
 }
 
 test "a line break that a row adds isn't taken for one that goes with a figure" {

@@ -5,7 +5,7 @@ import ./editions { Language }
 import ./figures { Measure }
 import ./products { Product }
 import ./refusals { Refusal }
-import ./tokens { Comparison, Token }
+import ./tokens { Comparison, Token, as_typed }
 import ./tracking { Edit, Layer }
 
 // Replace `quote` with `replacement`, in one edition of one box.
@@ -32,10 +32,11 @@ fn Request.demands_for(self, text: [Token], corrected: [Token], end: Size) -> Li
     amounts_difference(tokens.figures_in, text, corrected, end)
   }
 
+  rewriting = figure_rewriting(text, corrected, end)
   is_only_subtle =
     prices is none and values is none and Comparison.figures.equates_all(text, corrected)
-  comparison = @comparison(is_only_subtle, figure_comparison(text, corrected, end))
-  wording = wording_difference(text, corrected, end, comparison)
+  comparison = @comparison(is_only_subtle, sees_figures: rewriting is not none)
+  wording = wording_difference(text, corrected, end, comparison, rewriting)
   var demands = List<Demand>()
   if wording is some(change) {
     demands.push(Demand { kind: :wording, changes: [(:wording, change)] })
@@ -66,15 +67,19 @@ fn wording_difference(
   corrected: [Token],
   end: Size,
   comparison: Comparison,
+  rewriting: Rewriting? = none,
 ) -> Edit? {
-  before = tokens.fused(text)
-  after = tokens.fused(corrected)
+  var before = tokens.fused(text), after = tokens.fused(corrected)
+  if rewriting == :reordered {
+    before = Likeness.spelling.named(before)
+    after = Likeness.spelling.named(after)
+  }
 
   // "75 cl" → "6 x 75 cl" adds a figure in front, though by the wording it could be either. So what
-  // stays at the end is first found by the figures' values, and then by their kinds.
+  // stays at the end is first found by how alike the figures are.
   var tail = text[end..].count(token => not token.continues_figure())
-  for by_value in [true, false] {
-    closer = difference(named(before, by_value), named(after, by_value), tail, comparison)
+  for likeness in Likeness.all {
+    closer = difference(likeness.named(before), likeness.named(after), tail, comparison)
     if closer is some(found) { tail = max(tail, before.size - found.end) }
   }
 
@@ -89,11 +94,19 @@ fn wording_difference(
   }
 }
 
-// Makes a word of each fused figure.
-fn named(text: [Token], by_value: Bool) -> List<Token> {
+type Likeness = spelling | value | kind
+
+// Makes a word of each fused figure, which is the same for those that are alike.
+fn Likeness.named(self, text: [Token]) -> List<Token> {
   text.map(token => {
     figure = token.figure else return token
-    Token { text: if by_value { figure.printed() } else { "any{figure.measure.suffix}" } }
+    name = match self {
+      :spelling => as_typed(token.text)
+      :value => figure.printed()
+      :kind => "any{figure.measure.suffix}"
+    }
+
+    Token { ..token, text: name, figure: none }
   })
 }
 
@@ -107,21 +120,33 @@ fn fused_starts(text: [Token]) -> List<Size> {
   starts + [text.size]
 }
 
-// The wording has to see a figure that's respelled, or that changes places with another kind.
-fn figure_comparison(text: [Token], corrected: [Token], end: Size) -> Comparison {
-  before = typed_figures(text)
-  after = typed_figures(corrected)
-  for at in 0..min(before.size, after.size) {
-    if tokens.is_respelled(before[at], after[at])
-        or tokens.is_respelled(before[before.size - 1 - at], after[after.size - 1 - at]) {
-      return :figures
-    }
+// What a request does to figures that's a change of wording.
+type Rewriting = respelled | reordered
+
+fn figure_rewriting(text: [Token], corrected: [Token], end: Size) -> Rewriting? {
+  reworded = match wording_difference(text, corrected, end, :loose) {
+    some(words) => text[..words.start] + words.wanted + text[words.end..]
+    none => copy text
   }
 
-  if figures.are_reordered(text, corrected) { return :kinds }
-  words = wording_difference(text, corrected, end, :loose) else return :loose
-  reworded = text[..words.start] + words.wanted + text[words.end..]
-  if figures.are_reordered(reworded, corrected) { :kinds } else { :loose }
+  if figures.are_reordered(text, corrected) or figures.are_reordered(reworded, corrected) {
+    return :reordered
+  }
+
+  after = typed_figures(corrected)
+  is_respelled = exchanges_spelling(typed_figures(text), after)
+    or any at, figure in typed_figures(reworded) { tokens.is_respelled(figure, after[at]) }
+  if is_respelled { :respelled } else { none }
+}
+
+// Says whether a figure goes, and one of the same value comes in another spelling.
+fn exchanges_spelling(before: [Token], after: [Token]) -> Bool {
+  var added = copy after, gone = List<Token>()
+  for figure in before {
+    if added.find(figure) is some(at) { added.remove(at) } else { gone.push(figure) }
+  }
+
+  gone.any(was => added.any(now => tokens.is_respelled(was, now)))
 }
 
 fn typed_figures(text: [Token]) -> List<Token> {
@@ -244,9 +269,9 @@ fn Request.made_in(self, text: [Token]) -> List<(Size, Size)> {
   places.filter(((start, end)) => tokens.join(text[start..end]) == @replacement)
 }
 
-// Looks only as closely as it takes to see what the reviewer changed: how a price is spelled, a
-// kind of space or apostrophe, or what `for_figures` sees.
-fn Request.comparison(self, is_only_subtle: Bool, for_figures: Comparison) -> Comparison {
+// Looks only as closely as it takes to see what the reviewer changed: how a price or a figure is
+// written, or a kind of space or apostrophe.
+fn Request.comparison(self, is_only_subtle: Bool, sees_figures: Bool) -> Comparison {
   before = tokens.fused(tokens.split(@quote))
   after = tokens.fused(tokens.split(@replacement))
   change = difference(before, after, 0, :loose)
@@ -261,7 +286,12 @@ fn Request.comparison(self, is_only_subtle: Bool, for_figures: Comparison) -> Co
 
   if is_only_subtle or respelled.any(token => token.price is not none) { return :spelling }
   is_spaced_alike = respelled.is_empty() and special_chars(before) == special_chars(after)
-  if is_spaced_alike { for_figures } else if for_figures is :loose { :spacing } else { :spelling }
+  match (is_spaced_alike, sees_figures) {
+    (true, false) => :loose
+    (true, true) => :figures
+    (false, false) => :spacing
+    (false, true) => :spelling
+  }
 }
 
 // Each comes with whether it's in a figure.
@@ -305,12 +335,6 @@ fn occurrences(text: [Token], quote: Str) -> List<(Size, Size)> {
   }
 
   places
-}
-
-fn as_typed(text: Str) -> Text {
-  var typed = ""
-  for c in text.chars { typed.push_char(tokens.plain(c)) }
-  typed
 }
 
 // Whoever deletes a word means one of the spaces around it too.
@@ -357,6 +381,9 @@ fn shared_suffix(a: [Token], b: [Token], limit: Size, comparison: Comparison) ->
 // A number that becomes a price or a figure, or stops being one, is part of the edit. An earlier
 // correction of words may have another amount there, which only matches as long as both are one.
 fn is_kept(a: Token, b: Token, comparison: Comparison) -> Bool {
+  // A new value isn't a new spelling, though the row respells something else.
+  is_new_value = a.figure is not none and b.figure is not none and a.figure != b.figure
+  if is_new_value and comparison is :spelling | :figures { return true }
   comparison.equates(a, b)
     and (a.price is none) == (b.price is none)
     and (a.figure is none) == (b.figure is none)

@@ -139,14 +139,14 @@ pub fn fused(text: [Token]) -> List<Token> {
 
 // A loose comparison sees only the wording. It takes all kinds of space to be the same, and both
 // kinds of apostrophe, since reviewers type the plain ones. It also takes any two prices or figures
-// to be the same, since their amounts are followed separately.
+// to be the same, since their amounts are followed separately. Only the others see that figures of
+// different kinds have changed places.
 pub type Comparison =
   | loose
   | exact
   | spacing   // Also sees the kinds of space and apostrophe.
   | spelling  // Sees all but the amounts.
-  | kinds     // Is loose, but sees the kind of a figure.
-  | figures   // Is loose, but sees the kind and the spelling of a figure.
+  | figures   // Is loose, but sees how a figure is spelled, whatever its value.
 
 pub fn Comparison.equates(self, a: Token, b: Token) -> Bool {
   claim if self is :exact { result == (a.text == b.text) }
@@ -164,11 +164,14 @@ pub fn Comparison.equates(self, a: Token, b: Token) -> Bool {
 fn Comparison.equates_figures(self, a: Token, b: Token) -> Bool {
   ours = a.figure else return false
   theirs = b.figure else return false
-  ours.part == theirs.part and match self {
+  if ours.part != theirs.part { return false }
+  match self {
     :loose => true
-    :kinds => ours.measure == theirs.measure
-    :spacing => ours != theirs
-    :spelling | :figures => figures.are_spelled_alike(ours, a.text, theirs, b.text)
+    :figures if ours == theirs => as_typed(a.text) == as_typed(b.text)
+    _ if ours == theirs => false
+    :figures => figures.are_spelled_alike(ours, as_typed(a.text), theirs, as_typed(b.text))
+    :spelling => figures.are_spelled_alike(ours, a.text, theirs, b.text)
+    :spacing => true
     :exact => false
   }
 }
@@ -209,13 +212,15 @@ pub fn Comparison.equates_all(self, a: [Token], b: [Token]) -> Bool {
     result == (a.map(token => token.text) == b.map(token => token.text))
   }
 
-  if @equates_each(a, b) { return true }
+  if self is :exact
+      or not a.any(token => token.continues_figure())
+      or not b.any(token => token.continues_figure()) {
+    return @equates_each(a, b)
+  }
 
   // "20%" and "30 %" have different numbers of tokens.
-  self is :loose | :kinds | :spacing
-    and a.any(token => token.continues_figure())
-    and b.any(token => token.continues_figure())
-    and @equates_each(fused(a), fused(b))
+  (self is :loose or not figures.are_reordered(a, b))
+    and (@equates_each(a, b) or @equates_each(fused(a), fused(b)))
 }
 
 fn Comparison.equates_each(self, a: [Token], b: [Token]) -> Bool {
@@ -234,6 +239,12 @@ pub fn is_respelled(a: Token, b: Token) -> Bool {
 // Returns the character on a keyboard that stands for this one.
 pub fn plain(c: Char) -> Char {
   if c.is_space() { ' ' } else if c == '’' { '\'' } else { c }
+}
+
+pub fn as_typed(text: Str) -> Text {
+  var typed = ""
+  for c in text.chars { typed.push_char(plain(c)) }
+  typed
 }
 
 fn plain_char(token: Token) -> Char? {

@@ -221,7 +221,13 @@ fn Piece.narrowed(self, layer: Layer) -> List<Piece>? {
   mark = try @mark
   readings = try Readings.of(mark.readings().filter(reading => not reading.is_empty()))
   beside = unmarked([]).pattern(layer)
-  within = Pattern { readings, role: :modest, comparison: mark.comparison }
+  within = Pattern {
+    readings,
+    role: :modest,
+    comparison: mark.comparison,
+    has_figures: mark.has_figures,
+  }
+
   shown = alignment.cut(@shown, [beside, within, beside])
   parts = @divided([unmarked([]), self, unmarked([])], shown, layer)
   if shown[1].is_empty() or parts[1].reading() == :different { none } else { parts }
@@ -324,7 +330,7 @@ fn Piece.pattern(self, layer: Layer) -> Pattern {
   // If the old price stands beside the new one, nothing says that the new one has taken its place.
   if role is :modest { readings.push(readings.remove(0)) }
   if @is_lookout() and not readings.has(@shown) { readings.push(@shown) }
-  Pattern { readings, role, comparison: mark.comparison }
+  Pattern { readings, role, comparison: mark.comparison, has_figures: mark.has_figures }
 }
 
 // All that its place is known to say, beginning with what's wanted.
@@ -713,7 +719,17 @@ fn Piece.split(self, mark: Mark, change: Edit, layer: Layer) -> List<Piece> {
     ])
   }
 
-  if layer is :wording { take_restored(edit expected, before, change.wanted, after) }
+  if layer is :wording {
+    var fused = expected.map(tokens.fused)
+    take_restored(
+      edit fused,
+      tokens.fused(before),
+      tokens.fused(change.wanted),
+      tokens.fused(after),
+    )
+    expected = alignment.cut_like(@expected, fused)
+  }
+
   [
     Piece { shown: before, expected: expected[0] },
     Piece { shown: original, expected: expected[1], mark },
