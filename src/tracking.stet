@@ -320,7 +320,8 @@ fn Piece.as_read(self) -> List<Token> {
 fn Piece.pattern(self, layer: Layer) -> Pattern {
   mark = @mark else {
     // What stood beside a correction already isn't left over from it, though nobody agreed to it.
-    readings: Readings = if @shown == @expected { [@shown] } else { [@shown, @expected] }
+    var readings: Readings = if @shown == @expected { [@shown] } else { [@shown, @expected] }
+    if @with_lost_space() is some(spaced) { readings.push(spaced) }
     return Pattern { readings, role: :plain, comparison: layer.comparison() }
   }
 
@@ -331,6 +332,13 @@ fn Piece.pattern(self, layer: Layer) -> Pattern {
   if role is :modest { readings.push(readings.remove(0)) }
   if @is_lookout() and not readings.has(@shown) { readings.push(@shown) }
   Pattern { readings, role, comparison: mark.comparison, has_figures: mark.has_figures }
+}
+
+// Returns what an unmarked piece shows, with the space that it's expected to begin with.
+fn Piece.with_lost_space(self) -> List<Token>? {
+  space = try @expected.first()
+  is_lost = space.is_space() and not (try @shown.first()).is_space()
+  if is_lost { @expected[..1] + @shown } else { none }
 }
 
 // All that its place is known to say, beginning with what's wanted.

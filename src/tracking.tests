@@ -43,6 +43,11 @@ test "a mark finds its place again after any text at all" (garbled: Text) {
   expect tracked.after([garbled, "rot, süss, saftig. frisch"]) is :unchanged | :reverted
 }
 
+test "a space that a garbled proof had lost isn't left over from a correction once it's back" {
+  tracked = marked("rot, süss", ",", " saftig, frisch", wanted: ".")
+  expect tracked.after(["saftig. frisch", "rot, süss, saftig. frisch"]) == :unchanged
+}
+
 fn prices_in(text: Str) -> List<Token> { tokens.prices(tokens.split(text)) }
 
 // Tracks a list of prices through these versions, and marks one in the last as correction 1.
