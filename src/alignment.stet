@@ -139,7 +139,8 @@ fn extend(costs: [Int], text: [Token], pattern: Pattern, reading: [Token]) -> Li
     row[0] = row[0].plus(role.deletion)
     for end in 1..row.size {
       is_match = pattern.comparison.equates(token, text[end - 1])
-      paired = diagonal.plus(if is_match { 0 } else { role.substitution })
+      paired =
+        diagonal.plus(if is_match { unlikeness(token, text[end - 1]) } else { role.substitution })
       diagonal = row[end]
       row[end] =
         cheaper(paired, cheaper(row[end].plus(role.deletion), row[end - 1].plus(role.insertion)))
@@ -147,6 +148,13 @@ fn extend(costs: [Int], text: [Token], pattern: Pattern, reading: [Token]) -> Li
   }
 
   row
+}
+
+// Any figure may stand for any other, but where one has been added, the likest is the old one.
+fn unlikeness(a: Token, b: Token) -> Int {
+  ours = a.figure else return 0
+  theirs = b.figure else return 0
+  if ours.measure != theirs.measure { 300 } else if ours.value != theirs.value { 150 } else { 0 }
 }
 
 fn Route.plus(self, cost: Int) -> Route { Route { ..self, cost: @cost + cost } }

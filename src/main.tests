@@ -1413,6 +1413,16 @@ test "a row that only moves figures past each other is about its own edition" wi
   })
 }
 
+test "a figure that's added after another isn't left over from a correction before that"
+    with scenarios {
+  with_offer("Reis 1 kg", "Ris 1 kg", "Riso 1 kg", () => {
+    (weight, added) = each(("1 kg", "20%"), ("1 kg", "500 g"), ("2 kg", "20%"))
+    _ = output(request("offer;fr;Ris;Riz\noffer;de;1 kg;{weight} {added}"))
+    prove_offer("Reis {weight} {added}", "Riz {weight} {added}", "Riso {weight} {added}")
+    expect statuses() == ["applied", "applied", "applied"]
+  })
+}
+
 test "a figure that's corrected doesn't put a price in another place" with scenarios {
   first = "500 g 4.95 / 250 g 2.95"
   with_offer(first, first, first, () => {
