@@ -51,6 +51,10 @@ spec fn show_the_same(before: Edition, after: Edition) -> Bool {
       == before.wording.pieces.flat_map(piece => piece.shown)
     and after.prices.pieces.flat_map(piece => piece.shown)
       == before.prices.pieces.flat_map(piece => piece.shown)
+    and every at in 0..4 {
+      after.measures[at].pieces.flat_map(piece => piece.shown)
+        == before.measures[at].pieces.flat_map(piece => piece.shown)
+    }
 }
 
 pub Edition is Bytes
@@ -100,10 +104,14 @@ pub fn Edition.take_proof(edit self, round: Int, appearance: Appearance?) {
     == old @versions
       + if appearance == old @appearance { [] } else { [Version { round, appearance }] }
 
-  // The pieces that corrections are judged by make up the new text, and its prices.
+  // The pieces that corrections are judged by make up the new text, its prices and its figures.
   claim if appearance is some(shown) and appearance != old @appearance {
     @wording.pieces.flat_map(piece => piece.shown) == tokens.split(shown.text)
       and @prices.pieces.flat_map(piece => piece.shown) == tokens.prices(tokens.split(shown.text))
+      and every at in 0..4 {
+        @measures[at].pieces.flat_map(piece => piece.shown)
+          == (old @measures)[at].layer.of(tokens.split(shown.text))
+      }
   }
 
   claim if appearance == old @appearance { show_the_same(old self, self) }

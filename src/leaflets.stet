@@ -423,9 +423,8 @@ spec fn Leaflet.has_selection(self, selection: Selection) -> Bool {
 
 spec fn Leaflet.may_approve(self, name: Text, language: Language, allowed: Allowed) -> Bool {
   (every correction in @corrections { not corrections.holds_up(correction, name, language) })
-    and @products.get(name) is some(product)
-    and (allowed.editions_differ or not product.editions_differ())
-    and (allowed.figures_differ or not product.figures_differ())
+    and (allowed.editions_differ or @products.get(name)?.editions_differ() == false)
+    and (allowed.figures_differ or @products.get(name)?.figures_differ() == false)
 }
 
 // Approves all of the selected editions or none, and returns how many there are.
