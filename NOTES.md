@@ -2,7 +2,7 @@
 
 ## Open questions
 - **Is "0.75 L" a volume?** It has always been a price, like the one in "29.90 L oder XL", and a price stays a price. So it isn't a figure, though "1.5 L" and "0.75 l" are.
-- **Should an old leaflet's correction of "20%" to "30%" give way to a later correction of that figure?** It stays wording, so it isn't superseded. It becomes "applied differently", and can be accepted.
+- **Is the 2 of "1/2 kg" a figure?** It's a number before a unit, so it's read as 2000 g. That box needs `--figures-differ` if another edition says "500 g".
 
 ## Rules that must always hold
 1. A correction keeps its number for good, and has exactly one status at a time.
@@ -56,4 +56,4 @@
 - A command that can't write its output has still saved its change.
 - A leaflet that was saved before "95 Rp." was a price has its prices read anew. It keeps its numbers and approvals, and a text that hasn't changed isn't listed as changed. A correction that it filed as wording, and that changes such a price, can't be accepted, and closes only while the editions have the same prices. The new amounts may be listed as not requested. One that it filed as a price, such as that of "0.75 Liter", is open from the next round until it's withdrawn, and what was changed for it is listed as not requested.
 - Such a leaflet's earlier withdrawals needn't have anything watched again, and its earlier price corrections have no warning. A withdrawal from now on works as in any other, unless that box's rows would be filed differently today.
-- A leaflet that was saved before there were figures keeps its numbers, statuses and approvals, and a text that hasn't changed isn't listed as changed. What it filed as wording stays wording: it closes in one language, with just the words that it asked for. Figures that are changed for it may be listed as not requested. Its "Do–Fr 8" is no longer a price, and a correction of that price has to be withdrawn.
+- A leaflet that was saved before there were figures keeps its numbers, statuses and approvals, and a text that hasn't changed isn't listed as changed. What it filed as wording stays wording: it closes in one language, with just the words that it asked for. Figures that are changed for it may be listed as not requested. A later correction that changes such a figure supersedes it if it's closed, and doesn't conflict with it if it's open. It's still undone if its error comes back, even on request. Its "Do–Fr 8" is no longer a price, and a correction of that price has to be withdrawn.

@@ -172,7 +172,8 @@ fn amounts_found(correction: Correction, product: Product) -> Text {
     var shown = pieces.flat_map(piece => piece.shown)
     var wanted = pieces.flat_map(piece => piece.mark?.wanted else [])
     if correction.kind is :figure(_, _) {
-      shown = tokens.figures_in(edition.figure_parts(piece => piece.is_place_of(correction.number)))
+      parts = edition.figure_parts(piece => piece.is_place_of(correction.number))
+      shown = tokens.figures_in(parts.values())
       wanted = figures.arranged(wanted, like: shown)
     }
 

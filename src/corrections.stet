@@ -182,6 +182,14 @@ pub fn Correction.supersede(edit self, edit product: Product, round: Int) {
   @set_status(:superseded, round)
 }
 
+// An old correction of wording gives way to one of its figure. That can't watch for its errors, so
+// it goes on doing so itself.
+pub fn Correction.give_way(edit self, edit product: Product, round: Int) {
+  if @status.stage is not :closed { return }
+  product.edition(@request.language).only_watch_wording(@number)
+  @set_status(:superseded, round)
+}
+
 // Follows a superseded correction again, now that one of its errors is back.
 pub fn Correction.revive(edit self, round: Int) {
   if @status is :superseded { @set_status(:undone, round) }

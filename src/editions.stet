@@ -71,22 +71,35 @@ pub fn Edition.figures(self) -> List<Token> {
 // The pieces of one kind of figure after another.
 pub fn Edition.figure_pieces(self) -> List<Piece> { @measures.flat_map(tracked => tracked.pieces) }
 
-// Returns the tokens of the text that make up the figures in some of those pieces.
-pub fn Edition.figure_parts(self, is_chosen: fn(Piece) -> Bool) -> List<Token> {
+// Returns the tokens that make up the figures in some of those pieces, by their place in the text.
+pub fn Edition.figure_parts(self, is_chosen: fn(Piece) -> Bool) -> Map<Size, Token> {
   choices = @measures.map(tracked => {
     tracked.pieces.flat_map(piece => List.filled(piece.shown.size, is_chosen(piece)))
   })
 
-  var parts = List<Token>(), seen = [0; 4]
+  var parts = Map<Size, Token>(), seen = [0; 4]
   if not choices.any(kind => kind.has(true)) { return parts }
-  for token in @wording.text() {
+  for position, token in @wording.text() {
     figure = token.figure else continue
     at = Int(figure.measure)
     if figure.part is :number { seen[at] += 1 }
-    if choices[at][seen[at] - 1] { parts.push(token) }
+    if choices[at][seen[at] - 1] { parts[position] = token }
   }
 
   parts
+}
+
+// The corrections that an earlier version of this program filed as wording, and that are about a
+// figure which this one is to change.
+pub fn Edition.old_wording_under(self, number: Int) -> List<Int> {
+  parts = @figure_parts(piece => piece.is_place_of(number) and piece.reading() != :requested)
+  @wording.spans()
+    .filter(span => {
+      not span.mark.has_figures and parts.any((position, token) => {
+        span.start <= position < span.end and not token.is_space()
+      })
+    })
+    .map(span => span.mark.number)
 }
 
 // An approval lasts exactly as long as the text stays the same, wherever the box is.
@@ -248,5 +261,7 @@ pub fn Edition.hand_over(edit self, layer: Layer, number: Int, heir: Int, change
 }
 
 pub fn Edition.shift_wording_marks(edit self, spans: [Span]) { @wording.shift_marks(spans) }
+
+pub fn Edition.only_watch_wording(edit self, number: Int) { @wording.only_watch(number) }
 
 pub fn Edition.accept_wording(edit self, number: Int) { @wording.accept(number) }

@@ -27,7 +27,7 @@ pub fn find_strays(prices: TrackedText, edition: Edition) -> List<Bool> {
   var latest = layout_of(edition.wording.pieces, prices.layer)
 
   // A figure that's corrected may have become what another one was.
-  for token in edition.figure_parts(piece => piece.active_mark() is not none) {
+  for _, token in edition.figure_parts(piece => piece.active_mark() is not none) {
     latest.positions[token.text] = none
   }
 

@@ -316,6 +316,12 @@ fn Leaflet.file_demand(edit self, request: Request, demand: Demand) -> Filing {
     }
   }
 
+  for language in Language.all {
+    for number in @products[request.box].edition(language).old_wording_under(correction.number) {
+      @corrections[number - 1].give_way(edit @products[request.box], @round)
+    }
+  }
+
   @corrections.push(correction)
   Filing { number: correction.number, is_new: true }
 }

@@ -1858,6 +1858,20 @@ test "an old leaflet's figures can be corrected" with scenarios {
   })
 }
 
+test "an old correction of a figure is superseded by a new one, and still watches for its error"
+    with scenarios {
+  with_old_leaflet(old_wording, () => {
+    write_file("proof.csv", old_figures)
+    _ = output(request("apples;fr;20%;40%\nrice;fr;500 g;400 g"))
+    _ = prove_next([("20%", "40%"), ("30%", "40%"), ("500 g", "400 g")])
+    expect statuses()[..3] == ["superseded", "applied", "applied"]
+    expect statuses()[5..] == ["applied", "applied"] and unrequested_on(each(1, 2)) == []
+    _ = output("approve apples rice")
+    _ = prove_next([("40% Äpfel", "20% Äpfel")])
+    expect statuses()[0] == "undone" and statuses()[5] == "undone"
+  })
+}
+
 table Concurrent | command: Str {
   proof          | "w proof next.csv"
   request        | "w request requests.csv"

@@ -437,6 +437,15 @@ pub fn TrackedText.supersede(edit self, number: Int) {
   }
 }
 
+// Makes lookouts of a closed correction's marks.
+pub fn TrackedText.only_watch(edit self, number: Int) {
+  for edit piece in @pieces {
+    if not piece.belongs_to(number) { continue }
+    if piece.is_excused() { piece.expected = piece.as_read() }
+    piece.mark = piece.resumed().mark
+  }
+}
+
 // Gives a correction's places back to the marks that it superseded, as lookouts. Whatever was
 // changed there now counts as not requested.
 pub fn TrackedText.withdraw(edit self, number: Int) {
