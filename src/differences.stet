@@ -20,9 +20,11 @@ pub fn wording_difference(
   // "75 cl" → "6 x 75 cl" adds a figure in front, though by the wording it could be either. So what
   // stays at the end is first found by how alike the figures are.
   var tail = text[end..].count(token => not token.continues_figure())
-  for likeness in Likeness.all {
-    closer = difference(likeness.named(before), likeness.named(after), tail, comparison)
-    if closer is some(found) { tail = max(tail, before.size - found.end) }
+  if not keeps_figures(text, corrected) {
+    for likeness in Likeness.all {
+      closer = difference(likeness.named(before), likeness.named(after), tail, comparison)
+      if closer is some(found) { tail = max(tail, before.size - found.end) }
+    }
   }
 
   change = try difference(before, after, tail, comparison)
@@ -34,6 +36,11 @@ pub fn wording_difference(
     wanted: corrected[theirs[change.start]..theirs[change.start + change.wanted.size]],
     comparison,
   }
+}
+
+fn keeps_figures(text: [Token], corrected: [Token]) -> Bool {
+  text.filter(token => token.figure is not none)
+    == corrected.filter(token => token.figure is not none)
 }
 
 type Likeness = spelling | value | kind
@@ -66,6 +73,7 @@ fn fused_starts(text: [Token]) -> List<Size> {
 pub type Rewriting = respelled | reordered
 
 pub fn figure_rewriting(text: [Token], corrected: [Token], end: Size) -> Rewriting? {
+  if keeps_figures(text, corrected) { return none }
   reworded = match wording_difference(text, corrected, end, :loose) {
     some(words) => text[..words.start] + words.wanted + text[words.end..]
     none => copy text
