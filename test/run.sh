@@ -3,15 +3,18 @@
 set -eu
 
 # Writes a proof of 2,000 boxes, several times a real leaflet, with this word and Italian price.
+# A weight and an Italian weight may follow.
 write_proof() {
-  awk -v word="$1" -v price="$2" -v italian="$3" 'BEGIN {
+  awk -v word="$1" -v price="$2" -v italian="$3" -v weight="${4:-1 kg}" -v peso="${5:-1 kg}" 'BEGIN {
     print "page;box;language;text"
-    rest = "aus der Schweiz, frisch geerntet, im Beutel zu 1 kg, solange der Vorrat reicht"
+    rest = "aus der Schweiz, frisch geerntet, im Beutel zu " weight ", solange der Vorrat reicht"
+    resto = rest
+    sub(weight, peso, resto)
     for (box = 0; box < 2000; box++) {
       start = int(box / 10) + 1 ";box" box
       print start ";de;" word " " rest ", " price " statt 5.95"
       print start ";fr;Pommes " rest ", " price " au lieu de 5.95"
-      print start ";it;Mele " rest ", " italian " invece di 5.95"
+      print start ";it;Mele " resto ", " italian " invece di 5.95"
     }
   }' > proof.csv
 }
@@ -57,6 +60,18 @@ write_proof Aepfel 3.95 4.95
 expect_line '  4000 undone' proof proof.csv
 write_proof Äpfel 3.95 3.95
 expect_line '  4000 applied' proof proof.csv
+
+# Every weight is corrected, and Italian follows a round late.
+awk 'BEGIN {
+  print "box;language;old;new"
+  for (box = 0; box < 2000; box++) print "box" box ";de;1 kg;500 g"
+}' > requests.csv
+expect_line 'Added #10000 box1999 figure 1000 g → 500 g' request requests.csv
+write_proof Äpfel 3.95 3.95 '500 g'
+expect_line '  2000 applied in only some languages' proof proof.csv
+expect_line '    [ ] the figures differ (DE 500 g, FR 500 g, IT 1000 g)' checklist
+write_proof Äpfel 3.95 3.95 '500 g' '0,5kg'
+expect_line '  6000 applied' proof proof.csv
 
 # Reviewers approve at the same time, and none of their approvals is lost.
 for language in de fr it; do
