@@ -2,7 +2,8 @@
 
 Follows requested corrections across the proofs of a leaflet in German, French and Italian. It says
 whether each was applied, missed, applied differently or later undone, finds changes that nobody
-requested and prices that were corrected in only some languages, and prints a checklist for each page.
+requested and prices or figures that were corrected in only some languages, and prints a checklist for
+each page. A figure is a discount, a weight, a volume or a pack size.
 
 ## Try it
 
@@ -26,16 +27,17 @@ The last command prints:
         [ ] the editions differ (DE 3.95 5.95, FR 3.95 5.95, IT 4.95 5.95)
         [ ] DE, FR, IT: to be approved
 
-    Page 2: 3 to do
+    Page 2: 4 to do
       cheese
-        [ ] IT, not requested: "dolce, 100 g" → "dolce, 200 g"
+        [ ] IT, not requested: figures 100 g → 200 g
+        [ ] the figures differ (DE 100 g, FR 100 g, IT 200 g)
         [x] DE, FR: approved
         [ ] IT: to be approved again, since the text changed in round 2
       milk
         [x] #3 FR "entiere" → "entier": applied
         [ ] DE, FR, IT: to be approved
 
-    Leaflet: 7 to do
+    Leaflet: 8 to do
 
 ## Commands
 
@@ -44,8 +46,8 @@ The last command prints:
 | `proof CSV...` | Adds a round. Together, the files hold the whole leaflet in all three languages. |
 | `request CSV [--anew]` | Numbers the reviewers' replacements. A row that was sent before keeps its number. |
 | `checklist [--page N]` | Prints what's done and what's left on each page. |
-| `approve [BOX...] [--page N] [--language de]` | Approves boxes as they stand, with any unrequested changes. It's refused while a correction is open, and needs `--editions-differ` if prices differ or an edition lacks the box. |
-| `accept NUMBER...` | Agrees to wording that was applied differently. A price can't be accepted. |
+| `approve [BOX...] [--page N] [--language de]` | Approves boxes as they stand, with any unrequested changes. It's refused while a correction is open, and needs `--editions-differ` if prices differ or an edition lacks the box, and `--figures-differ` if figures differ. Neither option stands in for the other. |
+| `accept NUMBER...` | Agrees to wording that was applied differently. A price or a figure can't be accepted. |
 | `withdraw NUMBER...` | Gives up open corrections. |
 | `corrections` | Lists every correction, with its status over the rounds. |
 | `history BOX` | Prints each version of a box, and where it stood. |
@@ -57,8 +59,19 @@ Files are CSV in UTF-8 with a header, separated by commas, semicolons or tabs. O
 - A **proof** has the columns `page`, `box`, `language` (de, fr or it), `text` and, if you like,
   `position`. A box has the same name in every language and round.
 - **Requests** have `box`, `language`, `old` and `new`. `old` quotes whole words that occur once in
-  that edition's latest text. Leave `new` empty to delete them. A change of price is requested in
-  any one language, and applies to all three.
+  that edition's latest text. Leave `new` empty to delete them. A change of a price or a figure is
+  requested in any one language, and applies to all three. A row becomes up to three corrections: of
+  wording, of prices and of figures.
+
+A figure is a number and one of these units, with or without a space. Figures are compared by kind and
+exact value, so "0,75 l" equals "75 cl", and each edition may order the kinds as it likes.
+
+| Kind | Units | Printed as |
+|-|-|-|
+| percentage | % | `12.5%` |
+| weight | g, kg | `1500 g` |
+| volume | ml, cl, dl, l, L, Liter, litre, litres, litro, litri | `750 ml` |
+| count | x, × | `6 x` |
 
 | Status | Meaning |
 |-|-|
@@ -66,14 +79,14 @@ Files are CSV in UTF-8 with a header, separated by commas, semicolons or tabs. O
 | applied | The proof shows it. It's closed, but checked again in every round. |
 | missed | The place is unchanged. |
 | applied differently | The place shows something else, or the box is gone. `accept` closes it. |
-| applied in only some languages | One or two editions show the new price. |
+| applied in only some languages | One or two editions show the new price or figure. |
 | undone | An error that had been corrected is back. |
 | superseded | It was closed, and a later correction has taken its place. If that one is withdrawn, it's undone when its error is back. |
 | withdrawn | It was given up. |
 
 "3.95 elsewhere" on a checklist means that the edition has the new amount, but not among the words
 where it was requested. "equal prices, check by eye" means that an edition had the old amount more
-often than it was to be changed, so the wrong one may be followed.
+often than it was to be changed, so the wrong one may be followed. "equal figures" means the same.
 
 ## Limits
 
@@ -81,6 +94,11 @@ often than it was to be changed, so the wrong one may be followed.
   one too, so its correction has to be withdrawn if the other editions don't follow. "4⁹⁵",
   "1.299,00" and a "Fr. 4.5" that a dot follows don't count, so their correction closes in one
   language. Thousands need an apostrophe or a thin space: "1 299.–" with another space is 299.00.
+- Other numbers, such as dates, "6er-Pack", "500 gr" and "1,5-l-Flasche", stay wording. Their
+  correction closes in one language, and they aren't compared between editions. A price is never a
+  figure, so "0.75 L" is a price. Only the number beside the unit counts: "1/2 kg" is 2000 g, and
+  "20–30%" is 30%.
+- What's said of prices below holds for figures too, among those of one kind.
 - Every round has to hold all three languages. A price correction on a box that an edition lacks
   stays open until it's withdrawn.
 - Prices have no labels. Where their amounts can't tell which is which, the editions are taken to have
@@ -89,6 +107,8 @@ often than it was to be changed, so the wrong one may be followed.
   another edition has in the requested order already. Only equal prices get a warning.
 - A price is never accepted. If a designer rebuilds its sentence unasked, its correction can stay open
   though the amount is right, and has to be withdrawn.
+- If corrections bring a figure back to its approved value in another spelling, that spelling is
+  listed as not requested.
 - If only part of a wording error comes back, that's "applied differently", and can be accepted.
 - A leaflet from an earlier version is read, with the limits in NOTES.md. Once this version has saved
   it, the earlier one can't.
@@ -101,22 +121,25 @@ Proved, for the leaflet as the program holds it in memory:
 - Once its files have been read, a proof is refused exactly when it lacks a language. Otherwise the
   leaflet then shows just its boxes, texts and pages, whether or not a round was added.
 - After a round, a correction is applied only if its box is there and the places that were found for
-  it show what it asks for there, or no error where it only took over a watch. A price correction is closed only if that holds in all three
-  editions, and nothing but a round closes one. Finding the places, checking them against the words
-  around them, recognizing prices, comparing words and working out what a row asks of each edition
-  are only tested.
-- In each edition, the places of a closed price correction have every new amount that it prints. This
-  holds because every round checks it, and leaves the correction open otherwise. That each amount is
-  in the right one of those places, and that a deleted price is gone, are only tested.
+  it show what it asks for there, or no error where it only took over a watch. A correction of prices
+  or figures is closed only if that holds in all three editions, so it doesn't stay closed once one
+  of those places shows the old amount again. Nothing but a round closes one. Finding the places,
+  checking them against the words around them, recognizing prices and figures, working out a figure's
+  value, comparing words and working out what a row asks of each edition are only tested.
+- In each edition, the places of a closed correction of prices or figures have every new amount that
+  it prints. This holds because every round checks it, and leaves the correction open otherwise. That
+  each amount is in the right one of those places, and that a deleted one is gone, are only tested.
 - A round keeps an approval exactly when that edition's text is the same, whatever its page or position.
   Only a round changes a text or its history, and a box's history only grows.
-- Bringing an old leaflet up to date keeps its numbers, texts and approvals, and closes no price
-  correction.
+- Bringing an old leaflet up to date keeps its numbers, texts and approvals, and closes no correction
+  of prices or figures.
 - Only `approve` gives an approval. It approves the selected editions and touches no others. It's
   refused, changing nothing, exactly when the selection is empty or names a box that isn't in it, a
-  correction is open for a selected edition, or a box's editions are found to differ without
-  `--editions-differ`.
+  correction is open for a selected edition, a box's editions are found to differ without
+  `--editions-differ`, or its figures are without `--figures-differ`.
 - Editions that aren't found to differ all lack the box, or have the same recognized prices in some order.
+  If a box's figures aren't found to differ, the editions that have it have the same recognized figures
+  in some order. That equal ones aren't found to differ is only tested.
 - A page is "ready to print" only if every edition of a box on it is approved and has no open
   correction, and the leaflet only if that's so of every page. That they're then called ready is only
   tested.
@@ -125,15 +148,17 @@ Only tested:
 - Which of the open statuses a correction gets, that one which was made does close, and which changes
   are listed as not requested, with their quotes. These are compared with two models, on generated
   rounds. One has words, phrases and prices. In the other, each edition has its own order of three
-  prices, which may take each other's amounts. It leaves out requests where the amounts can't tell
-  which price is meant (see Limits).
+  prices, which may take each other's amounts, or of three weights, or of three kinds of figure. It
+  leaves out requests where the amounts can't tell which one is meant (see Limits).
 - That an error is caught after a later correction has been withdrawn, in both models and for any
   two rows. That a price needs all three editions in each of its spellings, which corrections get
   the warning, and that any words can be deleted side by side, on generated cases.
-- That an old leaflet's unchanged texts aren't listed, and how its corrections go on, on two samples.
+- That an old leaflet's unchanged texts aren't listed, and how its corrections go on, on four samples.
 - That a proof which does just what was asked closes it, after generated earlier proofs and requests,
   and in an edition that lacked prices. That a price is only corrected between its own words, on
   generated proofs that add, drop and move prices. That a change to an approved text is listed.
+- That a figure has the same value in each unit and spelling, on generated numbers. Respelled and
+  reordered figures, on examples.
 - That each quote of an unrequested change is from a proof, on generated texts of any shape.
 - Reading the CSV files and the command line, and the rest of the reports.
 - That a refusal, a crash or a power cut leaves the leaflet whole, and that commands can run at once.
