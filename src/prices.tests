@@ -172,7 +172,10 @@ fn Model.ask(edit self, quoted: Language, wanted: [Amount; 3]) {
       at = watches.find_where(watch => watch.language == done.language and watch.slot == done.slot)
       match at {
         some(index) => watches[index].errors += errors
-        none => watches.push(Watch { ..done, original: done.wanted, errors, asks_nothing })
+        none => {
+          original = if asks_nothing { done.original } else { done.wanted }
+          watches.push(Watch { ..done, original, errors, asks_nothing })
+        }
       }
     }
   }
@@ -304,6 +307,25 @@ test "so they do once a correction has superseded another" (
 ) {
   superseding: List<Step> = [:ask(:de, rows[0]), :apply_all, :send, :ask(:fr, rows[1])]
   expect_model_agrees(order, superseding + between + [Step.withdraw] + after)
+}
+
+test "what a correction asked for isn't an error to those that only take over its watch" {
+  expect_model_agrees(
+    [0, 0, 0],
+    [
+      :ask(:de, [1, none, 0]),
+      :apply_all,
+      :send,
+      :ask(:fr, [none, none, 1]),
+      :apply_all,
+      :withdraw,
+      :ask(:fr, [0, none, none]),
+      :apply_all,
+      :send,
+      :set(:it, 2, 0),
+      :ask(:de, [none, none, 2]),
+    ],
+  )
 }
 
 fn expect_model_agrees(order: [Order; 3], steps: [Step]) {
