@@ -79,7 +79,9 @@ pub fn figure_rewriting(text: [Token], corrected: [Token], end: Size) -> Rewriti
     none => copy text
   }
 
-  if figures.are_reordered(text, corrected) or figures.are_reordered(reworded, corrected) {
+  if figures.are_reordered(text, corrected)
+      or figures.are_reordered(reworded, corrected)
+      or figures.are_reordered_since(text, reworded, corrected) {
     return :reordered
   }
 

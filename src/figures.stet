@@ -112,10 +112,16 @@ pub fn have_same_kinds(a: [Token], b: [Token]) -> Bool { has_kinds_of(a, b) and 
 // Says whether a figure has changed places with one of another kind, in two texts that have equally
 // many. It hasn't if there's just one fewer of its kind, and one more of the other.
 pub fn are_reordered(before: [Token], after: [Token]) -> Bool {
+  are_reordered_since(before, before, after)
+}
+
+// The same, where the kinds are counted in a text that has since gained or lost some figures.
+pub fn are_reordered_since(first: [Token], before: [Token], after: [Token]) -> Bool {
+  counted = kinds_in(first)
   was = kinds_in(before)
   now = kinds_in(after)
   was.size == now.size and any at, kind in was {
-    kind != now[at] and (growth(kind, was, now) >= 0 or growth(now[at], was, now) <= 0)
+    kind != now[at] and (growth(kind, counted, now) >= 0 or growth(now[at], counted, now) <= 0)
   }
 }
 

@@ -543,6 +543,11 @@ test "a figure may become another kind, whatever was asked of its spelling or it
   expect_texts_close(["500g 6x 1 kg 1 kg", "500g 6x 1 kg 6x", "500g 500g 1 kg 6x"])
 }
 
+test "a row may move a figure past a word, into the place of another kind that it deletes" {
+  expect_texts_close(["(5%)(1 kg)a(0,5 kg)", "(0,5 kg)(1 kg)a"])
+  expect_texts_close([", 1 kg 20% b 1 kg ", ", 1 kg 2000g b "])
+}
+
 test "a line break that a row adds isn't taken for one that goes with a figure" {
   expect_right_proofs_close(
     [[:liter, :kilo], [:liter, :kilo]],
