@@ -421,6 +421,22 @@ test "an error is caught after any later correction has been withdrawn" (
   rows: [Row; 2],
   between: Words?,  // A proof that comes before the withdrawal.
 ) {
+  expect_caught_after_withdrawal(first, rows, between)
+}
+
+test "an equal amount doesn't pass for one that was to be added, even after a garbled proof" {
+  amount = each(Word.grams, Word.low)
+  expect_caught_after_withdrawal(
+    [:five, amount, :a, :a, :liter, amount, :a, :a],
+    [
+      Row { start: 2, size: 4, replacement: [amount, :a, :a, :liter, amount, :a] },
+      Row { start: 6, size: 0, replacement: [amount, amount] },
+    ],
+    between: [amount],
+  )
+}
+
+fn expect_caught_after_withdrawal(first: Words, rows: [Row; 2], between: Words?) {
   corrected = rows[0].applied_to(first)
   later = rows[1].applied_to(corrected)
   if first.is_empty() or corrected.is_empty() or first == corrected or corrected == later { return }

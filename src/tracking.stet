@@ -259,6 +259,7 @@ fn cut_along(text: [Token], pieces: [Piece], layer: Layer) -> List<List<Token>> 
 // would be to find the new price wherever it was put. Returns the pieces' sizes in that case.
 fn TrackedText.sizes_in_place(self, text: [Token]) -> List<Size>? {
   if @layer is :wording { return none }
+  if @lacks_all_additions(text) { return @pieces.map(piece => piece.expected.size) }
   as_requested = @pieces.map(piece => piece.active_mark()?.wanted else piece.shown)
   if as_requested.flat_map(part => part) == text { return as_requested.map(part => part.size) }
   if @pieces.any(piece => piece.awaits_other_size()) { return none }
@@ -272,6 +273,15 @@ fn TrackedText.sizes_in_place(self, text: [Token]) -> List<Size>? {
   if active.any(piece => piece.reading() is some(:different) or piece.is_resized()) { return none }
   shown: List<Size> = @pieces.map(piece => piece.shown.size)
   if shown.sum() == text.size { shown } else { none }
+}
+
+// Says whether prices are only to be added, and the text has just the agreed ones. An equal price
+// mustn't then pass for the new one, whatever the last proof showed around it.
+fn TrackedText.lacks_all_additions(self, text: [Token]) -> Bool {
+  resized = @pieces.filter(piece => piece.is_resized())
+  not resized.is_empty()
+    and resized.all(piece => piece.expected.is_empty() and piece.mark?.original == [])
+    and text == @agreed()
 }
 
 pub fn Mark.is_resized(self) -> Bool { @wanted.size != @original.size }
