@@ -1,5 +1,7 @@
 // One product box in one language, as the rounds have shown it.
+import arrays
 import bytes { Bytes }
+import ./figures { Measure }
 import ./landmarks
 import ./tokens { Token }
 import ./tracking { Edit, Layer, Piece, Span, TrackedText }
@@ -32,12 +34,7 @@ pub type Edition {
   // These stay as they were if the box is removed, in case it comes back.
   pub readonly wording: TrackedText = TrackedText(:wording, []),
   pub readonly prices: TrackedText = TrackedText(:prices, []),
-  pub readonly measures: [TrackedText; 4] = [
-    TrackedText(:figures(:percentage), []),
-    TrackedText(:figures(:weight), []),
-    TrackedText(:figures(:volume), []),
-    TrackedText(:figures(:count), []),
-  ],
+  pub readonly measures: [TrackedText; 4] = no_figures(),  // One for each kind of figure.
 }
   // Only a round changes the text, and nothing else touches an approval except to give one.
   claim every method except [take_proof] {
@@ -45,6 +42,10 @@ pub type Edition {
   }
   claim every method except [take_proof, approve] { @approval == old @approval }
   claim every method except [take_proof, reread] { show_the_same(old self, self) }
+
+fn no_figures() -> [TrackedText; 4] {
+  arrays.map(Measure.all, measure => TrackedText(:figures(measure), []))
+}
 
 spec fn show_the_same(before: Edition, after: Edition) -> Bool {
   after.wording.pieces.flat_map(piece => piece.shown)

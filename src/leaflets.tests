@@ -436,6 +436,28 @@ test "an equal amount doesn't pass for one that was to be added, even after a ga
   )
 }
 
+test "nor does it where the addition has taken another's place" {
+  expect_caught_after_withdrawal(
+    [:a, :a, :line, :kilo, :pack, :pack, :high],
+    [
+      Row { start: 1, size: 4, replacement: [:pack, :kilo, :pack, :pack] },
+      Row { start: 0, size: 0, replacement: [:pack, :pack] },
+    ],
+    between: [],
+  )
+}
+
+test "an addition may still bring a list back to what was agreed before it lost a price" {
+  expect_right_proofs_close(
+    [[:high], [:a, :a]],
+    [
+      Row { start: 0, size: 0, replacement: [:grams, :low] },
+      Row { start: 0, size: 2, replacement: [:high] },
+      Row { start: 1, size: 0, replacement: [:low] },
+    ],
+  )
+}
+
 fn expect_caught_after_withdrawal(first: Words, rows: [Row; 2], between: Words?) {
   corrected = rows[0].applied_to(first)
   later = rows[1].applied_to(corrected)

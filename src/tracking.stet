@@ -83,9 +83,10 @@ pub data Mark {
   site: Site? = none,
   is_stray: Bool = false,  // The words around its prices say that they're other ones.
   duty: Duty = :active,
-  earlier: Size? = none,       // The pieces whose place it took, as an index of `replaced`.
+  earlier: Size? = none,  // The pieces whose place it took, as an index of `replaced`.
   holds_change: Bool = false,  // It was widened over a change that nobody has agreed to.
-  has_figures: Bool = false,   // One from an earlier version of this program takes them for words.
+  has_figures: Bool = false,  // One from an earlier version of this program takes them for words.
+  began_as_agreed: Bool = false,  // The whole list of amounts was, when it was requested.
 }
 
 // Where a mark's prices were last known to be: in which of the edition's versions, and at which
@@ -280,7 +281,12 @@ fn TrackedText.sizes_in_place(self, text: [Token]) -> List<Size>? {
 fn TrackedText.lacks_all_additions(self, text: [Token]) -> Bool {
   resized = @pieces.filter(piece => piece.is_resized())
   not resized.is_empty()
-    and resized.all(piece => piece.expected.is_empty() and piece.mark?.original == [])
+    and resized.all(piece => {
+      piece.mark is some(mark)
+        and mark.began_as_agreed
+        and piece.expected == mark.original
+        and mark.wanted.size > mark.original.size
+    })
     and text == @agreed()
 }
 
@@ -684,6 +690,7 @@ pub fn TrackedText.add_mark(edit self, number: Int, change: Edit) {
     comparison: change.comparison,
     holds_change: change.holds_change,
     has_figures: true,
+    began_as_agreed: @layer is not :wording and @text() == @agreed(),
   }
 
   if not change.replaced.is_empty() {
