@@ -40,7 +40,23 @@ pub fn cut(text: [Token], patterns: [Pattern]) -> List<List<Token>> {
 
   fused =
     patterns.map(pattern => Pattern { ..pattern, readings: pattern.readings.map(tokens.fused) })
-  cut_like(text, cut_tokens(tokens.fused(text), fused))
+  words = tokens.fused(text)
+  cut_like(text, cut_by_first_readings(words, fused) else cut_tokens(words, fused))
+}
+
+// If every part has its first reading, its figures may have changed on request, and it doesn't
+// matter that other readings have liker ones.
+fn cut_by_first_readings(text: [Token], patterns: [Pattern]) -> List<List<Token>>? {
+  claim if result is some(parts) { parts.size == patterns.size }
+
+  sizes: List<Size> = patterns.map(pattern => pattern.readings[0].size)
+  if sizes.sum() != text.size { return none }
+  parts = cut_in_place(text, sizes)
+  fits = every at, pattern in patterns {
+    pattern.comparison.equates_all(parts[at], pattern.readings[0])
+  }
+
+  if fits { parts } else { none }
 }
 
 fn splits_figures(pattern: Pattern) -> Bool {

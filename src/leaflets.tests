@@ -458,6 +458,18 @@ test "an addition may still bring a list back to what was agreed before it lost 
   )
 }
 
+test "a figure may be corrected to one that was deleted beside it" {
+  expect_texts_close(["500 g ", "500 g 20% ", "20% ", "1 kg "])
+  expect_right_proofs_close(
+    [[], [:grams]],
+    [
+      Row { start: 1, size: 0, replacement: [:kilo, :pack, :low] },
+      Row { start: 1, size: 3, replacement: [] },
+      Row { start: 0, size: 1, replacement: [:kilo, :pack, :low] },
+    ],
+  )
+}
+
 fn expect_caught_after_withdrawal(first: Words, rows: [Row; 2], between: Words?) {
   corrected = rows[0].applied_to(first)
   later = rows[1].applied_to(corrected)
