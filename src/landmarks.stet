@@ -26,7 +26,8 @@ pub fn find_strays(prices: TrackedText, edition: Edition) -> List<Bool> {
   if spans.is_empty() { return [false] }
   var latest = layout_of(edition.wording.pieces, prices.layer)
 
-  // A figure that's corrected may have become what another one was.
+  // A figure that's corrected may have become what another one was, or the other way round.
+  corrected = edition.figure_pieces().flat_map(piece => piece.active_mark()?.original else [])
   for _, token in edition.figure_parts(piece => piece.active_mark() is not none) {
     latest.positions[token.text] = none
   }
@@ -38,7 +39,7 @@ pub fn find_strays(prices: TrackedText, edition: Edition) -> List<Bool> {
     if span.mark.site is some(site) {
       earlier = layouts.get_or_insert_by(
         site.version,
-        () => layout_in(edition.versions[site.version], prices.layer),
+        () => layout_in(edition.versions[site.version], prices.layer, corrected),
       )
       place = Place { was: site, now: span, others: resized.filter(other => other != span) }
       is_stray = not place.is_confirmed(earlier, latest)
@@ -114,9 +115,16 @@ fn Place.leeway(self, at: Int) -> Int {
     .sum(span => max(span.mark.wanted.size, span.mark.original.size))
 }
 
-fn layout_in(version: Version, layer: Layer) -> Layout {
+fn layout_in(version: Version, layer: Layer, corrected: [Token]) -> Layout {
   text = tokens.split(version.appearance?.text else panic("a site is in a text that was shown"))
-  layout_of([Piece { shown: text, expected: text }], layer)
+  var layout = layout_of([Piece { shown: text, expected: text }], layer)
+  for token in text {
+    if token.figure is some(figure) and corrected.any(each => each.text == figure.printed()) {
+      layout.positions[token.text] = none
+    }
+  }
+
+  layout
 }
 
 // A word that's replaced on request still marks its place. If prices are among the words of such a

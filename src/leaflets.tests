@@ -598,6 +598,10 @@ test "a row may move a figure past a word, into the place of another kind that i
   expect_texts_close([", 1 kg 20% b 1 kg ", ", 1 kg 2000g b "])
 }
 
+test "a figure may be respelled as another one was, without putting a price elsewhere" {
+  expect_texts_close(["(1000g)(1.50)(2.50)(1 kg)", "(0,5 kg)(2.50)(1.50)(1000g)"])
+}
+
 test "a line break that a row adds isn't taken for one that goes with a figure" {
   expect_right_proofs_close(
     [[:liter, :kilo], [:liter, :kilo]],
