@@ -17,13 +17,16 @@ pub fn wording_difference(
     after = Likeness.spelling.named(after)
   }
 
-  // "75 cl" → "6 x 75 cl" adds a figure in front, though by the wording it could be either. So what
-  // stays at the end is first found by how alike the figures are.
+  // "75 cl" → "6 x 75 cl" adds a figure in front, though by the wording it could be either. So the
+  // figures that stay at the end are first found by how alike they are.
   var tail = text[end..].count(token => not token.continues_figure())
   if not keeps_figures(text, corrected) {
     for likeness in Likeness.all {
       closer = difference(likeness.named(before), likeness.named(after), tail, comparison)
-      if closer is some(found) { tail = max(tail, before.size - found.end) }
+      kept = before[(closer?.end else before.size)..]
+      if kept.find_where(token => token.figure is not none) is some(at) {
+        tail = max(tail, kept.size - at)
+      }
     }
   }
 

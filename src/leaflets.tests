@@ -602,6 +602,10 @@ test "a figure may be respelled as another one was, without putting a price else
   expect_texts_close(["(1000g)(1.50)(2.50)(1 kg)", "(0,5 kg)(2.50)(1.50)(1000g)"])
 }
 
+test "a row that changes a figure doesn't take a line break after it for another space" {
+  expect_texts_close(["2,– 500g \n", "2,– 6x \n6x "])
+}
+
 test "a line break that a row adds isn't taken for one that goes with a figure" {
   expect_right_proofs_close(
     [[:liter, :kilo], [:liter, :kilo]],
