@@ -9,10 +9,10 @@ pub fn wording_difference(
   corrected: [Token],
   end: Size,
   comparison: Comparison,
-  rewriting: Rewriting? = none,
+  rewriting: Rewriting = Rewriting {},
 ) -> Edit? {
   var before = tokens.fused(text), after = tokens.fused(corrected)
-  if rewriting == :reordered {
+  if rewriting.is_reordered {
     before = Likeness.spelling.named(before)
     after = Likeness.spelling.named(after)
   }
@@ -73,25 +73,22 @@ fn fused_starts(text: [Token]) -> List<Size> {
 }
 
 // What a request does to figures that's a change of wording.
-pub type Rewriting = respelled | reordered
+pub data Rewriting { is_respelled: Bool = false, is_reordered: Bool = false }
 
-pub fn figure_rewriting(text: [Token], corrected: [Token], end: Size) -> Rewriting? {
-  if keeps_figures(text, corrected) { return none }
+pub fn figure_rewriting(text: [Token], corrected: [Token], end: Size) -> Rewriting {
+  if keeps_figures(text, corrected) { return Rewriting {} }
   reworded = match wording_difference(text, corrected, end, :loose) {
     some(words) => text[..words.start] + words.wanted + text[words.end..]
     none => copy text
   }
 
-  if figures.are_reordered(text, corrected)
-      or figures.are_reordered(reworded, corrected)
-      or figures.are_reordered_since(text, reworded, corrected) {
-    return :reordered
-  }
-
+  is_reordered = figures.are_reordered(text, corrected)
+    or figures.are_reordered(reworded, corrected)
+    or figures.are_reordered_since(text, reworded, corrected)
   after = typed_figures(corrected)
   is_respelled = exchanges_spelling(typed_figures(text), after)
     or any at, figure in typed_figures(reworded) { tokens.is_respelled(figure, after[at]) }
-  if is_respelled { :respelled } else { none }
+  Rewriting { is_respelled, is_reordered }
 }
 
 // Says whether a figure goes, and one of the same value comes in another spelling.

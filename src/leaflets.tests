@@ -588,7 +588,8 @@ test "words are found beside a figure that has been spaced in another way since"
 test "a figure may become another kind, whatever was asked of its spelling or its place" {
   expect_texts_close(["1000g", "1 kg", "20%"])
   expect_texts_close(["500g 500g 6x ", "500g 500g 6x \nb ", "500g 6x 1 kg b "])
-  expect_texts_close(["4 x 30 %", "30 % 4 x", "20 % 500 g"])
+  expect_texts_close(["4 x 30 %", "30 % 4 x", "20% 500 g"])
+  expect_texts_close(["a a ", "a 1.50 l a ", "a 500g \n1 kg a ", "a 500g \n6x a "])
   expect_texts_close(["500 g 500 g c 4 x", "500 g 20% 500 g"])
   expect_texts_close(["500g 6x 1 kg 1 kg", "500g 6x 1 kg 6x", "500g 500g 1 kg 6x"])
 }

@@ -1,6 +1,8 @@
 // Works out which tokens a reviewer's request changes.
 import ./corrections { Kind }
-import ./differences { amounts_difference, difference, figure_rewriting, wording_difference }
+import ./differences {
+  Rewriting, amounts_difference, difference, figure_rewriting, wording_difference,
+}
 import ./display { quoted }
 import ./editions { Language }
 import ./figures { Measure }
@@ -36,7 +38,7 @@ fn Request.demands_for(self, text: [Token], corrected: [Token], end: Size) -> Li
   rewriting = figure_rewriting(text, corrected, end)
   is_only_subtle =
     prices is none and values is none and Comparison.figures.equates_all(text, corrected)
-  comparison = @comparison(is_only_subtle, sees_figures: rewriting is not none)
+  comparison = @comparison(is_only_subtle, rewriting)
   wording = wording_difference(text, corrected, end, comparison, rewriting)
   var demands = List<Demand>()
   if wording is some(change) {
@@ -169,7 +171,7 @@ fn Request.made_in(self, text: [Token]) -> List<(Size, Size)> {
 
 // Looks only as closely as it takes to see what the reviewer changed: how a price or a figure is
 // written, or a kind of space or apostrophe.
-fn Request.comparison(self, is_only_subtle: Bool, sees_figures: Bool) -> Comparison {
+fn Request.comparison(self, is_only_subtle: Bool, rewriting: Rewriting) -> Comparison {
   before = tokens.fused(tokens.split(@quote))
   after = tokens.fused(tokens.split(@replacement))
   change = difference(before, after, 0, :loose)
@@ -184,11 +186,12 @@ fn Request.comparison(self, is_only_subtle: Bool, sees_figures: Bool) -> Compari
 
   if is_only_subtle or respelled.any(token => token.price is not none) { return :spelling }
   is_spaced_alike = respelled.is_empty() and special_chars(before) == special_chars(after)
-  match (is_spaced_alike, sees_figures) {
-    (true, false) => :loose
-    (true, true) => :figures
-    (false, false) => :spacing
-    (false, true) => :spelling
+  match (is_spaced_alike, rewriting.is_respelled, rewriting.is_reordered) {
+    (true, false, false) => :loose
+    (true, false, true) => :order
+    (true, true, _) => :figures
+    (false, false, false) => :spacing
+    else => :spelling
   }
 }
 

@@ -139,14 +139,14 @@ pub fn fused(text: [Token]) -> List<Token> {
 
 // A loose comparison sees only the wording. It takes all kinds of space to be the same, and both
 // kinds of apostrophe, since reviewers type the plain ones. It also takes any two prices or figures
-// to be the same, since their amounts are followed separately. Only the others see that figures of
-// different kinds have changed places.
+// to be the same, since their amounts are followed separately.
 pub type Comparison =
   | loose
   | exact
   | spacing   // Also sees the kinds of space and apostrophe.
   | spelling  // Sees all but the amounts.
-  | figures   // Is loose, but sees how a figure is spelled, whatever its value.
+  | order     // Is loose, but sees that figures of different kinds have changed places.
+  | figures   // Sees that too, and how a figure is spelled, whatever its value.
 
 pub fn Comparison.equates(self, a: Token, b: Token) -> Bool {
   claim if self is :exact { result == (a.text == b.text) }
@@ -166,7 +166,7 @@ fn Comparison.equates_figures(self, a: Token, b: Token) -> Bool {
   theirs = b.figure else return false
   if ours.part != theirs.part { return false }
   match self {
-    :loose => true
+    :loose | :order => true
     :figures if ours == theirs => as_typed(a.text) == as_typed(b.text)
     _ if ours == theirs => false
     :figures => figures.are_spelled_alike(ours, as_typed(a.text), theirs, as_typed(b.text))
@@ -219,7 +219,7 @@ pub fn Comparison.equates_all(self, a: [Token], b: [Token]) -> Bool {
   }
 
   // "20%" and "30 %" have different numbers of tokens.
-  (self is :loose or not figures.are_reordered(a, b))
+  (self is :loose | :spacing or not figures.are_reordered(a, b))
     and (@equates_each(a, b) or @equates_each(fused(a), fused(b)))
 }
 
