@@ -109,6 +109,8 @@ often than it was to be changed, so the wrong one may be followed. "equal figure
   though the amount is right, and has to be withdrawn.
 - If corrections bring a figure back to its approved value in another spelling, that spelling is
   listed as not requested.
+- Where several corrections add, delete and move figures side by side before an approval, a right
+  proof can leave one of wording to be accepted, or list a change that was requested.
 - If only part of a wording error comes back, that's "applied differently", and can be accepted.
 - A leaflet from an earlier version is read, with the limits in NOTES.md. Once this version has saved
   it, the earlier one can't.
