@@ -42,9 +42,12 @@ fn has_changed(amounts: TrackedText) -> Bool {
 // Each kind is agreed by itself, so their order comes from a text that has as many of each.
 fn agreed_figures(edition: Edition) -> List<Token> {
   agreed = edition.measures.flat_map(tracked => tracked.agreed())
-  orders = [edition.wording.agreed(), edition.wording.expected(), edition.wording.text()].map(
-    text => tokens.figures_in(tokens.with_figures(text))
-  )
+  orders = [
+    tokens.figures_in(tokens.with_figures(edition.wording.agreed())),
+    tokens.figures_in(tokens.with_figures(edition.wording.expected())),
+    edition.figures(),
+  ]
+
   figures.arranged(
     agreed,
     like: orders.first_where(order => figures.have_same_kinds(order, agreed)) else orders[0],

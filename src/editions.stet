@@ -1,5 +1,4 @@
 // One product box in one language, as the rounds have shown it.
-import arrays
 import bytes { Bytes }
 import ./figures { Measure }
 import ./landmarks
@@ -44,7 +43,9 @@ pub type Edition {
   claim every method except [take_proof, reread] { show_the_same(old self, self) }
 
 fn no_figures() -> [TrackedText; 4] {
-  arrays.map(Measure.all, measure => TrackedText(:figures(measure), []))
+  var measures = [TrackedText(:wording, []); 4]
+  for at, measure in Measure.all { measures[at] = TrackedText(:figures(measure), []) }
+  measures
 }
 
 spec fn show_the_same(before: Edition, after: Edition) -> Bool {
