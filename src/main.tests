@@ -1671,6 +1671,129 @@ test "a week with discounts, weights and pack sizes" with scenarios {
   })
 }
 
+const resized_proof = """
+  page;box;language;text
+  1;apples;de;Äpfel 4.95
+  1;apples;fr;Pommes 4.95
+  1;apples;it;Mele 4.95
+  1;tea;de;Tee 20% grün 2.95
+  1;tea;fr;Thé 20 % vert 2.95
+  1;tea;it;Tè verde 2.95 20%
+  1;cola;de;Cola 1,5 l 7.95 9.95
+  1;cola;fr;Cola 1,5 l 7.95 9.95
+  1;cola;it;Cola 1,5 l 7.95 9.95
+  1;rice;de;Reis 3.20
+  1;rice;fr;Riz 3.20
+  1;rice;it;Riso 3.20
+  """
+
+test "a week in which figures and prices are added and deleted" with scenarios {
+  scenarios.run(main, autostart: false, () => {
+    write_file("proof.csv", resized_proof)
+    expect output("proof proof.csv") == "Round 1 added.\n"
+    rows = """
+      apples;de;Äpfel;Äpfel 1 kg
+      tea;de;20%;
+      cola;de;1,5 l;6 x 1,5 l
+      cola;de;9.95;
+      rice;de;Reis;Reis 500 g
+      """
+    expect output(request(rows)) == """
+      Added #1 apples DE "Äpfel" → "Äpfel 1 kg"
+      Added #2 apples figure none → 1000 g
+      Added #3 tea DE "20%" → ""
+      Added #4 tea figure 20% → none
+      Added #5 cola DE "1,5 l" → "6 x 1,5 l"
+      Added #6 cola figure none → 6 x
+      Added #7 cola DE "9.95" → ""
+      Added #8 cola price 9.95 → none
+      Added #9 rice DE "Reis" → "Reis 500 g"
+      Added #10 rice figure none → 500 g
+
+      """
+    expect prove_next([
+      ("Äpfel", "Äpfel 1 kg"),
+      ("Pommes", "Pommes 1 kg"),
+      ("Mele 4.95", "\"Mele\n1000g 4.95\""),
+      ("Tee 20%", "Tee"),
+      ("20 %", ""),
+      ("2.95 20%", "2.95"),
+      (" 9.95", ""),
+      ("de;Cola ", "de;Cola 6 x "),
+      ("fr;Cola ", "fr;Cola 6×"),
+      ("it;Cola ", "it;Cola 6x "),
+      ("Reis", "Reis 500 g"),
+      ("Riz 3.20", "Riz 3.20 250 g"),
+      ("Riso", "Riso fino 500 g"),
+    ]) == "Round 2 added.\n  9 applied\n  1 applied in only some languages\n"
+    expect output("checklist") == """
+      Checklist after round 2
+
+      Page 1: 8 to do
+        apples
+          [x] #1 DE "Äpfel" → "Äpfel 1 kg": applied
+          [x] #2 figure none → 1000 g: applied
+          [ ] DE, FR, IT: to be approved
+        tea
+          [x] #3 DE "20%" → "": applied
+          [x] #4 figure 20% → none: applied
+          [ ] FR, not requested: "Thé 20 % vert" → "Thé  vert"
+          [ ] DE, FR, IT: to be approved
+        cola
+          [x] #5 DE "1,5 l" → "6 x 1,5 l": applied
+          [x] #6 figure none → 6 x: applied
+          [x] #7 DE "9.95" → "": applied
+          [x] #8 price 9.95 → none: applied
+          [ ] DE, FR, IT: to be approved
+        rice
+          [x] #9 DE "Reis" → "Reis 500 g": applied
+          [ ] #10 figure none → 500 g: applied in only some languages (DE 500 g, FR 250 g, IT 500 g)
+          [ ] IT, not requested: "Riso 3.20" → "Riso fino 500 g 3.20"
+          [ ] the figures differ (DE 500 g, FR 250 g, IT 500 g)
+          [ ] DE, FR, IT: to be approved
+
+      Leaflet: 8 to do
+
+      """
+    expect output("approve apples") == "Approved 3 texts as of round 2.\n"
+    expect prove_next([("Pommes 1 kg", "Pommes"), ("Thé  ", "Thé "), ("Riso fino 500 g", "Riso")])
+      == "Round 3 added.\n  8 applied\n  2 undone\n"
+    expect output("withdraw 10") == "#10 rice figure none → 500 g: withdrawn\n"
+    expect output("checklist") == """
+      Checklist after round 3
+
+      Page 1: 10 to do
+        apples
+          [x] #1 DE "Äpfel" → "Äpfel 1 kg": applied
+          [ ] #2 figure none → 1000 g: undone (DE 1000 g, FR none, IT 1000 g)
+          [ ] the figures differ (DE 1000 g, FR none, IT 1000 g)
+          [x] DE, IT: approved
+          [ ] FR: to be approved again, since the text changed in round 3
+        tea
+          [x] #3 DE "20%" → "": applied
+          [x] #4 figure 20% → none: applied
+          [ ] DE, FR, IT: to be approved
+        cola
+          [x] #5 DE "1,5 l" → "6 x 1,5 l": applied
+          [x] #6 figure none → 6 x: applied
+          [x] #7 DE "9.95" → "": applied
+          [x] #8 price 9.95 → none: applied
+          [ ] DE, FR, IT: to be approved
+        rice
+          [x] #9 DE "Reis" → "Reis 500 g": applied
+          [x] #10 figure none → 500 g: withdrawn
+          [ ] DE, not requested: figures none → 500 g
+          [ ] FR, not requested: figures none → 250 g
+          [ ] FR, not requested: "3.20" → "3.20 250 g"
+          [ ] the figures differ (DE 500 g, FR 250 g, IT none)
+          [ ] DE, FR, IT: to be approved
+
+      Leaflet: 10 to do
+
+      """
+  })
+}
+
 // The first version of this program saved this after two rounds, the second of which is below. The
 // roll is approved. #1 asks for 8.95 for the wine, #2 for 3.5 for the cheese in German, #3 for –.50
 // for the egg in French, and #4 for 10 for the bag in French. The German bag cost 20 at first.
