@@ -1,0 +1,213 @@
+// Adds and deletes amounts by rows in German alone. The model knows where each edition has put each
+// amount, and so which changes were requested, without comparing any texts.
+import ./checklist
+import ./editions { Appearance, Language }
+import ./leaflets { Allowed, Leaflet, Selection }
+import ./requests { Request }
+
+// Each has two values, in the German spelling and in that of the other editions.
+table Amount | german: Str   | other: Str {
+  count      | "6 x/4 x"     | "6×/4×"
+  weight     | "1 kg/2 kg"   | "1000g/2000g"
+  portion    | "100 g/150 g" | "100 g/150 g"
+  price      | "4.95/3.95"   | "4,95/3,95"
+  former     | "7.–/8.–"     | "7.00/8.00"
+  discount   | "20%/30%"     | "20 %/30 %"
+}
+
+table Space | text: Str {
+  plain     | " "
+  line      | "\n"
+  fixed     | "\u{a0}"
+}
+
+const words: List<Text> = ["Äpfel", "rot", "je"]
+type Word = Int where 0 <= it <= 2
+
+// An amount stands before or after a word, with a space between them.
+data Spot { word: Word, is_before: Bool, space: Space }
+
+// An amount that the box has, and its spot in each edition.
+data Entry { spots: [Spot; 3], is_changed: Bool = false }
+
+type Entries = [Entry?; 6]
+
+fn text_of(entries: Entries, language: Language) -> Text {
+  var phrases = copy words
+  for amount in Amount.all {
+    entry = entries[Int(amount)] else continue
+    values = (if language is :de { amount.german } else { amount.other }).split('/').list()
+    value = values[if entry.is_changed { 1 } else { 0 }]
+    Spot { word, is_before, space } = entry.spots[Int(language)]
+    phrases[word] = if is_before {
+      "{value}{space.text}{phrases[word]}"
+    } else {
+      "{phrases[word]}{space.text}{value}"
+    }
+  }
+
+  phrases.join(" ")
+}
+
+data Offer { leaflet: Leaflet, shown: Entries, draft: Entries }
+
+fn Offer.new(entries: Entries) -> Offer {
+  var offer = Offer { leaflet: Leaflet(), shown: entries, draft: entries }
+  offer.send()
+  offer
+}
+
+fn Offer.send(edit self) {
+  @shown = @draft
+  @send_texts(Language.all.map(language => text_of(@shown, language)))
+}
+
+fn Offer.send_texts(edit self, texts: [Text]) {
+  _ = @leaflet.add_round(Map.of(Language.all, language => {
+    (("box", language), Appearance { text: texts[Int(language)], page: 1 })
+  }))
+}
+
+// The next proof does what the row asks, unless it conflicts with another.
+fn Offer.ask(edit self, amount: Amount, wanted: Entry?) {
+  at = Int(amount)
+  if @draft[at] != @shown[at] { return }
+  var corrected = copy @shown, leaflet = copy @leaflet
+  corrected[at] = wanted
+  request = Request {
+    box: "box",
+    language: :de,
+    quote: text_of(@shown, :de),
+    replacement: text_of(corrected, :de),
+  }
+
+  _ = leaflet.file_request(request, anew: true) catch _ { return }
+  @leaflet = leaflet
+  @draft[at] = wanted
+}
+
+// Asks to add an amount, or to delete it if the box has it.
+fn Offer.toggle(edit self, amount: Amount, spots: [Spot; 3]) {
+  @ask(amount, if @shown[Int(amount)] is none { Entry { spots } } else { none })
+}
+
+fn Offer.approve(edit self) {
+  any_difference = Allowed { editions_differ: true, figures_differ: true }
+  _ = @leaflet.approve(Selection { page: 1 }, any_difference) catch _ { 0 }
+}
+
+fn Offer.listed(self, language: Language) -> List<Change> {
+  unrequested(@leaflet.product("box").edition(language))
+}
+
+fn Offer.expect_clean(self) {
+  for language in Language.all { expect @listed(language) == [] }
+}
+
+type Step = toggle(Amount, [Spot; 3]) | change(Amount) | send | approve
+
+fn Offer.take_step(edit self, step: Step) {
+  match step {
+    :toggle(amount, spots) => @toggle(amount, spots)
+    :change(amount) => if @shown[Int(amount)] is some(entry) {
+      @ask(amount, Entry { ..entry, is_changed: not entry.is_changed })
+    }
+    :send => @send()
+    :approve => @approve()
+  }
+}
+
+test "nothing is listed while the proofs add and delete just what was requested" (
+  first: Entries,
+  steps: List<Step>,
+) {
+  var offer = Offer(first)
+  for step in steps + [Step.send] {
+    offer.take_step(step)
+    offer.expect_clean()
+  }
+}
+
+test "nor is it when a proof has a wrong amount, or goes back to the old text" (
+  first: Entries,
+  amount: Amount,
+  spots: [Spot; 3],
+  is_approved: Bool,
+) {
+  var offer = Offer(first)
+  offer.toggle(amount, spots)
+  right = offer.draft
+  var wrong = right
+  if edit wrong[Int(amount)] is some(entry) { entry.is_changed = true }
+  for entries in [wrong, right, first] {
+    offer.draft = entries
+    offer.send()
+    offer.expect_clean()
+    if is_approved { offer.approve() }
+  }
+}
+
+// What a designer may do beside a word, and so beside any amount that comes or goes there.
+table Slip | text: Str {
+  word     | "neu"
+  comma    | ","
+  dash     | "–"
+  space    | ""
+  figure   | "500 ml"
+  weight   | "80 g"
+  price    | "0.50"
+}
+
+test "any other change beside them is listed" (
+  first: Entries,
+  steps: List<Step>,
+  slip: Slip,
+  at: u8,
+) {
+  var offer = Offer(first)
+  for step in steps { offer.take_step(step) }
+  var texts = Language.all.map(language => text_of(offer.draft, language))
+  french = tokens.fused(tokens.split(texts[1]))
+  gaps = List.filled_by(french.size, each => each).filter(each => french[each].is_space())
+  gap = gaps[Int(at) % gaps.size]
+  texts[1] = "{tokens.join(french[..gap])} {slip.text}{tokens.join(french[gap..])}"
+  offer.send_texts(texts)
+  if offer.listed(:fr).any(change => change is :wording(_, to) and to.contains(slip.text)) {
+    return
+  }
+
+  // An amount in the very place of a deleted one changes no wording, so another line names it.
+  expect slip is :figure | :weight | :price
+  expect offer.leaflet.corrections.any(each => each.kind is :price(_, []) | :figure(_, []))
+  expect checklist.lines(offer.leaflet, none).any(line => {
+    line.contains(slip.text) and (line.contains("FR, not requested") or line.contains("[ ] #"))
+  })
+}
+
+test "so is an addition or a deletion whose correction was withdrawn" (
+  first: Entries,
+  amount: Amount,
+  spots: [Spot; 3],
+) {
+  var offer = Offer(first)
+  offer.toggle(amount, spots)
+  offer.send_texts([text_of(first, :de), text_of(offer.draft, :fr), text_of(first, :it)])
+  offer.leaflet.withdraw(offer.leaflet.corrections.size)
+  expect offer.listed(:fr).any(change => change is :wording(_, _))
+}
+
+test "so is a move of an amount that was added, once it's approved" (
+  first: Entries,
+  amount: Amount,
+  spot: Spot,
+) {
+  var offer = Offer(first)
+  offer.toggle(amount, [spot; 3])
+  offer.send()
+  offer.approve()
+  if offer.leaflet.corrections.any(correction => correction.is_open()) { return }
+  edit entry = offer.draft[Int(amount)] else return
+  entry.spots[1].is_before = not spot.is_before
+  offer.send()
+  expect offer.listed(:fr) != []
+}
