@@ -1,8 +1,7 @@
 # Notes
 
 ## Open questions
-- **Is "0.75 L" a volume?** It has always been a price, like the one in "29.90 L oder XL", and a price stays a price. So it isn't a figure, though "1.5 L" and "0.75 l" are.
-- **Is the 2 of "1/2 kg" a figure?** It's a number before a unit, so it's read as 2000 g. That box needs `--figures-differ` if another edition says "500 g".
+- **Is a currency part of a price that's added or deleted?** A price is only its number, and the ticket has any word listed. So the "Fr." of an added "Fr. 5.–" is listed as not requested in an edition that has no row for it.
 
 ## Rules that must always hold
 1. A correction keeps its number for good, and has exactly one status at a time.
@@ -14,6 +13,7 @@
 7. Withdrawing one correction never stops another's error from being caught.
 8. A correction of a figure closes only when all three editions show it, and reopens when the old figure comes back.
 9. Differing figures are approved only with `--figures-differ`, which never lets a differing price through.
+10. A proof that adds or deletes just the figures or prices that were requested, in all three editions, has nothing listed as not requested. Any other change beside them is still listed.
 
 ## Other rules
 - Each edition of a box is approved by itself. A new request doesn't remove an approval, and changing the text back doesn't restore one.
@@ -51,6 +51,10 @@
 - Once a correction is withdrawn, those that it superseded are watched again, for all the errors that they watched before. Each stays superseded until the latest proof shows such an error at its place, at the withdrawal or later, even with other words beside it. It's then undone under its own number, isn't also listed as not requested, and is followed like any other. Any other change there is listed as not requested.
 - A new request supersedes a correction that's watched again, and takes over the watch for its errors. It doesn't ask for that one's other prices, nor settle an unrequested change among its other words.
 - An unrequested change is quoted from the first or last approved text and from the latest one, so its line may take in a correction beside it. The words or amounts of a superseded correction count as approved, and words that never stood together are quoted apart, joined by +.
+- An amount that a correction adds or deletes isn't listed as not requested, nor is one space of any kind on either side of it. That holds while the correction is open, closed or superseded, and for a wrong amount or a relapse that its own line reports. A line that has anything more is quoted whole, with the amount.
+- It's listed if it leaves a doubled space, or words, figures or prices run together. Only a count needs no space after it, as in "6x1,5 l".
+- No more amounts may come or go than were requested. Of equal ones, any may be the added one, but only the one that's followed may be deleted. One that's added on the wrong side of another of its kind leaves its correction open, and is only listed if the amount is wrong too.
+- To move an amount is a change of wording, even once it was added on request and approved. But one that a proof since the last approval has lacked may be put back anywhere on request.
 - What was changed for a withdrawn correction counts as not requested.
 - A command with several rows, boxes or numbers does all of them or none.
 - A command that can't write its output has still saved its change.

@@ -1,7 +1,8 @@
 // Finds the changes that nobody requested.
-import diff
+import ./allowances
 import ./editions { Edition }
-import ./figures { Measure }
+import ./figures
+import ./hunks
 import ./tokens { Token }
 import ./tracking { Piece, TrackedText }
 
@@ -36,7 +37,27 @@ pub fn unrequested(edition: Edition) -> List<Change> {
 
 fn has_changed(amounts: TrackedText) -> Bool {
   shown = amounts.text()
-  shown != amounts.expected() and shown != amounts.agreed()
+  shown != amounts.expected() and shown != amounts.agreed() and not adds_elsewhere(amounts)
+}
+
+// Says whether a list only has amounts that were to be added at another place in it. Their
+// corrections stay open, and so answer for them.
+fn adds_elsewhere(amounts: TrackedText) -> Bool {
+  var awaited = List<Token>(), others = List<Token>()
+  for piece in amounts.pieces {
+    match piece.active_mark() {
+      some(mark) if mark.wanted.size > mark.original.size and piece.shown != mark.wanted =>
+        awaited += mark.wanted
+      else => others += piece.as_expected()
+    }
+  }
+
+  var found = 0, rest = List<Text>()
+  for amount in amounts.text() {
+    if others.get(found) == amount { found += 1 } else { rest.push(amount.text) }
+  }
+
+  not awaited.is_empty() and found == others.size and tokens.has_amounts(awaited, rest)
 }
 
 // Each kind is agreed by itself, so their order comes from a text that has as many of each.
@@ -54,9 +75,6 @@ fn agreed_figures(edition: Edition) -> List<Token> {
   )
 }
 
-// A stretch that differs, as a range in each of the two texts.
-data Hunk { old_start: Int, old_end: Int, new_start: Int, new_end: Int }
-
 fn wording_changes(edition: Edition) -> List<Change> {
   // A number and its unit may be expected by different pieces.
   expected = tokens.with_figures(edition.wording.expected())
@@ -66,7 +84,7 @@ fn wording_changes(edition: Edition) -> List<Change> {
   // A figure may become one of another kind with no change of wording, but not change places.
   sees_kinds = (figures.has_kinds_of(expected, shown) or figures.has_kinds_of(shown, expected))
     and not edition.measures.any(tracked => tracked.pieces.any(is_resized_on_request))
-  hunks(expected, shown, sees_kinds).filter_map(hunk => {
+  hunks.between(expected, shown, sees_kinds, allowances.of(edition, expected)).filter_map(hunk => {
     removed = tokens.join(expected[hunk.old_start..hunk.old_end])
     added = tokens.join(shown[hunk.new_start..hunk.new_end])
 
@@ -110,36 +128,4 @@ fn as_quotes(words: [Token], edition: Edition) -> List<Text> {
 
 fn was_said(quote: Str, edition: Edition) -> Bool {
   edition.versions.any(version => version.appearance is some(shown) and shown.text.contains(quote))
-}
-
-// Differences with no whole word between them make one hunk.
-fn hunks(before: [Token], after: [Token], sees_kinds: Bool) -> List<Hunk> {
-  var found = List<Hunk>(), old_at = 0, new_at = 0, is_joined = false, is_other_figure = false
-  for step in diff.items(keys(before, sees_kinds), keys(after, sees_kinds)) {
-    old_end = if step is :added(_) { old_at } else { old_at + 1 }
-    new_end = if step is :removed(_) { new_at } else { new_at + 1 }
-    token = if step is :added(_) { after[new_at] } else { before[old_at] }
-    if step is :same(_, _) { is_other_figure = token.figure != after[new_at].figure }
-    if step is :same(_, _) and not tokens.is_respelled(token, after[new_at]) {
-      if token.is_word() { is_joined = false }
-    } else if is_other_figure and token.figure?.part == :space {
-      // Another figure may be spaced in another way.
-    } else if is_joined {
-      found[found.size - 1] = Hunk { ..found[found.size - 1], old_end, new_end }
-    } else {
-      found.push(Hunk { old_start: old_at, old_end, new_start: new_at, new_end })
-      is_joined = true
-    }
-
-    old_at = old_end
-    new_at = new_end
-  }
-
-  found
-}
-
-fn keys(text: [Token], sees_kinds: Bool) -> List<(Text?, Measure?)> {
-  text.map(
-    token => (tokens.wording_key(token), if sees_kinds { token.figure?.measure } else { none })
-  )
 }

@@ -100,6 +100,8 @@ fn Offer.listed(self, language: Language) -> List<Change> {
   unrequested(@leaflet.product("box").edition(language))
 }
 
+fn Offer.is_closed(self) -> Bool { not @leaflet.corrections.any(each => each.is_open()) }
+
 fn Offer.expect_clean(self) {
   for language in Language.all { expect @listed(language) == [] }
 }
@@ -137,8 +139,11 @@ test "nor is it when a proof has a wrong amount, or goes back to the old text" (
   var offer = Offer(first)
   offer.toggle(amount, spots)
   right = offer.draft
-  var wrong = right
-  if edit wrong[Int(amount)] is some(entry) { entry.is_changed = true }
+
+  // A wrong amount is only the correction's if it's where the right one would close it.
+  var trial = copy offer, wrong = right
+  trial.send()
+  if edit wrong[Int(amount)] is some(entry) { entry.is_changed = trial.is_closed() }
   for entries in [wrong, right, first] {
     offer.draft = entries
     offer.send()
@@ -172,12 +177,16 @@ test "any other change beside them is listed" (
   gap = gaps[Int(at) % gaps.size]
   texts[1] = "{tokens.join(french[..gap])} {slip.text}{tokens.join(french[gap..])}"
   offer.send_texts(texts)
-  if offer.listed(:fr).any(change => change is :wording(_, to) and to.contains(slip.text)) {
+  quotes =
+    offer.listed(:fr).filter_map(change => if change is :wording(_, to) { copy to } else { none })
+  if slip is :word | :comma | :dash | :space {
+    expect quotes.any(quote => quote.contains(" {slip.text}"))
     return
   }
 
-  // An amount in the very place of a deleted one changes no wording, so another line names it.
-  expect slip is :figure | :weight | :price
+  // Of two amounts side by side, either may be quoted. One in the very place of a deleted one
+  // changes no wording, so another line names it.
+  if not quotes.is_empty() { return }
   expect offer.leaflet.corrections.any(each => each.kind is :price(_, []) | :figure(_, []))
   expect checklist.lines(offer.leaflet, none).any(line => {
     line.contains(slip.text) and (line.contains("FR, not requested") or line.contains("[ ] #"))
@@ -205,7 +214,7 @@ test "so is a move of an amount that was added, once it's approved" (
   offer.toggle(amount, [spot; 3])
   offer.send()
   offer.approve()
-  if offer.leaflet.corrections.any(correction => correction.is_open()) { return }
+  if not offer.is_closed() { return }
   edit entry = offer.draft[Int(amount)] else return
   entry.spots[1].is_before = not spot.is_before
   offer.send()

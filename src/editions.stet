@@ -65,6 +65,19 @@ pub fn Edition.new() -> Edition { Edition {} }
 
 pub fn Edition.text(self) -> Text? { @appearance?.text }
 
+// What the proofs have shown since the last approval, or since the box first came.
+pub fn Edition.texts_since_approval(self) -> List<Text> {
+  first = match @approval {
+    :not_yet => 1
+    :lost(round) => round
+    :given => return []
+  }
+
+  @versions
+    .filter(version => version.round >= first)
+    .filter_map(version => version.appearance?.text)
+}
+
 // All of the text's figures, in its order.
 pub fn Edition.figures(self) -> List<Token> {
   @wording.pieces.flat_map(piece => tokens.figures_in(piece.shown))

@@ -1370,6 +1370,84 @@ test "a figure that was asked for isn't listed, unless that's withdrawn" with sc
   })
 }
 
+// Files rows about a box that has one text in all editions. Returns what's listed of the French
+// one, once a proof has changed just that.
+fn listed_in_french(first: Str, rows: Str, french: Str) -> List<Text> {
+  var listed = List<Text>()
+  with_offer("\"{first}\"", "\"{first}\"", "\"{first}\"", () => {
+    _ = output(request(rows))
+    prove_offer("\"{first}\"", "\"{french}\"", "\"{first}\"")
+    listed = unrequested_on(1).map(item => copy item.trim_prefix("FR: "))
+  })
+
+  listed
+}
+
+test "only a requested amount and its one space may be added" with scenarios {
+  cases: List<(Text, List<Text>)> = [
+    ("1 kg Riz 3.20", []),
+    ("Riz 1 kg\n3.20", []),
+    ("Riz 1 kg 3.20 net", [`"3.20" → "3.20 net"`]),
+    ("Riz, 1 kg 3.20", [`"Riz 3.20" → "Riz, 1 kg 3.20"`]),
+    ("Riz 1 kg  3.20", [`"Riz 3.20" → "Riz 1 kg  3.20"`]),
+    ("Riz1 kg 3.20", [`"Riz 3.20" → "Riz1 kg 3.20"`]),
+    ("Riz\n1 kg\n3.20", [`"Riz 3.20" → "Riz⏎1 kg⏎3.20"`]),
+    ("Riz 1 kg 3,20", [`"Riz 3.20" → "Riz 1 kg 3,20"`]),
+    ("1 kg Riz 3.20 1 kg", [`"3.20" → "3.20 1 kg"`]),
+    ("2 kg Riz 3.20 1 kg", [`"Riz" → "2 kg Riz"`]),
+    ("Riz 1 l 3.20", ["figures none → 1000 ml", `"Riz 3.20" → "Riz 1 l 3.20"`]),
+  ]
+
+  (french, listed) = cases[each(0..cases.size)]
+  expect listed_in_french("Riz 3.20", "offer;de;Riz;Riz 1 kg", french) == listed
+}
+
+test "only a requested amount and its one space may be deleted" with scenarios {
+  cases: List<(Text, List<Text>)> = [
+    ("4.95 Thé vert", []),
+    ("4.95 Thé\nvert", []),
+    ("4.95 Thévert", [`"4.95 Thé 4.95⏎vert" → "4.95 Thévert"`]),
+    ("4.95 Thé \nvert", [`"Thé 4.95⏎vert" → "Thé ⏎vert"`]),
+    ("4.95 Thé", [`"Thé 4.95⏎vert" → "Thé"`]),
+    ("Thé 4.95\nvert", [`"4.95 Thé" → "Thé"`]),
+  ]
+
+  (french, listed) = cases[each(0..cases.size)]
+  expect listed_in_french("4.95 Thé 4.95\nvert", "offer;de;Thé 4.95;Thé", french) == listed
+}
+
+test "an amount that's added on the wrong side of another stays open, and isn't listed"
+    with scenarios {
+  with_offer("Reis 3.20", "Riz 3.20", "Riso 3.20", () => {
+    _ = output(request("offer;de;3.20;3.20 4.50"))
+    prove_offer("Reis 3.20 4.50", "4.50 Riz 3.20", "4.80 Riso 3.20")
+    expect statuses() == ["applied", "applied in only some languages"]
+    expect unrequested_on(1) == ["IT: prices 3.20 → 4.80 3.20", `IT: "Riso" → "4.80 Riso"`]
+  })
+}
+
+test "an amount may be added where the box has an equal one, or has lost one" with scenarios {
+  with_offer("Reis 1 kg rot", "Riz 1 kg rouge", "Riso 1 kg rosso", () => {
+    is_lost = each(false, true)
+    if is_lost { prove_offer("Reis rot", "Riz rouge", "Riso rosso") }
+    _ = output(request("offer;de;rot;rot 1 kg"))
+    kept = if is_lost { "" } else { " 1 kg" }
+    prove_offer("Reis{kept} rot 1 kg", "1 kg Riz{kept} rouge", "Riso{kept} rosso 1 kg")
+    expect statuses() == ["applied", "applied"] and unrequested_on(1) == []
+  })
+}
+
+test "a later correction doesn't excuse an amount that was added unasked" with scenarios {
+  with_offer("Reis", "Riz", "Riso", () => {
+    prove_offer("Reis", "Riz 1 kg", "Riso")
+    for (from, to) in [("1 kg", "2 kg"), ("2 kg", "3 kg")] {
+      _ = output(request("offer;fr;{from};{to}"))
+      prove_offer("Reis {to}", "Riz {to}", "Riso {to}")
+      expect unrequested_on(1).filter(item => item.starts_with("FR")).size == 1
+    }
+  })
+}
+
 test "corrected words stay corrected when a figure among them changes" with scenarios {
   with_offer("Aepfel 1 kg rot", "1 kg", "1 kg", () => {
     _ = output(request("offer;de;Aepfel 1 kg rot;Äpfel 500 g grün"))

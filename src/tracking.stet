@@ -36,13 +36,19 @@ pub fn Layer.has_amount(self, token: Token) -> Bool {
   }
 }
 
-// Returns the stretch of a text that holds its amounts start..end, counting only those.
-pub fn Layer.among(self, text: [Token], start: Size, end: Size) -> [Token] {
+// Where each of its amounts begins in a text.
+pub fn Layer.positions_in(self, text: [Token]) -> List<Size> {
   var positions = List<Size>()
   for at, token in text {
     if @has_amount(token) { positions.push(at) }
   }
 
+  positions
+}
+
+// Returns the stretch of a text that holds its amounts start..end, counting only those.
+pub fn Layer.among(self, text: [Token], start: Size, end: Size) -> [Token] {
+  positions = @positions_in(text)
   if start == end { text[..0] } else { text[positions[start]..positions[end - 1] + 1] }
 }
 
@@ -134,7 +140,7 @@ pub fn Piece.active_mark(self) -> read Mark? {
 fn Piece.is_lookout(self) -> Bool { @mark is some(mark) and mark.duty is not :active }
 
 // A lookout only counts as one of its correction's places while it shows an error.
-fn Piece.counts(self) -> Bool { not @is_lookout() or @reading() == :reverted }
+pub fn Piece.counts(self) -> Bool { not @is_lookout() or @reading() == :reverted }
 
 pub fn TrackedText.text(self) -> List<Token> { @pieces.flat_map(piece => piece.shown) }
 
@@ -358,7 +364,7 @@ fn Piece.with_lost_space(self) -> List<Token>? {
 }
 
 // All that its place is known to say, beginning with what's wanted.
-fn Mark.readings(self) -> List<List<Token>> {
+pub fn Mark.readings(self) -> List<List<Token>> {
   var readings: List<List<Token>> = [@wanted, @original]
   if @accepted is some(accepted) { readings.push(accepted) }
   if @without_space() is some(words) { readings.push(words) }

@@ -1,0 +1,96 @@
+// Works out which amounts may come into an edition's wording, or go from it, on request.
+//
+// Only the reviewer's edition has a correction of wording for that. The others just have a place in
+// their list of amounts, which doesn't say where in the text an amount is to stand.
+import ./alignment { Pattern }
+import ./editions { Edition }
+import ./tokens { Token }
+import ./tracking { Layer, Piece, TrackedText }
+
+pub type Direction = comes | goes
+
+// Up to `count` of the amounts that begin at these positions may come or go. Those that come are in
+// the latest text, and those that go are in the expected one.
+pub data Allowance { direction: Direction, positions: Set<Size>, count: Int }
+
+pub fn of(edition: Edition, expected: [Token]) -> List<Allowance> {
+  in_list(edition.prices, edition, expected)
+    + edition.measures.flat_map(tracked => in_list(tracked, edition, expected))
+}
+
+fn in_list(tracked: TrackedText, edition: Edition, expected: [Token]) -> List<Allowance> {
+  if tracked.pieces.all(piece => sizes_at(piece) is none) { return [] }
+  layer = tracked.layer
+  parts = alignment.cut(layer.of(expected), tracked.pieces.map(pattern))
+  was_at = layer.positions_in(expected)
+  now_at = layer.positions_in(edition.wording.text())
+  shown = tracked.text()
+  agreed = layer.of(edition.wording.agreed())
+  proofs = edition.texts_since_approval().map(text => layer.of(tokens.split(text)))
+  var found = List<Allowance>(), end = 0
+  for index, piece in tracked.pieces {
+    had = parts[index].size
+    end += had
+    Sizes { fewest, most } = sizes_at(piece) else continue
+    amounts = amounts_at(piece)
+
+    // An amount that a proof has lacked may be put back anywhere.
+    lacked = if is_overfull(piece) { 0 } else { min(had, most_lacked(amounts, agreed, proofs)) }
+    coming = List.filled_by(shown.size, at => at).filter(at => amounts.has(shown[at]))
+    found.push(Allowance {
+      direction: :comes,
+      positions: Set.of(coming.map(at => now_at[at])),
+      count: most - had + lacked,
+    })
+
+    found.push(Allowance {
+      direction: :goes,
+      positions: Set.of(was_at[end - had..end]),
+      count: max(had - fewest, lacked),
+    })
+  }
+
+  found.filter(allowance => allowance.count > 0)
+}
+
+// Returns how many fewer of these amounts any proof has had than were agreed.
+fn most_lacked(amounts: [Token], agreed: [Token], proofs: [List<Token>]) -> Int {
+  counts = ([copy agreed] + proofs).map(listed => listed.count(amount => amounts.has(amount)))
+  counts[0] - (counts.min() else counts[0])
+}
+
+// The wording may be behind a list, since it knows nothing of superseded corrections of amounts, or
+// ahead of it, where it has a correction of its own.
+fn pattern(piece: Piece) -> Pattern {
+  mark = piece.mark
+    else return Pattern { readings: [piece.expected], role: :plain, comparison: :exact }
+  Pattern { readings: [piece.expected] + mark.readings(), role: :greedy, comparison: :exact }
+}
+
+// How many amounts a place may have.
+data Sizes { fewest: Int, most: Int }
+
+// It may have as many as were requested, or as many as its correction's own line reports. Returns
+// none unless that correction, or one that it superseded, adds or deletes some there.
+fn sizes_at(piece: Piece) -> Sizes? {
+  mark = try piece.mark
+  known = mark.readings().map(reading => reading.size)
+  (low, high) = (try known.min(), try known.max())
+  if low == high { return none }
+  wanted = mark.wanted.size
+  reported = if piece.counts() { piece.shown.size.clamp(low, high) } else { wanted }
+
+  // These came or went before anything was asked of the place.
+  unasked = piece.expected.size - piece.expected.size.clamp(low, high)
+  Sizes { fewest: min(wanted, reported) + unasked, most: max(wanted, reported) + unasked }
+}
+
+// A wrong amount may stand for the right one, but not beside it.
+fn amounts_at(piece: Piece) -> List<Token> {
+  known = (piece.mark?.readings() else []).flat_map(reading => reading)
+  if is_overfull(piece) { known } else { known + piece.shown }
+}
+
+fn is_overfull(piece: Piece) -> Bool {
+  piece.mark is some(mark) and mark.readings().all(reading => reading.size < piece.shown.size)
+}
