@@ -94,3 +94,50 @@ fn amounts_at(piece: Piece) -> List<Token> {
 fn is_overfull(piece: Piece) -> Bool {
   piece.mark is some(mark) and mark.readings().all(reading => reading.size < piece.shown.size)
 }
+
+// An edition's own row takes the space on one side of an amount, but the one on the other side may
+// as well come or go with it. Returns the expected wording, with the space that has stayed.
+pub fn with_kept_spaces(wording: TrackedText) -> List<Token> {
+  agreed = wording.agreed()
+  shown = wording.text()
+  var text = List<Token>(), was_at = 0, now_at = 0
+  for index, piece in wording.pieces {
+    var part = piece.as_expected()
+    if not piece.is_excused() and not part.is_empty() and not piece.shown.is_empty() {
+      for (neighbor, was, now) in [
+        (index - 1, 0, 0),
+        (index + 1, part.size - 1, piece.shown.size - 1),
+      ] {
+        if wording.pieces.get(neighbor)?.is_excused() == true
+            and has_stayed(agreed, was_at + was, shown, now_at + now) {
+          part[was] = piece.shown[now]
+        }
+      }
+    }
+
+    text += part
+    was_at += piece.expected.size
+    now_at += piece.shown.size
+  }
+
+  text
+}
+
+// Says whether two spaces differ only because amounts have come or gone around them.
+fn has_stayed(agreed: [Token], was_at: Int, shown: [Token], now_at: Int) -> Bool {
+  if not agreed[was_at].is_space() or not shown[now_at].is_space() { return false }
+  was = spaces_around(agreed, was_at)
+  now = spaces_around(shown, now_at)
+  was.size != now.size and (tokens.besides(was, now) else tokens.besides(now, was)) is not none
+}
+
+// The spaces between the nearest words on either side that aren't amounts.
+fn spaces_around(text: [Token], at: Int) -> List<Token> {
+  start = text[..at].find_last_where(is_wording).map(last => last + 1) else 0
+  end = text[at..].find_where(is_wording).map(next => at + next) else text.size
+  text[start..end].filter(token => token.figure is none and token.price is none)
+}
+
+fn is_wording(token: Token) -> Bool {
+  not token.is_space() and token.figure is none and token.price is none
+}

@@ -52,12 +52,8 @@ fn adds_elsewhere(amounts: TrackedText) -> Bool {
     }
   }
 
-  var found = 0, rest = List<Text>()
-  for amount in amounts.text() {
-    if others.get(found) == amount { found += 1 } else { rest.push(amount.text) }
-  }
-
-  not awaited.is_empty() and found == others.size and tokens.has_amounts(awaited, rest)
+  added = tokens.besides(amounts.text(), others) else return false
+  not awaited.is_empty() and tokens.has_amounts(awaited, tokens.texts_in(added))
 }
 
 // Each kind is agreed by itself, so their order comes from a text that has as many of each.
@@ -77,7 +73,7 @@ fn agreed_figures(edition: Edition) -> List<Token> {
 
 fn wording_changes(edition: Edition) -> List<Change> {
   // A number and its unit may be expected by different pieces.
-  expected = tokens.with_figures(edition.wording.expected())
+  expected = tokens.with_figures(allowances.with_kept_spaces(edition.wording))
   agreed = edition.wording.agreed()
   shown = edition.wording.text()
 

@@ -1416,6 +1416,21 @@ test "only a requested amount and its one space may be deleted" with scenarios {
   expect listed_in_french("4.95 Thé 4.95\nvert", "offer;de;Thé 4.95;Thé", french) == listed
 }
 
+test "in the row's own edition too, the space may be on either side" with scenarios {
+  cases: List<(Text, Text, Text, Int)> = [
+    ("Riz 3.20", "Riz;Riz 1 kg", "Riz 1 kg\n3.20", 0),
+    ("Ris 3.20", "Ris;Riz 1 kg", "Riz 1 kg\n3.20", 0),
+    ("Riz 3.20", "Riz;Riz 1 kg", "Riz\n1 kg\n3.20", 1),
+    ("Riz 3.20", "Riz;Riz fin", "Riz fin\n3.20", 1),
+    ("Thé 20%\nvert", "20%;", "Thé vert", 0),
+    ("Thé 20% vert", "20%;", "Thé\nvert", 1),
+    ("Riz\n6 x\n1 kg fin", "1 kg;\noffer;fr;6 x;", "Riz fin", 0),
+  ]
+
+  (first, rows, french, count) = cases[each(0..cases.size)]
+  expect listed_in_french(first, "offer;fr;{rows}", french).size == count
+}
+
 test "an amount that's added on the wrong side of another stays open, and isn't listed"
     with scenarios {
   with_offer("Reis 3.20", "Riz 3.20", "Riso 3.20", () => {

@@ -122,6 +122,16 @@ pub fn has_amounts(listed: [Token], amounts: [Text]) -> Bool {
   })
 }
 
+// Returns what a list has besides `part`, or none unless it has all of that in order.
+pub fn besides(listed: [Token], part: [Token]) -> List<Token>? {
+  var found = 0, rest = List<Token>()
+  for token in listed {
+    if part.get(found) == token { found += 1 } else { rest.push(token) }
+  }
+
+  if found == part.size { rest } else { none }
+}
+
 // Joins the parts of each whole figure into one token.
 pub fn fused(text: [Token]) -> List<Token> {
   var joined = List<Token>(), number_at: Size? = none
