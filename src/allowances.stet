@@ -23,33 +23,35 @@ fn in_list(tracked: TrackedText, edition: Edition, expected: [Token]) -> List<Al
   layer = tracked.layer
   parts = alignment.cut(layer.of(expected), tracked.pieces.map(pattern))
   was_at = layer.positions_in(expected)
-  now_at = layer.positions_in(edition.wording.text())
   shown = tracked.text()
   agreed = layer.of(edition.wording.agreed())
   proofs = edition.texts_since_approval().map(text => layer.of(tokens.split(text)))
-  var found = List<Allowance>(), end = 0
+  has_surplus =
+    shown.size > tracked.pieces.sum(piece => sizes_at(piece)?.most else piece.expected.size)
+  var found = List<Allowance>(), due = Set<Token>(), due_count = 0, end = 0
   for index, piece in tracked.pieces {
     had = parts[index].size
     end += had
     Sizes { fewest, most } = sizes_at(piece) else continue
     amounts = amounts_at(piece)
 
-    // An amount that a proof has lacked may be put back anywhere.
-    lacked = if is_overfull(piece) { 0 } else { min(had, most_lacked(amounts, agreed, proofs)) }
-    coming = List.filled_by(shown.size, at => at).filter(at => amounts.has(shown[at]))
-    found.push(Allowance {
-      direction: :comes,
-      positions: Set.of(coming.map(at => now_at[at])),
-      count: most - had + lacked,
-    })
-
-    found.push(Allowance {
-      direction: :goes,
-      positions: Set.of(was_at[end - had..end]),
-      count: max(had - fewest, lacked),
-    })
+    // An amount that a proof has lacked may be put back anywhere, but only once.
+    lacked = if has_surplus { 0 } else { min(had, most_lacked(amounts, agreed, proofs)) }
+    positions = Set.of(was_at[end - had..end])
+    found.push(Allowance { direction: :goes, positions, count: max(had - fewest, lacked) })
+    if most > had - lacked {
+      due.extend(amounts)
+      due_count += most - (had - lacked)
+    }
   }
 
+  // One that comes is known by its value alone, since it may stand on either side of the others.
+  var positions = Set<Size>()
+  for index, at in layer.positions_in(edition.wording.text()) {
+    if due.has(shown[index]) { _ = positions.add(at) }
+  }
+
+  found.push(Allowance { direction: :comes, positions, count: due_count })
   found.filter(allowance => allowance.count > 0)
 }
 
@@ -87,12 +89,9 @@ fn sizes_at(piece: Piece) -> Sizes? {
 
 // A wrong amount may stand for the right one, but not beside it.
 fn amounts_at(piece: Piece) -> List<Token> {
-  known = (piece.mark?.readings() else []).flat_map(reading => reading)
-  if is_overfull(piece) { known } else { known + piece.shown }
-}
-
-fn is_overfull(piece: Piece) -> Bool {
-  piece.mark is some(mark) and mark.readings().all(reading => reading.size < piece.shown.size)
+  readings = piece.mark?.readings() else []
+  known = readings.flat_map(reading => reading)
+  if readings.all(reading => reading.size < piece.shown.size) { known } else { known + piece.shown }
 }
 
 // An edition's own row takes the space on one side of an amount, but the one on the other side may

@@ -123,11 +123,31 @@ test "nothing is listed while the proofs add and delete just what was requested"
   first: Entries,
   steps: List<Step>,
 ) {
+  expect_clean_steps(first, steps)
+}
+
+fn expect_clean_steps(first: Entries, steps: [Step]) {
   var offer = Offer(first)
   for step in steps + [Step.send] {
     offer.take_step(step)
     offer.expect_clean()
   }
+}
+
+fn after_word(word: Word, space: Space) -> [Spot; 3] { [Spot { word, is_before: false, space }; 3] }
+
+test "nor is a price that comes back beside the one that was added in its place" {
+  spots = after_word(0, :plain)
+  expect_clean_steps(
+    [none, none, none, Entry { spots: after_word(0, :fixed) }, none, none],
+    [
+      :toggle(:price, spots),
+      :send,
+      :toggle(:former, spots),
+      :send,
+      :toggle(:price, [after_word(1, :plain)[0], spots[1], spots[2]]),
+    ],
+  )
 }
 
 test "nor is it when a proof has a wrong amount, or goes back to the old text" (
