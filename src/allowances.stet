@@ -24,7 +24,6 @@ fn in_list(tracked: TrackedText, edition: Edition, expected: [Token]) -> List<Al
   parts = alignment.cut(layer.of(expected), tracked.pieces.map(pattern))
   was_at = layer.positions_in(expected)
   shown = tracked.text()
-  agreed = layer.of(edition.wording.agreed())
   proofs = edition.texts_since_approval().map(text => layer.of(tokens.split(text)))
   has_surplus =
     shown.size > tracked.pieces.sum(piece => sizes_at(piece)?.most else piece.expected.size)
@@ -36,7 +35,7 @@ fn in_list(tracked: TrackedText, edition: Edition, expected: [Token]) -> List<Al
     amounts = amounts_at(piece)
 
     // An amount that a proof has lacked may be put back anywhere, but only once.
-    lacked = if has_surplus { 0 } else { min(had, most_lacked(amounts, agreed, proofs)) }
+    lacked = if has_surplus { 0 } else { min(had, most_lacked(amounts, proofs)) }
     positions = Set.of(was_at[end - had..end])
     found.push(Allowance { direction: :goes, positions, count: max(had - fewest, lacked) })
     if most > had - lacked {
@@ -55,9 +54,9 @@ fn in_list(tracked: TrackedText, edition: Edition, expected: [Token]) -> List<Al
   found.filter(allowance => allowance.count > 0)
 }
 
-// Returns how many fewer of these amounts any proof has had than were agreed.
-fn most_lacked(amounts: [Token], agreed: [Token], proofs: [List<Token>]) -> Int {
-  counts = ([copy agreed] + proofs).map(listed => listed.count(amount => amounts.has(amount)))
+// Returns how many fewer of these amounts any proof has had than the first.
+fn most_lacked(amounts: [Token], proofs: [List<Token>]) -> Int {
+  counts = proofs.map(listed => listed.count(amount => amounts.has(amount)))
   counts[0] - (counts.min() else counts[0])
 }
 

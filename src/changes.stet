@@ -32,7 +32,15 @@ pub fn unrequested(edition: Edition) -> List<Change> {
     )
   }
 
-  changes + wording_changes(edition)
+  if only_has_requested_amounts(edition) { changes } else { changes + wording_changes(edition) }
+}
+
+// This goes by a text that a proof really had. Where an edition's own rows add and delete amounts
+// side by side, the spaces that they expect between them may be in none.
+fn only_has_requested_amounts(edition: Edition) -> Bool {
+  approved = tokens.split(edition.texts_since_approval()[0])
+  allowed = allowances.of(edition, approved)
+  not allowed.is_empty() and hunks.are_alike(approved, edition.wording.text(), allowed)
 }
 
 fn has_changed(amounts: TrackedText) -> Bool {

@@ -150,6 +150,14 @@ test "nor is a price that comes back beside the one that was added in its place"
   )
 }
 
+test "nor is a space that's left between amounts which were deleted in turn" {
+  spots = after_word(2, :fixed)
+  expect_clean_steps(
+    [Entry { spots }, Entry { spots }, Entry { spots }, none, none, none],
+    [:toggle(:count, spots), :send, :toggle(:weight, spots), :toggle(:portion, spots)],
+  )
+}
+
 test "nor is it when a proof has a wrong amount, or goes back to the old text" (
   first: Entries,
   amount: Amount,

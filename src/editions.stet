@@ -65,17 +65,16 @@ pub fn Edition.new() -> Edition { Edition {} }
 
 pub fn Edition.text(self) -> Text? { @appearance?.text }
 
-// What the proofs have shown since the last approval, or since the box first came.
+// The first or the last approved text, and each one that a proof has shown since.
 pub fn Edition.texts_since_approval(self) -> List<Text> {
+  shown = @versions.filter(version => version.appearance is not none)
   first = match @approval {
-    :not_yet => 1
-    :lost(round) => round
-    :given => return []
+    :not_yet => 0
+    :lost(round) => shown.find_last_where(version => version.round < round) else 0
+    :given => max(shown.size - 1, 0)
   }
 
-  @versions
-    .filter(version => version.round >= first)
-    .filter_map(version => version.appearance?.text)
+  shown[first..].filter_map(version => version.appearance?.text)
 }
 
 // All of the text's figures, in its order.

@@ -23,9 +23,8 @@ pub fn between(
 ) -> List<Hunk> {
   (found, path) = compare(before, after, sees_kinds)
   if allowed.is_empty() or found.is_empty() { return found }
-  walk = Walk { before, after, allowed, path: Set.of(path) }
-  counts = allowed.map(allowance => allowance.count)
-  var route = walk.furthest(Route { at: Point { old_at: 0, new_at: 0 }, counts })
+  walk = Walk { before, after, sees_kinds, allowed, path: Set.of(path) }
+  var route = walk.furthest(walk.start())
   var kept = List<Hunk>()
   for hunk in found {
     if hunk.old_end <= route.at.old_at and hunk.new_end <= route.at.new_at { continue }
@@ -35,6 +34,13 @@ pub fn between(
   }
 
   kept
+}
+
+// Says whether the texts have the same wording, but for amounts that are allowed to come and go.
+pub fn are_alike(before: [Token], after: [Token], allowed: [Allowance]) -> Bool {
+  end = Point { old_at: before.size, new_at: after.size }
+  walk = Walk { before, after, sees_kinds: true, allowed, path: Set.of([end]) }
+  walk.furthest(walk.start()).at == end
 }
 
 // Returns all hunks, and the point after each of the diff's steps. Differences with no whole word
@@ -72,10 +78,20 @@ fn keys(text: [Token], sees_kinds: Bool) -> List<(Text?, Measure?)> {
   )
 }
 
-data Walk { before: [Token], after: [Token], allowed: [Allowance], path: Set<Point> }
+data Walk {
+  before: [Token],
+  after: [Token],
+  sees_kinds: Bool,
+  allowed: [Allowance],
+  path: Set<Point>,
+}
 
 // How far a walk has come, and what's left of each allowance.
 data Route { at: Point, counts: List<Int> }
+
+fn Walk.start(self) -> Route {
+  Route { at: Point { old_at: 0, new_at: 0 }, counts: @allowed.map(allowance => allowance.count) }
+}
 
 // Returns the last point on the diff's path that can be reached, by leaving out the fewest amounts.
 fn Walk.furthest(self, start: Route) -> Route {
@@ -99,6 +115,7 @@ fn Walk.past_match(self, at: Point) -> Point? {
   was = try @before.get(at.old_at)
   now = try @after.get(at.new_at)
   if was.figure is some(ours) and now.figure is some(theirs) and ours.part == theirs.part {
+    if @sees_kinds and ours.measure != theirs.measure { return none }
     next = Point { old_at: unit_end(@before, at.old_at), new_at: unit_end(@after, at.new_at) }
     is_respelled =
       ours == theirs and @before[at.old_at..next.old_at] != @after[at.new_at..next.new_at]

@@ -1425,10 +1425,20 @@ test "in the row's own edition too, the space may be on either side" with scenar
     ("Thé 20%\nvert", "20%;", "Thé vert", 0),
     ("Thé 20% vert", "20%;", "Thé\nvert", 1),
     ("Riz\n6 x\n1 kg fin", "1 kg;\noffer;fr;6 x;", "Riz fin", 0),
+    ("Riz\n6 x\n1 kg fin", "1 kg;\noffer;fr;6 x;\noffer;fr;Riz;Riz 20%", "Riz 20% fin", 0),
   ]
 
   (first, rows, french, count) = cases[each(0..cases.size)]
   expect listed_in_french(first, "offer;fr;{rows}", french).size == count
+}
+
+test "that space stays out of the list once the row is superseded" with scenarios {
+  with_offer("Reis 3.20", "Riz 3.20", "Riso 3.20", () => {
+    _ = output(request("offer;de;Reis;Reis 1000 g"))
+    prove_offer("\"Reis 1000 g\n3.20\"", "Riz 1 kg 3.20", "Riso 1 kg 3.20")
+    _ = output(request("offer;de;1000 g;1 kg"))
+    expect statuses()[0] == "superseded" and unrequested_on(1) == []
+  })
 }
 
 test "an amount that's added on the wrong side of another stays open, and isn't listed"
