@@ -27,6 +27,7 @@ fn in_list(tracked: TrackedText, edition: Edition, expected: [Token]) -> List<Al
   proofs = edition.texts_since_approval().map(text => layer.of(tokens.split(text)))
   has_surplus =
     shown.size > tracked.pieces.sum(piece => sizes_at(piece)?.most else piece.expected.size)
+  has_deleted = tracked.has_deleted_since(edition.approved_version())
   var found = List<Allowance>(), due = Set<Token>(), due_count = 0, end = 0
   for index, piece in tracked.pieces {
     had = parts[index].size
@@ -34,8 +35,10 @@ fn in_list(tracked: TrackedText, edition: Edition, expected: [Token]) -> List<Al
     Sizes { fewest, most } = sizes_at(piece) else continue
     amounts = amounts_at(piece)
 
-    // An amount that a proof has lacked may be put back anywhere, but only once.
-    lacked = if has_surplus { 0 } else { min(had, most_lacked(amounts, proofs)) }
+    // An amount that a proof has lacked may be put back anywhere, but only once. One whose value
+    // has just changed leaves its place as full as it was.
+    is_free = not has_surplus and (has_deleted or was_lacked(amounts + parts[index], proofs))
+    lacked = if is_free { parts[index].count(amount => was_lacked([amount], proofs)) } else { 0 }
     positions = Set.of(was_at[end - had..end])
     found.push(Allowance { direction: :goes, positions, count: max(had - fewest, lacked) })
     if most > had - lacked {
@@ -54,10 +57,10 @@ fn in_list(tracked: TrackedText, edition: Edition, expected: [Token]) -> List<Al
   found.filter(allowance => allowance.count > 0)
 }
 
-// Returns how many fewer of these amounts any proof has had than the first.
-fn most_lacked(amounts: [Token], proofs: [List<Token>]) -> Int {
+// Says whether a later proof has had fewer of these amounts than the first.
+fn was_lacked(amounts: [Token], proofs: [List<Token>]) -> Bool {
   counts = proofs.map(listed => listed.count(amount => amounts.has(amount)))
-  counts[0] - (counts.min() else counts[0])
+  counts.any(count => count < counts[0])
 }
 
 // The wording may be behind a list, since it knows nothing of superseded corrections of amounts, or

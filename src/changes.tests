@@ -158,6 +158,29 @@ test "nor is a space that's left between amounts which were deleted in turn" {
   )
 }
 
+test "nor are two weights that are deleted, and then added again in another order" {
+  spots = after_word(0, :plain)
+  in_front = [Spot { word: 0, is_before: true, space: :plain }, spots[1], after_word(0, :line)[2]]
+  deleted: List<Step> = [:toggle(:portion, spots), :send, :toggle(:weight, spots)]
+  added: List<Step> = [:toggle(:portion, in_front), :send, :toggle(:weight, spots)]
+  expect_clean_steps([none, Entry { spots }, Entry { spots }, none, none, none], deleted + added)
+}
+
+test "nor is a weight that comes back elsewhere, after another was added as it went" {
+  spots = after_word(0, :plain)
+  in_front = [spots[0], spots[1], Spot { word: 0, is_before: true, space: :plain }]
+  added: List<Step> = [
+    :toggle(:weight, spots),
+    :send,
+    :toggle(:weight, spots),
+    :toggle(:portion, spots),
+    :send,
+    :approve,
+  ]
+  exchanged: List<Step> = [:toggle(:weight, after_word(1, :plain)), :toggle(:portion, spots), :send]
+  expect_clean_steps([none; 6], added + exchanged + [Step.toggle(:portion, in_front)])
+}
+
 test "nor is it when a proof has a wrong amount, or goes back to the old text" (
   first: Entries,
   amount: Amount,

@@ -65,16 +65,20 @@ pub fn Edition.new() -> Edition { Edition {} }
 
 pub fn Edition.text(self) -> Text? { @appearance?.text }
 
-// The first or the last approved text, and each one that a proof has shown since.
-pub fn Edition.texts_since_approval(self) -> List<Text> {
-  shown = @versions.filter(version => version.appearance is not none)
-  first = match @approval {
-    :not_yet => 0
-    :lost(round) => shown.find_last_where(version => version.round < round) else 0
-    :given => max(shown.size - 1, 0)
-  }
+// Which of its versions has the first or the last approved text.
+pub fn Edition.approved_version(self) -> Size {
+  at = @versions.find_last_where(version => version.appearance is not none and match @approval {
+    :not_yet => false
+    :given => true
+    :lost(round) => version.round < round
+  })
 
-  shown[first..].filter_map(version => version.appearance?.text)
+  at else 0
+}
+
+// That text, and each one that a proof has shown since.
+pub fn Edition.texts_since_approval(self) -> List<Text> {
+  @versions[@approved_version()..].filter_map(version => version.appearance?.text)
 }
 
 // All of the text's figures, in its order.

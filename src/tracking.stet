@@ -459,6 +459,16 @@ pub fn TrackedText.supersede(edit self, number: Int) {
   }
 }
 
+// Says whether a superseded correction has deleted amounts, in this version or a later one.
+pub fn TrackedText.has_deleted_since(self, version: Size) -> Bool {
+  @replaced.any(pieces => pieces.any(piece => {
+    piece.mark is some(mark)
+      and mark.wanted.size < mark.original.size
+      and mark.site is some(site)
+      and site.version >= version
+  }))
+}
+
 // Makes lookouts of a closed correction's marks.
 pub fn TrackedText.only_watch(edit self, number: Int) {
   for edit piece in @pieces {
