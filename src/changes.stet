@@ -51,17 +51,25 @@ fn has_changed(amounts: TrackedText) -> Bool {
 // Says whether a list only has amounts that were to be added at another place in it. Their
 // corrections stay open, and so answer for them.
 fn adds_elsewhere(amounts: TrackedText) -> Bool {
-  var awaited = List<Token>(), others = List<Token>()
-  for piece in amounts.pieces {
-    match piece.active_mark() {
-      some(mark) if mark.wanted.size > mark.original.size and piece.shown != mark.wanted =>
-        awaited += mark.wanted
-      else => others += piece.as_expected()
-    }
-  }
+  awaited = amounts.pieces.filter(awaits_addition).flat_map(piece => piece.mark?.wanted else [])
+  others = amounts.pieces.filter(piece => not awaits_addition(piece))
 
-  added = tokens.besides(amounts.text(), others) else return false
-  not awaited.is_empty() and tokens.has_amounts(awaited, tokens.texts_in(added))
+  // Such an amount may have pushed the right one out of another correction's place.
+  lists = [
+    others.flat_map(piece => piece.as_expected()),
+    others.flat_map(piece => piece.active_mark()?.wanted else piece.expected),
+  ]
+
+  not awaited.is_empty() and lists.any(listed => {
+    tokens.besides(amounts.text(), listed) is some(added)
+      and tokens.has_amounts(awaited, tokens.texts_in(added))
+  })
+}
+
+fn awaits_addition(piece: Piece) -> Bool {
+  piece.active_mark() is some(mark)
+    and mark.wanted.size > mark.original.size
+    and piece.shown != mark.wanted
 }
 
 // Each kind is agreed by itself, so their order comes from a text that has as many of each.

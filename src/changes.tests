@@ -181,6 +181,15 @@ test "nor is a weight that comes back elsewhere, after another was added as it w
   expect_clean_steps([none; 6], added + exchanged + [Step.toggle(:portion, in_front)])
 }
 
+test "nor is a weight that's added on the wrong side of one which was corrected" {
+  (first, second) = (after_word(0, :plain), after_word(1, :plain))
+  come_and_gone: List<Step> = [:toggle(:portion, first), :send, :toggle(:portion, first), :send]
+  added: List<Step> = [:toggle(:weight, second), :send, :toggle(:portion, first), :send]
+  changed: List<Step> = [:change(:weight), :toggle(:portion, first), :send]
+  misplaced = Step.toggle(:portion, [first[0], first[1], second[2]])
+  expect_clean_steps([none; 6], come_and_gone + added + changed + [misplaced])
+}
+
 test "nor is it when a proof has a wrong amount, or goes back to the old text" (
   first: Entries,
   amount: Amount,
