@@ -67,11 +67,13 @@ pub fn Edition.text(self) -> Text? { @appearance?.text }
 
 // Which of its versions has the first or the last approved text.
 pub fn Edition.approved_version(self) -> Size {
-  at = @versions.find_last_where(version => version.appearance is not none and match @approval {
-    :not_yet => false
-    :given => true
-    :lost(round) => version.round < round
-  })
+  at = @versions.find_last_where(
+    version => version.appearance is not none and match @approval {
+      :not_yet => false
+      :given => true
+      :lost(round) => version.round < round
+    }
+  )
 
   at else 0
 }

@@ -1441,6 +1441,12 @@ test "that space stays out of the list once the row is superseded" with scenario
   })
 }
 
+test "figures that change places are listed, though another one is added" with scenarios {
+  row = "offer;{each("de", "fr")};Riz;6 x Riz"
+  expect listed_in_french("Riz 1 kg fin 20%", row, "6 x Riz 20% fin 1 kg")
+    == [`"Riz 1 kg fin" → "Riz 20% fin"`, `"fin 20%" → "fin 1 kg"`]
+}
+
 test "an amount that's added on the wrong side of another stays open, and isn't listed"
     with scenarios {
   with_offer("Reis 3.20", "Riz 3.20", "Riso 3.20", () => {
