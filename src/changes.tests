@@ -280,3 +280,24 @@ test "so is a move of an amount that was added, once it's approved" (
   offer.send()
   expect offer.listed(:fr) != []
 }
+
+test "so are two figures that change places, whatever else comes and goes" (
+  first: Entries,
+  spots: [[Spot; 3]; 2],
+  rows: List<(Amount, [Spot; 3])>,
+) {
+  if spots[0][1].word == spots[1][1].word { return }
+  (one, other) = (Int(Amount.count), Int(each(Amount.weight, Amount.discount)))
+  var entries = copy first
+  entries[one] = Entry { spots: spots[0] }
+  entries[other] = Entry { spots: spots[1] }
+  var offer = Offer(entries)
+  for (amount, places) in rows {
+    if Int(amount) != one and Int(amount) != other { offer.toggle(amount, places) }
+  }
+
+  offer.draft[one] = Entry { spots: [spots[0][0], spots[1][1], spots[0][2]] }
+  offer.draft[other] = Entry { spots: [spots[1][0], spots[0][1], spots[1][2]] }
+  offer.send()
+  expect offer.listed(:fr) != []
+}
