@@ -2,7 +2,7 @@
 import ./allowances
 import ./editions { Edition }
 import ./figures
-import ./hunks
+import ./hunks { Hunk }
 import ./tokens { Token }
 import ./tracking { Piece, TrackedText }
 
@@ -92,11 +92,7 @@ fn wording_changes(edition: Edition) -> List<Change> {
   expected = tokens.with_figures(allowances.with_kept_spaces(edition.wording))
   agreed = edition.wording.agreed()
   shown = edition.wording.text()
-
-  // A figure may become one of another kind with no change of wording, but not change places.
-  sees_kinds = (figures.has_kinds_of(expected, shown) or figures.has_kinds_of(shown, expected))
-    and not edition.measures.any(tracked => tracked.pieces.any(is_resized_on_request))
-  hunks.between(expected, shown, sees_kinds, allowances.of(edition, expected)).filter_map(hunk => {
+  unrequested_hunks(expected, shown, edition).filter_map(hunk => {
     removed = tokens.join(expected[hunk.old_start..hunk.old_end])
     added = tokens.join(shown[hunk.new_start..hunk.new_end])
 
@@ -109,6 +105,19 @@ fn wording_changes(edition: Edition) -> List<Change> {
     // What a correction's place lost may just have gone to the piece beside it.
     if tokens.join(from) == to { none } else { Change.wording(from: as_quotes(from, edition), to) }
   })
+}
+
+// A figure may become one of another kind with no change of wording, but not change places.
+fn unrequested_hunks(expected: [Token], shown: [Token], edition: Edition) -> List<Hunk> {
+  allowed = allowances.of(edition, expected)
+  sees_kinds = (figures.has_kinds_of(expected, shown) or figures.has_kinds_of(shown, expected))
+    and not edition.measures.any(tracked => tracked.pieces.any(is_resized_on_request))
+  found = hunks.between(expected, shown, sees_kinds, allowed)
+  if sees_kinds or edition.measures.any(has_changed) { return found }
+
+  // Any kind that has come or gone was requested, and so is allowed to. What's left has moved.
+  by_kind = hunks.between(expected, shown, sees_kinds: true, allowed: allowed)
+  if by_kind.size > found.size { by_kind } else { found }
 }
 
 fn is_resized_on_request(piece: Piece) -> Bool {
