@@ -116,8 +116,9 @@ fn unrequested_hunks(expected: [Token], shown: [Token], edition: Edition) -> Lis
   if sees_kinds or edition.measures.any(has_changed) { return found }
 
   // Any kind that has come or gone was requested, and so is allowed to. What's left has moved.
-  by_kind = hunks.between(expected, shown, sees_kinds: true, allowed: allowed)
-  if by_kind.size > found.size { by_kind } else { found }
+  moved = hunks.between(expected, shown, sees_kinds: true, allowed: allowed)
+    .filter(hunk => not found.any(other => other.touches(hunk)))
+  (found + moved).sorted_by(hunk => hunk.new_start)
 }
 
 fn is_resized_on_request(piece: Piece) -> Bool {

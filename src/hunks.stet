@@ -7,6 +7,11 @@ import ./tokens { Token }
 // A stretch that differs, as a range in each of the two texts.
 pub data Hunk { old_start: Int, old_end: Int, new_start: Int, new_end: Int }
 
+pub fn Hunk.touches(self, other: Hunk) -> Bool {
+  (@old_start <= other.old_end and other.old_start <= @old_end)
+    or (@new_start <= other.new_end and other.new_start <= @new_end)
+}
+
 // A position in each of the two texts.
 data Point { old_at: Int, new_at: Int }
 

@@ -1447,6 +1447,11 @@ test "figures that change places are listed, though another one is added" with s
     == [`"Riz 1 kg fin" → "Riz 20% fin"`, `"fin 20%" → "fin 1 kg"`]
 }
 
+test "a word that's lost between figures which change on request gets one line" with scenarios {
+  rows = "offer;de;6 x;1 kg\noffer;de;100 g;"
+  expect listed_in_french("Riz 6 x fin rouge 100 g", rows, "Riz 1 kg rouge").size == 1
+}
+
 test "an amount that's added on the wrong side of another stays open, and isn't listed"
     with scenarios {
   with_offer("Reis 3.20", "Riz 3.20", "Riso 3.20", () => {
