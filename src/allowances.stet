@@ -39,7 +39,7 @@ fn in_list(tracked: TrackedText, edition: Edition, expected: [Token]) -> List<Al
     // has just changed leaves its place as full as it was.
     is_free = not has_surplus and (has_deleted or was_lacked(amounts + parts[index], proofs))
     lacked = if is_free { parts[index].count(amount => was_lacked([amount], proofs)) } else { 0 }
-    positions = Set.of(was_at[end - had..end])
+    positions = with_twins(was_at[end - had..end], expected)
     found.push(Allowance { direction: :goes, positions, count: max(had - fewest, lacked) })
     if most > had - lacked {
       due.extend(amounts)
@@ -57,10 +57,30 @@ fn in_list(tracked: TrackedText, edition: Edition, expected: [Token]) -> List<Al
   found.filter(allowance => allowance.count > 0)
 }
 
-// Says whether a later proof has had fewer of these amounts than the first.
+// Says whether a proof has had fewer of these amounts than the one before it.
 fn was_lacked(amounts: [Token], proofs: [List<Token>]) -> Bool {
-  counts = proofs.map(listed => listed.count(amount => amounts.has(amount)))
-  counts.any(count => count < counts[0])
+  not proofs.map(listed => listed.count(amount => amounts.has(amount))).is_sorted()
+}
+
+// Adds the equal amounts that no word parts from these, since a row can't tell them apart.
+fn with_twins(positions: [Size], text: [Token]) -> Set<Size> {
+  var twins = Set<Size>()
+  for at in positions {
+    if twins.has(at) { continue }
+    start = text[..at].find_last_where(is_plain_word) else 0
+    end = text[at..].find_where(is_plain_word).map(next => at + next) else text.size
+    for other in start..end {
+      if text[other].price == text[at].price and text[other].figure == text[at].figure {
+        _ = twins.add(other)
+      }
+    }
+  }
+
+  twins
+}
+
+fn is_plain_word(token: Token) -> Bool {
+  token.is_word() and token.price is none and token.figure is none
 }
 
 // The wording may be behind a list, since it knows nothing of superseded corrections of amounts, or

@@ -1473,6 +1473,21 @@ test "an amount may be added where the box has an equal one, or has lost one" wi
   })
 }
 
+test "the first of two equal prices may be deleted, where no word parts them" with scenarios {
+  expect listed_in_french("Riz 7.–, 7.– net", "offer;de;Riz 7.–, 7.–;Riz, 7.–", "Riz, 7.– net")
+    == []
+}
+
+test "a figure may be added by one row, and its equal deleted by a later one" with scenarios {
+  with_offer("Reis 1 kg", "Riz 1 kg", "Riso 1 kg", () => {
+    _ = output(request("offer;de;Reis;1 kg Reis"))
+    prove_offer("1 kg Reis 1 kg", "1 kg Riz 1 kg", "1 kg Riso 1 kg")
+    _ = output(request("offer;de;Reis 1 kg;Reis"))
+    prove_offer("1 kg Reis", "1 kg Riz", "1 kg Riso")
+    expect unrequested_on(1) == []
+  })
+}
+
 test "a later correction doesn't excuse an amount that was added unasked" with scenarios {
   with_offer("Reis", "Riz", "Riso", () => {
     prove_offer("Reis", "Riz 1 kg", "Riso")
