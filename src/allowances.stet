@@ -13,13 +13,22 @@ pub type Direction = comes | goes
 // the latest text, and those that go are in the expected one.
 pub data Allowance { direction: Direction, positions: Set<Size>, count: Int }
 
+// Says whether any correction that's still watched has added or deleted an amount here.
+pub fn may_exist(edition: Edition) -> Bool {
+  has_resized_place(edition.prices) or edition.measures.any(has_resized_place)
+}
+
+fn has_resized_place(tracked: TrackedText) -> Bool {
+  tracked.pieces.any(piece => sizes_at(piece) is not none)
+}
+
 pub fn of(edition: Edition, expected: [Token]) -> List<Allowance> {
   in_list(edition.prices, edition, expected)
     + edition.measures.flat_map(tracked => in_list(tracked, edition, expected))
 }
 
 fn in_list(tracked: TrackedText, edition: Edition, expected: [Token]) -> List<Allowance> {
-  if tracked.pieces.all(piece => sizes_at(piece) is none) { return [] }
+  if not has_resized_place(tracked) { return [] }
   layer = tracked.layer
   parts = alignment.cut(layer.of(expected), tracked.pieces.map(pattern))
   was_at = layer.positions_in(expected)
@@ -79,9 +88,7 @@ fn with_twins(positions: [Size], text: [Token]) -> Set<Size> {
   twins
 }
 
-fn is_plain_word(token: Token) -> Bool {
-  token.is_word() and token.price is none and token.figure is none
-}
+fn is_plain_word(token: Token) -> Bool { token.is_word() and not token.is_in_amount() }
 
 // The wording may be behind a list, since it knows nothing of superseded corrections of amounts, or
 // ahead of it, where it has a correction of its own.
@@ -114,51 +121,4 @@ fn amounts_at(piece: Piece) -> List<Token> {
   readings = piece.mark?.readings() else []
   known = readings.flat_map(reading => reading)
   if readings.all(reading => reading.size < piece.shown.size) { known } else { known + piece.shown }
-}
-
-// An edition's own row takes the space on one side of an amount, but the one on the other side may
-// as well come or go with it. Returns the expected wording, with the space that has stayed.
-pub fn with_kept_spaces(wording: TrackedText) -> List<Token> {
-  agreed = wording.agreed()
-  shown = wording.text()
-  var text = List<Token>(), was_at = 0, now_at = 0
-  for index, piece in wording.pieces {
-    var part = piece.as_expected()
-    if not piece.is_excused() and not part.is_empty() and not piece.shown.is_empty() {
-      for (neighbor, was, now) in [
-        (index - 1, 0, 0),
-        (index + 1, part.size - 1, piece.shown.size - 1),
-      ] {
-        if wording.pieces.get(neighbor)?.is_excused() == true
-            and has_stayed(agreed, was_at + was, shown, now_at + now) {
-          part[was] = piece.shown[now]
-        }
-      }
-    }
-
-    text += part
-    was_at += piece.expected.size
-    now_at += piece.shown.size
-  }
-
-  text
-}
-
-// Says whether two spaces differ only because amounts have come or gone around them.
-fn has_stayed(agreed: [Token], was_at: Int, shown: [Token], now_at: Int) -> Bool {
-  if not agreed[was_at].is_space() or not shown[now_at].is_space() { return false }
-  was = spaces_around(agreed, was_at)
-  now = spaces_around(shown, now_at)
-  was.size != now.size and (tokens.besides(was, now) else tokens.besides(now, was)) is not none
-}
-
-// The spaces between the nearest words on either side that aren't amounts.
-fn spaces_around(text: [Token], at: Int) -> List<Token> {
-  start = text[..at].find_last_where(is_wording).map(last => last + 1) else 0
-  end = text[at..].find_where(is_wording).map(next => at + next) else text.size
-  text[start..end].filter(token => token.figure is none and token.price is none)
-}
-
-fn is_wording(token: Token) -> Bool {
-  not token.is_space() and token.figure is none and token.price is none
 }

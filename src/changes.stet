@@ -38,6 +38,7 @@ pub fn unrequested(edition: Edition) -> List<Change> {
 // This goes by a text that a proof really had. Where an edition's own rows add and delete amounts
 // side by side, the spaces that they expect between them may be in none.
 fn only_has_requested_amounts(edition: Edition) -> Bool {
+  if not allowances.may_exist(edition) { return false }
   approved = tokens.split(edition.texts_since_approval()[0])
   allowed = allowances.of(edition, approved)
   not allowed.is_empty() and hunks.are_alike(approved, edition.wording.text(), allowed)
@@ -52,6 +53,7 @@ fn has_changed(amounts: TrackedText) -> Bool {
 // corrections stay open, and so answer for them.
 fn adds_elsewhere(amounts: TrackedText) -> Bool {
   awaited = amounts.pieces.filter(awaits_addition).flat_map(piece => piece.mark?.wanted else [])
+  if awaited.is_empty() { return false }
   others = amounts.pieces.filter(piece => not awaits_addition(piece))
 
   // Such an amount may have pushed the right one out of another correction's place.
@@ -60,7 +62,7 @@ fn adds_elsewhere(amounts: TrackedText) -> Bool {
     others.flat_map(piece => piece.active_mark()?.wanted else piece.expected),
   ]
 
-  not awaited.is_empty() and lists.any(listed => {
+  lists.any(listed => {
     tokens.besides(amounts.text(), listed) is some(added)
       and tokens.has_amounts(awaited, tokens.texts_in(added))
   })
@@ -89,7 +91,7 @@ fn agreed_figures(edition: Edition) -> List<Token> {
 
 fn wording_changes(edition: Edition) -> List<Change> {
   // A number and its unit may be expected by different pieces.
-  expected = tokens.with_figures(allowances.with_kept_spaces(edition.wording))
+  expected = tokens.with_figures(with_kept_spaces(edition.wording.pieces))
   agreed = edition.wording.agreed()
   shown = edition.wording.text()
   unrequested_hunks(expected, shown, edition).filter_map(hunk => {
@@ -106,6 +108,45 @@ fn wording_changes(edition: Edition) -> List<Change> {
     if tokens.join(from) == to { none } else { Change.wording(from: as_quotes(from, edition), to) }
   })
 }
+
+// An edition's own row takes the space on one side of an amount, but the one on the other side may
+// as well come or go with it. Returns the expected wording, with the space that has stayed.
+fn with_kept_spaces(pieces: [Piece]) -> List<Token> {
+  var text = List<Token>()
+  for index, piece in pieces {
+    start = text.size
+    text += piece.as_expected()
+    if piece.is_excused() or piece.expected.is_empty() or piece.shown.is_empty() { continue }
+    (first, last) = (piece.shown[0], piece.shown[piece.shown.size - 1])
+    if pieces.get(index - 1) is some(place) and has_stayed(text[start], first, place, :end) {
+      text[start] = first
+    }
+
+    if pieces.get(index + 1) is some(place)
+        and has_stayed(text[text.size - 1], last, place, :start) {
+      text[text.size - 1] = last
+    }
+  }
+
+  text
+}
+
+type Edge = start | end
+
+// Says whether a space beside a correction's place differs only because an amount has come or gone
+// at that edge of it.
+fn has_stayed(expected: Token, shown: Token, place: Piece, edge: Edge) -> Bool {
+  if expected == shown or not expected.is_space() or not shown.is_space() { return false }
+  growth = amount_count(place.shown) - amount_count(place.expected)
+  if growth == 0 or not place.is_excused() { return false }
+  (longer, kept) = if growth > 0 { (place.shown, expected) } else { (place.expected, shown) }
+  inward = if edge is :start { copy longer } else { longer.reversed() }
+  size =
+    inward.find_where(token => not token.is_space() and not token.is_in_amount()) else inward.size
+  amount_count(inward[..size]) > 0 and inward[..size].has(kept)
+}
+
+fn amount_count(text: [Token]) -> Int { tokens.prices(text).size + tokens.figures_in(text).size }
 
 // A figure may become one of another kind with no change of wording, but not change places.
 fn unrequested_hunks(expected: [Token], shown: [Token], edition: Edition) -> List<Hunk> {

@@ -1422,6 +1422,9 @@ test "in the row's own edition too, the space may be on either side" with scenar
     ("Ris 3.20", "Ris;Riz 1 kg", "Riz 1 kg\n3.20", 0),
     ("Riz 3.20", "Riz;Riz 1 kg", "Riz\n1 kg\n3.20", 1),
     ("Riz 3.20", "Riz;Riz fin", "Riz fin\n3.20", 1),
+    ("Riz 3.20 le sac", "le;", "Riz 3.20\nsac", 1),
+    ("Riz 3.20 net", "3.20;3.20 pour 1 kg", "Riz 3.20 pour 1 kg\nnet", 0),
+    ("Ris 20%\nfin", "Ris 20%;Riz", "Riz fin", 0),
     ("Thé 20%\nvert", "20%;", "Thé vert", 0),
     ("Thé 20% vert", "20%;", "Thé\nvert", 1),
     ("Riz\n6 x\n1 kg fin", "1 kg;\noffer;fr;6 x;", "Riz fin", 0),

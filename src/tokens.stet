@@ -15,6 +15,8 @@ pub fn Token.is_space(self) -> Bool { @text.chars.all(c => c.is_space()) }
 
 pub fn Token.is_word(self) -> Bool { @text.chars.any(c => is_word_char(c) or is_digit(c)) }
 
+pub fn Token.is_in_amount(self) -> Bool { @price is not none or @figure is not none }
+
 pub fn Token.continues_figure(self) -> Bool { @figure?.part is some(:space | :unit) }
 
 const currencies: List<Text> = ["chf", "fr", "sfr", "franken", "franc", "francs", "franchi"]
