@@ -154,7 +154,9 @@ fn unrequested_hunks(expected: [Token], shown: [Token], edition: Edition) -> Lis
   sees_kinds = (figures.has_kinds_of(expected, shown) or figures.has_kinds_of(shown, expected))
     and not edition.measures.any(tracked => tracked.pieces.any(is_resized_on_request))
   found = hunks.between(expected, shown, sees_kinds, allowed)
-  if sees_kinds or edition.measures.any(has_changed) { return found }
+  if sees_kinds or edition.measures.any(has_changed) or not figures.have_passed(expected, shown) {
+    return found
+  }
 
   // Any kind that has come or gone was requested, and so is allowed to. What's left has moved.
   moved = hunks.between(expected, shown, sees_kinds: true, allowed: allowed)

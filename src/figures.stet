@@ -1,4 +1,5 @@
 // Discounts, weights, volumes and pack sizes, and what their units are worth.
+import diff
 import unicode
 import ./tokens { Token }
 
@@ -123,6 +124,20 @@ pub fn are_reordered_since(first: [Token], before: [Token], after: [Token]) -> B
   was.size == now.size and any at, kind in was {
     kind != now[at] and (growth(kind, counted, now) >= 0 or growth(now[at], counted, now) <= 0)
   }
+}
+
+// Says whether a figure has passed another, by their values or their kinds, in two texts that may
+// each have some more.
+pub fn have_passed(before: [Token], after: [Token]) -> Bool {
+  has_moved_item(tokens.figures_in(before), tokens.figures_in(after))
+    or has_moved_item(kinds_in(before), kinds_in(after))
+}
+
+fn has_moved_item<T: Key + Copy>(before: [T], after: [T]) -> Bool {
+  steps = diff.items(before, after)
+  steps.any(gone => {
+    gone is :removed(from) and steps.any(come => come is :added(to) and before[from] == after[to])
+  })
 }
 
 fn growth(kind: Measure, before: [Measure], after: [Measure]) -> Int {

@@ -594,6 +594,15 @@ test "a figure may become another kind, whatever was asked of its spelling or it
   expect_texts_close(["500g 6x 1 kg 1 kg", "500g 6x 1 kg 6x", "500g 500g 1 kg 6x"])
 }
 
+test "a figure that has become another kind hasn't moved, though its equal changes later" {
+  expect_texts_close([
+    "a a 1 kg \n1 kg , 500g 6x ",
+    "a a 1 kg \n1 kg , Fr. 500g 6x ",
+    "a a 6x 1.50 a a 1 kg , Fr. 500g 6x ",
+    "a a 6x 1.50 a 500g 6x ",
+  ])
+}
+
 test "a row may move a figure past a word, into the place of another kind that it deletes" {
   expect_texts_close(["(5%)(1 kg)a(0,5 kg)", "(0,5 kg)(1 kg)a"])
   expect_texts_close([", 1 kg 20% b 1 kg ", ", 1 kg 2000g b "])
