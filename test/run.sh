@@ -73,6 +73,16 @@ expect_line '    [ ] the figures differ (DE 500 g, FR 500 g, IT 1000 g)' checkli
 write_proof Äpfel 3.95 3.95 '500 g' '0,5kg'
 expect_line '  6000 applied' proof proof.csv
 
+# A pack size is asked for in German, and no edition has it listed as not requested.
+awk 'BEGIN {
+  print "box;language;old;new"
+  for (box = 0; box < 2000; box++) print "box" box ";de;500 g;2 x 500 g"
+}' > requests.csv
+expect_line 'Added #14000 box1999 figure none → 2 x' request requests.csv
+write_proof Äpfel 3.95 3.95 '2 x 500 g' '2×0,5kg'
+expect_line '  10000 applied' proof proof.csv
+expect_line 'Leaflet: 2000 to do' checklist
+
 # Reviewers approve at the same time, and none of their approvals is lost.
 for language in de fr it; do
   "$PROGRAM" week2.leaflet approve --language "$language" $(seq -f 'box%g' 0 1999) > /dev/null &
