@@ -53,8 +53,8 @@
 - An unrequested change is quoted from the first or last approved text and from the latest one, so its line may take in a correction beside it. The words or amounts of a superseded correction count as approved, and words that never stood together are quoted apart, joined by +.
 - An amount that a correction adds or deletes isn't listed as not requested, nor is one space of any kind on either side of it. That holds while the correction is open, closed or superseded, and for a wrong amount or a relapse that its own line reports. A line that has anything more is quoted whole, with the amount.
 - It's listed if it leaves a doubled space, or words, figures or prices run together. Only a count needs no space after it, as in "6x1,5 l".
-- No more amounts may come or go than were requested. Of equal ones, any may be the added one, but only the one that's followed may be deleted. One that's added on the wrong side of another of its kind leaves its correction open, and is only listed if the amount is wrong too.
-- To move an amount is a change of wording, even once it was added on request and approved. But one that a proof since the last approval has lacked may be put back anywhere on request.
+- No more amounts may come or go than were requested. Of equal ones, any may be the added one, but where a word parts them, only the one that's followed may be deleted. One that's added on the wrong side of another of its kind leaves its correction open, and is only listed if the amount is wrong too.
+- To move an amount is a change of wording, even once it was added on request and approved. But one that has come and gone since the last approval, at a place where a correction adds or deletes one, may stand anywhere.
 - What was changed for a withdrawn correction counts as not requested.
 - A command with several rows, boxes or numbers does all of them or none.
 - A command that can't write its output has still saved its change.

@@ -88,6 +88,10 @@ exact value, so "0,75 l" equals "75 cl", and each edition may order the kinds as
 where it was requested. "equal prices, check by eye" means that an edition had the old amount more
 often than it was to be changed, so the wrong one may be followed. "equal figures" means the same.
 
+A price or a figure that a correction adds or deletes isn't listed as not requested in any edition,
+nor is the one space or line break that goes with it. Anything more is, such as a word, a comma, a
+doubled space or words run together.
+
 ## Limits
 
 - A price is written like 4.95, 4,95, 5.–, –.95, Fr. 5, Fr. 4.5 or 95 Rp. The date "12.01" counts as
@@ -110,7 +114,11 @@ often than it was to be changed, so the wrong one may be followed. "equal figure
 - If corrections bring a figure back to its approved value in another spelling, that spelling is
   listed as not requested.
 - Where several corrections add, delete and move figures side by side before an approval, a right
-  proof can leave one of wording to be accepted, or list a change that was requested.
+  proof can leave one of wording to be accepted, or list a change that was requested. So it can
+  where several rounds add and delete equal amounts, or if the reviewer's own edition has an added
+  one elsewhere than its row says.
+- A currency is a word. If "Fr. 5.–" is added or deleted, its "Fr." is listed as not requested in an
+  edition that has no row for it.
 - If only part of a wording error comes back, that's "applied differently", and can be accepted.
 - A leaflet from an earlier version is read, with the limits in NOTES.md. Once this version has saved
   it, the earlier one can't.
@@ -159,6 +167,8 @@ Only tested:
 - That a proof which does just what was asked closes it, after generated earlier proofs and requests,
   and in an edition that lacked prices. That a price is only corrected between its own words, on
   generated proofs that add, drop and move prices. That a change to an approved text is listed.
+- That amounts which are added and deleted on request aren't listed, wherever each edition puts them,
+  and that any other change beside them is, on generated rounds. Equal amounts, on examples.
 - That a figure has the same value in each unit and spelling, on generated numbers. Respelled and
   reordered figures, on examples.
 - That each quote of an unrequested change is from a proof, on generated texts of any shape.
