@@ -603,6 +603,11 @@ test "a figure that has become another kind hasn't moved, though its equal chang
   ])
 }
 
+test "a figure may be corrected back to its first value, in another spelling" {
+  expect_texts_close(["5 l ", "5 500g 1.50 l ", "5 500g 1.50 5 \nl "])
+  expect_texts_close(["a 1 kg b", "a 2 kg b", "a {each("1000g", "1kg", "1000 g")} b"])
+}
+
 test "a row may move a figure past a word, into the place of another kind that it deletes" {
   expect_texts_close(["(5%)(1 kg)a(0,5 kg)", "(0,5 kg)(1 kg)a"])
   expect_texts_close([", 1 kg 20% b 1 kg ", ", 1 kg 2000g b "])
