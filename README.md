@@ -111,8 +111,6 @@ doubled space or words run together.
   another edition has in the requested order already. Only equal prices get a warning.
 - A price is never accepted. If a designer rebuilds its sentence unasked, its correction can stay open
   though the amount is right, and has to be withdrawn.
-- If corrections bring a figure back to its approved value in another spelling, that spelling is
-  listed as not requested.
 - Where several corrections add, delete and move figures side by side before an approval, a right
   proof can leave one of wording to be accepted, or list a change that was requested. So it can
   where several rounds add and delete equal amounts, or if the reviewer's own edition has an added

@@ -99,7 +99,7 @@ fn wording_changes(edition: Edition) -> List<Change> {
     added = tokens.join(shown[hunk.new_start..hunk.new_end])
 
     // A number that only became a price or a figure, or stopped being one, is the same wording.
-    if removed == added { return none }
+    if removed == added or is_corrected_back(hunk, expected, shown, edition) { return none }
     (start, end) = edition.wording.agreed_range(hunk.old_start, hunk.old_end)
     from = with_context(agreed, start, end)
     to = tokens.join(with_context(shown, hunk.new_start, hunk.new_end))
@@ -162,6 +162,18 @@ fn unrequested_hunks(expected: [Token], shown: [Token], edition: Edition) -> Lis
   moved = hunks.between(expected, shown, sees_kinds: true, allowed: allowed)
     .filter(hunk => not found.any(other => other.touches(hunk)))
   (found + moved).sorted_by(hunk => hunk.new_start)
+}
+
+// A corrected figure may be spelled in any way, even if it's back at the value that was approved.
+fn is_corrected_back(hunk: Hunk, expected: [Token], shown: [Token], edition: Edition) -> Bool {
+  value = expected.get(hunk.old_start)?.figure?.printed() else return false
+  changed = expected[hunk.old_start..hunk.old_end] + shown[hunk.new_start..hunk.new_end]
+  changed.all(token => token.figure?.printed() == value)
+    and edition
+        .figure_parts(piece => piece.is_excused() and piece.reading() == :requested)
+        .get(hunk.new_start)?.figure
+        ?.printed()
+      == value
 }
 
 fn is_resized_on_request(piece: Piece) -> Bool {
