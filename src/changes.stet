@@ -39,9 +39,13 @@ pub fn unrequested(edition: Edition) -> List<Change> {
 // side by side, the spaces that they expect between them may be in none.
 fn only_has_requested_amounts(edition: Edition) -> Bool {
   if not allowances.may_exist(edition) { return false }
-  approved = tokens.split(edition.texts_since_approval()[0])
+  approved = approved_text(edition)
   allowed = allowances.of(edition, approved)
   not allowed.is_empty() and hunks.are_alike(approved, edition.wording.text(), allowed)
+}
+
+fn approved_text(edition: Edition) -> List<Token> {
+  tokens.split(edition.texts_since_approval()[0])
 }
 
 fn has_changed(amounts: TrackedText) -> Bool {
@@ -154,7 +158,10 @@ fn unrequested_hunks(expected: [Token], shown: [Token], edition: Edition) -> Lis
   sees_kinds = (figures.has_kinds_of(expected, shown) or figures.has_kinds_of(shown, expected))
     and not edition.measures.any(tracked => tracked.pieces.any(is_resized_on_request))
   found = hunks.between(expected, shown, sees_kinds, allowed)
-  if sees_kinds or edition.measures.any(has_changed) or not figures.have_passed(expected, shown) {
+  if sees_kinds or edition.measures.any(has_changed) { return found }
+
+  // The expected wording alone won't do, since it keeps a figure's kind from before a correction.
+  if not [expected, approved_text(edition)].all(text => figures.have_passed(text, shown)) {
     return found
   }
 

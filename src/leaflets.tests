@@ -601,6 +601,12 @@ test "a figure that has become another kind hasn't moved, though its equal chang
     "a a 6x 1.50 a a 1 kg , Fr. 500g 6x ",
     "a a 6x 1.50 a 500g 6x ",
   ])
+  expect_texts_close([
+    "1 kg 1 kg 500g 500g ",
+    "1 kg 1 kg 500g , 6x 2,– 6x ",
+    "a 1 kg 1 kg 500g , 6x 2,– 6x ",
+    "a 1 kg 500g 6x 2,– 6x ",
+  ])
 }
 
 test "a figure may be corrected back to its first value, in another spelling" {
