@@ -68,7 +68,7 @@ fn Offer.send_texts(edit self, texts: [Text]) {
   }))
 }
 
-// The next proof does what the row asks, unless it conflicts with another.
+// The next proof does what the row asks, unless it conflicts with another or only repeats one.
 fn Offer.ask(edit self, amount: Amount, wanted: Entry?) {
   at = Int(amount)
   if @draft[at] != @shown[at] { return }
@@ -81,7 +81,8 @@ fn Offer.ask(edit self, amount: Amount, wanted: Entry?) {
     replacement: text_of(corrected, :de),
   }
 
-  _ = leaflet.file_request(request, anew: true) catch _ { return }
+  filings = leaflet.file_request(request, anew: true) catch _ { return }
+  if not filings.any(filing => filing.is_new) { return }
   @leaflet = leaflet
   @draft[at] = wanted
 }
