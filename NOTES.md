@@ -39,6 +39,7 @@
 - A figure is a number that isn't a price, any spaces and a unit: %, g, kg, ml, cl, dl, l, L, x, × or a word for liter. Only those words count in any case, and the l of "2 l'unité" is an article. One point or comma marks the decimals, so "1.500 kg" is 1500 g. Figures are compared by kind and exact value.
 - All that's said here of price corrections holds for those of figures, with "; equal figures, check by eye" as the warning. Each kind of figure has an order of its own, and is paired and counted by itself. So an edition may add a percentage before or after its weight, or move it there later, though an unrequested move is listed as wording.
 - The unit is part of the figure, so "1 kg" → "1 l" changes no wording. Nor does a figure count as a word where a row changes several prices. To put figures of different kinds in another order is a change of wording.
+- A figure whose value is corrected may be spelled in any way, even if that brings it back to the approved value.
 - A corrected spelling of a figure is still watched after its value changes. Its unit only is while the value stays on the same side of 1 kg or 1 l, so "1000 g" → "1 kg" isn't undone by "500 g".
 - The figures differ if the editions that have the box don't have the same ones, in any order. That needs `--figures-differ`, and a box that one edition lacks needs only `--editions-differ`.
 - When a request is located or judged, all kinds of space are alike, and so are ' and ’, unless the request itself changes one. A corrected spelling of a price is still watched after its amount changes.

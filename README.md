@@ -115,6 +115,8 @@ doubled space or words run together.
   proof can leave one of wording to be accepted, or list a change that was requested. So it can
   where several rounds add and delete equal amounts, or if the reviewer's own edition has an added
   one elsewhere than its row says.
+- A corrected space between a number and its unit can open again if a later row puts another number
+  there, and then has to be accepted.
 - A currency is a word. If "Fr. 5.–" is added or deleted, its "Fr." is listed as not requested in an
   edition that has no row for it.
 - If only part of a wording error comes back, that's "applied differently", and can be accepted.
