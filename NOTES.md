@@ -1,7 +1,7 @@
 # Notes
 
 ## Open questions
-- **Is a currency part of a price that's added or deleted?** A price is only its number, and the ticket has any word listed. So the "Fr." of an added "Fr. 5.–" is listed as not requested in an edition that has no row for it.
+- **Should `reapprove` give back a difference that was approved on purpose?** It has no options, so it leaves a box whose figures differ (rule 9), and likewise one whose prices differ or that an edition lacks, as `approve` does. That's so even if these very texts were approved with `--figures-differ` or `--editions-differ`, which a leaflet doesn't record. Such a box needs `approve` with its option again.
 
 ## Rules that must always hold
 1. A correction keeps its number for good, and has exactly one status at a time.
@@ -14,9 +14,12 @@
 8. A correction of a figure closes only when all three editions show it, and reopens when the old figure comes back.
 9. Differing figures are approved only with `--figures-differ`, which never lets a differing price through.
 10. A proof that adds or deletes just the figures or prices that were requested, in all three editions, has nothing listed as not requested. Any other change beside them is still listed.
+11. `reapprove` never approves a text other than the one last approved in that edition.
+12. A proof alone never brings an approval back.
 
 ## Other rules
-- Each edition of a box is approved by itself. A new request doesn't remove an approval, and changing the text back doesn't restore one.
+- Each edition of a box is approved by itself. A new request doesn't remove an approval, and changing the text back doesn't restore one until `reapprove` is run.
+- `reapprove` gives a lost approval back where the latest text is the last approved one, on whatever page, or where an approved removal holds again. It leaves any edition that `approve` would refuse without options, and goes on with the others.
 - Any difference in the text is a change, even of a space. Only the encoding of accents and of line breaks doesn't count.
 - A round holds all three languages. One that lacks a language is refused.
 - A proof that equals the latest one adds no round, unless a correction is waiting for it.
