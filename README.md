@@ -47,6 +47,7 @@ The last command prints:
 | `request CSV [--anew]` | Numbers the reviewers' replacements. A row that was sent before keeps its number. |
 | `checklist [--page N]` | Prints what's done and what's left on each page. |
 | `approve [BOX...] [--page N] [--language de]` | Approves boxes as they stand, with any unrequested changes. It's refused while a correction is open, and needs `--editions-differ` if prices differ or an edition lacks the box, and `--figures-differ` if figures differ. Neither option stands in for the other. |
+| `reapprove` | After a wrong proof, gives each edition its lost approval back if its latest text is, letter for letter, the one last approved, or if its approved removal holds again. It leaves those that `approve` would refuse without options: where a correction is open, prices or figures differ, or an edition lacks the box. |
 | `accept NUMBER...` | Agrees to wording that was applied differently. A price or a figure can't be accepted. |
 | `withdraw NUMBER...` | Gives up open corrections. |
 | `corrections` | Lists every correction, with its status over the rounds. |
@@ -119,6 +120,8 @@ doubled space or words run together.
   there, and then has to be accepted.
 - A currency is a word. If "Fr. 5.–" is added or deleted, its "Fr." is listed as not requested in an
   edition that has no row for it.
+- `reapprove` leaves a box whose editions or figures differ even if that was approved on purpose. It
+  needs `approve` with its option again.
 - If only part of a wording error comes back, that's "applied differently", and can be accepted.
 - A leaflet from an earlier version is read, with the limits in NOTES.md. Once this version has saved
   it, the earlier one can't.
@@ -143,10 +146,11 @@ Proved, for the leaflet as the program holds it in memory:
   Only a round changes a text or its history, and a box's history only grows.
 - Bringing an old leaflet up to date keeps its numbers, texts and approvals, and closes no correction
   of prices or figures.
-- Only `approve` gives an approval. It approves the selected editions and touches no others. It's
-  refused, changing nothing, exactly when the selection is empty or names a box that isn't in it, a
-  correction is open for a selected edition, a box's editions are found to differ without
-  `--editions-differ`, or its figures are without `--figures-differ`.
+- Only `approve` and `reapprove` give an approval, so a proof alone never brings one back.
+- `approve` approves the selected editions and touches no others. It's refused, changing nothing,
+  exactly when the selection is empty or names a box that isn't in it, a correction is open for a
+  selected edition, a box's editions are found to differ without `--editions-differ`, or its figures are
+  without `--figures-differ`.
 - Editions that aren't found to differ all lack the box, or have the same recognized prices in some order.
   If a box's figures aren't found to differ, the editions that have it have the same recognized figures
   in some order. That equal ones aren't found to differ is only tested.

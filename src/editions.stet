@@ -205,6 +205,12 @@ pub fn Edition.approve(edit self) {
   @note_sites()
 }
 
+// Says whether it has lost its approval, and is now just as it was before that, or gone again.
+pub fn Edition.is_back_as_approved(self) -> Bool {
+  @approval is :lost(round)
+    and @versions.last_where(version => version.round < round)?.appearance?.text == @text()
+}
+
 // Later proofs are checked against the text that a reviewer last approved or asked about.
 fn Edition.note_sites(edit self) {
   latest = @versions.find_last_where(version => version.appearance is not none) else return

@@ -24,10 +24,12 @@ pub type Leaflet {
   claim every method { keeps_corrections(old @corrections, @corrections) }
 
   // Only a round changes a text or its history, or calls a correction applied, and only `approve`
-  // gives an approval. These cover any command that's added later.
+  // and `reapprove` give an approval. These cover any command that's added later.
   claim every method except [add_round] { keeps_texts(old @products, @products) }
   claim every method except [add_round] { closes_nothing(old @corrections, @corrections) }
-  claim every method except [add_round, approve] { keeps_approvals(old @products, @products) }
+  claim every method except [add_round, approve, reapprove] {
+    keeps_approvals(old @products, @products)
+  }
 
 spec fn keeps_corrections(before: [Correction], after: [Correction]) -> Bool {
   before.size <= after.size and every at, was in before {
@@ -462,11 +464,44 @@ pub fn Leaflet.approve(edit self, selection: Selection, allowed: Allowed = Allow
 
   chosen = @choose(selection)
   @check_ready(chosen, allowed)
-  spec before = @products
+  give_approvals(edit @products, chosen)
+  chosen.size
+}
+
+// Gives back each lost approval whose text is back, and returns how many there are. It leaves any
+// edition that `approve` would refuse without options, since a difference is approved on purpose.
+pub fn Leaflet.reapprove(edit self) -> Int {
+  chosen = @choose_again()
+  give_approvals(edit @products, chosen)
+  chosen.size
+}
+
+fn Leaflet.choose_again(self) -> List<(Text, Language)> {
+  var held_up = Set<(Text, Language)>()
+  for correction in @corrections {
+    if not correction.is_open() { continue }
+    held_up.extend(correction.languages().map(language => (copy correction.request.box, language)))
+  }
+
+  var chosen = List<(Text, Language)>()
+  for name, product in @products {
+    if product.editions_differ() or product.figures_differ() { continue }
+    languages = Language.all.filter(language => {
+      product.edition(language).is_back_as_approved() and not held_up.has((name, language))
+    })
+
+    chosen += languages.map(language => (copy name, language))
+  }
+
+  chosen
+}
+
+fn give_approvals(edit boxes: Map<Text, Product>, chosen: [(Text, Language)]) {
+  spec before = boxes
   for at, (name, language) in chosen {
-    invariant @products.keys() == before.keys()
+    invariant boxes.keys() == before.keys()
     invariant every known, was in before {
-      @products.get(known) is some(now) and every each: Language {
+      boxes.get(known) is some(now) and every each: Language {
         if chosen[..at].has((known, each)) {
           now.edition(each).approval is :given
         } else {
@@ -475,10 +510,8 @@ pub fn Leaflet.approve(edit self, selection: Selection, allowed: Allowed = Allow
       }
     }
 
-    @products[name].edition(language).approve()
+    boxes[name].edition(language).approve()
   }
-
-  chosen.size
 }
 
 fn Leaflet.choose(self, selection: Selection) -> List<(Text, Language)> {

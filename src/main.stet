@@ -27,6 +27,7 @@ type Command =
   | request(csv: cli.File, Requesting)
   | checklist(Checklist)        // print what's done and what's left on each page
   | approve(Approve)            // approve boxes as they stand
+  | reapprove                   // give lost approvals back where the approved text is back
   | accept(numbers: Numbers)    // agree to corrections that were applied differently
   | withdraw(numbers: Numbers)  // give up corrections that are open
   | corrections                 // print every correction, and its status over the rounds
@@ -65,6 +66,7 @@ fn run(options: Options) -> List<Text> {
     :request(file, Requesting { anew }) => file_requests(path, file, anew)
     :checklist(Checklist { page }) => checklist.lines(load(path), page)
     :approve(choice) => approve(path, choice)
+    :reapprove => reapprove(path)
     :accept(numbers) => decide(path, numbers, (edit leaflet, number) => leaflet.accept(number))
     :withdraw(numbers) => decide(path, numbers, (edit leaflet, number) => leaflet.withdraw(number))
     :corrections => history.of_corrections(load(path))
@@ -135,8 +137,19 @@ fn approve(path: Path, choice: Approve) -> List<Text> {
 
   change(path, (edit leaflet) => {
     count = leaflet.approve(selection, allowed)
-    ["Approved {count.with_noun("text", "texts")} as of round {leaflet.round}."]
+    [approval_line(count, leaflet.round)]
   })
+}
+
+fn reapprove(path: Path) -> List<Text> {
+  change(path, (edit leaflet) => {
+    count = leaflet.reapprove()
+    if count == 0 { ["Nothing to approve again."] } else { [approval_line(count, leaflet.round)] }
+  })
+}
+
+fn approval_line(count: Int, round: Int) -> Text {
+  "Approved {count.with_noun("text", "texts")} as of round {round}."
 }
 
 // Makes the same decision on each of these corrections.
