@@ -50,6 +50,8 @@ type Step =
   | send(Page)
   | approve(Language)
   | withdraw(Slot)
+  | restore(Language)  // The designer goes back to the text that was last approved.
+  | reapprove
 
 data Asked {
   slot: Slot,
@@ -69,6 +71,7 @@ data Model {
   shown: [[Value; 5]; 3] = [[0; 5]; 3],
   agreed: [[Value; 5]; 3] = [[0; 5]; 3],
   is_approved: [Bool; 3] = [false; 3],
+  last_approved: [[Value; 5]?; 3] = [none; 3],
   asked: List<Asked> = [],
 
   // A request was made about a phrase that had an unrequested change, which it may settle in part.
@@ -172,6 +175,28 @@ fn Model.send(edit self) {
   @revive()
 }
 
+fn Model.is_held_up(self, language: Language) -> Bool {
+  @asked.any(asked => asked.is_open() and asked.languages.has(language))
+}
+
+fn Model.approve(edit self, language: Language) {
+  @is_approved[Int(language)] = true
+  @last_approved[Int(language)] = @shown[Int(language)]
+  @agreed[Int(language)] = @shown[Int(language)]
+  @unsettled.retain(((each, _)) => each != language)
+}
+
+fn Model.reapprove(edit self) -> Int {
+  if @shown.any(values => amounts_of(values) != amounts_of(@shown[0])) { return 0 }
+  languages = Language.all.filter(language => {
+    at = Int(language)
+    not @is_approved[at] and @last_approved[at] == @shown[at] and not @is_held_up(language)
+  })
+
+  for language in languages { @approve(language) }
+  languages.size
+}
+
 fn Model.has_unrequested(self, language: Language, slot: Slot) -> Bool {
   @shown[Int(language)][Int(slot)] != @agreed[Int(language)][Int(slot)]
     and not @asked.any(asked => asked.watches(language, slot))
@@ -269,10 +294,14 @@ fn take_step(edit leaflet: Leaflet, edit model: Model, step: Step) {
     }
     :approve(language) => {
       _ = leaflet.approve(Selection { names: ["box"], language }, any_difference) catch _ { 0 }
-      if model.asked.any(asked => asked.is_open() and asked.languages.has(language)) { return }
-      model.is_approved[Int(language)] = true
-      model.agreed[Int(language)] = model.shown[Int(language)]
-      model.unsettled.retain(((each, _)) => each != language)
+      if not model.is_held_up(language) { model.approve(language) }
+    }
+    :restore(language) =>
+      model.draft[Int(language)] = model.last_approved[Int(language)] else return
+    :reapprove => {
+      count = leaflet.reapprove()
+      expected = model.reapprove()
+      expect count == expected
     }
     :withdraw(slot) => {
       at = model.asked.find_where(asked => asked.slot == slot and asked.is_open()) else return
@@ -296,6 +325,28 @@ test "so they do once a correction has superseded another" (
 ) {
   superseding: List<Step> = [:ask(:de, slot, 1), :apply_all, :send(1), :ask(:de, slot, 2)]
   expect_model_agrees(superseding + between + [Step.withdraw(slot)] + after)
+}
+
+test "so they do after a wrong proof and the right one" (
+  before: List<Step>,
+  wrong: [(Slot, Value); 3],
+  between: List<Step>,
+  after: List<Step>,
+) {
+  approving = Language.all.map(language => Step.approve(language))
+  mistake =
+    Language.all.map(language => Step.set(language, wrong[Int(language)].0, wrong[Int(language)].1))
+  restoring = Language.all.map(language => Step.restore(language))
+  expect_model_agrees(
+    before
+      + approving
+      + mistake
+      + [Step.send(1)]
+      + between
+      + restoring
+      + [Step.send(2), :reapprove]
+      + after
+  )
 }
 
 fn expect_model_agrees(steps: [Step]) {
@@ -785,6 +836,7 @@ type Event =
   | accept(u8)
   | withdraw(u8)
   | approve
+  | reapprove
 
 fn Leaflet.undergo(edit self, event: Event) {
   match event {
@@ -801,6 +853,7 @@ fn Leaflet.undergo(edit self, event: Event) {
     :accept(number) => @accept(Int(number) % (@corrections.size + 1))
     :withdraw(number) => @withdraw(Int(number) % (@corrections.size + 1))
     :approve => _ = @approve(Selection { page: 1 }, any_difference)
+    :reapprove => _ = @reapprove()
   }
 }
 
@@ -844,4 +897,42 @@ test "whatever happens, a closed correction of amounts is in every edition, and 
   }
 
   expect bytes.try_decode<Leaflet>(bytes.encode(leaflet)) == leaflet
+}
+
+// So few texts that they often come back. An empty one isn't a box that's gone.
+table Offer | text: Text? {
+  plain     | "Milch 1 l 1.60"
+  spaced    | "Milch 1 l  1.60"
+  larger    | "Milch 2 l 1.60"
+  cheaper   | "Milch 1 l 1.50"
+  empty     | ""
+  gone      | none
+}
+
+// A round, and the editions that are then approved in spite of any difference.
+data Turn { all: Offer, other: (Language, Offer)?, page: Page, approved: Set<Language> }
+
+test "reapprove does just what approve would, for the editions whose last approved text is back" (
+  turns: List<Turn>,
+) {
+  var leaflet = Leaflet(), last_approved = Map<Language, Offer>()
+  _ = leaflet.add_round(proof_of([Offer.plain.text; 3]))
+  for turn in turns {
+    var offers = [turn.all; 3]
+    if turn.other is some((language, offer)) { offers[Int(language)] = offer }
+    _ = leaflet.add_round(proof_of(offers.map(offer => offer.text), turn.page))
+
+    var by_hand = copy leaflet, expected = 0
+    for language, offer in last_approved {
+      if offer != offers[Int(language)] or leaflet.edition(language).approval is :given { continue }
+      expected += by_hand.approve(Selection { names: ["box"], language }) catch _ { 0 }
+    }
+
+    count = leaflet.reapprove()
+    expect count == expected and leaflet == by_hand
+    for language in turn.approved {
+      _ = leaflet.approve(Selection { names: ["box"], language }, any_difference)
+      last_approved[language] = offers[Int(language)]
+    }
+  }
 }
