@@ -151,6 +151,15 @@ test "whatever fails, requests are filed once or not at all" with scenarios {
   })
 }
 
+test "whatever fails, approvals come back all together or not at all" with scenarios {
+  with_leaflet(() => {
+    _ = output("approve milk")
+    _ = prove_with([("1.60", "1.50")])
+    _ = prove_with([])
+    check_all_or_nothing("w reapprove", reads: ["w checklist"])
+  })
+}
+
 // Returns the items on one page's checklist, without the headings.
 fn items_on(page: Int) -> List<Text> {
   output("checklist --page {page}")
@@ -2304,11 +2313,41 @@ test "an old correction of a figure is superseded by a new one, and still watche
   })
 }
 
+test "an old leaflet's approvals come back, unless its figures differ or a correction is open"
+    with scenarios {
+  with_old_leaflet(old_wording, () => {
+    write_file("proof.csv", old_figures)
+    _ = prove_next([("Merlot", "Barolo"), ("8–21", "9–20")])
+    _ = prove_next([("Barolo", "Merlot"), ("9–20", "8–21")])
+    expect output("reapprove") == nothing_again
+    _ = output("withdraw 5")
+    expect output("reapprove") == "Approved 3 texts as of round 4.\n"
+    expect items_on(4)[1..] == ["[x] DE, FR, IT: approved"]
+  })
+}
+
+// The first version saved this after three rounds. The roll was approved in the first, and read
+// "Gipfeli 85 Rp." in German in the second and "Weggli 95 Rp." again in the third. The French text
+// changed in the second too, and didn't change back.
+const old_lost: [u8] = embed "samples/lost.leaflet"
+
+test "an approval that an earlier version took away comes back" with scenarios {
+  with_old_leaflet(old_lost, () => {
+    expect output("reapprove") == "Approved 1 text as of round 3.\n"
+    expect items_on(1) == [
+      `[ ] FR, not requested: "Petit pain 95" → "Croissant 95"`,
+      "[x] DE, IT: approved",
+      "[ ] FR: to be approved again, since the text changed in round 2",
+    ]
+  })
+}
+
 table Concurrent | command: Str {
   proof          | "w proof next.csv"
   request        | "w request requests.csv"
   approve_apples | "w approve apples"
   approve_milk   | "w approve milk"
+  reapprove      | "w reapprove"
   checklist      | "w checklist"
 }
 
@@ -2318,6 +2357,9 @@ test "two commands at once act as if one ran after the other" (
 ) with scenarios {
   set_time_limit(120s)
   with_leaflet(() => {
+    _ = output("approve milk --language de")
+    _ = prove_with([("Milch", "Rahm")])
+    _ = prove_with([])
     write_file("next.csv", first_proof.replace("Milch", "Vollmilch"))
     _ = request("milk;de;Milch;Vollmilch")
     check_concurrent(first.command, second.command, reads: ["w checklist"])

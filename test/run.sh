@@ -89,3 +89,13 @@ for language in de fr it; do
 done
 wait
 expect_line 'Leaflet: ready to print' checklist
+
+# Last week's proof takes every approval away, and the right one alone doesn't bring them back.
+write_proof Aepfel 4.95 4.95
+expect_line 'Round 10 added.' proof proof.csv
+expect_line 'Nothing to approve again.' reapprove
+write_proof Äpfel 3.95 3.95 '2 x 500 g' '2×0,5kg'
+expect_line '  10000 applied' proof proof.csv
+expect_line 'Leaflet: 2000 to do' checklist
+expect_line 'Approved 6,000 texts as of round 11.' reapprove
+expect_line 'Leaflet: ready to print' checklist
