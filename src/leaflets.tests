@@ -328,25 +328,15 @@ test "so they do once a correction has superseded another" (
 }
 
 test "so they do after a wrong proof and the right one" (
-  before: List<Step>,
   wrong: [(Slot, Value); 3],
   between: List<Step>,
+  late: (Language, Slot, Value),  // A request about the right proof.
   after: List<Step>,
 ) {
-  approving = Language.all.map(language => Step.approve(language))
-  mistake =
-    Language.all.map(language => Step.set(language, wrong[Int(language)].0, wrong[Int(language)].1))
-  restoring = Language.all.map(language => Step.restore(language))
-  expect_model_agrees(
-    before
-      + approving
-      + mistake
-      + [Step.send(1)]
-      + between
-      + restoring
-      + [Step.send(2), :reapprove]
-      + after
-  )
+  var steps = Language.all.map(language => Step.approve(language))
+  for at, (slot, value) in wrong { steps.push(:set(Language.all[at], slot, value)) }
+  steps += [Step.send(1)] + between + Language.all.map(language => Step.restore(language))
+  expect_model_agrees(steps + [Step.send(2), :ask(late.0, late.1, late.2), :reapprove] + after)
 }
 
 fn expect_model_agrees(steps: [Step]) {
