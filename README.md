@@ -151,6 +151,10 @@ Proved, for the leaflet as the program holds it in memory:
   exactly when the selection is empty or names a box that isn't in it, a correction is open for a
   selected edition, a box's editions are found to differ without `--editions-differ`, or its figures are
   without `--figures-differ`.
+- `reapprove` approves exactly the editions that have lost their approval, have the last approved text
+  or removal again, and that `approve` would take without options. It touches no other edition, and no
+  round or correction. Nothing but `approve` changes which text counts as last approved. That the
+  history which an earlier version saved names the right text is only tested, as is the printed count.
 - Editions that aren't found to differ all lack the box, or have the same recognized prices in some order.
   If a box's figures aren't found to differ, the editions that have it have the same recognized figures
   in some order. That equal ones aren't found to differ is only tested.
@@ -173,6 +177,8 @@ Only tested:
   generated proofs that add, drop and move prices. That a change to an approved text is listed.
 - That amounts which are added and deleted on request aren't listed, wherever each edition puts them,
   and that any other change beside them is, on generated rounds. Equal amounts, on examples.
+- That an approval which is given back is like any other, against the first model and against
+  approving by hand, on generated rounds.
 - That a figure has the same value in each unit and spelling, on generated numbers. Respelled and
   reordered figures, on examples.
 - That each quote of an unrequested change is from a proof, on generated texts of any shape.

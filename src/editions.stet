@@ -128,9 +128,39 @@ pub spec fn follows_approval_rule(before: Edition, after: Edition, shown: Appear
     == (before.approval is :given and shown?.text == before.appearance?.text)
 }
 
+// What was last approved. It has no text if that was the box's removal.
+pub spec data Approved { text: Text? }
+
+pub spec fn last_approved(edition: Edition) -> Approved? {
+  match edition.approval {
+    :not_yet => none
+    :given => Approved { text: edition.appearance?.text }
+    :lost(round) => Approved {
+      text: edition.versions.last_where(version => version.round < round)?.appearance?.text,
+    }
+  }
+}
+
+pub spec fn is_back(edition: Edition) -> Bool {
+  edition.approval is not :given
+    and last_approved(edition) == Approved { text: edition.appearance?.text }
+}
+
+// Says whether its history ends with what it shows now, and names no round after this one.
+pub spec fn is_recorded(edition: Edition, latest: Int) -> Bool {
+  edition.versions.last()?.appearance == edition.appearance
+    and (every version in edition.versions { version.round <= latest })
+    and if edition.approval is :lost(round) { round <= latest }
+}
+
 pub fn Edition.take_proof(edit self, round: Int, appearance: Appearance?) {
   claim @appearance == appearance
   claim follows_approval_rule(old self, self, appearance)
+
+  // However many rounds follow an approval, the history still says what it was given to.
+  claim if is_recorded(old self, round - 1) {
+    is_recorded(self, round) and last_approved(self) == last_approved(old self)
+  }
 
   // No version is forgotten.
   claim @versions
@@ -207,6 +237,8 @@ pub fn Edition.approve(edit self) {
 
 // Says whether it has lost its approval, and is now just as it was before that, or gone again.
 pub fn Edition.is_back_as_approved(self) -> Bool {
+  claim result == is_back(self)
+
   @approval is :lost(round)
     and @versions.last_where(version => version.round < round)?.appearance?.text == @text()
 }

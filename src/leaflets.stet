@@ -31,6 +31,29 @@ pub type Leaflet {
     keeps_approvals(old @products, @products)
   }
 
+  // Only `approve` changes what was last approved, so `reapprove` never approves anything else.
+  claim every method {
+    if (old self).is_recorded() { @is_recorded() }
+  }
+  claim every method except [approve] {
+    if (old self).is_recorded() { keeps_last_approved(old @products, @products) }
+  }
+
+// Says whether every box's history is in order. A new leaflet's is, and it stays that way.
+spec fn Leaflet.is_recorded(self) -> Bool {
+  every _, product in @products { products.is_recorded(product, @round) }
+}
+
+spec fn keeps_last_approved(before: Map<Text, Product>, after: Map<Text, Product>) -> Bool {
+  every name, now in after {
+    if before.get(name) is some(was) {
+      products.keeps_last_approved(was, now)
+    } else {
+      products.was_never_approved(now)
+    }
+  }
+}
+
 spec fn keeps_corrections(before: [Correction], after: [Correction]) -> Bool {
   before.size <= after.size and every at, was in before {
     after[at].number == was.number
@@ -66,7 +89,11 @@ spec fn closes_nothing(before: [Correction], after: [Correction]) -> Bool {
 
 pub Leaflet is Bytes { is_saved = true }
 
-pub fn Leaflet.new() -> Leaflet { Leaflet { ..Leaflet.without_figures(), has_figures: true } }
+pub fn Leaflet.new() -> Leaflet {
+  claim result.is_recorded()
+
+  Leaflet { ..Leaflet.without_figures(), has_figures: true }
+}
 
 // This one files a change of figures as wording, as earlier versions of this program did.
 pub fn Leaflet.without_figures() -> Leaflet {
@@ -178,12 +205,23 @@ pub fn Leaflet.add_round(edit self, proof: Proof) -> Bool {
       (old @products).has(known) or products.has_no_approval(now)
     }
 
+    invariant every known, now in @products {
+      (old @products).has(known)
+        or (products.was_never_approved(now) and products.is_recorded(now, @round - 1))
+    }
+
     if not @products.has(name) { @products[name] = Product {} }
   }
 
   var relapsed = Set<Int>()
+  spec before = @products
   for name, edit product in @products { relapsed.extend(product.take_proof(name, @round, proof)) }
 
+  prove if (old self).is_recorded() {
+    every _, was in before { products.is_recorded(was, @round - 1) }
+  }
+
+  prove if (old self).is_recorded() { @is_recorded() }
   prove every (name, _), _ in proof { @products.has(name) }
 
   for edit correction in @corrections {
@@ -468,23 +506,46 @@ pub fn Leaflet.approve(edit self, selection: Selection, allowed: Allowed = Allow
   chosen.size
 }
 
+spec fn Leaflet.may_reapprove(self, name: Text, language: Language) -> Bool {
+  @products.get(name) is some(product)
+    and editions.is_back(product.edition(language))
+    and @may_approve(name, language, Allowed {})
+}
+
 // Gives back each lost approval whose text is back, and returns how many there are. It leaves any
 // edition that `approve` would refuse without options, since a difference is approved on purpose.
 pub fn Leaflet.reapprove(edit self) -> Int {
+  claim identical(self, Leaflet { ..old self, products: @products })
+  claim @products.keys() == (old @products).keys()
+
+  // Just those editions are approved, and no other is touched.
+  claim every name, was in old @products {
+    @products.get(name) is some(now) and every language: Language {
+      if (old self).may_reapprove(name, language) {
+        now.edition(language).approval is :given
+      } else {
+        identical(now.edition(language), was.edition(language))
+      }
+    }
+  }
+
   chosen = @choose_again()
   give_approvals(edit @products, chosen)
   chosen.size
 }
 
 fn Leaflet.choose_again(self) -> List<(Text, Language)> {
-  var held_up = Set<(Text, Language)>()
-  for correction in @corrections {
-    if not correction.is_open() { continue }
-    held_up.extend(correction.languages().map(language => (copy correction.request.box, language)))
+  claim every name: Text, language: Language {
+    result.has((name, language)) == @may_reapprove(name, language)
   }
 
+  held_up = @held_up()
   var chosen = List<(Text, Language)>()
   for name, product in @products {
+    invariant every known: Text, language: Language {
+      chosen.has((known, language)) == (not _rest.has(known) and @may_reapprove(known, language))
+    }
+
     if product.editions_differ() or product.figures_differ() { continue }
     languages = Language.all.filter(language => {
       product.edition(language).is_back_as_approved() and not held_up.has((name, language))
@@ -496,7 +557,40 @@ fn Leaflet.choose_again(self) -> List<(Text, Language)> {
   chosen
 }
 
+// The editions for which a correction is open.
+fn Leaflet.held_up(self) -> Set<(Text, Language)> {
+  claim every name: Text, language: Language {
+    result.has((name, language))
+      == any correction in @corrections { corrections.holds_up(correction, name, language) }
+  }
+
+  var held_up = Set<(Text, Language)>()
+  for at, correction in @corrections {
+    invariant every name: Text, language: Language {
+      held_up.has((name, language))
+        == any earlier in @corrections[..at] { corrections.holds_up(earlier, name, language) }
+    }
+
+    if not correction.is_open() { continue }
+    for language in correction.languages() { _ = held_up.add((correction.request.box, language)) }
+  }
+
+  held_up
+}
+
 fn give_approvals(edit boxes: Map<Text, Product>, chosen: [(Text, Language)]) {
+  claim boxes.keys() == (old boxes).keys()
+  claim keeps_texts(old boxes, boxes)
+  claim every name, was in old boxes {
+    boxes.get(name) is some(now) and every language: Language {
+      if chosen.has((name, language)) {
+        now.edition(language).approval is :given
+      } else {
+        identical(now.edition(language), was.edition(language))
+      }
+    }
+  }
+
   spec before = boxes
   for at, (name, language) in chosen {
     invariant boxes.keys() == before.keys()

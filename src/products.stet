@@ -40,6 +40,21 @@ pub spec fn keeps_history(before: Product, after: Product) -> Bool {
   }
 }
 
+pub spec fn is_recorded(product: Product, latest: Int) -> Bool {
+  every language: Language { editions.is_recorded(product.edition(language), latest) }
+}
+
+pub spec fn keeps_last_approved(before: Product, after: Product) -> Bool {
+  every language: Language {
+    editions.last_approved(after.edition(language))
+      == editions.last_approved(before.edition(language))
+  }
+}
+
+pub spec fn was_never_approved(product: Product) -> Bool {
+  every language: Language { editions.last_approved(product.edition(language)) is none }
+}
+
 pub spec fn has_no_approval(product: Product) -> Bool {
   every language: Language { product.edition(language).approval is not :given }
 }
@@ -49,6 +64,9 @@ pub fn Product.take_proof(edit self, name: Text, round: Int, proof: Proof) -> Li
   claim follows_approval_rule(name, old self, self, proof)
   claim keeps_history(old self, self)
   claim shows(name, self, proof)
+  claim if is_recorded(old self, round - 1) {
+    is_recorded(self, round) and keeps_last_approved(old self, self)
+  }
 
   @de.take_proof(round, proof.get((name, :de)))
   @fr.take_proof(round, proof.get((name, :fr)))
