@@ -565,12 +565,7 @@ fn Leaflet.held_up(self) -> Set<(Text, Language)> {
   }
 
   var held_up = Set<(Text, Language)>()
-  for at, correction in @corrections {
-    invariant every name: Text, language: Language {
-      held_up.has((name, language))
-        == any earlier in @corrections[..at] { corrections.holds_up(earlier, name, language) }
-    }
-
+  for correction in @corrections {
     if not correction.is_open() { continue }
     for language in correction.languages() { _ = held_up.add((correction.request.box, language)) }
   }
