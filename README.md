@@ -128,41 +128,53 @@ doubled space or words run together.
 
 ## What's proved and what's tested
 
-Proved, for the leaflet as the program holds it in memory:
-- No two corrections have the same number, and none is lost, renumbered or given another request.
-  Each holds a single status.
+The proved rules are about the leaflet as the program holds it in memory. They rely on these jobs,
+which are only tested:
+- **Recognizing prices and figures**, and their values. One that isn't recognized counts as wording, so
+  its correction closes in one language, and the editions aren't compared for it.
+- **Following a correction**: working out what its row asks of each edition, finding its place in each
+  proof, and comparing the words there. If the wrong place is followed, it can pass for applied.
+- **Listing each box under the page** that its latest proof gave it, for the checklist and `--page`.
+
+Proved about rounds:
 - Once its files have been read, a proof is refused exactly when it lacks a language. Otherwise the
-  leaflet then shows just its boxes, texts and pages, whether or not a round was added.
-- After a round, a correction is applied only if its box is there and the places that were found for
-  it show what it asks for there, or no error where it only took over a watch. A correction of prices
-  or figures is closed only if that holds in all three editions, so it doesn't stay closed once one
-  of those places shows the old amount again. Nothing but a round closes one. Finding the places,
-  checking them against the words around them, recognizing prices and figures, working out a figure's
-  value, comparing words and working out what a row asks of each edition are only tested.
-- In each edition, the places of a closed correction of prices or figures have every new amount that
-  it prints. This holds because every round checks it, and leaves the correction open otherwise. That
-  each amount is in the right one of those places, and that a deleted one is gone, are only tested.
-- A round keeps an approval exactly when that edition's text is the same, whatever its page or position.
-  Only a round changes a text or its history, and a box's history only grows.
+  leaflet then has just that proof's boxes and texts.
+- Only a round changes a box's text or its history, and the history only grows.
 - Bringing an old leaflet up to date keeps its numbers, texts and approvals, and closes no correction
   of prices or figures.
+
+Proved about corrections:
+- No two have the same number, and none is lost, renumbered or given another request. Each has one
+  status.
+- Only a round calls a correction applied, and only if the box is there and the correction's place
+  shows what was asked. That an accepted one reopens if its error comes back is only tested.
+- A correction of prices or figures can't be accepted. After a round, it's applied only if all three
+  editions show it, so it reopens if the old amount is back at its place.
+- Each round also checks that every edition has all of that correction's new amounts at its places, and
+  leaves it open otherwise. That each amount is in the right one of those places, and that a deleted
+  one is gone, are only tested.
+
+Proved about approvals:
+- A round keeps an approval exactly when that edition's text is the same, whatever its page or position.
 - Only `approve` and `reapprove` give an approval, so a proof alone never brings one back.
 - `approve` approves the selected editions and touches no others. It's refused, changing nothing,
-  exactly when the selection is empty or names a box that isn't in it, a correction is open for a
-  selected edition, a box's editions are found to differ without `--editions-differ`, or its figures are
-  without `--figures-differ`.
+  exactly when nothing is selected, a named box isn't in the selection, a selected edition has an open
+  correction, or a box is found to differ and the option for that is missing.
+- A box is found to differ if its editions don't have the same prices and figures, in any order, or if
+  only some of them have the box. That it isn't found to differ otherwise is only tested.
 - `reapprove` approves exactly the editions that have lost their approval, have the last approved text
-  or removal again, and that `approve` would take without options. It touches no other edition, and no
-  round or correction. Nothing but `approve` changes which text counts as last approved. That the
-  history which an earlier version saved names the right text is only tested, as is the printed count.
-- Editions that aren't found to differ all lack the box, or have the same recognized prices in some order.
-  If a box's figures aren't found to differ, the editions that have it have the same recognized figures
-  in some order. That equal ones aren't found to differ is only tested.
-- A page is "ready to print" only if every edition of a box on it is approved and has no open
+  or removal again, and that `approve` would take without options. It changes nothing else. The count
+  that it prints is only tested.
+- Only `approve` changes which text counts as last approved. That this is the right text in a leaflet
+  from an earlier version is only tested.
+- A page is "ready to print" only if every edition of every box on it is approved and has no open
   correction, and the leaflet only if that's so of every page. That they're then called ready is only
   tested.
 
-Only tested:
+A withdrawn or superseded correction doesn't hold up an approval or a page. That an open one is never
+superseded is checked on every request. That only `withdraw` gives one up is only tested.
+
+Also only tested:
 - Which of the open statuses a correction gets, that one which was made does close, and which changes
   are listed as not requested, with their quotes. These are compared with two models, on generated
   rounds. One has words, phrases and prices. In the other, each edition has its own order of three
