@@ -407,6 +407,31 @@ test "a price in centimes, or with one decimal, needs all three editions" with s
   })
 }
 
+test "a price in whole francs needs all three editions, whatever follows it" with scenarios {
+  (text, from, to, price) = each(
+    ("Merlot 9 Fr. 0.75 l", "9 Fr.", "8 Fr.", "9.00 → 8.00"),
+    ("Merlot 9 Fr. 12.50 Fr.", "9 Fr.", "8 Fr.", "9.00 → 8.00"),
+    ("Rindshuft 45.– kg", "45.–", "39.–", "45.00 → 39.00"),
+    ("Rosen 3.–-5.–", "3.–", "2.–", "3.00 → 2.00"),
+  )
+
+  with_offer(text, text, text, () => {
+    expect output(request("offer;de;{from};{to}")) == "Added #1 offer price {price}\n"
+    corrected = text.replace(from, to)
+    prove_offer(corrected, text, text)
+    expect statuses() == ["applied in only some languages"]
+    expect refusal("approve offer") == "box offer can't be approved while correction #1 is open"
+    prove_offer(corrected, corrected, corrected)
+    expect statuses() == ["applied"] and unrequested_on(1) == []
+  })
+}
+
+test "a weight after a currency isn't a second price" with scenarios {
+  with_offer("Käse 5 Fr. 500 g", "Fromage 500 g 5 fr.", "Formaggio 500 g 5.–", () => {
+    expect items_on(1) == ["[ ] DE, FR, IT: to be approved"]
+  })
+}
+
 test "the new price in place of another one doesn't count" with scenarios {
   with_leaflet(() => {
     _ = output(request("apples;it;4.95;3.95"))
