@@ -160,6 +160,55 @@ test "a figure has the same value in any unit and spelling" (scale: Scale, value
   expect figures_of(text) == "{value}{scale.printed}" and prices_of(text) == "4.95"
 }
 
+table Whole | template: Str {
+  dash      | "#.–"
+  hyphens   | "#,--"
+  after     | "# Fr."
+  code      | "#CHF"
+  word      | "# Franken"
+  before    | "Fr. #"
+}
+
+test "a price in whole francs and a figure keep their values side by side" (
+  whole: Whole,
+  francs: u8,
+  scale: Scale,
+  size: u8,
+) {
+  price = whole.template.replace("#", "{francs}")
+  figure = "{size}{each("", ".5", ",75", ".125")}{each("", " ")}{scale.unit}"
+  space = each(" ", "\n")
+  text = each("{price}{space}{figure}", "{figure}{space}{price}")
+  expect (text, prices_of(text), figures_of(text)) == (text, "{francs}.00", figures_of(figure))
+}
+
+test "a dash makes a price of a number, whatever unit follows" (francs: u8, scale: Scale) {
+  (price, amount) = each(("{francs}.–", "{francs}.00"), ("–.95", "0.95"), ("-,5", "0.50"))
+  text = "je {price}{each("", " ", "\n")}{each(scale.unit, "m", "x")}"
+  expect (text, prices_of(text), figures_of(text)) == (text, amount, "")
+}
+
+// Each is its francs and its centimes.
+type Listed = List<(Digits, Digits)> where it.size <= 5
+type Digits = Int where 0 <= it <= 99
+
+test "each price of a list counts, if all have their currency on one side" (listed: Listed) {
+  template = each("# Fr.", "# CHF", "Fr. #", "CHF #")
+  text = listed
+    .map(((francs, rest)) => if rest < 50 { "{francs}" } else { "{francs}.{rest}" })
+    .map(number => template.replace("#", number))
+    .join(" ")
+  amounts = listed.map(((francs, rest)) => "{francs}.{if rest < 50 { "00" } else { "{rest}" }}")
+  expect (text, prices_of(text)) == (text, amounts.join(" "))
+}
+
+test "so does each end of a range" (francs: u8) {
+  ends = [("{francs}.–", "{francs}.00"), ("–.95", "0.95"), ("4.50", "4.50")]
+  ((first, from), (last, to)) = (ends[each(0..3)], ends[each(0..3)])
+  text = "Rosen {first}{each("-", "–", " – ")}{last}"
+  expect (text, prices_of(text)) == (text, "{from} {to}")
+}
+
 test "splitting loses nothing" (text: Text) {
   expect join(split(text)) == text
   expect split(text).all(token => not token.text.is_empty())
