@@ -24,10 +24,12 @@
 - A round holds all three languages. One that lacks a language is refused.
 - A proof that equals the latest one adds no round, unless a correction is waiting for it.
 - A box that's added or removed after the first round is an unrequested change. A removed box stays on its last page's checklist.
-- A price is a number with two decimals or a dash (4.95, 4,95, 5.–, –.95, 1'299.–) that no unit such as kg or l follows, or a number beside Fr., CHF or a word for francs. That may have one decimal, unless a dot follows it: "Fr. 4.5" is 4.50, and "Fr. 15.1." and "Fr. 4.5." are Fridays. One or two digits before Rp, Rappen, ct, cts, centimes or centesimi, in any case, are that many centimes. Prices are compared by amount, and between editions in any order.
+- A number with a dash for its francs or centimes (5.–, –.95, 1'299.–) is a price, even if a unit or another dash follows, as in "45.– kg" and "3.–-5.–". A single dash before a number makes a range of days, as in "3.–5. März", unless that number has such a dash too, as in "3.–5.–".
+- Any other price is a number with two decimals (4.95, 4,95) that no unit such as kg or l follows, or a number beside Fr., CHF or a word for francs. That may have one decimal, unless a dot follows it: "Fr. 4.5" is 4.50, and "Fr. 15.1." and "Fr. 4.5." are Fridays. One or two digits before Rp, Rappen, ct, cts, centimes or centesimi, in any case, are that many centimes. Prices are compared by amount, and between editions in any order.
 - Liter, litre, litres, litro and litri are units, in any case. The Fr after a German weekday and a dash, as in "Do–Fr" or "Montag - Fr.", isn't a currency, in any case, with any dash, and with or without dots and spaces.
 - "12.01" counts as a price. "4⁹⁵" and "1.299,00" don't, and thousands need an apostrophe or a thin space.
-- A currency between two numbers may belong to just one. The 42.5 in "Gr. 42.5 CHF 89.90" and the 1.5 in "5 Fr. 1.5 l" aren't prices.
+- A currency between a number and a figure belongs to the number, and the figure stays a figure, as in "5 Fr. 500 g". The number has it in "9 Fr. 0.75 L" too, though that 0.75 is a price.
+- A currency between two other numbers may belong to just one. The 42 in "Gr. 42 CHF 29.90" isn't a price, but the 9 in "9 Fr. 12.50 Fr." is, since the 12.50 has a currency of its own.
 - A price correction on a box that an edition lacks stays open until it's withdrawn.
 - A price is never accepted, even in a rebuilt sentence.
 - Prices are paired between editions by their amounts: those of the first or last approved texts, or else the present ones. Where amounts can't tell, editions are taken to have the same order. There are no labels.
@@ -65,3 +67,4 @@
 - A leaflet that was saved before "95 Rp." was a price has its prices read anew. It keeps its numbers and approvals, and a text that hasn't changed isn't listed as changed. A correction that it filed as wording, and that changes such a price, can't be accepted, and closes only while the editions have the same prices. The new amounts may be listed as not requested. One that it filed as a price, such as that of "0.75 Liter", is open from the next round until it's withdrawn, and what was changed for it is listed as not requested.
 - Such a leaflet's earlier withdrawals needn't have anything watched again, and its earlier price corrections have no warning. A withdrawal from now on works as in any other, unless that box's rows would be filed differently today.
 - A leaflet that was saved before there were figures keeps its numbers, statuses and approvals, and a text that hasn't changed isn't listed as changed. What it filed as wording stays wording: it closes in one language, with just the words that it asked for. Figures that are changed for it may be listed as not requested. A later correction that changes such a figure supersedes it if it's closed, and doesn't conflict with it if it's open. It's still undone if its error comes back, even on request. Its "Do–Fr 8" is no longer a price, and a correction of that price has to be withdrawn.
+- A leaflet that was saved before "45.– kg", "3.–-5.–" and "9 Fr. 0.75 l" had those prices is read anew like one from before "95 Rp.", with the same rules. So a correction that it filed as the price 500.00 of "5 Fr. 500 g" has to be withdrawn.

@@ -99,6 +99,10 @@ doubled space or words run together.
   one too, so its correction has to be withdrawn if the other editions don't follow. "4⁹⁵",
   "1.299,00" and a "Fr. 4.5" that a dot follows don't count, so their correction closes in one
   language. Thousands need an apostrophe or a thin space: "1 299.–" with another space is 299.00.
+- A currency between a number and a figure belongs to the number, as in "5 Fr. 500 g". That misreads
+  "Klasse 1 Fr. 4.50 kg" as 1 franc for 4500 g. Before any other number with two decimals or a dash,
+  it belongs to that one, as in "Gr. 42 CHF 29.90". So the 9 of "9 Fr. 12.50" or "9 Fr. 1.50 m" isn't
+  a price, and its correction closes in one language.
 - Other numbers, such as dates, "6er-Pack", "500 gr" and "1,5-l-Flasche", stay wording. Their
   correction closes in one language, and they aren't compared between editions. A price is never a
   figure, so "0.75 L" is a price. Only the number beside the unit counts: "1/2 kg" is 2000 g, and
@@ -183,7 +187,7 @@ Also only tested:
 - That an error is caught after a later correction has been withdrawn, in both models and for any
   two rows. That a price needs all three editions in each of its spellings, which corrections get
   the warning, and that any words can be deleted side by side, on generated cases.
-- That an old leaflet's unchanged texts aren't listed, and how its corrections go on, on four samples.
+- That an old leaflet's unchanged texts aren't listed, and how its corrections go on, on five samples.
 - That a proof which does just what was asked closes it, after generated earlier proofs and requests,
   and in an edition that lacked prices. That a price is only corrected between its own words, on
   generated proofs that add, drop and move prices. That a change to an approved text is listed.

@@ -205,14 +205,26 @@ fn Edition.find_strays(edit self) {
 }
 
 // Recognizes the prices and the figures in a text that an earlier version of this program saved.
-pub fn Edition.reread(edit self) {
-  if upgrade.reread(@wording, @prices) is some(pieces) {
-    @wording = @wording.with_pieces(pieces.wording)
-    @prices = @prices.with_pieces(pieces.prices)
+pub fn Edition.reread(edit self, has_figures: Bool) {
+  @wording = @wording.with_pieces(upgrade.resplit(@wording))
+  is_misread = upgrade.is_misread(@wording)
+  if is_misread {
+    @prices = @prices.with_pieces(upgrade.reread_amounts(@prices, @wording))
+    if has_figures {
+      for edit tracked in @measures {
+        tracked = tracked.with_pieces(upgrade.reread_amounts(tracked, @wording))
+      }
+    }
+
+    @wording = @wording.with_pieces(upgrade.reread_wording(@wording))
     @note_sites()
   }
 
-  @wording = @wording.with_pieces(upgrade.with_figures(@wording))
+  if is_misread or not has_figures {
+    @wording = @wording.with_pieces(upgrade.with_figures(@wording))
+  }
+
+  if has_figures { return }
   agreed = upgrade.with_closed_corrections(@wording)
   shown = @wording.text()
   for edit tracked in @measures {

@@ -18,6 +18,7 @@ pub type Leaflet {
   filed: Map<Request, List<Int>>,  // The corrections that each reviewer's row stands for.
   is_up_to_date: Bool = false,     // The first version of this program didn't save this.
   has_figures: Bool = false,       // Nor did the second save this.
+  has_whole_francs: Bool = false,  // Nor did those that took "45.– kg" for wording save this.
 }
   // No two corrections have the same number, and none is ever lost or renumbered.
   claim every at, correction in @corrections { correction.number == at + 1 }
@@ -92,7 +93,7 @@ pub Leaflet is Bytes { is_saved = true }
 pub fn Leaflet.new() -> Leaflet {
   claim result.is_recorded()
 
-  Leaflet { ..Leaflet.without_figures(), has_figures: true }
+  Leaflet { ..Leaflet.without_figures(), has_figures: true, has_whole_francs: true }
 }
 
 // This one files a change of figures as wording, as earlier versions of this program did.
@@ -102,17 +103,13 @@ pub fn Leaflet.without_figures() -> Leaflet {
 
 // Has a leaflet that an earlier version of this program saved follow today's rules.
 pub fn Leaflet.bring_up_to_date(edit self) {
-  if not @is_up_to_date {
-    @upgrade_first_version()
-  } else if not @has_figures {
-    for _, edit product in @products { product.reread() }
-  }
-
+  if not @has_whole_francs { @reread() }
   @is_up_to_date = true
   @has_figures = true
+  @has_whole_francs = true
 }
 
-fn Leaflet.upgrade_first_version(edit self) {
+fn Leaflet.reread(edit self) {
   hiding_prices = @corrections
     .filter(correction => {
       edition = @products[correction.request.box].edition(correction.request.language)
@@ -122,8 +119,8 @@ fn Leaflet.upgrade_first_version(edit self) {
 
   by_box = @corrections.group_by(correction => correction.request.box)
   for name, edit product in @products {
-    product.reread()
-    product.recall(name, by_box.get(name) else [], @round)
+    product.reread(@has_figures)
+    if not @is_up_to_date { product.recall(name, by_box.get(name) else [], @round) }
   }
 
   for number in hiding_prices {

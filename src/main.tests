@@ -2367,6 +2367,68 @@ test "an approval that an earlier version took away comes back" with scenarios {
   })
 }
 
+// The last version that took "45.– kg" for wording saved this after two rounds, the second of which
+// is below. In German, #1 made the wine's 9 Fr. into 8, and #2 asks for 2.– for the roses. #3 made
+// the beef's 9.50 into 8.50, and #4 asks for 2 kg of rice. The wine and the cheese are approved,
+// and so were the tulips, when they cost 4.–-6.– in German too.
+const old_francs: [u8] = embed "samples/francs.leaflet"
+
+const old_ranges = """
+  page;box;language;text
+  1;wine;de;Merlot 8 Fr. 0.75 l
+  1;wine;fr;Merlot 9 fr. 0,75 l
+  1;wine;it;Merlot 9 fr. 0,75 l
+  1;cheese;de;Käse 5 Fr. 500 g 20%
+  1;cheese;fr;Fromage 500 g 5 fr. 20%
+  1;cheese;it;Formaggio 500 g 5.– 20%
+  1;roses;de;Rosen 3.–-5.–
+  1;roses;fr;Roses 3.–-5.–
+  1;roses;it;Rose 3.–-5.–
+  1;beef;de;Rindshuft 45.– kg, 200 g 8.50
+  1;beef;fr;Rumsteck 45.– kg, 200 g 8.50
+  1;beef;it;Scamone 45.– kg, 200 g 8.50
+  1;rice;de;Reis 1 kg 3 Fr. 100 g 0.30
+  1;rice;fr;Riz 1 kg 3 fr. 100 g 0.30
+  1;rice;it;Riso 1 kg 3 fr. 100 g 0.30
+  1;tulips;de;Tulpen 7.95
+  1;tulips;fr;Tulipes 4.–-6.–
+  1;tulips;it;Tulipani 4.–-6.–
+  """
+
+test "an old leaflet's whole francs are found, and it keeps its numbers and approvals"
+    with scenarios {
+  with_old_leaflet(old_francs, () => {
+    expect items_on(1)[..4] == [
+      `[ ] #1 DE "9 Fr." → "8 Fr.": applied in only some languages`,
+      "[x] the editions differ (DE 8.00, FR 9.00, IT 9.00)",
+      "[x] DE, FR, IT: approved",
+      "[x] DE, FR, IT: approved",
+    ]
+    expect unrequested_on(1) == ["DE: prices 4.00 6.00 → 7.95", `DE: "4.–-6.–" → "7.95"`]
+    write_file("proof.csv", old_ranges)
+    _ = prove_next([("\n1;", "\n2;"), ("7.95", "4.–-6.–")])
+    expect statuses() == ["applied in only some languages", "missed", "applied", "missed"]
+    expect unrequested_on(2) == []
+    expect output("reapprove") == "Approved 1 text as of round 3.\n"
+  })
+}
+
+test "its corrections of whole francs close once every edition shows them" with scenarios {
+  with_old_leaflet(old_francs, () => {
+    write_file("proof.csv", old_ranges)
+    expect output(request("beef;fr;45.–;39.–\ncheese;de;500;400"))
+      == "Added #5 beef price 45.00 → 39.00\nAdded #6 cheese figure 500 g → 400 g\n"
+    _ = prove_next([("Rosen 3", "Rosen 2"), ("1 kg", "2 kg"), ("45.–", "39.–"), ("500", "400")])
+    partial = "applied in only some languages"
+    expect statuses() == [partial, partial, "applied", "applied", "applied", "applied"]
+    expect refusal("accept 2").contains("is a price")
+    expect prove_next([("3.–", "2.–"), ("9 fr", "8 fr")]) == "Round 4 added.\n  6 applied\n"
+    _ = output("approve wine roses")
+    _ = prove_next([("2.–", "3.–")])
+    expect statuses()[1] == "undone"
+  })
+}
+
 table Concurrent | command: Str {
   proof          | "w proof next.csv"
   request        | "w request requests.csv"

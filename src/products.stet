@@ -83,8 +83,8 @@ pub fn Product.activate_relapses(edit self) -> List<Int> {
   numbers
 }
 
-pub fn Product.reread(edit self) {
-  for language in Language.all { @edition(language).reread() }
+pub fn Product.reread(edit self, has_figures: Bool) {
+  for language in Language.all { @edition(language).reread(has_figures) }
 }
 
 // Finds out what its corrections have superseded, which the first version didn't save.

@@ -268,30 +268,48 @@ fn token_end(chars: [Char], start: Int) -> Int {
   if is_at(chars, start, is_word_char) { return run_end(chars, start, is_word_char) }
   if is_at(chars, start, is_digit) { return number_end(chars, start) }
 
-  // A dash stands for no francs, as in "–.95".
-  if is_at(chars, start, is_dash)
-      and is_at(chars, start + 1, is_decimal_mark)
-      and is_at(chars, start + 2, is_digit) {
-    return run_end(chars, start + 2, is_digit)
-  }
-
-  start + 1
+  if has_no_francs(chars, start) { run_end(chars, start + 2, is_digit) } else { start + 1 }
 }
 
+// A dash stands for no francs, as in "–.95".
+fn has_no_francs(chars: [Char], start: Int) -> Bool {
+  is_at(chars, start, is_dash)
+    and is_at(chars, start + 1, is_decimal_mark)
+    and is_at(chars, start + 2, is_digit)
+}
+
+// A dash stands for no centimes in "5.–".
 fn number_end(chars: [Char], start: Int) -> Int {
+  end = digits_end(chars, start)
+  if not has_mark_and_dash(chars, end) { return end }
+  after_dash = run_end(chars, end + 1, is_dash)
+  is_range = is_at(chars, after_dash, is_digit)
+
+  // The last of several dashes may lead to the next price, as in "3.–-5.–" and "1.––.95".
+  if after_dash > end + 2 and (is_range or has_no_francs(chars, after_dash - 1)) {
+    return after_dash - 1
+  }
+
+  // A single one makes the range of days "12.–18.", unless that ends like "3.–5.–".
+  if is_range and not has_mark_and_dash(chars, digits_end(chars, after_dash)) {
+    end
+  } else {
+    after_dash
+  }
+}
+
+fn digits_end(chars: [Char], start: Int) -> Int {
   var end = run_end(chars, start, is_digit)
   while is_at(chars, end, c => is_decimal_mark(c) or is_group_mark(c))
       and is_at(chars, end + 1, is_digit) {
     end = run_end(chars, end + 1, is_digit)
   }
 
-  // A dash stands for no centimes in "5.–", but not in the range of days "12.–18.".
-  if is_at(chars, end, is_decimal_mark) and is_at(chars, end + 1, is_dash) {
-    after_dash = run_end(chars, end + 1, is_dash)
-    if not is_at(chars, after_dash, is_digit) { return after_dash }
-  }
-
   end
+}
+
+fn has_mark_and_dash(chars: [Char], at: Int) -> Bool {
+  is_at(chars, at, is_decimal_mark) and is_at(chars, at + 1, is_dash)
 }
 
 fn is_at(chars: [Char], at: Int, matches: fn(Char) -> Bool) -> Bool {
@@ -313,11 +331,14 @@ fn is_group_mark(c: Char) -> Bool { c is '\'' | '’' | '\u{2009}' | '\u{202f}' 
 // Its parts stay text, so that no number is too long. It has at most two decimals.
 data Number { whole: Text, decimals: Text }
 
-// A number with two decimals is a price unless it's a measure. Any other needs a currency.
+// A number with a dash is a price, and so is one with two decimals unless it's a measure. Any other
+// needs a currency.
 fn price_at(texts: [Text], at: Int) -> Text? {
   Number { whole, decimals } = try number_at(texts, at)
   if is_in_centimes(texts, at) { return "0.{whole.pad_start(2, '0')}" }
-  is_price = has_currency(texts, at) or (decimals.size == 2 and not has_unit(texts, at))
+  is_price = texts[at].chars.any(is_dash)
+    or has_currency(texts, at)
+    or (decimals.size == 2 and not has_unit(texts, at))
   if is_price { "{whole}.{decimals.pad_end(2, '0')}" } else { none }
 }
 
@@ -387,12 +408,34 @@ fn yields_currency(texts: [Text], at: Int, rival: Int) -> Bool {
   ours = number_at(texts, at)?.decimals.size else panic("only a number has a currency")
   theirs = number_at(texts, rival)?.decimals.size else return false
 
-  // In "Gr. 42 CHF 29.90" and "4.95 CHF 500 g", it belongs to the number with two decimals.
-  if ours != 1 and theirs != 1 { return theirs == 2 }
+  // In "5 Fr. 500 g" and "9 Fr. 0.75 l", it belongs to the number before the figure.
+  if is_written_as_figure(texts, max(at, rival)) { return rival < at }
 
-  // One decimal says less, as in "5 Fr. 1.5 l" and "Gr. 42.5 CHF 89.90", so what follows decides.
+  // In "Gr. 42 CHF 29.90", it belongs to the number with two decimals.
+  if ours != 1 and theirs != 1 {
+    return theirs == 2 and not has_spare_currency(texts, rival, (rival - at).sign())
+  }
+
+  // One decimal says less, as in "5 Fr. 1.5 m" and "Gr. 42.5 CHF 89.90", so what follows decides.
   if rival < at { return has_unit(texts, at) }
   theirs > ours and not has_unit(texts, rival) and not is_currency(texts, neighbor(texts, rival, 1))
+}
+
+fn is_written_as_figure(texts: [Text], at: Int) -> Bool {
+  words = texts[at..].first_items(neighbor(texts, at, 1) + 2 - at)
+  figure_at(words.map(text => Token { text }), 0) is not none
+}
+
+// Says whether a number has a currency on one side, and so has each number that follows it there,
+// as the 12.50 of "9 Fr. 12.50 Fr." has.
+fn has_spare_currency(texts: [Text], start: Int, step: Int) -> Bool {
+  var at = start
+  while is_currency(texts, neighbor(texts, at, step)) {
+    at = neighbor(texts, neighbor(texts, at, step), step)
+    if number_at(texts, at) is none or is_written_as_figure(texts, at) { return true }
+  }
+
+  false
 }
 
 // The "l" in "4.95 l'unité" is an article, and the "M" in "1.60 M-Budget" isn't meters.

@@ -40,16 +40,24 @@ test "one decimal beside a currency is a price, unless a dot follows it" {
 }
 
 test prices_of {
-  "Gr. 42 CHF 29.9"    => "29.90"
-  "Gr. 42.5 CHF 89.90" => "89.90"
-  "4.5 Fr. 500 g"      => "4.50"
-  "4.5 Fr. 0.75 l"     => "4.50"
-  "4.95 CHF 1.5 l"     => "4.95"
-  "5 Fr. 1.5 l"        => "5.00"
-  "Fr. 5.95 Fr. 4.5"   => "5.95 4.50"
-  "Fr. 4.5 Fr. 4"      => "4.50 4.00"
-  "4.5 Fr. 5.95 Fr."   => "4.50 5.95"
-  "15.1. Fr. 5"        => "5.00"
+  "Gr. 42 CHF 29.9"            => "29.90"
+  "Gr. 42.5 CHF 89.90"         => "89.90"
+  "4.5 Fr. 500 g"              => "4.50"
+  "4.5 Fr. 0.75 l"             => "4.50"
+  "4.95 CHF 1.5 l"             => "4.95"
+  "5 Fr. 1.5 l"                => "5.00"
+  "Fr. 5.95 Fr. 4.5"           => "5.95 4.50"
+  "Fr. 4.5 Fr. 4"              => "4.50 4.00"
+  "4.5 Fr. 5.95 Fr."           => "4.50 5.95"
+  "15.1. Fr. 5"                => "5.00"
+  "Gr. 42 CHF 29.90 CHF 39.90" => "29.90 39.90"
+  "9 Fr. 12.50 Fr. 75 cl"      => "9.00 12.50"
+  "Klasse 1 Fr. 4.50 kg"       => "1.00"
+  "Klasse 1 Fr. 4.– kg"        => "4.00"
+  "Klasse 1 Fr. 4.50 l'unité"  => "4.50"
+  "9 Fr. 0.75 L"               => "9.00 0.75"
+  "3.–5.–"                     => "3.00 5.00"
+  "3.–5. März"                 => ""
 }
 
 test "measures, counts and full dates aren't prices" {

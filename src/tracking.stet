@@ -514,13 +514,16 @@ pub fn TrackedText.recall(edit self, past: TrackedText, numbers: [Int]) {
 }
 
 fn Mark.without_figures(self) -> Mark {
+  Mark { ..@with_readings(tokens.without_figures), has_figures: false }
+}
+
+pub fn Mark.with_readings(self, reread: fn([Token]) -> List<Token>) -> Mark {
   Mark {
     ..self,
-    wanted: tokens.without_figures(@wanted),
-    accepted: @accepted.map(words => tokens.without_figures(words)),
-    original: tokens.without_figures(@original),
-    other_errors: @other_errors.map(words => tokens.without_figures(words)),
-    has_figures: false,
+    wanted: reread(@wanted),
+    accepted: @accepted.map(words => reread(words)),
+    original: reread(@original),
+    other_errors: @other_errors.map(words => reread(words)),
   }
 }
 

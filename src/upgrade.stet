@@ -1,8 +1,9 @@
 // Works out what a leaflet from an earlier version of this program lacks.
 //
-// Its tokens were saved with no figures, and with the prices that were recognized then. Those took
-// in "Do–Fr 8", and in the first version "0.75 Liter" but not "95 Rp.". They're split just as they
-// are now.
+// Its tokens were saved with the prices that were recognized then. Those took in the 500 of
+// "5 Fr. 500 g" but not "45.– kg". Before there were figures, they took in "Do–Fr 8" too, and in
+// the first version "0.75 Liter" but not "95 Rp.". Only a range such as "3.–-5.–" was split
+// otherwise.
 import ./alignment { Pattern }
 import ./corrections { Correction, Kind }
 import ./editions { Appearance, Language }
@@ -12,49 +13,102 @@ import ./requests { Request }
 import ./tokens { Token }
 import ./tracking { Layer, Piece, TrackedText }
 
-// An edition's pieces, with the prices that are recognized now.
-pub data Rereading { wording: List<Piece>, prices: List<Piece> }
+// Splits a text and its marks as they would be now, but recognizes nothing anew.
+pub fn resplit(wording: TrackedText) -> List<Piece> {
+  shown = resplit_parts(wording.pieces.map(piece => piece.shown))
+  expected = resplit_parts(wording.pieces.map(piece => piece.expected))
+  var pieces = List.filled_by(shown.size, at => Piece { shown: shown[at], expected: expected[at] })
+  text = wording.text()
+  for index, span in wording.spans() {
+    pieces[2 * index + 1].mark = span.mark.with_readings(reading => {
+      resplit_parts([text[..span.start], reading, text[span.end..]])[1]
+    })
+  }
 
-// Returns none if they're the same prices.
-pub fn reread(wording: TrackedText, prices: TrackedText) -> Rereading? {
-  shown = tokens.reread(wording.text())
-  expected = tokens.reread(wording.expected())
-  is_as_agreed =
-    expected == wording.expected() or tokens.reread(wording.agreed()) == wording.agreed()
-  if shown == wording.text() and is_as_agreed { return none }
+  pieces
+}
 
-  // The two layers only expect different numbers of prices if a correction has added or deleted
-  // one.
-  expected_prices = reread_prices(prices.expected(), wording.expected())
-    else reread_prices(prices.expected(), wording.text())
-    else prices.expected()
+// Every other part is a mark's, and takes the whole of any token that it has some of.
+fn resplit_parts(parts: [List<Token>]) -> List<List<Token>> {
+  text = tokens.split(parts.map(tokens.join).join(""))
+  if not has_range(text) { return copy parts }
+  var part_at = List<Size>(), saved = Map<Size, Token>()
+  for index, part in parts {
+    for token in part {
+      saved[part_at.size] = token
+      part_at.grow_by(token.text.size, index)
+    }
+  }
 
-  Rereading {
-    wording: wording_pieces(wording.pieces, shown, expected),
-    prices: price_pieces(prices.pieces, tokens.prices(shown), expected_prices),
+  var found = List.filled(parts.size, List<Token>()), start = 0
+  for token in text {
+    (first, last) = (part_at[start], part_at[start + token.text.size - 1])
+    index = if first % 2 == 0 and first < last { first + 1 } else { first }
+    was = saved.get(start)
+    found[index].push(Token { text: token.text, price: was?.price, figure: was?.figure })
+    start += token.text.size
+  }
+
+  found
+}
+
+// Says whether a price has another one right after it, or after one dash.
+fn has_range(text: [Token]) -> Bool {
+  any at, token in text {
+    token.price is not none
+      and text[at + 1..].first_items(2).any(next => next.text.bytes.any(byte => byte.is_digit()))
+      and not text[at + 1].is_space()
   }
 }
 
-// Adds and drops the prices that are read differently in `text`. Returns none if the list isn't one
-// for each price that the text had.
-fn reread_prices(prices: [Token], text: [Token]) -> List<Token>? {
-  if prices.size != tokens.prices(text).size { return none }
+// Says whether other prices are recognized now. No figure is new unless one is.
+pub fn is_misread(wording: TrackedText) -> Bool {
+  has_other_prices(wording.text())
+    or (has_other_prices(wording.expected()) and has_other_prices(wording.agreed()))
+}
+
+fn has_other_prices(text: [Token]) -> Bool { tokens.reread(text) != tokens.without_figures(text) }
+
+fn recognized(text: [Token]) -> List<Token> { tokens.with_figures(tokens.reread(text)) }
+
+// Returns a list's pieces with the amounts that are recognized now, in the wording as it was saved.
+pub fn reread_amounts(amounts: TrackedText, wording: TrackedText) -> List<Piece> {
+  layer = amounts.layer
+  shown = layer.of(recognized(wording.text()))
+
+  // The two layers only expect different numbers of amounts if a correction has added or deleted
+  // one.
+  expected = reread_list(layer, amounts.expected(), wording.expected())
+    else reread_list(layer, amounts.expected(), wording.text())
+    else amounts.expected()
+
+  if shown == amounts.text() and expected == amounts.expected() { return amounts.pieces }
+  amount_pieces(amounts.pieces, shown, expected)
+}
+
+// Adds and drops the amounts that are read differently in `text`. Returns none if the list isn't
+// one for each amount that the text had.
+fn reread_list(layer: Layer, listed: [Token], text: [Token]) -> List<Token>? {
+  if listed.size != layer.of(text).size { return none }
   var found = List<Token>(), next = 0
-  for at, token in tokens.reread(text) {
-    if token != text[at] {
-      found += tokens.prices([token])
-    } else if token.price is not none {
-      found.push(prices[next])
+  for at, token in recognized(text) {
+    amount = layer.of([token])
+    if amount != layer.of([text[at]]) {
+      found += amount
+    } else if not amount.is_empty() {
+      found.push(listed[next])
     }
 
-    if text[at].price is not none { next += 1 }
+    if layer.has_amount(text[at]) { next += 1 }
   }
 
   found
 }
 
 // Marks stay as they are, so one that changed "95 Rp." still tells that from "85 Rp.".
-fn wording_pieces(pieces: [Piece], shown: [Token], expected: [Token]) -> List<Piece> {
+pub fn reread_wording(wording: TrackedText) -> List<Piece> {
+  pieces = wording.pieces
+  (shown, expected) = (tokens.reread(wording.text()), tokens.reread(wording.expected()))
   shown_parts = alignment.cut_in_place(shown, pieces.map(piece => piece.shown.size))
   expected_parts = alignment.cut_in_place(expected, pieces.map(piece => piece.as_expected().size))
   List.filled_by(pieces.size, at => Piece {
@@ -64,14 +118,14 @@ fn wording_pieces(pieces: [Piece], shown: [Token], expected: [Token]) -> List<Pi
   })
 }
 
-fn price_pieces(pieces: [Piece], shown: [Token], expected: [Token]) -> List<Piece> {
+fn amount_pieces(pieces: [Piece], shown: [Token], expected: [Token]) -> List<Piece> {
   shown_parts = alignment.cut(shown, pieces.map(piece => pattern(piece, piece.shown)))
   expected_parts = alignment.cut(expected, pieces.map(piece => pattern(piece, piece.as_expected())))
   List.filled_by(pieces.size, at => {
     var piece = Piece { ..pieces[at], shown: shown_parts[at] }
     if not pieces[at].is_excused() { piece.expected = expected_parts[at] }
     if edit piece.mark is some(mark) {
-      mark.site = none  // It counted the prices as they were.
+      mark.site = none  // It counted the amounts as they were.
       if mark.is_lacked() and mark.other_errors.has(piece.shown) {
         mark.original = piece.shown
         mark.other_errors.retain(error => error != piece.shown)
@@ -90,8 +144,8 @@ fn pattern(piece: Piece, known: [Token]) -> Pattern {
   Pattern { readings, role: :modest, comparison: :exact }
 }
 
-// Recognizes the figures in a text. Its marks stay without them, as does what's expected in their
-// places, so one that changed "20%" still tells that from "30%".
+// Recognizes the figures in a text. A mark that was made without them stays so, as does what's
+// expected in its place, so one that changed "20%" still tells that from "30%".
 pub fn with_figures(wording: TrackedText) -> List<Piece> {
   pieces = wording.pieces
   shown = alignment.cut_in_place(
@@ -106,7 +160,11 @@ pub fn with_figures(wording: TrackedText) -> List<Piece> {
 
   List.filled_by(pieces.size, at => Piece {
     shown: shown[at],
-    expected: if pieces[at].mark is none { expected[at] } else { pieces[at].expected },
+    expected: if pieces[at].mark?.has_figures == false {
+      pieces[at].expected
+    } else {
+      expected[at]
+    },
     mark: pieces[at].mark,
   })
 }
@@ -118,7 +176,7 @@ pub fn with_closed_corrections(wording: TrackedText) -> List<Token> {
     if is_closed { piece.shown } else { piece.expected }
   })
 
-  tokens.with_figures(tokens.reread(text))
+  recognized(text)
 }
 
 // Says whether a correction of wording changes a price that wasn't recognized when it was filed.
@@ -130,7 +188,8 @@ pub fn changes_price(wording: TrackedText, number: Int) -> Bool {
   })
 }
 
-fn overlooked(text: [Token]) -> List<Text> {
+fn overlooked(saved: [Token]) -> List<Text> {
+  text = resplit_parts([saved])[0]
   var amounts = List<Text>()
   for at, token in tokens.reread(text) {
     if text[at].price is none and token.price is some(amount) { amounts.push(amount) }
