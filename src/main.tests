@@ -1525,6 +1525,37 @@ test "a figure may be added by one row, and its equal deleted by a later one" wi
   })
 }
 
+// Has all three editions send the same rows.
+fn request_everywhere(rows: [Str]) {
+  lines = ["de", "fr", "it"].flat_map(language => rows.map(row => "offer;{language};{row}"))
+  _ = output(request(lines.join("\n")))
+}
+
+fn prove_everywhere(text: Str) { prove_offer(text, text, text) }
+
+test "a deleted amount is undone if it comes back in place of another" with scenarios {
+  (former, now) = each(("5.95", "3.95"), ("500 g", "250 g"))
+  first = "Äpfel 1 l statt {former} nur {now}"
+  with_offer(first, first, first, () => {
+    request_everywhere(["l statt {former};l", "{now};{now}, Kilo {now}"])
+    prove_everywhere("Äpfel 1 l nur {now}, Kilo {now}")
+    expect statuses().all(status => status == "applied")
+    prove_everywhere("Äpfel 1 l nur {former}, Kilo {now}")
+    expect items_on(1)[1].contains("{former} → none: undone")
+    prove_everywhere("Äpfel 1 l nur {now}, Kilo {now}")
+    expect statuses().all(status => status == "applied") and unrequested_on(1) == []
+  })
+}
+
+test "so it is if the first proof comes back, after another amount was added" with scenarios {
+  with_offer("Wasser 5.50 4.50", "Wasser 5.50 4.50", "Wasser 5.50 4.50", () => {
+    _ = output(request("offer;de;4.50;4.50 0.50\noffer;de;5.50;"))
+    prove_everywhere("Wasser 4.50 0.50")
+    prove_everywhere("Wasser 5.50 4.50")
+    expect statuses() == List.filled(4, "undone") and unrequested_on(1) == []
+  })
+}
+
 test "a later correction doesn't excuse an amount that was added unasked" with scenarios {
   with_offer("Reis", "Riz", "Riso", () => {
     prove_offer("Reis", "Riz 1 kg", "Riso")
