@@ -107,7 +107,17 @@ fn expect_caught(right: Leaflet, subject: Subject, shown: Amounts, last: Amounts
 
     is_back = last.count(each => each == value) > shown.count(each => each == value)
     if not is_back or deletions.is_empty() { continue }
-    is_open = deletions.any(each => leaflet.correction(each.number).is_open())
-    expect (subject.text(last), is_open or leaflet.lists_change(:fr)) == (subject.text(last), true)
+
+    // In the place of another correction, it's the wrong amount that this one's line names.
+    is_named = leaflet.corrections.any(each => {
+      each.status is :different | :undone
+        and each.kind is not :wording
+        and each.places_in(leaflet.product("box").fr) is some(places)
+        and places.any(place => place.shown.any(token => token.text == amount))
+    })
+
+    is_reopened = deletions.any(each => leaflet.correction(each.number).is_open())
+    is_caught = is_reopened or is_named or leaflet.lists_change(:fr)
+    expect (subject.text(last), is_caught) == (subject.text(last), true)
   }
 }

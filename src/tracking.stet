@@ -269,6 +269,7 @@ fn TrackedText.sizes_in_place(self, text: [Token]) -> List<Size>? {
   if @lacks_all_additions(text) { return @pieces.map(piece => piece.expected.size) }
   as_requested = @pieces.map(piece => piece.active_mark()?.wanted else piece.shown)
   if as_requested.flat_map(part => part) == text { return as_requested.map(part => part.size) }
+  if @has_deleted_back(text) { return @pieces.map(piece => piece.expected.size) }
   if @pieces.any(piece => piece.awaits_other_size()) { return none }
   expected: List<Size> =
     @pieces.map(piece => piece.active_mark()?.wanted.size else piece.expected.size)
@@ -294,6 +295,19 @@ fn TrackedText.lacks_all_additions(self, text: [Token]) -> Bool {
         and mark.wanted.size > mark.original.size
     })
     and text == @agreed()
+}
+
+// Says whether the text has just the agreed prices, though one of them was to be deleted. It may
+// have as many as were requested, if another was to be added, but they aren't in those places.
+fn TrackedText.has_deleted_back(self, text: [Token]) -> Bool {
+  resized = @pieces.map(piece => match piece.active_mark() {
+    some(mark) if mark.is_resized() => mark.wanted
+    else => piece.expected
+  })
+
+  text == @agreed()
+    and text != resized.flat_map(part => part)
+    and any at, piece in @pieces { resized[at].size < piece.expected.size }
 }
 
 pub fn Mark.is_resized(self) -> Bool { @wanted.size != @original.size }
