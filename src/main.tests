@@ -1556,6 +1556,30 @@ test "so it is if the first proof comes back, after another amount was added" wi
   })
 }
 
+test "a mistake is undone after a withdrawal, beside the figure that its row added" with scenarios {
+  with_offer("Aepfel 4.95", "Pommes 4.95", "Mele 4.95", () => {
+    _ = output(request("offer;de;Aepfel;Äpfel 1 kg"))
+    prove_offer("Äpfel 1 kg 4.95", "Pommes 1 kg 4.95", "Mele 1 kg 4.95")
+    _ = output(request("offer;de;Äpfel;Tafeläpfel"))
+    _ = output("withdraw 3")
+    prove_offer("Aepfel 1 kg 4.95", "Pommes 1 kg 4.95", "Mele 1 kg 4.95")
+    expect statuses() == ["undone", "applied", "withdrawn"] and unrequested_on(1) == []
+    prove_offer("Äpfel 1 kg 4.95", "Pommes 1 kg 4.95", "Mele 1 kg 4.95")
+    expect statuses() == ["applied", "applied", "withdrawn"] and unrequested_on(1) == []
+  })
+}
+
+test "it's listed if its row deleted a figure, which hasn't come back" with scenarios {
+  with_offer("Aepfel 1 kg 4.95", "Pommes 1 kg 4.95", "Mele 1 kg 4.95", () => {
+    _ = output(request("offer;de;Aepfel 1 kg;Äpfel"))
+    prove_offer("Äpfel 4.95", "Pommes 4.95", "Mele 4.95")
+    _ = output(request("offer;de;Äpfel;Tafeläpfel"))
+    _ = output("withdraw 3")
+    prove_offer("Aepfel 4.95", "Pommes 4.95", "Mele 4.95")
+    expect unrequested_on(1) == [`DE: "Äpfel 4.95" → "Aepfel 4.95"`]
+  })
+}
+
 test "a later correction doesn't excuse an amount that was added unasked" with scenarios {
   with_offer("Reis", "Riz", "Riso", () => {
     prove_offer("Reis", "Riz 1 kg", "Riso")
