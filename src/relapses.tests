@@ -121,3 +121,82 @@ fn expect_caught(right: Leaflet, subject: Subject, shown: Amounts, last: Amounts
     expect (subject.text(last), is_caught) == (subject.text(last), true)
   }
 }
+
+// Each cell of this box holds one of its texts. A word's last one deletes it.
+table Cell | texts: Str                 | is_word: Bool {
+  fruit    | "Aepfel/Äpfel/Tafeläpfel/" | true
+  weight   | "/1 kg/500 g/1 kg"         | false
+  color    | "root/rot/gelb/"           | true
+  price    | "4.95//3.95/4.95"          | false
+  origin   | "Tesin/Tessin/Wallis/"     | true
+}
+
+type Choice = Int where 0 <= it <= 3
+type Cells = [Choice; 5]
+
+fn text_of(cells: Cells) -> Text {
+  texts = Cell.all.map(cell => copy cell.texts.split('/').list()[cells[Int(cell)]])
+  (texts.filter(text => not text.is_empty()) + ["2.50"]).join(" ")
+}
+
+// A row changes up to two cells. The next proof follows it, unless it's withdrawn first.
+data Row { changes: [(Cell, Choice); 2], is_withdrawn: Bool, is_approved: Bool }
+type Rows = List<Row> where it.size <= 4
+
+fn Leaflet.withdraw_from(edit self, first: Int) {
+  for number in first..=@corrections.size { @withdraw(number) }
+}
+
+test "a corrected word that comes back reopens a correction, or is listed" (
+  is_weighed: Bool,
+  rows: Rows,
+) {
+  var leaflet = Leaflet(), shown: Cells = [0, if is_weighed { 1 } else { 0 }, 0, 0, 0]
+  var earlier = List<Cells>()
+  leaflet.show(text_of(shown))
+  for row in rows {
+    var wanted = copy shown
+    for (cell, choice) in row.changes { wanted[Int(cell)] = choice }
+    count = leaflet.corrections.size
+    if not leaflet.ask([:de], text_of(shown), text_of(wanted)) { continue }
+    if row.is_withdrawn {
+      leaflet.withdraw_from(count + 1)
+    } else {
+      earlier.push(shown)
+      shown = wanted
+      leaflet.show(text_of(shown))
+    }
+
+    if row.is_approved {
+      _ = leaflet.approve(Selection { page: 1, language: :de }) catch _ { 0 }
+    }
+  }
+
+  for cells in earlier {
+    for cell in Cell.all.filter(cell => cell.is_word and cells[Int(cell)] != shown[Int(cell)]) {
+      var last = copy shown, next = copy leaflet
+      last[Int(cell)] = cells[Int(cell)]
+      next.show(text_of(last))
+      is_open = next.corrections.any(each => each.kind is :wording and each.is_open())
+      expect (text_of(last), is_open or next.lists_change(:de)) == (text_of(last), true)
+    }
+  }
+}
+
+test "after a withdrawal it's undone, whatever amounts its row added beside it" {
+  before = each("", "20% ", "2.50 ")
+  after = each("", " 1 kg", " 6 x 1 kg", " 3.95", ", 1 kg")
+  var leaflet = Leaflet()
+  leaflet.show("Neu: Aepfel je 4.95")
+  expect leaflet.ask([:de], "Aepfel", "{before}Äpfel{after}")
+  leaflet.show("Neu: {before}Äpfel{after} je 4.95")
+  count = leaflet.corrections.size
+  expect leaflet.ask([:de], "Äpfel", "Tafeläpfel")
+  is_late = each(false, true)
+  if not is_late { leaflet.withdraw_from(count + 1) }
+  leaflet.show("Neu: {before}Aepfel{after} je 4.95")
+  if is_late { leaflet.withdraw_from(count + 1) }
+  expect leaflet.correction(1).status is :undone
+  leaflet.show("Neu: {before}Äpfel{after} je 4.95")
+  expect leaflet.correction(1).status is :applied and not leaflet.lists_change(:de)
+}
