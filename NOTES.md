@@ -57,7 +57,7 @@
 - A request for the same result as an open correction repeats it. Any other request at its place is refused until it's accepted or withdrawn.
 - A row that was filed before, is no longer open and matches the text again is refused without `--anew`. If one of its corrections is open and another withdrawn, it's a repeat, and `--anew` asks for the withdrawn one again.
 - A correction that supersedes another is undone if the earlier error comes back, at any of that one's prices.
-- Once a correction is withdrawn, those that it superseded are watched again, for all the errors that they watched before. Each stays superseded until the latest proof shows such an error at its place, at the withdrawal or later, even with other words beside it. It's then undone under its own number, isn't also listed as not requested, and is followed like any other. Any other change there is listed as not requested.
+- Once a correction is withdrawn, those that it superseded are watched again, for all the errors that they watched before. Each stays superseded until the latest proof shows such an error at its place, at the withdrawal or later, even with other words beside it, or the amounts that its row added. It's then undone under its own number, isn't also listed as not requested, and is followed like any other. Any other change there is listed as not requested.
 - A new request supersedes a correction that's watched again, and takes over the watch for its errors. It doesn't ask for that one's other prices, nor settle an unrequested change among its other words.
 - An unrequested change is quoted from the first or last approved text and from the latest one, so its line may take in a correction beside it. The words or amounts of a superseded correction count as approved, and words that never stood together are quoted apart, joined by +.
 - An amount that a correction adds or deletes isn't listed as not requested, nor is one space of any kind on either side of it. That holds while the correction is open, closed or superseded, and for a wrong amount or a relapse that its own line reports. A line that has anything more is quoted whole, with the amount.

@@ -76,8 +76,9 @@ fn with_twins(positions: [Size], text: [Token]) -> Set<Size> {
   var twins = Set<Size>()
   for at in positions {
     if twins.has(at) { continue }
-    start = text[..at].find_last_where(is_plain_word) else 0
-    end = text[at..].find_where(is_plain_word).map(next => at + next) else text.size
+    start = text[..at].find_last_where(token => token.is_plain_word()) else 0
+    end = text[at..].find_where(token => token.is_plain_word()).map(next => at + next)
+      else text.size
     for other in start..end {
       if text[other].price == text[at].price and text[other].figure == text[at].figure {
         _ = twins.add(other)
@@ -87,8 +88,6 @@ fn with_twins(positions: [Size], text: [Token]) -> Set<Size> {
 
   twins
 }
-
-fn is_plain_word(token: Token) -> Bool { token.is_word() and not token.is_in_amount() }
 
 // The wording may be behind a list, since it knows nothing of superseded corrections of amounts, or
 // ahead of it, where it has a correction of its own.

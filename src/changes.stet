@@ -38,10 +38,19 @@ pub fn unrequested(edition: Edition) -> List<Change> {
 // This goes by a text that a proof really had. Where an edition's own rows add and delete amounts
 // side by side, the spaces that they expect between them may be in none.
 fn only_has_requested_amounts(edition: Edition) -> Bool {
-  if not allowances.may_exist(edition) { return false }
+  if not allowances.may_exist(edition) or not has_expected_words(edition.wording) { return false }
   approved = approved_text(edition)
   allowed = allowances.of(edition, approved)
   not allowed.is_empty() and hunks.are_alike(approved, edition.wording.text(), allowed)
+}
+
+// The approved text still has the mistakes that were corrected since, so it can't vouch for words.
+fn has_expected_words(wording: TrackedText) -> Bool {
+  words_in(wording.text()) == words_in(wording.expected()) and not wording.has_changed_lookout()
+}
+
+fn words_in(text: [Token]) -> List<Text> {
+  tokens.texts_in(text.filter(token => not token.is_space() and not token.is_in_amount()))
 }
 
 fn approved_text(edition: Edition) -> List<Token> {

@@ -17,6 +17,8 @@ pub fn Token.is_word(self) -> Bool { @text.chars.any(c => is_word_char(c) or is_
 
 pub fn Token.is_in_amount(self) -> Bool { @price is not none or @figure is not none }
 
+pub fn Token.is_plain_word(self) -> Bool { @is_word() and not @is_in_amount() }
+
 pub fn Token.continues_figure(self) -> Bool { @figure?.part is some(:space | :unit) }
 
 const currencies: List<Text> = ["chf", "fr", "sfr", "franken", "franc", "francs", "franchi"]
@@ -84,6 +86,13 @@ pub fn join(tokens: [Token]) -> Text { texts_in(tokens).join("") }
 pub fn trim(tokens: [Token]) -> [Token] {
   start = tokens.find_where(token => not token.is_space()) else return tokens[..0]
   last = tokens.find_last_where(token => not token.is_space()) else start
+  tokens[start..last + 1]
+}
+
+// Leaves out the amounts, the spaces and the punctuation at both ends.
+pub fn trim_to_words(tokens: [Token]) -> [Token] {
+  start = tokens.find_where(token => token.is_plain_word()) else return tokens[..0]
+  last = tokens.find_last_where(token => token.is_plain_word()) else start
   tokens[start..last + 1]
 }
 

@@ -226,7 +226,19 @@ fn Piece.narrowed(self, layer: Layer) -> List<Piece>? {
   claim if result is some(parts) { parts.flat_map(part => part.shown) == @shown }
 
   mark = try @mark
-  readings = try Readings.of(mark.readings().filter(reading => not reading.is_empty()))
+  if @narrowed_to(mark.readings(), layer) is some(parts) { return parts }
+
+  // "Aepfel 1 kg" is more like "Äpfel 1 kg" than like "Aepfel", but only for the added amount.
+  words = tokens.trim_to_words(mark.wanted)
+  if words.is_empty() or Piece { ..self, shown: words }.reading() != :different { return none }
+  @narrowed_to([copy words] + mark.readings()[1..], layer)
+}
+
+fn Piece.narrowed_to(self, known: [List<Token>], layer: Layer) -> List<Piece>? {
+  claim if result is some(parts) { parts.flat_map(part => part.shown) == @shown }
+
+  mark = try @mark
+  readings = try Readings.of(known.filter(reading => not reading.is_empty()))
   beside = unmarked([]).pattern(layer)
   within = Pattern {
     readings,
@@ -546,6 +558,11 @@ fn Piece.resumed(self) -> Piece {
   mark = @mark else return self
   duty = if mark.duty is :active { Duty.resumed } else { mark.duty }
   Piece { ..self, mark: Mark { ..mark, duty, was_applied: true, holds_change: false } }
+}
+
+// Says whether a lookout shows something that it doesn't know, such as part of an error.
+pub fn TrackedText.has_changed_lookout(self) -> Bool {
+  @pieces.any(piece => piece.is_lookout() and piece.reading() == :different)
 }
 
 // The corrections for which a lookout shows an error.
