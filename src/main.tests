@@ -1580,6 +1580,29 @@ test "it's listed if its row deleted a figure, which hasn't come back" with scen
   })
 }
 
+test "a word that's added as requested is applied, though an amount beside it is deleted"
+    with scenarios {
+  amount = each("1 kg", "5.95")
+  with_offer("Birnen {amount} 3.95", "Poires {amount} 3.95", "Pere {amount} 3.95", () => {
+    _ = output(request("offer;de;Birnen {amount};Birnen\noffer;fr;Poires;Poires Williams"))
+    prove_offer("Birnen 3.95", "Poires Williams 3.95", "Pere 3.95")
+    expect statuses() == ["applied", "applied", "applied"] and unrequested_on(1) == []
+    _ = output("approve offer")
+  })
+}
+
+test "it stays applied when an amount is deleted in a later round" with scenarios {
+  (amount, rest) = each(("6 x", "50 cl"), ("5.95", "0.50"))
+  first = "Cola {amount} {rest} 4.95"
+  with_offer(first, first, first, () => {
+    _ = output(request("offer;de;{rest};{rest} PET"))
+    prove_offer("Cola {amount} {rest} PET 4.95", first, first)
+    _ = output(request("offer;fr;{amount};"))
+    prove_offer("Cola {rest} PET 4.95", "Cola {rest} 4.95", "Cola {rest} 4.95")
+    expect statuses() == ["applied", "applied", "applied"] and unrequested_on(1) == []
+  })
+}
+
 test "a later correction doesn't excuse an amount that was added unasked" with scenarios {
   with_offer("Reis", "Riz", "Riso", () => {
     prove_offer("Reis", "Riz 1 kg", "Riso")
