@@ -17,6 +17,7 @@
 11. `reapprove` never approves a text other than the one last approved in that edition.
 12. A proof alone never brings an approval back.
 13. A deleted amount or a corrected mistake that comes back reopens its correction, or is listed as not requested.
+14. A word that's added as requested is applied, whatever amounts were deleted on request.
 
 ## Other rules
 - Each edition of a box is approved by itself. A new request doesn't remove an approval, and changing the text back doesn't restore one until `reapprove` is run.
@@ -53,6 +54,7 @@
 - When a request is located or judged, all kinds of space are alike, and so are ' and ’, unless the request itself changes one. A corrected spelling of a price is still watched after its amount changes.
 - Deleting a word also deletes one of the spaces around it. Deletions side by side share those spaces out, and don't conflict.
 - Words added right beside a correction make it "applied differently", since they may be left over from it. Those that stood there already don't.
+- A correction of wording doesn't ask for an amount among its words that another row has deleted, in any edition, nor for the one space that went with it. It's applied with or without them, unless nothing of it is left to see.
 - Part of a wording error coming back is "applied differently". Only the whole error makes a correction undone.
 - A request for the same result as an open correction repeats it. Any other request at its place is refused until it's accepted or withdrawn.
 - A row that was filed before, is no longer open and matches the text again is refused without `--anew`. If one of its corrections is open and another withdrawn, it's a repeat, and `--anew` asks for the withdrawn one again.

@@ -120,6 +120,8 @@ doubled space or words run together.
   proof can leave one of wording to be accepted, or list a change that was requested. So it can
   where several rounds add and delete equal amounts, or if the reviewer's own edition has an added
   one elsewhere than its row says.
+- A word that's added beside a deleted amount can still be left open, or listed, if equal amounts
+  stand there, or if its own edition's other rows add words or delete prices among the same ones.
 - A corrected space between a number and its unit can open again if a later row puts another number
   there, and then has to be accepted.
 - A currency is a word. If "Fr. 5.–" is added or deleted, its "Fr." is listed as not requested in an
@@ -193,6 +195,8 @@ Also only tested:
   generated proofs that add, drop and move prices. That a change to an approved text is listed.
 - That amounts which are added and deleted on request aren't listed, wherever each edition puts them,
   and that any other change beside them is, on generated rounds. Equal amounts, on examples.
+- That a deleted amount or a corrected word which comes back reopens a correction or is listed, and
+  that added words are applied whatever amounts are deleted, on generated rounds.
 - That an approval which is given back is like any other, against the first model and against
   approving by hand, on generated rounds.
 - That a figure has the same value in each unit and spelling, on generated numbers. Respelled and

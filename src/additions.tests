@@ -52,6 +52,9 @@ fn Offer.ask(edit self, language: Language, added: [Gap], deleted: [Part]) {
     return
   }
 
+  // Two rows for one point wouldn't say whose word comes first.
+  waiting = @draft.added.difference(@shown.added)
+  if added.any(gap => waiting.any(other => @is_one_point(gap, other))) { return }
   var wanted = copy @shown, leaflet = copy @leaflet
   wanted.added.extend(added)
   wanted.deleted.extend(deleted)
@@ -67,6 +70,10 @@ fn Offer.ask(edit self, language: Language, added: [Gap], deleted: [Part]) {
   @leaflet = leaflet
   @draft.added.extend(added)
   @draft.deleted.extend(deleted)
+}
+
+fn Offer.is_one_point(self, gap: Gap, other: Gap) -> Bool {
+  @parts[min(gap, other)..max(gap, other)].all(part => @shown.deleted.has(part))
 }
 
 fn Offer.expect_done(self) {

@@ -18,6 +18,10 @@ pub data Pattern {
   role: Role,
   comparison: Comparison,
   has_figures: Bool = true,  // Otherwise it takes their numbers and units for words.
+
+  // Amounts that were deleted on request, which only its readings or only the text may have.
+  may_lose: List<Text> = [],
+  may_gain: List<Text> = [],
 }
 
 pub type Readings = List<List<Token>> where it.size > 0
@@ -145,25 +149,45 @@ fn best_starts(text: [Token], patterns: [Pattern]) -> List<List<Size>> {
 // Levenshtein's algorithm, started from the costs of the earlier parts in place of from zero.
 fn extend(costs: [Int], text: [Token], pattern: Pattern, reading: [Token]) -> List<Route> {
   role = pattern.role
+  insertions = List.filled_by(text.size, at => role.insertion - saving(text, at, pattern.may_gain))
   var row = List.filled_by(costs.size, start => Route { cost: costs[start], start })
   for end in 1..row.size {
-    row[end] = cheaper(row[end], row[end - 1].plus(role.insertion))
+    row[end] = cheaper(row[end], row[end - 1].plus(insertions[end - 1]))
   }
 
-  for token in reading {
+  for at, token in reading {
+    saved = saving(reading, at, pattern.may_lose)
+    deletion = role.deletion - saved
     var diagonal = row[0]
-    row[0] = row[0].plus(role.deletion)
+    row[0] = row[0].plus(deletion)
     for end in 1..row.size {
-      is_match = pattern.comparison.equates(token, text[end - 1])
-      paired =
-        diagonal.plus(if is_match { unlikeness(token, text[end - 1]) } else { role.substitution })
+      other = text[end - 1]
+      paired = diagonal.plus(
+        if pattern.comparison.equates(token, other) {
+          unlikeness(token, other)
+        } else if saved > 0 and token.is_in_amount() and other.is_in_amount() {
+          role.substitution - saved  // A figure may take a deleted price's place, or the reverse.
+        } else {
+          role.substitution
+        }
+      )
+
       diagonal = row[end]
       row[end] =
-        cheaper(paired, cheaper(row[end].plus(role.deletion), row[end - 1].plus(role.insertion)))
+        cheaper(paired, cheaper(row[end].plus(deletion), row[end - 1].plus(insertions[end - 1])))
     }
   }
 
   row
+}
+
+// An amount that was deleted on request costs almost nothing, and nor does a space beside it. It
+// would otherwise be cheaper to think that it had turned into a word that was added there.
+fn saving(text: [Token], at: Size, deleted: [Text]) -> Int {
+  if deleted.is_empty() { return 0 }
+  reach = if text[at].is_space() { 1 } else { 0 }
+  near = text[max(at - reach, 0)..min(at + reach + 1, text.size)]
+  if near.any(token => token.is_in_any(deleted)) { 980 } else { 0 }
 }
 
 // Any figure may stand for any other, but where one has been added, the likest is the old one.

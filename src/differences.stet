@@ -30,7 +30,8 @@ pub fn wording_difference(
     }
   }
 
-  change = try difference(before, after, tail, comparison)
+  loosely = try difference(before, after, tail, comparison)
+  change = deletion_by_amounts(before, after, tail, loosely) else loosely
   ours = fused_starts(text)
   theirs = fused_starts(corrected)
   Edit {
@@ -60,6 +61,24 @@ fn Likeness.named(self, text: [Token]) -> List<Token> {
 
     Token { ..token, text: name, figure: none }
   })
+}
+
+// By the wording, any of the prices that no word parts could be the deleted one. A word that
+// another row adds among them would then be looked for on the wrong side.
+fn deletion_by_amounts(before: [Token], after: [Token], tail: Size, loosely: Edit) -> Edit? {
+  if not loosely.wanted.is_empty() { return none }
+  closer =
+    try difference(with_prices_named(before), with_prices_named(after), tail, loosely.comparison)
+  both = before[min(loosely.start, closer.start)..max(loosely.end, closer.end)]
+  if closer.wanted.is_empty() and not both.any(token => token.is_plain_word()) {
+    closer
+  } else {
+    none
+  }
+}
+
+fn with_prices_named(text: [Token]) -> List<Token> {
+  text.map(token => Token { ..token, text: token.price else token.text, price: none })
 }
 
 // Where each token of `tokens.fused` begins in a text, and where the last one ends.

@@ -185,9 +185,9 @@ pub fn Edition.take_proof(edit self, round: Int, appearance: Appearance?) {
   if appearance?.text != @text() and @approval is :given { @approval = :lost(round) }
   if appearance is some(shown) {
     text = tokens.split(shown.text)
-    @wording.follow(text)
     @prices.follow(tokens.prices(text))
     for edit tracked in @measures { tracked.follow(tracked.layer.of(text)) }
+    @wording.follow(text, @deleted_amounts())
     @find_strays()
     if @versions.is_empty() { @settle() }
     @page = shown.page
@@ -195,6 +195,10 @@ pub fn Edition.take_proof(edit self, round: Int, appearance: Appearance?) {
 
   @versions.push(Version { round, appearance })
   @appearance = appearance
+}
+
+fn Edition.deleted_amounts(self) -> List<Text> {
+  @prices.deleted_amounts() + @measures.flat_map(tracked => tracked.deleted_amounts())
 }
 
 fn Edition.find_strays(edit self) {
@@ -278,7 +282,7 @@ pub fn Edition.tracked(self, layer: Layer) -> read TrackedText {
 
 pub fn Edition.add_mark(edit self, layer: Layer, number: Int, change: Edit) {
   match layer {
-    :wording => @wording.add_mark(number, change)
+    :wording => @wording.add_mark(number, change, @deleted_amounts())
     :prices => @prices.add_mark(number, change)
     :figures(measure) => @measures[Int(measure)].add_mark(number, change)
   }

@@ -1603,6 +1603,51 @@ test "it stays applied when an amount is deleted in a later round" with scenario
   })
 }
 
+test "so it is if the amount was among its words, or had its space" with scenarios {
+  (first, row, french) = each(
+    ("Poires 1 kg rouges", "Poires 1 kg;Poires Williams 1 kg Bio", "Poires Williams Bio rouges"),
+    ("Poires 1 kg, rouges", "1 kg;Williams 1 kg", "Poires Williams, rouges"),
+    ("(1 kg) rouges", "1 kg;1 kg Bio", "(Bio) rouges"),
+  )
+
+  with_offer("Birnen 1 kg", first, "Pere 1 kg", () => {
+    _ = output(request("offer;de;1 kg;\noffer;fr;{row}"))
+    prove_offer("Birnen", french, "Pere")
+    expect statuses() == ["applied", "applied", "applied"] and unrequested_on(1) == []
+    _ = output("approve offer")
+    prove_offer("Birnen", french.replace("rouges", "vertes"), "Pere")
+    expect statuses() == ["applied", "applied", "applied"]
+    (quote, replacement) = row.cut(';')
+    prove_offer("Birnen", first.replace(quote, replacement else ""), "Pere")
+    expect statuses() == ["applied", "undone", "applied"]
+  })
+}
+
+test "a deleted amount excuses no other difference in words that were added" with scenarios {
+  with_offer("Birnen 1 kg 3.95", "Poires, 1 kg 3.95", "Pere 1 kg 3.95", () => {
+    (row, french) = each(
+      ("1 kg;1 kg Bio", "Poires,Bio 3.95"),
+      ("1 kg 3.95;Bio 1 kg 3.95 net", "Poires, Bio  3.95 net"),
+      ("1 kg 3.95;Bio 1 kg 3.95 net", "Poires, Bio net"),
+      ("1 kg 3.95;Bio 1 kg 3.95 net", "Poires, 3.95 Bio net"),
+    )
+
+    _ = output(request("offer;de;1 kg;\noffer;fr;{row}"))
+    prove_offer("Birnen 3.95", french, "Pere 3.95")
+    expect statuses()[2] == "applied differently"
+  })
+}
+
+test "a word may be added between two prices, of which the row's edition deletes the first"
+    with scenarios {
+  first = "Birnen 5.95 3.95"
+  with_offer(first, first, first, () => {
+    _ = output(request("offer;de;5.95 3.95;3.95\noffer;de;3.95;nur 3.95"))
+    prove_offer("Birnen nur 3.95", "Birnen 3.95", "Birnen 3.95")
+    expect statuses() == ["applied", "applied", "applied"] and unrequested_on(1) == []
+  })
+}
+
 test "a later correction doesn't excuse an amount that was added unasked" with scenarios {
   with_offer("Reis", "Riz", "Riso", () => {
     prove_offer("Reis", "Riz 1 kg", "Riso")

@@ -17,6 +17,11 @@ pub fn Token.is_word(self) -> Bool { @text.chars.any(c => is_word_char(c) or is_
 
 pub fn Token.is_in_amount(self) -> Bool { @price is not none or @figure is not none }
 
+// Says whether it's in one of these prices or figures, which are spelled in the standard way.
+pub fn Token.is_in_any(self, amounts: [Text]) -> Bool {
+  (@price else @figure?.printed()) is some(amount) and amounts.has(amount)
+}
+
 pub fn Token.is_plain_word(self) -> Bool { @is_word() and not @is_in_amount() }
 
 pub fn Token.continues_figure(self) -> Bool { @figure?.part is some(:space | :unit) }

@@ -7,6 +7,7 @@
 import bytes { Bytes }
 import ./alignment { Pattern, Readings, Role }
 import ./figures { Measure }
+import ./remains
 import ./tokens { Comparison, Token }
 
 // A box's wording and its prices are tracked apart, since only the prices are the same in all
@@ -93,6 +94,7 @@ pub data Mark {
   holds_change: Bool = false,  // It was widened over a change that nobody has agreed to.
   has_figures: Bool = false,  // One from an earlier version of this program takes them for words.
   began_as_agreed: Bool = false,  // The whole list of amounts was, when it was requested.
+  in_full: List<Token>? = none,  // What it wanted before other rows deleted amounts from that.
 }
 
 // Where a mark's prices were last known to be: in which of the edition's versions, and at which
@@ -190,26 +192,37 @@ pub fn TrackedText.agreed_range(self, start: Int, end: Int) -> (Int, Int) {
   (from, to)
 }
 
-// Moves on to the next version of the text.
-pub fn TrackedText.follow(edit self, text: [Token]) {
+// Moves on to the next version of the text. Wording may have lost the amounts in `deleted`, which
+// other corrections answer for.
+pub fn TrackedText.follow(edit self, text: [Token], deleted: [Text] = []) {
   claim @pieces.flat_map(piece => piece.shown) == text
 
   if text == @text() { return }
+  others = @without_own_deletions(deleted)
   parts = match @sizes_in_place(text) {
     some(sizes) => alignment.cut_in_place(text, sizes)
-    none => alignment.cut(text, @pieces.map(piece => piece.pattern(@layer)))
+    none => alignment.cut(text, @pieces.map(piece => piece.pattern(@layer, others)))
   }
 
+  marks = List.filled_by(parts.size, at => remains.mark_for(@pieces, parts, at, deleted))
   for index, edit piece in @pieces {
-    if piece.reading() is some(:requested | :accepted) and edit piece.mark is some(mark) {
-      mark.was_applied = true
-    }
-
+    was_applied = piece.reading() is some(:requested | :accepted)
+    piece.mark = marks[index]
+    if was_applied and edit piece.mark is some(mark) { mark.was_applied = true }
     piece.shown = parts[index]
   }
 
   proof flat_map_same(@pieces, piece => piece.shown, parts, part => part)
   @narrow_lookouts()
+}
+
+// Leaves out the amounts that its own marks delete, since those say where each one goes from.
+fn TrackedText.without_own_deletions(self, deleted: [Text]) -> List<Text> {
+  deleted.filter(amount => not @pieces.any(piece => {
+    piece.mark is some(mark)
+      and mark.original.count(token => token.is_in_any([amount]))
+        > (mark.in_full else mark.wanted).count(token => token.is_in_any([amount]))
+  }))
 }
 
 // Words that were added beside a lookout can be approved, so they mustn't hide an error from it.
@@ -365,12 +378,19 @@ fn Piece.as_read(self) -> List<Token> {
   if @mark?.has_figures == false { tokens.without_figures(@shown) } else { @shown }
 }
 
-fn Piece.pattern(self, layer: Layer) -> Pattern {
+// Any piece may lose the amounts in `deleted`, and one that comes back isn't left over from a mark.
+fn Piece.pattern(self, layer: Layer, deleted: [Text] = []) -> Pattern {
   mark = @mark else {
     // What stood beside a correction already isn't left over from it, though nobody agreed to it.
     var readings: Readings = if @shown == @expected { [@shown] } else { [@shown, @expected] }
     if @with_lost_space() is some(spaced) { readings.push(spaced) }
-    return Pattern { readings, role: :plain, comparison: layer.comparison() }
+    return Pattern {
+      readings,
+      role: :plain,
+      comparison: layer.comparison(),
+      may_lose: deleted,
+      may_gain: deleted,
+    }
   }
 
   role = mark.role(layer)
@@ -379,7 +399,13 @@ fn Piece.pattern(self, layer: Layer) -> Pattern {
   // If the old price stands beside the new one, nothing says that the new one has taken its place.
   if role is :modest { readings.push(readings.remove(0)) }
   if @is_lookout() and not readings.has(@shown) { readings.push(@shown) }
-  Pattern { readings, role, comparison: mark.comparison, has_figures: mark.has_figures }
+  Pattern {
+    readings,
+    role,
+    comparison: mark.comparison,
+    has_figures: mark.has_figures,
+    may_lose: deleted,
+  }
 }
 
 // Returns what an unmarked piece shows, with the space that it's expected to begin with.
@@ -393,6 +419,7 @@ fn Piece.with_lost_space(self) -> List<Token>? {
 pub fn Mark.readings(self) -> List<List<Token>> {
   var readings: List<List<Token>> = [@wanted, @original]
   if @accepted is some(accepted) { readings.push(accepted) }
+  if @in_full is some(words) { readings.push(words) }
   if @without_space() is some(words) { readings.push(words) }
   readings + @other_errors
 }
@@ -485,6 +512,30 @@ pub fn TrackedText.supersede(edit self, number: Int) {
   }
 }
 
+// The amounts that corrections delete from this list, unless one adds them too or more are missing.
+pub fn TrackedText.deleted_amounts(self) -> List<Text> {
+  marks = @pieces.filter_map(piece => piece.mark)
+  deleted = marks.flat_map(mark => mark.deleted_amounts())
+  if deleted.is_empty() { return [] }
+  added = marks
+    .filter(mark => mark.readings().any(reading => reading.size < mark.wanted.size))
+    .flat_map(mark => mark.wanted)
+  requested = @pieces.flat_map(piece => piece.active_mark()?.wanted else piece.expected)
+  shown = @text()
+  tokens.texts_in(deleted.filter(amount => {
+    not added.has(amount) and count_of(amount, shown) >= count_of(amount, requested)
+  }))
+}
+
+// Each may have had other values before.
+fn Mark.deleted_amounts(self) -> List<Token> {
+  @readings().filter(reading => reading.size > @wanted.size).flat_map(reading => {
+    reading.filter(amount => count_of(amount, reading) > count_of(amount, @wanted))
+  })
+}
+
+fn count_of(amount: Token, listed: [Token]) -> Int { listed.count(each => each == amount) }
+
 // Says whether a superseded correction has deleted amounts, in this version or a later one.
 pub fn TrackedText.has_deleted_since(self, version: Size) -> Bool {
   @replaced.any(pieces => pieces.any(piece => {
@@ -547,6 +598,7 @@ pub fn Mark.with_readings(self, reread: fn([Token]) -> List<Token>) -> Mark {
   Mark {
     ..self,
     wanted: reread(@wanted),
+    in_full: @in_full.map(words => reread(words)),
     accepted: @accepted.map(words => reread(words)),
     original: reread(@original),
     other_errors: @other_errors.map(words => reread(words)),
@@ -729,7 +781,7 @@ fn TrackedText.has_change_beside(self, change: Edit) -> Bool {
   false
 }
 
-pub fn TrackedText.add_mark(edit self, number: Int, change: Edit) {
+pub fn TrackedText.add_mark(edit self, number: Int, change: Edit, deleted: [Text] = []) {
   original = copy @text()[change.start..change.end]
   other_errors = change.other_errors.filter(error => error != original)
   var mark = Mark {
@@ -748,7 +800,7 @@ pub fn TrackedText.add_mark(edit self, number: Int, change: Edit) {
     @replaced.push(change.replaced)
   }
 
-  @put_mark(mark, change)
+  @put_mark(mark, change, deleted)
 }
 
 // Gives corrections of wording new places.
@@ -761,7 +813,7 @@ pub fn TrackedText.shift_marks(edit self, spans: [Span]) {
   for span in spans { @put_mark(span.mark, span.as_edit()) }
 }
 
-fn TrackedText.put_mark(edit self, mark: Mark, change: Edit) {
+fn TrackedText.put_mark(edit self, mark: Mark, change: Edit, deleted: [Text] = []) {
   require not @spans().any(span => span.overlaps(change))
 
   var offset = 0
@@ -774,7 +826,7 @@ fn TrackedText.put_mark(edit self, mark: Mark, change: Edit) {
       and change.follows.any(earlier => next.belongs_to(earlier))
     if piece.mark is none and offset <= change.start and change.end <= end and not is_too_early {
       within = Edit { ..change, start: change.start - offset, end: change.end - offset }
-      @pieces = @pieces[..index] + piece.split(mark, within, @layer) + @pieces[index + 1..]
+      @pieces = @pieces[..index] + piece.split(mark, within, @layer, deleted) + @pieces[index + 1..]
       return
     }
 
@@ -784,22 +836,26 @@ fn TrackedText.put_mark(edit self, mark: Mark, change: Edit) {
   panic("an edit that overlaps no mark lies within an unmarked piece")
 }
 
-// Splits an unmarked piece in three. What it was expected to say is shared out among them.
-fn Piece.split(self, mark: Mark, change: Edit, layer: Layer) -> List<Piece> {
+// Splits an unmarked piece in three. What it was expected to say is shared out among them. That
+// may still have the amounts in `deleted`.
+fn Piece.split(self, mark: Mark, change: Edit, layer: Layer, deleted: [Text]) -> List<Piece> {
   before = copy @shown[..change.start]
   original = copy @shown[change.start..change.end]
   after = copy @shown[change.end..]
   var expected = if layer is not :wording and @expected.size == @shown.size {
     alignment.cut_in_place(@expected, [before.size, original.size, after.size])
   } else {
+    plain = Pattern {
+      readings: [before],
+      role: :plain,
+      comparison: layer.comparison(),
+      may_gain: deleted.filter(amount => not @shown.any(token => token.is_in_any([amount]))),
+    }
+
     alignment.cut(@expected, [
-      Pattern { readings: [before], role: :plain, comparison: layer.comparison() },
-      Pattern {
-        readings: [original, change.wanted],
-        role: :modest,
-        comparison: layer.comparison(),
-      },
-      Pattern { readings: [after], role: :plain, comparison: layer.comparison() },
+      plain,
+      Pattern { ..plain, readings: [original, change.wanted], role: :modest },
+      Pattern { ..plain, readings: [after] },
     ])
   }
 
