@@ -2192,6 +2192,46 @@ test "a removal's approval comes back only while the box is gone, and a text's w
   })
 }
 
+// Adds a round that's the first proof, with melons on its first page and tulips on a third.
+fn prove_wrong_week() {
+  rows = ["de", "fr", "it"].map(language => {
+    "1;melon;{language};Melone 2.95\n3;tulips;{language};Tulpen 7.95\n"
+  })
+
+  _ = prove_with([("text\n", "text\n{rows.join("")}")])
+}
+
+test "boxes that only a wrong proof had are on no page, until they return" with scenarios {
+  with_leaflet(() => {
+    _ = output("approve apples milk")
+    before = output("checklist")
+    prove_wrong_week()
+    _ = prove_with([])
+    expect output("checklist") == before.replace("round 1", "round 3")
+    expect refusal("checklist --page 3") == "there's no page 3"
+    expect refusal("approve --page 3") == "there are no boxes on that page"
+    expect refusal("approve melon") == "box melon isn't on that page or in that language"
+    expect output("approve --page 1") == "Approved 3 texts as of round 3.\n"
+    expect output("history tulips").contains("page 3: \"Tulpen 7.95\"\n  round 3: removed")
+    prove_wrong_week()
+    expect unrequested_on(3) == ["DE", "FR", "IT"].map(label => "{label}: the box was added")
+  })
+}
+
+test "an approved removal that holds again isn't listed, but needs its approval back"
+    with scenarios {
+  with_leaflet(() => {
+    _ = prove_with([("2;milk", "3;cream")])
+    _ = output("approve milk")
+    _ = prove_with([])
+    _ = prove_with([("2;milk", "3;cream")])
+    expect items_on(2)
+      == ["[ ] DE, FR, IT: to be approved again, since the text changed in round 3"]
+    expect output("reapprove") == "Approved 3 texts as of round 4.\n"
+    expect items_on(2) == ["[x] DE, FR, IT: removed, with approval"]
+  })
+}
+
 test "an open price correction keeps all three approvals from coming back" with scenarios {
   with_leaflet(() => {
     _ = output("approve apples milk")
