@@ -926,3 +926,62 @@ test "reapprove does just what approve would, for the editions whose last approv
     }
   }
 }
+
+// What happens to one box. A round gives its page in each edition that has it.
+type Visit = round([Near?; 3]) | gone | approve(Language) | request | withdraw
+type Near = Int where 1 <= it <= 2
+
+fn proof_with_box(pages: [Near?; 3]) -> Proof {
+  var proof = proof_of([none; 3])
+  for language in Language.all {
+    page = pages[Int(language)] else continue
+    proof[("box", language)] = Appearance { text: "Melone", page }
+  }
+
+  proof
+}
+
+test "a box is listed unless it has only come and gone, and a removal unless it was approved" (
+  first: [Near?; 3]?,
+  visits: List<Visit>,
+) {
+  var leaflet = Leaflet(), shown = first else [none; 3], last_pages = shown
+  var is_wanted = shown != [none; 3], is_removal_approved = [false; 3]
+  _ = leaflet.add_round(proof_with_box(shown))
+  for visit in visits {
+    match visit {
+      :round(pages) => shown = pages
+      :gone => shown = [none; 3]
+      :approve(language) => {
+        at = Int(language)
+        is_listed = last_pages[at] is not none and (is_wanted or shown != [none; 3])
+        is_held_up = language is :de and leaflet.corrections.any(each => each.is_open())
+        count = leaflet.approve(Selection { names: ["box"], language }, any_difference) catch _ {
+          0
+        }
+
+        expect (count == 1) == (is_listed and not is_held_up)
+        if count == 1 {
+          (is_wanted, is_removal_approved[at]) = (true, shown[at] is none)
+        }
+      }
+      :request => if shown[0] is not none {
+        request = Request { box: "box", language: :de, quote: "Melone", replacement: "Mango" }
+        _ = leaflet.file_request(request, anew: true)
+        is_wanted = true
+      }
+      :withdraw => _ = leaflet.withdraw(leaflet.corrections.size) catch _ {}
+    }
+
+    _ = leaflet.add_round(proof_with_box(shown))
+    for at, page in shown { last_pages[at] = page else last_pages[at] }
+    pages = if is_wanted or shown != [none; 3] { last_pages } else { [none; 3] }
+    lines = checklist.lines(leaflet, none)
+    expect lines.count(line => line == "  box") == [1, 2].count(page => pages.has(page))
+    expect lines.any(line => line.starts_with("Page 2")) == pages.has(2)
+    for at, language in Language.all {
+      expect lines.has("    [ ] {language.label}, not requested: the box was removed")
+        == (pages[at] is not none and shown[at] is none and not is_removal_approved[at])
+    }
+  }
+}
