@@ -25,7 +25,8 @@
 - Any difference in the text is a change, even of a space. Only the encoding of accents and of line breaks doesn't count.
 - A round holds all three languages. One that lacks a language is refused.
 - A proof that equals the latest one adds no round, unless a correction is waiting for it.
-- A box that's added or removed after the first round is an unrequested change. A removed box stays on its last page's checklist.
+- A box that's added or removed after the first round is an unrequested change. A removed box stays on its last page's checklist. An approved removal that holds again isn't listed as not requested, but needs its approval back.
+- A box that was added after the first round, never had an approval or a correction (even a withdrawn one), and is gone from all editions, is on no page and can't be approved. A page with nothing else goes too. `history` still shows the box. If it returns in any edition, it's listed as added, with any change from its first text, and as removed in an edition that had it and still lacks it.
 - A number with a dash for its francs or centimes (5.–, –.95, 1'299.–) is a price, even if a unit or another dash follows, as in "45.– kg" and "3.–-5.–". A single dash before a number makes a range of days, as in "3.–5. März", unless that number has such a dash too, as in "3.–5.–".
 - Any other price is a number with two decimals (4.95, 4,95) that no unit such as kg or l follows, or a number beside Fr., CHF or a word for francs. That may have one decimal, unless a dot follows it: "Fr. 4.5" is 4.50, and "Fr. 15.1." and "Fr. 4.5." are Fridays. One or two digits before Rp, Rappen, ct, cts, centimes or centesimi, in any case, are that many centimes. Prices are compared by amount, and between editions in any order.
 - Liter, litre, litres, litro and litri are units, in any case. The Fr after a German weekday and a dash, as in "Do–Fr" or "Montag - Fr.", isn't a currency, in any case, with any dash, and with or without dots and spaces.

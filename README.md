@@ -93,6 +93,9 @@ A price or a figure that a correction adds or deletes isn't listed as not reques
 nor is the one space or line break that goes with it. Anything more is, such as a word, a comma, a
 doubled space or words run together.
 
+A box that was added after the first round and is gone again, as after a wrong proof, is on no page
+and needs no approval, unless it ever had an approval or a correction. `history` still shows it.
+
 ## Limits
 
 - A price is written like 4.95, 4,95, 5.–, –.95, Fr. 5, Fr. 4.5 or 95 Rp. The date "12.01" counts as
@@ -174,8 +177,9 @@ Proved about approvals:
 - Only `approve` changes which text counts as last approved. That this is the right text in a leaflet
   from an earlier version is only tested.
 - A page is "ready to print" only if every edition of every box on it is approved and has no open
-  correction, and the leaflet only if that's so of every page. That they're then called ready is only
-  tested.
+  correction, and the leaflet only if that's so of every page. The only boxes that this leaves out are
+  those that came after the first round, are gone from all editions, and never had an approval or a
+  correction. That a page and the leaflet are then called ready is only tested.
 
 A withdrawn or superseded correction doesn't hold up an approval or a page. That an open one is never
 superseded is checked on every request. That only `withdraw` gives one up is only tested.

@@ -16,7 +16,8 @@ pub type Change =
 // Compares the box with its first or its last approved text, leaving out the corrections' places.
 pub fn unrequested(edition: Edition) -> List<Change> {
   if edition.appearance is none {
-    return if edition.page is none or edition.approval is :given { [] } else { [:removed] }
+    is_agreed = edition.approval is :given or edition.is_back_as_approved()
+    return if edition.page is none or is_agreed { [] } else { [:removed] }
   }
 
   var changes: List<Change> = if edition.is_new { [:added] } else { [] }

@@ -25,7 +25,9 @@ spec fn is_cleared_on(leaflet: Leaflet, name: Text, page: Page) -> Bool {
 }
 
 spec fn is_ready(leaflet: Leaflet, page: Page) -> Bool {
-  every name, _ in leaflet.products { is_cleared_on(leaflet, name, page) }
+  every name, _ in leaflet.products {
+    leaflet.is_dropped(name) or is_cleared_on(leaflet, name, page)
+  }
 }
 
 pub fn lines(leaflet: Leaflet, only_page: Page?) -> List<Text> {
@@ -97,14 +99,18 @@ fn verdict(open: Int) -> Text {
 
 // A box is on several pages if its editions are.
 fn names_by_page(leaflet: Leaflet) -> Map<Page, List<Text>> {
-  claim every name, product in leaflet.products { is_listed(result, name, product) }
+  claim every name, product in leaflet.products {
+    leaflet.is_dropped(name) or is_listed(result, name, product)
+  }
 
+  dropped = leaflet.dropped()
   var names = Map<Page, List<Text>>()
   for name, product in leaflet.products {
     invariant every known, other in leaflet.products {
-      _rest.has(known) or is_listed(names, known, other)
+      _rest.has(known) or dropped.has(known) or is_listed(names, known, other)
     }
 
+    if dropped.has(name) { continue }
     list_on(edit names, name, product.de.page)
     list_on(edit names, name, product.fr.page)
     list_on(edit names, name, product.it.page)

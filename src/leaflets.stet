@@ -431,6 +431,30 @@ pub fn Leaflet.accept(edit self, number: Int) {
   @corrections[number - 1].accept(edit @products[box], @round)
 }
 
+// Says whether a box only came and went, with never an approval or a correction.
+pub spec fn Leaflet.is_dropped(self, name: Text) -> Bool {
+  @products.get(name) is some(product)
+    and products.was_never_approved(product)
+    and (every language: Language {
+      product.edition(language).appearance is none
+        and every version in product.edition(language).versions { version.round > 1 }
+    })
+    and every correction in @corrections { correction.request.box != name }
+}
+
+// The boxes that are on no page and need no approval, such as those that only a wrong proof had.
+pub fn Leaflet.dropped(self) -> Set<Text> {
+  claim every name: Text { result.has(name) == @is_dropped(name) }
+
+  corrected = Set.of(@corrections.map(correction => correction.request.box))
+  var dropped = Set<Text>()
+  for name, product in @products {
+    if product.has_come_and_gone() and not corrected.has(name) { _ = dropped.add(name) }
+  }
+
+  dropped
+}
+
 // Which editions to approve. Each part that's given narrows the choice.
 pub data Selection { names: List<Text> = [], page: Page? = none, language: Language? = none }
 
@@ -451,7 +475,9 @@ spec fn is_selected(
 }
 
 spec fn Leaflet.selects(self, selection: Selection, name: Text, language: Language) -> Bool {
-  @products.get(name) is some(product) and is_selected(selection, name, product, language)
+  @products.get(name) is some(product)
+    and not @is_dropped(name)
+    and is_selected(selection, name, product, language)
 }
 
 // Says whether the selection has an edition, and one for each box that it names.
@@ -488,7 +514,7 @@ pub fn Leaflet.approve(edit self, selection: Selection, allowed: Allowed = Allow
   claim if succeeds {
     every name, was in old @products {
       @products.get(name) is some(now) and every language: Language {
-        if is_selected(selection, name, was, language) {
+        if (old self).selects(selection, name, language) {
           now.edition(language).approval is :given
         } else {
           identical(now.edition(language), was.edition(language))
@@ -608,6 +634,7 @@ fn Leaflet.choose(self, selection: Selection) -> List<(Text, Language)> {
     }
   }
 
+  dropped = @dropped()
   var chosen = List<(Text, Language)>()
   names = if selection.names.is_empty() { @products.keys() } else { Set.of(selection.names).keys() }
   for at, name in names {
@@ -621,7 +648,10 @@ fn Leaflet.choose(self, selection: Selection) -> List<(Text, Language)> {
     }
 
     product = @product(name)
-    languages = Language.all.filter(language => selection.has(language, product.edition(language)))
+    languages = Language.all.filter(language => {
+      not dropped.has(name) and selection.has(language, product.edition(language))
+    })
+
     if languages.is_empty() and not selection.names.is_empty() {
       fail Refusal { message: "box {name} isn't on that page or in that language" }
     }

@@ -145,3 +145,13 @@ pub fn Product.is_approved(self) -> Bool {
     language => @edition(language).page is none or @edition(language).approval is :given
   )
 }
+
+// Says whether it came after the first round, and is gone again without ever having been approved.
+pub fn Product.has_come_and_gone(self) -> Bool {
+  Language.all.all(language => {
+    edition = @edition(language)
+    edition.appearance is none
+      and edition.approval is :not_yet
+      and edition.versions.all(version => version.round > 1)
+  })
+}
