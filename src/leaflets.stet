@@ -660,6 +660,7 @@ fn Leaflet.choose(self, selection: Selection) -> List<(Text, Language)> {
   }
 
   if chosen.is_empty() { fail Refusal { message: "there are no boxes on that page" } }
+  prove chosen.has(chosen[0]) and @selects(selection, chosen[0].0, chosen[0].1)
   chosen
 }
 
