@@ -38,7 +38,7 @@
 - Prices are paired between editions by their amounts: those of the first or last approved texts, or else the present ones. Where amounts can't tell, editions are taken to have the same order. There are no labels.
 - If any edition has one of a price correction's old amounts more often than the correction changes it, when it's filed, its checklist line ends with "; equal prices, check by eye". A price that the row leaves as it is isn't an old amount. The warning changes no status or count, and isn't shown while the correction is withdrawn or superseded.
 - A price keeps its position while its box has as many prices as before, so a translation that reorders them later has changed them. A new price that's added beside the old one hasn't replaced it.
-- If an edition has just its first or last approved prices again, and one of those was to be deleted, each is taken to be back at its old place. So the deletion is undone, and so is any addition that made up the number.
+- If one of an edition's first or last approved prices was to be deleted, and the prices are as they'd be with that one back and an added one gone, both corrections are undone.
 - A deleted amount that comes back at another correction's place is that one's wrong amount. Its line names it, and stays open.
 - A corrected price has to stand among its words. These are the nearest ones that both the latest text and the one last asked about or approved have once, and those on one side are enough. A box that had one price isn't checked while it has as many as were requested.
 - An edition that lacked a price when it was corrected is expected to bring it in the order of the reviewer's edition.

@@ -1551,6 +1551,11 @@ test "so it is if the first proof comes back, after another amount was added" wi
   with_offer("Wasser 5.50 4.50", "Wasser 5.50 4.50", "Wasser 5.50 4.50", () => {
     _ = output(request("offer;de;4.50;4.50 0.50\noffer;de;5.50;"))
     prove_everywhere("Wasser 4.50 0.50")
+    if each(false, true) {
+      _ = output(request("offer;de;0.50;0.30"))
+      _ = output("withdraw 5")
+    }
+
     prove_everywhere("Wasser 5.50 4.50")
     expect statuses()[1] == "undone" and statuses()[3] == "undone" and unrequested_on(1) == []
   })

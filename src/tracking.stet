@@ -294,7 +294,7 @@ fn TrackedText.sizes_in_place(self, text: [Token]) -> List<Size>? {
   if @lacks_all_additions(text) { return @pieces.map(piece => piece.expected.size) }
   as_requested = @pieces.map(piece => piece.active_mark()?.wanted else piece.shown)
   if as_requested.flat_map(part => part) == text { return as_requested.map(part => part.size) }
-  if @has_deleted_back(text) { return @pieces.map(piece => piece.expected.size) }
+  if @sizes_with_deleted_back(text) is some(sizes) { return sizes }
   if @pieces.any(piece => piece.awaits_other_size()) { return none }
   expected: List<Size> =
     @pieces.map(piece => piece.active_mark()?.wanted.size else piece.expected.size)
@@ -322,17 +322,27 @@ fn TrackedText.lacks_all_additions(self, text: [Token]) -> Bool {
     and text == @agreed()
 }
 
-// Says whether the text has just the agreed prices, though one of them was to be deleted. It may
-// have as many as were requested, if another was to be added, but they aren't in those places.
-fn TrackedText.has_deleted_back(self, text: [Token]) -> Bool {
-  resized = @pieces.map(piece => match piece.active_mark() {
-    some(mark) if mark.is_resized() => mark.wanted
-    else => piece.expected
+// An agreed price that was to be deleted may be back in a text that has as many as were requested,
+// if another was to be added. Returns the pieces' sizes if that accounts for every price.
+fn TrackedText.sizes_with_deleted_back(self, text: [Token]) -> List<Size>? {
+  is_deleting = @pieces.map(
+    piece => piece.is_resized()
+      and piece.active_mark() is some(mark)
+      and mark.wanted.size < piece.expected.size
+  )
+  if not is_deleting.has(true) { return none }
+  patterns = @pieces.map(piece => {
+    Pattern {
+      readings: (piece.mark?.readings() else []) + [piece.expected],
+      role: :plain,
+      comparison: :exact,
+    }
   })
 
-  text == @agreed()
-    and text != resized.flat_map(part => part)
-    and any at, piece in @pieces { resized[at].size < piece.expected.size }
+  parts = alignment.cut(text, patterns)
+  is_known = every at, part in parts { patterns[at].readings.has(part) }
+  is_back = any at, piece in @pieces { is_deleting[at] and parts[at] == piece.expected }
+  if is_known and is_back { parts.map(part => part.size) } else { none }
 }
 
 pub fn Mark.is_resized(self) -> Bool { @wanted.size != @original.size }
