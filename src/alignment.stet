@@ -12,6 +12,12 @@ pub table Role | insertion: Int | deletion: Int | substitution: Int {
   modest       | 1010           | 990           | 1490  // Leaves those to its neighbors.
 }
 
+// An amount that was deleted on request is lost almost for nothing. It would otherwise be cheaper
+// to think that it had turned into a word that was added there. To gain one with its space still
+// costs more than to find it in another figure's place.
+const loss_saving = 980
+const gain_saving = 750
+
 // A part may have any of its readings. The first wins a tie.
 pub data Pattern {
   readings: Readings,
@@ -149,14 +155,17 @@ fn best_starts(text: [Token], patterns: [Pattern]) -> List<List<Size>> {
 // Levenshtein's algorithm, started from the costs of the earlier parts in place of from zero.
 fn extend(costs: [Int], text: [Token], pattern: Pattern, reading: [Token]) -> List<Route> {
   role = pattern.role
-  insertions = List.filled_by(text.size, at => role.insertion - saving(text, at, pattern.may_gain))
+  insertions = List.filled_by(
+    text.size,
+    at => role.insertion - if is_at_amount(text, at, pattern.may_gain) { gain_saving } else { 0 },
+  )
   var row = List.filled_by(costs.size, start => Route { cost: costs[start], start })
   for end in 1..row.size {
     row[end] = cheaper(row[end], row[end - 1].plus(insertions[end - 1]))
   }
 
   for at, token in reading {
-    saved = saving(reading, at, pattern.may_lose)
+    saved = if is_at_amount(reading, at, pattern.may_lose) { loss_saving } else { 0 }
     deletion = role.deletion - saved
     var diagonal = row[0]
     row[0] = row[0].plus(deletion)
@@ -181,13 +190,11 @@ fn extend(costs: [Int], text: [Token], pattern: Pattern, reading: [Token]) -> Li
   row
 }
 
-// An amount that was deleted on request costs almost nothing, and nor does a space beside it. It
-// would otherwise be cheaper to think that it had turned into a word that was added there.
-fn saving(text: [Token], at: Size, deleted: [Text]) -> Int {
-  if deleted.is_empty() { return 0 }
+// Says whether a token is in one of these amounts, or is a space beside one.
+fn is_at_amount(text: [Token], at: Size, amounts: [Text]) -> Bool {
+  if amounts.is_empty() { return false }
   reach = if text[at].is_space() { 1 } else { 0 }
-  near = text[max(at - reach, 0)..min(at + reach + 1, text.size)]
-  if near.any(token => token.is_in_any(deleted)) { 980 } else { 0 }
+  text[max(at - reach, 0)..min(at + reach + 1, text.size)].any(token => token.is_in_any(amounts))
 }
 
 // Any figure may stand for any other, but where one has been added, the likest is the old one.

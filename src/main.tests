@@ -1643,6 +1643,17 @@ test "a deleted amount excuses no other difference in words that were added" wit
   })
 }
 
+test "a deletion's wording isn't applied while its place has an earlier figure" with scenarios {
+  with_offer("Brie 4.95 20%", "Brie 4.95 20%", "Brie 4.95 20%", () => {
+    _ = output(request("offer;de;20%;30%"))
+    prove_everywhere("Brie 4.95 30%")
+    _ = output("approve offer")
+    _ = output(request("offer;de;30%;"))
+    prove_everywhere("Brie 4.95 20%")
+    expect statuses() == ["superseded", "missed", "undone"]
+  })
+}
+
 test "a word may be added between two prices, of which the row's edition deletes the first"
     with scenarios {
   first = "Birnen 5.95 3.95"
