@@ -446,10 +446,10 @@ fn has_spare_currency(texts: [Text], start: Int, step: Int) -> Bool {
   var at = start
   while is_currency(texts, neighbor(texts, at, step)) {
     at = neighbor(texts, neighbor(texts, at, step), step)
-    if number_at(texts, at) is none or is_written_as_figure(texts, at) { return true }
+    if texts.get(at)?.bytes.any(byte => byte.is_digit()) != true { return true }
   }
 
-  false
+  at != start and is_written_as_figure(texts, at)
 }
 
 // The "l" in "4.95 l'unité" is an article, and the "M" in "1.60 M-Budget" isn't meters.
