@@ -77,10 +77,10 @@ pub fn reread_amounts(amounts: TrackedText, wording: TrackedText) -> List<Piece>
   shown = layer.of(recognized(wording.text()))
 
   // The two layers only expect different numbers of amounts if a correction has added or deleted
-  // one.
+  // one, or if a range has taken in a number that was one.
   expected = reread_list(layer, amounts.expected(), wording.expected())
     else reread_list(layer, amounts.expected(), wording.text())
-    else amounts.expected()
+    else if amounts.expected() == amounts.text() { copy shown } else { amounts.expected() }
 
   if shown == amounts.text() and expected == amounts.expected() { return amounts.pieces }
   amount_pieces(amounts.pieces, shown, expected)
