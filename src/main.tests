@@ -2316,6 +2316,116 @@ test "reapprove is in the help, takes no boxes or options, and needs a leaflet" 
   })
 }
 
+const whole_francs = """
+  page;box;language;text
+  1;apples;de;Aepfel 4.95
+  1;apples;fr;Pommes 4.95
+  1;apples;it;Mele 4.95
+  1;beef;de;Rindshuft 45.– kg
+  1;beef;fr;Rumsteck 45.– kg
+  1;beef;it;Scamone 45.– al kg
+  1;cheese;de;Käse 5 Fr. 500 g
+  1;cheese;fr;Fromage 500 g 5 fr.
+  1;cheese;it;Formaggio 500 g 5.–
+  1;dates;de;Gültig 3.–5. März
+  1;dates;fr;Valable du 4 au 6 mars
+  1;dates;it;Valido dal 4 al 6 marzo
+  1;pears;de;Birnen 1 kg 3.95
+  1;pears;fr;Poires 1 kg 3.95
+  1;pears;it;Pere 1 kg 3.95
+  1;wine;de;Merlot 9 Fr. 0.75 l
+  1;wine;fr;Merlot 9 fr. 0,75 l
+  1;wine;it;Merlot 75 cl 9 fr.
+  """
+
+const whole_francs_rows = """
+  wine;de;9 Fr.;8 Fr.
+  beef;de;45.–;39.–
+  dates;de;3.–5. März;4.–6. März
+  apples;de;Aepfel;Äpfel 1 kg
+  pears;de;Birnen 1 kg;Birnen
+  pears;fr;Poires;Poires Williams
+  """
+
+test "a week with whole francs, a relapse, an added word and boxes that come and go"
+    with scenarios {
+  scenarios.run(main, autostart: false, () => {
+    write_file("proof.csv", whole_francs)
+    expect output("proof proof.csv") == "Round 1 added.\n"
+    expect output(request(whole_francs_rows)) == """
+      Added #1 wine price 9.00 → 8.00
+      Added #2 beef price 45.00 → 39.00
+      Added #3 dates DE "3.–5. März" → "4.–6. März"
+      Added #4 apples DE "Aepfel" → "Äpfel 1 kg"
+      Added #5 apples figure none → 1000 g
+      Added #6 pears DE "Birnen 1 kg" → "Birnen"
+      Added #7 pears figure 1000 g → none
+      Added #8 pears FR "Poires" → "Poires Williams"
+
+      """
+    extra = """
+      1;melon;de;Melone 2.95
+      1;melon;fr;Melon 2.95
+      1;melon;it;Melone 2.95
+      2;tulips;de;Tulpen 7.95
+      2;tulips;fr;Tulipes 7.95
+      2;tulips;it;Tulipani 7.95
+      """
+    expect prove_next([
+      ("Aepfel", "Äpfel"),
+      (" 4.95", " 1 kg 4.95"),
+      ("Rindshuft 45", "Rindshuft 39"),
+      ("3.–5. März", "4.–6. März"),
+      (" 1 kg 3.95", " 3.95"),
+      ("Poires", "Poires Williams"),
+      ("9 Fr.", "8 Fr."),
+      ("75 cl 9 fr.", "75 cl 9 fr.\n{extra}"),
+    ]) == "Round 2 added.\n  6 applied\n  2 applied in only some languages\n"
+    expect output(request("apples;de;Äpfel;Tafeläpfel"))
+      == "Added #9 apples DE \"Äpfel\" → \"Tafeläpfel\"\n"
+    expect output("withdraw 9") == "#9 apples DE \"Äpfel\" → \"Tafeläpfel\": withdrawn\n"
+    expect prove_next([("Äpfel", "Aepfel"), ("45.–", "39.–"), (extra, "")]) == """
+      Round 3 added.
+        6 applied
+        1 applied in only some languages
+        1 undone
+        1 withdrawn
+
+      """
+    expect output("approve beef cheese dates pears") == "Approved 12 texts as of round 3.\n"
+    expect output("checklist") == """
+      Checklist after round 3
+
+      Page 1: 5 to do
+        apples
+          [ ] #4 DE "Aepfel" → "Äpfel 1 kg": undone
+          [x] #5 figure none → 1000 g: applied
+          [x] #9 DE "Äpfel" → "Tafeläpfel": withdrawn
+          [ ] DE, FR, IT: to be approved
+        beef
+          [x] #2 price 45.00 → 39.00: applied
+          [x] DE, FR, IT: approved
+        cheese
+          [x] DE, FR, IT: approved
+        dates
+          [x] #3 DE "3.–5. März" → "4.–6. März": applied
+          [x] DE, FR, IT: approved
+        pears
+          [x] #6 DE "Birnen 1 kg" → "Birnen": applied
+          [x] #7 figure 1000 g → none: applied
+          [x] #8 FR "Poires" → "Poires Williams": applied
+          [x] DE, FR, IT: approved
+        wine
+          [ ] #1 price 9.00 → 8.00: applied in only some languages (DE 8.00, FR 9.00, IT 9.00)
+          [ ] the editions differ (DE 8.00, FR 9.00, IT 9.00)
+          [ ] DE, FR, IT: to be approved
+
+      Leaflet: 5 to do
+
+      """
+  })
+}
+
 // The first version of this program saved this after two rounds, the second of which is below. The
 // roll is approved. #1 asks for 8.95 for the wine, #2 for 3.5 for the cheese in German, #3 for –.50
 // for the egg in French, and #4 for 10 for the bag in French. The German bag cost 20 at first.

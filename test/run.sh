@@ -99,3 +99,20 @@ expect_line '  10000 applied' proof proof.csv
 expect_line 'Leaflet: 2000 to do' checklist
 expect_line 'Approved 6,000 texts as of round 11.' reapprove
 expect_line 'Leaflet: ready to print' checklist
+
+# Another week's proof has 2,000 other boxes, on pages of their own too. None of them stays.
+write_proof Äpfel 3.95 3.95 '2 x 500 g' '2×0,5kg'
+sed '2,$s/;box/0;other/' proof.csv > other.csv
+expect_line 'Round 12 added.' proof proof.csv other.csv
+expect_line 'Round 13 added.' proof proof.csv
+expect_line 'Leaflet: ready to print' checklist
+
+# A German row deletes every former price, while a French one adds a word beside it.
+awk 'BEGIN {
+  print "box;language;old;new"
+  for (box = 0; box < 2000; box++) print "box" box ";de;5.95;\nbox" box ";fr;lieu de;lieu de plus"
+}' > requests.csv
+expect_line 'Added #20000 box1999 FR "lieu de" → "lieu de plus"' request requests.csv
+sed 's/lieu de/& plus/; s/ 5.95$//' proof.csv > next.csv
+expect_line '  16000 applied' proof next.csv
+expect_line 'Leaflet: 2000 to do' checklist
