@@ -1,7 +1,8 @@
 # Notes
 
 ## Open questions
-- **Should `reapprove` give back a difference that was approved on purpose?** It has no options, so it leaves a box whose figures differ (rule 9), and likewise one whose prices differ or that an edition lacks, as `approve` does. That's so even if these very texts were approved with `--figures-differ` or `--editions-differ`, which a leaflet doesn't record. Such a box needs `approve` with its option again.
+- **Should a deleted amount that comes back at another correction's place also reopen its own?** By the letter of rule 13 it should. Today it's that other correction's wrong amount: its line names it, can't be accepted and holds up the approval, and the amount is listed if that correction is withdrawn. The deletion stays applied.
+- **Whose is the currency in "9 Fr. 12.50" or "9 Fr. 1.50 m"?** They look like "Gr. 42 CHF 29.90", so the 9 isn't a price, and its correction closes in one language.
 
 ## Rules that must always hold
 1. A correction keeps its number for good, and has exactly one status at a time.
@@ -21,7 +22,7 @@
 
 ## Other rules
 - Each edition of a box is approved by itself. A new request doesn't remove an approval, and changing the text back doesn't restore one until `reapprove` is run.
-- `reapprove` gives a lost approval back where the latest text is the last approved one, on whatever page, or where an approved removal holds again. It leaves any edition that `approve` would refuse without options, and goes on with the others.
+- `reapprove` gives a lost approval back where the latest text is the last approved one, on whatever page, or where an approved removal holds again. It leaves any edition that `approve` would refuse without options, even if the difference was once approved on purpose, and goes on with the others.
 - Any difference in the text is a change, even of a space. Only the encoding of accents and of line breaks doesn't count.
 - A round holds all three languages. One that lacks a language is refused.
 - A proof that equals the latest one adds no round, unless a correction is waiting for it.
@@ -39,7 +40,6 @@
 - If any edition has one of a price correction's old amounts more often than the correction changes it, when it's filed, its checklist line ends with "; equal prices, check by eye". A price that the row leaves as it is isn't an old amount. The warning changes no status or count, and isn't shown while the correction is withdrawn or superseded.
 - A price keeps its position while its box has as many prices as before, so a translation that reorders them later has changed them. A new price that's added beside the old one hasn't replaced it.
 - If one of an edition's first or last approved prices was to be deleted, and the prices are as they'd be with that one back and an added one gone, both corrections are undone.
-- A deleted amount that comes back at another correction's place is that one's wrong amount. Its line names it, and stays open.
 - A corrected price has to stand among its words. These are the nearest ones that both the latest text and the one last asked about or approved have once, and those on one side are enough. A box that had one price isn't checked while it has as many as were requested.
 - An edition that lacked a price when it was corrected is expected to bring it in the order of the reviewer's edition.
 - A row that adds or deletes prices is judged on its neighboring prices as a whole.
@@ -74,3 +74,4 @@
 - Such a leaflet's earlier withdrawals needn't have anything watched again, and its earlier price corrections have no warning. A withdrawal from now on works as in any other, unless that box's rows would be filed differently today.
 - A leaflet that was saved before there were figures keeps its numbers, statuses and approvals, and a text that hasn't changed isn't listed as changed. What it filed as wording stays wording: it closes in one language, with just the words that it asked for. Figures that are changed for it may be listed as not requested. A later correction that changes such a figure supersedes it if it's closed, and doesn't conflict with it if it's open. It's still undone if its error comes back, even on request. Its "Do–Fr 8" is no longer a price, and a correction of that price has to be withdrawn.
 - A leaflet that was saved before "45.– kg", "3.–-5.–" and "9 Fr. 0.75 l" had those prices is read anew like one from before "95 Rp.", with the same rules. So a correction that it filed as the price 500.00 of "5 Fr. 500 g" has to be withdrawn.
+- What an earlier version made of a box's latest text stands until that text changes. An added word that it called "missed" has to be withdrawn, and a deleted amount that it overlooked isn't found.
