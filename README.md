@@ -141,8 +141,9 @@ The proved rules are about the leaflet as the program holds it in memory. They r
 which are only tested:
 - **Recognizing prices and figures**, and their values. One that isn't recognized counts as wording, so
   its correction closes in one language, and the editions aren't compared for it.
-- **Following a correction**: working out what its row asks of each edition, finding its place in each
-  proof, and comparing the words there. If the wrong place is followed, it can pass for applied.
+- **Following a correction**: working out what its row asks of each edition, and what's left of that
+  once other rows have deleted amounts, finding its place in each proof, and comparing the words
+  there. If the wrong place is followed, it can pass for applied.
 - **Listing each box under the page** that its latest proof gave it, for the checklist and `--page`.
 
 Proved about rounds:
@@ -179,7 +180,8 @@ Proved about approvals:
 - A page is "ready to print" only if every edition of every box on it is approved and has no open
   correction, and the leaflet only if that's so of every page. The only boxes that this leaves out are
   those that came after the first round, are gone from all editions, and never had an approval or a
-  correction. That a page and the leaflet are then called ready is only tested.
+  correction. That those are left out, and that a page and the leaflet are then called ready, are
+  only tested.
 
 A withdrawn or superseded correction doesn't hold up an approval or a page. That an open one is never
 superseded is checked on every request. That only `withdraw` gives one up is only tested.
