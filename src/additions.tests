@@ -1,9 +1,9 @@
 // French rows add words, while German ones delete amounts from all editions. The model knows which
 // of the box's parts each edition has, without comparing any texts.
 import ./changes
-import ./editions { Appearance, Language }
+import ./editions { Language }
+import ./helpers { send_texts, with_row }
 import ./leaflets { Leaflet, Selection }
-import ./requests { Request }
 
 table Part | text: Str | is_amount: Bool {
   count    | "6 x"     | true
@@ -34,16 +34,9 @@ fn State.text(self, parts: [Part], language: Language) -> Text {
 
 data Offer { leaflet: Leaflet, parts: List<Part>, shown: State, draft: State }
 
-fn Offer.send_texts(edit self, text: fn(Language) -> Text) {
-  _ = @leaflet.add_round(Map.of(Language.all, language => {
-    (("box", language), Appearance { text: text(language), page: 1 })
-  }))
-}
-
 fn Offer.send(edit self) {
   @shown = @draft
-  texts = Language.all.map(language => @shown.text(@parts, language))
-  @send_texts(language => texts[Int(language)])
+  send_texts(edit @leaflet, Language.all.map(language => @shown.text(@parts, language)))
 }
 
 // The next proof does what the row asks, unless it conflicts with another or only repeats one.
@@ -55,19 +48,11 @@ fn Offer.ask(edit self, language: Language, added: [Gap], deleted: [Part]) {
   // Two rows for one point wouldn't say whose word comes first.
   waiting = @draft.added.difference(@shown.added)
   if added.any(gap => waiting.any(other => @is_one_point(gap, other))) { return }
-  var wanted = copy @shown, leaflet = copy @leaflet
+  var wanted = copy @shown
   wanted.added.extend(added)
   wanted.deleted.extend(deleted)
   (quote, replacement) = (@shown.text(@parts, language), wanted.text(@parts, language))
-  filings = leaflet.file_request(
-    Request { box: "box", language, quote, replacement },
-    anew: true,
-  ) catch _ {
-    return
-  }
-
-  if not filings.all(filing => filing.is_new) { return }
-  @leaflet = leaflet
+  @leaflet = with_row(@leaflet, language, quote, replacement, :all_new) else return
   @draft.added.extend(added)
   @draft.deleted.extend(deleted)
 }

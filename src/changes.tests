@@ -1,9 +1,9 @@
 // Adds and deletes amounts by rows in German alone. The model knows where each edition has put each
 // amount, and so which changes were requested, without comparing any texts.
 import ./checklist
-import ./editions { Appearance, Language }
+import ./editions { Language }
+import ./helpers { send_texts, with_row }
 import ./leaflets { Allowed, Leaflet, Selection }
-import ./requests { Request }
 
 // Each has two values, in the German spelling and in that of the other editions.
 table Amount | german: Str   | other: Str {
@@ -59,31 +59,17 @@ fn Offer.new(entries: Entries) -> Offer {
 
 fn Offer.send(edit self) {
   @shown = @draft
-  @send_texts(Language.all.map(language => text_of(@shown, language)))
-}
-
-fn Offer.send_texts(edit self, texts: [Text]) {
-  _ = @leaflet.add_round(Map.of(Language.all, language => {
-    (("box", language), Appearance { text: texts[Int(language)], page: 1 })
-  }))
+  send_texts(edit @leaflet, Language.all.map(language => text_of(@shown, language)))
 }
 
 // The next proof does what the row asks, unless it conflicts with another or only repeats one.
 fn Offer.ask(edit self, amount: Amount, wanted: Entry?) {
   at = Int(amount)
   if @draft[at] != @shown[at] { return }
-  var corrected = copy @shown, leaflet = copy @leaflet
+  var corrected = copy @shown
   corrected[at] = wanted
-  request = Request {
-    box: "box",
-    language: :de,
-    quote: text_of(@shown, :de),
-    replacement: text_of(corrected, :de),
-  }
-
-  filings = leaflet.file_request(request, anew: true) catch _ { return }
-  if not filings.any(filing => filing.is_new) { return }
-  @leaflet = leaflet
+  (quote, replacement) = (text_of(@shown, :de), text_of(corrected, :de))
+  @leaflet = with_row(@leaflet, :de, quote, replacement, :some_new) else return
   @draft[at] = wanted
 }
 
@@ -237,7 +223,7 @@ test "any other change beside them is listed" (
   gaps = List.filled_by(french.size, each => each).filter(each => french[each].is_space())
   gap = gaps[Int(at) % gaps.size]
   texts[1] = "{tokens.join(french[..gap])} {slip.text}{tokens.join(french[gap..])}"
-  offer.send_texts(texts)
+  send_texts(edit offer.leaflet, texts)
   quotes =
     offer.listed(:fr).filter_map(change => if change is :wording(_, to) { copy to } else { none })
   if slip is :word | :comma | :dash | :space {
@@ -261,7 +247,11 @@ test "so is an addition or a deletion whose correction was withdrawn" (
 ) {
   var offer = Offer(first)
   offer.toggle(amount, spots)
-  offer.send_texts([text_of(first, :de), text_of(offer.draft, :fr), text_of(first, :it)])
+  send_texts(edit offer.leaflet, [
+    text_of(first, :de),
+    text_of(offer.draft, :fr),
+    text_of(first, :it),
+  ])
   offer.leaflet.withdraw(offer.leaflet.corrections.size)
   expect offer.listed(:fr).any(change => change is :wording(_, _))
 }

@@ -2,19 +2,10 @@ import ./changes { Change }
 import ./checklist
 import ./corrections { Kind, Status }
 import ./editions { Appearance }
+import ./helpers { proof_of }
 import ./tokens
 
 const any_difference = Allowed { editions_differ: true, figures_differ: true }
-
-fn proof_of(texts: [Text?], page: Page = 1) -> Proof {
-  var proof = Proof()
-  for language in Language.all {
-    proof[("other", language)] = Appearance { text: "", page }
-    if texts[Int(language)] is some(text) { proof[("box", language)] = Appearance { text, page } }
-  }
-
-  proof
-}
 
 fn Leaflet.edition(self, language: Language) -> read Edition { @products["box"].edition(language) }
 

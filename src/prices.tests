@@ -5,6 +5,7 @@ import ./changes { Change }
 import ./checklist
 import ./corrections { Status }
 import ./editions { Appearance, Language }
+import ./helpers { proof_of }
 import ./leaflets { Allowed, Leaflet, Selection }
 import ./products { Proof }
 import ./requests { Request }
@@ -344,18 +345,6 @@ fn expect_model_agrees(order: [Order; 3], steps: [Step]) {
   }
 
   expect leaflet.corrections.all(correction => not correction.is_open())
-}
-
-fn proof_of(texts: [Text?]) -> Proof {
-  var proof = Proof()
-  for language in Language.all {
-    proof[("other", language)] = Appearance { text: "", page: 1 }
-    if texts[Int(language)] is some(text) {
-      proof[("box", language)] = Appearance { text, page: 1 }
-    }
-  }
-
-  proof
 }
 
 fn old_price(slot: Slot) -> Text { "{labels[slot]} {slot + 1}.00" }

@@ -1,9 +1,9 @@
 // Corrects a box over several rounds, and then tries each way in which an error could come back.
 // The model knows what stands in each of the box's slots, without comparing any texts.
 import ./changes
-import ./editions { Appearance, Language }
+import ./editions { Language }
+import ./helpers { Novelty, send_texts, with_row }
 import ./leaflets { Leaflet, Selection }
-import ./requests { Request }
 
 // There are only two values, so that the amounts of a box are often equal.
 table Subject | written: Str | printed: Str {
@@ -27,24 +27,13 @@ fn Subject.text(self, amounts: Amounts) -> Text {
   text
 }
 
-fn Leaflet.show(edit self, text: Str) {
-  _ = @add_round(
-    Map.of(Language.all, language => (("box", language), Appearance { text, page: 1 }))
-  )
-}
-
-// Returns false, and files nothing, if the row conflicts with another or only repeats one.
-fn Leaflet.ask(edit self, languages: [Language], quote: Str, replacement: Str) -> Bool {
+// Has each of these editions send the same row. Returns false, and files nothing, if it conflicts
+// with another or only repeats one.
+fn Leaflet.ask_in(edit self, languages: [Language], quote: Str, replacement: Str) -> Bool {
   var next = copy self
   for language in languages {
-    filings = next.file_request(
-      Request { box: "box", language, quote, replacement },
-      anew: true,
-    ) catch _ {
-      return false
-    }
-
-    if language == languages[0] and not filings.all(filing => filing.is_new) { return false }
+    novelty = if language == languages[0] { Novelty.all_new } else { Novelty.may_repeat }
+    next = with_row(next, language, quote, replacement, novelty) else return false
   }
 
   self = next
@@ -67,7 +56,7 @@ test "a deleted amount that comes back anywhere reopens its correction, or is li
   languages: List<Language> = each([:de], [:de, :fr, :it])
   var leaflet = Leaflet(), shown = first
   shown[deleted] = first[deleted] else 0
-  leaflet.show(subject.text(shown))
+  send_texts(edit leaflet, [subject.text(shown); 3])
   var draft = shown
   for step in [Step.set(deleted, none)] + steps + [Step.send] {
     match step {
@@ -75,13 +64,13 @@ test "a deleted amount that comes back anywhere reopens its correction, or is li
         var wanted = copy shown
         wanted[slot] = value
         is_free = draft[slot] == shown[slot]
-        if is_free and leaflet.ask(languages, subject.text(shown), subject.text(wanted)) {
+        if is_free and leaflet.ask_in(languages, subject.text(shown), subject.text(wanted)) {
           draft[slot] = value
         }
       }
       :send => {
         shown = draft
-        leaflet.show(subject.text(shown))
+        send_texts(edit leaflet, [subject.text(shown); 3])
       }
       :approve => _ = leaflet.approve(Selection { page: 1 }) catch _ { 0 }
     }
@@ -97,7 +86,7 @@ test "a deleted amount that comes back anywhere reopens its correction, or is li
 
 fn expect_caught(right: Leaflet, subject: Subject, shown: Amounts, last: Amounts) {
   var leaflet = copy right
-  leaflet.show(subject.text(last))
+  send_texts(edit leaflet, [subject.text(last); 3])
   for value, amount in subject.printed.split('/').list() {
     deletions = right.corrections.filter(each => {
       each.status is :applied
@@ -153,18 +142,18 @@ test "a corrected word that comes back reopens a correction, or is listed" (
 ) {
   var leaflet = Leaflet(), shown: Cells = [0, if is_weighed { 1 } else { 0 }, 0, 0, 0]
   var earlier = List<Cells>()
-  leaflet.show(text_of(shown))
+  send_texts(edit leaflet, [text_of(shown); 3])
   for row in rows {
     var wanted = copy shown
     for (cell, choice) in row.changes { wanted[Int(cell)] = choice }
     count = leaflet.corrections.size
-    if not leaflet.ask([:de], text_of(shown), text_of(wanted)) { continue }
+    if not leaflet.ask_in([:de], text_of(shown), text_of(wanted)) { continue }
     if row.is_withdrawn {
       leaflet.withdraw_from(count + 1)
     } else {
       earlier.push(shown)
       shown = wanted
-      leaflet.show(text_of(shown))
+      send_texts(edit leaflet, [text_of(shown); 3])
     }
 
     if row.is_approved {
@@ -176,7 +165,7 @@ test "a corrected word that comes back reopens a correction, or is listed" (
     for cell in Cell.all.filter(cell => cell.is_word and cells[Int(cell)] != shown[Int(cell)]) {
       var last = copy shown, next = copy leaflet
       last[Int(cell)] = cells[Int(cell)]
-      next.show(text_of(last))
+      send_texts(edit next, [text_of(last); 3])
       is_open = next.corrections.any(each => each.kind is :wording and each.is_open())
       expect (text_of(last), is_open or next.lists_change(:de)) == (text_of(last), true)
     }
@@ -187,16 +176,16 @@ test "after a withdrawal it's undone, whatever amounts its row added beside it" 
   before = each("", "20% ", "2.50 ")
   after = each("", " 1 kg", " 6 x 1 kg", " 3.95", ", 1 kg")
   var leaflet = Leaflet()
-  leaflet.show("Neu: Aepfel je 4.95")
-  expect leaflet.ask([:de], "Aepfel", "{before}Äpfel{after}")
-  leaflet.show("Neu: {before}Äpfel{after} je 4.95")
+  send_texts(edit leaflet, ["Neu: Aepfel je 4.95"; 3])
+  expect leaflet.ask_in([:de], "Aepfel", "{before}Äpfel{after}")
+  send_texts(edit leaflet, ["Neu: {before}Äpfel{after} je 4.95"; 3])
   count = leaflet.corrections.size
-  expect leaflet.ask([:de], "Äpfel", "Tafeläpfel")
+  expect leaflet.ask_in([:de], "Äpfel", "Tafeläpfel")
   is_late = each(false, true)
   if not is_late { leaflet.withdraw_from(count + 1) }
-  leaflet.show("Neu: {before}Aepfel{after} je 4.95")
+  send_texts(edit leaflet, ["Neu: {before}Aepfel{after} je 4.95"; 3])
   if is_late { leaflet.withdraw_from(count + 1) }
   expect leaflet.correction(1).status is :undone
-  leaflet.show("Neu: {before}Äpfel{after} je 4.95")
+  send_texts(edit leaflet, ["Neu: {before}Äpfel{after} je 4.95"; 3])
   expect leaflet.correction(1).status is :applied and not leaflet.lists_change(:de)
 }
