@@ -16,7 +16,7 @@ const first_proof = """
 // Runs a test's commands on a machine where the leaflet `w` has had its first proof.
 fn with_leaflet(scene: fn()) {
   scenarios.run(main, autostart: false, () => {
-    expect prove_with([]) == "Round 1 added.\n"
+    expect send_proof([]) == "Round 1 added.\n"
     scene()
   })
 }
@@ -38,7 +38,7 @@ fn refusal(command: Str) -> Text {
 }
 
 // Adds a round that's the first proof with these replacements.
-fn prove_with(edits: [(Str, Str)]) -> Text {
+fn send_proof(edits: [(Str, Str)]) -> Text {
   var sheet: Text = first_proof
   for (from, to) in edits {
     expect sheet.contains(from)
@@ -51,8 +51,8 @@ fn prove_with(edits: [(Str, Str)]) -> Text {
 
 test "every round is remembered" with scenarios {
   with_leaflet(() => {
-    _ = prove_with([("Milch", "Vollmilch"), ("2;milk;fr", "3;milk;fr")])
-    _ = prove_with([("2;milk;it;Latte 1 l 1.60", "")])
+    _ = send_proof([("Milch", "Vollmilch"), ("2;milk;fr", "3;milk;fr")])
+    _ = send_proof([("2;milk;it;Latte 1 l 1.60", "")])
     expect output("history milk") == """
       milk DE
         round 1, page 2: "Milch 1 l 1.60"
@@ -154,8 +154,8 @@ test "whatever fails, requests are filed once or not at all" with scenarios {
 test "whatever fails, approvals come back all together or not at all" with scenarios {
   with_leaflet(() => {
     _ = output("approve milk")
-    _ = prove_with([("1.60", "1.50")])
-    _ = prove_with([])
+    _ = send_proof([("1.60", "1.50")])
+    _ = send_proof([])
     check_all_or_nothing("w reapprove", reads: ["w checklist"])
   })
 }
@@ -198,7 +198,7 @@ test "the checklist has a section for each page" with scenarios {
 
 test "a page is approved without the editions that are on another" with scenarios {
   with_leaflet(() => {
-    _ = prove_with([("2;milk;fr", "3;milk;fr")])
+    _ = send_proof([("2;milk;fr", "3;milk;fr")])
     _ = output(request("milk;fr;Lait;Lait entier"))
     expect output("approve --page 2") == "Approved 2 texts as of round 2.\n"
     expect output("checklist --page 2").contains("Page 2: ready to print")
@@ -220,7 +220,7 @@ test "a request keeps a page from being printed, though its boxes are approved" 
 test "moving a box keeps its approval" with scenarios {
   with_leaflet(() => {
     _ = output("approve milk")
-    _ = prove_with([
+    _ = send_proof([
       ("text\n", "text;position\n"),
       (".95\n", ".95;\n"),
       (",95\n", ",95;\n"),
@@ -235,8 +235,8 @@ test "moving a box keeps its approval" with scenarios {
 test "any change removes an approval, and changing back doesn't restore it" with scenarios {
   with_leaflet(() => {
     _ = output("approve milk")
-    _ = prove_with([("Lait 1 l", each("Lait  1 l", "lait 1 l", "Lait 1\u{a0}l", "Lait 1 l."))])
-    _ = prove_with([])
+    _ = send_proof([("Lait 1 l", each("Lait  1 l", "lait 1 l", "Lait 1\u{a0}l", "Lait 1 l."))])
+    _ = send_proof([])
     expect items_on(2)
       == ["[x] DE, IT: approved", "[ ] FR: to be approved again, since the text changed in round 2"]
   })
@@ -255,16 +255,16 @@ test "a correction keeps its number while it's missed, made wrongly, made and un
       == "Added #1 apples DE \"Aepfel\" → \"Äpfel\"\n"
     item = `#1 DE "Aepfel" → "Äpfel"`
     expect items_on(1)[0] == "[ ] {item}: waiting for the next proof"
-    expect prove_with([]) == "Round 2 added.\n  1 missed\n"
+    expect send_proof([]) == "Round 2 added.\n  1 missed\n"
     expect refusal("approve --page 1") == "box apples can't be approved while correction #1 is open"
     _ = output("approve apples --language fr")
-    _ = prove_with([("Aepfel", "Apfel")])
+    _ = send_proof([("Aepfel", "Apfel")])
     expect items_on(1)[0]
       == "[ ] {item}: applied differently (it reads \"Apfel rot, 1 kg, 4.95 statt 5.95\")"
-    _ = prove_with([("Aepfel", "Äpfel")])
+    _ = send_proof([("Aepfel", "Äpfel")])
     expect items_on(1)[0] == "[x] {item}: applied"
     _ = output("approve apples")
-    _ = prove_with([])
+    _ = send_proof([])
     expect output("corrections") == """
       #1 apples DE "Aepfel" → "Äpfel": undone
         round 1 requested, round 2 missed, round 3 applied differently, round 4 applied, round 5 undone
@@ -276,21 +276,21 @@ test "a correction keeps its number while it's missed, made wrongly, made and un
 test "a deletion isn't applied by losing the whole box" with scenarios {
   with_leaflet(() => {
     _ = output(request("milk;it;Latte;"))
-    _ = prove_with([("2;milk;it;Latte 1 l 1.60", "")])
+    _ = send_proof([("2;milk;it;Latte 1 l 1.60", "")])
     expect items_on(2)[0] == `[ ] #1 IT "Latte" → "": applied differently (the box is gone)`
     expect refusal(request("milk;it;1 l;2 l")).ends_with("box milk isn't in the IT edition")
-    _ = prove_with([])
+    _ = send_proof([])
     expect items_on(2)[0] == `[ ] #1 IT "Latte" → "": missed`
   })
 }
 
 test "a box's first two words can be deleted by two rows" with scenarios {
   with_leaflet(() => {
-    _ = prove_with([("Milch", "Neu Bio Milch")])
+    _ = send_proof([("Milch", "Neu Bio Milch")])
     _ = output("approve milk")
     rows = each("milk;de;Neu;\nmilk;de;Bio;", "milk;de;Bio;\nmilk;de;Neu;")
     expect output(request(rows)).lines().map(line => copy line[..8]) == ["Added #1", "Added #2"]
-    expect prove_with([]) == "Round 3 added.\n  2 applied\n"
+    expect send_proof([]) == "Round 3 added.\n  2 applied\n"
     expect unrequested_on(2) == []
   })
 }
@@ -298,15 +298,15 @@ test "a box's first two words can be deleted by two rows" with scenarios {
 test "words that were corrected can be deleted side by side, and are still watched" with scenarios {
   with_leaflet(() => {
     (first, row) = each(("Neu Demeter Milch", "Demeter;Bio"), ("Neu Milch", "Milch;Bio Milch"))
-    _ = prove_with([("Milch", first)])
+    _ = send_proof([("Milch", first)])
     _ = output("approve milk")
     _ = output(request("milk;de;{row}"))
-    _ = prove_with([("Milch", "Neu Bio Milch")])
+    _ = send_proof([("Milch", "Neu Bio Milch")])
     _ = output(request(each("milk;de;Neu;\nmilk;de;Bio;", "milk;de;Bio;\nmilk;de;Neu;")))
-    expect prove_with([]) == "Round 4 added.\n  2 applied\n  1 superseded\n"
+    expect send_proof([]) == "Round 4 added.\n  2 applied\n  1 superseded\n"
     expect unrequested_on(2) == []
     if first.contains("Demeter") {
-      expect prove_with([("Milch", "Demeter Milch")]).contains("1 applied\n  1 undone")
+      expect send_proof([("Milch", "Demeter Milch")]).contains("1 applied\n  1 undone")
     }
   })
 }
@@ -314,7 +314,7 @@ test "words that were corrected can be deleted side by side, and are still watch
 test "deletions that share a word still conflict, and one that's quoted otherwise is a repeat"
     with scenarios {
   with_leaflet(() => {
-    _ = prove_with([("Milch", "Neu Bio Milch")])
+    _ = send_proof([("Milch", "Neu Bio Milch")])
     _ = output(request("milk;de;Bio;\nmilk;de;Neu;"))
     expect refusal(request("milk;de;Bio Milch;")).contains("it conflicts with #1")
     expect output(request("milk;de;Neu Bio;Neu")).starts_with("Line 2 repeats #1 ")
@@ -326,9 +326,9 @@ test "a request that's made again gets no new number" with scenarios {
   with_leaflet(() => {
     rows = "apples;de;Aepfel;Äpfel\nmilk;de;Milch;Bio Milch"
     _ = output(request(rows))
-    _ = prove_with([("Aepfel", "Apfel")])
+    _ = send_proof([("Aepfel", "Apfel")])
     expect output(request("apples;de;Apfel rot;Äpfel rot")).starts_with("Line 2 repeats #1 ")
-    _ = prove_with([("Aepfel", "Äpfel"), ("Milch", "Bio Milch")])
+    _ = send_proof([("Aepfel", "Äpfel"), ("Milch", "Bio Milch")])
     expect output(request(rows)) == """
       Line 2 repeats #1 apples DE "Aepfel" → "Äpfel": applied
       Line 3 repeats #2 milk DE "Milch" → "Bio Milch": applied
@@ -336,7 +336,7 @@ test "a request that's made again gets no new number" with scenarios {
       """
 
     // The same error in another place is another correction, but the old row doesn't say so.
-    _ = prove_with([("Aepfel", "Äpfel"), ("statt 5.95", "statt 5.95 Aepfel")])
+    _ = send_proof([("Aepfel", "Äpfel"), ("statt 5.95", "statt 5.95 Aepfel")])
     expect refusal(request("apples;de;Aepfel;Äpfel"))
       .ends_with("this row was correction #1. Remove it, or add --anew to ask again")
     expect output("request requests.csv --anew").starts_with("Added #3 ")
@@ -370,17 +370,17 @@ test "a price correction closes only when all three editions show it" with scena
     expect output(request("apples;de;4.95;3.95\napples;fr;4,95;3,95"))
       == "Added #1 apples price 4.95 → 3.95\nLine 3 repeats #1 apples price 4.95 → 3.95: waiting for the next proof\n"
     item = "#1 price 4.95 → 3.95"
-    _ = prove_with([("4.95", "3.95")])
+    _ = send_proof([("4.95", "3.95")])
     expect items_on(1)[0]
       == "[ ] {item}: applied in only some languages (DE 3.95, FR 4.95, IT 3.95)"
     expect refusal("approve apples --language it").ends_with("while correction #1 is open")
-    _ = prove_with([("4.95", "3.95"), ("4,95", "13,95")])
+    _ = send_proof([("4.95", "3.95"), ("4,95", "13,95")])
     expect items_on(1)[0].ends_with("(DE 3.95, FR 13.95, IT 3.95)")
-    _ = prove_with([("4.95", "3.95"), ("1;apples;fr", "1;pommes;fr"), ("4,95", "3,95")])
+    _ = send_proof([("4.95", "3.95"), ("1;apples;fr", "1;pommes;fr"), ("4,95", "3,95")])
     expect items_on(1)[0].ends_with("(DE 3.95, FR no box, IT 3.95)")
-    _ = prove_with([("4.95", "3.95"), ("4,95", "3,95")])
+    _ = send_proof([("4.95", "3.95"), ("4,95", "3,95")])
     expect items_on(1)[0] == "[x] {item}: applied"
-    _ = prove_with([("4.95 statt", "3.95 statt"), ("4,95", "3,95")])
+    _ = send_proof([("4.95 statt", "3.95 statt"), ("4,95", "3,95")])
     expect items_on(1)[0] == "[ ] {item}: undone (DE 3.95, FR 3.95, IT 4.95)"
   })
 }
@@ -388,11 +388,11 @@ test "a price correction closes only when all three editions show it" with scena
 test "a price needs all three editions, however it's typeset" with scenarios {
   with_leaflet(() => {
     typeset = each("Fr.\u{2009}2", "Fr.\n2", "2.\u{2212}", "2.00.–")
-    _ = prove_with([("Milch 1 l 1.60", "\"Milch 1 l {typeset}\""), ("1.60", "2.00")])
+    _ = send_proof([("Milch 1 l 1.60", "\"Milch 1 l {typeset}\""), ("1.60", "2.00")])
     _ = output("approve milk --editions-differ")
     wanted = typeset.replace("2", "3")
     _ = output(request("milk;de;\"{typeset}\";\"{wanted}\""))
-    expect prove_with([("Milch 1 l 1.60", "\"Milch 1 l {wanted}\""), ("1.60", "2.00")])
+    expect send_proof([("Milch 1 l 1.60", "\"Milch 1 l {wanted}\""), ("1.60", "2.00")])
       == "Round 3 added.\n  1 applied in only some languages\n"
   })
 }
@@ -400,9 +400,9 @@ test "a price needs all three editions, however it's typeset" with scenarios {
 test "a price in centimes, or with one decimal, needs all three editions" with scenarios {
   with_leaflet(() => {
     (from, to) = each(("95 Rp.", "85 Rp."), ("Fr. 4.5", "Fr. 3.5"))
-    _ = prove_with([("1.60", from)])
+    _ = send_proof([("1.60", from)])
     _ = output(request("milk;de;{from};{to}"))
-    expect prove_with([("Milch 1 l 1.60", "Milch 1 l {to}"), ("1.60", from)])
+    expect send_proof([("Milch 1 l 1.60", "Milch 1 l {to}"), ("1.60", from)])
       == "Round 3 added.\n  1 applied in only some languages\n"
   })
 }
@@ -418,10 +418,10 @@ test "a price in whole francs needs all three editions, whatever follows it" wit
   with_offer(text, text, text, () => {
     expect output(request("offer;de;{from};{to}")) == "Added #1 offer price {price}\n"
     corrected = text.replace(from, to)
-    prove_offer(corrected, text, text)
+    send_offer(corrected, text, text)
     expect statuses() == ["applied in only some languages"]
     expect refusal("approve offer") == "box offer can't be approved while correction #1 is open"
-    prove_offer(corrected, corrected, corrected)
+    send_offer(corrected, corrected, corrected)
     expect statuses() == ["applied"] and unrequested_on(1) == []
   })
 }
@@ -435,8 +435,8 @@ test "a weight after a currency isn't a second price" with scenarios {
 test "the new price in place of another one doesn't count" with scenarios {
   with_leaflet(() => {
     _ = output(request("apples;it;4.95;3.95"))
-    expect prove_with([("5.95", "3.95"), ("5,95", "3,95")]).contains("1 missed")
-    expect prove_with([("5.95", "X"), ("4.95", "5.95"), ("X", "3.95"), ("4,95", "3,95")])
+    expect send_proof([("5.95", "3.95"), ("5,95", "3,95")]).contains("1 missed")
+    expect send_proof([("5.95", "X"), ("4.95", "5.95"), ("X", "3.95"), ("4,95", "3,95")])
       .contains("1 applied in only some languages")
   })
 }
@@ -444,7 +444,7 @@ test "the new price in place of another one doesn't count" with scenarios {
 test "the new price doesn't count in another place, whatever its own place shows" with scenarios {
   with_leaflet(() => {
     _ = output(request("apples;de;4.95;3.95"))
-    _ = prove_with([("4.95 statt 5.95", "2.95 statt 3.95"), ("4.95", "3.95"), ("4,95", "3,95")])
+    _ = send_proof([("4.95 statt 5.95", "2.95 statt 3.95"), ("4.95", "3.95"), ("4,95", "3,95")])
     expect items_on(1)[..2] == [
       "[ ] #1 price 4.95 → 3.95: applied in only some languages (DE 2.95, FR 3.95, IT 3.95)",
       "[ ] DE, not requested: prices 4.95 5.95 → 2.95 3.95",
@@ -457,20 +457,20 @@ test "the new price doesn't count among another price's words, whatever comes an
   with_leaflet(() => {
     _ = output(request("apples;de;4.95;3.95"))
     wrong = each("statt 3.95", "5.95 statt 3.95, je 0.50", "statt 3.95 nur 5.95")
-    _ = prove_with([("4.95 statt 5.95", wrong), ("4.95", "3.95"), ("4,95", "3,95")])
+    _ = send_proof([("4.95 statt 5.95", wrong), ("4.95", "3.95"), ("4,95", "3,95")])
     expect items_on(1)[0].ends_with("only some languages (DE 3.95 elsewhere, FR 3.95, IT 3.95)")
     expect refusal("approve apples --editions-differ").ends_with("while correction #1 is open")
 
     // The German edition never had it, so nothing is undone there.
-    expect prove_with([("4.95 invece", "3.95 invece"), ("4,95", "3,95")]).contains("only some")
-    expect prove_with([("4.95", "3.95"), ("4,95", "3,95")]).ends_with("1 applied\n")
+    expect send_proof([("4.95 invece", "3.95 invece"), ("4,95", "3,95")]).contains("only some")
+    expect send_proof([("4.95", "3.95"), ("4,95", "3,95")]).ends_with("1 applied\n")
   })
 }
 
 test "a price isn't added by putting it in its neighbor's place" with scenarios {
   with_leaflet(() => {
     _ = output(request("milk;de;1.60;1.60 statt 1.90"))
-    _ = prove_with([("Lait 1 l 1.60", "Lait 1 l 1.90"), ("1.60", "1.60 statt 1.90")])
+    _ = send_proof([("Lait 1 l 1.60", "Lait 1 l 1.90"), ("1.60", "1.60 statt 1.90")])
     expect items_on(2)[1].ends_with("only some languages (DE 1.90, FR 1.90 elsewhere, IT 1.90)")
   })
 }
@@ -478,7 +478,7 @@ test "a price isn't added by putting it in its neighbor's place" with scenarios 
 test "a translation may move its words as it adds a price" with scenarios {
   with_leaflet(() => {
     _ = output(request("milk;de;1.60;1.60 statt 1.90"))
-    expect prove_with([
+    expect send_proof([
       ("1.60", "1.60 statt 1.90"),
       ("Lait 1 l 1.60 statt 1.90", "Lait 1.60 au lieu de 1.90, 1 l"),
     ]) == "Round 2 added.\n  2 applied\n"
@@ -488,7 +488,7 @@ test "a translation may move its words as it adds a price" with scenarios {
 test "a price may take the value that its neighbor had" with scenarios {
   with_leaflet(() => {
     _ = output(request("apples;de;4.95;3.95\napples;de;5.95;4.95"))
-    expect prove_with([("4.95", "3.95"), ("4,95", "3,95"), ("5.95", "4.95"), ("5,95", "4,95")])
+    expect send_proof([("4.95", "3.95"), ("4,95", "3,95"), ("5.95", "4.95"), ("5,95", "4,95")])
       == "Round 2 added.\n  2 applied\n"
   })
 }
@@ -496,16 +496,16 @@ test "a price may take the value that its neighbor had" with scenarios {
 test "a price is found in an edition that orders its prices differently" with scenarios {
   with_leaflet(() => {
     french = "4,95 au lieu de 5,95"
-    _ = prove_with([(french, each("avant 5,95, maintenant 4,95", "avant 5,95, maintenant 3,95"))])
+    _ = send_proof([(french, each("avant 5,95, maintenant 4,95", "avant 5,95, maintenant 3,95"))])
     _ = output(request("apples;de;4.95;3.95"))
-    expect prove_with([("4.95", "3.95"), (french, "avant 5,95, maintenant 3,95")])
+    expect send_proof([("4.95", "3.95"), (french, "avant 5,95, maintenant 3,95")])
       == "Round 3 added.\n  1 applied\n"
   })
 }
 
 // Adds a round in which the apples have these texts. The Italian one is ordered like the German.
-fn prove_apples(german: Str, french: Str) -> Text {
-  prove_with([
+fn send_apples(german: Str, french: Str) -> Text {
+  send_proof([
     ("Aepfel rot, 1 kg, 4.95 statt 5.95", german),
     ("Pommes rouges, 1 kg, 4,95 au lieu de 5,95", french),
     ("Mele rosse, 1 kg, 4.95 invece di 5.95", german),
@@ -514,18 +514,18 @@ fn prove_apples(german: Str, french: Str) -> Text {
 
 test "two prices are each followed in an edition that orders them differently" with scenarios {
   with_leaflet(() => {
-    _ = prove_apples("statt 5.95 nur 4.95", "4.95 au lieu de 5.95")
+    _ = send_apples("statt 5.95 nur 4.95", "4.95 au lieu de 5.95")
     expect output(request("apples;de;statt 5.95 nur 4.95;statt 6.95 nur 3.95"))
       == "Added #1 apples price 5.95 4.95 → 6.95 3.95\n"
     expect output(request("apples;fr;4.95 au lieu de 5.95;3.95 au lieu de 6.95"))
       .starts_with("Line 2 repeats #1 ")
-    _ = prove_apples("statt 6.95 nur 3.95", "6.95 au lieu de 3.95")
+    _ = send_apples("statt 6.95 nur 3.95", "6.95 au lieu de 3.95")
     expect items_on(1)[0].ends_with(
       "only some languages (DE 6.95 3.95, FR 6.95 3.95 instead of 3.95 6.95, IT 6.95 3.95)"
     )
-    expect prove_apples("statt 6.95 nur 3.95", "3.95 au lieu de 6.95")
+    expect send_apples("statt 6.95 nur 3.95", "3.95 au lieu de 6.95")
       == "Round 4 added.\n  1 applied\n"
-    expect prove_apples("statt 6.95 nur 3.95", "3.95 au lieu de 5.95").ends_with("1 undone\n")
+    expect send_apples("statt 6.95 nur 3.95", "3.95 au lieu de 5.95").ends_with("1 undone\n")
   })
 }
 
@@ -533,18 +533,18 @@ test "a correction among equal prices has a warning until it's withdrawn or supe
     with scenarios {
   with_leaflet(() => {
     warning = "; equal prices, check by eye"
-    _ = prove_apples("statt 4.95 nur 4.95", "4.95 au lieu de 4.95")
+    _ = send_apples("statt 4.95 nur 4.95", "4.95 au lieu de 4.95")
     _ = output(request("apples;de;nur 4.95;nur 3.95"))
     expect items_on(1)[0] == "[ ] #1 price 4.95 → 3.95: waiting for the next proof{warning}"
-    _ = prove_apples("statt 4.95 nur 3.95", "4.95 au lieu de 4.95")
+    _ = send_apples("statt 4.95 nur 3.95", "4.95 au lieu de 4.95")
     expect items_on(1)[0].ends_with("(DE 3.95, FR 4.95, IT 3.95){warning}")
-    _ = prove_apples("statt 4.95 nur 3.95", "4.95 au lieu de 3.95")
+    _ = send_apples("statt 4.95 nur 3.95", "4.95 au lieu de 3.95")
     _ = output("approve apples")
     expect items_on(1)[0] == "[x] #1 price 4.95 → 3.95: applied{warning}"
     expect output("checklist").contains("Page 1: ready to print")
 
     _ = output(request("apples;de;3.95;4.95"))
-    _ = prove_apples("statt 4.95 nur 4.95", "4.95 au lieu de 4.95")
+    _ = send_apples("statt 4.95 nur 4.95", "4.95 au lieu de 4.95")
     _ = output(request("apples;de;statt 4.95;statt 5.95"))
     _ = output("withdraw 3")
     expect items_on(1)[..3] == [
@@ -557,11 +557,11 @@ test "a correction among equal prices has a warning until it's withdrawn or supe
 
 test "a row's own words don't make another price be followed" with scenarios {
   with_leaflet(() => {
-    _ = prove_apples("4.95 statt 5.95", "4.95 au lieu de 5.95")
+    _ = send_apples("4.95 statt 5.95", "4.95 au lieu de 5.95")
     _ = output("approve apples")
-    _ = prove_apples("statt 5.95 nur 4.95", "avant 5.95, maintenant 4.95")
+    _ = send_apples("statt 5.95 nur 4.95", "avant 5.95, maintenant 4.95")
     _ = output(request("apples;de;statt 5.95 nur 4.95;vorher 5.95 jetzt 3.95 je"))
-    _ = prove_apples("vorher 5.95 jetzt 3.95 je", "avant 3.95, maintenant 4.95")
+    _ = send_apples("vorher 5.95 jetzt 3.95 je", "avant 3.95, maintenant 4.95")
     expect items_on(1)[1].ends_with("only some languages (DE 3.95, FR 4.95, IT 3.95)")
   })
 }
@@ -576,7 +576,7 @@ test "a row that turns a sentence around doesn't exchange the other editions' pr
       (former, price, "only some languages"),
       (price, former, "2 applied"),
     ] {
-      expect prove_with([
+      expect send_proof([
         ("4.95 statt 5.95", german),
         ("4,95 au lieu de 5,95", "{first} au lieu de {second}"),
         ("4.95 invece di 5.95", "{price} invece di {former}"),
@@ -588,7 +588,7 @@ test "a row that turns a sentence around doesn't exchange the other editions' pr
 test "a row that changes a word among its prices keeps their order" with scenarios {
   with_leaflet(() => {
     _ = output(request("apples;de;4.95 statt 5.95;3.95 anstatt 4.95"))
-    expect prove_with([
+    expect send_proof([
       ("4.95 statt 5.95", "3.95 anstatt 4.95"),
       ("4,95 au lieu de 5,95", "3,95 au lieu de 4,95"),
       ("4.95 invece di 5.95", "3.95 invece di 4.95"),
@@ -599,35 +599,35 @@ test "a row that changes a word among its prices keeps their order" with scenari
 test "a row that exchanges two prices asks that of every edition" with scenarios {
   with_leaflet(() => {
     _ = output(request("apples;de;kg, 4.95 statt 5.95;kg: 5.95 statt 4.95"))
-    expect prove_with([("kg, 4.95 statt 5.95", "kg: 5.95 statt 4.95")])
+    expect send_proof([("kg, 4.95 statt 5.95", "kg: 5.95 statt 4.95")])
       == "Round 2 added.\n  1 applied\n  1 applied in only some languages\n"
   })
 }
 
 test "price corrections close in an edition whose text comes late" with scenarios {
   with_leaflet(() => {
-    _ = prove_with([("Mele rosse, 1 kg, 4.95 invece di 5.95", "testo segue")])
+    _ = send_proof([("Mele rosse, 1 kg, 4.95 invece di 5.95", "testo segue")])
     (rows, former) = each(("", "5.95"), ("\napples;de;5.95;6.95", "6.95"))
     _ = output(request("apples;de;4.95;3.95{rows}"))
-    _ = prove_with([("4.95", "3.95"), ("4,95", "3,95"), ("5.95", former), ("5,95", former)])
+    _ = send_proof([("4.95", "3.95"), ("4,95", "3,95"), ("5.95", former), ("5,95", former)])
     expect output("approve apples") == "Approved 3 texts as of round 3.\n"
   })
 }
 
 test "a price between two that a correction changes is no part of it" with scenarios {
   with_leaflet(() => {
-    _ = prove_apples("statt 5.95 nur 4.95, je 0.50", "4.95 au lieu de 5.95, soit 0.50")
+    _ = send_apples("statt 5.95 nur 4.95, je 0.50", "4.95 au lieu de 5.95, soit 0.50")
     _ = output("approve apples")
     _ = output(request("apples;de;4.95, je 0.50;3.95, je 0.40"))
-    expect prove_apples("statt 5.95 nur 3.95, je 0.40", "3.95 au lieu de 6.50, soit 0.40")
+    expect send_apples("statt 5.95 nur 3.95, je 0.40", "3.95 au lieu de 6.50, soit 0.40")
       == "Round 3 added.\n  1 applied\n"
     expect unrequested_on(1).size == 1
 
     // A later correction of one price takes over the watch for the other.
     _ = output(request("apples;fr;0.40;0.45"))
-    expect prove_apples("statt 5.95 nur 3.95, je 0.40", "3.95 au lieu de 5.95, soit 0.40")
+    expect send_apples("statt 5.95 nur 3.95, je 0.40", "3.95 au lieu de 5.95, soit 0.40")
       .contains("1 missed")
-    expect prove_apples("statt 5.95 nur 3.95, je 0.45", "4.95 au lieu de 5.95, soit 0.45")
+    expect send_apples("statt 5.95 nur 3.95, je 0.45", "4.95 au lieu de 5.95, soit 0.45")
       .contains("1 undone")
     expect unrequested_on(1) == []
   })
@@ -640,7 +640,7 @@ test "a request for words and a price makes a correction of each" with scenarios
       Added #2 milk price none → 1.90
 
       """
-    _ = prove_with([("Milch 1 l 1.60", "Milch 1 l 1.60 statt 1.90")])
+    _ = send_proof([("Milch 1 l 1.60", "Milch 1 l 1.60 statt 1.90")])
     expect items_on(2)[0].starts_with("[x] #1")
     expect items_on(2)[1].ends_with("only some languages (DE 1.90, FR none, IT none)")
     expect refusal(request("milk;fr;1.60;1.60 au lieu de 1.80"))
@@ -651,10 +651,10 @@ test "a request for words and a price makes a correction of each" with scenarios
 test "a price's spelling stays corrected when its amount changes" with scenarios {
   with_leaflet(() => {
     _ = output(request("apples;fr;4,95;4.95"))
-    _ = prove_with([("4,95", "4.95")])
+    _ = send_proof([("4,95", "4.95")])
     _ = output(request("apples;de;4.95;3.95"))
-    expect prove_with([("4,95", "3.95"), ("4.95", "3.95")]) == "Round 3 added.\n  2 applied\n"
-    expect prove_with([("4,95", "3,95"), ("4.95", "3.95")])
+    expect send_proof([("4,95", "3.95"), ("4.95", "3.95")]) == "Round 3 added.\n  2 applied\n"
+    expect send_proof([("4,95", "3,95"), ("4.95", "3.95")])
       == "Round 4 added.\n  1 applied\n  1 undone\n"
   })
 }
@@ -665,7 +665,7 @@ test "corrected words stay corrected when a price among them changes and becomes
     for (from, to) in [("Milch", "Milch je 0.75"), ("0.75", "0.50"), ("0.50", "0.50 l")] {
       _ = output(request("milk;de;{from};{to}"))
       text = if from == "Milch" { copy to } else { "Milch je {to}" }
-      expect not prove_with([("Milch", text), ("Lait", text), ("Latte", text)])
+      expect not send_proof([("Milch", text), ("Lait", text), ("Latte", text)])
         .contains("differently")
     }
   })
@@ -680,7 +680,7 @@ test "a price is deleted only when it's gone from every edition" with scenarios 
       ("4,95", "applied"),
       ("4,95 au lieu de 5,95", "undone (DE none, FR 5.95, IT none)"),
     ] {
-      _ = prove_with([
+      _ = send_proof([
         (" statt 5.95", ""),
         ("4,95 au lieu de 5,95", french),
         (" invece di 5.95", ""),
@@ -701,7 +701,7 @@ test "an edition's own row says where it puts a price that's added" with scenari
       ("avant {price}, maintenant 1.90", "1 applied in only some languages"),
       (french, "3 applied\n"),
     ] {
-      expect prove_with([
+      expect send_proof([
         ("Milch 1 l 1.60", "Milch 1 l {german}"),
         ("Lait 1 l 1.60", "Lait 1 l {text}"),
         ("Latte 1 l 1.60", "Latte 1 l {german}"),
@@ -716,7 +716,7 @@ test "an edition's own row may turn its sentence around while a price is correct
     french = "avant 5,95, maintenant 3,95"
     _ = output(request("apples;de;4.95 statt 5.95;{german}"))
     expect output(request("apples;fr;4,95 au lieu de 5,95;{french}")).contains("Line 2 repeats #")
-    _ = prove_with([
+    _ = send_proof([
       ("4.95 statt 5.95", german),
       ("4,95 au lieu de 5,95", french),
       ("4.95", "3.95"),
@@ -740,7 +740,7 @@ test "a row that turns a sentence around doesn't move a correction onto another,
     expect refusal(request("apples;fr;4,95 au lieu de 5,95;avant 5,95, maintenant 3,95"))
       .contains("it conflicts with #1")
     _ = output("withdraw 2")
-    _ = prove_with([("4.95", "3.95"), ("4,95", "3,95")])
+    _ = send_proof([("4.95", "3.95"), ("4,95", "3,95")])
     expect output(request("apples;fr;3,95 au lieu de 5,95;avant 5,95, maintenant 3,95"))
       .contains("Added #4 apples price")
   })
@@ -748,26 +748,26 @@ test "a row that turns a sentence around doesn't move a correction onto another,
 
 test "an edition's own row can place a correction that has taken over other prices" with scenarios {
   with_leaflet(() => {
-    _ = prove_apples("je 0.50, 4.95 statt 5.95", "je 0.50, 4.95 statt 5.95")
+    _ = send_apples("je 0.50, 4.95 statt 5.95", "je 0.50, 4.95 statt 5.95")
     _ = output(request("apples;de;0.50, 4.95;0.40, 3.95"))
-    _ = prove_apples("je 0.40, 3.95 statt 5.95", "je 0.40, 3.95 statt 5.95")
+    _ = send_apples("je 0.40, 3.95 statt 5.95", "je 0.40, 3.95 statt 5.95")
     row = "3.95 statt 5.95;6.95 nur 2.95"
     _ = output(request("apples;de;{row}\napples;fr;{row}\napples;it;{row}"))
-    expect prove_apples("je 0.40, 6.95 nur 2.95", "je 0.40, 6.95 nur 2.95")
+    expect send_apples("je 0.40, 6.95 nur 2.95", "je 0.40, 6.95 nur 2.95")
       == "Round 4 added.\n  4 applied\n  1 superseded\n"
-    expect prove_apples("je 0.40, 6.95 nur 2.95", "je 0.50, 6.95 nur 2.95").contains("1 undone")
+    expect send_apples("je 0.40, 6.95 nur 2.95", "je 0.50, 6.95 nur 2.95").contains("1 undone")
   })
 }
 
 test "a correction can be moved while another waits at one of its places" with scenarios {
   with_leaflet(() => {
     text = "4.95 statt 5.95 je 0.50"
-    _ = prove_apples(text, text)
+    _ = send_apples(text, text)
     _ = output(request("apples;fr;je 0.50;"))
-    _ = prove_apples("4.95 statt 5.95", text)
+    _ = send_apples("4.95 statt 5.95", text)
     _ = output(request("apples;fr;0.50;0.50 ab 0.20"))
     expect output(request("apples;de;4.95 statt 5.95;statt 5.95 nur 4.95")).contains("repeats #2")
-    _ = prove_apples("statt 5.95 nur 4.95 je 0.50", "4.95 statt 5.95")
+    _ = send_apples("statt 5.95 nur 4.95 je 0.50", "4.95 statt 5.95")
     expect output("corrections").contains("#2 apples price 0.50 → none: undone")
   })
 }
@@ -775,9 +775,9 @@ test "a correction can be moved while another waits at one of its places" with s
 test "a correction that's moved still watches for the first error" with scenarios {
   with_leaflet(() => {
     _ = output(request("milk;de;1.60;1.50"))
-    _ = prove_with([("1.60", "1.50")])
+    _ = send_proof([("1.60", "1.50")])
     _ = output(request("milk;de;1.50;1.40 statt 1.90\nmilk;fr;1.50;avant 1.90, maintenant 1.40"))
-    _ = prove_with([("Milch 1 l 1.60", "Milch 1 l 1.50"), ("Latte 1 l 1.60", "Latte 1 l 1.50")])
+    _ = send_proof([("Milch 1 l 1.60", "Milch 1 l 1.50"), ("Latte 1 l 1.60", "Latte 1 l 1.50")])
     expect output("corrections").contains("#3 milk price 1.50 → 1.40 1.90: undone")
   })
 }
@@ -785,9 +785,9 @@ test "a correction that's moved still watches for the first error" with scenario
 test "prices that were added together can be corrected together" with scenarios {
   with_leaflet(() => {
     _ = output(request("milk;de;1.60;1.60 / 1.90 / 0.20"))
-    _ = prove_with([("1.60", "1.60 / 1.90 / 0.20")])
+    _ = send_proof([("1.60", "1.60 / 1.90 / 0.20")])
     _ = output(request("milk;de;1.90 / 0.20;1.80 / 0.10"))
-    expect prove_with([("1.60", "1.60 / 1.80 / 0.10")])
+    expect send_proof([("1.60", "1.60 / 1.80 / 0.10")])
       == "Round 3 added.\n  2 applied\n  1 superseded\n"
   })
 }
@@ -803,21 +803,21 @@ test "a change that nobody requested is listed until it's taken back or approved
     _ = output(request("apples;de;Aepfel;Äpfel"))
     reworded = `DE: "5.95" → "5.95 je"`
     last = "statt 5.95"
-    _ = prove_with([("Aepfel rot, 1", "Äpfel rot, 2"), (last, "{last} je"), ("di 5.95", "di 6.95")])
+    _ = send_proof([("Aepfel rot, 1", "Äpfel rot, 2"), (last, "{last} je"), ("di 5.95", "di 6.95")])
     expect unrequested_on(1)
       == ["DE: figures 1000 g → 2000 g", reworded, "IT: prices 4.95 5.95 → 4.95 6.95"]
-    _ = prove_with([("Aepfel rot, 1", "Äpfel rot, 2"), (last, "{last} je")])
+    _ = send_proof([("Aepfel rot, 1", "Äpfel rot, 2"), (last, "{last} je")])
     expect unrequested_on(1) == ["DE: figures 1000 g → 2000 g", reworded]
     _ = output("approve apples --figures-differ")
     expect unrequested_on(1) == []
-    _ = prove_with([("Aepfel", "Äpfel")])
+    _ = send_proof([("Aepfel", "Äpfel")])
     expect unrequested_on(1) == ["DE: figures 2000 g → 1000 g", `DE: "5.95 je" → "5.95"`]
   })
 }
 
 test "a change that's hard to see is listed too" with scenarios {
   with_leaflet(() => {
-    _ = prove_with([
+    _ = send_proof([
       ("Milch 1 l 1.60", "Milch 1\u{a0}l 1,60"),
       ("Lait 1 l 1.60", "\"Lait\n1 l 1.60\""),
     ])
@@ -829,9 +829,9 @@ test "a change that's hard to see is listed too" with scenarios {
 test "a change within an approved correction is listed, though it's still applied" with scenarios {
   with_leaflet(() => {
     _ = output(request("milk;de;Milch;Frische Vollmilch"))
-    _ = prove_with([("Milch", "Frische Vollmilch")])
+    _ = send_proof([("Milch", "Frische Vollmilch")])
     _ = output("approve milk")
-    expect prove_with([("Milch 1 l 1.60", "\"Frische\nVollmilch 1 l 1.60\"")])
+    expect send_proof([("Milch 1 l 1.60", "\"Frische\nVollmilch 1 l 1.60\"")])
       .contains("1 applied\n")
     expect unrequested_on(2) == [`DE: "Frische Vollmilch" → "Frische⏎Vollmilch"`]
   })
@@ -839,21 +839,21 @@ test "a change within an approved correction is listed, though it's still applie
 
 test "a request to take a change back settles that change, and no other" with scenarios {
   with_leaflet(() => {
-    _ = prove_with([("Mele rosse, 1 kg", "Mele, 2 kg"), ("invece", "in vece")])
+    _ = send_proof([("Mele rosse, 1 kg", "Mele, 2 kg"), ("invece", "in vece")])
     _ = output(request("apples;it;Mele;Mele rosse\napples;it;2 kg;1 kg"))
-    _ = prove_with([("invece", "in vece")])
+    _ = send_proof([("invece", "in vece")])
     expect unrequested_on(1) == [`IT: "4.95 invece di" → "4.95 in vece di"`]
   })
 }
 
 test "a change beside a correction is quoted as the proofs had it" with scenarios {
   with_leaflet(() => {
-    _ = prove_with([("Milch 1 l 1.60", "Äpfel Golden Delicious")])
+    _ = send_proof([("Milch 1 l 1.60", "Äpfel Golden Delicious")])
     _ = output("approve milk --editions-differ --figures-differ")
-    _ = prove_with([("Milch 1 l 1.60", "Äpfel Gala")])
+    _ = send_proof([("Milch 1 l 1.60", "Äpfel Gala")])
     _ = output(request("milk;de;Gala;Braeburn"))
     expect unrequested_on(2) == [`DE: "Äpfel Golden Delicious" → "Äpfel Gala"`]
-    _ = prove_with([("Milch 1 l 1.60", "Äpfel Braeburn")])
+    _ = send_proof([("Milch 1 l 1.60", "Äpfel Braeburn")])
     expect unrequested_on(2) == [`DE: "Äpfel Golden Delicious" → "Äpfel Braeburn"`]
   })
 }
@@ -865,9 +865,9 @@ test "what stood beside a correction when it was requested isn't left over from 
       ("Milch 1 l 1.60 statt 1.90 Depot 0.50", "statt 1.90;", "Milch 1 l 1.60 Depot 0.50"),
     )
 
-    _ = prove_with([("Milch 1 l 1.60", text)])
+    _ = send_proof([("Milch 1 l 1.60", text)])
     _ = output(request("milk;de;{row}"))
-    _ = prove_with([("Milch 1 l 1.60", corrected)])
+    _ = send_proof([("Milch 1 l 1.60", corrected)])
     expect items_on(2).filter(item => item.contains("#")).all(item => item.ends_with(": applied"))
     expect unrequested_on(2) != []
   })
@@ -875,12 +875,12 @@ test "what stood beside a correction when it was requested isn't left over from 
 
 test "a request isn't misled by a price that has changed before it" with scenarios {
   with_leaflet(() => {
-    _ = prove_with([("1.60", "1.60 je")])
+    _ = send_proof([("1.60", "1.60 je")])
     _ = output("approve milk")
     _ = output(request("milk;de;1.60 je;0.50 1.60 je"))
-    _ = prove_with([("1.60", "0.50 1.60 je")])
+    _ = send_proof([("1.60", "0.50 1.60 je")])
     _ = output(request("milk;de;0.50 1.60;0.50 1.60 1.90"))
-    expect prove_with([("1.60", "0.50 1.60 1.90 je")])
+    expect send_proof([("1.60", "0.50 1.60 1.90 je")])
       == "Round 4 added.\n  3 applied\n  1 superseded\n"
   })
 }
@@ -888,11 +888,11 @@ test "a request isn't misled by a price that has changed before it" with scenari
 test "a request that puts lost words back is applied, and settles their loss" with scenarios {
   with_leaflet(() => {
     (shortened, wanted) = each(("Mele", "Pere dolci e rosse"), ("rosse", "Mele dolci e verdi"))
-    _ = prove_with([("Mele rosse, 1", "Le Mele rosse, 1")])
+    _ = send_proof([("Mele rosse, 1", "Le Mele rosse, 1")])
     _ = output("approve apples")
-    _ = prove_with([("Mele rosse, 1", "Le {shortened}, 1")])
+    _ = send_proof([("Mele rosse, 1", "Le {shortened}, 1")])
     _ = output(request("apples;it;{shortened};{wanted}"))
-    expect prove_with([("Mele rosse, 1", "Le {wanted}, 1")]) == "Round 4 added.\n  1 applied\n"
+    expect send_proof([("Mele rosse, 1", "Le {wanted}, 1")]) == "Round 4 added.\n  1 applied\n"
     expect unrequested_on(1) == []
   })
 }
@@ -900,7 +900,7 @@ test "a request that puts lost words back is applied, and settles their loss" wi
 test "a price that comes or goes on request isn't listed, whichever stand beside it"
     with scenarios {
   with_leaflet(() => {
-    _ = prove_with([("1.60", "1.60 / 1.70 / 1.80 / 1.90 je")])
+    _ = send_proof([("1.60", "1.60 / 1.70 / 1.80 / 1.90 je")])
     _ = output("approve milk")
     scenes: List<List<(Text, Text)>> = [
       [("/ 1.70;\nmilk;de;/ 1.90;", "1.60 / 1.80 je")],
@@ -912,7 +912,7 @@ test "a price that comes or goes on request isn't listed, whichever stand beside
 
     for (rows, text) in scenes[each(0, 1)] {
       _ = output(request("milk;de;{rows}"))
-      _ = prove_with([("1.60", text)])
+      _ = send_proof([("1.60", text)])
       expect unrequested_on(2).filter(item => item.starts_with("DE")) == []
     }
   })
@@ -921,7 +921,7 @@ test "a price that comes or goes on request isn't listed, whichever stand beside
 test "words from different proofs aren't put in one quote" with scenarios {
   with_leaflet(() => {
     _ = output(request("apples;de;Aepfel;Äpfel"))
-    _ = prove_with([("Aepfel rot", "Äpfel grün")])
+    _ = send_proof([("Aepfel rot", "Äpfel grün")])
     expect unrequested_on(1) == [`DE: "Aepfel rot, 1" → "Äpfel grün, 1"`]
     _ = output(request("apples;de;Äpfel;Birnen"))
     expect unrequested_on(1) == [`DE: "Äpfel " + "rot, 1" → "Äpfel grün, 1"`]
@@ -930,12 +930,12 @@ test "words from different proofs aren't put in one quote" with scenarios {
 
 test "a box that's added or removed is a change" with scenarios {
   with_leaflet(() => {
-    _ = prove_with([("2;milk", "2;cream")])
+    _ = send_proof([("2;milk", "2;cream")])
     expect unrequested_on(2).map(item => item[4..]).chunks(3).map(three => three[2])
       == ["the box was removed", "the box was added"]
     _ = output("approve --page 2")
     expect items_on(2) == ["[x] DE, FR, IT: removed, with approval", "[x] DE, FR, IT: approved"]
-    _ = prove_with([])
+    _ = send_proof([])
     expect unrequested_on(2)[0] == "DE: the box was added"
     expect unrequested_on(2)[3] == "DE: the box was removed"
   })
@@ -944,7 +944,7 @@ test "a box that's added or removed is a change" with scenarios {
 test "prices that differ between editions are found without a request" with scenarios {
   with_leaflet(() => {
     _ = output("approve milk")
-    _ = prove_with([("Latte 1 l 1.60", "Latte 1 l 1.50")])
+    _ = send_proof([("Latte 1 l 1.60", "Latte 1 l 1.50")])
     item = "the editions differ (DE 1.60, FR 1.60, IT 1.50)"
     expect items_on(2).has("[ ] {item}")
     expect refusal("approve milk --language it")
@@ -959,7 +959,7 @@ test "liters and opening hours don't make editions differ" with scenarios {
     (german, french) =
       each(("Merlot 0.75 Liter 9.95", "Merlot 75 cl 9.95"), ("Mo–Fr 8–18", "lu–ve 8–18"))
 
-    _ = prove_apples(german, french)
+    _ = send_apples(german, french)
     expect output("approve apples") == "Approved 3 texts as of round 2.\n"
   })
 }
@@ -968,7 +968,7 @@ test "figures that differ are found, and approved only on purpose" with scenario
   with_leaflet(() => {
     (italian, listed) =
       each(("9 dl", "900 ml"), ("1 kg", "1000 g"), ("2 x 1 l", "2 x 1000 ml"), ("fresco", "none"))
-    _ = prove_with([("Latte 1 l", "Latte {italian}"), ("Lait 1 l", "Lait 100cl")])
+    _ = send_proof([("Latte 1 l", "Latte {italian}"), ("Lait 1 l", "Lait 100cl")])
     item = "the figures differ (DE 1000 ml, FR 1000 ml, IT {listed})"
     expect refusal(each("approve milk --language de", "approve --page 2 --editions-differ"))
       == "the figures of box milk differ. If they're meant to, add --figures-differ"
@@ -981,22 +981,22 @@ test "figures that differ are found, and approved only on purpose" with scenario
 
 test "figures don't differ by their order, their spelling or a missing box" with scenarios {
   with_leaflet(() => {
-    _ = prove_apples("20% 6 x 0,75 l, 1 kg", "1000g, 75 cl, 6×, 20 %")
+    _ = send_apples("20% 6 x 0,75 l, 1 kg", "1000g, 75 cl, 6×, 20 %")
     expect output("approve apples") == "Approved 3 texts as of round 2.\n"
-    _ = prove_with([("2;milk;de;Milch 1 l 1.60", "")])
+    _ = send_proof([("2;milk;de;Milch 1 l 1.60", "")])
     expect output("approve milk --editions-differ") == "Approved 3 texts as of round 3.\n"
   })
 }
 
 test "a box with both differences needs both options" with scenarios {
   with_leaflet(() => {
-    _ = prove_with([("2;milk;de;Milch 1 l 1.60", ""), ("Latte 1 l", "Latte 2 l")])
+    _ = send_proof([("2;milk;de;Milch 1 l 1.60", ""), ("Latte 1 l", "Latte 2 l")])
     expect items_on(2).filter(item => item.contains("differ")) == [
       "[ ] the editions differ (DE no box, FR 1.60, IT 1.60)",
       "[ ] the figures differ (DE no box, FR 1000 ml, IT 2000 ml)",
     ]
 
-    if each(false, true) { _ = prove_with([("Latte 1 l 1.60", "Latte 2 l 1.50")]) }
+    if each(false, true) { _ = send_proof([("Latte 1 l 1.60", "Latte 2 l 1.50")]) }
     editions = "the editions of box milk differ. If they're meant to, add --editions-differ"
     figures = "the figures of box milk differ. If they're meant to, add --figures-differ"
     expect refusal("approve milk") == "{editions}\nleaflet: {figures}"
@@ -1008,7 +1008,7 @@ test "a box with both differences needs both options" with scenarios {
 
 test "a box that only some editions have is found" with scenarios {
   with_leaflet(() => {
-    _ = prove_with([("Latte 1 l 1.60", "Latte 1 l 1.60\n3;merlot;it;Merlot 9.50")])
+    _ = send_proof([("Latte 1 l 1.60", "Latte 1 l 1.60\n3;merlot;it;Merlot 9.50")])
     expect items_on(3) == [
       "[ ] IT, not requested: the box was added",
       "[ ] the editions differ (DE no box, FR no box, IT 9.50)",
@@ -1021,27 +1021,27 @@ test "another solution can be accepted, and is then watched like any other" with
   with_leaflet(() => {
     _ = output(request("apples;de;Aepfel;Äpfel\napples;de;4.95;3.95"))
     expect refusal("accept 1") == "correction #1 has no other solution to accept"
-    _ = prove_with([("Aepfel", "Gala-Äpfel"), ("4.95", "3.90")])
+    _ = send_proof([("Aepfel", "Gala-Äpfel"), ("4.95", "3.90")])
     expect refusal("accept 1 2")
       == "correction #2 is a price, which every edition has to show as requested"
     expect refusal("accept 3") == "there's no correction #3"
     expect output("accept 1")
       == "#1 apples DE \"Aepfel\" → \"Äpfel\": applied differently, and accepted\n"
-    expect prove_with([("Aepfel", "Gala-Äpfel")]).contains("1 applied differently, and accepted")
-    expect prove_with([]).contains("1 undone")
+    expect send_proof([("Aepfel", "Gala-Äpfel")]).contains("1 applied differently, and accepted")
+    expect send_proof([]).contains("1 undone")
   })
 }
 
 test "a withdrawn correction keeps its number, and no longer excuses a change" with scenarios {
   with_leaflet(() => {
     _ = output(request("milk;de;1.60;1.05\nmilk;de;Milch;Rahm"))
-    _ = prove_with([("Milch 1 l 1.60", "Rahm 1 l 1.05")])
+    _ = send_proof([("Milch 1 l 1.60", "Rahm 1 l 1.05")])
     expect refusal("withdraw 2")
       == "correction #2 is applied, and only an open one can be withdrawn"
     expect output("withdraw 1") == "#1 milk price 1.60 → 1.05: withdrawn\n"
     expect unrequested_on(2) == ["DE: prices 1.60 → 1.05"]
     expect output(request("milk;de;1.05;1.50")) == "Added #3 milk price 1.05 → 1.50\n"
-    expect prove_with([("Milch", "Rahm"), ("1.60", "1.50")])
+    expect send_proof([("Milch", "Rahm"), ("1.60", "1.50")])
       == "Round 3 added.\n  2 applied\n  1 withdrawn\n"
     expect unrequested_on(2) == []
   })
@@ -1050,10 +1050,10 @@ test "a withdrawn correction keeps its number, and no longer excuses a change" w
 test "a later correction takes over the watch for the first error" with scenarios {
   with_leaflet(() => {
     _ = output(request("milk;de;1.60;1.50"))
-    _ = prove_with([("1.60", "1.50")])
+    _ = send_proof([("1.60", "1.50")])
     _ = output(request("milk;fr;1.50;1.40"))
-    expect prove_with([("1.60", "1.40")]) == "Round 3 added.\n  1 applied\n  1 superseded\n"
-    _ = prove_with([("Latte 1 l 1.60", "Latte 1 l 1.40"), ("Lait 1 l 1.60", "Lait 1 l 1.40")])
+    expect send_proof([("1.60", "1.40")]) == "Round 3 added.\n  1 applied\n  1 superseded\n"
+    _ = send_proof([("Latte 1 l 1.60", "Latte 1 l 1.40"), ("Lait 1 l 1.60", "Lait 1 l 1.40")])
     expect items_on(2)[..2] == [
       "[x] #1 price 1.60 → 1.50: superseded",
       "[ ] #2 price 1.50 → 1.40: undone (DE 1.60, FR 1.40, IT 1.40)",
@@ -1065,21 +1065,21 @@ test "a later correction takes over the watch for the first error" with scenario
 test "a withdrawal has the superseded correction watched again" with scenarios {
   with_leaflet(() => {
     _ = output(request("apples;de;Aepfel;Äpfel"))
-    _ = prove_with([("Aepfel", "Äpfel")])
+    _ = send_proof([("Aepfel", "Äpfel")])
     _ = output(request("apples;de;Äpfel;Tafeläpfel"))
     if each(false, true) {
       _ = output("withdraw 2")
       expect items_on(1)[0] == `[x] #1 DE "Aepfel" → "Äpfel": superseded`
-      _ = prove_with([])
+      _ = send_proof([])
     } else {
-      _ = prove_with([])
+      _ = send_proof([])
       _ = output("withdraw 2")
     }
 
     expect items_on(1)[0] == `[ ] #1 DE "Aepfel" → "Äpfel": undone`
     expect unrequested_on(1) == []
     expect refusal("approve --page 1") == "box apples can't be approved while correction #1 is open"
-    expect prove_with([("Aepfel", "Äpfel")]) == "Round 4 added.\n  1 applied\n  1 withdrawn\n"
+    expect send_proof([("Aepfel", "Äpfel")]) == "Round 4 added.\n  1 applied\n  1 withdrawn\n"
   })
 }
 
@@ -1087,7 +1087,7 @@ test "a withdrawal has the superseded correction watched again" with scenarios {
 fn correct_milk(steps: [(Str, Str)]) {
   for (row, text) in steps {
     _ = output(request("milk;de;{row}"))
-    _ = prove_with([("Milch", text)])
+    _ = send_proof([("Milch", text)])
   }
 }
 
@@ -1103,7 +1103,7 @@ test "each withdrawal goes one correction back, with all the errors that it watc
   with_leaflet(() => {
     correct_milk([("Milch;Rahm", "Rahm"), ("Rahm;Butter", "Butter"), ("Butter;Käse", "Butter")])
     _ = output("withdraw 3")
-    _ = prove_with([])
+    _ = send_proof([])
     expect statuses() == ["superseded", "undone", "withdrawn"]
     _ = output("withdraw 2")
     expect statuses() == ["undone", "withdrawn", "withdrawn"]
@@ -1113,19 +1113,19 @@ test "each withdrawal goes one correction back, with all the errors that it watc
 test "corrections that were superseded together are each watched at their own place"
     with scenarios {
   with_leaflet(() => {
-    _ = prove_with([("Milch 1 l", "Milch 1 Glas")])
+    _ = send_proof([("Milch 1 l", "Milch 1 Glas")])
     _ = output("approve milk --figures-differ")
     _ = output(request("milk;de;Milch;Rahm\nmilk;de;1 Glas;2 Glas"))
-    _ = prove_with([("Milch 1 l", "Rahm 1 Glas")])
-    _ = prove_with([("Milch 1 l", "Rahm 2 Glas")])
+    _ = send_proof([("Milch 1 l", "Rahm 1 Glas")])
+    _ = send_proof([("Milch 1 l", "Rahm 2 Glas")])
     _ = output(request("milk;de;Rahm 2 Glas;Butter 250 Stück"))
-    _ = prove_with([("Milch 1 l", "Butter 200 Stück")])
+    _ = send_proof([("Milch 1 l", "Butter 200 Stück")])
     _ = output("withdraw 3")
     expect unrequested_on(2) == [`DE: "Rahm 2 Glas 1.60" → "Butter 200 Stück 1.60"`]
     _ = output("approve milk --figures-differ")
-    _ = prove_with([("Milch 1 l", "Butter 1 Stück"), ("1.60", "1.60 Milch")])
+    _ = send_proof([("Milch 1 l", "Butter 1 Stück"), ("1.60", "1.60 Milch")])
     expect statuses() == ["superseded", "undone", "withdrawn"]
-    _ = prove_with([("Milch 1 l", "Milch 2 Stück")])
+    _ = send_proof([("Milch 1 l", "Milch 2 Stück")])
     expect statuses() == ["undone", "applied", "withdrawn"]
   })
 }
@@ -1135,9 +1135,9 @@ test "words that were approved beside it don't hide an error that's watched agai
     correct_milk([("Milch;Rahm", "Rahm"), ("Rahm;Bio Butter", each("Bio Rahm", "Bio Käse"))])
     _ = output("withdraw 2")
     _ = output("approve milk")
-    _ = prove_with([("Milch", "Bio Milch")])
+    _ = send_proof([("Milch", "Bio Milch")])
     expect statuses() == ["undone", "withdrawn"] and unrequested_on(2) == []
-    _ = prove_with([("Milch", "Bio Rahm")])
+    _ = send_proof([("Milch", "Bio Rahm")])
     expect statuses() == ["applied", "withdrawn"] and unrequested_on(2) == []
   })
 }
@@ -1149,9 +1149,9 @@ test "other words, part of the error or a missing box leave a correction superse
     correct_milk([("Milch;{wanted}", wanted), ("{wanted};Rahm", other)])
     _ = output("withdraw 2")
     expect statuses() == ["superseded", "withdrawn"] and unrequested_on(2).size == 1
-    _ = prove_with([("2;milk;de;Milch 1 l 1.60", "")])
+    _ = send_proof([("2;milk;de;Milch 1 l 1.60", "")])
     expect statuses() == ["superseded", "withdrawn"]
-    _ = prove_with([])
+    _ = send_proof([])
     expect statuses() == ["undone", "withdrawn"]
   })
 }
@@ -1162,7 +1162,7 @@ test "a solution that was accepted still is once its correction is followed agai
     _ = output("accept 1")
     correct_milk([("Sahne;Butter", "Milch")])
     _ = output("withdraw 2")
-    _ = prove_with([("Milch", "Sahne")])
+    _ = send_proof([("Milch", "Sahne")])
     expect statuses() == ["applied differently, and accepted", "withdrawn"]
   })
 }
@@ -1178,7 +1178,7 @@ test "a new request takes over the watch, and doesn't settle a change beside it"
     expect statuses() == ["superseded", "withdrawn", "applied"]
     expect unrequested_on(2) == [`DE: "Frische Vollmilch 1" → "Haltbare Sahne 1"`]
     _ = output("approve milk")
-    _ = prove_with([])
+    _ = send_proof([])
     expect statuses() == ["superseded", "withdrawn", "undone"] and unrequested_on(2) == []
   })
 }
@@ -1186,12 +1186,12 @@ test "a new request takes over the watch, and doesn't settle a change beside it"
 test "a price is watched again at its own place, though the later correction had moved"
     with scenarios {
   with_leaflet(() => {
-    _ = prove_apples("4.95 je 0.50", "4.95 je 0.50")
+    _ = send_apples("4.95 je 0.50", "4.95 je 0.50")
     _ = output(request("apples;it;4.95 je 0.50;4.95 je"))
-    _ = prove_apples("4.95 je", "4.95 je")
+    _ = send_apples("4.95 je", "4.95 je")
     _ = output(request("apples;de;je;je 0.40\napples;fr;4.95;0.40 ou 4.95"))
     _ = output("withdraw 3 4 5")
-    _ = prove_apples("4.95 je", "4.95 je 0.50")
+    _ = send_apples("4.95 je", "4.95 je 0.50")
     expect statuses()[1] == "undone"
   })
 }
@@ -1199,29 +1199,29 @@ test "a price is watched again at its own place, though the later correction had
 test "changing part of an earlier correction keeps the rest of it watched" with scenarios {
   with_leaflet(() => {
     _ = output(request("milk;de;Milch;Frische Vollmilch"))
-    _ = prove_with([("Milch", "Frische Vollmilch")])
+    _ = send_proof([("Milch", "Frische Vollmilch")])
     _ = output(request("milk;de;Frische;Haltbare"))
-    expect prove_with([("Milch", "Haltbare Milch")]).contains("1 applied differently")
-    expect prove_with([("Milch", "Haltbare Vollmilch")]).contains("1 applied\n")
-    expect prove_with([]).contains("1 undone")
+    expect send_proof([("Milch", "Haltbare Milch")]).contains("1 applied differently")
+    expect send_proof([("Milch", "Haltbare Vollmilch")]).contains("1 applied\n")
+    expect send_proof([]).contains("1 undone")
   })
 }
 
 test "a correction that's reversed on request isn't an error creeping back" with scenarios {
   with_leaflet(() => {
     _ = output(request("milk;de;Milch;Rahm"))
-    _ = prove_with([("Milch", "Rahm")])
+    _ = send_proof([("Milch", "Rahm")])
     _ = output(request("milk;de;Rahm;Milch"))
-    expect prove_with([]) == "Round 3 added.\n  1 applied\n  1 superseded\n"
+    expect send_proof([]) == "Round 3 added.\n  1 applied\n  1 superseded\n"
   })
 }
 
 test "a number that stops being a price on request isn't a change of its own" with scenarios {
   with_leaflet(() => {
-    _ = prove_with([("1.60", "Fr. 2")])
+    _ = send_proof([("1.60", "Fr. 2")])
     _ = output("approve milk")
     _ = output(request("milk;de;Fr.;"))
-    _ = prove_with([("Milch 1 l 1.60", "Milch 1 l 2"), ("1.60", "Fr. 2")])
+    _ = send_proof([("Milch 1 l 1.60", "Milch 1 l 2"), ("1.60", "Fr. 2")])
     expect unrequested_on(2) == []
   })
 }
@@ -1229,12 +1229,12 @@ test "a number that stops being a price on request isn't a change of its own" wi
 // Starts over with a leaflet of one box, which has these texts.
 fn with_offer(german: Str, french: Str, italian: Str, scene: fn()) {
   scenarios.run(main, autostart: false, () => {
-    prove_offer(german, french, italian)
+    send_offer(german, french, italian)
     scene()
   })
 }
 
-fn prove_offer(german: Str, french: Str, italian: Str) {
+fn send_offer(german: Str, french: Str, italian: Str) {
   rows = "1;offer;de;{german}\n1;offer;fr;{french}\n1;offer;it;{italian}"
   write_file("proof.csv", "page;box;language;text\n{rows}")
   _ = output("proof proof.csv")
@@ -1256,7 +1256,7 @@ test "a figure closes only when all three editions show it, and reopens when the
       ("0,5 kg", "500g", "applied"),
       ("1 kg", "500g", "undone (DE 500 g, FR 1000 g, IT 500 g)"),
     ] {
-      prove_offer("Reis 500 g", "Riz {french}", "Riso {italian}")
+      send_offer("Reis 500 g", "Riz {french}", "Riso {italian}")
       expect figure_items() == ["1000 g → 500 g: {status}"]
     }
 
@@ -1268,9 +1268,9 @@ test "a figure closes only when all three editions show it, and reopens when the
 test "a figure that's missed or made wrongly can be withdrawn, but not accepted" with scenarios {
   with_offer("20% Reis", "Riz 20%", "Riso 20%", () => {
     expect output(request("offer;de;20%;30%")) == "Added #1 offer figure 20% → 30%\n"
-    prove_offer("20% Reis", "Riz 20%", "Riso 20%")
+    send_offer("20% Reis", "Riz 20%", "Riso 20%")
     expect figure_items() == ["20% → 30%: missed"]
-    prove_offer("25% Reis", "Riz 25%", "Riso 25%")
+    send_offer("25% Reis", "Riz 25%", "Riso 25%")
     expect figure_items() == ["20% → 30%: applied differently (DE 25%, FR 25%, IT 25%)"]
     expect refusal("accept 1")
       == "correction #1 is a figure, which every edition has to show as requested"
@@ -1282,10 +1282,10 @@ test "a figure is paired with one of its own kind, whatever each edition has" wi
   with_offer("20% Reis 2 x 1 kg", "Riz 900 g, 25%, 2 x", "Riso 2 x 1 l", () => {
     _ = output(request("offer;de;20% Reis 2 x 1 kg;30% Reis 2 x 500 g"))
     demand = "20% 2 x 1000 g → 30% 2 x 500 g"
-    prove_offer("30% Reis 2 x 500 g", "Riz 900 g, 25%, 2 x", "Riso 2 x 1 l")
+    send_offer("30% Reis 2 x 500 g", "Riz 900 g, 25%, 2 x", "Riso 2 x 1 l")
     expect figure_items()
       == ["{demand}: applied in only some languages (DE 30% 2 x 500 g, FR 900 g 25% 2 x, IT 2 x)"]
-    prove_offer("30% Reis 2 x 500 g", "30% Riz 2 x 500 g", "Riso 500 g 2 x 1 l 30%")
+    send_offer("30% Reis 2 x 500 g", "30% Riz 2 x 500 g", "Riso 500 g 2 x 1 l 30%")
     expect figure_items() == ["{demand}: applied"]
   })
 }
@@ -1293,12 +1293,12 @@ test "a figure is paired with one of its own kind, whatever each edition has" wi
 test "an edition may put a figure that's added before or after the other kinds" with scenarios {
   with_offer("Reis 1 kg", "Riz 1 kg", "Riso 1 kg", () => {
     _ = output(request("offer;de;Reis;20% Reis"))
-    prove_offer("20% Reis 1 kg", "Riz 1 kg, 20%", "Riso 1 kg")
+    send_offer("20% Reis 1 kg", "Riz 1 kg, 20%", "Riso 1 kg")
     expect figure_items()
       == ["none → 20%: applied in only some languages (DE 20%, FR 20%, IT none)"]
-    prove_offer("20% Reis 1 kg", "Riz 1 kg, 20%", "Riso 20% 1 kg")
+    send_offer("20% Reis 1 kg", "Riz 1 kg, 20%", "Riso 20% 1 kg")
     _ = output(request("offer;fr;, 20%;"))
-    prove_offer("20% Reis 1 kg", "Riz 1 kg", "Riso 1 kg")
+    send_offer("20% Reis 1 kg", "Riz 1 kg", "Riso 1 kg")
     expect figure_items() == [
       "none → 20%: superseded",
       "20% → none: applied in only some languages (DE 20%, FR none, IT none)",
@@ -1325,7 +1325,7 @@ test "an edition's own row says where it puts a figure beside one of its kind" w
       ("avant 1 kg, maintenant 800 g", "applied in only some languages"),
       ("avant 800 g, maintenant 1 kg", "applied"),
     ] {
-      prove_offer("Reis 1 kg statt 800 g 30%", "Riz {french} 30%", "Riso 1 kg invece di 800 g 30%")
+      send_offer("Reis 1 kg statt 800 g 30%", "Riz {french} 30%", "Riso 1 kg invece di 800 g 30%")
       expect figure_items().map(item => copy item.cut_text(" (").0) == ["20% → 800 g 30%: {status}"]
     }
   })
@@ -1336,7 +1336,7 @@ test "figures in the wrong places are pointed out" with scenarios {
   with_offer(text, text, text, () => {
     right = "30% Glas 200 g, Sack 900 g"
     _ = output(request("offer;de;{text};{right}"))
-    prove_offer(right, "Glas 900 g, 30% Sack 200 g", "30% Sack 200 g, Glas 900 g")
+    send_offer(right, "Glas 900 g, 30% Sack 200 g", "30% Sack 200 g, Glas 900 g")
     expect figure_items()[0]
       .ends_with("FR 900 g 30% 200 g instead of 200 g 30% 900 g, IT 30% 200 g 900 g elsewhere)")
   })
@@ -1345,9 +1345,9 @@ test "figures in the wrong places are pointed out" with scenarios {
 test "a later correction of one kind takes over the watch for the others" with scenarios {
   with_offer("20% 1 kg", "1 kg 20%", "20% 1 kg", () => {
     _ = output(request("offer;de;20% 1 kg;30% 1 l"))
-    prove_offer("30% 1 l", "1 l 30%", "30% 1 l")
+    send_offer("30% 1 l", "1 l 30%", "30% 1 l")
     _ = output(request("offer;fr;30%;40%"))
-    prove_offer("40% 1 l", "1 kg 40%", "40% 1 l")
+    send_offer("40% 1 l", "1 kg 40%", "40% 1 l")
     expect figure_items().map(item => copy item.cut_text(" (").0)
       == ["20% 1000 g → 30% 1000 ml: superseded", "30% → 40%: undone"]
     _ = output("withdraw 2")
@@ -1367,7 +1367,7 @@ test "a correction has a warning if an edition has its old figure once more" wit
 test "figures that changed unasked are listed after the prices, each text's in its own order"
     with scenarios {
   with_offer("1 kg, 20% 4.95", "1 kg 4.95", "6 x 1 l 4.95", () => {
-    prove_offer("900g, 25 % 3.95", "1 l 4.95", "4.95")
+    send_offer("900g, 25 % 3.95", "1 l 4.95", "4.95")
     expect unrequested_on(1) == [
       "DE: prices 4.95 → 3.95",
       "DE: figures 1000 g 20% → 900 g 25%",
@@ -1375,14 +1375,14 @@ test "figures that changed unasked are listed after the prices, each text's in i
       "IT: figures 6 x 1000 ml → none",
       `IT: "6 x 1 l 4.95" → "4.95"`,
     ]
-    prove_offer("1 kg, 20% 4.95", "1 kg 4.95", "6 x 1 l 4.95")
+    send_offer("1 kg, 20% 4.95", "1 kg 4.95", "6 x 1 l 4.95")
     expect unrequested_on(1) == []
   })
 }
 
 test "figures that are only respelled or moved unasked are listed as wording" with scenarios {
   with_offer("Wein 0,75 l", "Vin 75 cl", "20% Vino 75 cl", () => {
-    prove_offer("Wein 75 cl", "Vin 75cl", "75 cl Vino 20%")
+    send_offer("Wein 75 cl", "Vin 75cl", "75 cl Vino 20%")
     expect unrequested_on(1) == [
       `DE: "Wein 0,75 l" → "Wein 75 cl"`,
       `FR: "75 cl" → "75cl"`,
@@ -1395,9 +1395,9 @@ test "figures that are only respelled or moved unasked are listed as wording" wi
 test "a figure that was asked for isn't listed, unless that's withdrawn" with scenarios {
   with_offer("1 kg 20%", "1 kg 20%", "1 kg 20%", () => {
     _ = output(request("offer;de;1 kg;1 l"))
-    prove_offer("1 l 20%", "1 l 20%", "1 l 20%")
+    send_offer("1 l 20%", "1 l 20%", "1 l 20%")
     _ = output(request("offer;de;1 l;2 l"))
-    prove_offer("2 l 20%", "1 l 20%", "1 l 20%")
+    send_offer("2 l 20%", "1 l 20%", "1 l 20%")
     expect unrequested_on(1) == []
     _ = output("withdraw 2")
     expect unrequested_on(1) == ["DE: figures 1000 ml 20% → 2000 ml 20%"]
@@ -1410,7 +1410,7 @@ fn listed_in_french(first: Str, rows: Str, french: Str) -> List<Text> {
   var listed = List<Text>()
   with_offer("\"{first}\"", "\"{first}\"", "\"{first}\"", () => {
     _ = output(request(rows))
-    prove_offer("\"{first}\"", "\"{french}\"", "\"{first}\"")
+    send_offer("\"{first}\"", "\"{french}\"", "\"{first}\"")
     listed = unrequested_on(1).map(item => copy item.trim_prefix("FR: "))
   })
 
@@ -1472,7 +1472,7 @@ test "in the row's own edition too, the space may be on either side" with scenar
 test "that space stays out of the list once the row is superseded" with scenarios {
   with_offer("Reis 3.20", "Riz 3.20", "Riso 3.20", () => {
     _ = output(request("offer;de;Reis;Reis 1000 g"))
-    prove_offer("\"Reis 1000 g\n3.20\"", "Riz 1 kg 3.20", "Riso 1 kg 3.20")
+    send_offer("\"Reis 1000 g\n3.20\"", "Riz 1 kg 3.20", "Riso 1 kg 3.20")
     _ = output(request("offer;de;1000 g;1 kg"))
     expect statuses()[0] == "superseded" and unrequested_on(1) == []
   })
@@ -1493,7 +1493,7 @@ test "an amount that's added on the wrong side of another stays open, and isn't 
     with scenarios {
   with_offer("Reis 3.20", "Riz 3.20", "Riso 3.20", () => {
     _ = output(request("offer;de;3.20;3.20 4.50"))
-    prove_offer("Reis 3.20 4.50", "4.50 Riz 3.20", "4.80 Riso 3.20")
+    send_offer("Reis 3.20 4.50", "4.50 Riz 3.20", "4.80 Riso 3.20")
     expect statuses() == ["applied", "applied in only some languages"]
     expect unrequested_on(1) == ["IT: prices 3.20 → 4.80 3.20", `IT: "Riso" → "4.80 Riso"`]
   })
@@ -1502,10 +1502,10 @@ test "an amount that's added on the wrong side of another stays open, and isn't 
 test "an amount may be added where the box has an equal one, or has lost one" with scenarios {
   with_offer("Reis 1 kg rot", "Riz 1 kg rouge", "Riso 1 kg rosso", () => {
     is_lost = each(false, true)
-    if is_lost { prove_offer("Reis rot", "Riz rouge", "Riso rosso") }
+    if is_lost { send_offer("Reis rot", "Riz rouge", "Riso rosso") }
     _ = output(request("offer;de;rot;rot 1 kg"))
     kept = if is_lost { "" } else { " 1 kg" }
-    prove_offer("Reis{kept} rot 1 kg", "1 kg Riz{kept} rouge", "Riso{kept} rosso 1 kg")
+    send_offer("Reis{kept} rot 1 kg", "1 kg Riz{kept} rouge", "Riso{kept} rosso 1 kg")
     expect statuses() == ["applied", "applied"] and unrequested_on(1) == []
   })
 }
@@ -1518,9 +1518,9 @@ test "the first of two equal prices may be deleted, where no word parts them" wi
 test "a figure may be added by one row, and its equal deleted by a later one" with scenarios {
   with_offer("Reis 1 kg", "Riz 1 kg", "Riso 1 kg", () => {
     _ = output(request("offer;de;Reis;1 kg Reis"))
-    prove_offer("1 kg Reis 1 kg", "1 kg Riz 1 kg", "1 kg Riso 1 kg")
+    send_offer("1 kg Reis 1 kg", "1 kg Riz 1 kg", "1 kg Riso 1 kg")
     _ = output(request("offer;de;Reis 1 kg;Reis"))
-    prove_offer("1 kg Reis", "1 kg Riz", "1 kg Riso")
+    send_offer("1 kg Reis", "1 kg Riz", "1 kg Riso")
     expect unrequested_on(1) == []
   })
 }
@@ -1531,18 +1531,18 @@ fn request_everywhere(rows: [Str]) {
   _ = output(request(lines.join("\n")))
 }
 
-fn prove_everywhere(text: Str) { prove_offer(text, text, text) }
+fn send_everywhere(text: Str) { send_offer(text, text, text) }
 
 test "a deleted amount is undone if it comes back in place of another" with scenarios {
   (former, now) = each(("5.95", "3.95"), ("500 g", "250 g"))
   first = "Äpfel 1 l statt {former} nur {now}"
   with_offer(first, first, first, () => {
     request_everywhere(["l statt {former};l", "{now};{now}, Kilo {now}"])
-    prove_everywhere("Äpfel 1 l nur {now}, Kilo {now}")
+    send_everywhere("Äpfel 1 l nur {now}, Kilo {now}")
     expect statuses().all(status => status == "applied")
-    prove_everywhere("Äpfel 1 l nur {former}, Kilo {now}")
+    send_everywhere("Äpfel 1 l nur {former}, Kilo {now}")
     expect items_on(1)[1].contains("{former} → none: undone")
-    prove_everywhere("Äpfel 1 l nur {now}, Kilo {now}")
+    send_everywhere("Äpfel 1 l nur {now}, Kilo {now}")
     expect statuses().all(status => status == "applied") and unrequested_on(1) == []
   })
 }
@@ -1550,13 +1550,13 @@ test "a deleted amount is undone if it comes back in place of another" with scen
 test "so it is if the first proof comes back, after another amount was added" with scenarios {
   with_offer("Wasser 5.50 4.50", "Wasser 5.50 4.50", "Wasser 5.50 4.50", () => {
     _ = output(request("offer;de;4.50;4.50 0.50\noffer;de;5.50;"))
-    prove_everywhere("Wasser 4.50 0.50")
+    send_everywhere("Wasser 4.50 0.50")
     if each(false, true) {
       _ = output(request("offer;de;0.50;0.30"))
       _ = output("withdraw 5")
     }
 
-    prove_everywhere("Wasser 5.50 4.50")
+    send_everywhere("Wasser 5.50 4.50")
     expect statuses()[1] == "undone" and statuses()[3] == "undone" and unrequested_on(1) == []
   })
 }
@@ -1564,12 +1564,12 @@ test "so it is if the first proof comes back, after another amount was added" wi
 test "a mistake is undone after a withdrawal, beside the figure that its row added" with scenarios {
   with_offer("Aepfel 4.95", "Pommes 4.95", "Mele 4.95", () => {
     _ = output(request("offer;de;Aepfel;Äpfel 1 kg"))
-    prove_offer("Äpfel 1 kg 4.95", "Pommes 1 kg 4.95", "Mele 1 kg 4.95")
+    send_offer("Äpfel 1 kg 4.95", "Pommes 1 kg 4.95", "Mele 1 kg 4.95")
     _ = output(request("offer;de;Äpfel;Tafeläpfel"))
     _ = output("withdraw 3")
-    prove_offer("Aepfel 1 kg 4.95", "Pommes 1 kg 4.95", "Mele 1 kg 4.95")
+    send_offer("Aepfel 1 kg 4.95", "Pommes 1 kg 4.95", "Mele 1 kg 4.95")
     expect statuses() == ["undone", "applied", "withdrawn"] and unrequested_on(1) == []
-    prove_offer("Äpfel 1 kg 4.95", "Pommes 1 kg 4.95", "Mele 1 kg 4.95")
+    send_offer("Äpfel 1 kg 4.95", "Pommes 1 kg 4.95", "Mele 1 kg 4.95")
     expect statuses() == ["applied", "applied", "withdrawn"] and unrequested_on(1) == []
   })
 }
@@ -1577,10 +1577,10 @@ test "a mistake is undone after a withdrawal, beside the figure that its row add
 test "it's listed if its row deleted a figure, which hasn't come back" with scenarios {
   with_offer("Aepfel 1 kg 4.95", "Pommes 1 kg 4.95", "Mele 1 kg 4.95", () => {
     _ = output(request("offer;de;Aepfel 1 kg;Äpfel"))
-    prove_offer("Äpfel 4.95", "Pommes 4.95", "Mele 4.95")
+    send_offer("Äpfel 4.95", "Pommes 4.95", "Mele 4.95")
     _ = output(request("offer;de;Äpfel;Tafeläpfel"))
     _ = output("withdraw 3")
-    prove_offer("Aepfel 4.95", "Pommes 4.95", "Mele 4.95")
+    send_offer("Aepfel 4.95", "Pommes 4.95", "Mele 4.95")
     expect unrequested_on(1) == [`DE: "Äpfel 4.95" → "Aepfel 4.95"`]
   })
 }
@@ -1590,7 +1590,7 @@ test "a word that's added as requested is applied, though an amount beside it is
   amount = each("1 kg", "5.95")
   with_offer("Birnen {amount} 3.95", "Poires {amount} 3.95", "Pere {amount} 3.95", () => {
     _ = output(request("offer;de;Birnen {amount};Birnen\noffer;fr;Poires;Poires Williams"))
-    prove_offer("Birnen 3.95", "Poires Williams 3.95", "Pere 3.95")
+    send_offer("Birnen 3.95", "Poires Williams 3.95", "Pere 3.95")
     expect statuses() == ["applied", "applied", "applied"] and unrequested_on(1) == []
     _ = output("approve offer")
   })
@@ -1601,9 +1601,9 @@ test "it stays applied when an amount is deleted in a later round" with scenario
   first = "Cola {amount} {rest} 4.95"
   with_offer(first, first, first, () => {
     _ = output(request("offer;de;{rest};{rest} PET"))
-    prove_offer("Cola {amount} {rest} PET 4.95", first, first)
+    send_offer("Cola {amount} {rest} PET 4.95", first, first)
     _ = output(request("offer;fr;{amount};"))
-    prove_offer("Cola {rest} PET 4.95", "Cola {rest} 4.95", "Cola {rest} 4.95")
+    send_offer("Cola {rest} PET 4.95", "Cola {rest} 4.95", "Cola {rest} 4.95")
     expect statuses() == ["applied", "applied", "applied"] and unrequested_on(1) == []
   })
 }
@@ -1617,13 +1617,13 @@ test "so it is if the amount was among its words, or had its space" with scenari
 
   with_offer("Birnen 1 kg", first, "Pere 1 kg", () => {
     _ = output(request("offer;de;1 kg;\noffer;fr;{row}"))
-    prove_offer("Birnen", french, "Pere")
+    send_offer("Birnen", french, "Pere")
     expect statuses() == ["applied", "applied", "applied"] and unrequested_on(1) == []
     _ = output("approve offer")
-    prove_offer("Birnen", french.replace("rouges", "vertes"), "Pere")
+    send_offer("Birnen", french.replace("rouges", "vertes"), "Pere")
     expect statuses() == ["applied", "applied", "applied"]
     (quote, replacement) = row.cut(';')
-    prove_offer("Birnen", first.replace(quote, replacement else ""), "Pere")
+    send_offer("Birnen", first.replace(quote, replacement else ""), "Pere")
     expect statuses() == ["applied", "undone", "applied"]
   })
 }
@@ -1638,7 +1638,7 @@ test "a deleted amount excuses no other difference in words that were added" wit
     )
 
     _ = output(request("offer;de;1 kg;\noffer;fr;{row}"))
-    prove_offer("Birnen 3.95", french, "Pere 3.95")
+    send_offer("Birnen 3.95", french, "Pere 3.95")
     expect statuses()[2] == "applied differently"
   })
 }
@@ -1646,10 +1646,10 @@ test "a deleted amount excuses no other difference in words that were added" wit
 test "a deletion's wording isn't applied while its place has an earlier figure" with scenarios {
   with_offer("Brie 4.95 20%", "Brie 4.95 20%", "Brie 4.95 20%", () => {
     _ = output(request("offer;de;20%;30%"))
-    prove_everywhere("Brie 4.95 30%")
+    send_everywhere("Brie 4.95 30%")
     _ = output("approve offer")
     _ = output(request("offer;de;30%;"))
-    prove_everywhere("Brie 4.95 20%")
+    send_everywhere("Brie 4.95 20%")
     expect statuses() == ["superseded", "missed", "undone"]
   })
 }
@@ -1659,17 +1659,17 @@ test "a word may be added between two prices, of which the row's edition deletes
   first = "Birnen 5.95 3.95"
   with_offer(first, first, first, () => {
     _ = output(request("offer;de;5.95 3.95;3.95\noffer;de;3.95;nur 3.95"))
-    prove_offer("Birnen nur 3.95", "Birnen 3.95", "Birnen 3.95")
+    send_offer("Birnen nur 3.95", "Birnen 3.95", "Birnen 3.95")
     expect statuses() == ["applied", "applied", "applied"] and unrequested_on(1) == []
   })
 }
 
 test "a later correction doesn't excuse an amount that was added unasked" with scenarios {
   with_offer("Reis", "Riz", "Riso", () => {
-    prove_offer("Reis", "Riz 1 kg", "Riso")
+    send_offer("Reis", "Riz 1 kg", "Riso")
     for (from, to) in [("1 kg", "2 kg"), ("2 kg", "3 kg")] {
       _ = output(request("offer;fr;{from};{to}"))
-      prove_offer("Reis {to}", "Riz {to}", "Riso {to}")
+      send_offer("Reis {to}", "Riz {to}", "Riso {to}")
       expect unrequested_on(1).filter(item => item.starts_with("FR")).size == 1
     }
   })
@@ -1678,9 +1678,9 @@ test "a later correction doesn't excuse an amount that was added unasked" with s
 test "corrected words stay corrected when a figure among them changes" with scenarios {
   with_offer("Aepfel 1 kg rot", "1 kg", "1 kg", () => {
     _ = output(request("offer;de;Aepfel 1 kg rot;Äpfel 500 g grün"))
-    prove_offer("Äpfel {each("1 kg", "2kg", "1 l")} grün", "500 g", "500 g")
+    send_offer("Äpfel {each("1 kg", "2kg", "1 l")} grün", "500 g", "500 g")
     expect statuses() == ["applied", "applied in only some languages"]
-    prove_offer("Äpfel 0,5kg grün", "500 g", "500 g")
+    send_offer("Äpfel 0,5kg grün", "500 g", "500 g")
     expect statuses() == ["applied", "applied"] and unrequested_on(1) == []
   })
 }
@@ -1695,14 +1695,14 @@ test "a figure's spelling stays corrected when its value changes" with scenarios
 
   with_offer(old_spelling, spelling, spelling, () => {
     _ = output(request("offer;de;{old_spelling};{spelling}"))
-    prove_offer(old_spelling, spelling, spelling)
+    send_offer(old_spelling, spelling, spelling)
     expect statuses() == ["missed"]
-    prove_offer(spelling.replace(" ", "\u{a0}"), spelling, spelling)
+    send_offer(spelling.replace(" ", "\u{a0}"), spelling, spelling)
     expect statuses() == ["applied"] and unrequested_on(1) == []
     _ = output(request("offer;fr;{spelling};{changed}"))
-    prove_offer(changed, changed, changed)
+    send_offer(changed, changed, changed)
     expect statuses() == ["applied", "applied"]
-    prove_offer(relapse, changed, changed)
+    send_offer(relapse, changed, changed)
     expect statuses()
       == [if relapse == "500g" { "applied differently" } else { "undone" }, "applied"]
   })
@@ -1712,7 +1712,7 @@ test "a row that only moves figures past each other is about its own edition" wi
   with_offer("20% Reis 1 kg", "20% Riz 1 kg", "20% Riso 1 kg", () => {
     _ = output(request("offer;de;20% Reis 1 kg;1 kg Reis 20%"))
     for (german, status) in [("20% Reis 1 kg", "missed"), ("1 kg Reis 20%", "applied")] {
-      prove_offer(german, "20% Riz 1 kg", "20% Riso 1 kg")
+      send_offer(german, "20% Riz 1 kg", "20% Riso 1 kg")
       expect statuses() == [status] and unrequested_on(1) == []
     }
   })
@@ -1723,7 +1723,7 @@ test "a figure that's added after another isn't left over from a correction befo
   with_offer("Reis 1 kg", "Ris 1 kg", "Riso 1 kg", () => {
     (weight, added) = each(("1 kg", "20%"), ("1 kg", "500 g"), ("2 kg", "20%"))
     _ = output(request("offer;fr;Ris;Riz\noffer;de;1 kg;{weight} {added}"))
-    prove_offer("Reis {weight} {added}", "Riz {weight} {added}", "Riso {weight} {added}")
+    send_offer("Reis {weight} {added}", "Riz {weight} {added}", "Riso {weight} {added}")
     expect statuses() == ["applied", "applied", "applied"]
   })
 }
@@ -1733,7 +1733,7 @@ test "a figure that's corrected doesn't put a price in another place" with scena
   with_offer(first, first, first, () => {
     _ = output(request("offer;de;{first};1 kg 3.95 / 500 g 2.95"))
     right = "1 kg 3.95 / 500 g 2.95"
-    prove_offer(right, right, right)
+    send_offer(right, right, right)
     expect statuses() == ["applied", "applied"]
   })
 }
@@ -1742,7 +1742,7 @@ test "a price still has to stand beside its own weight" with scenarios {
   first = "1 kg 4.95 / 500 g 2.95"
   with_offer(first, first, first, () => {
     _ = output(request("offer;de;4.95;3.95"))
-    prove_offer("1 kg 3.95 / 500 g 2.95", "500 g 3.95 / 1 kg 2.95", "1 kg 3.95 / 500 g 2.95")
+    send_offer("1 kg 3.95 / 500 g 2.95", "500 g 3.95 / 1 kg 2.95", "1 kg 3.95 / 500 g 2.95")
     expect items_on(1)[0].ends_with("(DE 3.95, FR 3.95 elsewhere, IT 3.95)")
   })
 }
@@ -1750,7 +1750,7 @@ test "a price still has to stand beside its own weight" with scenarios {
 test "a figure needn't stand beside the same figures of other kinds" with scenarios {
   with_offer("20% 1 kg / 500 g", "20% 1 kg / 500 g", "20% 1 kg / 500 g", () => {
     _ = output(request("offer;de;1 kg;2 kg"))
-    prove_offer("20% 2 kg / 500 g", "2 kg / 500 g 20%", "2 kg 20% / 500 g")
+    send_offer("20% 2 kg / 500 g", "2 kg / 500 g 20%", "2 kg 20% / 500 g")
     expect statuses() == ["applied"]
   })
 }
@@ -1759,10 +1759,10 @@ test "offers that an edition has exchanged unasked are paired by their amounts" 
   first = "1 kg 4.95 / 500 g 2.95"
   with_offer(first, first, first, () => {
     exchanged = "500 g 2.95 / 1 kg 4.95"
-    prove_offer(first, exchanged, first)
+    send_offer(first, exchanged, first)
     (from, to) = each(("4.95", "3.95"), ("1 kg", "2 kg"))
     _ = output(request("offer;de;{from};{to}"))
-    prove_offer(first.replace(from, to), exchanged.replace(from, to), first.replace(from, to))
+    send_offer(first.replace(from, to), exchanged.replace(from, to), first.replace(from, to))
     expect statuses() == ["applied"]
   })
 }
@@ -1793,7 +1793,7 @@ const mixed_proof = """
   """
 
 // Adds a round that's the last one with these replacements.
-fn prove_next(edits: [(Str, Str)]) -> Text {
+fn send_next(edits: [(Str, Str)]) -> Text {
   var sheet = read_file("proof.csv") else panic("there has been a round")
   for (from, to) in edits { sheet = sheet.replace(from, to) }
   write_file("proof.csv", sheet)
@@ -1821,7 +1821,7 @@ test "a week with centimes, liters, equal prices, deletions and a withdrawal" wi
       Added #6 pears DE "Bio" → ""
 
       """
-    expect prove_next([
+    expect send_next([
       ("Aepfel", "Äpfel"),
       ("Käse Fr. 4.5", "Käse Fr. 3.5"),
       ("4.95 ", "3.95 "),
@@ -1831,7 +1831,7 @@ test "a week with centimes, liters, equal prices, deletions and a withdrawal" wi
     item = `#7 apples DE "Äpfel" → "Tafeläpfel"`
     expect output(request("apples;de;Äpfel;Tafeläpfel")) == "Added {item}\n"
     expect output("withdraw 7") == "{item}: withdrawn\n"
-    expect prove_next([("Äpfel", "Aepfel"), ("95 ct.", "85 ct."), ("–.95", "–.85")]) == """
+    expect send_next([("Äpfel", "Aepfel"), ("95 ct.", "85 ct."), ("–.95", "–.85")]) == """
       Round 3 added.
         4 applied
         1 applied in only some languages
@@ -1921,7 +1921,7 @@ test "a week with discounts, weights and pack sizes" with scenarios {
       Added #7 ham figure 100 g → 150 g
 
       """
-    expect prove_next([
+    expect send_next([
       ("Aepfel", "Äpfel"),
       ("20%", "30%"),
       ("20 %", "30 %"),
@@ -1932,7 +1932,7 @@ test "a week with discounts, weights and pack sizes" with scenarios {
       ("Riso 1 kg", "Riso 500 g"),
       ("0,75 l", "75 cl"),
     ]) == "Round 2 added.\n  5 applied\n  1 missed\n  1 applied in only some languages\n"
-    expect prove_next([("30% Mele", "20% Mele"), ("6x", "4x"), ("Formaggio 250", "Formaggio 200")])
+    expect send_next([("30% Mele", "20% Mele"), ("6x", "4x"), ("Formaggio 250", "Formaggio 200")])
       == "Round 3 added.\n  4 applied\n  1 missed\n  1 applied in only some languages\n  1 undone\n"
     expect refusal("approve wine --editions-differ").contains("--figures-differ")
     expect refusal("approve wine --figures-differ").contains("--editions-differ")
@@ -2016,7 +2016,7 @@ test "a week in which figures and prices are added and deleted" with scenarios {
       Added #10 rice figure none → 500 g
 
       """
-    expect prove_next([
+    expect send_next([
       ("Äpfel", "Äpfel 1 kg"),
       ("Pommes", "Pommes 1 kg"),
       ("Mele 4.95", "\"Mele\n1000g 4.95\""),
@@ -2061,7 +2061,7 @@ test "a week in which figures and prices are added and deleted" with scenarios {
 
       """
     expect output("approve apples") == "Approved 3 texts as of round 2.\n"
-    expect prove_next([("Pommes 1 kg", "Pommes"), ("Thé  ", "Thé "), ("Riso fino 500 g", "Riso")])
+    expect send_next([("Pommes 1 kg", "Pommes"), ("Thé  ", "Thé "), ("Riso fino 500 g", "Riso")])
       == "Round 3 added.\n  8 applied\n  2 undone\n"
     expect output("withdraw 10") == "#10 rice figure none → 500 g: withdrawn\n"
     expect output("checklist") == """
@@ -2140,7 +2140,7 @@ test "a week in which last week's proof is imported by mistake" with scenarios {
     expect output("proof proof.csv") == "Round 1 added.\n"
     expect output("approve apples milk cheese") == "Approved 9 texts as of round 1.\n"
     expect output("proof wrong.csv") == "Round 2 added.\n"
-    expect prove_next([("1;apples", "2;apples"), ("intero", "Intero")]) == "Round 3 added.\n"
+    expect send_next([("1;apples", "2;apples"), ("intero", "Intero")]) == "Round 3 added.\n"
     expect output(request("cheese;fr;dou;doux")) == "Added #1 cheese FR \"dou\" → \"doux\"\n"
     expect output("reapprove") == "Approved 7 texts as of round 3.\n"
     expect output("checklist") == """
@@ -2173,18 +2173,18 @@ test "only the last approved text gets its approval back, and is then like any o
     with scenarios {
   with_leaflet(() => {
     _ = output("approve milk")
-    _ = prove_with([("Lait", "Lait bio")])
+    _ = send_proof([("Lait", "Lait bio")])
     _ = output("approve milk")
     for french in ["Lait", "Lait  bio", "Lait Bio", "Lait\u{a0}bio", "Lait"] {
-      _ = prove_with([("Lait", french)])
+      _ = send_proof([("Lait", french)])
       expect output("reapprove") == nothing_again
     }
 
-    _ = prove_with([("Lait", "Lait bio")])
+    _ = send_proof([("Lait", "Lait bio")])
     expect output("reapprove") == "Approved 1 text as of round 8.\n"
-    _ = prove_with([("Lait", "Lait bio"), ("2;milk", "3;milk")])
+    _ = send_proof([("Lait", "Lait bio"), ("2;milk", "3;milk")])
     expect items_on(3) == ["[x] DE, FR, IT: approved"]
-    _ = prove_with([])
+    _ = send_proof([])
     expect items_on(2) == [
       `[ ] FR, not requested: "Lait bio 1" → "Lait 1"`,
       "[x] DE, IT: approved",
@@ -2197,39 +2197,39 @@ test "a removal's approval comes back only while the box is gone, and a text's w
     with scenarios {
   with_leaflet(() => {
     _ = output("approve milk")
-    _ = prove_with([("2;milk", "2;cream")])
+    _ = send_proof([("2;milk", "2;cream")])
     expect output("reapprove") == nothing_again
     _ = output("approve --page 2")
-    _ = prove_with([])
+    _ = send_proof([])
     expect output("reapprove") == nothing_again
-    _ = prove_with([("2;milk", "2;cream")])
+    _ = send_proof([("2;milk", "2;cream")])
     expect output("reapprove") == "Approved 6 texts as of round 4.\n"
     expect items_on(2) == ["[x] DE, FR, IT: removed, with approval", "[x] DE, FR, IT: approved"]
   })
 }
 
 // Adds a round that's the first proof, with melons on its first page and tulips on a third.
-fn prove_wrong_week() {
+fn send_wrong_week() {
   rows = ["de", "fr", "it"].map(language => {
     "1;melon;{language};Melone 2.95\n3;tulips;{language};Tulpen 7.95\n"
   })
 
-  _ = prove_with([("text\n", "text\n{rows.join("")}")])
+  _ = send_proof([("text\n", "text\n{rows.join("")}")])
 }
 
 test "boxes that only a wrong proof had are on no page, until they return" with scenarios {
   with_leaflet(() => {
     _ = output("approve apples milk")
     before = output("checklist")
-    prove_wrong_week()
-    _ = prove_with([])
+    send_wrong_week()
+    _ = send_proof([])
     expect output("checklist") == before.replace("round 1", "round 3")
     expect refusal("checklist --page 3") == "there's no page 3"
     expect refusal("approve --page 3") == "there are no boxes on that page"
     expect refusal("approve melon") == "box melon isn't on that page or in that language"
     expect output("approve --page 1") == "Approved 3 texts as of round 3.\n"
     expect output("history tulips").contains("page 3: \"Tulpen 7.95\"\n  round 3: removed")
-    prove_wrong_week()
+    send_wrong_week()
     expect unrequested_on(3) == ["DE", "FR", "IT"].map(label => "{label}: the box was added")
   })
 }
@@ -2237,10 +2237,10 @@ test "boxes that only a wrong proof had are on no page, until they return" with 
 test "an approved removal that holds again isn't listed, but needs its approval back"
     with scenarios {
   with_leaflet(() => {
-    _ = prove_with([("2;milk", "3;cream")])
+    _ = send_proof([("2;milk", "3;cream")])
     _ = output("approve milk")
-    _ = prove_with([])
-    _ = prove_with([("2;milk", "3;cream")])
+    _ = send_proof([])
+    _ = send_proof([("2;milk", "3;cream")])
     expect items_on(2)
       == ["[ ] DE, FR, IT: to be approved again, since the text changed in round 3"]
     expect output("reapprove") == "Approved 3 texts as of round 4.\n"
@@ -2251,8 +2251,8 @@ test "an approved removal that holds again isn't listed, but needs its approval 
 test "an open price correction keeps all three approvals from coming back" with scenarios {
   with_leaflet(() => {
     _ = output("approve apples milk")
-    _ = prove_with([("1.60", "1.70"), ("Mele", "Pere")])
-    _ = prove_with([])
+    _ = send_proof([("1.60", "1.70"), ("Mele", "Pere")])
+    _ = send_proof([])
     _ = output(request("milk;de;1.60;1.50"))
     corrections = output("corrections")
     expect output("reapprove") == "Approved 1 text as of round 3.\n"
@@ -2266,13 +2266,13 @@ test "an approval comes back once the right proof has closed what the wrong one 
     with scenarios {
   with_leaflet(() => {
     _ = output(request("milk;de;1.60;1.50"))
-    _ = prove_with([("1.60", "1.50")])
+    _ = send_proof([("1.60", "1.50")])
     _ = output("approve milk")
-    expect prove_with([]) == "Round 3 added.\n  1 undone\n"
-    _ = prove_with([("1.60", "1.50")])
+    expect send_proof([]) == "Round 3 added.\n  1 undone\n"
+    _ = send_proof([("1.60", "1.50")])
     expect output("reapprove") == "Approved 3 texts as of round 4.\n"
     expect items_on(2) == ["[x] #1 price 1.60 → 1.50: applied", "[x] DE, FR, IT: approved"]
-    expect prove_with([]) == "Round 5 added.\n  1 undone\n"
+    expect send_proof([]) == "Round 5 added.\n  1 undone\n"
   })
 }
 
@@ -2281,10 +2281,10 @@ test "giving an approval back doesn't let a difference go to print" with scenari
   with_leaflet(() => {
     change = each(("1 l", "2 l"), ("1.60", "1.50"))
     _ = output("approve apples milk")
-    _ = prove_with([change, ("Mele", "Pere")])
+    _ = send_proof([change, ("Mele", "Pere")])
     _ = output("approve milk --language fr")
     _ = output("approve milk --language it")
-    _ = prove_with([change, ("Milch {"1 l 1.60".replace(change.0, change.1)}", "Milch 1 l 1.60")])
+    _ = send_proof([change, ("Milch {"1 l 1.60".replace(change.0, change.1)}", "Milch 1 l 1.60")])
     expect output("reapprove") == "Approved 1 text as of round 3.\n"
     expect items_on(2).has("[ ] DE: to be approved again, since the text changed in round 2")
   })
@@ -2298,10 +2298,10 @@ test "a difference that was approved on purpose needs its option again" with sce
       ("", "--editions-differ"),
     )
 
-    _ = prove_with([("2;milk;it;Latte 1 l 1.60", italian)])
+    _ = send_proof([("2;milk;it;Latte 1 l 1.60", italian)])
     _ = output("approve milk {option}")
-    _ = prove_next([("Milch", "Rahm")])
-    _ = prove_next([("Rahm", "Milch")])
+    _ = send_next([("Milch", "Rahm")])
+    _ = send_next([("Rahm", "Milch")])
     expect output("reapprove") == nothing_again
     _ = output("approve milk {option}")
   })
@@ -2371,7 +2371,7 @@ test "a week with whole francs, a relapse, an added word and boxes that come and
       2;tulips;fr;Tulipes 7.95
       2;tulips;it;Tulipani 7.95
       """
-    expect prove_next([
+    expect send_next([
       ("Aepfel", "Äpfel"),
       (" 4.95", " 1 kg 4.95"),
       ("Rindshuft 45", "Rindshuft 39"),
@@ -2384,7 +2384,7 @@ test "a week with whole francs, a relapse, an added word and boxes that come and
     expect output(request("apples;de;Äpfel;Tafeläpfel"))
       == "Added #9 apples DE \"Äpfel\" → \"Tafeläpfel\"\n"
     expect output("withdraw 9") == "#9 apples DE \"Äpfel\" → \"Tafeläpfel\": withdrawn\n"
-    expect prove_next([("Äpfel", "Aepfel"), ("45.–", "39.–"), (extra, "")]) == """
+    expect send_next([("Äpfel", "Aepfel"), ("45.–", "39.–"), (extra, "")]) == """
       Round 3 added.
         6 applied
         1 applied in only some languages
@@ -2507,7 +2507,7 @@ test "an old leaflet's corrections are watched again when their successors are w
   with_old_leaflet(old_superseded, () => {
     _ = output("withdraw 4 5")
     expect statuses() == ["superseded", "superseded", "superseded", "withdrawn", "withdrawn"]
-    _ = prove_with([("Milch 1 l 1.60", "Milch 1 l 1.50")])
+    _ = send_proof([("Milch 1 l 1.60", "Milch 1 l 1.50")])
     expect statuses() == ["undone", "superseded", "undone", "withdrawn", "withdrawn"]
     expect unrequested_on(each(1, 2)) == []
     _ = output("withdraw 3")
@@ -2523,9 +2523,9 @@ test "they're watched again for just their own words, though those are a figure 
     with scenarios {
   with_old_leaflet(old_liters, () => {
     _ = output("withdraw 2")
-    prove_offer("Milch 4 l", "Lait 2 l", "Latte 2 l")
+    send_offer("Milch 4 l", "Lait 2 l", "Latte 2 l")
     expect statuses() == ["superseded", "withdrawn"]
-    prove_offer("Milch 1 l", "Lait 2 l", "Latte 2 l")
+    send_offer("Milch 1 l", "Lait 2 l", "Latte 2 l")
     expect statuses() == ["undone", "withdrawn"]
   })
 }
@@ -2582,10 +2582,10 @@ test "an old leaflet's figures are found, and it keeps its statuses and approval
 test "what an old leaflet filed as wording is still judged by its own words" with scenarios {
   with_old_leaflet(old_wording, () => {
     write_file("proof.csv", old_figures)
-    _ = prove_next([("30%", "25%"), ("Reis 500 g", "Reis 300g"), ("0,5 l", "50 cl")])
+    _ = send_next([("30%", "25%"), ("Reis 500 g", "Reis 300g"), ("0,5 l", "50 cl")])
     different = "applied differently"
     expect statuses() == [different, "undone", different, different, "missed"]
-    _ = prove_next([("25%", "20%"), ("300g", "400 g"), ("50 cl", "5 dl"), ("2.50", "2.20")])
+    _ = send_next([("25%", "20%"), ("300g", "400 g"), ("50 cl", "5 dl"), ("2.50", "2.20")])
     expect statuses() == ["undone", "applied", "applied", "applied", "applied"]
     expect unrequested_on(each(4, 6)) == []
   })
@@ -2595,9 +2595,9 @@ test "a figure that's accepted as an old leaflet's wording doesn't stand for any
     with scenarios {
   with_old_leaflet(old_wording, () => {
     write_file("proof.csv", old_figures)
-    _ = prove_next([("30%", "25%")])
+    _ = send_next([("30%", "25%")])
     _ = output("accept 1")
-    _ = prove_next([("25%", "20%")])
+    _ = send_next([("25%", "20%")])
     expect statuses()[0] == "undone"
   })
 }
@@ -2606,7 +2606,7 @@ test "an old leaflet's figures can be corrected" with scenarios {
   with_old_leaflet(old_wording, () => {
     write_file("proof.csv", old_figures)
     _ = output(request("apples;fr;20%;30%\ncheese;it;200 g;250 g"))
-    _ = prove_next([("20%", "30%"), ("200 g", "250 g")])
+    _ = send_next([("20%", "30%"), ("200 g", "250 g")])
     expect figure_items() == ["20% → 30%: applied"] and statuses().last() == "applied"
     expect unrequested_on(5) == []
     _ = output("approve apples cheese")
@@ -2618,11 +2618,11 @@ test "an old correction of a figure is superseded by a new one, and still watche
   with_old_leaflet(old_wording, () => {
     write_file("proof.csv", old_figures)
     _ = output(request("apples;fr;20%;40%\nrice;fr;500 g;400 g"))
-    _ = prove_next([("20%", "40%"), ("30%", "40%"), ("500 g", "400 g")])
+    _ = send_next([("20%", "40%"), ("30%", "40%"), ("500 g", "400 g")])
     expect statuses()[..3] == ["superseded", "applied", "applied"]
     expect statuses()[5..] == ["applied", "applied"] and unrequested_on(each(1, 2)) == []
     _ = output("approve apples rice")
-    _ = prove_next([("40% Äpfel", "20% Äpfel")])
+    _ = send_next([("40% Äpfel", "20% Äpfel")])
     expect statuses()[0] == "undone" and statuses()[5] == "undone"
   })
 }
@@ -2631,8 +2631,8 @@ test "an old leaflet's approvals come back, unless its figures differ or a corre
     with scenarios {
   with_old_leaflet(old_wording, () => {
     write_file("proof.csv", old_figures)
-    _ = prove_next([("Merlot", "Barolo"), ("8–21", "9–20")])
-    _ = prove_next([("Barolo", "Merlot"), ("9–20", "8–21")])
+    _ = send_next([("Merlot", "Barolo"), ("8–21", "9–20")])
+    _ = send_next([("Barolo", "Merlot"), ("9–20", "8–21")])
     expect output("reapprove") == nothing_again
     _ = output("withdraw 5")
     expect output("reapprove") == "Approved 3 texts as of round 4.\n"
@@ -2695,7 +2695,7 @@ test "an old leaflet's whole francs are found, and it keeps its numbers and appr
     ]
     expect unrequested_on(1) == ["DE: prices 4.00 6.00 → 7.95", `DE: "4.–-6.–" → "7.95"`]
     write_file("proof.csv", old_ranges)
-    _ = prove_next([("\n1;", "\n2;"), ("7.95", "4.–-6.–")])
+    _ = send_next([("\n1;", "\n2;"), ("7.95", "4.–-6.–")])
     expect statuses() == ["applied in only some languages", "missed", "applied", "missed"]
     expect unrequested_on(2) == []
     expect output("reapprove") == "Approved 1 text as of round 3.\n"
@@ -2707,13 +2707,13 @@ test "its corrections of whole francs close once every edition shows them" with 
     write_file("proof.csv", old_ranges)
     expect output(request("beef;fr;45.–;39.–\ncheese;de;500;400"))
       == "Added #5 beef price 45.00 → 39.00\nAdded #6 cheese figure 500 g → 400 g\n"
-    _ = prove_next([("Rosen 3", "Rosen 2"), ("1 kg", "2 kg"), ("45.–", "39.–"), ("500", "400")])
+    _ = send_next([("Rosen 3", "Rosen 2"), ("1 kg", "2 kg"), ("45.–", "39.–"), ("500", "400")])
     partial = "applied in only some languages"
     expect statuses() == [partial, partial, "applied", "applied", "applied", "applied"]
     expect refusal("accept 2").contains("is a price")
-    expect prove_next([("3.–", "2.–"), ("9 fr", "8 fr")]) == "Round 4 added.\n  6 applied\n"
+    expect send_next([("3.–", "2.–"), ("9 fr", "8 fr")]) == "Round 4 added.\n  6 applied\n"
     _ = output("approve wine roses")
-    _ = prove_next([("2.–", "3.–")])
+    _ = send_next([("2.–", "3.–")])
     expect statuses()[1] == "undone"
   })
 }
@@ -2734,8 +2734,8 @@ test "two commands at once act as if one ran after the other" (
   set_time_limit(120s)
   with_leaflet(() => {
     _ = output("approve milk --language de")
-    _ = prove_with([("Milch", "Rahm")])
-    _ = prove_with([])
+    _ = send_proof([("Milch", "Rahm")])
+    _ = send_proof([])
     write_file("next.csv", first_proof.replace("Milch", "Vollmilch"))
     _ = request("milk;de;Milch;Vollmilch")
     check_concurrent(first.command, second.command, reads: ["w checklist"])
