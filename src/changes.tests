@@ -123,7 +123,7 @@ fn expect_clean_steps(first: Entries, steps: [Step]) {
 
 fn after_word(word: Word, space: Space) -> [Spot; 3] { [Spot { word, is_before: false, space }; 3] }
 
-test "nor is a price that comes back beside the one that was added in its place" {
+test "a price isn't listed if it's asked back beside the one that was added in its place" {
   spots = after_word(0, :plain)
   expect_clean_steps(
     [none, none, none, Entry { spots: after_word(0, :fixed) }, none, none],
@@ -137,7 +137,7 @@ test "nor is a price that comes back beside the one that was added in its place"
   )
 }
 
-test "nor is a space that's left between amounts which were deleted in turn" {
+test "a space isn't listed if it's left between amounts which were deleted in turn" {
   spots = after_word(2, :fixed)
   expect_clean_steps(
     [Entry { spots }, Entry { spots }, Entry { spots }, none, none, none],
@@ -145,7 +145,7 @@ test "nor is a space that's left between amounts which were deleted in turn" {
   )
 }
 
-test "nor are two weights that are deleted, and then added again in another order" {
+test "two weights aren't listed if they're deleted, and then added again in another order" {
   spots = after_word(0, :plain)
   in_front = [Spot { word: 0, is_before: true, space: :plain }, spots[1], after_word(0, :line)[2]]
   deleted: List<Step> = [:toggle(:portion, spots), :send, :toggle(:weight, spots)]
@@ -153,7 +153,7 @@ test "nor are two weights that are deleted, and then added again in another orde
   expect_clean_steps([none, Entry { spots }, Entry { spots }, none, none, none], deleted + added)
 }
 
-test "nor is a weight that comes back elsewhere, after another was added as it went" {
+test "a weight isn't listed if it's asked back elsewhere, after another was added as it went" {
   spots = after_word(0, :plain)
   in_front = [spots[0], spots[1], Spot { word: 0, is_before: true, space: :plain }]
   added: List<Step> = [
@@ -168,7 +168,7 @@ test "nor is a weight that comes back elsewhere, after another was added as it w
   expect_clean_steps([none; 6], added + exchanged + [Step.toggle(:portion, in_front)])
 }
 
-test "nor is a weight that's added on the wrong side of one which was corrected" {
+test "a weight isn't listed if it's added on the wrong side of one which was corrected" {
   (first, second) = (after_word(0, :plain), after_word(1, :plain))
   come_and_gone: List<Step> = [:toggle(:portion, first), :send, :toggle(:portion, first), :send]
   added: List<Step> = [:toggle(:weight, second), :send, :toggle(:portion, first), :send]
@@ -177,7 +177,7 @@ test "nor is a weight that's added on the wrong side of one which was corrected"
   expect_clean_steps([none; 6], come_and_gone + added + changed + [misplaced])
 }
 
-test "nor is it when a proof has a wrong amount, or goes back to the old text" (
+test "nothing is listed when a proof adds a wrong amount, or goes back to the old text" (
   first: Entries,
   amount: Amount,
   spots: [Spot; 3],
@@ -210,7 +210,7 @@ table Slip | text: Str {
   price    | "0.50"
 }
 
-test "any other change beside them is listed" (
+test "any other change is listed beside amounts that come and go on request" (
   first: Entries,
   steps: List<Step>,
   slip: Slip,
@@ -240,7 +240,7 @@ test "any other change beside them is listed" (
   })
 }
 
-test "so is an addition or a deletion whose correction was withdrawn" (
+test "an added or deleted amount is listed if its correction was withdrawn" (
   first: Entries,
   amount: Amount,
   spots: [Spot; 3],
@@ -256,7 +256,7 @@ test "so is an addition or a deletion whose correction was withdrawn" (
   expect offer.listed(:fr).any(change => change is :wording(_, _))
 }
 
-test "so is a move of an amount that was added, once it's approved" (
+test "a move of an added amount is listed once the addition is approved" (
   first: Entries,
   amount: Amount,
   spot: Spot,
@@ -272,7 +272,7 @@ test "so is a move of an amount that was added, once it's approved" (
   expect offer.listed(:fr) != []
 }
 
-test "so are two figures that change places, whatever else comes and goes" (
+test "two figures that change places are listed, whatever else comes and goes" (
   first: Entries,
   spots: [[Spot; 3]; 2],
   rows: List<(Amount, [Spot; 3])>,

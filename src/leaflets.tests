@@ -309,7 +309,7 @@ test "statuses, approvals and unrequested changes agree with a model" (steps: Li
 }
 
 // Drawn steps seldom get this far by themselves.
-test "so they do once a correction has superseded another" (
+test "a leaflet agrees with the model once a correction has superseded another" (
   slot: Slot,
   between: List<Step>,
   after: List<Step>,
@@ -318,7 +318,7 @@ test "so they do once a correction has superseded another" (
   expect_model_agrees(superseding + between + [Step.withdraw(slot)] + after)
 }
 
-test "so they do after a wrong proof and the right one" (
+test "a leaflet agrees with the model after a wrong proof and the right one" (
   wrong: [(Slot, Value); 3],
   between: List<Step>,
   late: (Language, Slot, Value),  // A request about the right proof.
@@ -468,7 +468,7 @@ test "an equal amount doesn't pass for one that was to be added, even after a ga
   )
 }
 
-test "nor does it where the addition has taken another's place" {
+test "an equal amount doesn't pass for an addition that has taken another correction's place" {
   expect_caught_after_withdrawal(
     [:a, :a, :line, :kilo, :pack, :pack, :high],
     [

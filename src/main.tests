@@ -1130,7 +1130,8 @@ test "corrections that were superseded together are each watched at their own pl
   })
 }
 
-test "words that were approved beside it don't hide an error that's watched again" with scenarios {
+test "an error that's watched again isn't hidden by words that were approved beside it"
+    with scenarios {
   with_leaflet(() => {
     correct_milk([("Milch;Rahm", "Rahm"), ("Rahm;Bio Butter", each("Bio Rahm", "Bio Käse"))])
     _ = output("withdraw 2")
@@ -1450,7 +1451,8 @@ test "only a requested amount and its one space may be deleted" with scenarios {
   expect listed_in_french("4.95 Thé 4.95\nvert", "offer;de;Thé 4.95;Thé", french) == listed
 }
 
-test "in the row's own edition too, the space may be on either side" with scenarios {
+test "an amount that an edition's own row adds or deletes may have its space on either side"
+    with scenarios {
   cases: List<(Text, Text, Text, Int)> = [
     ("Riz 3.20", "Riz;Riz 1 kg", "Riz 1 kg\n3.20", 0),
     ("Ris 3.20", "Ris;Riz 1 kg", "Riz 1 kg\n3.20", 0),
@@ -1469,7 +1471,7 @@ test "in the row's own edition too, the space may be on either side" with scenar
   expect listed_in_french(first, "offer;fr;{rows}", french).size == count
 }
 
-test "that space stays out of the list once the row is superseded" with scenarios {
+test "an added amount's space stays out of the list once its row is superseded" with scenarios {
   with_offer("Reis 3.20", "Riz 3.20", "Riso 3.20", () => {
     _ = output(request("offer;de;Reis;Reis 1000 g"))
     send_offer("\"Reis 1000 g\n3.20\"", "Riz 1 kg 3.20", "Riso 1 kg 3.20")
@@ -1547,7 +1549,8 @@ test "a deleted amount is undone if it comes back in place of another" with scen
   })
 }
 
-test "so it is if the first proof comes back, after another amount was added" with scenarios {
+test "a deleted amount is undone if the first proof comes back, after another was added"
+    with scenarios {
   with_offer("Wasser 5.50 4.50", "Wasser 5.50 4.50", "Wasser 5.50 4.50", () => {
     _ = output(request("offer;de;4.50;4.50 0.50\noffer;de;5.50;"))
     send_everywhere("Wasser 4.50 0.50")
@@ -1574,7 +1577,8 @@ test "a mistake is undone after a withdrawal, beside the figure that its row add
   })
 }
 
-test "it's listed if its row deleted a figure, which hasn't come back" with scenarios {
+test "a mistake is listed after a withdrawal, if it's back without the figure that its row deleted"
+    with scenarios {
   with_offer("Aepfel 1 kg 4.95", "Pommes 1 kg 4.95", "Mele 1 kg 4.95", () => {
     _ = output(request("offer;de;Aepfel 1 kg;Äpfel"))
     send_offer("Äpfel 4.95", "Pommes 4.95", "Mele 4.95")
@@ -1596,7 +1600,7 @@ test "a word that's added as requested is applied, though an amount beside it is
   })
 }
 
-test "it stays applied when an amount is deleted in a later round" with scenarios {
+test "an added word stays applied when an amount is deleted in a later round" with scenarios {
   (amount, rest) = each(("6 x", "50 cl"), ("5.95", "0.50"))
   first = "Cola {amount} {rest} 4.95"
   with_offer(first, first, first, () => {
@@ -1608,7 +1612,8 @@ test "it stays applied when an amount is deleted in a later round" with scenario
   })
 }
 
-test "so it is if the amount was among its words, or had its space" with scenarios {
+test "added words are applied, though a deleted amount was among them or had their space"
+    with scenarios {
   (first, row, french) = each(
     ("Poires 1 kg rouges", "Poires 1 kg;Poires Williams 1 kg Bio", "Poires Williams Bio rouges"),
     ("Poires 1 kg, rouges", "1 kg;Williams 1 kg", "Poires Williams, rouges"),
@@ -2519,7 +2524,7 @@ test "an old leaflet's corrections are watched again when their successors are w
 // 3 l.
 const old_liters: [u8] = embed "samples/liters.leaflet"
 
-test "they're watched again for just their own words, though those are a figure now"
+test "an old correction is watched again for just its own words, though those are a figure now"
     with scenarios {
   with_old_leaflet(old_liters, () => {
     _ = output("withdraw 2")
@@ -2702,7 +2707,8 @@ test "an old leaflet's whole francs are found, and it keeps its numbers and appr
   })
 }
 
-test "its corrections of whole francs close once every edition shows them" with scenarios {
+test "an old leaflet's corrections of whole francs close once every edition shows them"
+    with scenarios {
   with_old_leaflet(old_francs, () => {
     write_file("proof.csv", old_ranges)
     expect output(request("beef;fr;45.–;39.–\ncheese;de;500;400"))

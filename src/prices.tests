@@ -300,7 +300,7 @@ test "corrections of prices and of figures agree with a model, whatever each edi
 }
 
 // Drawn steps seldom get this far by themselves.
-test "so they do once a correction has superseded another" (
+test "corrections of amounts agree with the model once one has superseded another" (
   order: [Order; 3],
   rows: [[Amount?; 3]; 2],
   between: List<Step>,

@@ -172,7 +172,7 @@ test "a corrected word that comes back reopens a correction, or is listed" (
   }
 }
 
-test "after a withdrawal it's undone, whatever amounts its row added beside it" {
+test "a corrected word is undone after a withdrawal, whatever amounts its row added beside it" {
   before = each("", "20% ", "2.50 ")
   after = each("", " 1 kg", " 6 x 1 kg", " 3.95", ", 1 kg")
   var leaflet = Leaflet()

@@ -210,7 +210,7 @@ test "each price of a list counts, if all have their currency on one side" (list
   expect (text, prices_of(text)) == (text, amounts.join(" "))
 }
 
-test "so does each end of a range" (francs: u8) {
+test "each end of a range of prices is a price" (francs: u8) {
   ends = [("{francs}.–", "{francs}.00"), ("–.95", "0.95"), ("4.50", "4.50")]
   ((first, from), (last, to)) = (ends[each(0..3)], ends[each(0..3)])
   text = "Rosen {first}{each("-", "–", " – ")}{last}"
