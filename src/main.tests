@@ -1,9 +1,7 @@
-// These tests run the real main on a simulated machine.
-import server/scenarios {
-  CommandResult, check_all_or_nothing, check_concurrent, read_file, run_command, write_file,
-}
+// What the tests in commands/ share. They run the real main on a simulated machine.
+import server/scenarios { CommandResult, read_file, run_command, write_file }
 
-const first_proof = """
+pub const first_proof = """
   page;box;language;text
   1;apples;de;Aepfel rot, 1 kg, 4.95 statt 5.95
   1;apples;fr;Pommes rouges, 1 kg, 4,95 au lieu de 5,95
@@ -13,23 +11,34 @@ const first_proof = """
   2;milk;it;Latte 1 l 1.60
   """
 
+// Runs a test's commands on a machine that has the program, and no files.
+pub fn with_machine(scene: fn()) { scenarios.run(main, autostart: false, scene) }
+
 // Runs a test's commands on a machine where the leaflet `w` has had its first proof.
-fn with_leaflet(scene: fn()) {
-  scenarios.run(main, autostart: false, () => {
+pub fn with_leaflet(scene: fn()) {
+  with_machine(() => {
     expect send_proof([]) == "Round 1 added.\n"
     scene()
   })
 }
 
+// Starts over with a leaflet of one box, which has these texts.
+pub fn with_offer(german: Str, french: Str, italian: Str, scene: fn()) {
+  with_machine(() => {
+    send_offer(german, french, italian)
+    scene()
+  })
+}
+
 // Runs a command that has to succeed, and returns what it prints.
-fn output(command: Str) -> Text {
+pub fn output(command: Str) -> Text {
   ran = run_command("w {command}")
   expect ran.stderr == "" and ran.exit_code == 0
   ran.stdout
 }
 
 // Runs a command that has to be refused and change nothing, and returns its message.
-fn refusal(command: Str) -> Text {
+pub fn refusal(command: Str) -> Text {
   before = scenarios.read_file_bytes("w")
   ran = run_command("w {command}")
   expect ran.stdout == "" and ran.exit_code == 1
@@ -37,8 +46,14 @@ fn refusal(command: Str) -> Text {
   ran.stderr.trim_prefix("leaflet: ").trim()
 }
 
+// Writes the rows to a file, and returns the command that requests them.
+pub fn request(rows: Str) -> Text {
+  write_file("requests.csv", "box;language;old;new\n{rows}")
+  "request requests.csv"
+}
+
 // Adds a round that's the first proof with these replacements.
-fn send_proof(edits: [(Str, Str)]) -> Text {
+pub fn send_proof(edits: [(Str, Str)]) -> Text {
   var sheet: Text = first_proof
   for (from, to) in edits {
     expect sheet.contains(from)
@@ -49,123 +64,57 @@ fn send_proof(edits: [(Str, Str)]) -> Text {
   output("proof proof.csv")
 }
 
-test "every round is remembered" with scenarios {
-  with_leaflet(() => {
-    _ = send_proof([("Milch", "Vollmilch"), ("2;milk;fr", "3;milk;fr")])
-    _ = send_proof([("2;milk;it;Latte 1 l 1.60", "")])
-    expect output("history milk") == """
-      milk DE
-        round 1, page 2: "Milch 1 l 1.60"
-        round 2, page 2: "Vollmilch 1 l 1.60"
-        round 3, page 2: "Milch 1 l 1.60"
-      milk FR
-        round 1, page 2: "Lait 1 l 1.60"
-        round 2, page 3: "Lait 1 l 1.60"
-        round 3, page 2: "Lait 1 l 1.60"
-      milk IT
-        round 1, page 2: "Latte 1 l 1.60"
-        round 3: removed
-
-      """
-    expect refusal("history eggs") == "there's no box eggs"
-  })
+// Adds a round that's the last one with these replacements.
+pub fn send_next(edits: [(Str, Str)]) -> Text {
+  var sheet = read_file("proof.csv") else panic("there has been a round")
+  for (from, to) in edits { sheet = sheet.replace(from, to) }
+  write_file("proof.csv", sheet)
+  output("proof proof.csv")
 }
 
-test "the same proof again adds no round, however it's encoded or split into files" with scenarios {
-  with_leaflet(() => {
-    write_file("a.csv", "page;box;language;text\n1;a;de;\"Äpfel\nrot\"\n1;a;fr;x, y\n1;a;it;x\n")
-    expect output("proof a.csv").starts_with("Round 2 added.")
-    write_file(
-      "de.csv",
-      "\u{feff}Text,Page,Box,Language,X\r\n\"A\u{308}pfel\r\nrot\",1, a ,DE,7\r\n,,,,\r\n",
-    )
-    write_file("rest.csv", "page\tbox\tlanguage\ttext\n1\ta\tit\tx\n1\ta\tfr\tx, y\n")
-    expect output("proof de.csv rest.csv")
-      == "This is the same proof as round 2, so no round was added.\n"
-  })
+// Adds a round in which the apples have these texts. The Italian one is ordered like the German.
+pub fn send_apples(german: Str, french: Str) -> Text {
+  send_proof([
+    ("Aepfel rot, 1 kg, 4.95 statt 5.95", german),
+    ("Pommes rouges, 1 kg, 4,95 au lieu de 5,95", french),
+    ("Mele rosse, 1 kg, 4.95 invece di 5.95", german),
+  ])
 }
 
-fn refusal_of_proof(rows: Str) -> Text {
-  write_file("bad.csv", "page,box,language,text\n{rows}")
-  refusal("proof bad.csv")
+pub fn send_offer(german: Str, french: Str, italian: Str) {
+  rows = "1;offer;de;{german}\n1;offer;fr;{french}\n1;offer;it;{italian}"
+  write_file("proof.csv", "page;box;language;text\n{rows}")
+  _ = output("proof proof.csv")
 }
 
-test "a proof with a mistake is refused whole" with scenarios {
-  with_leaflet(() => {
-    expect refusal_of_proof("1,a,de,x\n1,a,fr,x")
-      == "the proof has no IT boxes, and a round needs all three languages"
-    expect refusal_of_proof("1,a,de,x\n2,a,de,y") == "bad.csv: line 3: box a appears twice in DE"
-    expect refusal_of_proof("1,a,en,x")
-      == `bad.csv: line 2: the language has to be de, fr or it, not "en"`
-    expect refusal_of_proof("1,,de,x") == "bad.csv: line 2: the box has no name"
-    expect refusal_of_proof("0,a,de,x") == "bad.csv: page: pages count from 1, on line 2"
-    expect refusal_of_proof("1,a,de,\"x") == "bad.csv: a quote isn't closed, on line 2"
-  })
-}
-
-test "a file without its header is refused, however short it is" with scenarios {
-  with_leaflet(() => {
-    write_file("short.csv", each("apples;de;4.95;3.95\n", ""))
-    expect refusal("request short.csv") == "short.csv: the header has no column box"
-    expect refusal("proof proof.csv short.csv") == "short.csv: the header has no column page"
-  })
-}
-
-test "a file that isn't a leaflet is left alone" with scenarios {
-  with_leaflet(() => {
-    expect run_command("proof.csv proof proof.csv") == CommandResult {
-      exit_code: 1,
-      stderr: "leaflet: the first argument isn't a leaflet's file, or it's damaged\n",
-    }
-
-    expect read_file("proof.csv") == first_proof
-    expect run_command("x history milk")
-      == CommandResult { exit_code: 2, stderr: "leaflet: \"x\": no such file or folder\n" }
-  })
-}
-
-test "a damaged leaflet is refused, even if it could still be read" with scenarios {
-  with_leaflet(() => {
-    _ = output(request("apples;de;4.95;3.95"))
-    saved = scenarios.read_file_bytes("w") else panic("the leaflet was saved")
-    write_file(
-      "w",
-      each(saved.replace("3.95", "3.85"), saved.replace("apples", "appoes"), copy saved[..3]),
-    )
-    expect refusal("proof proof.csv")
-      == "the first argument isn't a leaflet's file, or it's damaged"
-  })
-}
-
-test "whatever fails, a round is added whole or not at all" with scenarios {
-  with_leaflet(() => {
-    write_file("next.csv", first_proof.replace("1.60", "1.50"))
-    check_all_or_nothing("w proof next.csv", reads: ["w history milk"])
-  })
-}
-
-test "whatever fails, requests are filed once or not at all" with scenarios {
-  with_leaflet(() => {
-    command = request("milk;de;Milch;Bio Milch\nmilk;de;1.60;1.50")
-    check_all_or_nothing("w {command}", reads: ["w corrections"])
-  })
-}
-
-test "whatever fails, approvals come back all together or not at all" with scenarios {
-  with_leaflet(() => {
-    _ = output("approve milk")
-    _ = send_proof([("1.60", "1.50")])
-    _ = send_proof([])
-    check_all_or_nothing("w reapprove", reads: ["w checklist"])
-  })
-}
+pub fn send_everywhere(text: Str) { send_offer(text, text, text) }
 
 // Returns the items on one page's checklist, without the headings.
-fn items_on(page: Int) -> List<Text> {
+pub fn items_on(page: Int) -> List<Text> {
   output("checklist --page {page}")
     .lines()
     .filter(line => line.starts_with("    "))
     .map(line => copy line.trim())
+}
+
+// The changes that a page lists as not requested, each after its language.
+pub fn unrequested_on(page: Int) -> List<Text> {
+  items_on(page)
+    .filter(item => item.contains("not requested"))
+    .map(item => item.replace(", not requested", "").replace("[ ] ", ""))
+}
+
+// What the checklist says of each correction of figures, after its number.
+pub fn figure_items() -> List<Text> {
+  items_on(1).filter_map(item => item.cut_text(" figure ").1.map(rest => copy rest))
+}
+
+// Each correction's status, in the order of their numbers.
+pub fn statuses() -> List<Text> {
+  output("corrections")
+    .lines()
+    .filter(line => line.starts_with("#"))
+    .map(line => copy (line.cut_last(':').1 else "").trim())
 }
 
 test "the checklist has a section for each page" with scenarios {
@@ -240,12 +189,6 @@ test "any change removes an approval, and changing back doesn't restore it" with
     expect items_on(2)
       == ["[x] DE, IT: approved", "[ ] FR: to be approved again, since the text changed in round 2"]
   })
-}
-
-// Writes the rows to a file, and returns the command that requests them.
-fn request(rows: Str) -> Text {
-  write_file("requests.csv", "box;language;old;new\n{rows}")
-  "request requests.csv"
 }
 
 test "a correction keeps its number while it's missed, made wrongly, made and undone"
@@ -501,15 +444,6 @@ test "a price is found in an edition that orders its prices differently" with sc
     expect send_proof([("4.95", "3.95"), (french, "avant 5,95, maintenant 3,95")])
       == "Round 3 added.\n  1 applied\n"
   })
-}
-
-// Adds a round in which the apples have these texts. The Italian one is ordered like the German.
-fn send_apples(german: Str, french: Str) -> Text {
-  send_proof([
-    ("Aepfel rot, 1 kg, 4.95 statt 5.95", german),
-    ("Pommes rouges, 1 kg, 4,95 au lieu de 5,95", french),
-    ("Mele rosse, 1 kg, 4.95 invece di 5.95", german),
-  ])
 }
 
 test "two prices are each followed in an edition that orders them differently" with scenarios {
@@ -790,12 +724,6 @@ test "prices that were added together can be corrected together" with scenarios 
     expect send_proof([("1.60", "1.60 / 1.80 / 0.10")])
       == "Round 3 added.\n  2 applied\n  1 superseded\n"
   })
-}
-
-fn unrequested_on(page: Int) -> List<Text> {
-  items_on(page)
-    .filter(item => item.contains("not requested"))
-    .map(item => item.replace(", not requested", "").replace("[ ] ", ""))
 }
 
 test "a change that nobody requested is listed until it's taken back or approved" with scenarios {
@@ -1091,13 +1019,6 @@ fn correct_milk(steps: [(Str, Str)]) {
   }
 }
 
-fn statuses() -> List<Text> {
-  output("corrections")
-    .lines()
-    .filter(line => line.starts_with("#"))
-    .map(line => copy (line.cut_last(':').1 else "").trim())
-}
-
 test "each withdrawal goes one correction back, with all the errors that it watched"
     with scenarios {
   with_leaflet(() => {
@@ -1225,25 +1146,6 @@ test "a number that stops being a price on request isn't a change of its own" wi
     _ = send_proof([("Milch 1 l 1.60", "Milch 1 l 2"), ("1.60", "Fr. 2")])
     expect unrequested_on(2) == []
   })
-}
-
-// Starts over with a leaflet of one box, which has these texts.
-fn with_offer(german: Str, french: Str, italian: Str, scene: fn()) {
-  scenarios.run(main, autostart: false, () => {
-    send_offer(german, french, italian)
-    scene()
-  })
-}
-
-fn send_offer(german: Str, french: Str, italian: Str) {
-  rows = "1;offer;de;{german}\n1;offer;fr;{french}\n1;offer;it;{italian}"
-  write_file("proof.csv", "page;box;language;text\n{rows}")
-  _ = output("proof proof.csv")
-}
-
-// What the checklist says of each correction of figures, after its number.
-fn figure_items() -> List<Text> {
-  items_on(1).filter_map(item => item.cut_text(" figure ").1.map(rest => copy rest))
 }
 
 test "a figure closes only when all three editions show it, and reopens when the old one is back"
@@ -1533,8 +1435,6 @@ fn request_everywhere(rows: [Str]) {
   _ = output(request(lines.join("\n")))
 }
 
-fn send_everywhere(text: Str) { send_offer(text, text, text) }
-
 test "a deleted amount is undone if it comes back in place of another" with scenarios {
   (former, now) = each(("5.95", "3.95"), ("500 g", "250 g"))
   first = "Äpfel 1 l statt {former} nur {now}"
@@ -1797,16 +1697,8 @@ const mixed_proof = """
   1;wine;it;Solo ve 15.1. Merlot 0,75 litri 9.95
   """
 
-// Adds a round that's the last one with these replacements.
-fn send_next(edits: [(Str, Str)]) -> Text {
-  var sheet = read_file("proof.csv") else panic("there has been a round")
-  for (from, to) in edits { sheet = sheet.replace(from, to) }
-  write_file("proof.csv", sheet)
-  output("proof proof.csv")
-}
-
 test "a week with centimes, liters, equal prices, deletions and a withdrawal" with scenarios {
-  scenarios.run(main, autostart: false, () => {
+  with_machine(() => {
     write_file("proof.csv", mixed_proof)
     expect output("proof proof.csv") == "Round 1 added.\n"
     rows = """
@@ -1904,7 +1796,7 @@ const figures_proof = """
   """
 
 test "a week with discounts, weights and pack sizes" with scenarios {
-  scenarios.run(main, autostart: false, () => {
+  with_machine(() => {
     write_file("proof.csv", figures_proof)
     expect output("proof proof.csv") == "Round 1 added.\n"
     rows = """
@@ -1998,7 +1890,7 @@ const resized_proof = """
   """
 
 test "a week in which figures and prices are added and deleted" with scenarios {
-  scenarios.run(main, autostart: false, () => {
+  with_machine(() => {
     write_file("proof.csv", resized_proof)
     expect output("proof proof.csv") == "Round 1 added.\n"
     rows = """
@@ -2139,7 +2031,7 @@ const last_week = """
 const nothing_again = "Nothing to approve again.\n"
 
 test "a week in which last week's proof is imported by mistake" with scenarios {
-  scenarios.run(main, autostart: false, () => {
+  with_machine(() => {
     write_file("proof.csv", signed_off)
     write_file("wrong.csv", last_week)
     expect output("proof proof.csv") == "Round 1 added.\n"
@@ -2354,7 +2246,7 @@ const whole_francs_rows = """
 
 test "a week with whole francs, a relapse, an added word and boxes that come and go"
     with scenarios {
-  scenarios.run(main, autostart: false, () => {
+  with_machine(() => {
     write_file("proof.csv", whole_francs)
     expect output("proof proof.csv") == "Round 1 added.\n"
     expect output(request(whole_francs_rows)) == """
@@ -2456,7 +2348,7 @@ const old_proof = """
   """
 
 fn with_old_leaflet(saved: [u8], scene: fn()) {
-  scenarios.run(main, autostart: false, () => {
+  with_machine(() => {
     write_file("w", saved)
     scene()
   })
@@ -2721,29 +2613,5 @@ test "an old leaflet's corrections of whole francs close once every edition show
     _ = output("approve wine roses")
     _ = send_next([("2.–", "3.–")])
     expect statuses()[1] == "undone"
-  })
-}
-
-table Concurrent | command: Str {
-  proof          | "w proof next.csv"
-  request        | "w request requests.csv"
-  approve_apples | "w approve apples"
-  approve_milk   | "w approve milk"
-  reapprove      | "w reapprove"
-  checklist      | "w checklist"
-}
-
-test "two commands at once act as if one ran after the other" (
-  first: Concurrent,
-  second: Concurrent,
-) with scenarios {
-  set_time_limit(120s)
-  with_leaflet(() => {
-    _ = output("approve milk --language de")
-    _ = send_proof([("Milch", "Rahm")])
-    _ = send_proof([])
-    write_file("next.csv", first_proof.replace("Milch", "Vollmilch"))
-    _ = request("milk;de;Milch;Vollmilch")
-    check_concurrent(first.command, second.command, reads: ["w checklist"])
   })
 }
