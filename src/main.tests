@@ -1,5 +1,5 @@
 // What the tests in commands/ share. They run the real main on a simulated machine.
-import server/scenarios { CommandResult, read_file, run_command, write_file }
+import server/scenarios { read_file, run_command, write_file }
 
 pub const first_proof = """
   page;box;language;text
@@ -10,6 +10,8 @@ pub const first_proof = """
   2;milk;fr;Lait 1 l 1.60
   2;milk;it;Latte 1 l 1.60
   """
+
+pub const nothing_again = "Nothing to approve again.\n"
 
 // Runs a test's commands on a machine that has the program, and no files.
 pub fn with_machine(scene: fn()) { scenarios.run(main, autostart: false, scene) }
@@ -115,80 +117,6 @@ pub fn statuses() -> List<Text> {
     .lines()
     .filter(line => line.starts_with("#"))
     .map(line => copy (line.cut_last(':').1 else "").trim())
-}
-
-test "the checklist has a section for each page" with scenarios {
-  with_leaflet(() => {
-    expect output("approve --page 2") == "Approved 3 texts as of round 1.\n"
-    expect output("approve apples --language fr") == "Approved 1 text as of round 1.\n"
-    expect output("checklist") == """
-      Checklist after round 1
-
-      Page 1: 1 to do
-        apples
-          [ ] DE, IT: to be approved
-          [x] FR: approved
-
-      Page 2: ready to print
-        milk
-          [x] DE, FR, IT: approved
-
-      Leaflet: 1 to do
-
-      """
-    expect refusal("checklist --page 3") == "there's no page 3"
-    expect refusal("approve --page 3") == "there are no boxes on that page"
-    expect refusal("approve apples eggs") == "there's no box eggs"
-    expect refusal("approve apples milk --page 1")
-      == "box milk isn't on that page or in that language"
-    expect run_command("w approve").exit_code == 2
-  })
-}
-
-test "a page is approved without the editions that are on another" with scenarios {
-  with_leaflet(() => {
-    _ = send_proof([("2;milk;fr", "3;milk;fr")])
-    _ = output(request("milk;fr;Lait;Lait entier"))
-    expect output("approve --page 2") == "Approved 2 texts as of round 2.\n"
-    expect output("checklist --page 2").contains("Page 2: ready to print")
-    expect items_on(3).last() == "[ ] FR: to be approved"
-    expect refusal("approve --page 3") == "box milk can't be approved while correction #1 is open"
-  })
-}
-
-test "a request keeps a page from being printed, though its boxes are approved" with scenarios {
-  with_leaflet(() => {
-    _ = output("approve apples milk")
-    expect output("checklist").ends_with("Leaflet: ready to print\n")
-    _ = output(request(each("milk;it;Latte;Panna", "milk;it;1.60;1.50")))
-    printed = output("checklist").lines().filter(line => line.contains(": ") and line[0] != ' ')
-    expect printed == ["Page 1: ready to print", "Page 2: 1 to do", "Leaflet: 1 to do"]
-  })
-}
-
-test "moving a box keeps its approval" with scenarios {
-  with_leaflet(() => {
-    _ = output("approve milk")
-    _ = send_proof([
-      ("text\n", "text;position\n"),
-      (".95\n", ".95;\n"),
-      (",95\n", ",95;\n"),
-      ("1.60", "1.60;top"),
-      ("2;milk", "7;milk"),
-    ])
-    expect items_on(7) == ["[x] DE, FR, IT: approved"]
-    expect output("history milk").contains("round 2, page 7, top")
-  })
-}
-
-test "any change removes an approval, and changing back doesn't restore it" with scenarios {
-  with_leaflet(() => {
-    _ = output("approve milk")
-    _ = send_proof([("Lait 1 l", each("Lait  1 l", "lait 1 l", "Lait 1\u{a0}l", "Lait 1 l."))])
-    _ = send_proof([])
-    expect items_on(2)
-      == ["[x] DE, IT: approved", "[ ] FR: to be approved again, since the text changed in round 2"]
-  })
 }
 
 test "a correction keeps its number while it's missed, made wrongly, made and undone"
@@ -366,12 +294,6 @@ test "a price in whole francs needs all three editions, whatever follows it" wit
     expect refusal("approve offer") == "box offer can't be approved while correction #1 is open"
     send_offer(corrected, corrected, corrected)
     expect statuses() == ["applied"] and unrequested_on(1) == []
-  })
-}
-
-test "a weight after a currency isn't a second price" with scenarios {
-  with_offer("Käse 5 Fr. 500 g", "Fromage 500 g 5 fr.", "Formaggio 500 g 5.–", () => {
-    expect items_on(1) == ["[ ] DE, FR, IT: to be approved"]
   })
 }
 
@@ -866,82 +788,6 @@ test "a box that's added or removed is a change" with scenarios {
     _ = send_proof([])
     expect unrequested_on(2)[0] == "DE: the box was added"
     expect unrequested_on(2)[3] == "DE: the box was removed"
-  })
-}
-
-test "prices that differ between editions are found without a request" with scenarios {
-  with_leaflet(() => {
-    _ = output("approve milk")
-    _ = send_proof([("Latte 1 l 1.60", "Latte 1 l 1.50")])
-    item = "the editions differ (DE 1.60, FR 1.60, IT 1.50)"
-    expect items_on(2).has("[ ] {item}")
-    expect refusal("approve milk --language it")
-      == "the editions of box milk differ. If they're meant to, add --editions-differ"
-    _ = output("approve milk --language it --editions-differ")
-    expect items_on(2) == ["[x] {item}", "[x] DE, FR, IT: approved"]
-  })
-}
-
-test "liters and opening hours don't make editions differ" with scenarios {
-  with_leaflet(() => {
-    (german, french) =
-      each(("Merlot 0.75 Liter 9.95", "Merlot 75 cl 9.95"), ("Mo–Fr 8–18", "lu–ve 8–18"))
-
-    _ = send_apples(german, french)
-    expect output("approve apples") == "Approved 3 texts as of round 2.\n"
-  })
-}
-
-test "figures that differ are found, and approved only on purpose" with scenarios {
-  with_leaflet(() => {
-    (italian, listed) =
-      each(("9 dl", "900 ml"), ("1 kg", "1000 g"), ("2 x 1 l", "2 x 1000 ml"), ("fresco", "none"))
-    _ = send_proof([("Latte 1 l", "Latte {italian}"), ("Lait 1 l", "Lait 100cl")])
-    item = "the figures differ (DE 1000 ml, FR 1000 ml, IT {listed})"
-    expect refusal(each("approve milk --language de", "approve --page 2 --editions-differ"))
-      == "the figures of box milk differ. If they're meant to, add --figures-differ"
-    _ = output("approve milk --language it --figures-differ")
-    expect items_on(2).has("[ ] {item}")
-    _ = output("approve milk --figures-differ")
-    expect items_on(2) == ["[x] {item}", "[x] DE, FR, IT: approved"]
-  })
-}
-
-test "figures don't differ by their order, their spelling or a missing box" with scenarios {
-  with_leaflet(() => {
-    _ = send_apples("20% 6 x 0,75 l, 1 kg", "1000g, 75 cl, 6×, 20 %")
-    expect output("approve apples") == "Approved 3 texts as of round 2.\n"
-    _ = send_proof([("2;milk;de;Milch 1 l 1.60", "")])
-    expect output("approve milk --editions-differ") == "Approved 3 texts as of round 3.\n"
-  })
-}
-
-test "a box with both differences needs both options" with scenarios {
-  with_leaflet(() => {
-    _ = send_proof([("2;milk;de;Milch 1 l 1.60", ""), ("Latte 1 l", "Latte 2 l")])
-    expect items_on(2).filter(item => item.contains("differ")) == [
-      "[ ] the editions differ (DE no box, FR 1.60, IT 1.60)",
-      "[ ] the figures differ (DE no box, FR 1000 ml, IT 2000 ml)",
-    ]
-
-    if each(false, true) { _ = send_proof([("Latte 1 l 1.60", "Latte 2 l 1.50")]) }
-    editions = "the editions of box milk differ. If they're meant to, add --editions-differ"
-    figures = "the figures of box milk differ. If they're meant to, add --figures-differ"
-    expect refusal("approve milk") == "{editions}\nleaflet: {figures}"
-    expect refusal("approve milk --figures-differ") == editions
-    expect refusal("approve milk --editions-differ") == figures
-    _ = output("approve milk --editions-differ --figures-differ")
-  })
-}
-
-test "a box that only some editions have is found" with scenarios {
-  with_leaflet(() => {
-    _ = send_proof([("Latte 1 l 1.60", "Latte 1 l 1.60\n3;merlot;it;Merlot 9.50")])
-    expect items_on(3) == [
-      "[ ] IT, not requested: the box was added",
-      "[ ] the editions differ (DE no box, FR no box, IT 9.50)",
-      "[ ] IT: to be approved",
-    ]
   })
 }
 
@@ -1993,223 +1839,6 @@ test "a week in which figures and prices are added and deleted" with scenarios {
       Leaflet: 10 to do
 
       """
-  })
-}
-
-const signed_off = """
-  page;box;language;text
-  1;apples;de;Äpfel Gala 4.95
-  1;apples;fr;Pommes Gala 4.95
-  1;apples;it;Mele Gala 4.95
-  1;milk;de;Vollmilch 1.95
-  1;milk;fr;Lait entier 1.95
-  1;milk;it;Latte intero 1.95
-  2;cheese;de;Käse mild 3.50
-  2;cheese;fr;Fromage dou 3.50
-  2;cheese;it;Formaggio dolce 3.50
-  2;bread;de;Brot 2.80
-  2;bread;fr;Pain 2.80
-  2;bread;it;Pane 2.80
-  """
-
-const last_week = """
-  page;box;language;text
-  1;apples;de;Äpfel Boskoop 3.95
-  1;apples;fr;Pommes Boskoop 3.95
-  1;apples;it;Mele Boskoop 3.95
-  1;milk;de;Magermilch 1.75
-  1;milk;fr;Lait maigre 1.75
-  1;milk;it;Latte magro 1.75
-  2;cheese;de;Käse rezent 3.90
-  2;cheese;fr;Fromage corsé 3.90
-  2;cheese;it;Formaggio piccante 3.90
-  2;bread;de;Zopf 3.20
-  2;bread;fr;Tresse 3.20
-  2;bread;it;Treccia 3.20
-  """
-
-const nothing_again = "Nothing to approve again.\n"
-
-test "a week in which last week's proof is imported by mistake" with scenarios {
-  with_machine(() => {
-    write_file("proof.csv", signed_off)
-    write_file("wrong.csv", last_week)
-    expect output("proof proof.csv") == "Round 1 added.\n"
-    expect output("approve apples milk cheese") == "Approved 9 texts as of round 1.\n"
-    expect output("proof wrong.csv") == "Round 2 added.\n"
-    expect send_next([("1;apples", "2;apples"), ("intero", "Intero")]) == "Round 3 added.\n"
-    expect output(request("cheese;fr;dou;doux")) == "Added #1 cheese FR \"dou\" → \"doux\"\n"
-    expect output("reapprove") == "Approved 7 texts as of round 3.\n"
-    expect output("checklist") == """
-      Checklist after round 3
-
-      Page 1: 2 to do
-        milk
-          [ ] IT, not requested: "Latte intero 1.95" → "Latte Intero 1.95"
-          [x] DE, FR: approved
-          [ ] IT: to be approved again, since the text changed in round 2
-
-      Page 2: 3 to do
-        apples
-          [x] DE, FR, IT: approved
-        cheese
-          [ ] #1 FR "dou" → "doux": waiting for the next proof
-          [x] DE, IT: approved
-          [ ] FR: to be approved again, since the text changed in round 2
-        bread
-          [ ] DE, FR, IT: to be approved
-
-      Leaflet: 5 to do
-
-      """
-    expect output("reapprove") == nothing_again
-  })
-}
-
-test "only the last approved text gets its approval back, and is then like any other"
-    with scenarios {
-  with_leaflet(() => {
-    _ = output("approve milk")
-    _ = send_proof([("Lait", "Lait bio")])
-    _ = output("approve milk")
-    for french in ["Lait", "Lait  bio", "Lait Bio", "Lait\u{a0}bio", "Lait"] {
-      _ = send_proof([("Lait", french)])
-      expect output("reapprove") == nothing_again
-    }
-
-    _ = send_proof([("Lait", "Lait bio")])
-    expect output("reapprove") == "Approved 1 text as of round 8.\n"
-    _ = send_proof([("Lait", "Lait bio"), ("2;milk", "3;milk")])
-    expect items_on(3) == ["[x] DE, FR, IT: approved"]
-    _ = send_proof([])
-    expect items_on(2) == [
-      `[ ] FR, not requested: "Lait bio 1" → "Lait 1"`,
-      "[x] DE, IT: approved",
-      "[ ] FR: to be approved again, since the text changed in round 10",
-    ]
-  })
-}
-
-test "a removal's approval comes back only while the box is gone, and a text's while it's there"
-    with scenarios {
-  with_leaflet(() => {
-    _ = output("approve milk")
-    _ = send_proof([("2;milk", "2;cream")])
-    expect output("reapprove") == nothing_again
-    _ = output("approve --page 2")
-    _ = send_proof([])
-    expect output("reapprove") == nothing_again
-    _ = send_proof([("2;milk", "2;cream")])
-    expect output("reapprove") == "Approved 6 texts as of round 4.\n"
-    expect items_on(2) == ["[x] DE, FR, IT: removed, with approval", "[x] DE, FR, IT: approved"]
-  })
-}
-
-// Adds a round that's the first proof, with melons on its first page and tulips on a third.
-fn send_wrong_week() {
-  rows = ["de", "fr", "it"].map(language => {
-    "1;melon;{language};Melone 2.95\n3;tulips;{language};Tulpen 7.95\n"
-  })
-
-  _ = send_proof([("text\n", "text\n{rows.join("")}")])
-}
-
-test "boxes that only a wrong proof had are on no page, until they return" with scenarios {
-  with_leaflet(() => {
-    _ = output("approve apples milk")
-    before = output("checklist")
-    send_wrong_week()
-    _ = send_proof([])
-    expect output("checklist") == before.replace("round 1", "round 3")
-    expect refusal("checklist --page 3") == "there's no page 3"
-    expect refusal("approve --page 3") == "there are no boxes on that page"
-    expect refusal("approve melon") == "box melon isn't on that page or in that language"
-    expect output("approve --page 1") == "Approved 3 texts as of round 3.\n"
-    expect output("history tulips").contains("page 3: \"Tulpen 7.95\"\n  round 3: removed")
-    send_wrong_week()
-    expect unrequested_on(3) == ["DE", "FR", "IT"].map(label => "{label}: the box was added")
-  })
-}
-
-test "an approved removal that holds again isn't listed, but needs its approval back"
-    with scenarios {
-  with_leaflet(() => {
-    _ = send_proof([("2;milk", "3;cream")])
-    _ = output("approve milk")
-    _ = send_proof([])
-    _ = send_proof([("2;milk", "3;cream")])
-    expect items_on(2)
-      == ["[ ] DE, FR, IT: to be approved again, since the text changed in round 3"]
-    expect output("reapprove") == "Approved 3 texts as of round 4.\n"
-    expect items_on(2) == ["[x] DE, FR, IT: removed, with approval"]
-  })
-}
-
-test "an open price correction keeps all three approvals from coming back" with scenarios {
-  with_leaflet(() => {
-    _ = output("approve apples milk")
-    _ = send_proof([("1.60", "1.70"), ("Mele", "Pere")])
-    _ = send_proof([])
-    _ = output(request("milk;de;1.60;1.50"))
-    corrections = output("corrections")
-    expect output("reapprove") == "Approved 1 text as of round 3.\n"
-    expect output("corrections") == corrections
-    _ = output("withdraw 1")
-    expect output("reapprove") == "Approved 3 texts as of round 3.\n"
-  })
-}
-
-test "an approval comes back once the right proof has closed what the wrong one undid"
-    with scenarios {
-  with_leaflet(() => {
-    _ = output(request("milk;de;1.60;1.50"))
-    _ = send_proof([("1.60", "1.50")])
-    _ = output("approve milk")
-    expect send_proof([]) == "Round 3 added.\n  1 undone\n"
-    _ = send_proof([("1.60", "1.50")])
-    expect output("reapprove") == "Approved 3 texts as of round 4.\n"
-    expect items_on(2) == ["[x] #1 price 1.60 → 1.50: applied", "[x] DE, FR, IT: approved"]
-    expect send_proof([]) == "Round 5 added.\n  1 undone\n"
-  })
-}
-
-// Each of these three texts has been approved, but never side by side.
-test "giving an approval back doesn't let a difference go to print" with scenarios {
-  with_leaflet(() => {
-    change = each(("1 l", "2 l"), ("1.60", "1.50"))
-    _ = output("approve apples milk")
-    _ = send_proof([change, ("Mele", "Pere")])
-    _ = output("approve milk --language fr")
-    _ = output("approve milk --language it")
-    _ = send_proof([change, ("Milch {"1 l 1.60".replace(change.0, change.1)}", "Milch 1 l 1.60")])
-    expect output("reapprove") == "Approved 1 text as of round 3.\n"
-    expect items_on(2).has("[ ] DE: to be approved again, since the text changed in round 2")
-  })
-}
-
-test "a difference that was approved on purpose needs its option again" with scenarios {
-  with_leaflet(() => {
-    (italian, option) = each(
-      ("2;milk;it;Latte 2 l 1.60", "--figures-differ"),
-      ("2;milk;it;Latte 1 l 1.50", "--editions-differ"),
-      ("", "--editions-differ"),
-    )
-
-    _ = send_proof([("2;milk;it;Latte 1 l 1.60", italian)])
-    _ = output("approve milk {option}")
-    _ = send_next([("Milch", "Rahm")])
-    _ = send_next([("Rahm", "Milch")])
-    expect output("reapprove") == nothing_again
-    _ = output("approve milk {option}")
-  })
-}
-
-test "reapprove is in the help, takes no boxes or options, and needs a leaflet" with scenarios {
-  with_leaflet(() => {
-    expect run_command("--help").stdout.contains("reapprove            give lost approvals back")
-    expect run_command("w reapprove {each("milk", "--page 2", "--figures-differ")}").exit_code == 2
-    expect run_command("x reapprove")
-      == CommandResult { exit_code: 2, stderr: "leaflet: \"x\": no such file or folder\n" }
   })
 }
 
