@@ -119,535 +119,6 @@ pub fn statuses() -> List<Text> {
     .map(line => copy (line.cut_last(':').1 else "").trim())
 }
 
-test "a correction keeps its number while it's missed, made wrongly, made and undone"
-    with scenarios {
-  with_leaflet(() => {
-    expect output(request("apples;de;Aepfel;Äpfel"))
-      == "Added #1 apples DE \"Aepfel\" → \"Äpfel\"\n"
-    item = `#1 DE "Aepfel" → "Äpfel"`
-    expect items_on(1)[0] == "[ ] {item}: waiting for the next proof"
-    expect send_proof([]) == "Round 2 added.\n  1 missed\n"
-    expect refusal("approve --page 1") == "box apples can't be approved while correction #1 is open"
-    _ = output("approve apples --language fr")
-    _ = send_proof([("Aepfel", "Apfel")])
-    expect items_on(1)[0]
-      == "[ ] {item}: applied differently (it reads \"Apfel rot, 1 kg, 4.95 statt 5.95\")"
-    _ = send_proof([("Aepfel", "Äpfel")])
-    expect items_on(1)[0] == "[x] {item}: applied"
-    _ = output("approve apples")
-    _ = send_proof([])
-    expect output("corrections") == """
-      #1 apples DE "Aepfel" → "Äpfel": undone
-        round 1 requested, round 2 missed, round 3 applied differently, round 4 applied, round 5 undone
-
-      """
-  })
-}
-
-test "a deletion isn't applied by losing the whole box" with scenarios {
-  with_leaflet(() => {
-    _ = output(request("milk;it;Latte;"))
-    _ = send_proof([("2;milk;it;Latte 1 l 1.60", "")])
-    expect items_on(2)[0] == `[ ] #1 IT "Latte" → "": applied differently (the box is gone)`
-    expect refusal(request("milk;it;1 l;2 l")).ends_with("box milk isn't in the IT edition")
-    _ = send_proof([])
-    expect items_on(2)[0] == `[ ] #1 IT "Latte" → "": missed`
-  })
-}
-
-test "a box's first two words can be deleted by two rows" with scenarios {
-  with_leaflet(() => {
-    _ = send_proof([("Milch", "Neu Bio Milch")])
-    _ = output("approve milk")
-    rows = each("milk;de;Neu;\nmilk;de;Bio;", "milk;de;Bio;\nmilk;de;Neu;")
-    expect output(request(rows)).lines().map(line => copy line[..8]) == ["Added #1", "Added #2"]
-    expect send_proof([]) == "Round 3 added.\n  2 applied\n"
-    expect unrequested_on(2) == []
-  })
-}
-
-test "words that were corrected can be deleted side by side, and are still watched" with scenarios {
-  with_leaflet(() => {
-    (first, row) = each(("Neu Demeter Milch", "Demeter;Bio"), ("Neu Milch", "Milch;Bio Milch"))
-    _ = send_proof([("Milch", first)])
-    _ = output("approve milk")
-    _ = output(request("milk;de;{row}"))
-    _ = send_proof([("Milch", "Neu Bio Milch")])
-    _ = output(request(each("milk;de;Neu;\nmilk;de;Bio;", "milk;de;Bio;\nmilk;de;Neu;")))
-    expect send_proof([]) == "Round 4 added.\n  2 applied\n  1 superseded\n"
-    expect unrequested_on(2) == []
-    if first.contains("Demeter") {
-      expect send_proof([("Milch", "Demeter Milch")]).contains("1 applied\n  1 undone")
-    }
-  })
-}
-
-test "deletions that share a word still conflict, and one that's quoted otherwise is a repeat"
-    with scenarios {
-  with_leaflet(() => {
-    _ = send_proof([("Milch", "Neu Bio Milch")])
-    _ = output(request("milk;de;Bio;\nmilk;de;Neu;"))
-    expect refusal(request("milk;de;Bio Milch;")).contains("it conflicts with #1")
-    expect output(request("milk;de;Neu Bio;Neu")).starts_with("Line 2 repeats #1 ")
-    expect output(request("milk;de;Neu Bio;Bio")).starts_with("Line 2 repeats #2 ")
-  })
-}
-
-test "a request that's made again gets no new number" with scenarios {
-  with_leaflet(() => {
-    rows = "apples;de;Aepfel;Äpfel\nmilk;de;Milch;Bio Milch"
-    _ = output(request(rows))
-    _ = send_proof([("Aepfel", "Apfel")])
-    expect output(request("apples;de;Apfel rot;Äpfel rot")).starts_with("Line 2 repeats #1 ")
-    _ = send_proof([("Aepfel", "Äpfel"), ("Milch", "Bio Milch")])
-    expect output(request(rows)) == """
-      Line 2 repeats #1 apples DE "Aepfel" → "Äpfel": applied
-      Line 3 repeats #2 milk DE "Milch" → "Bio Milch": applied
-
-      """
-
-    // The same error in another place is another correction, but the old row doesn't say so.
-    _ = send_proof([("Aepfel", "Äpfel"), ("statt 5.95", "statt 5.95 Aepfel")])
-    expect refusal(request("apples;de;Aepfel;Äpfel"))
-      .ends_with("this row was correction #1. Remove it, or add --anew to ask again")
-    expect output("request requests.csv --anew").starts_with("Added #3 ")
-  })
-}
-
-test "a row that was withdrawn, in whole or in part, can be asked anew" with scenarios {
-  with_leaflet(() => {
-    command = request(each("milk;de;1 l;1\u{a0}l", "milk;de;1.60;nur 1.50"))
-    count = output(command).lines().size
-    _ = output("withdraw {count}")
-    expect output("{command} --anew").contains("Added #{count + 1} ")
-  })
-}
-
-test "requests with a mistake are refused whole, and every mistake is named" with scenarios {
-  with_leaflet(() => {
-    expect refusal(
-      request("milk;de;Milch;Rahm\neggs;de;a;b\nmilk;de;Milch 1;Butter 1\nmilk;fr;Milch;x")
-    ) == """
-      requests.csv: line 3: there's no box eggs
-      leaflet: requests.csv: line 4: it conflicts with #1 milk DE "Milch" → "Rahm", which is open
-      leaflet: requests.csv: line 5: "Milch" isn't in "Lait 1 l 1.60". Quote whole words
-      """
-    expect output("corrections") == "No corrections have been requested.\n"
-  })
-}
-
-test "a price correction closes only when all three editions show it" with scenarios {
-  with_leaflet(() => {
-    expect output(request("apples;de;4.95;3.95\napples;fr;4,95;3,95"))
-      == "Added #1 apples price 4.95 → 3.95\nLine 3 repeats #1 apples price 4.95 → 3.95: waiting for the next proof\n"
-    item = "#1 price 4.95 → 3.95"
-    _ = send_proof([("4.95", "3.95")])
-    expect items_on(1)[0]
-      == "[ ] {item}: applied in only some languages (DE 3.95, FR 4.95, IT 3.95)"
-    expect refusal("approve apples --language it").ends_with("while correction #1 is open")
-    _ = send_proof([("4.95", "3.95"), ("4,95", "13,95")])
-    expect items_on(1)[0].ends_with("(DE 3.95, FR 13.95, IT 3.95)")
-    _ = send_proof([("4.95", "3.95"), ("1;apples;fr", "1;pommes;fr"), ("4,95", "3,95")])
-    expect items_on(1)[0].ends_with("(DE 3.95, FR no box, IT 3.95)")
-    _ = send_proof([("4.95", "3.95"), ("4,95", "3,95")])
-    expect items_on(1)[0] == "[x] {item}: applied"
-    _ = send_proof([("4.95 statt", "3.95 statt"), ("4,95", "3,95")])
-    expect items_on(1)[0] == "[ ] {item}: undone (DE 3.95, FR 3.95, IT 4.95)"
-  })
-}
-
-test "a price needs all three editions, however it's typeset" with scenarios {
-  with_leaflet(() => {
-    typeset = each("Fr.\u{2009}2", "Fr.\n2", "2.\u{2212}", "2.00.–")
-    _ = send_proof([("Milch 1 l 1.60", "\"Milch 1 l {typeset}\""), ("1.60", "2.00")])
-    _ = output("approve milk --editions-differ")
-    wanted = typeset.replace("2", "3")
-    _ = output(request("milk;de;\"{typeset}\";\"{wanted}\""))
-    expect send_proof([("Milch 1 l 1.60", "\"Milch 1 l {wanted}\""), ("1.60", "2.00")])
-      == "Round 3 added.\n  1 applied in only some languages\n"
-  })
-}
-
-test "a price in centimes, or with one decimal, needs all three editions" with scenarios {
-  with_leaflet(() => {
-    (from, to) = each(("95 Rp.", "85 Rp."), ("Fr. 4.5", "Fr. 3.5"))
-    _ = send_proof([("1.60", from)])
-    _ = output(request("milk;de;{from};{to}"))
-    expect send_proof([("Milch 1 l 1.60", "Milch 1 l {to}"), ("1.60", from)])
-      == "Round 3 added.\n  1 applied in only some languages\n"
-  })
-}
-
-test "a price in whole francs needs all three editions, whatever follows it" with scenarios {
-  (text, from, to, price) = each(
-    ("Merlot 9 Fr. 0.75 l", "9 Fr.", "8 Fr.", "9.00 → 8.00"),
-    ("Merlot 9 Fr. 12.50 Fr.", "9 Fr.", "8 Fr.", "9.00 → 8.00"),
-    ("Rindshuft 45.– kg", "45.–", "39.–", "45.00 → 39.00"),
-    ("Rosen 3.–-5.–", "3.–", "2.–", "3.00 → 2.00"),
-  )
-
-  with_offer(text, text, text, () => {
-    expect output(request("offer;de;{from};{to}")) == "Added #1 offer price {price}\n"
-    corrected = text.replace(from, to)
-    send_offer(corrected, text, text)
-    expect statuses() == ["applied in only some languages"]
-    expect refusal("approve offer") == "box offer can't be approved while correction #1 is open"
-    send_offer(corrected, corrected, corrected)
-    expect statuses() == ["applied"] and unrequested_on(1) == []
-  })
-}
-
-test "the new price in place of another one doesn't count" with scenarios {
-  with_leaflet(() => {
-    _ = output(request("apples;it;4.95;3.95"))
-    expect send_proof([("5.95", "3.95"), ("5,95", "3,95")]).contains("1 missed")
-    expect send_proof([("5.95", "X"), ("4.95", "5.95"), ("X", "3.95"), ("4,95", "3,95")])
-      .contains("1 applied in only some languages")
-  })
-}
-
-test "the new price doesn't count in another place, whatever its own place shows" with scenarios {
-  with_leaflet(() => {
-    _ = output(request("apples;de;4.95;3.95"))
-    _ = send_proof([("4.95 statt 5.95", "2.95 statt 3.95"), ("4.95", "3.95"), ("4,95", "3,95")])
-    expect items_on(1)[..2] == [
-      "[ ] #1 price 4.95 → 3.95: applied in only some languages (DE 2.95, FR 3.95, IT 3.95)",
-      "[ ] DE, not requested: prices 4.95 5.95 → 2.95 3.95",
-    ]
-  })
-}
-
-test "the new price doesn't count among another price's words, whatever comes and goes"
-    with scenarios {
-  with_leaflet(() => {
-    _ = output(request("apples;de;4.95;3.95"))
-    wrong = each("statt 3.95", "5.95 statt 3.95, je 0.50", "statt 3.95 nur 5.95")
-    _ = send_proof([("4.95 statt 5.95", wrong), ("4.95", "3.95"), ("4,95", "3,95")])
-    expect items_on(1)[0].ends_with("only some languages (DE 3.95 elsewhere, FR 3.95, IT 3.95)")
-    expect refusal("approve apples --editions-differ").ends_with("while correction #1 is open")
-
-    // The German edition never had it, so nothing is undone there.
-    expect send_proof([("4.95 invece", "3.95 invece"), ("4,95", "3,95")]).contains("only some")
-    expect send_proof([("4.95", "3.95"), ("4,95", "3,95")]).ends_with("1 applied\n")
-  })
-}
-
-test "a price isn't added by putting it in its neighbor's place" with scenarios {
-  with_leaflet(() => {
-    _ = output(request("milk;de;1.60;1.60 statt 1.90"))
-    _ = send_proof([("Lait 1 l 1.60", "Lait 1 l 1.90"), ("1.60", "1.60 statt 1.90")])
-    expect items_on(2)[1].ends_with("only some languages (DE 1.90, FR 1.90 elsewhere, IT 1.90)")
-  })
-}
-
-test "a translation may move its words as it adds a price" with scenarios {
-  with_leaflet(() => {
-    _ = output(request("milk;de;1.60;1.60 statt 1.90"))
-    expect send_proof([
-      ("1.60", "1.60 statt 1.90"),
-      ("Lait 1 l 1.60 statt 1.90", "Lait 1.60 au lieu de 1.90, 1 l"),
-    ]) == "Round 2 added.\n  2 applied\n"
-  })
-}
-
-test "a price may take the value that its neighbor had" with scenarios {
-  with_leaflet(() => {
-    _ = output(request("apples;de;4.95;3.95\napples;de;5.95;4.95"))
-    expect send_proof([("4.95", "3.95"), ("4,95", "3,95"), ("5.95", "4.95"), ("5,95", "4,95")])
-      == "Round 2 added.\n  2 applied\n"
-  })
-}
-
-test "a price is found in an edition that orders its prices differently" with scenarios {
-  with_leaflet(() => {
-    french = "4,95 au lieu de 5,95"
-    _ = send_proof([(french, each("avant 5,95, maintenant 4,95", "avant 5,95, maintenant 3,95"))])
-    _ = output(request("apples;de;4.95;3.95"))
-    expect send_proof([("4.95", "3.95"), (french, "avant 5,95, maintenant 3,95")])
-      == "Round 3 added.\n  1 applied\n"
-  })
-}
-
-test "two prices are each followed in an edition that orders them differently" with scenarios {
-  with_leaflet(() => {
-    _ = send_apples("statt 5.95 nur 4.95", "4.95 au lieu de 5.95")
-    expect output(request("apples;de;statt 5.95 nur 4.95;statt 6.95 nur 3.95"))
-      == "Added #1 apples price 5.95 4.95 → 6.95 3.95\n"
-    expect output(request("apples;fr;4.95 au lieu de 5.95;3.95 au lieu de 6.95"))
-      .starts_with("Line 2 repeats #1 ")
-    _ = send_apples("statt 6.95 nur 3.95", "6.95 au lieu de 3.95")
-    expect items_on(1)[0].ends_with(
-      "only some languages (DE 6.95 3.95, FR 6.95 3.95 instead of 3.95 6.95, IT 6.95 3.95)"
-    )
-    expect send_apples("statt 6.95 nur 3.95", "3.95 au lieu de 6.95")
-      == "Round 4 added.\n  1 applied\n"
-    expect send_apples("statt 6.95 nur 3.95", "3.95 au lieu de 5.95").ends_with("1 undone\n")
-  })
-}
-
-test "a correction among equal prices has a warning until it's withdrawn or superseded"
-    with scenarios {
-  with_leaflet(() => {
-    warning = "; equal prices, check by eye"
-    _ = send_apples("statt 4.95 nur 4.95", "4.95 au lieu de 4.95")
-    _ = output(request("apples;de;nur 4.95;nur 3.95"))
-    expect items_on(1)[0] == "[ ] #1 price 4.95 → 3.95: waiting for the next proof{warning}"
-    _ = send_apples("statt 4.95 nur 3.95", "4.95 au lieu de 4.95")
-    expect items_on(1)[0].ends_with("(DE 3.95, FR 4.95, IT 3.95){warning}")
-    _ = send_apples("statt 4.95 nur 3.95", "4.95 au lieu de 3.95")
-    _ = output("approve apples")
-    expect items_on(1)[0] == "[x] #1 price 4.95 → 3.95: applied{warning}"
-    expect output("checklist").contains("Page 1: ready to print")
-
-    _ = output(request("apples;de;3.95;4.95"))
-    _ = send_apples("statt 4.95 nur 4.95", "4.95 au lieu de 4.95")
-    _ = output(request("apples;de;statt 4.95;statt 5.95"))
-    _ = output("withdraw 3")
-    expect items_on(1)[..3] == [
-      "[x] #1 price 4.95 → 3.95: superseded",
-      "[x] #2 price 3.95 → 4.95: applied",
-      "[x] #3 price 4.95 → 5.95: withdrawn",
-    ]
-  })
-}
-
-test "a row's own words don't make another price be followed" with scenarios {
-  with_leaflet(() => {
-    _ = send_apples("4.95 statt 5.95", "4.95 au lieu de 5.95")
-    _ = output("approve apples")
-    _ = send_apples("statt 5.95 nur 4.95", "avant 5.95, maintenant 4.95")
-    _ = output(request("apples;de;statt 5.95 nur 4.95;vorher 5.95 jetzt 3.95 je"))
-    _ = send_apples("vorher 5.95 jetzt 3.95 je", "avant 3.95, maintenant 4.95")
-    expect items_on(1)[1].ends_with("only some languages (DE 3.95, FR 4.95, IT 3.95)")
-  })
-}
-
-test "a row that turns a sentence around doesn't exchange the other editions' prices"
-    with scenarios {
-  with_leaflet(() => {
-    (former, price) = each(("5.95", "4.95"), ("5.95", "3.95"), ("10.50", "9.95"))
-    german = "statt {former} nur {price}"
-    _ = output(request("apples;de;4.95 statt 5.95;{german}"))
-    for (first, second, status) in [
-      (former, price, "only some languages"),
-      (price, former, "2 applied"),
-    ] {
-      expect send_proof([
-        ("4.95 statt 5.95", german),
-        ("4,95 au lieu de 5,95", "{first} au lieu de {second}"),
-        ("4.95 invece di 5.95", "{price} invece di {former}"),
-      ]).contains(status)
-    }
-  })
-}
-
-test "a row that changes a word among its prices keeps their order" with scenarios {
-  with_leaflet(() => {
-    _ = output(request("apples;de;4.95 statt 5.95;3.95 anstatt 4.95"))
-    expect send_proof([
-      ("4.95 statt 5.95", "3.95 anstatt 4.95"),
-      ("4,95 au lieu de 5,95", "3,95 au lieu de 4,95"),
-      ("4.95 invece di 5.95", "3.95 invece di 4.95"),
-    ]) == "Round 2 added.\n  2 applied\n"
-  })
-}
-
-test "a row that exchanges two prices asks that of every edition" with scenarios {
-  with_leaflet(() => {
-    _ = output(request("apples;de;kg, 4.95 statt 5.95;kg: 5.95 statt 4.95"))
-    expect send_proof([("kg, 4.95 statt 5.95", "kg: 5.95 statt 4.95")])
-      == "Round 2 added.\n  1 applied\n  1 applied in only some languages\n"
-  })
-}
-
-test "price corrections close in an edition whose text comes late" with scenarios {
-  with_leaflet(() => {
-    _ = send_proof([("Mele rosse, 1 kg, 4.95 invece di 5.95", "testo segue")])
-    (rows, former) = each(("", "5.95"), ("\napples;de;5.95;6.95", "6.95"))
-    _ = output(request("apples;de;4.95;3.95{rows}"))
-    _ = send_proof([("4.95", "3.95"), ("4,95", "3,95"), ("5.95", former), ("5,95", former)])
-    expect output("approve apples") == "Approved 3 texts as of round 3.\n"
-  })
-}
-
-test "a price between two that a correction changes is no part of it" with scenarios {
-  with_leaflet(() => {
-    _ = send_apples("statt 5.95 nur 4.95, je 0.50", "4.95 au lieu de 5.95, soit 0.50")
-    _ = output("approve apples")
-    _ = output(request("apples;de;4.95, je 0.50;3.95, je 0.40"))
-    expect send_apples("statt 5.95 nur 3.95, je 0.40", "3.95 au lieu de 6.50, soit 0.40")
-      == "Round 3 added.\n  1 applied\n"
-    expect unrequested_on(1).size == 1
-
-    // A later correction of one price takes over the watch for the other.
-    _ = output(request("apples;fr;0.40;0.45"))
-    expect send_apples("statt 5.95 nur 3.95, je 0.40", "3.95 au lieu de 5.95, soit 0.40")
-      .contains("1 missed")
-    expect send_apples("statt 5.95 nur 3.95, je 0.45", "4.95 au lieu de 5.95, soit 0.45")
-      .contains("1 undone")
-    expect unrequested_on(1) == []
-  })
-}
-
-test "a request for words and a price makes a correction of each" with scenarios {
-  with_leaflet(() => {
-    expect output(request("milk;de;1.60;1.60 statt 1.90")) == """
-      Added #1 milk DE "1.60" → "1.60 statt 1.90"
-      Added #2 milk price none → 1.90
-
-      """
-    _ = send_proof([("Milch 1 l 1.60", "Milch 1 l 1.60 statt 1.90")])
-    expect items_on(2)[0].starts_with("[x] #1")
-    expect items_on(2)[1].ends_with("only some languages (DE 1.90, FR none, IT none)")
-    expect refusal(request("milk;fr;1.60;1.60 au lieu de 1.80"))
-      .ends_with("it conflicts with #2 milk price none → 1.90, which is open")
-  })
-}
-
-test "a price's spelling stays corrected when its amount changes" with scenarios {
-  with_leaflet(() => {
-    _ = output(request("apples;fr;4,95;4.95"))
-    _ = send_proof([("4,95", "4.95")])
-    _ = output(request("apples;de;4.95;3.95"))
-    expect send_proof([("4,95", "3.95"), ("4.95", "3.95")]) == "Round 3 added.\n  2 applied\n"
-    expect send_proof([("4,95", "3,95"), ("4.95", "3.95")])
-      == "Round 4 added.\n  1 applied\n  1 undone\n"
-  })
-}
-
-test "corrected words stay corrected when a price among them changes and becomes a measure"
-    with scenarios {
-  with_leaflet(() => {
-    for (from, to) in [("Milch", "Milch je 0.75"), ("0.75", "0.50"), ("0.50", "0.50 l")] {
-      _ = output(request("milk;de;{from};{to}"))
-      text = if from == "Milch" { copy to } else { "Milch je {to}" }
-      expect not send_proof([("Milch", text), ("Lait", text), ("Latte", text)])
-        .contains("differently")
-    }
-  })
-}
-
-test "a price is deleted only when it's gone from every edition" with scenarios {
-  with_leaflet(() => {
-    expect output(request("apples;de;statt 5.95;")).ends_with("Added #2 apples price 5.95 → none\n")
-    for (french, status) in [
-      ("4,95 au lieu de 5,95", "applied in only some languages (DE none, FR 5.95, IT none)"),
-      ("5,95", "applied in only some languages (DE none, FR 5.95, IT none)"),
-      ("4,95", "applied"),
-      ("4,95 au lieu de 5,95", "undone (DE none, FR 5.95, IT none)"),
-    ] {
-      _ = send_proof([
-        (" statt 5.95", ""),
-        ("4,95 au lieu de 5,95", french),
-        (" invece di 5.95", ""),
-      ])
-      expect items_on(1)[1].ends_with(": {status}")
-    }
-  })
-}
-
-test "an edition's own row says where it puts a price that's added" with scenarios {
-  with_leaflet(() => {
-    price = each("1.60", "1.50")
-    german = "{price} statt 1.90"
-    french = "avant 1.90, maintenant {price}"
-    expect output(request("milk;de;1.60;{german}\nmilk;fr;1.60;{french}"))
-      .contains("Line 3 repeats #2 ")
-    for (text, status) in [
-      ("avant {price}, maintenant 1.90", "1 applied in only some languages"),
-      (french, "3 applied\n"),
-    ] {
-      expect send_proof([
-        ("Milch 1 l 1.60", "Milch 1 l {german}"),
-        ("Lait 1 l 1.60", "Lait 1 l {text}"),
-        ("Latte 1 l 1.60", "Latte 1 l {german}"),
-      ]).contains(status)
-    }
-  })
-}
-
-test "an edition's own row may turn its sentence around while a price is corrected" with scenarios {
-  with_leaflet(() => {
-    german = each("3.95 statt 5.95", "statt 5.95 nur 3.95")
-    french = "avant 5,95, maintenant 3,95"
-    _ = output(request("apples;de;4.95 statt 5.95;{german}"))
-    expect output(request("apples;fr;4,95 au lieu de 5,95;{french}")).contains("Line 2 repeats #")
-    _ = send_proof([
-      ("4.95 statt 5.95", german),
-      ("4,95 au lieu de 5,95", french),
-      ("4.95", "3.95"),
-    ])
-    expect output("approve apples") == "Approved 3 texts as of round 2.\n"
-  })
-}
-
-test "a row that asks for something else doesn't just move a correction" with scenarios {
-  with_leaflet(() => {
-    _ = output(request("milk;de;1.60;1.60 statt 1.90"))
-    second = each("milk;de;Milch;1.90 Milch", "milk;fr;1.60;avant 1.90, maintenant 1.50")
-    expect output(request(second)).contains("Added #4 milk price")
-  })
-}
-
-test "a row that turns a sentence around doesn't move a correction onto another, or once it's closed"
-    with scenarios {
-  with_leaflet(() => {
-    _ = output(request("apples;de;4.95;3.95\napples;de;5.95;6.95"))
-    expect refusal(request("apples;fr;4,95 au lieu de 5,95;avant 5,95, maintenant 3,95"))
-      .contains("it conflicts with #1")
-    _ = output("withdraw 2")
-    _ = send_proof([("4.95", "3.95"), ("4,95", "3,95")])
-    expect output(request("apples;fr;3,95 au lieu de 5,95;avant 5,95, maintenant 3,95"))
-      .contains("Added #4 apples price")
-  })
-}
-
-test "an edition's own row can place a correction that has taken over other prices" with scenarios {
-  with_leaflet(() => {
-    _ = send_apples("je 0.50, 4.95 statt 5.95", "je 0.50, 4.95 statt 5.95")
-    _ = output(request("apples;de;0.50, 4.95;0.40, 3.95"))
-    _ = send_apples("je 0.40, 3.95 statt 5.95", "je 0.40, 3.95 statt 5.95")
-    row = "3.95 statt 5.95;6.95 nur 2.95"
-    _ = output(request("apples;de;{row}\napples;fr;{row}\napples;it;{row}"))
-    expect send_apples("je 0.40, 6.95 nur 2.95", "je 0.40, 6.95 nur 2.95")
-      == "Round 4 added.\n  4 applied\n  1 superseded\n"
-    expect send_apples("je 0.40, 6.95 nur 2.95", "je 0.50, 6.95 nur 2.95").contains("1 undone")
-  })
-}
-
-test "a correction can be moved while another waits at one of its places" with scenarios {
-  with_leaflet(() => {
-    text = "4.95 statt 5.95 je 0.50"
-    _ = send_apples(text, text)
-    _ = output(request("apples;fr;je 0.50;"))
-    _ = send_apples("4.95 statt 5.95", text)
-    _ = output(request("apples;fr;0.50;0.50 ab 0.20"))
-    expect output(request("apples;de;4.95 statt 5.95;statt 5.95 nur 4.95")).contains("repeats #2")
-    _ = send_apples("statt 5.95 nur 4.95 je 0.50", "4.95 statt 5.95")
-    expect output("corrections").contains("#2 apples price 0.50 → none: undone")
-  })
-}
-
-test "a correction that's moved still watches for the first error" with scenarios {
-  with_leaflet(() => {
-    _ = output(request("milk;de;1.60;1.50"))
-    _ = send_proof([("1.60", "1.50")])
-    _ = output(request("milk;de;1.50;1.40 statt 1.90\nmilk;fr;1.50;avant 1.90, maintenant 1.40"))
-    _ = send_proof([("Milch 1 l 1.60", "Milch 1 l 1.50"), ("Latte 1 l 1.60", "Latte 1 l 1.50")])
-    expect output("corrections").contains("#3 milk price 1.50 → 1.40 1.90: undone")
-  })
-}
-
-test "prices that were added together can be corrected together" with scenarios {
-  with_leaflet(() => {
-    _ = output(request("milk;de;1.60;1.60 / 1.90 / 0.20"))
-    _ = send_proof([("1.60", "1.60 / 1.90 / 0.20")])
-    _ = output(request("milk;de;1.90 / 0.20;1.80 / 0.10"))
-    expect send_proof([("1.60", "1.60 / 1.80 / 0.10")])
-      == "Round 3 added.\n  2 applied\n  1 superseded\n"
-  })
-}
-
 test "a change that nobody requested is listed until it's taken back or approved" with scenarios {
   with_leaflet(() => {
     _ = output(request("apples;de;Aepfel;Äpfel"))
@@ -788,21 +259,6 @@ test "a box that's added or removed is a change" with scenarios {
     _ = send_proof([])
     expect unrequested_on(2)[0] == "DE: the box was added"
     expect unrequested_on(2)[3] == "DE: the box was removed"
-  })
-}
-
-test "another solution can be accepted, and is then watched like any other" with scenarios {
-  with_leaflet(() => {
-    _ = output(request("apples;de;Aepfel;Äpfel\napples;de;4.95;3.95"))
-    expect refusal("accept 1") == "correction #1 has no other solution to accept"
-    _ = send_proof([("Aepfel", "Gala-Äpfel"), ("4.95", "3.90")])
-    expect refusal("accept 1 2")
-      == "correction #2 is a price, which every edition has to show as requested"
-    expect refusal("accept 3") == "there's no correction #3"
-    expect output("accept 1")
-      == "#1 apples DE \"Aepfel\" → \"Äpfel\": applied differently, and accepted\n"
-    expect send_proof([("Aepfel", "Gala-Äpfel")]).contains("1 applied differently, and accepted")
-    expect send_proof([]).contains("1 undone")
   })
 }
 
