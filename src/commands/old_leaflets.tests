@@ -297,3 +297,40 @@ test "an old leaflet's corrections of whole francs close once every edition show
     expect statuses()[1] == "undone"
   })
 }
+
+// The last version with the file's first layout saved this after two rounds, the second of which is
+// below. #1 asked for "Äpfel" and was accepted, and #2 asks for 3.95 in place of a 4.95 that stood
+// first. #3 and #4 deleted the pears' 1 kg, which #5 had wanted before "Bio". #6 corrected the
+// cola's figures, such as its 20%, and #7 asks for 40%.
+const old_layout: [u8] = embed "samples/layout.leaflet"
+
+const old_offers = """
+  page;box;language;text
+  1;apples;de;Tafeläpfel statt 3.95
+  1;apples;fr;Pommes 3.95 au lieu de 5.95
+  1;apples;it;Mele 3.95 invece di 5.95
+  2;pears;de;Birnen
+  2;pears;fr;Poires Williams Bio rouges
+  2;pears;it;Pere
+  3;cola;de;Cola 30% 4 x 33 cl
+  3;cola;fr;Cola 30% 4 x 33 cl
+  3;cola;it;Cola 30% 4 x 33 cl
+  """
+
+test "an old leaflet keeps what was accepted, deleted and superseded, and where its prices stood"
+    with scenarios {
+  with_old_leaflet(old_layout, () => {
+    expect items_on(1)[1].ends_with("(DE 3.95 elsewhere, FR 3.95, IT 3.95)")
+    _ = output("withdraw 7")
+    write_file("proof.csv", old_offers)
+    _ = send_next([
+      ("statt", "nur"),
+      ("3.95 au lieu de 5.95", "au lieu de 3.95"),
+      ("Williams", "Williams 1 kg"),
+      ("it;Cola 30%", "it;Cola 20%"),
+    ])
+    expect statuses()[0] == "applied differently, and accepted"
+    expect items_on(1)[1].ends_with("FR 3.95 elsewhere, IT 3.95)")
+    expect statuses()[2..] == ["applied", "undone", "applied", "undone", "withdrawn"]
+  })
+}

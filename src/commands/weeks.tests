@@ -435,3 +435,75 @@ test "a week with whole francs, a relapse, an added word and boxes that come and
       """
   })
 }
+
+const german_part = """
+  Box,Text,Language,Page,Position,Designer
+  apples,"Aepfel, rot 4.95",DE,1,top left,A
+  milk,Milch 1.60,DE,2,,B
+  """
+
+const other_part = """
+  page\tbox\tlanguage\ttext
+  1\tapples\tfr\tPommes rouges 4.95
+  1\tapples\tit\tMele rosse 4.95
+  2\tmilk\tfr\tLait 1.60
+  2\tmilk\tit\tLatte 1.60
+  """
+
+const both_parts = """
+  page;box;language;text;position
+  1;apples;de;Aepfel, rot 4.95;top left
+  1;apples;fr;Pommes rouges 4.95;
+  1;apples;it;Mele rosse 4.95;
+  2;milk;de;Milch 1.60;
+  2;milk;fr;Lait 1.60;
+  2;milk;it;Latte 1.60;
+  """
+
+test "a week with a proof in two files, an accepted word and a box that moves" with scenarios {
+  with_machine(() => {
+    write_file("de.csv", german_part)
+    write_file("rest.csv", other_part)
+    write_file("proof.csv", both_parts)
+    expect output("proof de.csv rest.csv") == "Round 1 added.\n"
+    expect output("proof proof.csv")
+      == "This is the same proof as round 1, so no round was added.\n"
+    rows = "apples;de;Aepfel;Äpfel\napples;fr;4.95;3.95\nmilk;fr;Lait;Lait entier"
+    expect output(request(rows)) == """
+      Added #1 apples DE "Aepfel" → "Äpfel"
+      Added #2 apples price 4.95 → 3.95
+      Added #3 milk FR "Lait" → "Lait entier"
+
+      """
+    expect send_next([
+      ("Aepfel, rot 4.95", "Tafeläpfel, rot 3.95"),
+      ("1;apples;fr;Pommes rouges 4.95;", "3;apples;fr;Pommes rouges 4.95;bottom"),
+      ("1;apples;it;Mele rosse 4.95;\n", ""),
+    ])
+      == "Round 2 added.\n  1 missed\n  1 applied differently\n  1 applied in only some languages\n"
+    expect refusal("accept 1 2").starts_with("correction #2 is a price")
+    accepted = `#1 apples DE "Aepfel" → "Äpfel": applied differently, and accepted`
+    expect output("accept 1") == "{accepted}\n"
+    expect output("corrections") == """
+      {accepted}
+        round 1 requested, round 2 applied differently, round 2 applied differently, and accepted
+      #2 apples price 4.95 → 3.95: applied in only some languages
+        round 1 requested, round 2 applied in only some languages
+      #3 milk FR "Lait" → "Lait entier": missed
+        round 1 requested, round 2 missed
+
+      """
+    expect output("history apples") == """
+      apples DE
+        round 1, page 1, top left: "Aepfel, rot 4.95"
+        round 2, page 1, top left: "Tafeläpfel, rot 3.95"
+      apples FR
+        round 1, page 1: "Pommes rouges 4.95"
+        round 2, page 3, bottom: "Pommes rouges 4.95"
+      apples IT
+        round 1, page 1: "Mele rosse 4.95"
+        round 2: removed
+
+      """
+  })
+}
