@@ -7,6 +7,8 @@ import ./requests { Request }
 import ./tokens
 import ./tracking { Piece, Reading }
 
+part upgrade/old_corrections
+
 // A closed correction is still watched, and may open again. One that has ended is not, unless the
 // one that superseded it has been withdrawn.
 pub type Stage = open | closed | ended
@@ -150,17 +152,7 @@ pub fn Correction.judge(edit self, product: Product, round: Int) {
   if @status.stage is :ended { return }
   readings = @languages().map(language => @reading_in(product.edition(language)))
   status = status_for(readings)
-  @set_status(if @is_held_back(status, product) { :partial } else { status }, round)
-}
-
-pub fn Correction.treat_as_price(edit self, product: Product, round: Int) {
-  @hides_price = true
-  if @is_held_back(@status, product) { @set_status(:partial, round) }
-}
-
-// A hidden price has no place in the other editions, so they have to have all the same prices.
-fn Correction.is_held_back(self, status: Status, product: Product) -> Bool {
-  @hides_price and status.stage is :closed and product.editions_differ()
+  @set_status(if @is_old_price_pending(status, product) { :partial } else { status }, round)
 }
 
 pub fn Correction.withdraw(edit self, edit product: Product, round: Int) {
@@ -179,14 +171,6 @@ pub fn Correction.supersede(edit self, edit product: Product, round: Int) {
   require @status.stage is :closed or @status is :superseded
 
   for language in @languages() { product.edition(language).supersede(@number) }
-  @set_status(:superseded, round)
-}
-
-// An old correction of wording gives way to one of its figure. That can't watch for its errors, so
-// it goes on doing so itself.
-pub fn Correction.give_way(edit self, edit product: Product, round: Int) {
-  if @status.stage is not :closed { return }
-  product.edition(@request.language).only_watch_wording(@number)
   @set_status(:superseded, round)
 }
 

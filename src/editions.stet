@@ -4,7 +4,8 @@ import ./figures { Measure }
 import ./landmarks
 import ./tokens { Token }
 import ./tracking { Edit, Layer, Piece, Span, TrackedText }
-import ./upgrade
+
+part upgrade/old_editions
 
 pub table Language | label: Str {
   de               | "DE"
@@ -40,7 +41,7 @@ pub type Edition {
     @appearance == old @appearance and @versions == old @versions
   }
   claim every method except [take_proof, approve] { @approval == old @approval }
-  claim every method except [take_proof, reread] { show_the_same(old self, self) }
+  claim every method except [take_proof, upgrade_amounts] { show_the_same(old self, self) }
 
 fn no_figures() -> [TrackedText; 4] {
   var measures = [TrackedText(:wording, []); 4]
@@ -107,19 +108,6 @@ pub fn Edition.figure_parts(self, is_chosen: fn(Piece) -> Bool) -> Map<Size, Tok
   }
 
   parts
-}
-
-// The corrections that an earlier version of this program filed as wording, and that are about a
-// figure which this one is to change.
-pub fn Edition.old_wording_under(self, number: Int) -> List<Int> {
-  parts = @figure_parts(piece => piece.is_place_of(number) and piece.reading() != :requested)
-  @wording.spans()
-    .filter(span => {
-      not span.mark.has_figures and parts.any((position, token) => {
-        span.start <= position < span.end and not token.is_space()
-      })
-    })
-    .map(span => span.mark.number)
 }
 
 // An approval lasts exactly as long as the text stays the same, wherever the box is.
@@ -206,41 +194,6 @@ fn Edition.find_strays(edit self) {
   for at in 0..@measures.size {
     @measures[at].set_strays(landmarks.find_strays(@measures[at], self))
   }
-}
-
-// Recognizes the prices and the figures in a text that an earlier version of this program saved.
-pub fn Edition.reread(edit self, has_figures: Bool) {
-  @wording = @wording.with_pieces(upgrade.resplit(@wording))
-  is_misread = upgrade.is_misread(@wording)
-  if is_misread {
-    @prices = @prices.with_pieces(upgrade.reread_amounts(@prices, @wording))
-    if has_figures {
-      for edit tracked in @measures {
-        tracked = tracked.with_pieces(upgrade.reread_amounts(tracked, @wording))
-      }
-    }
-
-    @wording = @wording.with_pieces(upgrade.reread_wording(@wording))
-    @note_sites()
-  }
-
-  if is_misread or not has_figures {
-    @wording = @wording.with_pieces(upgrade.with_figures(@wording))
-  }
-
-  if has_figures { return }
-  agreed = upgrade.with_closed_corrections(@wording)
-  shown = @wording.text()
-  for edit tracked in @measures {
-    tracked.follow(tracked.layer.of(agreed))
-    tracked.settle()
-    tracked.follow(tracked.layer.of(shown))
-  }
-}
-
-pub fn Edition.recall(edit self, past: Edition, numbers: [Int]) {
-  @wording.recall(past.wording, numbers)
-  @prices.recall(past.prices, numbers)
 }
 
 // Approves the text as it stands, or the removal of a box that's gone.
@@ -335,7 +288,5 @@ pub fn Edition.hand_over(edit self, layer: Layer, number: Int, heir: Int, change
 }
 
 pub fn Edition.shift_wording_marks(edit self, spans: [Span]) { @wording.shift_marks(spans) }
-
-pub fn Edition.only_watch_wording(edit self, number: Int) { @wording.only_watch(number) }
 
 pub fn Edition.accept_wording(edit self, number: Int) { @wording.accept(number) }

@@ -8,8 +8,10 @@ import ./pairing
 import ./products { Product, Proof }
 import ./refusals { Refusal }
 import ./requests { Demand, Request }
+import ./tokens { Token }
 import ./tracking { Edit, Layer, TrackedText }
-import ./upgrade
+
+part upgrade/old_leaflets
 
 pub type Leaflet {
   pub readonly round: Size,  // The latest round, counting from 1.
@@ -93,39 +95,14 @@ pub Leaflet is Bytes { is_saved = true }
 pub fn Leaflet.new() -> Leaflet {
   claim result.is_recorded()
 
-  Leaflet { ..Leaflet.without_figures(), has_figures: true, has_whole_francs: true }
-}
-
-// This one files a change of figures as wording, as earlier versions of this program did.
-pub fn Leaflet.without_figures() -> Leaflet {
-  Leaflet { round: 0, products: Map(), corrections: [], filed: Map(), is_up_to_date: true }
-}
-
-// Has a leaflet that an earlier version of this program saved follow today's rules.
-pub fn Leaflet.bring_up_to_date(edit self) {
-  if not @has_whole_francs { @reread() }
-  @is_up_to_date = true
-  @has_figures = true
-  @has_whole_francs = true
-}
-
-fn Leaflet.reread(edit self) {
-  hiding_prices = @corrections
-    .filter(correction => {
-      edition = @products[correction.request.box].edition(correction.request.language)
-      upgrade.changes_price(edition.wording, correction.number)
-    })
-    .map(correction => correction.number)
-
-  by_box = @corrections.group_by(correction => correction.request.box)
-  for name, edit product in @products {
-    product.reread(@has_figures)
-    if not @is_up_to_date { product.recall(name, by_box.get(name) else [], @round) }
-  }
-
-  for number in hiding_prices {
-    edit correction = @corrections[number - 1]
-    correction.treat_as_price(@products[correction.request.box], @round)
+  Leaflet {
+    round: 0,
+    products: Map(),
+    corrections: [],
+    filed: Map(),
+    is_up_to_date: true,
+    has_figures: true,
+    has_whole_francs: true,
   }
 }
 
@@ -265,31 +242,44 @@ fn Leaflet.latest_proof(self) -> Proof {
 // A correction that a request became or repeats. A request has up to three.
 pub data Filing { number: Int, is_new: Bool }
 
+pub fn Leaflet.file_request(edit self, request: Request, anew: Bool = false) -> List<Filing> {
+  if @earlier_filings(request, anew) is some(filings) { return filings }
+  @file_demands(request, request.demands(@quoted_text(request)))
+}
+
 // Reviewers send their growing list again, so a row that's been filed is normally a repeat. But it
 // may by now match another place, and then either guess is harmful: to drop a new request, or to
 // change words that nobody meant. So the user has to say that it's asked `anew`.
-pub fn Leaflet.file_request(edit self, request: Request, anew: Bool = false) -> List<Filing> {
+fn Leaflet.earlier_filings(self, request: Request, anew: Bool) -> List<Filing>? {
   edition = @product(request.box).edition(request.language)
-  if @filed.get(request) is some(numbers) {
-    is_open = numbers.any(number => @corrections[number - 1].is_open())
-    is_revived = anew and numbers.any(number => @corrections[number - 1].status is :withdrawn)
-    if (is_open and not is_revived) or not request.finds_error_in(edition.wording.text()) {
-      return numbers.map(number => Filing { number, is_new: false })
-    }
+  numbers = try @filed.get(request)
+  is_open = numbers.any(number => @corrections[number - 1].is_open())
+  is_revived = anew and numbers.any(number => @corrections[number - 1].status is :withdrawn)
+  if (is_open and not is_revived) or not request.finds_error_in(edition.wording.text()) {
+    return numbers.map(number => Filing { number, is_new: false })
+  }
 
-    if not anew {
-      fail Refusal {
-        message: "this row was correction #{numbers[0]}. Remove it, or add --anew to ask again",
-      }
+  if not anew {
+    fail Refusal {
+      message: "this row was correction #{numbers[0]}. Remove it, or add --anew to ask again",
     }
   }
 
+  none
+}
+
+fn Leaflet.quoted_text(self, request: Request) -> List<Token> {
+  edition = @product(request.box).edition(request.language)
   if edition.appearance is none {
     fail Refusal { message: "box {request.box} isn't in the {request.language.label} edition" }
   }
 
+  edition.wording.text()
+}
+
+fn Leaflet.file_demands(edit self, request: Request, demands: [Demand]) -> List<Filing> {
   var filings = List<Filing>()
-  for demand in request.demands(edition.wording.text(), @has_figures) {
+  for demand in demands {
     filings.push(@file_demand(request, @with_shared_spaces(request, demand)))
   }
 
@@ -353,12 +343,7 @@ fn Leaflet.file_demand(edit self, request: Request, demand: Demand) -> Filing {
     }
   }
 
-  for language in Language.all {
-    for number in @products[request.box].edition(language).old_wording_under(correction.number) {
-      @corrections[number - 1].give_way(edit @products[request.box], @round)
-    }
-  }
-
+  @supersede_old_wording(request.box, correction.number)
   @corrections.push(correction)
   Filing { number: correction.number, is_new: true }
 }

@@ -204,7 +204,7 @@ fn decode(saved: [u8]) -> Leaflet {
   if saved.be32(end) is some(checksum) and checksum == crc.crc32(0, saved[..end]) {
     var decoded = bytes.try_decode<Leaflet>(saved[..end])
     if edit decoded is some(leaflet) {
-      leaflet.bring_up_to_date()
+      leaflet.upgrade_if_old()
       return leaflet
     }
   }

@@ -1,8 +1,6 @@
 // A product box, with its three language editions.
-import ./corrections { Correction }
 import ./editions { Appearance, Edition, Language }
 import ./tokens
-import ./upgrade
 
 // One round's boxes, by their name and language.
 pub type Proof = Map<(Text, Language), Appearance>
@@ -81,18 +79,6 @@ pub fn Product.activate_relapses(edit self) -> List<Int> {
   @fr.activate(numbers)
   @it.activate(numbers)
   numbers
-}
-
-pub fn Product.reread(edit self, has_figures: Bool) {
-  for language in Language.all { @edition(language).reread(has_figures) }
-}
-
-// Finds out what its corrections have superseded, which the first version didn't save.
-pub fn Product.recall(edit self, name: Str, corrections: [Correction], rounds: Size) {
-  if not corrections.any(correction => correction.status is :superseded) { return }
-  past = upgrade.replay(name, self, corrections, rounds) else return
-  numbers = corrections.map(correction => correction.number)
-  for language in Language.all { @edition(language).recall(past.edition(language), numbers) }
 }
 
 // Editions differ if one lacks the box or has other prices, whether or not anyone asked for that.

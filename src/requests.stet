@@ -19,15 +19,19 @@ pub data Request { box: Text, language: Language, quote: Text, replacement: Text
 pub data Demand { kind: Kind, changes: List<(Layer, Edit)> }
 
 // A request may change the wording, the prices and the figures, which come in this order.
-pub fn Request.demands(self, text: [Token], has_figures: Bool = true) -> List<Demand> {
+pub fn Request.demands(self, text: [Token]) -> List<Demand> {
+  (corrected, end) = @applied_to(text)
+  @demands_for(text, corrected, end)
+}
+
+// Returns the corrected text, and where the quote ends in `text`.
+pub fn Request.applied_to(self, text: [Token]) -> (List<Token>, Size) {
   (start, end) = @place_in(text)
-  corrected = tokens.split(tokens.join(text[..start]) + @replacement + tokens.join(text[end..]))
-  if has_figures { return @demands_for(text, corrected, end) }
-  @demands_for(tokens.without_figures(text), tokens.without_figures(corrected), end)
+  (tokens.split(tokens.join(text[..start]) + @replacement + tokens.join(text[end..])), end)
 }
 
 // The quote ends at `end`.
-fn Request.demands_for(self, text: [Token], corrected: [Token], end: Size) -> List<Demand> {
+pub fn Request.demands_for(self, text: [Token], corrected: [Token], end: Size) -> List<Demand> {
   prices = amounts_difference(tokens.prices, text, corrected, end)
   values = if figure_layers().all(layer => layer.of(text) == layer.of(corrected)) {
     none

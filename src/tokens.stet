@@ -49,10 +49,7 @@ pub fn split(text: Str) -> List<Token> {
   with_figures(with_prices(texts))
 }
 
-// Recognizes the prices among tokens anew, but no figures.
-pub fn reread(tokens: [Token]) -> List<Token> { with_prices(tokens.map(token => token.text)) }
-
-fn with_prices(texts: [Text]) -> List<Token> {
+pub fn with_prices(texts: [Text]) -> List<Token> {
   List.filled_by(texts.size, at => Token { text: texts[at], price: price_at(texts, at) })
 }
 
@@ -68,10 +65,6 @@ pub fn with_figures(take text: List<Token>) -> List<Token> {
   }
 
   text
-}
-
-pub fn without_figures(text: [Token]) -> List<Token> {
-  text.map(token => Token { ..token, figure: none })
 }
 
 // Returns the figure that begins here, and where its unit is.

@@ -9,6 +9,9 @@ import ./alignment { Pattern, Readings, Role }
 import ./figures { Measure }
 import ./remains
 import ./tokens { Comparison, Token }
+import ./upgrade/rereading
+
+part upgrade/old_tracking
 
 // A box's wording and its prices are tracked apart, since only the prices are the same in all
 // languages, and either may be corrected without disturbing the other. Each kind of figure is a
@@ -127,10 +130,6 @@ pub TrackedText is Bytes
 
 pub fn TrackedText.new(layer: Layer, text: [Token]) -> TrackedText {
   TrackedText { layer, pieces: [unmarked(text)] }
-}
-
-pub fn TrackedText.with_pieces(take self, take pieces: List<Piece>) -> TrackedText {
-  TrackedText { ..self, pieces }
 }
 
 fn unmarked(text: [Token]) -> Piece { Piece { shown: text, expected: text } }
@@ -385,7 +384,7 @@ pub fn TrackedText.settle(edit self) {
 
 // What it shows, in the terms of its mark.
 fn Piece.as_read(self) -> List<Token> {
-  if @mark?.has_figures == false { tokens.without_figures(@shown) } else { @shown }
+  if @mark?.has_figures == false { rereading.as_before_figures(@shown) } else { @shown }
 }
 
 // Any piece may lose the amounts in `deleted`, and one that comes back isn't left over from a mark.
@@ -556,15 +555,6 @@ pub fn TrackedText.has_deleted_since(self, version: Size) -> Bool {
   }))
 }
 
-// Makes lookouts of a closed correction's marks.
-pub fn TrackedText.only_watch(edit self, number: Int) {
-  for edit piece in @pieces {
-    if not piece.belongs_to(number) { continue }
-    if piece.is_excused() { piece.expected = piece.as_read() }
-    piece.mark = piece.resumed().mark
-  }
-}
-
 // Gives a correction's places back to the marks that it superseded, as lookouts. Whatever was
 // changed there now counts as not requested.
 pub fn TrackedText.withdraw(edit self, number: Int) {
@@ -580,39 +570,6 @@ pub fn TrackedText.withdraw(edit self, number: Int) {
   }
 
   @narrow_lookouts()
-}
-
-// Learns what its marks have superseded from a text that has the same active ones. Correction n
-// there is `numbers[n - 1]` here.
-pub fn TrackedText.recall(edit self, past: TrackedText, numbers: [Int]) {
-  @replaced = past.replaced
-  for edit pieces in @replaced {
-    for edit piece in pieces {
-      if edit piece.mark is some(mark) {
-        mark = Mark { ..mark.without_figures(), number: numbers[mark.number - 1] }
-      }
-    }
-  }
-
-  spans = past.spans().filter(span => span.mark.duty is :active)
-  for index, edit piece in @pieces {
-    if edit piece.mark is some(mark) { mark.earlier = spans[index / 2].mark.earlier }
-  }
-}
-
-fn Mark.without_figures(self) -> Mark {
-  Mark { ..@with_readings(tokens.without_figures), has_figures: false }
-}
-
-pub fn Mark.with_readings(self, reread: fn([Token]) -> List<Token>) -> Mark {
-  Mark {
-    ..self,
-    wanted: reread(@wanted),
-    in_full: @in_full.map(words => reread(words)),
-    accepted: @accepted.map(words => reread(words)),
-    original: reread(@original),
-    other_errors: @other_errors.map(words => reread(words)),
-  }
 }
 
 // It had been applied, since only a closed correction is superseded.

@@ -1,17 +1,20 @@
-// Works out what a leaflet from an earlier version of this program lacks.
+// Recognizes the prices and the figures in a leaflet that an earlier version of this program saved.
 //
 // Its tokens were saved with the prices that were recognized then. Those took in the 500 of
 // "5 Fr. 500 g" but not "45.– kg". Before there were figures, they took in "Do–Fr 8" too, and in
 // the first version "0.75 Liter" but not "95 Rp.". Only a range such as "3.–-5.–" was split
 // otherwise.
-import ./alignment { Pattern }
-import ./corrections { Correction, Kind }
-import ./editions { Appearance, Language }
-import ./leaflets { Leaflet }
-import ./products { Product, Proof }
-import ./requests { Request }
-import ./tokens { Token }
-import ./tracking { Layer, Piece, TrackedText }
+import ../alignment { Pattern }
+import ../tokens { Token }
+import ../tracking { Layer, Mark, Piece, TrackedText }
+
+// Returns a text as the versions without figures read it.
+pub fn as_before_figures(text: [Token]) -> List<Token> {
+  text.map(token => Token { ..token, figure: none })
+}
+
+// Recognizes the prices among tokens anew, but no figures.
+fn with_new_prices(text: [Token]) -> List<Token> { tokens.with_prices(tokens.texts_in(text)) }
 
 // Splits a text and its marks as they would be now, but recognizes nothing anew.
 pub fn resplit(wording: TrackedText) -> List<Piece> {
@@ -20,12 +23,28 @@ pub fn resplit(wording: TrackedText) -> List<Piece> {
   var pieces = List.filled_by(shown.size, at => Piece { shown: shown[at], expected: expected[at] })
   text = wording.text()
   for index, span in wording.spans() {
-    pieces[2 * index + 1].mark = span.mark.with_readings(reading => {
+    pieces[2 * index + 1].mark = with_readings(span.mark, reading => {
       resplit_parts([text[..span.start], reading, text[span.end..]])[1]
     })
   }
 
   pieces
+}
+
+fn with_readings(mark: Mark, reread: fn([Token]) -> List<Token>) -> Mark {
+  Mark {
+    ..mark,
+    wanted: reread(mark.wanted),
+    in_full: mark.in_full.map(words => reread(words)),
+    accepted: mark.accepted.map(words => reread(words)),
+    original: reread(mark.original),
+    other_errors: mark.other_errors.map(words => reread(words)),
+  }
+}
+
+// Returns a mark as the versions without figures would have made it.
+pub fn mark_before_figures(mark: Mark) -> Mark {
+  Mark { ..with_readings(mark, as_before_figures), has_figures: false }
 }
 
 // Every other part is a mark's, and takes the whole of any token that it has some of.
@@ -67,9 +86,9 @@ pub fn is_misread(wording: TrackedText) -> Bool {
     or (has_other_prices(wording.expected()) and has_other_prices(wording.agreed()))
 }
 
-fn has_other_prices(text: [Token]) -> Bool { tokens.reread(text) != tokens.without_figures(text) }
+fn has_other_prices(text: [Token]) -> Bool { with_new_prices(text) != as_before_figures(text) }
 
-fn recognized(text: [Token]) -> List<Token> { tokens.with_figures(tokens.reread(text)) }
+fn recognized(text: [Token]) -> List<Token> { tokens.with_figures(with_new_prices(text)) }
 
 // Returns a list's pieces with the amounts that are recognized now, in the wording as it was saved.
 pub fn reread_amounts(amounts: TrackedText, wording: TrackedText) -> List<Piece> {
@@ -108,7 +127,7 @@ fn reread_list(layer: Layer, listed: [Token], text: [Token]) -> List<Token>? {
 // Marks stay as they are, so one that changed "95 Rp." still tells that from "85 Rp.".
 pub fn reread_wording(wording: TrackedText) -> List<Piece> {
   pieces = wording.pieces
-  (shown, expected) = (tokens.reread(wording.text()), tokens.reread(wording.expected()))
+  (shown, expected) = (with_new_prices(wording.text()), with_new_prices(wording.expected()))
   shown_parts = alignment.cut_in_place(shown, pieces.map(piece => piece.shown.size))
   expected_parts = alignment.cut_in_place(expected, pieces.map(piece => piece.as_expected().size))
   List.filled_by(pieces.size, at => Piece {
@@ -191,64 +210,9 @@ pub fn changes_price(wording: TrackedText, number: Int) -> Bool {
 fn overlooked(saved: [Token]) -> List<Text> {
   text = resplit_parts([saved])[0]
   var amounts = List<Text>()
-  for at, token in tokens.reread(text) {
+  for at, token in with_new_prices(text) {
     if text[at].price is none and token.price is some(amount) { amounts.push(amount) }
   }
 
   amounts
-}
-
-// Goes through one box's rounds and corrections again, since the first version didn't keep what a
-// correction had superseded. The result numbers them from 1. Returns none if they go another way.
-pub fn replay(name: Str, product: Product, corrections: [Correction], rounds: Size) -> Product? {
-  var past = Leaflet.without_figures()
-  for round in 1..=rounds {
-    replay_round(edit past, proof_in(name, product, round), corrections, round) catch _ {
-      return none
-    }
-  }
-
-  replayed = try past.products.get(name)
-  if past.corrections.map(outline) != corrections.map(outline) { return none }
-  numbers = corrections.map(correction => correction.number)
-  is_alike = Language.all.all(language => [Layer.wording, :prices].all(layer => {
-    ours = product.edition(language).tracked(layer).spans()
-    theirs =
-      replayed.edition(language).tracked(layer).spans().filter(span => span.mark.duty is :active)
-    ours.map(span => span.mark.number) == theirs.map(span => numbers[span.mark.number - 1])
-  }))
-
-  if is_alike { replayed } else { none }
-}
-
-fn outline(correction: Correction) -> (Request, Kind, Bool) {
-  (correction.request, correction.kind, correction.status is :superseded)
-}
-
-fn replay_round(edit past: Leaflet, proof: Proof, corrections: [Correction], round: Int) {
-  _ = past.add_round(proof)
-  for at, correction in corrections {
-    for step in correction.history.filter(step => step.round == round) {
-      match step.status {
-        // A row's second correction comes with its first.
-        :pending if past.corrections.size <= at =>
-          _ = past.file_request(correction.request, anew: true)
-        :accepted if past.correction(at + 1).is_open() => past.accept(at + 1)
-        :withdrawn => past.withdraw(at + 1)
-        else => {}
-      }
-    }
-  }
-}
-
-fn proof_in(name: Str, product: Product, round: Int) -> Proof {
-  var proof = Proof()
-  for language in Language.all {
-    // A round needs a box in each language, and no real one is without a name.
-    proof[("", language)] = Appearance { text: "", page: 1 }
-    version = product.edition(language).versions.last_where(version => version.round <= round)
-    if version?.appearance is some(shown) { proof[(name, language)] = shown }
-  }
-
-  proof
 }
