@@ -18,9 +18,7 @@ pub type Leaflet {
   pub readonly products: Map<Text, Product>,
   pub readonly corrections: List<Correction>,
   filed: Map<Request, List<Int>>,  // The corrections that each reviewer's row stands for.
-  is_up_to_date: Bool = false,     // The first version of this program didn't save this.
-  has_figures: Bool = false,       // Nor did the second save this.
-  has_whole_francs: Bool = false,  // Nor did those that took "45.– kg" for wording save this.
+  saved_by: Release,               // It's only an earlier one until `upgrade_if_old` has run.
 }
   // No two corrections have the same number, and none is ever lost or renumbered.
   claim every at, correction in @corrections { correction.number == at + 1 }
@@ -90,20 +88,16 @@ spec fn closes_nothing(before: [Correction], after: [Correction]) -> Bool {
   }
 }
 
-pub Leaflet is Bytes { is_saved = true }
+pub Leaflet is Bytes {
+  is_saved = true
+  version = 2
+  fn upgrade(take old: LeafletV1) -> Leaflet { old.upgraded() }
+}
 
 pub fn Leaflet.new() -> Leaflet {
   claim result.is_recorded()
 
-  Leaflet {
-    round: 0,
-    products: Map(),
-    corrections: [],
-    filed: Map(),
-    is_up_to_date: true,
-    has_figures: true,
-    has_whole_francs: true,
-  }
+  Leaflet { round: 0, products: Map(), corrections: [], filed: Map(), saved_by: :current }
 }
 
 pub fn Leaflet.product(self, name: Str) -> read Product {

@@ -5,11 +5,48 @@ part of leaflets
 import ./replay
 import ./rereading { as_before_figures }
 
+// The versions of this program, by what they didn't recognize yet.
+table Release         | has_figures: Bool | keeps_superseded: Bool {
+  before_centimes     | false             | false  // It took "95 Rp." for wording.
+  before_figures      | false             | true   // It took "1 kg" for wording.
+  before_whole_francs | true              | true   // It took "45.– kg" for wording.
+  current             | true              | true
+}
+
+// The first layout, to which each release added a flag.
+type LeafletV1 {
+  round: Size,
+  products: Map<Text, Product>,
+  corrections: List<Correction>,
+  filed: Map<Request, List<Int>>,
+  has_centimes: Bool = false,
+  has_figures: Bool = false,
+  has_whole_francs: Bool = false,
+}
+  claim every at, correction in @corrections { correction.number == at + 1 }
+
+pub LeafletV1 is Bytes { has_centimes as "is_up_to_date" }
+
+fn LeafletV1.upgraded(take self) -> Leaflet {
+  saved_by: Release = match (@has_centimes, @has_figures, @has_whole_francs) {
+    (_, _, true) => :current
+    (_, true, false) => :before_whole_francs
+    (true, false, false) => :before_figures
+    (false, false, false) => :before_centimes
+  }
+
+  Leaflet {
+    round: @round,
+    products: take @products,
+    corrections: take @corrections,
+    filed: take @filed,
+    saved_by,
+  }
+}
+
 pub fn Leaflet.upgrade_if_old(edit self) {
-  if not @has_whole_francs { @upgrade_boxes() }
-  @is_up_to_date = true
-  @has_figures = true
-  @has_whole_francs = true
+  if @saved_by is not :current { @upgrade_boxes() }
+  @saved_by = :current
 }
 
 fn Leaflet.upgrade_boxes(edit self) {
@@ -22,8 +59,8 @@ fn Leaflet.upgrade_boxes(edit self) {
 
   by_box = @corrections.group_by(correction => correction.request.box)
   for name, edit product in @products {
-    upgrade_amounts(edit product, @has_figures)
-    if not @is_up_to_date {
+    upgrade_amounts(edit product, @saved_by.has_figures)
+    if not @saved_by.keeps_superseded {
       upgrade_superseded(edit product, name, by_box.get(name) else [], @round)
     }
   }
