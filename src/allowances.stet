@@ -4,8 +4,9 @@
 // their list of amounts, which doesn't say where in the text an amount is to stand.
 import ./alignment { Pattern }
 import ./editions { Edition }
+import ./pieces { Piece }
 import ./tokens { Token }
-import ./tracking { Layer, Piece, TrackedText }
+import ./tracking { TrackedText }
 
 pub type Direction = comes | goes
 

@@ -3,8 +3,9 @@ import ./allowances
 import ./editions { Edition }
 import ./figures
 import ./hunks { Hunk }
+import ./pieces { Piece }
 import ./tokens { Token }
-import ./tracking { Piece, TrackedText }
+import ./tracking { TrackedText }
 
 pub type Change =
   | added

@@ -1,11 +1,11 @@
 // A numbered correction, and the rule that decides its status.
 import bytes { Bytes }
 import ./editions { Edition, Language }
+import ./pieces { Piece, Reading, places_among, reading_of }
 import ./products { Product }
 import ./refusals { Refusal }
 import ./requests { Request }
 import ./tokens
-import ./tracking { Piece, Reading }
 
 part upgrade/old_corrections
 
@@ -203,7 +203,7 @@ pub fn Correction.places_in(self, edition: Edition) -> List<Piece>? {
   match @kind {
     :wording => edition.wording.pieces_of(@number)
     :price(_, _) => edition.prices.pieces_of(@number)
-    :figure(_, _) => tracking.places_among(edition.figure_pieces(), @number)
+    :figure(_, _) => places_among(edition.figure_pieces(), @number)
   }
 }
 
@@ -211,7 +211,7 @@ fn Correction.reading_in(self, edition: Edition) -> Reading? {
   claim if result == :requested { is_shown(self, edition) }
 
   places = try @places_in(edition)
-  reading = tracking.reading_of(places)
+  reading = reading_of(places)
 
   // Whatever its marks ask for, a correction of amounts is only made by those that it prints.
   if reading is :requested

@@ -1,6 +1,6 @@
 import ./editions { Appearance }
+import ./edits { Edit }
 import ./tokens { Comparison }
-import ./tracking { Edit }
 
 // Judges the correction 4.95 → 3.95 in a box whose marks ask for `marked`.
 fn status_after(shown: Str, marked: Str, comparison: Comparison) -> Status {

@@ -2,8 +2,10 @@
 //
 // Each deleted word takes a space with it, and two neighbors may have taken the one between them.
 // All of the deletions in that run of words then take theirs from the same side.
+import ./edits { Edit, Span }
+import ./marks { Mark }
 import ./tokens { Token }
-import ./tracking { Edit, Mark, Span, TrackedText }
+import ./tracking { TrackedText }
 
 // The new deletion, and the earlier ones at their new places.
 pub data Sharing { change: Edit, moved: List<Span> }

@@ -1,7 +1,7 @@
 // Finds the stretch in which a text differs from its corrected form.
+import ./edits { Edit }
 import ./figures
 import ./tokens { Comparison, Token, as_typed }
-import ./tracking { Edit }
 
 // The quote ends at `end`. A figure is inside the edit or outside it as a whole.
 pub fn wording_difference(

@@ -1,9 +1,12 @@
 // One product box in one language, as the rounds have shown it.
 import bytes { Bytes }
+import ./edits { Edit, Span }
 import ./figures { Measure }
 import ./landmarks
+import ./layers
+import ./pieces { Piece }
 import ./tokens { Token }
-import ./tracking { Edit, Layer, Piece, Span, TrackedText }
+import ./tracking { TrackedText }
 
 part upgrade/old_editions
 
@@ -225,7 +228,7 @@ fn Edition.settle(edit self) {
   for edit tracked in @measures { tracked.settle() }
 }
 
-pub fn Edition.tracked(self, layer: Layer) -> read TrackedText {
+pub fn Edition.tracked(self, layer: layers.Layer) -> read TrackedText {
   match layer {
     :wording => @wording
     :prices => @prices
@@ -233,7 +236,7 @@ pub fn Edition.tracked(self, layer: Layer) -> read TrackedText {
   }
 }
 
-pub fn Edition.add_mark(edit self, layer: Layer, number: Int, change: Edit) {
+pub fn Edition.add_mark(edit self, layer: layers.Layer, number: Int, change: Edit) {
   match layer {
     :wording => @wording.add_mark(number, change, @deleted_amounts())
     :prices => @prices.add_mark(number, change)
@@ -268,7 +271,7 @@ pub fn Edition.activate(edit self, numbers: [Int]) {
 }
 
 // Follows a correction of amounts at these edits' places from now on.
-pub fn Edition.move_marks(edit self, layer: Layer, number: Int, parts: [Edit]) {
+pub fn Edition.move_marks(edit self, layer: layers.Layer, number: Int, parts: [Edit]) {
   match layer {
     :wording => panic("only amounts are placed by another edition's row")
     :prices => @prices.move_marks(number, parts)
@@ -279,7 +282,7 @@ pub fn Edition.move_marks(edit self, layer: Layer, number: Int, parts: [Edit]) {
 }
 
 // Only a correction of amounts has several places, of which a later one may take just some.
-pub fn Edition.hand_over(edit self, layer: Layer, number: Int, heir: Int, changes: [Edit]) {
+pub fn Edition.hand_over(edit self, layer: layers.Layer, number: Int, heir: Int, changes: [Edit]) {
   match layer {
     :wording => {}
     :prices => @prices.hand_over(number, heir, changes)

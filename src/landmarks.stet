@@ -5,8 +5,12 @@
 // The figures of one kind are checked in just the same way, but no price or figure is a word to
 // them.
 import ./editions { Edition, Version }
+import ./edits { Span }
+import ./layers
+import ./marks { Site }
+import ./pieces { Piece }
 import ./tokens { Token }
-import ./tracking { Layer, Piece, Site, Span, TrackedText }
+import ./tracking { TrackedText }
 
 // The number of prices before each word, in the text's order. It's none for a word that's in
 // several places.
@@ -115,7 +119,7 @@ fn Place.leeway(self, at: Int) -> Int {
     .sum(span => max(span.mark.wanted.size, span.mark.original.size))
 }
 
-fn layout_in(version: Version, layer: Layer, corrected: [Token]) -> Layout {
+fn layout_in(version: Version, layer: layers.Layer, corrected: [Token]) -> Layout {
   text = tokens.split(version.appearance?.text else panic("a site is in a text that was shown"))
   var layout = layout_of([Piece { shown: text, expected: text }], layer)
   for token in text {
@@ -129,7 +133,7 @@ fn layout_in(version: Version, layer: Layer, corrected: [Token]) -> Layout {
 
 // A word that's replaced on request still marks its place. If prices are among the words of such a
 // request, any of them may have moved.
-fn layout_of(pieces: [Piece], layer: Layer) -> Layout {
+fn layout_of(pieces: [Piece], layer: layers.Layer) -> Layout {
   var layout = Layout {}
   for piece in pieces {
     mark = piece.active_mark() else {
@@ -150,7 +154,7 @@ fn layout_of(pieces: [Piece], layer: Layer) -> Layout {
   layout
 }
 
-fn Layout.add(edit self, token: Token, layer: Layer) {
+fn Layout.add(edit self, token: Token, layer: layers.Layer) {
   if layer.has_amount(token) {
     @price_count += 1
   } else if is_word_to(layer, token) {
@@ -163,6 +167,6 @@ fn Layout.add_word(edit self, word: Str, is_placed: Bool) {
   @positions[word] = if is_unique { @price_count } else { none }
 }
 
-fn is_word_to(layer: Layer, token: Token) -> Bool {
+fn is_word_to(layer: layers.Layer, token: Token) -> Bool {
   token.is_word() and token.price is none and (layer is :prices or token.figure is none)
 }

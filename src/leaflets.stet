@@ -4,12 +4,14 @@ import ./corrections { Correction }
 import ./deletions
 import ./display { title }
 import ./editions { Appearance, Edition, Language, Page }
+import ./edits { Edit }
+import ./layers
 import ./pairing
 import ./products { Product, Proof }
 import ./refusals { Refusal }
 import ./requests { Demand, Request }
 import ./tokens { Token }
-import ./tracking { Edit, Layer, TrackedText }
+import ./tracking { TrackedText }
 
 part upgrade/old_leaflets
 
@@ -307,7 +309,7 @@ fn Leaflet.file_demand(edit self, request: Request, demand: Demand) -> Filing {
 
   has_equal_amounts = demand.meets_equal_amounts(product, request.language)
   correction = Correction(@corrections.size + 1, request, demand.kind, @round, has_equal_amounts)
-  var changes = List<(Language, Layer, List<Edit>)>(), superseded = Set<Int>()
+  var changes = List<(Language, layers.Layer, List<Edit>)>(), superseded = Set<Int>()
   for language in correction.languages() {
     for (layer, change) in demand.changes {
       tracked = product.edition(language).tracked(layer)
@@ -347,7 +349,7 @@ fn edits_in(
   product: Product,
   language: Language,
   quoted: Language,
-  layer: Layer,
+  layer: layers.Layer,
   change: Edit,
 ) -> List<Edit> {
   if layer is :wording { return [change] }

@@ -4,8 +4,9 @@
 // may be another edition's, so nothing in this one's wording says so.
 import ./allowances { Allowance }
 import ./hunks
+import ./marks { Mark }
+import ./pieces { Piece }
 import ./tokens { Comparison, Token }
-import ./tracking { Mark, Piece }
 
 // Returns the mark of `pieces[at]` for a next version that's cut into `parts`. It wants just what
 // its part shows, if that's all that the deletions leave of its words.

@@ -131,6 +131,8 @@ pub fn has_amounts(listed: [Token], amounts: [Text]) -> Bool {
   })
 }
 
+pub fn count_of(amount: Token, listed: [Token]) -> Int { listed.count(each => each == amount) }
+
 // Returns what a list has besides `part`, or none unless it has all of that in order.
 pub fn besides(listed: [Token], part: [Token]) -> List<Token>? {
   var found = 0, rest = List<Token>()

@@ -5,113 +5,17 @@
 // along those expectations, and not along the version before it, so one garbled round doesn't make
 // the marks lose their way.
 import bytes { Bytes }
-import ./alignment { Pattern, Readings, Role }
-import ./figures { Measure }
+import ./alignment { Pattern }
+import ./edits { Edit, Span }
+import ./layers { Layer }
+import ./marks { Mark, Site }
+import ./patterns { pattern_of }
+import ./pieces { Piece, places_among, unmarked }
 import ./remains
+import ./splicing { spliced, without_mark }
 import ./tokens { Comparison, Token }
-import ./upgrade/rereading
 
 part upgrade/old_tracking
-
-// A box's wording and its prices are tracked apart, since only the prices are the same in all
-// languages, and either may be corrected without disturbing the other. Each kind of figure is a
-// list of amounts too, so what's said of prices here holds for it as well.
-pub type Layer = wording | prices | figures(Measure)
-
-pub fn Layer.comparison(self) -> Comparison {
-  if self is :wording { :loose } else { :exact }
-}
-
-// Returns what this layer follows of a text.
-pub fn Layer.of(self, text: [Token]) -> List<Token> {
-  match self {
-    :wording => copy text
-    :prices => tokens.prices(text)
-    :figures(_) => tokens.figures_in(text).filter(figure => @has_amount(figure))
-  }
-}
-
-// Says whether one of this layer's amounts begins at a token.
-pub fn Layer.has_amount(self, token: Token) -> Bool {
-  match self {
-    :wording => false
-    :prices => token.price is not none
-    :figures(measure) => token.figure?.measure == measure and token.figure?.part == :number
-  }
-}
-
-// Where each of its amounts begins in a text.
-pub fn Layer.positions_in(self, text: [Token]) -> List<Size> {
-  var positions = List<Size>()
-  for at, token in text {
-    if @has_amount(token) { positions.push(at) }
-  }
-
-  positions
-}
-
-// Returns the stretch of a text that holds its amounts start..end, counting only those.
-pub fn Layer.among(self, text: [Token], start: Size, end: Size) -> [Token] {
-  positions = @positions_in(text)
-  if start == end { text[..0] } else { text[positions[start]..positions[end - 1] + 1] }
-}
-
-// Asks for the tokens in start..end to become `wanted`.
-pub data Edit {
-  start: Size,
-  end: Size,
-  wanted: List<Token>,
-  comparison: Comparison,
-  other_errors: List<List<Token>> = [],
-  may_reorder: Bool = false,  // It's about prices, and the words among them change too.
-
-  // The corrections before and after it in the reviewer's edition. They give the order where this
-  // edition lacks the prices, and so has their places at one point.
-  follows: List<Int> = [],
-  precedes: List<Int> = [],
-
-  // These are set when it's widened over other marks.
-  replaced: List<Piece> = [],
-  holds_change: Bool = false,
-}
-
-// A mark that isn't active is a lookout. It asks for nothing and only watches for errors, so its
-// place is otherwise like unmarked text.
-pub type Duty =
-  | active
-  | resumed    // The correction that superseded it was withdrawn. An error makes it active again.
-  | inherited  // Its correction only took over the watch there.
-
-pub data Mark {
-  number: Int,  // The correction that it belongs to.
-  wanted: List<Token>,
-  accepted: List<Token>? = none,  // Another solution, which a reviewer has agreed to.
-  original: List<Token>,
-  other_errors: List<List<Token>> = [],  // Readings that were corrected elsewhere, or earlier.
-  comparison: Comparison,
-  was_applied: Bool = false,  // In any earlier round.
-  site: Site? = none,
-  is_stray: Bool = false,  // The words around its prices say that they're other ones.
-  duty: Duty = :active,
-  earlier: Size? = none,  // The pieces whose place it took, as an index of `replaced`.
-  holds_change: Bool = false,  // It was widened over a change that nobody has agreed to.
-  has_figures: Bool = false,  // One from an earlier version of this program takes them for words.
-  began_as_agreed: Bool = false,  // The whole list of amounts was, when it was requested.
-  in_full: List<Token>? = none,  // What it wanted before other rows deleted amounts from that.
-}
-
-// Where a mark's prices were last known to be: in which of the edition's versions, and at which
-// positions among its prices.
-pub data Site { version: Size, start: Size, end: Size }
-
-// The first and the last piece are unmarked, and so is every other one, even if it's empty.
-pub data Piece { shown: List<Token>, expected: List<Token>, mark: Mark? = none }
-
-// What a correction's place shows.
-pub type Reading = requested | accepted | unchanged | reverted | different
-
-// Where a mark is in the text.
-pub data Span { mark: Mark, start: Size, end: Size }
 
 pub type TrackedText {
   pub readonly layer: Layer,
@@ -132,17 +36,6 @@ pub fn TrackedText.new(layer: Layer, text: [Token]) -> TrackedText {
   TrackedText { layer, pieces: [unmarked(text)] }
 }
 
-fn unmarked(text: [Token]) -> Piece { Piece { shown: text, expected: text } }
-
-pub fn Piece.active_mark(self) -> read Mark? {
-  if @mark is some(mark) and mark.duty is :active { mark } else { none }
-}
-
-fn Piece.is_lookout(self) -> Bool { @mark is some(mark) and mark.duty is not :active }
-
-// A lookout only counts as one of its correction's places while it shows an error.
-pub fn Piece.counts(self) -> Bool { not @is_lookout() or @reading() == :reverted }
-
 pub fn TrackedText.text(self) -> List<Token> { @pieces.flat_map(piece => piece.shown) }
 
 // The first or the last approved text, with any corrections that have been superseded since.
@@ -151,19 +44,6 @@ pub fn TrackedText.agreed(self) -> List<Token> { @pieces.flat_map(piece => piece
 // The text as it would be if nothing had changed outside the corrections' places. No proof need
 // ever have said this, so it's not for quoting.
 pub fn TrackedText.expected(self) -> List<Token> { @pieces.flat_map(piece => piece.as_expected()) }
-
-pub fn Piece.as_expected(self) -> List<Token> {
-  if @is_excused() { @shown } else { @expected }
-}
-
-// A correction answers for what its place shows, but not for a change that it can't see, such as
-// another kind of space.
-pub fn Piece.is_excused(self) -> Bool {
-  @mark is some(mark)
-    and @counts()
-    and not mark.holds_change
-    and not mark.comparison.equates_all(@shown, @expected)
-}
 
 // Returns the range of `agreed` that stands for this range of `expected`. It takes in the whole of
 // any correction's place that the range cuts into.
@@ -200,7 +80,7 @@ pub fn TrackedText.follow(edit self, text: [Token], deleted: [Text] = []) {
   others = @without_own_deletions(deleted)
   parts = match @sizes_in_place(text) {
     some(sizes) => alignment.cut_in_place(text, sizes)
-    none => alignment.cut(text, @pieces.map(piece => piece.pattern(@layer, others)))
+    none => alignment.cut(text, @pieces.map(piece => pattern_of(piece, @layer, others)))
   }
 
   marks = List.filled_by(parts.size, at => remains.mark_for(@pieces, parts, at, deleted))
@@ -229,61 +109,8 @@ fn TrackedText.narrow_lookouts(edit self) {
   for at in 0..@pieces.size {
     piece = @pieces[at]
     if not piece.is_lookout() or piece.reading() != :different { continue }
-    if piece.narrowed(@layer) is some(parts) { @pieces = spliced(@pieces, at, parts) }
+    if splicing.narrowed(piece, @layer) is some(parts) { @pieces = spliced(@pieces, at, parts) }
   }
-}
-
-// Finds one of a mark's readings among other words, and returns the piece in three parts.
-fn Piece.narrowed(self, layer: Layer) -> List<Piece>? {
-  claim if result is some(parts) { parts.flat_map(part => part.shown) == @shown }
-
-  mark = try @mark
-  if @narrowed_to(mark.readings(), layer) is some(parts) { return parts }
-
-  // "Aepfel 1 kg" is more like "Äpfel 1 kg" than like "Aepfel", but only for the added amount.
-  words = tokens.trim_to_words(mark.wanted)
-  if words.is_empty() or Piece { ..self, shown: words }.reading() != :different { return none }
-  @narrowed_to([copy words] + mark.readings()[1..], layer)
-}
-
-fn Piece.narrowed_to(self, known: [List<Token>], layer: Layer) -> List<Piece>? {
-  claim if result is some(parts) { parts.flat_map(part => part.shown) == @shown }
-
-  mark = try @mark
-  readings = try Readings.of(known.filter(reading => not reading.is_empty()))
-  beside = unmarked([]).pattern(layer)
-  within = Pattern {
-    readings,
-    role: :modest,
-    comparison: mark.comparison,
-    has_figures: mark.has_figures,
-  }
-
-  shown = alignment.cut(@shown, [beside, within, beside])
-  parts = @divided([unmarked([]), self, unmarked([])], shown, layer)
-  if shown[1].is_empty() or parts[1].reading() == :different { none } else { parts }
-}
-
-// Gives each of these parts its share of what a piece shows, and of what it's expected to say.
-fn Piece.divided(self, parts: [Piece], shown: [List<Token>], layer: Layer) -> List<Piece> {
-  require parts.size == shown.size
-  claim result.flat_map(part => part.shown) == shown.flat_map(part => part)
-
-  var pieces = List.filled_by(parts.size, at => Piece { ..parts[at], shown: shown[at] })
-  for at, expected in cut_along(@expected, pieces, layer) { pieces[at].expected = expected }
-  pieces
-}
-
-fn cut_along(text: [Token], pieces: [Piece], layer: Layer) -> List<List<Token>> {
-  claim result.size == pieces.size and result.flat_map(part => part) == text
-
-  sizes: List<Size> = pieces.map(piece => piece.shown.size)
-  if text == pieces.flat_map(piece => piece.shown)
-      or (layer is not :wording and sizes.sum() == text.size) {
-    return alignment.cut_in_place(text, sizes)
-  }
-
-  alignment.cut(text, pieces.map(piece => piece.pattern(layer)))
 }
 
 // While a box has as many prices as before, each is taken to be where it was. To go by the amounts
@@ -344,12 +171,6 @@ fn TrackedText.sizes_with_deleted_back(self, text: [Token]) -> List<Size>? {
   if is_known and is_back { parts.map(part => part.size) } else { none }
 }
 
-pub fn Mark.is_resized(self) -> Bool { @wanted.size != @original.size }
-
-fn Piece.is_resized(self) -> Bool { @active_mark() is some(mark) and mark.is_resized() }
-
-fn Piece.awaits_other_size(self) -> Bool { @is_resized() and @mark?.wanted.size != @shown.size }
-
 // Notes where the marks are in this version, unless they may not have been found rightly, or their
 // prices have yet to arrive.
 pub fn TrackedText.note_sites(edit self, version: Size) {
@@ -382,125 +203,8 @@ pub fn TrackedText.settle(edit self) {
   }
 }
 
-// What it shows, in the terms of its mark.
-fn Piece.as_read(self) -> List<Token> {
-  if @mark?.has_figures == false { rereading.as_before_figures(@shown) } else { @shown }
-}
-
-// Any piece may lose the amounts in `deleted`, and one that comes back isn't left over from a mark.
-fn Piece.pattern(self, layer: Layer, deleted: [Text] = []) -> Pattern {
-  mark = @mark else {
-    // What stood beside a correction already isn't left over from it, though nobody agreed to it.
-    var readings: Readings = if @shown == @expected { [@shown] } else { [@shown, @expected] }
-    if @with_lost_space() is some(spaced) { readings.push(spaced) }
-    return Pattern {
-      readings,
-      role: :plain,
-      comparison: layer.comparison(),
-      may_lose: deleted,
-      may_gain: deleted,
-    }
-  }
-
-  role = mark.role(layer)
-  var readings = mark.readings()
-
-  // If the old price stands beside the new one, nothing says that the new one has taken its place.
-  if role is :modest { readings.push(readings.remove(0)) }
-  if @is_lookout() and not readings.has(@shown) { readings.push(@shown) }
-  Pattern {
-    readings,
-    role,
-    comparison: mark.comparison,
-    has_figures: mark.has_figures,
-    may_lose: deleted,
-  }
-}
-
-// Returns what an unmarked piece shows, with the space that it's expected to begin with.
-fn Piece.with_lost_space(self) -> List<Token>? {
-  space = try @expected.first()
-  is_lost = space.is_space() and not (try @shown.first()).is_space()
-  if is_lost { @expected[..1] + @shown } else { none }
-}
-
-// All that its place is known to say, beginning with what's wanted.
-pub fn Mark.readings(self) -> List<List<Token>> {
-  var readings: List<List<Token>> = [@wanted, @original]
-  if @accepted is some(accepted) { readings.push(accepted) }
-  if @in_full is some(words) { readings.push(words) }
-  if @without_space() is some(words) { readings.push(words) }
-  readings + @other_errors
-}
-
-// A word beside a correction may be left over from it, but a price beside a price is another one.
-fn Mark.role(self, layer: Layer) -> Role {
-  is_replacing = not @is_resized() or @is_lacked()
-  if layer is not :wording and is_replacing { :modest } else { :greedy }
-}
-
-// Says whether it replaces prices that this edition didn't have when it was requested.
-pub fn Mark.is_lacked(self) -> Bool {
-  @original.is_empty() and @other_errors.any(error => error.size == @wanted.size)
-}
-
-// Returns none for an unmarked piece.
-pub fn Piece.reading(self) -> Reading? {
-  claim (result is none) == (@mark is none)
-  claim (result is some(:requested))
-    == (@mark is some(mark)
-      and not mark.is_stray
-      and mark.comparison.equates_all(@shown, mark.wanted))
-
-  mark = try @mark
-  if mark.comparison.equates_all(@shown, mark.wanted) {
-    return if mark.is_stray { :different } else { :requested }
-  }
-
-  if mark.accepted is some(accepted) and mark.comparison.equates_all(@shown, accepted) {
-    return :accepted
-  }
-
-  if mark.other_errors.any(error => mark.comparison.equates_all(@shown, error)) { return :reverted }
-  if not @is_as_it_was() { return :different }
-  if mark.was_applied { :reverted } else { :unchanged }
-}
-
 // Returns a correction's pieces, in the text's order.
 pub fn TrackedText.pieces_of(self, number: Int) -> List<Piece> { places_among(@pieces, number) }
-
-pub fn places_among(pieces: [Piece], number: Int) -> List<Piece> {
-  places = pieces.filter(piece => piece.is_place_of(number))
-  if places.is_empty() { panic("a correction that's followed has a mark") }
-  places
-}
-
-pub fn Piece.is_place_of(self, number: Int) -> Bool { @belongs_to(number) and @counts() }
-
-// What a correction's pieces show, taken together.
-pub fn reading_of(pieces: [Piece]) -> Reading {
-  claim (result is :requested) == every piece in pieces { piece.reading() == :requested }
-
-  if pieces.all(piece => piece.reading() == :requested) { return :requested }
-  if pieces.all(piece => piece.reading() == :accepted) { return :accepted }
-  if pieces.any(piece => piece.reading() == :reverted) { return :reverted }
-  if pieces.all(piece => piece.is_as_it_was()) { :unchanged } else { :different }
-}
-
-fn Piece.is_as_it_was(self) -> Bool {
-  mark = @mark else return false
-  mark.comparison.equates_all(@shown, mark.original)
-    or (mark.without_space() is some(words) and mark.comparison.equates_all(@shown, words))
-}
-
-// Words that are to be deleted are still there if their space has gone with the word after them.
-fn Mark.without_space(self) -> List<Token>? {
-  size = @original.size
-  has_space = @wanted.is_empty() and size > 1 and @original[size - 1].is_space()
-  if has_space { copy @original[..size - 1] } else { none }
-}
-
-fn Piece.belongs_to(self, number: Int) -> Bool { @mark is some(mark) and mark.number == number }
 
 // Agrees to what a correction's place shows now.
 pub fn TrackedText.accept(edit self, number: Int) {
@@ -532,18 +236,9 @@ pub fn TrackedText.deleted_amounts(self) -> List<Text> {
   requested = @pieces.flat_map(piece => piece.active_mark()?.wanted else piece.expected)
   shown = @text()
   tokens.texts_in(deleted.filter(amount => {
-    not added.has(amount) and count_of(amount, shown) >= count_of(amount, requested)
+    not added.has(amount) and tokens.count_of(amount, shown) >= tokens.count_of(amount, requested)
   }))
 }
-
-// Each may have had other values before.
-fn Mark.deleted_amounts(self) -> List<Token> {
-  @readings().filter(reading => reading.size > @wanted.size).flat_map(reading => {
-    reading.filter(amount => count_of(amount, reading) > count_of(amount, @wanted))
-  })
-}
-
-fn count_of(amount: Token, listed: [Token]) -> Int { listed.count(each => each == amount) }
 
 // Says whether a superseded correction has deleted amounts, in this version or a later one.
 pub fn TrackedText.has_deleted_since(self, version: Size) -> Bool {
@@ -562,21 +257,14 @@ pub fn TrackedText.withdraw(edit self, number: Int) {
     piece = @pieces[at]
     if piece.mark?.earlier is some(index) {
       parts = @replaced[index].map(part => part.resumed())
-      shown = cut_along(piece.shown, parts, @layer)
-      @pieces = spliced(@pieces, at, piece.divided(parts, shown, @layer))
+      shown = splicing.cut_along(piece.shown, parts, @layer)
+      @pieces = spliced(@pieces, at, splicing.divided(piece, parts, shown, @layer))
     } else {
       @pieces = without_mark(@pieces, at, is_done: false)
     }
   }
 
   @narrow_lookouts()
-}
-
-// It had been applied, since only a closed correction is superseded.
-fn Piece.resumed(self) -> Piece {
-  mark = @mark else return self
-  duty = if mark.duty is :active { Duty.resumed } else { mark.duty }
-  Piece { ..self, mark: Mark { ..mark, duty, was_applied: true, holds_change: false } }
 }
 
 // Says whether a lookout shows something that it doesn't know, such as part of an error.
@@ -599,32 +287,6 @@ pub fn TrackedText.activate(edit self, numbers: [Int]) {
   }
 }
 
-// Joins a marked piece with its two neighbors.
-fn without_mark(pieces: [Piece], at: Size, is_done: Bool) -> List<Piece> {
-  claim result.flat_map(piece => piece.shown) == pieces.flat_map(piece => piece.shown)
-
-  Piece { shown, expected, .. } = pieces[at]
-  spliced(pieces, at, [Piece { shown, expected: if is_done { shown } else { expected } }])
-}
-
-// Puts `parts` in place of a marked piece. The first and the last of them join its neighbors.
-fn spliced(pieces: [Piece], at: Size, parts: [Piece]) -> List<Piece> {
-  proved require parts.flat_map(part => part.shown) == pieces[at].shown
-  claim result.flat_map(piece => piece.shown) == pieces.flat_map(piece => piece.shown)
-
-  joined(joined(pieces[..at], parts), pieces[at + 1..])
-}
-
-// Makes one piece of the two unmarked ones where the lists meet.
-fn joined(before: [Piece], after: [Piece]) -> List<Piece> {
-  claim result.flat_map(piece => piece.shown)
-    == before.flat_map(piece => piece.shown) + after.flat_map(piece => piece.shown)
-
-  last = before[before.size - 1]
-  seam = Piece { shown: last.shown + after[0].shown, expected: last.expected + after[0].expected }
-  before[..before.size - 1] + [seam] + after[1..]
-}
-
 // Has the correction `heir` watch those of an earlier one's places that its own edits leave alone.
 pub fn TrackedText.hand_over(edit self, number: Int, heir: Int, changes: [Edit]) {
   var start = 0
@@ -637,20 +299,6 @@ pub fn TrackedText.hand_over(edit self, number: Int, heir: Int, changes: [Edit])
 
     start = end
   }
-}
-
-fn Piece.pass_to(edit self, heir: Int, earlier: Size) {
-  edit mark = @mark else return
-  mark.number = heir
-  mark.earlier = earlier
-  if mark.duty is not :active {
-    mark.duty = :inherited
-    return
-  }
-
-  if mark.original != @shown { mark.other_errors.push(mark.original) }
-  mark.original = @shown
-  if not mark.holds_change { @expected = @shown }
 }
 
 pub fn TrackedText.spans(self) -> List<Span> {
@@ -673,26 +321,6 @@ pub fn TrackedText.open_spans(self) -> List<Span> {
   }
 
   open
-}
-
-pub fn Span.as_edit(self) -> Edit {
-  Edit { start: @start, end: @end, wanted: @mark.wanted, comparison: @mark.comparison }
-}
-
-pub fn Span.overlaps(self, change: Edit) -> Bool { change.overlaps(@mark.number, @start, @end) }
-
-// Two insertions at one point overlap too, if nothing says which comes first.
-fn Edit.overlaps(self, number: Int, start: Int, end: Int) -> Bool {
-  is_ordered = @follows.has(number) or @precedes.has(number)
-  (start < @end and @start < end) or (start == @start and end == @end and not is_ordered)
-}
-
-pub fn Edit.unordered(self, numbers: Set<Int>) -> Edit {
-  Edit {
-    ..self,
-    follows: @follows.filter(number => not numbers.has(number)),
-    precedes: @precedes.filter(number => not numbers.has(number)),
-  }
 }
 
 // Widens an edit over the marks that it overlaps, so that it can take over the watch for their
@@ -793,7 +421,9 @@ fn TrackedText.put_mark(edit self, mark: Mark, change: Edit, deleted: [Text] = [
       and change.follows.any(earlier => next.belongs_to(earlier))
     if piece.mark is none and offset <= change.start and change.end <= end and not is_too_early {
       within = Edit { ..change, start: change.start - offset, end: change.end - offset }
-      @pieces = @pieces[..index] + piece.split(mark, within, @layer, deleted) + @pieces[index + 1..]
+      @pieces = @pieces[..index]
+        + splicing.split(piece, mark, within, @layer, deleted)
+        + @pieces[index + 1..]
       return
     }
 
@@ -801,75 +431,6 @@ fn TrackedText.put_mark(edit self, mark: Mark, change: Edit, deleted: [Text] = [
   }
 
   panic("an edit that overlaps no mark lies within an unmarked piece")
-}
-
-// Splits an unmarked piece in three. What it was expected to say is shared out among them. That
-// may still have the amounts in `deleted`.
-fn Piece.split(self, mark: Mark, change: Edit, layer: Layer, deleted: [Text]) -> List<Piece> {
-  before = copy @shown[..change.start]
-  original = copy @shown[change.start..change.end]
-  after = copy @shown[change.end..]
-  var expected = if layer is not :wording and @expected.size == @shown.size {
-    alignment.cut_in_place(@expected, [before.size, original.size, after.size])
-  } else {
-    plain = Pattern {
-      readings: [before],
-      role: :plain,
-      comparison: layer.comparison(),
-      may_gain: deleted.filter(amount => not @shown.any(token => token.is_in_any([amount]))),
-    }
-
-    alignment.cut(@expected, [
-      plain,
-      Pattern { ..plain, readings: [original, change.wanted], role: :modest },
-      Pattern { ..plain, readings: [after] },
-    ])
-  }
-
-  if layer is :wording {
-    var fused = expected.map(tokens.fused)
-    take_restored(
-      edit fused,
-      tokens.fused(before),
-      tokens.fused(change.wanted),
-      tokens.fused(after),
-    )
-    expected = alignment.cut_like(@expected, fused)
-  }
-
-  [
-    Piece { shown: before, expected: expected[0] },
-    Piece { shown: original, expected: expected[1], mark },
-    Piece { shown: after, expected: expected[2] },
-  ]
-}
-
-// Gives the middle of three expected parts the words that its neighbors have lost and that its
-// correction puts back. The neighbors would otherwise take them from it once they're there.
-fn take_restored(edit parts: List<List<Token>>, before: [Token], wanted: [Token], after: [Token]) {
-  for size in reverse 1..wanted.size + 1 {
-    head = wanted[..size]
-    if is_lost(head, parts[0].last_items(size), before.last_items(size)) {
-      var restored = parts[0].split_off(parts[0].size - size)
-      restored += parts[1]
-      parts[1] = restored
-      break
-    }
-  }
-
-  for size in reverse 1..wanted.size + 1 {
-    tail = wanted.last_items(size)
-    if is_lost(tail, parts[2].first_items(size), after.first_items(size)) {
-      parts[1] += copy parts[2][..size]
-      parts[2].remove_range(0, size)
-      break
-    }
-  }
-}
-
-fn is_lost(words: [Token], expected: [Token], shown: [Token]) -> Bool {
-  keys = words.map(tokens.wording_key)
-  expected.map(tokens.wording_key) == keys and shown.map(tokens.wording_key) != keys
 }
 
 // Says whether an edit asks for the same text as a correction already does, however it's quoted.
@@ -925,8 +486,6 @@ fn TrackedText.is_moved(self, span: Span, number: Int, parts: [Edit]) -> Bool {
   is_wrong = span.mark.duty is :active and @text()[span.start..span.end] != span.mark.wanted
   span.mark.number == number and (span.overlaps_any(parts) or is_wrong)
 }
-
-fn Span.overlaps_any(self, changes: [Edit]) -> Bool { changes.any(change => @overlaps(change)) }
 
 fn TrackedText.after_edit(self, change: Edit) -> List<Token> {
   text = @text()

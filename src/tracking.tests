@@ -1,3 +1,5 @@
+import ./pieces { Reading, reading_of }
+
 // Tracks `before`, `original` and `after` as one text, with correction 1 on the middle one.
 fn marked(before: Str, original: Str, after: Str, wanted: Str) -> TrackedText {
   var tracked = TrackedText(:wording, tokens.split("{before}{original}{after}"))

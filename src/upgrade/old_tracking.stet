@@ -1,6 +1,8 @@
 // What only an old leaflet needs of a tracked text.
 part of tracking
 
+import ./rereading
+
 pub fn TrackedText.with_upgraded_pieces(take self, take pieces: List<Piece>) -> TrackedText {
   TrackedText { ..self, pieces }
 }

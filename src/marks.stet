@@ -1,0 +1,61 @@
+// What a correction asks of one place in a text, and what it remembers of that place.
+import ./tokens { Comparison, Token }
+
+pub data Mark {
+  number: Int,  // The correction that it belongs to.
+  wanted: List<Token>,
+  accepted: List<Token>? = none,  // Another solution, which a reviewer has agreed to.
+  original: List<Token>,
+  other_errors: List<List<Token>> = [],  // Readings that were corrected elsewhere, or earlier.
+  comparison: Comparison,
+  was_applied: Bool = false,  // In any earlier round.
+  site: Site? = none,
+  is_stray: Bool = false,  // The words around its prices say that they're other ones.
+  duty: Duty = :active,
+  earlier: Size? = none,  // The pieces whose place it took, as an index of `replaced`.
+  holds_change: Bool = false,  // It was widened over a change that nobody has agreed to.
+  has_figures: Bool = false,  // One from an earlier version of this program takes them for words.
+  began_as_agreed: Bool = false,  // The whole list of amounts was, when it was requested.
+  in_full: List<Token>? = none,  // What it wanted before other rows deleted amounts from that.
+}
+
+// A mark that isn't active is a lookout. It asks for nothing and only watches for errors, so its
+// place is otherwise like unmarked text.
+pub type Duty =
+  | active
+  | resumed    // The correction that superseded it was withdrawn. An error makes it active again.
+  | inherited  // Its correction only took over the watch there.
+
+// Where a mark's prices were last known to be: in which of the edition's versions, and at which
+// positions among its prices.
+pub data Site { version: Size, start: Size, end: Size }
+
+// All that its place is known to say, beginning with what's wanted.
+pub fn Mark.readings(self) -> List<List<Token>> {
+  var readings: List<List<Token>> = [@wanted, @original]
+  if @accepted is some(accepted) { readings.push(accepted) }
+  if @in_full is some(words) { readings.push(words) }
+  if @without_space() is some(words) { readings.push(words) }
+  readings + @other_errors
+}
+
+// Words that are to be deleted are still there if their space has gone with the word after them.
+pub fn Mark.without_space(self) -> List<Token>? {
+  size = @original.size
+  has_space = @wanted.is_empty() and size > 1 and @original[size - 1].is_space()
+  if has_space { copy @original[..size - 1] } else { none }
+}
+
+pub fn Mark.is_resized(self) -> Bool { @wanted.size != @original.size }
+
+// Says whether it replaces prices that this edition didn't have when it was requested.
+pub fn Mark.is_lacked(self) -> Bool {
+  @original.is_empty() and @other_errors.any(error => error.size == @wanted.size)
+}
+
+// The amounts that it deletes. Each may have had other values before.
+pub fn Mark.deleted_amounts(self) -> List<Token> {
+  @readings().filter(reading => reading.size > @wanted.size).flat_map(reading => {
+    reading.filter(amount => tokens.count_of(amount, reading) > tokens.count_of(amount, @wanted))
+  })
+}
