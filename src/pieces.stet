@@ -88,8 +88,6 @@ pub fn Piece.as_read(self) -> List<Token> {
   if @mark?.has_figures == false { rereading.as_before_figures(@shown) } else { @shown }
 }
 
-pub fn Piece.awaits_other_size(self) -> Bool { @is_resized() and @mark?.wanted.size != @shown.size }
-
 // Returns it as a lookout. It had been applied, since only a closed correction is superseded.
 pub fn Piece.resumed(self) -> Piece {
   mark = @mark else return self

@@ -5,13 +5,14 @@
 // along those expectations, and not along the version before it, so one garbled round doesn't make
 // the marks lose their way.
 import bytes { Bytes }
-import ./alignment { Pattern }
+import ./alignment
 import ./edits { Edit, Span }
 import ./layers { Layer }
 import ./marks { Mark, Site }
 import ./patterns { pattern_of }
 import ./pieces { Piece, places_among, unmarked }
 import ./remains
+import ./sizing
 import ./splicing { spliced, without_mark }
 import ./tokens { Comparison, Token }
 

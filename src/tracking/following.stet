@@ -8,7 +8,8 @@ pub fn TrackedText.follow(edit self, text: [Token], deleted: [Text] = []) {
 
   if text == @text() { return }
   others = @without_own_deletions(deleted)
-  parts = match @sizes_in_place(text) {
+  known_sizes = if @layer is :wording { none } else { sizing.sizes_in(@pieces, text) }
+  parts = match known_sizes {
     some(sizes) => alignment.cut_in_place(text, sizes)
     none => alignment.cut(text, @pieces.map(piece => pattern_of(piece, @layer, others)))
   }
@@ -41,64 +42,6 @@ fn TrackedText.narrow_lookouts(edit self) {
     if not piece.is_lookout() or piece.reading() != :different { continue }
     if splicing.narrowed(piece, @layer) is some(parts) { @pieces = spliced(@pieces, at, parts) }
   }
-}
-
-// While a box has as many prices as before, each is taken to be where it was. To go by the amounts
-// would be to find the new price wherever it was put. Returns the pieces' sizes in that case.
-fn TrackedText.sizes_in_place(self, text: [Token]) -> List<Size>? {
-  if @layer is :wording { return none }
-  if @lacks_all_additions(text) { return @pieces.map(piece => piece.expected.size) }
-  as_requested = @pieces.map(piece => piece.active_mark()?.wanted else piece.shown)
-  if as_requested.flat_map(part => part) == text { return as_requested.map(part => part.size) }
-  if @sizes_with_deleted_back(text) is some(sizes) { return sizes }
-  if @pieces.any(piece => piece.awaits_other_size()) { return none }
-  expected: List<Size> =
-    @pieces.map(piece => piece.active_mark()?.wanted.size else piece.expected.size)
-  if expected.sum() == text.size { return expected }
-
-  // A place that shows something unknown may not have been found rightly, and one that gained or
-  // lost prices may have gone back.
-  active = @pieces.filter(piece => not piece.is_lookout())
-  if active.any(piece => piece.reading() is some(:different) or piece.is_resized()) { return none }
-  shown: List<Size> = @pieces.map(piece => piece.shown.size)
-  if shown.sum() == text.size { shown } else { none }
-}
-
-// Says whether prices are only to be added, and the text has just the agreed ones. An equal price
-// mustn't then pass for the new one, whatever the last proof showed around it.
-fn TrackedText.lacks_all_additions(self, text: [Token]) -> Bool {
-  resized = @pieces.filter(piece => piece.is_resized())
-  not resized.is_empty()
-    and resized.all(piece => {
-      piece.mark is some(mark)
-        and mark.began_as_agreed
-        and piece.expected == mark.original
-        and mark.wanted.size > mark.original.size
-    })
-    and text == @agreed()
-}
-
-// An agreed price that was to be deleted may be back in a text that has as many as were requested,
-// if another was to be added. Returns the pieces' sizes if that accounts for every price.
-fn TrackedText.sizes_with_deleted_back(self, text: [Token]) -> List<Size>? {
-  is_deleting = @pieces.map(
-    piece => piece.is_resized()
-      and piece.active_mark() is some(mark)
-      and mark.wanted.size < piece.expected.size
-  )
-  if not is_deleting.has(true) { return none }
-  patterns = @pieces.map(piece => {
-    Pattern {
-      readings: (piece.mark?.readings() else []) + [piece.expected],
-      role: :plain,
-      comparison: :exact,
-    }
-  })
-
-  parts = alignment.cut(text, patterns)
-  is_known = every at, part in parts { patterns[at].readings.has(part) }
-  is_back = any at, piece in @pieces { is_deleting[at] and parts[at] == piece.expected }
-  if is_known and is_back { parts.map(part => part.size) } else { none }
 }
 
 // Notes where the marks are in this version, unless they may not have been found rightly, or their
