@@ -2,13 +2,13 @@
 //
 // Each deleted word takes a space with it, and two neighbors may have taken the one between them.
 // All of the deletions in that run of words then take theirs from the same side.
-import ./edits { Edit, Span }
+import ./edits { Edit, Shift }
 import ./marks { Mark }
 import ./tokens { Token }
 import ./tracking { TrackedText }
 
 // The new deletion, and the earlier ones at their new places.
-pub data Sharing { change: Edit, moved: List<Span> }
+pub data Sharing { change: Edit, moved: List<Shift> }
 
 // Where a deletion's words are, without their space. The new one has no mark.
 data Words { start: Size, end: Size, mark: Mark? }
@@ -30,7 +30,7 @@ pub fn share_spaces(change: Edit, tracked: TrackedText) -> Sharing? {
   if not open.any(span => span.overlaps(change) and has_mark(run, span.mark)) { return none }
   others = tracked.spans().filter(span => not has_mark(run, span.mark))
   Side.all.filter_map(side => arranged(run, side, change, text)).first_where(sharing => {
-    sharing.moved.all(span => not others.any(other => other.overlaps(span.as_edit())))
+    sharing.moved.all(shift => not others.any(other => other.overlaps(shift.as_edit())))
   })
 }
 
@@ -79,7 +79,7 @@ fn arranged(run: [Words], side: Side, change: Edit, text: [Token]) -> Sharing? {
     if not (before + after).all(token => token.is_space()) { return none }
     (start, end) = (words.start - before.size, words.end + after.size)
     match words.mark {
-      some(mark) => sharing.moved.push(Span { mark: respaced(mark, before, after), start, end })
+      some(mark) => sharing.moved.push(Shift { mark: respaced(mark, before, after), start, end })
       none => sharing.change = Edit { ..change, start, end, wanted: [] }
     }
   }

@@ -1,6 +1,6 @@
 // One product box in one language, as the rounds have shown it.
 import bytes { Bytes }
-import ./edits { Edit, Span }
+import ./edits { Edit, Shift }
 import ./figures { Measure }
 import ./landmarks
 import ./layers
@@ -290,6 +290,6 @@ pub fn Edition.hand_over(edit self, layer: layers.Layer, number: Int, heir: Int,
   }
 }
 
-pub fn Edition.shift_wording_marks(edit self, spans: [Span]) { @wording.shift_marks(spans) }
+pub fn Edition.shift_wording_marks(edit self, shifts: [Shift]) { @wording.shift_marks(shifts) }
 
 pub fn Edition.accept_wording(edit self, number: Int) { @wording.accept(number) }

@@ -22,10 +22,13 @@ pub data Edit {
   holds_change: Bool = false,
 }
 
-// Where a mark is in the text.
-pub data Span { mark: Mark, start: Size, end: Size }
+// Where a mark is: which of the pieces has it, and which of the tokens that one shows.
+pub data Span { mark: Mark, piece: Size, start: Size, end: Size }
 
-pub fn Span.as_edit(self) -> Edit {
+// A mark, and the tokens that are to be its new place.
+pub data Shift { mark: Mark, start: Size, end: Size }
+
+pub fn Shift.as_edit(self) -> Edit {
   Edit { start: @start, end: @end, wanted: @mark.wanted, comparison: @mark.comparison }
 }
 

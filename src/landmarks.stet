@@ -37,23 +37,27 @@ pub fn find_strays(prices: TrackedText, edition: Edition) -> List<Bool> {
   }
 
   resized = spans.filter(span => span.mark.duty is :active and span.mark.is_resized())
-  var layouts = Map<Size, Layout>(), strays: List<Bool> = [false]
+  var layouts = Map<Size, Layout>(), strays = List.filled(prices.pieces.size, false)
   for span in spans {
-    var is_stray = false
-    if span.mark.site is some(site) {
-      earlier = layouts.get_or_insert_by(
-        site.version,
-        () => layout_in(edition.versions[site.version], prices.layer, corrected),
-      )
-      place = Place { was: site, now: span, others: resized.filter(other => other != span) }
-      is_stray = not place.is_confirmed(earlier, latest)
+    site = span.mark.site else continue
+    earlier = layouts.get_or_insert_by(
+      site.version,
+      () => layout_in(edition.versions[site.version], prices.layer, corrected),
+    )
+    place = Place {
+      was: site,
+      now: span,
+      others: resized.filter(other => not coincide(other, span)),
     }
 
-    strays += [is_stray, false]
+    strays[span.piece] = not place.is_confirmed(earlier, latest)
   }
 
   strays
 }
+
+// Equal marks that have come to one point count as one place.
+fn coincide(a: Span, b: Span) -> Bool { a.start == b.start and a.end == b.end and a.mark == b.mark }
 
 // The words on one side are enough, since a price may have been added on the other. But one that's
 // added or deleted needs both if the count is off, or it could have taken its neighbor's place.

@@ -6,7 +6,7 @@
 // the marks lose their way.
 import bytes { Bytes }
 import ./alignment
-import ./edits { Edit, Span }
+import ./edits { Edit, Shift, Span }
 import ./layers { Layer }
 import ./marks { Mark, Site }
 import ./patterns { pattern_of }
@@ -92,9 +92,9 @@ pub fn TrackedText.deleted_amounts(self) -> List<Text> {
 
 pub fn TrackedText.spans(self) -> List<Span> {
   var spans = List<Span>(), start = 0
-  for piece in @pieces {
+  for index, piece in @pieces {
     end = start + piece.shown.size
-    if piece.mark is some(mark) { spans.push(Span { mark, start, end }) }
+    if piece.mark is some(mark) { spans.push(Span { mark, piece: index, start, end }) }
     start = end
   }
 
@@ -103,11 +103,7 @@ pub fn TrackedText.spans(self) -> List<Span> {
 
 // The active marks whose places show neither what was requested nor what was accepted.
 pub fn TrackedText.open_spans(self) -> List<Span> {
-  var open = List<Span>()
-  for index, span in @spans() {
-    is_closed = @pieces[2 * index + 1].reading() is some(:requested | :accepted)
-    if span.mark.duty is :active and not is_closed { open.push(span) }
-  }
-
-  open
+  @spans().filter(span => {
+    span.mark.duty is :active and @pieces[span.piece].reading() is not some(:requested | :accepted)
+  })
 }

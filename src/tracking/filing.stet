@@ -49,34 +49,28 @@ fn TrackedText.put_mark(edit self, mark: Mark, change: Edit, deleted: [Text] = [
 }
 
 // Gives corrections of wording new places.
-pub fn TrackedText.shift_marks(edit self, spans: [Span]) {
-  while @pieces.find_where(piece => spans.any(span => piece.belongs_to(span.mark.number)))
+pub fn TrackedText.shift_marks(edit self, shifts: [Shift]) {
+  while @pieces.find_where(piece => shifts.any(shift => piece.belongs_to(shift.mark.number)))
       is some(at) {
     @pieces = without_mark(@pieces, at, is_done: false)
   }
 
-  for span in spans { @put_mark(span.mark, span.as_edit()) }
+  for shift in shifts { @put_mark(shift.mark, shift.as_edit()) }
 }
 
 // Moves a correction's marks to the places of `parts`.
 pub fn TrackedText.move_marks(edit self, number: Int, parts: [Edit]) {
-  spans = @spans()
-  is_moved = spans.map(span => @is_moved(span, number, parts))
+  moved = @spans().filter(span => @is_moved(span, number, parts))
   var edits = parts.map(part => @widen(part))
-  for index, span in reverse spans {
-    if not is_moved[index] { continue }
+  for span in reverse moved {
     is_vacated = not span.overlaps_any(parts)
     if is_vacated { edits[0].other_errors += span.mark.other_errors }
 
     // What it superseded has to be found at the old place if it's withdrawn.
     if is_vacated and span.mark.earlier is not none {
-      @pieces[2 * index + 1].mark = Mark {
-        ..span.mark,
-        wanted: span.mark.original,
-        duty: :inherited,
-      }
+      @pieces[span.piece].mark = Mark { ..span.mark, wanted: span.mark.original, duty: :inherited }
     } else {
-      @pieces = without_mark(@pieces, 2 * index + 1, is_done: false)
+      @pieces = without_mark(@pieces, span.piece, is_done: false)
     }
   }
 

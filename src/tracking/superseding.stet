@@ -37,12 +37,12 @@ pub fn TrackedText.widen(self, change: Edit) -> Edit {
 // Says whether an edit leaves out some of a place that it overlaps, where that isn't as agreed.
 fn TrackedText.has_change_beside(self, change: Edit) -> Bool {
   comparison = if @layer is :wording { Comparison.spelling } else { Comparison.exact }
-  for index, span in @spans() {
+  for span in @spans() {
     if not span.overlaps(change) or (span.mark.duty is :active and not span.mark.holds_change) {
       continue
     }
 
-    Piece { shown, expected, .. } = @pieces[2 * index + 1]
+    Piece { shown, expected, .. } = @pieces[span.piece]
     before = shown.first_items(max(change.start - span.start, 0))
     after = shown.last_items(max(span.end - change.end, 0))
     if not comparison.equates_all(before, expected.first_items(before.size))

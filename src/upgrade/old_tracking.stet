@@ -19,9 +19,9 @@ pub fn TrackedText.upgrade_superseded(edit self, past: TrackedText, numbers: [In
     }
   }
 
-  spans = past.spans().filter(span => span.mark.duty is :active)
-  for index, edit piece in @pieces {
-    if edit piece.mark is some(mark) { mark.earlier = spans[index / 2].mark.earlier }
+  replayed = past.spans().filter(span => span.mark.duty is :active)
+  for index, span in @spans() {
+    if edit @pieces[span.piece].mark is some(mark) { mark.earlier = replayed[index].mark.earlier }
   }
 }
 

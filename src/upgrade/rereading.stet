@@ -25,8 +25,8 @@ pub fn resplit(wording: TrackedText) -> List<Piece> {
   expected = resplit_parts(wording.pieces.map(piece => piece.expected))
   var pieces = List.filled_by(shown.size, at => Piece { shown: shown[at], expected: expected[at] })
   text = wording.text()
-  for index, span in wording.spans() {
-    pieces[2 * index + 1].mark = with_readings(span.mark, reading => {
+  for span in wording.spans() {
+    pieces[span.piece].mark = with_readings(span.mark, reading => {
       resplit_parts([text[..span.start], reading, text[span.end..]])[1]
     })
   }
