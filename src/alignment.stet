@@ -23,7 +23,7 @@ pub data Pattern {
   readings: Readings,
   role: Role,
   comparison: Comparison,
-  has_figures: Bool = true,  // Otherwise it takes their numbers and units for words.
+  sees_figures: Bool = true,  // Otherwise it takes their numbers and units for words.
 
   // Amounts that were deleted on request, which only its readings or only the text may have.
   may_lose: List<Text> = [],
@@ -70,7 +70,7 @@ fn cut_by_first_readings(text: [Token], patterns: [Pattern]) -> List<List<Token>
 }
 
 fn splits_figures(pattern: Pattern) -> Bool {
-  not pattern.has_figures or pattern.readings.any(reading => {
+  not pattern.sees_figures or pattern.readings.any(reading => {
     reading.first() is some(token) and token.continues_figure()
   })
 }

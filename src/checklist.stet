@@ -187,7 +187,7 @@ fn amounts_found(correction: Correction, product: Product) -> Text {
 
     // The right amounts in the wrong places would otherwise look as if nothing were amiss.
     is_misplaced = shown != wanted and tokens.are_same_amounts(shown, wanted)
-    if shown == wanted and pieces.any(piece => piece.mark?.is_stray == true) {
+    if shown == wanted and pieces.any(piece => piece.mark?.is_stray() == true) {
       "{found} elsewhere"
     } else if is_misplaced {
       "{found} instead of {amounts(tokens.texts_in(wanted))}"

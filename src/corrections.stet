@@ -82,7 +82,7 @@ pub spec fn is_shown(correction: Correction, edition: Edition) -> Bool {
     and places.size > 0
     and (every piece in places {
       piece.mark is some(mark)
-        and not mark.is_stray
+        and not (mark.subject is :amounts(amounts) and amounts.is_stray)
         and mark.comparison.equates_all(piece.shown, mark.wanted)
     })
     and (correction.kind is :wording or shows_printed_amounts(correction, places))

@@ -87,12 +87,13 @@ fn arranged(run: [Words], side: Side, change: Edit, text: [Token]) -> Sharing? {
   sharing
 }
 
-fn respaced(mark: Mark, before: [Token], after: [Token]) -> Mark {
-  Mark {
-    ..mark,
-    wanted: [],
-    accepted: mark.accepted.map(words => before + tokens.trim(words) + after),
-    original: before + tokens.trim(mark.original) + after,
-    other_errors: mark.other_errors.map(words => before + tokens.trim(words) + after),
+fn respaced(take mark: Mark, before: [Token], after: [Token]) -> Mark {
+  mark.wanted = []
+  mark.original = before + tokens.trim(mark.original) + after
+  mark.other_errors = mark.other_errors.map(words => before + tokens.trim(words) + after)
+  if edit mark.wording() is some(wording) {
+    wording.accepted = wording.accepted.map(words => before + tokens.trim(words) + after)
   }
+
+  mark
 }

@@ -39,7 +39,7 @@ pub fn find_strays(prices: TrackedText, edition: Edition) -> List<Bool> {
   resized = spans.filter(span => span.mark.duty is :active and span.mark.is_resized())
   var layouts = Map<Size, Layout>(), strays = List.filled(prices.pieces.size, false)
   for span in spans {
-    site = span.mark.site else continue
+    site = span.mark.amounts()?.site else continue
     earlier = layouts.get_or_insert_by(
       site.version,
       () => layout_in(edition.versions[site.version], prices.layer, corrected),
@@ -74,7 +74,8 @@ fn Place.is_confirmed(self, earlier: Layout, latest: Layout) -> Bool {
 
 // How many prices a mark asks to have added since its site was noted.
 fn growth(span: Span) -> Int {
-  had = span.mark.site.map(site => site.end - site.start) else span.mark.original.size
+  noted = span.mark.amounts()?.site
+  had = noted.map(site => site.end - site.start) else span.mark.original.size
   span.mark.wanted.size - had
 }
 

@@ -35,7 +35,7 @@ pub fn pattern_of(piece: Piece, layer: Layer, deleted: [Text] = []) -> Pattern {
     readings,
     role,
     comparison: mark.comparison,
-    has_figures: mark.has_figures,
+    sees_figures: not mark.predates_figures(),
     may_lose: deleted,
   }
 }

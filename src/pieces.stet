@@ -26,15 +26,15 @@ pub fn Piece.reading(self) -> Reading? {
   claim (result is none) == (@mark is none)
   claim (result is some(:requested))
     == (@mark is some(mark)
-      and not mark.is_stray
+      and not (mark.subject is :amounts(amounts) and amounts.is_stray)
       and mark.comparison.equates_all(@shown, mark.wanted))
 
   mark = try @mark
   if mark.comparison.equates_all(@shown, mark.wanted) {
-    return if mark.is_stray { :different } else { :requested }
+    return if mark.is_stray() { :different } else { :requested }
   }
 
-  if mark.accepted is some(accepted) and mark.comparison.equates_all(@shown, accepted) {
+  if mark.wording()?.accepted is some(accepted) and mark.comparison.equates_all(@shown, accepted) {
     return :accepted
   }
 
@@ -85,7 +85,7 @@ pub fn Piece.as_expected(self) -> List<Token> {
 
 // What it shows, in the terms of its mark.
 pub fn Piece.as_read(self) -> List<Token> {
-  if @mark?.has_figures == false { rereading.as_before_figures(@shown) } else { @shown }
+  if @mark?.predates_figures() == true { rereading.as_before_figures(@shown) } else { @shown }
 }
 
 // Returns it as a lookout. It had been applied, since only a closed correction is superseded.

@@ -4,7 +4,7 @@
 // may be another edition's, so nothing in this one's wording says so.
 import ./allowances { Allowance }
 import ./hunks
-import ./marks { Mark }
+import ./marks { Mark, Wording }
 import ./pieces { Piece }
 import ./tokens { Comparison, Token }
 
@@ -12,12 +12,13 @@ import ./tokens { Comparison, Token }
 // its part shows, if that's all that the deletions leave of its words.
 pub fn mark_for(pieces: [Piece], parts: [List<Token>], at: Size, deleted: [Text]) -> Mark? {
   mark = try pieces[at].mark
-  if deleted.is_empty() and mark.in_full is none { return mark }
+  wording = mark.wording() else return mark
+  if deleted.is_empty() and wording.in_full is none { return mark }
   shown = parts[at]
   if Piece { ..pieces[at], shown }.reading() != :different { return mark }
-  full = mark.in_full else mark.wanted
+  full = wording.in_full else mark.wanted
   if mark.comparison.equates_all(shown, full) {
-    return Mark { ..mark, wanted: full, in_full: none }
+    return Mark { ..mark, wanted: full, subject: :wording(Wording { ..wording, in_full: none }) }
   }
 
   before = copy parts[..at].flat_map(part => part).last_items(1)
@@ -31,7 +32,8 @@ pub fn mark_for(pieces: [Piece], parts: [List<Token>], at: Size, deleted: [Text]
     .map(words => copy before + words + copy after)
     .any(words => is_left_of(framed, words, deleted, mark.comparison))
 
-  if is_rest { Mark { ..mark, wanted: shown, in_full: full } } else { mark }
+  if not is_rest { return mark }
+  Mark { ..mark, wanted: shown, subject: :wording(Wording { ..wording, in_full: full }) }
 }
 
 // Either the last proof or the agreed text may still have an amount.

@@ -33,7 +33,7 @@ fn without_additions(pieces: [Piece], listed: [Token]) -> List<Size>? {
 
 fn adds_to_agreed(piece: Piece) -> Bool {
   piece.mark is some(mark)
-    and mark.began_as_agreed
+    and mark.amounts()?.began_as_agreed == true
     and piece.expected == mark.original
     and mark.wanted.size > mark.original.size
 }

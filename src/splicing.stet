@@ -78,7 +78,7 @@ fn narrowed_to(piece: Piece, known: [List<Token>], layer: Layer) -> List<Piece>?
     readings,
     role: :modest,
     comparison: mark.comparison,
-    has_figures: mark.has_figures,
+    sees_figures: not mark.predates_figures(),
   }
 
   shown = alignment.cut(piece.shown, [beside, within, beside])

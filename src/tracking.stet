@@ -8,7 +8,7 @@ import bytes { Bytes }
 import ./alignment
 import ./edits { Edit, Shift, Span }
 import ./layers { Layer }
-import ./marks { Mark, Site }
+import ./marks { Amounts, Mark, Site, Subject, Wording }
 import ./patterns { pattern_of }
 import ./pieces { Piece, places_among, unmarked }
 import ./remains
@@ -31,7 +31,10 @@ pub type TrackedText {
     @pieces.flat_map(piece => piece.shown) == (old @pieces).flat_map(piece => piece.shown)
   }
 
-pub TrackedText is Bytes
+pub TrackedText is Bytes {
+  version = 2
+  fn upgrade(take old: TrackedTextV1) -> TrackedText { old.upgraded() }
+}
 
 pub fn TrackedText.new(layer: Layer, text: [Token]) -> TrackedText {
   TrackedText { layer, pieces: [unmarked(text)] }

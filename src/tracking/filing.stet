@@ -4,6 +4,12 @@ part of tracking
 pub fn TrackedText.add_mark(edit self, number: Int, change: Edit, deleted: [Text] = []) {
   original = copy @text()[change.start..change.end]
   other_errors = change.other_errors.filter(error => error != original)
+  subject = if @layer is :wording {
+    Subject.wording(Wording {})
+  } else {
+    Subject.amounts(Amounts { began_as_agreed: @text() == @agreed() })
+  }
+
   var mark = Mark {
     number,
     wanted: change.wanted,
@@ -11,8 +17,7 @@ pub fn TrackedText.add_mark(edit self, number: Int, change: Edit, deleted: [Text
     other_errors,
     comparison: change.comparison,
     holds_change: change.holds_change,
-    has_figures: true,
-    began_as_agreed: @layer is not :wording and @text() == @agreed(),
+    subject,
   }
 
   if not change.replaced.is_empty() {

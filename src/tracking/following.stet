@@ -31,7 +31,7 @@ fn TrackedText.without_own_deletions(self, deleted: [Text]) -> List<Text> {
   deleted.filter(amount => not @pieces.any(piece => {
     piece.mark is some(mark)
       and mark.original.count(token => token.is_in_any([amount]))
-        > (mark.in_full else mark.wanted).count(token => token.is_in_any([amount]))
+        > (mark.wording()?.in_full else mark.wanted).count(token => token.is_in_any([amount]))
   }))
 }
 
@@ -51,10 +51,11 @@ pub fn TrackedText.note_sites(edit self, version: Size) {
   for edit piece in @pieces {
     end = start + piece.shown.size
     is_found = piece.is_lookout()
-      or (piece.reading() is not some(:different) and piece.mark?.is_stray == false)
+      or (piece.reading() is not some(:different) and piece.mark?.is_stray() == false)
     if edit piece.mark is some(mark) and is_found {
       is_awaited = start == end and mark.is_lacked()
-      mark.site = if is_awaited { none } else { Site { version, start, end } }
+      edit amounts = mark.amounts() else panic("only amounts have a site")
+      amounts.site = if is_awaited { none } else { Site { version, start, end } }
     }
 
     start = end
@@ -64,7 +65,9 @@ pub fn TrackedText.note_sites(edit self, version: Size) {
 // There's an answer for each piece.
 pub fn TrackedText.set_strays(edit self, strays: [Bool]) {
   for index, edit piece in @pieces {
-    if edit piece.mark is some(mark) { mark.is_stray = strays[index] }
+    edit mark = piece.mark else continue
+    edit amounts = mark.amounts() else panic("only amounts can stray")
+    amounts.is_stray = strays[index]
   }
 }
 
@@ -82,7 +85,8 @@ pub fn TrackedText.accept(edit self, number: Int) {
     if not piece.belongs_to(number) { continue }
     words = piece.as_read()
     if edit piece.mark is some(mark) {
-      mark.accepted = words
+      edit wording = mark.wording() else panic("only wording is accepted")
+      wording.accepted = words
       mark.holds_change = false
     }
   }

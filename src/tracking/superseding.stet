@@ -117,7 +117,7 @@ pub fn TrackedText.has_deleted_since(self, version: Size) -> Bool {
   @replaced.any(pieces => pieces.any(piece => {
     piece.mark is some(mark)
       and mark.wanted.size < mark.original.size
-      and mark.site is some(site)
+      and mark.amounts()?.site is some(site)
       and site.version >= version
   }))
 }

@@ -44,7 +44,7 @@ pub fn Edition.old_wording_under(self, number: Int) -> List<Int> {
   parts = @figure_parts(piece => piece.is_place_of(number) and piece.reading() != :requested)
   @wording.spans()
     .filter(span => {
-      not span.mark.has_figures and parts.any((position, token) => {
+      span.mark.predates_figures() and parts.any((position, token) => {
         span.start <= position < span.end and not token.is_space()
       })
     })

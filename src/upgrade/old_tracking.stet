@@ -1,7 +1,79 @@
 // What only an old leaflet needs of a tracked text.
 part of tracking
 
+import ../marks { Duty }
 import ./rereading
+
+// The first layout, in which every mark had the fields of both subjects.
+type TrackedTextV1 { layer: Layer, pieces: List<PieceV1>, replaced: List<List<PieceV1>> = [] }
+
+pub TrackedTextV1 is Bytes
+
+data PieceV1 { shown: List<Token>, expected: List<Token>, mark: MarkV1? = none }
+
+data MarkV1 {
+  number: Int,
+  wanted: List<Token>,
+  accepted: List<Token>? = none,
+  original: List<Token>,
+  other_errors: List<List<Token>> = [],
+  comparison: Comparison,
+  was_applied: Bool = false,
+  site: Site? = none,
+  is_stray: Bool = false,
+  duty: Duty = :active,
+  earlier: Size? = none,
+  holds_change: Bool = false,
+  has_figures: Bool = false,
+  began_as_agreed: Bool = false,
+  in_full: List<Token>? = none,
+}
+
+fn TrackedTextV1.upgraded(take self) -> TrackedText {
+  var replaced = List<List<Piece>>()
+  for saved in take @replaced { replaced.push(upgraded_pieces(saved, @layer)) }
+  TrackedText { layer: @layer, pieces: upgraded_pieces(take @pieces, @layer), replaced }
+}
+
+fn upgraded_pieces(take saved: List<PieceV1>, layer: Layer) -> List<Piece> {
+  var upgraded = List<Piece>()
+  upgraded.reserve(saved.size)
+  for piece in take saved {
+    PieceV1 { shown, expected, mark } = take piece
+    upgraded.push(match take mark {
+      some(found) => Piece { shown, expected, mark: found.upgraded(layer) }
+      none => Piece { shown, expected }
+    })
+  }
+
+  upgraded
+}
+
+// Only the layer says which subject it has, since the first version compared some wording exactly.
+fn MarkV1.upgraded(take self, layer: Layer) -> Mark {
+  subject: Subject = if layer is :wording {
+    :wording(Wording {
+      accepted: take @accepted,
+      in_full: take @in_full,
+      predates_figures: not @has_figures,
+    })
+  } else {
+    :amounts(Amounts { site: @site, is_stray: @is_stray, began_as_agreed: @began_as_agreed })
+  }
+
+  Mark {
+    number: @number,
+    wanted: take @wanted,
+    original: take @original,
+    other_errors: take @other_errors,
+    comparison: @comparison,
+    was_applied: @was_applied,
+    duty: @duty,
+    earlier: @earlier,
+    holds_change: @holds_change,
+    subject,
+  }
+}
 
 pub fn TrackedText.with_upgraded_pieces(take self, take pieces: List<Piece>) -> TrackedText {
   TrackedText { ..self, pieces }

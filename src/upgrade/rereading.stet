@@ -34,20 +34,23 @@ pub fn resplit(wording: TrackedText) -> List<Piece> {
   pieces
 }
 
-fn with_readings(mark: Mark, reread: fn([Token]) -> List<Token>) -> Mark {
-  Mark {
-    ..mark,
-    wanted: reread(mark.wanted),
-    in_full: mark.in_full.map(words => reread(words)),
-    accepted: mark.accepted.map(words => reread(words)),
-    original: reread(mark.original),
-    other_errors: mark.other_errors.map(words => reread(words)),
+fn with_readings(take mark: Mark, reread: fn([Token]) -> List<Token>) -> Mark {
+  mark.wanted = reread(mark.wanted)
+  mark.original = reread(mark.original)
+  mark.other_errors = mark.other_errors.map(words => reread(words))
+  if edit mark.wording() is some(wording) {
+    wording.in_full = wording.in_full.map(words => reread(words))
+    wording.accepted = wording.accepted.map(words => reread(words))
   }
+
+  mark
 }
 
 // Returns a mark as the versions without figures would have made it.
 pub fn mark_before_figures(mark: Mark) -> Mark {
-  Mark { ..with_readings(mark, as_before_figures), has_figures: false }
+  var earlier = with_readings(mark, as_before_figures)
+  if edit earlier.wording() is some(wording) { wording.predates_figures = true }
+  earlier
 }
 
 // Every other part is a mark's, and takes the whole of any token that it has some of.
@@ -147,7 +150,8 @@ fn amount_pieces(pieces: [Piece], shown: [Token], expected: [Token]) -> List<Pie
     var piece = Piece { ..pieces[at], shown: shown_parts[at] }
     if not pieces[at].is_excused() { piece.expected = expected_parts[at] }
     if edit piece.mark is some(mark) {
-      mark.site = none  // It counted the amounts as they were.
+      // Its site counted the amounts as they were.
+      if edit mark.amounts() is some(amounts) { amounts.site = none }
       if mark.is_lacked() and mark.other_errors.has(piece.shown) {
         mark.original = piece.shown
         mark.other_errors.retain(error => error != piece.shown)
@@ -182,7 +186,7 @@ pub fn with_figures(wording: TrackedText) -> List<Piece> {
 
   List.filled_by(pieces.size, at => Piece {
     shown: shown[at],
-    expected: if pieces[at].mark?.has_figures == false {
+    expected: if pieces[at].mark?.predates_figures() == true {
       pieces[at].expected
     } else {
       expected[at]
