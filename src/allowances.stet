@@ -15,17 +15,14 @@ pub type Direction = comes | goes
 pub data Allowance { direction: Direction, positions: Set<Size>, count: Int }
 
 // Says whether any correction that's still watched has added or deleted an amount here.
-pub fn may_exist(edition: Edition) -> Bool {
-  has_resized_place(edition.prices) or edition.measures.any(has_resized_place)
-}
+pub fn may_exist(edition: Edition) -> Bool { edition.amount_lists().any(has_resized_place) }
 
 fn has_resized_place(tracked: TrackedText) -> Bool {
   tracked.pieces.any(piece => sizes_at(piece) is not none)
 }
 
 pub fn of(edition: Edition, expected: [Token]) -> List<Allowance> {
-  in_list(edition.prices, edition, expected)
-    + edition.measures.flat_map(tracked => in_list(tracked, edition, expected))
+  edition.amount_lists().flat_map(tracked => in_list(tracked, edition, expected))
 }
 
 fn in_list(tracked: TrackedText, edition: Edition, expected: [Token]) -> List<Allowance> {
@@ -59,7 +56,7 @@ fn in_list(tracked: TrackedText, edition: Edition, expected: [Token]) -> List<Al
 
   // One that comes is known by its value alone, since it may stand on either side of the others.
   var positions = Set<Size>()
-  for index, at in layer.positions_in(edition.wording.text()) {
+  for index, at in layer.positions_in(edition.wording().text()) {
     if due.has(shown[index]) { _ = positions.add(at) }
   }
 

@@ -22,13 +22,13 @@ pub fn unrequested(edition: Edition) -> List<Change> {
   }
 
   var changes: List<Change> = if edition.is_new { [:added] } else { [] }
-  if has_changed(edition.prices) {
+  if has_changed(edition.prices()) {
     changes.push(
-      :prices(tokens.texts_in(edition.prices.agreed()), tokens.texts_in(edition.prices.text()))
+      :prices(tokens.texts_in(edition.prices().agreed()), tokens.texts_in(edition.prices().text()))
     )
   }
 
-  if edition.measures.any(has_changed) {
+  if edition.figure_lists().any(has_changed) {
     changes.push(
       :figures(tokens.texts_in(agreed_figures(edition)), tokens.texts_in(edition.figures()))
     )
@@ -40,10 +40,10 @@ pub fn unrequested(edition: Edition) -> List<Change> {
 // This goes by a text that a proof really had. Where an edition's own rows add and delete amounts
 // side by side, the spaces that they expect between them may be in none.
 fn only_has_requested_amounts(edition: Edition) -> Bool {
-  if not allowances.may_exist(edition) or not has_expected_words(edition.wording) { return false }
+  if not allowances.may_exist(edition) or not has_expected_words(edition.wording()) { return false }
   approved = approved_text(edition)
   allowed = allowances.of(edition, approved)
-  not allowed.is_empty() and hunks.are_alike(approved, edition.wording.text(), allowed)
+  not allowed.is_empty() and hunks.are_alike(approved, edition.wording().text(), allowed)
 }
 
 // The approved text still has the mistakes that were corrected since, so it can't vouch for words.
@@ -91,10 +91,10 @@ fn awaits_addition(piece: Piece) -> Bool {
 
 // Each kind is agreed by itself, so their order comes from a text that has as many of each.
 fn agreed_figures(edition: Edition) -> List<Token> {
-  agreed = edition.measures.flat_map(tracked => tracked.agreed())
+  agreed = edition.figure_lists().flat_map(tracked => tracked.agreed())
   orders = [
-    tokens.figures_in(tokens.with_figures(edition.wording.agreed())),
-    tokens.figures_in(tokens.with_figures(edition.wording.expected())),
+    tokens.figures_in(tokens.with_figures(edition.wording().agreed())),
+    tokens.figures_in(tokens.with_figures(edition.wording().expected())),
     edition.figures(),
   ]
 
@@ -106,16 +106,16 @@ fn agreed_figures(edition: Edition) -> List<Token> {
 
 fn wording_changes(edition: Edition) -> List<Change> {
   // A number and its unit may be expected by different pieces.
-  expected = tokens.with_figures(with_kept_spaces(edition.wording.pieces))
-  agreed = edition.wording.agreed()
-  shown = edition.wording.text()
+  expected = tokens.with_figures(with_kept_spaces(edition.wording().pieces))
+  agreed = edition.wording().agreed()
+  shown = edition.wording().text()
   unrequested_hunks(expected, shown, edition).filter_map(hunk => {
     removed = tokens.join(expected[hunk.old_start..hunk.old_end])
     added = tokens.join(shown[hunk.new_start..hunk.new_end])
 
     // A number that only became a price or a figure, or stopped being one, is the same wording.
     if removed == added or is_corrected_back(hunk, expected, shown, edition) { return none }
-    (start, end) = edition.wording.agreed_range(hunk.old_start, hunk.old_end)
+    (start, end) = edition.wording().agreed_range(hunk.old_start, hunk.old_end)
     from = with_context(agreed, start, end)
     to = tokens.join(with_context(shown, hunk.new_start, hunk.new_end))
 
@@ -167,9 +167,9 @@ fn amount_count(text: [Token]) -> Int { tokens.prices(text).size + tokens.figure
 fn unrequested_hunks(expected: [Token], shown: [Token], edition: Edition) -> List<Hunk> {
   allowed = allowances.of(edition, expected)
   sees_kinds = (figures.has_kinds_of(expected, shown) or figures.has_kinds_of(shown, expected))
-    and not edition.measures.any(tracked => tracked.pieces.any(is_resized_on_request))
+    and not edition.figure_lists().any(tracked => tracked.pieces.any(is_resized_on_request))
   found = hunks.between(expected, shown, sees_kinds, allowed)
-  if sees_kinds or edition.measures.any(has_changed) { return found }
+  if sees_kinds or edition.figure_lists().any(has_changed) { return found }
 
   // The expected wording alone won't do, since it keeps a figure's kind from before a correction.
   if not [expected, approved_text(edition)].all(text => figures.have_passed(text, shown)) {

@@ -223,7 +223,7 @@ fn change_item(language: Language, change: Change) -> Item {
 fn difference_items(product: Product) -> List<Item> {
   var texts = List<Text>()
   if product.editions_differ() {
-    texts.push("the editions differ ({side_by_side(product, edition => edition.prices.text())})")
+    texts.push("the editions differ ({side_by_side(product, edition => edition.prices().text())})")
   }
 
   if product.figures_differ() {

@@ -66,9 +66,9 @@ pub type Correction {
 // Says whether the box is in the latest round, and the correction's places have what was requested.
 pub spec fn is_shown(correction: Correction, edition: Edition) -> Bool {
   pieces = match correction.kind {
-    :wording => edition.wording.pieces
-    :price(_, _) => edition.prices.pieces
-    :figure(_, _) => edition.measures.flat_map(tracked => tracked.pieces)
+    :wording => edition.wording().pieces
+    :price(_, _) => edition.prices().pieces
+    :figure(_, _) => edition.figure_lists().flat_map(tracked => tracked.pieces)
   }
 
   // A lookout asks for nothing, but it mustn't show an error.
@@ -201,8 +201,8 @@ pub fn Correction.accept(edit self, edit product: Product, round: Int) {
 pub fn Correction.places_in(self, edition: Edition) -> List<Piece>? {
   if edition.appearance is none { return none }
   match @kind {
-    :wording => edition.wording.pieces_of(@number)
-    :price(_, _) => edition.prices.pieces_of(@number)
+    :wording => edition.wording().pieces_of(@number)
+    :price(_, _) => edition.prices().pieces_of(@number)
     :figure(_, _) => places_among(edition.figure_pieces(), @number)
   }
 }

@@ -1,9 +1,8 @@
 // One product box in one language, as the rounds have shown it.
 import bytes { Bytes }
 import ./edits { Edit, Shift }
-import ./figures { Measure }
 import ./landmarks
-import ./layers
+import ./layers { Layer, first_amounts, first_figures }
 import ./pieces { Piece }
 import ./tokens { Token }
 import ./tracking { TrackedText }
@@ -35,9 +34,7 @@ pub type Edition {
   pub readonly is_new: Bool = false,
 
   // These stay as they were if the box is removed, in case it comes back.
-  pub readonly wording: TrackedText = TrackedText(:wording, []),
-  pub readonly prices: TrackedText = TrackedText(:prices, []),
-  pub readonly measures: [TrackedText; 4] = no_figures(),  // One for each kind of figure.
+  pub readonly layers: [TrackedText; 6] = empty_layers(),
 }
   // Only a round changes the text, and nothing else touches an approval except to give one.
   claim every method except [take_proof] {
@@ -46,28 +43,43 @@ pub type Edition {
   claim every method except [take_proof, approve] { @approval == old @approval }
   claim every method except [take_proof, upgrade_amounts] { show_the_same(old self, self) }
 
-fn no_figures() -> [TrackedText; 4] {
-  var measures = [TrackedText(:wording, []); 4]
-  for at, measure in Measure.all { measures[at] = TrackedText(:figures(measure), []) }
-  measures
+fn empty_layers() -> [TrackedText; 6] {
+  [
+    TrackedText(:wording, []),
+    TrackedText(:prices, []),
+    TrackedText(:figures(:percentage), []),
+    TrackedText(:figures(:weight), []),
+    TrackedText(:figures(:volume), []),
+    TrackedText(:figures(:count), []),
+  ]
 }
 
 spec fn show_the_same(before: Edition, after: Edition) -> Bool {
-  after.wording.pieces.flat_map(piece => piece.shown)
-      == before.wording.pieces.flat_map(piece => piece.shown)
-    and after.prices.pieces.flat_map(piece => piece.shown)
-      == before.prices.pieces.flat_map(piece => piece.shown)
-    and every at in 0..4 {
-      after.measures[at].pieces.flat_map(piece => piece.shown)
-        == before.measures[at].pieces.flat_map(piece => piece.shown)
-    }
+  every at in 0..6 {
+    after.layers[at].pieces.flat_map(piece => piece.shown)
+      == before.layers[at].pieces.flat_map(piece => piece.shown)
+  }
 }
 
-pub Edition is Bytes
+pub Edition is Bytes {
+  version = 2
+  fn upgrade(take old: EditionV1) -> Edition { old.upgraded() }
+}
 
 pub fn Edition.new() -> Edition { Edition {} }
 
 pub fn Edition.text(self) -> Text? { @appearance?.text }
+
+pub fn Edition.tracked(self, layer: Layer) -> read TrackedText { @layers[layer.index()] }
+
+pub fn Edition.wording(self) -> read TrackedText { @layers[Layer.wording.index()] }
+
+pub fn Edition.prices(self) -> read TrackedText { @layers[Layer.prices.index()] }
+
+// The prices, and each kind of figure.
+pub fn Edition.amount_lists(self) -> [TrackedText] { @layers[first_amounts..] }
+
+pub fn Edition.figure_lists(self) -> [TrackedText] { @layers[first_figures..] }
 
 // Which of its versions has the first or the last approved text.
 pub fn Edition.approved_version(self) -> Size {
@@ -89,21 +101,23 @@ pub fn Edition.texts_since_approval(self) -> List<Text> {
 
 // All of the text's figures, in its order.
 pub fn Edition.figures(self) -> List<Token> {
-  @wording.pieces.flat_map(piece => tokens.figures_in(piece.shown))
+  @wording().pieces.flat_map(piece => tokens.figures_in(piece.shown))
 }
 
 // The pieces of one kind of figure after another.
-pub fn Edition.figure_pieces(self) -> List<Piece> { @measures.flat_map(tracked => tracked.pieces) }
+pub fn Edition.figure_pieces(self) -> List<Piece> {
+  @figure_lists().flat_map(tracked => tracked.pieces)
+}
 
 // Returns the tokens that make up the figures in some of those pieces, by their place in the text.
 pub fn Edition.figure_parts(self, is_chosen: fn(Piece) -> Bool) -> Map<Size, Token> {
-  choices = @measures.map(tracked => {
+  choices = @figure_lists().map(tracked => {
     tracked.pieces.flat_map(piece => List.filled(piece.shown.size, is_chosen(piece)))
   })
 
   var parts = Map<Size, Token>(), seen = [0; 4]
   if not choices.any(kind => kind.has(true)) { return parts }
-  for position, token in @wording.text() {
+  for position, token in @wording().text() {
     figure = token.figure else continue
     at = Int(figure.measure)
     if figure.part is :number { seen[at] += 1 }
@@ -160,11 +174,11 @@ pub fn Edition.take_proof(edit self, round: Int, appearance: Appearance?) {
 
   // The pieces that corrections are judged by make up the new text, its prices and its figures.
   claim if appearance is some(shown) and appearance != old @appearance {
-    @wording.pieces.flat_map(piece => piece.shown) == tokens.split(shown.text)
-      and @prices.pieces.flat_map(piece => piece.shown) == tokens.prices(tokens.split(shown.text))
-      and every at in 0..4 {
-        @measures[at].pieces.flat_map(piece => piece.shown)
-          == (old @measures)[at].layer.of(tokens.split(shown.text))
+    @wording().pieces.flat_map(piece => piece.shown) == tokens.split(shown.text)
+      and @prices().pieces.flat_map(piece => piece.shown) == tokens.prices(tokens.split(shown.text))
+      and every at in first_figures..6 {
+        @layers[at].pieces.flat_map(piece => piece.shown)
+          == (old @layers)[at].layer.of(tokens.split(shown.text))
       }
   }
 
@@ -176,9 +190,11 @@ pub fn Edition.take_proof(edit self, round: Int, appearance: Appearance?) {
   if appearance?.text != @text() and @approval is :given { @approval = :lost(round) }
   if appearance is some(shown) {
     text = tokens.split(shown.text)
-    @prices.follow(tokens.prices(text))
-    for edit tracked in @measures { tracked.follow(tracked.layer.of(text)) }
-    @wording.follow(text, @deleted_amounts())
+    @layers[Layer.prices.index()].follow(tokens.prices(text))
+    for edit listed in @layers[first_figures..] { listed.follow(listed.layer.of(text)) }
+
+    // The wording comes last, since the lists say which amounts it may lose.
+    @layers[Layer.wording.index()].follow(text, @deleted_amounts())
     @find_strays()
     if @versions.is_empty() { @settle() }
     @page = shown.page
@@ -189,13 +205,12 @@ pub fn Edition.take_proof(edit self, round: Int, appearance: Appearance?) {
 }
 
 fn Edition.deleted_amounts(self) -> List<Text> {
-  @prices.deleted_amounts() + @measures.flat_map(tracked => tracked.deleted_amounts())
+  @amount_lists().flat_map(listed => listed.deleted_amounts())
 }
 
 fn Edition.find_strays(edit self) {
-  @prices.set_strays(landmarks.find_strays(@prices, self))
-  for at in 0..@measures.size {
-    @measures[at].set_strays(landmarks.find_strays(@measures[at], self))
+  for at in first_amounts..@layers.size {
+    @layers[at].set_strays(landmarks.find_strays(@layers[at], self))
   }
 }
 
@@ -218,78 +233,53 @@ pub fn Edition.is_back_as_approved(self) -> Bool {
 // Later proofs are checked against the text that a reviewer last approved or asked about.
 fn Edition.note_sites(edit self) {
   latest = @versions.find_last_where(version => version.appearance is not none) else return
-  @prices.note_sites(latest)
-  for edit tracked in @measures { tracked.note_sites(latest) }
+  for edit listed in @layers[first_amounts..] { listed.note_sites(latest) }
 }
 
 fn Edition.settle(edit self) {
-  @wording.settle()
-  @prices.settle()
-  for edit tracked in @measures { tracked.settle() }
+  for edit tracked in @layers { tracked.settle() }
 }
 
-pub fn Edition.tracked(self, layer: layers.Layer) -> read TrackedText {
-  match layer {
-    :wording => @wording
-    :prices => @prices
-    :figures(measure) => @measures[Int(measure)]
-  }
-}
-
-pub fn Edition.add_mark(edit self, layer: layers.Layer, number: Int, change: Edit) {
-  match layer {
-    :wording => @wording.add_mark(number, change, @deleted_amounts())
-    :prices => @prices.add_mark(number, change)
-    :figures(measure) => @measures[Int(measure)].add_mark(number, change)
-  }
-
+pub fn Edition.add_mark(edit self, layer: Layer, number: Int, change: Edit) {
+  deleted = if layer is :wording { @deleted_amounts() } else { [] }
+  @layers[layer.index()].add_mark(number, change, deleted)
   @note_sites()
 }
 
 pub fn Edition.supersede(edit self, number: Int) {
-  @wording.supersede(number)
-  @prices.supersede(number)
-  for edit tracked in @measures { tracked.supersede(number) }
+  for edit tracked in @layers { tracked.supersede(number) }
 }
 
 pub fn Edition.withdraw(edit self, number: Int) {
-  @wording.withdraw(number)
-  @prices.withdraw(number)
-  for edit tracked in @measures { tracked.withdraw(number) }
+  for edit tracked in @layers { tracked.withdraw(number) }
 }
 
 // The corrections that are only watched for errors, where the latest round shows one.
 pub fn Edition.relapses(self) -> List<Int> {
-  if @appearance is none { return [] }
-  @wording.relapses() + @prices.relapses() + @measures.flat_map(tracked => tracked.relapses())
+  if @appearance is none { [] } else { @layers.flat_map(tracked => tracked.relapses()) }
 }
 
 pub fn Edition.activate(edit self, numbers: [Int]) {
-  @wording.activate(numbers)
-  @prices.activate(numbers)
-  for edit tracked in @measures { tracked.activate(numbers) }
+  for edit tracked in @layers { tracked.activate(numbers) }
 }
 
 // Follows a correction of amounts at these edits' places from now on.
-pub fn Edition.move_marks(edit self, layer: layers.Layer, number: Int, parts: [Edit]) {
-  match layer {
-    :wording => panic("only amounts are placed by another edition's row")
-    :prices => @prices.move_marks(number, parts)
-    :figures(measure) => @measures[Int(measure)].move_marks(number, parts)
-  }
+pub fn Edition.move_marks(edit self, layer: Layer, number: Int, parts: [Edit]) {
+  require layer is not :wording
 
+  @layers[layer.index()].move_marks(number, parts)
   @note_sites()
 }
 
 // Only a correction of amounts has several places, of which a later one may take just some.
-pub fn Edition.hand_over(edit self, layer: layers.Layer, number: Int, heir: Int, changes: [Edit]) {
-  match layer {
-    :wording => {}
-    :prices => @prices.hand_over(number, heir, changes)
-    :figures(measure) => @measures[Int(measure)].hand_over(number, heir, changes)
-  }
+pub fn Edition.hand_over(edit self, layer: Layer, number: Int, heir: Int, changes: [Edit]) {
+  if layer is not :wording { @layers[layer.index()].hand_over(number, heir, changes) }
 }
 
-pub fn Edition.shift_wording_marks(edit self, shifts: [Shift]) { @wording.shift_marks(shifts) }
+pub fn Edition.shift_wording_marks(edit self, shifts: [Shift]) {
+  @layers[Layer.wording.index()].shift_marks(shifts)
+}
 
-pub fn Edition.accept_wording(edit self, number: Int) { @wording.accept(number) }
+pub fn Edition.accept_wording(edit self, number: Int) {
+  @layers[Layer.wording.index()].accept(number)
+}

@@ -6,7 +6,7 @@
 // them.
 import ./editions { Edition, Version }
 import ./edits { Span }
-import ./layers
+import ./layers { Layer }
 import ./marks { Site }
 import ./pieces { Piece }
 import ./tokens { Token }
@@ -28,7 +28,7 @@ type Side = before | after
 pub fn find_strays(prices: TrackedText, edition: Edition) -> List<Bool> {
   spans = prices.spans()
   if spans.is_empty() { return [false] }
-  var latest = layout_of(edition.wording.pieces, prices.layer)
+  var latest = layout_of(edition.wording().pieces, prices.layer)
 
   // A figure that's corrected may have become what another one was, or the other way round.
   corrected = edition.figure_pieces().flat_map(piece => piece.active_mark()?.original else [])
@@ -124,7 +124,7 @@ fn Place.leeway(self, at: Int) -> Int {
     .sum(span => max(span.mark.wanted.size, span.mark.original.size))
 }
 
-fn layout_in(version: Version, layer: layers.Layer, corrected: [Token]) -> Layout {
+fn layout_in(version: Version, layer: Layer, corrected: [Token]) -> Layout {
   text = tokens.split(version.appearance?.text else panic("a site is in a text that was shown"))
   var layout = layout_of([Piece { shown: text, expected: text }], layer)
   for token in text {
@@ -138,7 +138,7 @@ fn layout_in(version: Version, layer: layers.Layer, corrected: [Token]) -> Layou
 
 // A word that's replaced on request still marks its place. If prices are among the words of such a
 // request, any of them may have moved.
-fn layout_of(pieces: [Piece], layer: layers.Layer) -> Layout {
+fn layout_of(pieces: [Piece], layer: Layer) -> Layout {
   var layout = Layout {}
   for piece in pieces {
     mark = piece.active_mark() else {
@@ -159,7 +159,7 @@ fn layout_of(pieces: [Piece], layer: layers.Layer) -> Layout {
   layout
 }
 
-fn Layout.add(edit self, token: Token, layer: layers.Layer) {
+fn Layout.add(edit self, token: Token, layer: Layer) {
   if layer.has_amount(token) {
     @price_count += 1
   } else if is_word_to(layer, token) {
@@ -172,6 +172,6 @@ fn Layout.add_word(edit self, word: Str, is_placed: Bool) {
   @positions[word] = if is_unique { @price_count } else { none }
 }
 
-fn is_word_to(layer: layers.Layer, token: Token) -> Bool {
+fn is_word_to(layer: Layer, token: Token) -> Bool {
   token.is_word() and token.price is none and (layer is :prices or token.figure is none)
 }

@@ -7,6 +7,18 @@ import ./tokens { Comparison, Token }
 // makes another.
 pub type Layer = wording | prices | figures(Measure)
 
+// An edition keeps its wording first, then its prices, and then its figures.
+pub const first_amounts = 1
+pub const first_figures = 2
+
+pub fn Layer.index(self) -> Size {
+  match self {
+    :wording => 0
+    :prices => first_amounts
+    :figures(measure) => first_figures + Int(measure)
+  }
+}
+
 pub fn Layer.comparison(self) -> Comparison {
   if self is :wording { :loose } else { :exact }
 }

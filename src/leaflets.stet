@@ -5,7 +5,7 @@ import ./deletions
 import ./display { title }
 import ./editions { Appearance, Edition, Language, Page }
 import ./edits { Edit }
-import ./layers
+import ./layers { Layer }
 import ./pairing
 import ./products { Product, Proof }
 import ./refusals { Refusal }
@@ -251,7 +251,7 @@ fn Leaflet.earlier_filings(self, request: Request, anew: Bool) -> List<Filing>? 
   numbers = try @filed.get(request)
   is_open = numbers.any(number => @corrections[number - 1].is_open())
   is_revived = anew and numbers.any(number => @corrections[number - 1].status is :withdrawn)
-  if (is_open and not is_revived) or not request.finds_error_in(edition.wording.text()) {
+  if (is_open and not is_revived) or not request.finds_error_in(edition.wording().text()) {
     return numbers.map(number => Filing { number, is_new: false })
   }
 
@@ -270,7 +270,7 @@ fn Leaflet.quoted_text(self, request: Request) -> List<Token> {
     fail Refusal { message: "box {request.box} isn't in the {request.language.label} edition" }
   }
 
-  edition.wording.text()
+  edition.wording().text()
 }
 
 fn Leaflet.file_demands(edit self, request: Request, demands: [Demand]) -> List<Filing> {
@@ -287,7 +287,7 @@ fn Leaflet.file_demands(edit self, request: Request, demands: [Demand]) -> List<
 fn Leaflet.with_shared_spaces(edit self, request: Request, demand: Demand) -> Demand {
   [(:wording, change)] = demand.changes else return demand
   edit edition = @products[request.box].edition(request.language)
-  sharing = deletions.share_spaces(change, edition.wording) else return demand
+  sharing = deletions.share_spaces(change, edition.wording()) else return demand
   edition.shift_wording_marks(sharing.moved)
   Demand { ..demand, changes: [(:wording, sharing.change)] }
 }
@@ -309,7 +309,7 @@ fn Leaflet.file_demand(edit self, request: Request, demand: Demand) -> Filing {
 
   has_equal_amounts = demand.meets_equal_amounts(product, request.language)
   correction = Correction(@corrections.size + 1, request, demand.kind, @round, has_equal_amounts)
-  var changes = List<(Language, layers.Layer, List<Edit>)>(), superseded = Set<Int>()
+  var changes = List<(Language, Layer, List<Edit>)>(), superseded = Set<Int>()
   for language in correction.languages() {
     for (layer, change) in demand.changes {
       tracked = product.edition(language).tracked(layer)
@@ -349,7 +349,7 @@ fn edits_in(
   product: Product,
   language: Language,
   quoted: Language,
-  layer: layers.Layer,
+  layer: Layer,
   change: Edit,
 ) -> List<Edit> {
   if layer is :wording { return [change] }

@@ -824,7 +824,7 @@ fn Leaflet.undergo(edit self, event: Event) {
     :proof(de, fr, it) => _ =
       @add_round(proof_of([de, fr, it].map(words => words.map(some_words => spelled(some_words)))))
     :request(language, start, size, words) => {
-      text = @product("box").edition(language).wording.text()
+      text = @product("box").edition(language).wording().text()
       quote = tokens.join(text[Int(start) % (text.size + 1)..].first_items(size))
       _ = @file_request(
         Request { box: "box", language, quote, replacement: spelled(words) },

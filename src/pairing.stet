@@ -5,7 +5,7 @@
 // pairs. The figures of one kind are paired in just the same way.
 import ./editions { Edition }
 import ./edits { Edit, Span }
-import ./layers
+import ./layers { Layer }
 import ./tokens { Comparison, Token }
 import ./tracking { TrackedText }
 
@@ -49,7 +49,7 @@ fn Pairs.after_neighbor(self, index: Size) -> Size {
 }
 
 // Returns the edits for the edition that the reviewer quoted, in order.
-pub fn own_edits(layer: layers.Layer, change: Edit, edition: Edition) -> List<Edit> {
+pub fn own_edits(layer: Layer, change: Edit, edition: Edition) -> List<Edit> {
   ours = edition.tracked(layer)
   slots = slots_of(change, prices_of(ours, is_laid_out_as_agreed(edition, layer)))
   count = ours.text().size
@@ -62,12 +62,7 @@ pub fn own_edits(layer: layers.Layer, change: Edit, edition: Edition) -> List<Ed
 }
 
 // Returns the edits for another edition, in order.
-pub fn carry_over(
-  layer: layers.Layer,
-  change: Edit,
-  quoted: Edition,
-  other: Edition,
-) -> List<Edit> {
+pub fn carry_over(layer: Layer, change: Edit, quoted: Edition, other: Edition) -> List<Edit> {
   ours = quoted.tracked(layer)
   theirs = other.tracked(layer)
   wanted = if change.may_reorder {
@@ -113,16 +108,16 @@ fn prices_of(tracked: TrackedText, is_as_agreed: Bool) -> List<Price> {
 }
 
 // What was agreed says nothing about the order once the sentence has been rebuilt.
-fn is_laid_out_as_agreed(edition: Edition, layer: layers.Layer) -> Bool {
+fn is_laid_out_as_agreed(edition: Edition, layer: Layer) -> Bool {
   Comparison.loose.equates_all(
-    sentence_of(edition.wording.agreed(), layer),
-    sentence_of(edition.wording.text(), layer),
+    sentence_of(edition.wording().agreed(), layer),
+    sentence_of(edition.wording().text(), layer),
   )
 }
 
 // Returns the stretch that holds a layer's amounts. Any others are words there, since a weight may
 // be all that tells two prices apart, or a price two weights.
-fn sentence_of(text: [Token], layer: layers.Layer) -> List<Token> {
+fn sentence_of(text: [Token], layer: Layer) -> List<Token> {
   layer.among(text, 0, text.count(token => layer.has_amount(token))).map(token => {
     is_own = layer.has_amount(token)
       or (token.figure is some(figure) and layer == :figures(figure.measure))

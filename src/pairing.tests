@@ -12,7 +12,7 @@ fn edition_with(texts: Str) -> Edition {
 
 // Carries over the change from `ours` to `corrected`, and writes their edits as [old>new].
 fn carried(ours: Str, corrected: Str, theirs: Str) -> Text {
-  before = edition_with(ours).prices.text()
+  before = edition_with(ours).prices().text()
   var wanted = tokens.prices(tokens.split(corrected)), start = 0, end = before.size
   while start < end and wanted.first() == before[start] {
     wanted.remove(0)
@@ -25,7 +25,7 @@ fn carried(ours: Str, corrected: Str, theirs: Str) -> Text {
   }
 
   change = Edit { start, end, wanted, comparison: :exact }
-  text = edition_with(theirs).prices.text()
+  text = edition_with(theirs).prices().text()
   var parts = List<Text>(), done = 0
   for each in carry_over(:prices, change, edition_with(ours), edition_with(theirs)) {
     parts += text[done..each.start].map(price => price.text)

@@ -93,14 +93,14 @@ spec fn offer_the_same(a: Edition, b: Edition) -> Bool {
   (a.appearance is none) == (b.appearance is none)
     and (a.appearance is none
       or is_permutation(
-        a.prices.pieces.flat_map(piece => piece.shown).map(price => price.text),
-        b.prices.pieces.flat_map(piece => piece.shown).map(price => price.text),
+        a.prices().pieces.flat_map(piece => piece.shown).map(price => price.text),
+        b.prices().pieces.flat_map(piece => piece.shown).map(price => price.text),
       ))
 }
 
 fn agree(a: Edition, b: Edition) -> Bool {
   if a.appearance is none or b.appearance is none { return a.appearance == b.appearance }
-  tokens.are_same_amounts(a.prices.text(), b.prices.text())
+  tokens.are_same_amounts(a.prices().text(), b.prices().text())
 }
 
 // An edition that lacks the box has no say in this.

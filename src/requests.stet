@@ -7,7 +7,7 @@ import ./display { quoted }
 import ./editions { Language }
 import ./edits { Edit }
 import ./figures { Measure }
-import ./layers
+import ./layers { Layer }
 import ./products { Product }
 import ./refusals { Refusal }
 import ./tokens { Comparison, Token, as_typed }
@@ -17,7 +17,7 @@ pub data Request { box: Text, language: Language, quote: Text, replacement: Text
 
 // What a request asks for as one correction. One of figures has a change for each kind of them,
 // which is empty for a kind that it leaves alone.
-pub data Demand { kind: Kind, changes: List<(layers.Layer, Edit)> }
+pub data Demand { kind: Kind, changes: List<(Layer, Edit)> }
 
 // A request may change the wording, the prices and the figures, which come in this order.
 pub fn Request.demands(self, text: [Token]) -> List<Demand> {
@@ -67,9 +67,7 @@ pub fn Request.demands_for(self, text: [Token], corrected: [Token], end: Size) -
   demands
 }
 
-fn figure_layers() -> List<layers.Layer> {
-  Measure.all.map(measure => layers.Layer.figures(measure))
-}
+fn figure_layers() -> List<Layer> { Measure.all.map(measure => Layer.figures(measure)) }
 
 fn price_demand(change: Edit, text: [Token], corrected: [Token]) -> Demand {
   Demand {
@@ -149,7 +147,7 @@ pub fn Demand.meets_equal_amounts(self, product: Product, quoted: Language) -> B
 }
 
 // Says whether the words among the changed amounts change too, as when a sentence is turned around.
-fn may_reorder(layer: layers.Layer, change: Edit, text: [Token], corrected: [Token]) -> Bool {
+fn may_reorder(layer: Layer, change: Edit, text: [Token], corrected: [Token]) -> Bool {
   change.wanted.size == change.end - change.start
     and not Comparison.loose.equates_all(
       layer.among(text, change.start, change.end),

@@ -53,7 +53,7 @@ fn Leaflet.upgrade_boxes(edit self) {
   hiding_prices = @corrections
     .filter(correction => {
       edition = @products[correction.request.box].edition(correction.request.language)
-      rereading.changes_price(edition.wording, correction.number)
+      rereading.changes_price(edition.wording(), correction.number)
     })
     .map(correction => correction.number)
 

@@ -2,7 +2,7 @@
 // program didn't save.
 import ../corrections { Correction, Kind }
 import ../editions { Appearance, Language }
-import ../layers
+import ../layers { Layer }
 import ../leaflets { Leaflet }
 import ../products { Product, Proof }
 import ../requests { Request }
@@ -20,7 +20,7 @@ pub fn of_box(name: Str, product: Product, corrections: [Correction], rounds: Si
   replayed = try past.products.get(name)
   if past.corrections.map(outline) != corrections.map(outline) { return none }
   numbers = corrections.map(correction => correction.number)
-  is_alike = Language.all.all(language => [layers.Layer.wording, :prices].all(layer => {
+  is_alike = Language.all.all(language => [Layer.wording, :prices].all(layer => {
     ours = product.edition(language).tracked(layer).spans()
     theirs =
       replayed.edition(language).tracked(layer).spans().filter(span => span.mark.duty is :active)

@@ -5,7 +5,7 @@
 // the first version "0.75 Liter" but not "95 Rp.". Only a range such as "3.–-5.–" was split
 // otherwise.
 import ../alignment { Pattern }
-import ../layers
+import ../layers { Layer }
 import ../marks { Mark }
 import ../pieces { Piece }
 import ../tokens { Token }
@@ -113,7 +113,7 @@ pub fn reread_amounts(amounts: TrackedText, wording: TrackedText) -> List<Piece>
 
 // Adds and drops the amounts that are read differently in `text`. Returns none if the list isn't
 // one for each amount that the text had.
-fn reread_list(layer: layers.Layer, listed: [Token], text: [Token]) -> List<Token>? {
+fn reread_list(layer: Layer, listed: [Token], text: [Token]) -> List<Token>? {
   if listed.size != layer.of(text).size { return none }
   var found = List<Token>(), next = 0
   for at, token in recognized(text) {
