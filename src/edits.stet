@@ -10,10 +10,10 @@ pub data Edit {
   wanted: List<Token>,
   comparison: Comparison,
   other_errors: List<List<Token>> = [],
-  may_reorder: Bool = false,  // It's about prices, and the words among them change too.
+  may_reorder: Bool = false,  // It's about amounts, and the words among them change too.
 
   // The corrections before and after it in the reviewer's edition. They give the order where this
-  // edition lacks the prices, and so has their places at one point.
+  // edition lacks the amounts, and so has their places at one point.
   follows: List<Int> = [],
   precedes: List<Int> = [],
 

@@ -29,8 +29,8 @@ pub data Amounts {
   began_as_agreed: Bool,   // The whole list was, when they were requested.
 }
 
-// Where a mark's prices were last known to be: in which of the edition's versions, and at which
-// positions among its prices.
+// Where a mark's amounts were last known to be: in which of the edition's versions, and at which
+// positions among its amounts.
 pub data Site { version: Size, start: Size, end: Size }
 
 // A mark that isn't active is a lookout. It asks for nothing and only watches for errors, so its
@@ -70,7 +70,7 @@ pub fn Mark.without_space(self) -> List<Token>? {
 
 pub fn Mark.is_resized(self) -> Bool { @wanted.size != @original.size }
 
-// Says whether it replaces prices that this edition didn't have when it was requested.
+// Says whether it replaces amounts that this edition didn't have when it was requested.
 pub fn Mark.is_lacked(self) -> Bool {
   @original.is_empty() and @other_errors.any(error => error.size == @wanted.size)
 }

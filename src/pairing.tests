@@ -98,10 +98,10 @@ test "prices that may have moved keep their rank, and equal ones their order" {
   expect ranked("1.00 1.00", "3.00 2.00") == "3.00 2.00"
 }
 
-type Amount = Int where 1 <= it <= 3
-type Amounts = List<Amount> where it.size <= 6
+type Francs = Int where 1 <= it <= 3
+type Amounts = List<Francs> where it.size <= 6
 
-fn written(amounts: [Amount]) -> Text { amounts.map(amount => "{amount}.00").join(" ") }
+fn written(amounts: [Francs]) -> Text { amounts.map(amount => "{amount}.00").join(" ") }
 
 test "an edition with the same prices gets the same edits" (
   before: Amounts,

@@ -28,7 +28,7 @@ pub fn pattern_of(piece: Piece, layer: Layer, deleted: [Text] = []) -> Pattern {
   role = role_of(mark, layer)
   var readings = mark.readings()
 
-  // If the old price stands beside the new one, nothing says that the new one has taken its place.
+  // If the old amount stands beside the new one, nothing says that the new one has taken its place.
   if role is :modest { readings.push(readings.remove(0)) }
   if piece.is_lookout() and not readings.has(piece.shown) { readings.push(piece.shown) }
   Pattern {
@@ -47,7 +47,8 @@ fn with_lost_space(piece: Piece) -> List<Token>? {
   if is_lost { piece.expected[..1] + piece.shown } else { none }
 }
 
-// A word beside a correction may be left over from it, but a price beside a price is another one.
+// A word beside a correction may be left over from it, but an amount beside an amount is another
+// one.
 fn role_of(mark: Mark, layer: Layer) -> Role {
   is_replacing = not mark.is_resized() or mark.is_lacked()
   if layer is not :wording and is_replacing { :modest } else { :greedy }

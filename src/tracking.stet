@@ -1,6 +1,6 @@
 // Follows the places of corrections through the versions of a text.
 //
-// A text is kept in pieces. Each correction has a marked piece, or one for each of its prices, and
+// A text is kept in pieces. Each correction has a marked piece, or one for each of its amounts, and
 // the unmarked pieces between them remember what they're expected to say. Every new version is cut
 // along those expectations, and not along the version before it, so one garbled round doesn't make
 // the marks lose their way.

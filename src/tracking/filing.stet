@@ -100,13 +100,13 @@ pub fn TrackedText.repeats(self, change: Edit, number: Int) -> Bool {
   change.comparison.equates_all(edited, corrected) and (is_same_place or has_same_amounts)
 }
 
-// Says whether an edit asks for the same prices as a correction, and takes no other one's place.
-// `parts` are the same edit, price by price.
+// Says whether an edit asks for the same amounts as a correction, and takes no other one's place.
+// `parts` are the same edit, amount by amount.
 pub fn TrackedText.repeats_in_any_order(self, change: Edit, parts: [Edit], number: Int) -> Bool {
   wanted = @spans()
     .filter(span => span.mark.duty is :active and @is_moved(span, number, parts))
     .flat_map(span => span.mark.wanted)
-  tokens.has_amounts(parts.flat_map(part => @widen(part).wanted), wanted.map(price => price.text))
+  tokens.has_amounts(parts.flat_map(part => @widen(part).wanted), wanted.map(amount => amount.text))
     and tokens.are_same_amounts(@after_edit(change), @after_correction(number))
     and @spans().all(span => span.mark.number == number or not span.overlaps_any(parts))
 }

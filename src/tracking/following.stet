@@ -45,7 +45,7 @@ fn TrackedText.narrow_lookouts(edit self) {
 }
 
 // Notes where the marks are in this version, unless they may not have been found rightly, or their
-// prices have yet to arrive.
+// amounts have yet to arrive.
 pub fn TrackedText.note_sites(edit self, version: Size) {
   var start = 0
   for edit piece in @pieces {
