@@ -25,10 +25,18 @@ fn no_figures() -> [TrackedText; 4] {
 }
 
 fn EditionV1.upgraded(take self) -> Edition {
-  EditionV1 { appearance, page, versions, approval, is_new, wording, prices, measures } = take self
-  [percentages, weights, volumes, counts] = take measures
-  layers = [wording, prices, percentages, weights, volumes, counts]
-  Edition { appearance, page, versions, approval, is_new, layers }
+  var edition = Edition {
+    appearance: @appearance.take(),
+    page: @page,
+    versions: replace(edit @versions, []),
+    approval: @approval,
+    is_new: @is_new,
+  }
+
+  swap(edit edition.layers[Layer.wording.index()], edit @wording)
+  swap(edit edition.layers[Layer.prices.index()], edit @prices)
+  for at, edit listed in @measures { swap(edit edition.layers[first_figures + at], edit listed) }
+  edition
 }
 
 // Recognizes the prices and the figures in a text that an earlier version of this program saved.
