@@ -2,6 +2,7 @@
 //
 // The text is cut where the parts' edit distances add up to the least. All parts are placed at
 // once, so that two corrections side by side can't be mistaken for each other.
+import ./allowances { Allowance, Direction }
 import ./tokens { Comparison, Token }
 
 // What an edit costs in each kind of part. An edit is about 1,000, and the small differences only
@@ -23,11 +24,8 @@ pub data Pattern {
   readings: Readings,
   role: Role,
   comparison: Comparison,
-  sees_figures: Bool = true,  // Otherwise it takes their numbers and units for words.
-
-  // Amounts that were deleted on request, which only its readings or only the text may have.
-  may_lose: List<Text> = [],
-  may_gain: List<Text> = [],
+  sees_figures: Bool = true,      // Otherwise it takes their numbers and units for words.
+  allowed: List<Allowance> = [],  // From a reading to the text. Only their amounts count here.
 }
 
 pub type Readings = List<List<Token>> where it.size > 0
@@ -157,7 +155,7 @@ fn extend(costs: [Int], text: [Token], pattern: Pattern, reading: [Token]) -> Li
   role = pattern.role
   insertions = List.filled_by(
     text.size,
-    at => role.insertion - if is_at_amount(text, at, pattern.may_gain) { gain_saving } else { 0 },
+    at => role.insertion - if is_allowed(text, at, pattern, :comes) { gain_saving } else { 0 },
   )
   var row = List.filled_by(costs.size, start => Route { cost: costs[start], start })
   for end in 1..row.size {
@@ -165,7 +163,7 @@ fn extend(costs: [Int], text: [Token], pattern: Pattern, reading: [Token]) -> Li
   }
 
   for at, token in reading {
-    saved = if is_at_amount(reading, at, pattern.may_lose) { loss_saving } else { 0 }
+    saved = if is_allowed(reading, at, pattern, :goes) { loss_saving } else { 0 }
     deletion = role.deletion - saved
     var diagonal = row[0]
     row[0] = row[0].plus(deletion)
@@ -190,11 +188,13 @@ fn extend(costs: [Int], text: [Token], pattern: Pattern, reading: [Token]) -> Li
   row
 }
 
-// Says whether a token is in one of these amounts, or is a space beside one.
-fn is_at_amount(text: [Token], at: Size, amounts: [Text]) -> Bool {
-  if amounts.is_empty() { return false }
-  reach = if text[at].is_space() { 1 } else { 0 }
-  text[max(at - reach, 0)..min(at + reach + 1, text.size)].any(token => token.is_in_any(amounts))
+// Says whether a token is in an amount that may come or go, or is a space beside one.
+fn is_allowed(text: [Token], at: Size, pattern: Pattern, direction: Direction) -> Bool {
+  pattern.allowed.any(allowance => {
+    if allowance.direction != direction { return false }
+    reach = if text[at].is_space() { 1 } else { 0 }
+    text[max(at - reach, 0)..min(at + reach + 1, text.size)].any(token => allowance.names(token))
+  })
 }
 
 // Any figure may stand for any other, but where one has been added, the likest is the old one.

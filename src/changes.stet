@@ -1,9 +1,9 @@
 // Finds the changes that nobody requested.
-import ./allowances
 import ./editions { Edition }
 import ./figures
 import ./hunks { Hunk }
 import ./pieces { Piece }
+import ./resizes
 import ./tokens { Token }
 import ./tracking { TrackedText }
 
@@ -40,9 +40,9 @@ pub fn unrequested(edition: Edition) -> List<Change> {
 // This goes by a text that a proof really had. Where an edition's own rows add and delete amounts
 // side by side, the spaces that they expect between them may be in none.
 fn only_has_requested_amounts(edition: Edition) -> Bool {
-  if not allowances.may_exist(edition) or not has_expected_words(edition.wording()) { return false }
+  if not resizes.has_any(edition) or not has_expected_words(edition.wording()) { return false }
   approved = approved_text(edition)
-  allowed = allowances.of(edition, approved)
+  allowed = resizes.allowances_since(edition, approved)
   not allowed.is_empty() and hunks.are_alike(approved, edition.wording().text(), allowed)
 }
 
@@ -165,7 +165,7 @@ fn amount_count(text: [Token]) -> Int { tokens.prices(text).size + tokens.figure
 
 // A figure may become one of another kind with no change of wording, but not change places.
 fn unrequested_hunks(expected: [Token], shown: [Token], edition: Edition) -> List<Hunk> {
-  allowed = allowances.of(edition, expected)
+  allowed = resizes.allowances_since(edition, expected)
   sees_kinds = (figures.has_kinds_of(expected, shown) or figures.has_kinds_of(shown, expected))
     and not edition.figure_lists().any(tracked => tracked.pieces.any(is_resized_on_request))
   found = hunks.between(expected, shown, sees_kinds, allowed)

@@ -1,9 +1,11 @@
 // One product box in one language, as the rounds have shown it.
 import bytes { Bytes }
+import ./allowances
 import ./edits { Edit, Shift }
 import ./landmarks
 import ./layers { Layer, first_amounts, first_figures }
 import ./pieces { Piece }
+import ./resizes
 import ./tokens { Token }
 import ./tracking { TrackedText }
 
@@ -194,7 +196,7 @@ pub fn Edition.take_proof(edit self, round: Int, appearance: Appearance?) {
     for edit listed in @layers[first_figures..] { listed.follow(listed.layer.of(text)) }
 
     // The wording comes last, since the lists say which amounts it may lose.
-    @layers[Layer.wording.index()].follow(text, @deleted_amounts())
+    @layers[Layer.wording.index()].follow(text, resizes.deletions(self))
     @find_strays()
     if @versions.is_empty() { @settle() }
     @page = shown.page
@@ -202,10 +204,6 @@ pub fn Edition.take_proof(edit self, round: Int, appearance: Appearance?) {
 
   @versions.push(Version { round, appearance })
   @appearance = appearance
-}
-
-fn Edition.deleted_amounts(self) -> List<Text> {
-  @amount_lists().flat_map(listed => listed.deleted_amounts())
 }
 
 fn Edition.find_strays(edit self) {
@@ -241,7 +239,7 @@ fn Edition.settle(edit self) {
 }
 
 pub fn Edition.add_mark(edit self, layer: Layer, number: Int, change: Edit) {
-  deleted = if layer is :wording { @deleted_amounts() } else { [] }
+  deleted = if layer is :wording { resizes.deletions(self) } else { allowances.nothing }
   @layers[layer.index()].add_mark(number, change, deleted)
   @note_sites()
 }

@@ -95,7 +95,8 @@ data Walk {
 data Route { at: Point, counts: List<Int> }
 
 fn Walk.start(self) -> Route {
-  Route { at: Point { old_at: 0, new_at: 0 }, counts: @allowed.map(allowance => allowance.count) }
+  counts = @allowed.map(allowance => allowance.limit else Int.max_value())
+  Route { at: Point { old_at: 0, new_at: 0 }, counts }
 }
 
 // Returns the last point on the diff's path that can be reached, by leaving out the fewest amounts.
@@ -167,11 +168,11 @@ fn Walk.skips(self, at: Point, counts: [Int]) -> List<Route> {
 
 // Where an allowed amount that begins here may end. It may have one space, before it or after it.
 fn ends(text: [Token], start: Int, allowance: Allowance) -> List<Int> {
-  if is_space_at(text, start) and allowance.positions.has(start + 1) {
+  if is_space_at(text, start) and allowance.admits(text, start + 1) {
     return [unit_end(text, start + 1)]
   }
 
-  if not allowance.positions.has(start) { return [] }
+  if not allowance.admits(text, start) { return [] }
   end = unit_end(text, start)
   if is_space_at(text, end) { [end, end + 1] } else { [end] }
 }

@@ -74,10 +74,3 @@ pub fn Mark.is_resized(self) -> Bool { @wanted.size != @original.size }
 pub fn Mark.is_lacked(self) -> Bool {
   @original.is_empty() and @other_errors.any(error => error.size == @wanted.size)
 }
-
-// The amounts that it deletes. Each may have had other values before.
-pub fn Mark.deleted_amounts(self) -> List<Token> {
-  @readings().filter(reading => reading.size > @wanted.size).flat_map(reading => {
-    reading.filter(amount => tokens.count_of(amount, reading) > tokens.count_of(amount, @wanted))
-  })
-}

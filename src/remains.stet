@@ -10,7 +10,7 @@ import ./tokens { Comparison, Token }
 
 // Returns the mark of `pieces[at]` for a next version that's cut into `parts`. It wants just what
 // its part shows, if that's all that the deletions leave of its words.
-pub fn mark_for(pieces: [Piece], parts: [List<Token>], at: Size, deleted: [Text]) -> Mark? {
+pub fn mark_for(pieces: [Piece], parts: [List<Token>], at: Size, deleted: Allowance) -> Mark? {
   mark = try pieces[at].mark
   wording = mark.wording() else return mark
   if deleted.is_empty() and wording.in_full is none { return mark }
@@ -43,12 +43,11 @@ fn texts_of(pieces: [Piece]) -> List<List<Token>> {
 
 // Says whether deleted amounts beside a mark may take its space: they had none on their other side,
 // or that one is still there. The texts run away from the mark, and `next` now stands beside it.
-fn takes_space(texts: [List<Token>], next: [Token], deleted: [Text]) -> Bool {
+fn takes_space(texts: [List<Token>], next: [Token], deleted: Allowance) -> Bool {
   texts.any(text => {
-    end = text.find_where(token => not token.is_space() and not token.is_in_any(deleted))
-      else text.size
-    text[..end].any(token => token.is_in_any(deleted))
-      and (text[end - 1].is_in_any(deleted) or next.any(token => token.is_space()))
+    end = text.find_where(token => not token.is_space() and not deleted.names(token)) else text.size
+    text[..end].any(token => deleted.names(token))
+      and (deleted.names(text[end - 1]) or next.any(token => token.is_space()))
   })
 }
 
@@ -64,12 +63,8 @@ fn with_edges_lost(words: [Token], loses_first: Bool, loses_last: Bool) -> List<
 }
 
 // Says whether a text is the wanted one, but for any deleted amounts and a space for each.
-fn is_left_of(shown: [Token], wanted: [Token], deleted: [Text], comparison: Comparison) -> Bool {
-  positions = List<Size>
-    .filled_by(wanted.size, at => at)
-    .filter(at => wanted[at].is_in_any(deleted) and not wanted[at].continues_figure())
-  allowed = Allowance { direction: :goes, positions: Set.of(positions), count: positions.size }
-  hunks.are_alike(as_seen(wanted, comparison), as_seen(shown, comparison), [allowed])
+fn is_left_of(shown: [Token], wanted: [Token], deleted: Allowance, comparison: Comparison) -> Bool {
+  hunks.are_alike(as_seen(wanted, comparison), as_seen(shown, comparison), [deleted])
 }
 
 fn as_seen(text: [Token], comparison: Comparison) -> List<Token> {

@@ -1,5 +1,6 @@
 // Cuts pieces apart and joins them, as marks come and go. Together they always show the same text.
 import ./alignment { Pattern, Readings }
+import ./allowances { Allowance }
 import ./edits { Edit }
 import ./layers { Layer }
 import ./marks { Mark }
@@ -88,18 +89,25 @@ fn narrowed_to(piece: Piece, known: [List<Token>], layer: Layer) -> List<Piece>?
 
 // Splits an unmarked piece in three. What it was expected to say is shared out among them. That
 // may still have the amounts in `deleted`.
-pub fn split(piece: Piece, mark: Mark, change: Edit, layer: Layer, deleted: [Text]) -> List<Piece> {
+pub fn split(
+  piece: Piece,
+  mark: Mark,
+  change: Edit,
+  layer: Layer,
+  deleted: Allowance,
+) -> List<Piece> {
   before = copy piece.shown[..change.start]
   original = copy piece.shown[change.start..change.end]
   after = copy piece.shown[change.end..]
   var expected = if layer is not :wording and piece.expected.size == piece.shown.size {
     alignment.cut_in_place(piece.expected, [before.size, original.size, after.size])
   } else {
+    gone = deleted.without(amount => piece.shown.any(token => token.amount() == amount))
     plain = Pattern {
       readings: [before],
       role: :plain,
       comparison: layer.comparison(),
-      may_gain: deleted.filter(amount => not piece.shown.any(token => token.is_in_any([amount]))),
+      allowed: if gone.is_empty() { [] } else { [gone.returning()] },
     }
 
     alignment.cut(piece.expected, [

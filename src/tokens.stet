@@ -17,10 +17,8 @@ pub fn Token.is_word(self) -> Bool { @text.chars.any(c => is_word_char(c) or is_
 
 pub fn Token.is_in_amount(self) -> Bool { @price is not none or @figure is not none }
 
-// Says whether it's in one of these prices or figures, which are spelled in the standard way.
-pub fn Token.is_in_any(self, amounts: [Text]) -> Bool {
-  (@price else @figure?.printed()) is some(amount) and amounts.has(amount)
-}
+// The price or the figure that it's in, spelled in the standard way.
+pub fn Token.amount(self) -> Text? { @price else @figure?.printed() }
 
 pub fn Token.is_plain_word(self) -> Bool { @is_word() and not @is_in_amount() }
 
@@ -130,8 +128,6 @@ pub fn has_amounts(listed: [Token], amounts: [Text]) -> Bool {
     listed.count(token => token.text == amount) >= amounts.count(other => other == amount)
   })
 }
-
-pub fn count_of(amount: Token, listed: [Token]) -> Int { listed.count(each => each == amount) }
 
 // Returns what a list has besides `part`, or none unless it has all of that in order.
 pub fn besides(listed: [Token], part: [Token]) -> List<Token>? {

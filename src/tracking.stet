@@ -6,10 +6,11 @@
 // the marks lose their way.
 import bytes { Bytes }
 import ./alignment
+import ./allowances { Allowance }
 import ./edits { Edit, Shift, Span }
 import ./layers { Layer }
 import ./marks { Amounts, Mark, Site, Subject, Wording }
-import ./patterns { pattern_of }
+import ./patterns { pattern_allowing }
 import ./pieces { Piece, places_among, unmarked }
 import ./remains
 import ./sizing
@@ -77,21 +78,6 @@ pub fn TrackedText.agreed_range(self, start: Int, end: Int) -> (Int, Int) {
 
 // Returns a correction's pieces, in the text's order.
 pub fn TrackedText.pieces_of(self, number: Int) -> List<Piece> { places_among(@pieces, number) }
-
-// The amounts that corrections delete from this list, unless one adds them too or more are missing.
-pub fn TrackedText.deleted_amounts(self) -> List<Text> {
-  marks = @pieces.filter_map(piece => piece.mark)
-  deleted = marks.flat_map(mark => mark.deleted_amounts())
-  if deleted.is_empty() { return [] }
-  added = marks
-    .filter(mark => mark.readings().any(reading => reading.size < mark.wanted.size))
-    .flat_map(mark => mark.wanted)
-  requested = @pieces.flat_map(piece => piece.active_mark()?.wanted else piece.expected)
-  shown = @text()
-  tokens.texts_in(deleted.filter(amount => {
-    not added.has(amount) and tokens.count_of(amount, shown) >= tokens.count_of(amount, requested)
-  }))
-}
 
 pub fn TrackedText.spans(self) -> List<Span> {
   var spans = List<Span>(), start = 0

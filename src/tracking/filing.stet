@@ -1,7 +1,12 @@
 // Gives a correction its marks, and moves them if a later row says where they belong.
 part of tracking
 
-pub fn TrackedText.add_mark(edit self, number: Int, change: Edit, deleted: [Text] = []) {
+pub fn TrackedText.add_mark(
+  edit self,
+  number: Int,
+  change: Edit,
+  deleted: Allowance = allowances.nothing,
+) {
   original = copy @text()[change.start..change.end]
   other_errors = change.other_errors.filter(error => error != original)
   subject = if @layer is :wording {
@@ -28,7 +33,12 @@ pub fn TrackedText.add_mark(edit self, number: Int, change: Edit, deleted: [Text
   @put_mark(mark, change, deleted)
 }
 
-fn TrackedText.put_mark(edit self, mark: Mark, change: Edit, deleted: [Text] = []) {
+fn TrackedText.put_mark(
+  edit self,
+  mark: Mark,
+  change: Edit,
+  deleted: Allowance = allowances.nothing,
+) {
   require not @spans().any(span => span.overlaps(change))
 
   var offset = 0

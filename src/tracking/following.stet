@@ -3,7 +3,7 @@ part of tracking
 
 // Moves on to the next version of the text. Wording may have lost the amounts in `deleted`, which
 // other corrections answer for.
-pub fn TrackedText.follow(edit self, text: [Token], deleted: [Text] = []) {
+pub fn TrackedText.follow(edit self, text: [Token], deleted: Allowance = allowances.nothing) {
   claim @pieces.flat_map(piece => piece.shown) == text
 
   if text == @text() { return }
@@ -11,7 +11,7 @@ pub fn TrackedText.follow(edit self, text: [Token], deleted: [Text] = []) {
   known_sizes = if @layer is :wording { none } else { sizing.sizes_in(@pieces, text) }
   parts = match known_sizes {
     some(sizes) => alignment.cut_in_place(text, sizes)
-    none => alignment.cut(text, @pieces.map(piece => pattern_of(piece, @layer, others)))
+    none => alignment.cut(text, @pieces.map(piece => pattern_allowing(piece, @layer, others)))
   }
 
   marks = List.filled_by(parts.size, at => remains.mark_for(@pieces, parts, at, deleted))
@@ -27,11 +27,12 @@ pub fn TrackedText.follow(edit self, text: [Token], deleted: [Text] = []) {
 }
 
 // Leaves out the amounts that its own marks delete, since those say where each one goes from.
-fn TrackedText.without_own_deletions(self, deleted: [Text]) -> List<Text> {
-  deleted.filter(amount => not @pieces.any(piece => {
-    piece.mark is some(mark)
-      and mark.original.count(token => token.is_in_any([amount]))
-        > (mark.wording()?.in_full else mark.wanted).count(token => token.is_in_any([amount]))
+fn TrackedText.without_own_deletions(self, deleted: Allowance) -> Allowance {
+  deleted.without(amount => @pieces.any(piece => {
+    mark = piece.mark else return false
+    wanted = mark.wording()?.in_full else mark.wanted
+    mark.original.count(token => token.amount() == amount)
+      > wanted.count(token => token.amount() == amount)
   }))
 }
 
