@@ -1,4 +1,13 @@
 // Finds the changes that nobody requested.
+//
+// An amount that comes or goes changes two layers, and each is judged by itself:
+// - Its list says whether the box has the right amounts. `has_changed` decides whether there's a
+//   line about the prices or the figures.
+// - The wording says whether anything else came or went with it. `wording_changes` decides that,
+//   against a baseline. The approved one can only clear the text as a whole, and is tried first.
+//   Otherwise each difference from the corrected one that it doesn't allow gets a line.
+import ./allowances { Allowance }
+import ./baselines { Baseline }
 import ./editions { Edition }
 import ./figures
 import ./hunks { Hunk }
@@ -34,59 +43,14 @@ pub fn unrequested(edition: Edition) -> List<Change> {
     )
   }
 
-  if only_has_requested_amounts(edition) { changes } else { changes + wording_changes(edition) }
-}
-
-// This goes by a text that a proof really had. Where an edition's own rows add and delete amounts
-// side by side, the spaces that they expect between them may be in none.
-fn only_has_requested_amounts(edition: Edition) -> Bool {
-  if not resizes.has_any(edition) or not has_expected_words(edition.wording()) { return false }
-  approved = approved_text(edition)
-  allowed = resizes.allowances_since(edition, approved)
-  not allowed.is_empty() and hunks.are_alike(approved, edition.wording().text(), allowed)
-}
-
-// The approved text still has the mistakes that were corrected since, so it can't vouch for words.
-fn has_expected_words(wording: TrackedText) -> Bool {
-  words_in(wording.text()) == words_in(wording.expected()) and not wording.has_changed_lookout()
-}
-
-fn words_in(text: [Token]) -> List<Text> {
-  tokens.texts_in(text.filter(token => not token.is_space() and not token.is_in_amount()))
-}
-
-fn approved_text(edition: Edition) -> List<Token> {
-  tokens.split(edition.texts_since_approval()[0])
+  changes + wording_changes(edition)
 }
 
 fn has_changed(amounts: TrackedText) -> Bool {
   shown = amounts.text()
-  shown != amounts.expected() and shown != amounts.agreed() and not adds_elsewhere(amounts)
-}
-
-// Says whether a list only has amounts that were to be added at another place in it. Their
-// corrections stay open, and so answer for them.
-fn adds_elsewhere(amounts: TrackedText) -> Bool {
-  awaited = amounts.pieces.filter(awaits_addition).flat_map(piece => piece.mark?.wanted else [])
-  if awaited.is_empty() { return false }
-  others = amounts.pieces.filter(piece => not awaits_addition(piece))
-
-  // Such an amount may have pushed the right one out of another correction's place.
-  lists = [
-    others.flat_map(piece => piece.as_expected()),
-    others.flat_map(piece => piece.active_mark()?.wanted else piece.expected),
-  ]
-
-  lists.any(listed => {
-    tokens.besides(amounts.text(), listed) is some(added)
-      and tokens.has_amounts(awaited, tokens.texts_in(added))
-  })
-}
-
-fn awaits_addition(piece: Piece) -> Bool {
-  piece.active_mark() is some(mark)
-    and mark.wanted.size > mark.original.size
-    and piece.shown != mark.wanted
+  shown != amounts.expected()
+    and shown != amounts.agreed()
+    and not resizes.has_only_misplaced_additions(amounts)
 }
 
 // Each kind is agreed by itself, so their order comes from a text that has as many of each.
@@ -105,11 +69,11 @@ fn agreed_figures(edition: Edition) -> List<Token> {
 }
 
 fn wording_changes(edition: Edition) -> List<Change> {
-  // A number and its unit may be expected by different pieces.
-  expected = tokens.with_figures(with_kept_spaces(edition.wording().pieces))
+  if baselines.approved(edition) is some(approved) and approved.explains(edition) { return [] }
+  Baseline { text: expected, allowed } = baselines.corrected(edition)
   agreed = edition.wording().agreed()
   shown = edition.wording().text()
-  unrequested_hunks(expected, shown, edition).filter_map(hunk => {
+  unrequested_hunks(expected, shown, allowed, edition).filter_map(hunk => {
     removed = tokens.join(expected[hunk.old_start..hunk.old_end])
     added = tokens.join(shown[hunk.new_start..hunk.new_end])
 
@@ -124,55 +88,20 @@ fn wording_changes(edition: Edition) -> List<Change> {
   })
 }
 
-// An edition's own row takes the space on one side of an amount, but the one on the other side may
-// as well come or go with it. Returns the expected wording, with the space that has stayed.
-fn with_kept_spaces(pieces: [Piece]) -> List<Token> {
-  var text = List<Token>()
-  for index, piece in pieces {
-    start = text.size
-    text += piece.as_expected()
-    if piece.is_excused() or piece.expected.is_empty() or piece.shown.is_empty() { continue }
-    (first, last) = (piece.shown[0], piece.shown[piece.shown.size - 1])
-    if pieces.get(index - 1) is some(place) and has_stayed(text[start], first, place, :end) {
-      text[start] = first
-    }
-
-    if pieces.get(index + 1) is some(place)
-        and has_stayed(text[text.size - 1], last, place, :start) {
-      text[text.size - 1] = last
-    }
-  }
-
-  text
-}
-
-type Edge = start | end
-
-// Says whether a space beside a correction's place differs only because an amount has come or gone
-// at that edge of it.
-fn has_stayed(expected: Token, shown: Token, place: Piece, edge: Edge) -> Bool {
-  if expected == shown or not expected.is_space() or not shown.is_space() { return false }
-  growth = amount_count(place.shown) - amount_count(place.expected)
-  if growth == 0 or not place.is_excused() { return false }
-  (longer, kept) = if growth > 0 { (place.shown, expected) } else { (place.expected, shown) }
-  inward = if edge is :start { copy longer } else { longer.reversed() }
-  size =
-    inward.find_where(token => not token.is_space() and not token.is_in_amount()) else inward.size
-  amount_count(inward[..size]) > 0 and inward[..size].has(kept)
-}
-
-fn amount_count(text: [Token]) -> Int { tokens.prices(text).size + tokens.figures_in(text).size }
-
 // A figure may become one of another kind with no change of wording, but not change places.
-fn unrequested_hunks(expected: [Token], shown: [Token], edition: Edition) -> List<Hunk> {
-  allowed = resizes.allowances_since(edition, expected)
+fn unrequested_hunks(
+  expected: [Token],
+  shown: [Token],
+  allowed: [Allowance],
+  edition: Edition,
+) -> List<Hunk> {
   sees_kinds = (figures.has_kinds_of(expected, shown) or figures.has_kinds_of(shown, expected))
     and not edition.figure_lists().any(tracked => tracked.pieces.any(is_resized_on_request))
   found = hunks.between(expected, shown, sees_kinds, allowed)
   if sees_kinds or edition.figure_lists().any(has_changed) { return found }
 
   // The expected wording alone won't do, since it keeps a figure's kind from before a correction.
-  if not [expected, approved_text(edition)].all(text => figures.have_passed(text, shown)) {
+  if not [expected, edition.approved_text()].all(text => figures.have_passed(text, shown)) {
     return found
   }
 

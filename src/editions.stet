@@ -101,6 +101,8 @@ pub fn Edition.texts_since_approval(self) -> List<Text> {
   @versions[@approved_version()..].filter_map(version => version.appearance?.text)
 }
 
+pub fn Edition.approved_text(self) -> List<Token> { tokens.split(@texts_since_approval()[0]) }
+
 // All of the text's figures, in its order.
 pub fn Edition.figures(self) -> List<Token> {
   @wording().pieces.flat_map(piece => tokens.figures_in(piece.shown))

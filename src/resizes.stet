@@ -152,3 +152,28 @@ fn amounts_at(piece: Piece) -> List<Token> {
   known = readings.flat_map(reading => reading)
   if readings.all(reading => reading.size < piece.shown.size) { known } else { known + piece.shown }
 }
+
+// Says whether a list only has amounts that were to be added at another place in it. Their
+// corrections stay open, and so answer for them.
+pub fn has_only_misplaced_additions(amounts: TrackedText) -> Bool {
+  awaited = amounts.pieces.filter(awaits_addition).flat_map(piece => piece.mark?.wanted else [])
+  if awaited.is_empty() { return false }
+  others = amounts.pieces.filter(piece => not awaits_addition(piece))
+
+  // Such an amount may have pushed the right one out of another correction's place.
+  lists = [
+    others.flat_map(piece => piece.as_expected()),
+    others.flat_map(piece => piece.active_mark()?.wanted else piece.expected),
+  ]
+
+  lists.any(listed => {
+    tokens.besides(amounts.text(), listed) is some(added)
+      and tokens.has_amounts(awaited, tokens.texts_in(added))
+  })
+}
+
+fn awaits_addition(piece: Piece) -> Bool {
+  piece.active_mark() is some(mark)
+    and mark.wanted.size > mark.original.size
+    and piece.shown != mark.wanted
+}
