@@ -2,6 +2,7 @@
 part of editions
 
 import ../figures { Measure }
+import ../tracking { upgrade_pieces }
 import ./rereading
 
 // The first layout, to which the figures were added beside the prices.
@@ -42,21 +43,20 @@ fn EditionV1.upgraded(take self) -> Edition {
 // Recognizes the prices and the figures in a text that an earlier version of this program saved.
 pub fn Edition.upgrade_amounts(edit self, has_figures: Bool) {
   words = Layer.wording.index()
-  @layers[words] = @layers[words].with_upgraded_pieces(rereading.resplit(@wording()))
+  upgrade_pieces(edit @layers[words], rereading.resplit(@wording()))
   is_misread = rereading.is_misread(@wording())
   if is_misread {
     saved_count = if has_figures { @layers.size } else { first_figures }
     for at in first_amounts..saved_count {
-      @layers[at] =
-        @layers[at].with_upgraded_pieces(rereading.reread_amounts(@layers[at], @wording()))
+      upgrade_pieces(edit @layers[at], rereading.reread_amounts(@layers[at], @wording()))
     }
 
-    @layers[words] = @layers[words].with_upgraded_pieces(rereading.reread_wording(@wording()))
+    upgrade_pieces(edit @layers[words], rereading.reread_wording(@wording()))
     @note_sites()
   }
 
   if is_misread or not has_figures {
-    @layers[words] = @layers[words].with_upgraded_pieces(rereading.with_figures(@wording()))
+    upgrade_pieces(edit @layers[words], rereading.with_figures(@wording()))
   }
 
   if has_figures { return }

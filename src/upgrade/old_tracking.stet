@@ -75,8 +75,9 @@ fn MarkV1.upgraded(take self, layer: Layer) -> Mark {
   }
 }
 
-pub fn TrackedText.with_upgraded_pieces(take self, take pieces: List<Piece>) -> TrackedText {
-  TrackedText { ..self, pieces }
+// These show the same text as before, in today's tokens.
+pub fn upgrade_pieces(edit tracked: TrackedText, take reread: List<Piece>) {
+  tracked.pieces = reread
 }
 
 // Learns what its marks have superseded from a replay that has the same active ones. Correction n
