@@ -56,6 +56,10 @@ fn empty_layers() -> [TrackedText; 6] {
   ]
 }
 
+test "each layer is kept at its own index" {
+  for at, tracked in empty_layers() { expect tracked.layer.index() == at }
+}
+
 spec fn show_the_same(before: Edition, after: Edition) -> Bool {
   every at in 0..6 {
     after.layers[at].pieces.flat_map(piece => piece.shown)

@@ -5,7 +5,6 @@
 import ./alignment { Pattern }
 import ./allowances { Allowance }
 import ./editions { Edition }
-import ./marks { Mark }
 import ./pieces { Piece }
 import ./tokens { Token }
 import ./tracking { TrackedText }
@@ -18,10 +17,10 @@ pub fn deletions(edition: Edition) -> Allowance {
 
 // The amounts that corrections delete from this list, unless one adds them too or more are missing.
 fn deleted_from(tracked: TrackedText) -> List<Text> {
-  marks = tracked.pieces.filter_map(piece => piece.mark)
-  deleted = marks.flat_map(mark => deleted_by(mark))
+  deleted = tracked.pieces.flat_map(deleted_at)
   if deleted.is_empty() { return [] }
-  added = marks
+  added = tracked.pieces
+    .filter_map(piece => piece.mark)
     .filter(mark => mark.readings().any(reading => reading.size < mark.wanted.size))
     .flat_map(mark => mark.wanted)
   requested = tracked.pieces.flat_map(piece => piece.active_mark()?.wanted else piece.expected)
@@ -31,8 +30,9 @@ fn deleted_from(tracked: TrackedText) -> List<Text> {
   }))
 }
 
-// Each may have had other values before.
-fn deleted_by(mark: Mark) -> List<Token> {
+// The amounts that its mark deletes, each of which may have had other values before.
+fn deleted_at(piece: Piece) -> List<Token> {
+  mark = piece.mark else return []
   mark.readings().filter(reading => reading.size > mark.wanted.size).flat_map(reading => {
     reading.filter(amount => count_of(amount, reading) > count_of(amount, mark.wanted))
   })
