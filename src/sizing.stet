@@ -12,11 +12,9 @@ pub fn sizes_in(pieces: [Piece], listed: [Token]) -> List<Size>? {
   by_values(pieces, listed) else by_count(pieces, listed.size)
 }
 
-// With equal amounts, one list can be read in several of these ways:
-// - The agreed list looks like the requested one if the last proof lost an amount that equals the
-//   one to be added. Nothing was added then, so that's ruled out first.
-// - The requested list can look as if a deleted amount were back and an added one gone. A right
-//   proof mustn't be called undone, so that's tried last.
+// The agreed list looks like the requested one if the last proof lost an amount that equals the one
+// to be added. Nothing was added then, so that's ruled out first. A deleted amount is looked for
+// last, since that takes a search, which a list that's just as requested has no need of.
 fn by_values(pieces: [Piece], listed: [Token]) -> List<Size>? {
   without_additions(pieces, listed)
     else as_requested(pieces, listed)
